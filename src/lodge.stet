@@ -1,10 +1,32 @@
 // What the lodge has, and what it has sold. Records refer to each other by their positions in the
 // Lodge's lists.
-import ./beds { Beds }
+import ./beds { Beds, Guests }
+import ./nights { Nights }
 
 // A category is an upgrade from those with a lower rank.
 pub data Category { name: Text, rank: Int }
 
 pub data Cabin { name: Text, category: Size, beds: Beds }
 
-pub data Lodge { categories: List<Category> = [], cabins: List<Cabin> = [] }
+pub data Booking {
+  reference: Text,
+  party: Size,
+  category: Size,
+  nights: Nights,
+  guests: Guests,
+  contact: Text = "",
+}
+
+pub data Closure { cabin: Size, nights: Nights }
+
+// A promise covers all of its booking's nights.
+pub data Promise { booking: Size, cabin: Size }
+
+pub data Lodge {
+  categories: List<Category> = [],
+  cabins: List<Cabin> = [],
+  parties: List<Text> = [],
+  bookings: List<Booking> = [],
+  closures: List<Closure> = [],
+  promises: List<Promise> = [],  // Where two clash, the earlier in this list stands.
+}

@@ -1,13 +1,15 @@
 // Reads the lodge's CSV files. It goes on past a bad row, so that staff can mend them all at once.
 import csv
+import time { Date }
 import unicode
-import ./beds
-import ./lodge { Cabin, Category, Lodge }
+import ./beds { Guests }
+import ./lodge { Booking, Cabin, Category, Closure, Lodge, Promise }
+import ./nights { Nights }
 
 // A file's contents, and its name for messages.
 pub data Sheet { name: Text, text: Text }
 
-pub data Sheets { cabins: Sheet }
+pub data Sheets { cabins: Sheet, reservations: Sheet, closures: Sheet?, promises: Sheet? }
 
 // Each problem names its file and line.
 pub data BadSheets { problems: List<Text> }
@@ -17,10 +19,33 @@ type BadRow { message: Text }
 data CabinRow { cabin: Text, category: Text, rank: Int, beds: Text }
 CabinRow is csv.Csv
 
+data ReservationRow {
+  booking: Text,
+  party: Text,
+  category: Text,
+  arrive: Date,
+  depart: Date,
+  adults: u16,
+  children: u16,
+  contact: Text,
+}
+
+ReservationRow is csv.Csv
+
+data ClosureRow { cabin: Text, first_night: Date, last_night: Date }
+ClosureRow is csv.Csv
+
+data PromiseRow { booking: Text, cabin: Text }
+PromiseRow is csv.Csv
+
 // The positions of the names that have been read, by `unicode.name_key`.
 type Names { kind: Text, positions: Map<Text, Size> = Map() }
 
 fn Names.find(self, name: Str) -> Size? { try @positions.get(unicode.name_key(name)) }
+
+fn Names.known(self, name: Str) -> Size {
+  @find(name) else fail BadRow { message: "there is no {@kind} \"{name}\"" }
+}
 
 fn Names.add(edit self, name: Str) -> Size {
   key = unicode.name_key(name)
@@ -38,11 +63,16 @@ type Loader {
   lodge: Lodge = Lodge {},
   categories: Names = Names { kind: "category" },
   cabins: Names = Names { kind: "cabin" },
+  parties: Names = Names { kind: "party" },
+  bookings: Names = Names { kind: "booking" },
 }
 
 pub fn load(sheets: Sheets) -> Lodge {
   var loader = Loader {}
   each_row<CabinRow>(sheets.cabins, row => loader.add_cabin(row))
+  each_row<ReservationRow>(sheets.reservations, row => loader.add_booking(row))
+  if sheets.closures is some(sheet) { each_row<ClosureRow>(sheet, row => loader.add_closure(row)) }
+  if sheets.promises is some(sheet) { each_row<PromiseRow>(sheet, row => loader.add_promise(row)) }
   take loader.lodge
 }
 
@@ -94,4 +124,40 @@ fn Loader.category_for(edit self, row: CabinRow) -> Size {
   category = @categories.add(row.category)
   @lodge.categories.push(Category { name: row.category, rank: row.rank })
   category
+}
+
+fn Loader.add_booking(edit self, row: ReservationRow) {
+  category = @categories.known(row.category)
+  nights = Nights.between(row.arrive, row.depart)
+    else fail BadRow { message: "depart must be after arrive" }
+  guests = Guests { adults: row.adults, children: row.children }
+  if guests.total() == 0 { fail BadRow { message: "the booking has no guests" } }
+  party = @party_for(row.party)
+  _ = @bookings.add(row.booking)
+  @lodge.bookings.push(Booking {
+    reference: row.booking,
+    party,
+    category,
+    nights,
+    guests,
+    contact: row.contact,
+  })
+}
+
+fn Loader.party_for(edit self, name: Str) -> Size {
+  if @parties.find(name) is some(known) { return known }
+  party = @parties.add(name)
+  @lodge.parties.push(name)
+  party
+}
+
+fn Loader.add_closure(edit self, row: ClosureRow) {
+  nights = Nights.through(row.first_night, row.last_night)
+    else fail BadRow { message: "last_night is before first_night" }
+  @lodge.closures.push(Closure { cabin: @cabins.known(row.cabin), nights })
+}
+
+fn Loader.add_promise(edit self, row: PromiseRow) {
+  promise = Promise { booking: @bookings.known(row.booking), cabin: @cabins.known(row.cabin) }
+  @lodge.promises.push_unique(promise)
 }

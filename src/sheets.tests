@@ -2,7 +2,32 @@ import ./beds { Beds }
 
 const cabin_header = "cabin,category,rank,beds\n"
 
-fn load_cabins(text: Str) -> Lodge { load(Sheets { cabins: Sheet { name: "cabins", text } }) }
+const reservation_header = "booking,party,category,arrive,depart,adults,children,contact\n"
+const one_booking = "B1,Silva,river,2027-03-01,2027-03-04,2,1,+55 92 5550\n"
+
+fn load_cabins(text: Str) -> Lodge {
+  reservations = Sheet { name: "reservations", text: reservation_header }
+  load(Sheets {
+    cabins: Sheet { name: "cabins", text },
+    reservations,
+    closures: none,
+    promises: none,
+  })
+}
+
+fn load_rows(reservations: Str, closures: Str = "", promises: Str = "") -> Lodge {
+  load(Sheets {
+    cabins: Sheet { name: "cabins", text: cabin_header + "Boto,river,2,double\nTatu,river,2,king" },
+    reservations: Sheet { name: "reservations", text: reservation_header + reservations },
+    closures: Sheet { name: "closures", text: "cabin,First Night,Last Night\n{closures}" },
+    promises: Sheet { name: "promises", text: "booking,cabin\n{promises}" },
+  })
+}
+
+fn row_problems(reservations: Str, closures: Str = "", promises: Str = "") -> List<Text> {
+  _ = load_rows(reservations, closures, promises) catch e { return e.problems }
+  []
+}
 
 fn cabin_problems(text: Str) -> List<Text> {
   _ = load_cabins(text) catch e { return e.problems }
@@ -47,4 +72,62 @@ test "a missing column is reported once, and so is broken CSV" {
   expect cabin_problems("").size == 4
   expect cabin_problems(cabin_header + "\"Boto,river,2,double\n")
     == [`cabins: line 2: a quote isn't closed`]
+}
+
+test "bookings, closures and promises are read" {
+  lodge = load_rows(
+    one_booking + "B2,SILVA,river,2027-03-04,2027-03-05,0,2,",
+    closures: "tatu,2027-03-02,2027-03-02",
+    promises: "b2,Tatu\nB2,Tatu",
+  )
+  expect lodge.parties == ["Silva"]
+  expect lodge.bookings[0] == Booking {
+    reference: "B1",
+    party: 0,
+    category: 0,
+    nights: Nights { first: 20_878, end: 20_881 },
+    guests: Guests { adults: 2, children: 1 },
+    contact: "+55 92 5550",
+  }
+
+  expect lodge.bookings[1].party == 0
+  expect lodge.closures == [Closure { cabin: 1, nights: Nights { first: 20_879, end: 20_880 } }]
+  expect lodge.promises == [Promise { booking: 1, cabin: 1 }]
+}
+
+test "a cabin can be closed until the end of the calendar" {
+  expect load_rows("", closures: "Boto,0000-01-01,9999-12-31").closures[0].nights.count()
+    == 3_652_425
+}
+
+test "every bad reservation is reported with its line" {
+  rows = """
+    b1,Lima,river,2027-03-01,2027-03-02,1,0,
+    B3,,river,2027-03-01,2027-03-02,1,0,
+    B4,Lima,treetop,2027-03-01,2027-03-02,1,0,
+    B5,Lima,river,2027-03-02,2027-03-02,1,0,
+    B6,Lima,river,2027-03-01,2027-03-02,0,0,
+    B7,Lima,river,01/03/2027,2027-03-02,1,0,
+    B8,Lima,river,2027-03-01,2027-03-02,-1,2,
+    B9,Lima,river,2027-03-01,2027-03-02,2,,
+    """
+  expect row_problems(one_booking + rows) == [
+    `reservations: line 3: booking "b1" is listed twice`,
+    `reservations: line 4: the party is blank`,
+    `reservations: line 5: there is no category "treetop"`,
+    `reservations: line 6: depart must be after arrive`,
+    `reservations: line 7: the booking has no guests`,
+    `reservations: line 8: arrive must be a date, such as 2026-01-02`,
+    `reservations: line 9: adults must be from 0 to 65535`,
+    `reservations: line 10: children is empty, but must be a whole number`,
+  ]
+}
+
+test "closures and promises have to name what exists" {
+  expect row_problems("", closures: "Anta,2027-03-01,2027-03-01\nBoto,2027-03-02,2027-03-01") == [
+    `closures: line 2: there is no cabin "Anta"`,
+    `closures: line 3: last_night is before first_night`,
+  ]
+  expect row_problems(one_booking, promises: "B2,Boto\nB1,Anta")
+    == [`promises: line 2: there is no booking "B2"`, `promises: line 3: there is no cabin "Anta"`]
 }

@@ -1,0 +1,3 @@
+booking,cabin
+B101,Boto
+B106,Boto

@@ -1,0 +1,43 @@
+import ./beds { Guests }
+import ./lodge { Closure }
+import ./samples { book, lodge_of, people, river, span }
+
+// A lodge that has booked exactly the guests that these rows place.
+fn lodge_for(rows: [Placement]) -> Lodge {
+  var sample = lodge_of([(river, "double + child bed"), (river, "double")])
+  for row in rows { book(edit sample, row.party, river, row.nights, row.guests) }
+  sample
+}
+
+fn accepts(rows: List<Placement>) -> Bool { passes(lodge_for(rows), Plan { placements: rows }) }
+
+fn couple(party: Size, cabin: Size, first: Int, end: Int) -> Placement {
+  Placement { party, cabin, nights: span(first, end), guests: people(2) }
+}
+
+test "one party may arrive on the day that another departs, but no sooner" {
+  expect accepts([couple(0, 0, 1, 3), couple(1, 0, 3, 5), couple(2, 1, 1, 5)])
+  expect not accepts([couple(0, 0, 1, 4), couple(2, 1, 1, 5), couple(1, 0, 3, 5)])
+  expect not accepts([couple(0, 0, 2, 3), couple(1, 0, 1, 5)])
+}
+
+test "a cabin can't be used on a night when it's closed" {
+  plan = Plan { placements: [couple(0, 0, 2, 4)] }
+  var sample = lodge_for(plan.placements)
+  night = each(1..5)
+  sample.closures.push(Closure { cabin: 0, nights: span(night, night + 1) })
+  expect passes(sample, plan) == (night == 1 or night == 4)
+}
+
+fn accepts_in_cabin(cabin: Size, guests: Guests) -> Bool {
+  accepts([Placement { ..couple(0, cabin, 1, 2), guests }])
+}
+
+test accepts_in_cabin {
+  0, people(2, 1) => true
+  0, people(1, 2) => true
+  0, people(3, 0) => false
+  0, people(2, 2) => false
+  0, people(0, 2) => false
+  2, people(1, 0) => false
+}

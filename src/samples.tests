@@ -1,0 +1,35 @@
+// Short ways to write a lodge in a test. Days are small numbers.
+import ./beds { Guests }
+import ./lodge { Booking, Cabin, Category, Lodge }
+import ./nights { Nights }
+
+// The categories. Garden is the lowest, river and lake are equals, and suite is the highest.
+pub const garden = 0
+pub const river = 1
+pub const lake = 2
+pub const suite = 3
+
+pub fn span(first: Int, end: Int) -> Nights { Nights { first, end } }
+
+pub fn people(adults: Size, children: Size = 0) -> Guests { Guests { adults, children } }
+
+// Each cabin is a category and a bed layout.
+pub fn lodge_of(cabins: [(Size, Text)]) -> Lodge {
+  var sample = Lodge {}
+  for (name, rank) in [("garden", 1), ("river", 2), ("lake", 2), ("suite", 3)] {
+    sample.categories.push(Category { name, rank })
+  }
+
+  for number, (category, layout) in cabins {
+    layout_beds = beds.parse_layout(layout) catch e { panic("a sample's layout is wrong") }
+    sample.cabins.push(Cabin { name: "C{number}", category, beds: layout_beds })
+  }
+
+  sample
+}
+
+pub fn book(edit sample: Lodge, party: Size, category: Size, dates: Nights, guests: Guests) {
+  while sample.parties.size <= party { sample.parties.push("P{sample.parties.size}") }
+  reference = "B{sample.bookings.size}"
+  sample.bookings.push(Booking { reference, party, category, nights: dates, guests })
+}
