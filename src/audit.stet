@@ -1,5 +1,6 @@
 // Checks a plan against the lodge's own records. It shares nothing with the search, which is then
 // free to be as clever as it likes.
+import ./headcount
 import ./lodge { Lodge }
 import ./plan { Placement, Plan }
 import ./rules
@@ -7,7 +8,10 @@ import ./rules
 pub fn passes(lodge: Lodge, plan: Plan) -> Bool {
   claim if result { rules.is_safe(lodge, plan) }
 
-  cabins_are_private(plan) and cabins_are_open(lodge, plan) and guests_fit(lodge, plan)
+  cabins_are_private(plan)
+    and cabins_are_open(lodge, plan)
+    and guests_fit(lodge, plan)
+    and headcount.adds_up(lodge, plan)
 }
 
 fn cabins_are_private(plan: Plan) -> Bool {

@@ -1,5 +1,6 @@
 import ./beds { Guests }
 import ./lodge { Closure }
+import ./plan { Unplaced }
 import ./samples { book, lodge_of, people, river, span }
 
 // A lodge that has booked exactly the guests that these rows place.
@@ -40,4 +41,23 @@ test accepts_in_cabin {
   0, people(2, 2) => false
   0, people(0, 2) => false
   2, people(1, 0) => false
+}
+
+test "every guest night has to be placed or reported, exactly once" {
+  sample = lodge_for([Placement { ..couple(0, 0, 1, 5), guests: people(2, 1) }])
+  placements: List<Placement> = [Placement { ..couple(0, 0, 1, 3), guests: people(2, 1) }]
+  expect not passes(sample, Plan { placements })
+
+  rest = Unplaced {
+    party: each(0, 1),
+    nights: span(each(2, 3, 4), each(5, 6)),
+    guests: each(people(2, 1), people(1, 2), people(2, 0), people(2, 2)),
+  }
+
+  expect passes(sample, Plan { placements, unplaced: [rest] })
+    == (rest == Unplaced { party: 0, nights: span(3, 5), guests: people(2, 1) })
+}
+
+test "a guest who never booked can't be placed" {
+  expect not passes(lodge_for([]), Plan { placements: [couple(0, 0, 1, 2)] })
 }

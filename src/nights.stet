@@ -2,8 +2,10 @@
 // depart.
 import time { Date }
 
+pub const earliest = -719_528
+
 // The days since 1970-01-01. The range is a Date's, and the morning after the last one.
-pub type Day = Int where -719_528 <= it <= 2_932_897
+pub type Day = Int where earliest <= it <= 2_932_897
 
 // The nights from `first` until the morning of `end`.
 pub data Nights { first: Day, end: Day } where first < end

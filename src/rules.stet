@@ -1,6 +1,8 @@
 // What makes a plan safe to import. These are definitions for proofs, and never run: the audit is
 // proved to accept only plans that meet them.
+import ./beds { Guests }
 import ./lodge { Lodge }
+import ./nights { Nights }
 import ./plan { Plan }
 
 pub spec fn is_safe(lodge: Lodge, plan: Plan) -> Bool {
@@ -8,6 +10,7 @@ pub spec fn is_safe(lodge: Lodge, plan: Plan) -> Bool {
     and no_closed_cabin_is_used(lodge, plan)
     and everyone_has_a_bed(lodge, plan)
     and every_cabin_has_an_adult(plan)
+    and every_guest_night_is_counted(lodge, plan)
 }
 
 // This covers two rows of one party too, so a cabin's guests on a night are those of a single row.
@@ -42,4 +45,30 @@ pub spec fn everyone_has_a_bed(lodge: Lodge, plan: Plan) -> Bool {
 // A row's guests are all from one party, so its children are with an adult of their own.
 pub spec fn every_cabin_has_an_adult(plan: Plan) -> Bool {
   every row in plan.placements { row.guests.adults >= 1 }
+}
+
+pub type Age = adult | child
+
+// The guests of one age that a row, which is `owner`'s, has for `party` on `night`.
+pub spec fn heads(
+  owner: Int,
+  dates: Nights,
+  guests: Guests,
+  party: Int,
+  night: Int,
+  age: Age,
+) -> Int {
+  if owner != party or not dates.has(night) { return 0 }
+  if age is :adult { guests.adults } else { guests.children }
+}
+
+// The guests who are booked, less those who are placed and those who are reported.
+pub spec fn missing(lodge: Lodge, plan: Plan, party: Int, night: Int, age: Age) -> Int {
+  lodge.bookings.sum(row => heads(row.party, row.nights, row.guests, party, night, age))
+    - plan.placements.sum(row => heads(row.party, row.nights, row.guests, party, night, age))
+    - plan.unplaced.sum(row => heads(row.party, row.nights, row.guests, party, night, age))
+}
+
+pub spec fn every_guest_night_is_counted(lodge: Lodge, plan: Plan) -> Bool {
+  every party: Int, night: Int, age: Age { missing(lodge, plan, party, night, age) == 0 }
 }
