@@ -1,7 +1,7 @@
 // Checks a plan against the lodge's own records. It shares nothing with the search, which is then
 // free to be as clever as it likes.
 import ./headcount
-import ./lodge { Lodge }
+import ./lodge { Booking, Lodge, Promise }
 import ./plan { Placement, Plan }
 import ./rules
 
@@ -12,6 +12,7 @@ pub fn passes(lodge: Lodge, plan: Plan) -> Bool {
     and cabins_are_open(lodge, plan)
     and guests_fit(lodge, plan)
     and headcount.adds_up(lodge, plan)
+    and promises_are_respected(lodge, plan)
 }
 
 fn cabins_are_private(plan: Plan) -> Bool {
@@ -42,4 +43,37 @@ fn guests_fit(lodge: Lodge, plan: Plan) -> Bool {
       and lodge.cabins.get(row.cabin) is some(cabin)
       and cabin.beds.can_sleep(row.guests)
   })
+}
+
+fn promises_are_respected(lodge: Lodge, plan: Plan) -> Bool {
+  claim if result { rules.every_promise_is_respected(lodge, plan) }
+
+  every at, promise in lodge.promises {
+    lodge.bookings.get(promise.booking) is some(booking)
+      and promise_is_respected(lodge, plan, at, booking)
+  }
+}
+
+fn promise_is_respected(lodge: Lodge, plan: Plan, at: Size, booking: Booking) -> Bool {
+  require at < lodge.promises.size
+  claim if result {
+    every night in booking.nights.first..booking.nights.end {
+      rules.is_respected(lodge, plan, at, booking.party, night)
+    }
+  }
+
+  cabin = lodge.promises[at].cabin
+  rows = plan.placements.filter(row => row.cabin == cabin and row.nights.overlaps(booking.nights))
+  reports = plan.broken_promises.filter(report => report.promise == at)
+  rivals = lodge.promises[..at].filter(earlier => earlier.cabin == cabin)
+  every night in booking.nights.first..booking.nights.end {
+    is_kept = rows.any(row => row.nights.has(night) and row.party == booking.party)
+    is_traded = rows.any(row => row.nights.has(night) and row.party != booking.party)
+    (is_kept or reports.any(report => report.nights.has(night)))
+      and (not is_traded or rivals.any(rival => covers(lodge, rival, night)))
+  }
+}
+
+fn covers(lodge: Lodge, promise: Promise, night: Int) -> Bool {
+  lodge.bookings.get(promise.booking) is some(booking) and booking.nights.has(night)
 }

@@ -1,6 +1,6 @@
 import ./beds { Guests }
-import ./lodge { Closure }
-import ./plan { Unplaced }
+import ./lodge { Closure, Promise }
+import ./plan { BrokenPromise, Unplaced }
 import ./samples { book, lodge_of, people, river, span }
 
 // A lodge that has booked exactly the guests that these rows place.
@@ -60,4 +60,26 @@ test "every guest night has to be placed or reported, exactly once" {
 
 test "a guest who never booked can't be placed" {
   expect not passes(lodge_for([]), Plan { placements: [couple(0, 0, 1, 2)] })
+}
+
+test "a promise has to be kept or reported on each of its nights" {
+  placements: List<Placement> = [couple(0, 0, 1, 2), couple(0, 1, 2, 4)]
+  var sample = lodge_for([couple(0, 0, 1, 4)])
+  sample.promises.push(Promise { booking: 0, cabin: 0 })
+  expect passes(sample, Plan { placements: [couple(0, 0, 1, 4)] })
+  expect not passes(sample, Plan { placements })
+
+  end = each(3, 4)
+  report = BrokenPromise { promise: 0, nights: span(2, end) }
+  expect passes(sample, Plan { placements, broken_promises: [report] }) == (end == 4)
+}
+
+test "a promised cabin can only go to someone who was promised it earlier" {
+  placements: List<Placement> = [couple(0, 1, 1, 3), couple(1, 0, 1, 3)]
+  (ours, theirs) = (Promise { booking: 0, cabin: 0 }, Promise { booking: 1, cabin: 0 })
+  var sample = lodge_for(placements)
+  sample.promises = each([ours], [ours, theirs], [theirs, ours])
+  promise = sample.promises.find(ours) else panic("it's in each list")
+  plan = Plan { placements, broken_promises: [BrokenPromise { promise, nights: span(1, 3) }] }
+  expect passes(sample, plan) == (promise == 1)
 }

@@ -1,7 +1,7 @@
 // What makes a plan safe to import. These are definitions for proofs, and never run: the audit is
 // proved to accept only plans that meet them.
 import ./beds { Guests }
-import ./lodge { Lodge }
+import ./lodge { Lodge, Promise }
 import ./nights { Nights }
 import ./plan { Plan }
 
@@ -11,6 +11,7 @@ pub spec fn is_safe(lodge: Lodge, plan: Plan) -> Bool {
     and everyone_has_a_bed(lodge, plan)
     and every_cabin_has_an_adult(plan)
     and every_guest_night_is_counted(lodge, plan)
+    and every_promise_is_respected(lodge, plan)
 }
 
 // This covers two rows of one party too, so a cabin's guests on a night are those of a single row.
@@ -71,4 +72,41 @@ pub spec fn missing(lodge: Lodge, plan: Plan, party: Int, night: Int, age: Age) 
 
 pub spec fn every_guest_night_is_counted(lodge: Lodge, plan: Plan) -> Bool {
   every party: Int, night: Int, age: Age { missing(lodge, plan, party, night, age) == 0 }
+}
+
+pub spec fn is_promised(lodge: Lodge, promise: Promise, cabin: Int, night: Int) -> Bool {
+  promise.cabin == cabin
+    and lodge.bookings.get(promise.booking) is some(booking)
+    and booking.nights.has(night)
+}
+
+// On this night the party is in the cabin, or staff are told that it isn't. No other party is in
+// it, unless an earlier promise was made for the same cabin and night.
+pub spec fn is_respected(lodge: Lodge, plan: Plan, at: Int, party: Int, night: Int) -> Bool {
+  require 0 <= at < lodge.promises.size
+
+  cabin = lodge.promises[at].cabin
+  is_kept = any row in plan.placements {
+    row.cabin == cabin and row.nights.has(night) and row.party == party
+  }
+
+  is_traded = any row in plan.placements {
+    row.cabin == cabin and row.nights.has(night) and row.party != party
+  }
+
+  is_reported = any report in plan.broken_promises {
+    report.promise == at and report.nights.has(night)
+  }
+
+  is_second = any earlier in lodge.promises[..at] { is_promised(lodge, earlier, cabin, night) }
+  (is_kept or is_reported) and (is_second or not is_traded)
+}
+
+pub spec fn every_promise_is_respected(lodge: Lodge, plan: Plan) -> Bool {
+  every at, promise in lodge.promises {
+    lodge.bookings.get(promise.booking) is some(booking)
+      and every night in booking.nights.first..booking.nights.end {
+        is_respected(lodge, plan, at, booking.party, night)
+      }
+  }
 }
