@@ -1,0 +1,126 @@
+// Divides one group among cabins, for one night.
+//
+// Every cabin needs an adult, and so do any children who are left over: a plan that gave all the
+// adults beds and reported a child alone would be of no use to that family.
+import ./beds { Guests }
+import ./lodge { Cabin }
+
+// Some of a group's guests, and their cabin.
+pub data Share { cabin: Size, guests: Guests }
+
+// The beds of several cabins together.
+data Space { cabins: Size, adult_places: Size, places: Size } where cabins <= adult_places <= places
+
+fn space_in(cabins: [Cabin], chosen: [Size]) -> Space {
+  Space {
+    cabins: chosen.size,
+    adult_places: chosen.sum(cabin => cabins[cabin].beds.adult_places),
+    places: chosen.sum(cabin => cabins[cabin].beds.places),
+  }
+}
+
+// Returns the most guests who can be housed with every cabin in use, or none if they can't all be.
+fn Space.houses(self, guests: Guests) -> Guests? {
+  claim if result is some(housed) {
+    @cabins <= housed.adults <= min(guests.adults, @adult_places)
+      and housed.children <= guests.children
+      and housed.adults + housed.children <= @places
+  }
+
+  // Children are never left over without an adult, unless they came without one.
+  claim if result is some(housed) and housed.children < guests.children and guests.adults > 0 {
+    housed.adults < guests.adults
+  }
+
+  // Nobody is left over if there is room for all, and an adult for each cabin.
+  claim if 1 <= @cabins <= guests.adults <= @adult_places
+      and guests.adults + guests.children <= @places {
+    result == guests
+  }
+
+  if @cabins == 0 { return Guests {} }
+  if @cabins > guests.adults { return none }
+  child_places = @places - @cabins
+  if guests.children <= child_places {
+    adults = min(min(guests.adults, @adult_places), @places - guests.children)
+    return Guests { adults, children: guests.children }
+  }
+
+  if @cabins == guests.adults { return none }
+  Guests { adults: @cabins, children: child_places }
+}
+
+pub fn housed_in(cabins: [Cabin], guests: Guests, chosen: [Size]) -> Guests? {
+  space_in(cabins, chosen).houses(guests)
+}
+
+// Counts the most guests that the required cabins can house, with the help of any optional ones.
+fn most_housed(cabins: [Cabin], guests: Guests, required: [Size], optional: [Size]) -> Size {
+  if housed_in(cabins, guests, required + optional) is some(housed) { return housed.total() }
+
+  // There are too few adults for them all, so the largest cabins are best. If some children still
+  // don't fit, one cabin fewer frees an adult to stay with them.
+  largest = optional.sorted_by(cabin => -cabins[cabin].beds.places)
+  spare_adults = guests.adults - required.size
+  housed = housed_in(cabins, guests, required + largest[..spare_adults])
+    else housed_in(cabins, guests, required + largest[..spare_adults - 1])
+    else panic("the required cabins can be filled")
+  housed.total()
+}
+
+// Returns the required cabins, and enough of the preferred ones to house as many guests as they
+// all could. Those early in `preferred` are favored, and none is taken that isn't needed.
+pub fn choose(cabins: [Cabin], guests: Guests, required: [Size], preferred: [Size]) -> List<Size> {
+  require housed_in(cabins, guests, required) is not none
+
+  var extra = List<Size>(), housed = most_housed(cabins, guests, required, [])
+  for cabin in preferred {
+    if housed == guests.total() { break }
+    extra.push(cabin)
+    housed = most_housed(cabins, guests, required, extra)
+  }
+
+  for at in reverse 0..extra.size {
+    cabin = extra.remove(at)
+    if most_housed(cabins, guests, required, extra) < housed { extra.insert(at, cabin) }
+  }
+
+  required + extra
+}
+
+pub fn guests_in(shares: [Share], cabin: Size) -> Guests {
+  shares.first_where(share => share.cabin == cabin)?.guests else Guests {}
+}
+
+// Spreads the guests who can be housed over the chosen cabins. They stay where they were on the
+// night before as far as they can, and are otherwise spread evenly.
+pub fn divide(cabins: [Cabin], guests: Guests, chosen: [Size], before: [Share]) -> List<Share> {
+  housed = housed_in(cabins, guests, chosen) else panic("the chosen cabins can be filled")
+  var shares = chosen.sorted().map(cabin => Share { cabin, guests: Guests { adults: 1 } })
+  for _ in shares.size..housed.adults {
+    edit share = shares.min_by(share => adult_order(cabins, share, guests_in(before, share.cabin)))
+      else panic("guests are only housed if there's a cabin")
+    share.guests.adults += 1
+  }
+
+  for _ in 0..housed.children {
+    edit share = shares.min_by(share => child_order(cabins, share, guests_in(before, share.cabin)))
+      else panic("guests are only housed if there's a cabin")
+    share.guests.children += 1
+  }
+
+  shares
+}
+
+// The next adult goes to the cabin for which this is least.
+fn adult_order(cabins: [Cabin], share: Share, before: Guests) -> (Bool, Bool, Bool, Size) {
+  (layout, adults) = (cabins[share.cabin].beds, share.guests.adults)
+  is_full = adults == layout.adult_places
+  displaces_child = adults + before.children >= layout.places
+  (is_full, adults >= before.adults, displaces_child, adults)
+}
+
+fn child_order(cabins: [Cabin], share: Share, before: Guests) -> (Bool, Bool, Size) {
+  is_full = share.guests.total() == cabins[share.cabin].beds.places
+  (is_full, share.guests.children >= before.children, share.guests.total())
+}
