@@ -4,6 +4,10 @@ pub data Guests { adults: Size = 0, children: Size = 0 }
 
 pub fn Guests.total(self) -> Size { @adults + @children }
 
+pub fn Guests.without(self, others: Guests) -> Guests {
+  Guests { adults: @adults - others.adults, children: @children - others.children }
+}
+
 // How many people a cabin sleeps. A child can take any place, but an adult can't take a child bed.
 pub data Beds { adult_places: Size, places: Size } where 1 <= adult_places <= places
 
