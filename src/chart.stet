@@ -1,0 +1,109 @@
+// The room chart: which stay has each cabin in each period, and what that costs its guests.
+import ./calendar { Periods }
+import ./dividing { Share }
+import ./moves
+import ./season { Season }
+
+// Costs are compared field by field, so no number of upgrades is as bad as one move, and no number
+// of moves is as bad as one guest without a bed.
+pub data Cost {
+  unplaced_nights: Int = 0,
+  upsets: Int = 0,  // moves, and stays that are refused or interrupted
+  upgrade_nights: Int = 0,
+  cabin_nights: Int = 0,
+}
+
+pub Cost is Ordered
+
+pub fn Cost.plus(self, other: Cost) -> Cost {
+  Cost {
+    unplaced_nights: @unplaced_nights + other.unplaced_nights,
+    upsets: @upsets + other.upsets,
+    upgrade_nights: @upgrade_nights + other.upgrade_nights,
+    cabin_nights: @cabin_nights + other.cabin_nights,
+  }
+}
+
+// Where a stay's guests sleep on each of its legs.
+pub data Lodging { legs: List<List<Share>> = [], cost: Cost = Cost {} }
+
+pub fn Lodging.new(season: Season, stay: Size, take legs: List<List<Share>>) -> Lodging {
+  var cost = Cost {}, was_short = false
+  for at, shares in legs {
+    leg = season.stays[stay].legs[at]
+    night_count = season.calendar.nights_in(season.stays[stay].start + at).count()
+    unplaced = leg.guests.total() - shares.sum(share => share.guests.total())
+    cost.unplaced_nights += unplaced * night_count
+    cost.cabin_nights += shares.size * night_count
+    for share in shares {
+      // Only a promise leads to a lesser cabin, and that is no upgrade.
+      if season.upgrade_steps(leg.category, share.cabin) is some(steps) {
+        cost.upgrade_nights += steps * night_count
+      }
+    }
+
+    if at > 0 and was_short != (unplaced > 0) { cost.upsets += 1 }
+    if at > 0 and legs[at - 1] != shares {
+      cost.upsets += moves.between(legs[at - 1], shares).moves.size
+    }
+
+    was_short = unplaced > 0
+  }
+
+  if cost.unplaced_nights > 0 { cost.upsets += 1 }
+  Lodging { legs, cost }
+}
+
+pub type Chart {
+  pub readonly lodgings: List<Lodging>,  // by stay, with no legs for one that isn't on the chart
+  cabin_count: Size,
+  holders: List<Size?>,
+}
+
+pub fn Chart.new(season: Season) -> Chart {
+  cabin_count = season.lodge.cabins.size
+  Chart {
+    lodgings: List.filled(season.stays.size, Lodging {}),
+    cabin_count,
+    holders: List.filled(season.calendar.period_count() * cabin_count, none),
+  }
+}
+
+pub fn Chart.holder(self, period: Size, cabin: Size) -> Size? {
+  @holders[period * @cabin_count + cabin]
+}
+
+// Whether the cabin is open, promised to nobody and empty.
+pub fn Chart.is_free(self, season: Season, period: Size, cabin: Size) -> Bool {
+  @holder(period, cabin) is none and season.availability.status(period, cabin) is :open
+}
+
+pub fn Chart.put(edit self, season: Season, stay: Size, take lodging: Lodging) {
+  for at, shares in lodging.legs {
+    for share in shares {
+      edit holder = @holders[(season.stays[stay].start + at) * @cabin_count + share.cabin]
+      if holder is not none { panic("only an empty cabin is given out") }
+      holder = stay
+    }
+  }
+
+  @lodgings[stay] = lodging
+}
+
+// Takes a stay off the chart, and returns where it was.
+pub fn Chart.lift(edit self, season: Season, stay: Size) -> Lodging {
+  @vacate(season, stay, season.stays[stay].periods())
+  replace(edit @lodgings[stay], Lodging {})
+}
+
+// Lets others take a stay's cabins in these periods. The stay then has to be lifted.
+pub fn Chart.vacate(edit self, season: Season, stay: Size, window: Periods) {
+  for at, shares in @lodgings[stay].legs {
+    period = season.stays[stay].start + at
+    if not (window.first <= period < window.end) { continue }
+    for share in shares {
+      edit holder = @holders[period * @cabin_count + share.cabin]
+      if holder == stay { holder = none }
+    }
+  }
+}

@@ -1,0 +1,50 @@
+import ./samples { book, garden, lake, lodge_of, people, river, span, suite }
+
+// A couple has booked the river for two nights and then for three more.
+fn couple_season() -> Season {
+  var sample = lodge_of([
+    (river, "double"),
+    (river, "double"),
+    (suite, "king"),
+    (garden, "double"),
+    (lake, "double"),
+  ])
+  book(edit sample, 0, river, span(1, 3), people(2))
+  book(edit sample, 0, river, span(3, 6), people(2))
+  Season(sample)
+}
+
+fn couple_in(first: Size?, second: Size?) -> Lodging {
+  legs = [first, second].map(cabin => {
+    if cabin is some(named) { [Share { cabin: named, guests: people(2) }] } else { List<Share>() }
+  })
+
+  Lodging(couple_season(), 0, legs)
+}
+
+test "only a higher rank is an upgrade" {
+  expect List.filled_by(5, cabin => couple_season().upgrade_steps(river, cabin))
+    == [0, 0, 1, none, none]
+  expect couple_season().upgrade_steps(garden, 2) == 2
+}
+
+test "an upgrade is better than a move, and a move is better than no bed" {
+  expect couple_in(0, 0).cost
+    < couple_in(2, 2).cost
+    < couple_in(0, 1).cost
+    < couple_in(none, 0).cost
+  expect couple_in(0, 2).cost == Cost { upsets: 1, upgrade_nights: 3, cabin_nights: 5 }
+  expect couple_in(0, none).cost == Cost { unplaced_nights: 6, upsets: 2, cabin_nights: 2 }
+}
+
+test "a stay holds its cabins until it vacates them or is lifted" {
+  booked = couple_season()
+  var chart = Chart(booked)
+  chart.put(booked, 0, couple_in(0, 1))
+  expect chart.holder(0, 0) == 0 and chart.holder(1, 1) == 0 and chart.is_free(booked, 1, 0)
+
+  chart.vacate(booked, 0, Periods { first: 0, end: 1 })
+  expect chart.is_free(booked, 0, 0) and not chart.is_free(booked, 1, 1)
+  expect chart.lift(booked, 0) == couple_in(0, 1)
+  expect chart == Chart(booked)
+}

@@ -1,0 +1,41 @@
+// The problem that the search has to solve, in the form in which it looks things up.
+import ./availability { Availability }
+import ./calendar { Calendar }
+import ./lodge { Lodge }
+import ./stays { Stay }
+
+pub type Season {
+  pub readonly lodge: Lodge,
+  pub readonly calendar: Calendar,
+  pub readonly availability: Availability,
+  pub readonly stays: List<Stay>,
+  promised: List<List<List<Size>>>,  // by stay, and then by leg
+  levels: List<Size>,                // for each category, how many different ranks are below it
+}
+
+pub fn Season.new(lodge: Lodge) -> Season {
+  periods = Calendar(lodge)
+  available = Availability(lodge, periods)
+  joined = stays.join(lodge, periods)
+  promised = joined.map(stay => {
+    List.filled_by(
+      stay.legs.size,
+      at => available.promised_to(lodge, stay.legs[at], stay.start + at),
+    )
+  })
+
+  ranks = Set.of(lodge.categories.map(category => category.rank))
+  levels = lodge.categories.map(category => Size(ranks.count(rank => rank < category.rank)))
+  Season { lodge, calendar: periods, availability: available, stays: joined, promised, levels }
+}
+
+// The cabins that this leg of a stay has to use.
+pub fn Season.promised_cabins(self, stay: Size, leg: Size) -> [Size] { @promised[stay][leg] }
+
+// Returns how many steps the cabin is above the category, or none if it isn't good enough.
+pub fn Season.upgrade_steps(self, category: Size, cabin: Size) -> Size? {
+  actual = @lodge.cabins[cabin].category
+  if actual == category { return 0 }
+  steps = @levels[actual] - @levels[category]
+  if steps > 0 { steps } else { none }
+}
