@@ -32,7 +32,7 @@ pub fn Lodging.new(season: Season, stay: Size, take legs: List<List<Share>>) -> 
   for at, shares in legs {
     leg = season.stays[stay].legs[at]
     night_count = season.calendar.nights_in(season.stays[stay].start + at).count()
-    unplaced = leg.guests.total() - shares.sum(share => share.guests.total())
+    unplaced = leg.guests.total() - dividing.headcount(shares).total()
     cost.unplaced_nights += unplaced * night_count
     cost.cabin_nights += shares.size * night_count
     for share in shares {

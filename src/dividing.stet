@@ -88,6 +88,13 @@ pub fn choose(cabins: [Cabin], guests: Guests, required: [Size], preferred: [Siz
   required + extra
 }
 
+pub fn headcount(shares: [Share]) -> Guests {
+  Guests {
+    adults: shares.sum(share => share.guests.adults),
+    children: shares.sum(share => share.guests.children),
+  }
+}
+
 pub fn guests_in(shares: [Share], cabin: Size) -> Guests {
   shares.first_where(share => share.cabin == cabin)?.guests else Guests {}
 }
