@@ -52,10 +52,11 @@ test "every guest night has to be placed or reported, exactly once" {
     party: each(0, 1),
     nights: span(each(2, 3, 4), each(5, 6)),
     guests: each(people(2, 1), people(1, 2), people(2, 0), people(2, 2)),
+    reason: :overbooked,
   }
 
   expect passes(sample, Plan { placements, unplaced: [rest] })
-    == (rest == Unplaced { party: 0, nights: span(3, 5), guests: people(2, 1) })
+    == (rest == Unplaced { ..rest, party: 0, nights: span(3, 5), guests: people(2, 1) })
 }
 
 test "a guest who never booked can't be placed" {
@@ -70,7 +71,7 @@ test "a promise has to be kept or reported on each of its nights" {
   expect not passes(sample, Plan { placements })
 
   end = each(3, 4)
-  report = BrokenPromise { promise: 0, nights: span(2, end) }
+  report = BrokenPromise { promise: 0, nights: span(2, end), reason: :closed }
   expect passes(sample, Plan { placements, broken_promises: [report] }) == (end == 4)
 }
 
@@ -80,6 +81,10 @@ test "a promised cabin can only go to someone who was promised it earlier" {
   var sample = lodge_for(placements)
   sample.promises = each([ours], [ours, theirs], [theirs, ours])
   promise = sample.promises.find(ours) else panic("it's in each list")
-  plan = Plan { placements, broken_promises: [BrokenPromise { promise, nights: span(1, 3) }] }
+  plan = Plan {
+    placements,
+    broken_promises: [BrokenPromise { promise, nights: span(1, 3), reason: :promised_to(1) }],
+  }
+
   expect passes(sample, plan) == (promise == 1)
 }

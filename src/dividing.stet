@@ -55,7 +55,7 @@ pub fn housed_in(cabins: [Cabin], guests: Guests, chosen: [Size]) -> Guests? {
 }
 
 // Counts the most guests that the required cabins can house, with the help of any optional ones.
-fn most_housed(cabins: [Cabin], guests: Guests, required: [Size], optional: [Size]) -> Size {
+pub fn most_housed(cabins: [Cabin], guests: Guests, required: [Size], optional: [Size]) -> Size {
   if housed_in(cabins, guests, required + optional) is some(housed) { return housed.total() }
 
   // There are too few adults for them all, so the largest cabins are best. If some children still

@@ -1,15 +1,11 @@
-import ./lodge { Closure, Lodge, Promise }
-import ./samples { book, garden, lake, lodge_of, people, river, span, suite }
+import ./lodge { Lodge, Promise }
+import ./samples { book, close, garden, lake, lodge_of, people, river, span, suite }
 
 // The cabins that the lodge's only stay gets on each of its legs.
 fn fitted(sample: Lodge) -> Text {
   booked = Season(sample)
   var rng = random.new(each(0..3))
   "{best_fit(booked, Chart(booked), 0, edit rng).legs.map(shares => shares.map(share => share.cabin))}"
-}
-
-fn close(edit sample: Lodge, cabin: Size, first: Int, end: Int) {
-  sample.closures.push(Closure { cabin, nights: span(first, end) })
 }
 
 test "a stay gets the smallest cabin of its own category that sleeps it" {

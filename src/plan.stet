@@ -11,9 +11,26 @@ pub data Placement {
   bookings: List<Size> = [],
 }
 
-pub data Unplaced { party: Size, nights: Nights, guests: Guests, bookings: List<Size> = [] }
+// Why guests have no bed.
+pub type Shortage =
+  | overbooked
+  | repairs  // The lodge is overbooked while a suitable cabin is closed.
+  | no_adult
+  | no_fit             // They wouldn't fit even in an empty lodge.
+  | promise_too_small  // They would, but for the adult that their promised cabin takes.
 
-pub data BrokenPromise { promise: Size, nights: Nights }
+pub data Unplaced {
+  party: Size,
+  nights: Nights,
+  guests: Guests,
+  reason: Shortage,
+  bookings: List<Size> = [],
+}
+
+// Why a promise can't be kept.
+pub type Obstacle = closed | promised_to(booking: Size) | cannot_fill
+
+pub data BrokenPromise { promise: Size, nights: Nights, reason: Obstacle }
 
 pub data Plan {
   placements: List<Placement> = [],

@@ -1,6 +1,6 @@
 // Short ways to write a lodge in a test. Days are small numbers.
 import ./beds { Guests }
-import ./lodge { Booking, Cabin, Category, Lodge }
+import ./lodge { Booking, Cabin, Category, Closure, Lodge }
 import ./nights { Nights }
 
 // The categories. Garden is the lowest, river and lake are equals, and suite is the highest.
@@ -32,4 +32,8 @@ pub fn book(edit sample: Lodge, party: Size, category: Size, dates: Nights, gues
   while sample.parties.size <= party { sample.parties.push("P{sample.parties.size}") }
   reference = "B{sample.bookings.size}"
   sample.bookings.push(Booking { reference, party, category, nights: dates, guests })
+}
+
+pub fn close(edit sample: Lodge, cabin: Size, first: Int, end: Int) {
+  sample.closures.push(Closure { cabin, nights: span(first, end) })
 }

@@ -1,0 +1,77 @@
+import ./beds { Guests }
+import ./lodge { Promise }
+import ./samples { book, close, lodge_of, people, river, span }
+
+test "joined bookings make one row, until the headcount changes" {
+  var sample = lodge_of([(river, "double")])
+  book(edit sample, 0, river, span(1, 3), people(2))
+  book(edit sample, 0, river, span(3, 5), people(2))
+  book(edit sample, 0, river, span(5, 6), people(1))
+  expect make_plan(sample) == Plan {
+    placements: [
+      Placement { party: 0, cabin: 0, nights: span(1, 5), guests: people(2), bookings: [0, 1] },
+      Placement { party: 0, cabin: 0, nights: span(5, 6), guests: people(1), bookings: [2] },
+    ],
+  }
+}
+
+test "an empty lodge has an empty plan, and one with no cabins places nobody" {
+  var sample = lodge_of([])
+  expect make_plan(sample) == Plan {}
+  book(edit sample, 0, river, span(1, 2_000_000), people(2))
+  expect make_plan(sample).unplaced.map(row => row.nights) == [span(1, 2_000_000)]
+}
+
+// The lodge has a double and two triples.
+fn shortages(guests: Guests, promised: Size?, closed: Size?) -> List<(Guests, Shortage)> {
+  var sample = lodge_of([(river, "double"), (river, "3 singles"), (river, "3 singles")])
+  book(edit sample, 0, river, span(1, 3), guests)
+  if promised is some(cabin) { sample.promises.push(Promise { booking: 0, cabin }) }
+  if closed is some(cabin) { close(edit sample, cabin, 0, 9) }
+  make_plan(sample).unplaced.map(row => (row.guests, row.reason))
+}
+
+test shortages {
+  people(2, 4), none, none => []
+  people(2, 4), 0, none    => [(people(1, 3), :promise_too_small)]
+  people(7), none, 0       => [(people(1), :repairs)]
+  people(1, 3), none, none => [(people(1, 3), :no_fit)]
+  people(0, 1), none, none => [(people(0, 1), :no_adult)]
+}
+
+test "a promise that can't be kept is reported for just those nights, with the reason" {
+  var sample = lodge_of([(river, "double"), (river, "3 singles")])
+  book(edit sample, 0, river, span(1, 3), people(2))
+  book(edit sample, 1, river, span(2, 6), people(2))
+  book(edit sample, 2, river, span(7, 8), people(1, 2))
+  close(edit sample, 0, 5, 6)
+  for booking in 0..3 { sample.promises.push(Promise { booking, cabin: 0 }) }
+  expect make_plan(sample).broken_promises == [
+    BrokenPromise { promise: 1, nights: span(2, 3), reason: :promised_to(0) },
+    BrokenPromise { promise: 1, nights: span(5, 6), reason: :closed },
+    BrokenPromise { promise: 2, nights: span(7, 8), reason: :cannot_fill },
+  ]
+}
+
+test "a promised cabin is kept even if giving it up would house more guests" {
+  var sample = lodge_of([(river, "2 doubles"), (river, "single")])
+  book(edit sample, 0, river, span(1, 3), people(1, 3))
+  book(edit sample, 1, river, span(2, 3), people(1))
+  sample.promises.push(Promise { booking: 1, cabin: 0 })
+  expect make_plan(sample).unplaced == [
+    Unplaced {
+      party: 0,
+      nights: span(2, 3),
+      guests: people(1, 3),
+      reason: :overbooked,
+      bookings: [0],
+    },
+  ]
+}
+
+test "children with a room of their own get one of their parents" {
+  var sample = lodge_of([(river, "double"), (river, "double")])
+  book(edit sample, 0, river, span(1, 3), people(2))
+  book(edit sample, 0, river, span(1, 3), people(0, 2))
+  expect make_plan(sample).placements.map(row => row.guests) == [people(1, 1), people(1, 1)]
+}
