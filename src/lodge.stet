@@ -30,3 +30,7 @@ pub data Lodge {
   closures: List<Closure> = [],
   promises: List<Promise> = [],  // Where two clash, the earlier in this list stands.
 }
+
+pub fn Lodge.references(self, bookings: [Size]) -> Text {
+  bookings.map(at => @bookings[at].reference).join(" + ")
+}

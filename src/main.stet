@@ -2,7 +2,9 @@
 import cli
 import io
 import system
+import ./import_file
 import ./lodge { Lodge }
+import ./planner
 import ./sheets { BadSheets, Sheet, Sheets }
 
 // Puts reservations that were sold by category into named cabins.
@@ -11,6 +13,7 @@ data Options {
   cabins: cli.File,        // each cabin's category and beds
   closures: cli.File?,     // the nights on which cabins are closed for repair
   promises: cli.File?,     // the cabins that were promised to bookings
+  out: cli.File,           // where to write the import
 }
 
 Options is cli.Cli {
@@ -21,6 +24,14 @@ Options is cli.Cli {
 }
 
 const bad_input: u8 = 2
+const output_lost: u8 = 3
+
+// The only thing that is ever saved is the import, which can only be made from a safe plan.
+claim before io.save(_, contents, _) {
+  last import_file.render returned text and contents == text.bytes
+}
+
+claim never uses files except [files.read, io.save]
 
 fn read_sheet(file: cli.File) -> Sheet {
   text = io.read_text(file.path()) catch e { fail BadSheets { problems: [e.unquoted()] } }
@@ -36,6 +47,16 @@ fn read_lodge(options: Options) -> Lodge {
   })
 }
 
+fn is_an_input(options: Options, path: Path) -> Bool {
+  inputs: [cli.File?; 4] = [
+    options.reservations,
+    options.cabins,
+    options.closures,
+    options.promises,
+  ]
+  inputs.any(input => input is some(file) and io.is_same_file(file.path(), path))
+}
+
 fn report_error(exit_code: u8, message: Str) -> u8 {
   io.report(exit_code, "cabins: {system.unquoted_line(message)}")
 }
@@ -47,6 +68,16 @@ fn main() -> u8 {
     return bad_input
   }
 
-  Console.print("Read {lodge.bookings.size.with_noun("booking")}.")
+  out = options.out.path()
+  overwrites = is_an_input(options, out) catch e { return report_error(output_lost, e.unquoted()) }
+  if overwrites {
+    return report_error(bad_input, "--out is one of the input files")
+  }
+
+  plan = planner.make_plan(lodge)
+  io.save(out, import_file.render(lodge, plan)) catch e {
+    return report_error(output_lost, "couldn't write the import: {e.unquoted()}")
+  }
+
   0
 }

@@ -1,27 +1,87 @@
 // These tests run the real main on a simulated machine, which starts with the example's files.
-import server/scenarios { CommandResult, run_command, write_file }
+import server/scenarios {
+  CommandResult, check_all_or_nothing, check_concurrent, read_file, run_command, write_file,
+}
 
 const example = embed "../example/"
 
 const inputs = "--reservations reservations.csv --cabins cabins.csv --closures closures.csv --promises promises.csv"
 
+const command = "{inputs} --out import.csv"
+
 fn with_example(scene: fn()) { scenarios.run(main, autostart: false, files: example, scene) }
 
-test "the example is read" with scenarios {
+test "the import has a row for each party's time in each cabin" with scenarios {
   with_example(() => {
-    expect run_command(inputs) == CommandResult { stdout: "Read 9 bookings.\n" }
+    write_file(
+      "few.csv",
+      """
+        booking,party,category,arrive,depart,adults,children,contact
+        B2,"Lima, Ana",canopy suite,2027-03-03,2027-03-05,1,2,
+        B1,"Lima, Ana",canopy suite,2027-03-01,2027-03-03,1,2,
+        """,
+    )
+    expect run_command("--reservations few.csv --cabins cabins.csv --out import.csv").exit_code == 0
+    expect read_file("import.csv")
+      == "cabin,party,arrive,depart,adults,children,bookings\r\n"
+        + "Onça,\"Lima, Ana\",2027-03-01,2027-03-05,1,2,B1 + B2\r\n"
   })
 }
 
 test "input that is missing or wrong is refused" with scenarios {
   with_example(() => {
-    expect run_command("--reservations x --cabins cabins.csv")
+    expect run_command("--reservations x --cabins cabins.csv --out import.csv")
       == CommandResult { exit_code: 2, stderr: "cabins: x: no such file or folder\n" }
 
     write_file("cabins.csv", "cabin,category,rank,beds\nBoto,river double,2,child bed\n")
-    expect run_command(inputs) == CommandResult {
+    expect run_command(command) == CommandResult {
       exit_code: 2,
       stderr: "cabins: cabins.csv: line 2: there is no bed for an adult\n",
     }
+
+    expect read_file("import.csv") is none
   })
+}
+
+test "the import never replaces an input" with scenarios {
+  with_example(() => {
+    name = each("reservations.csv", "cabins.csv", "closures.csv", "promises.csv")
+    before = read_file(name)
+    expect run_command("{inputs} --out ./{name}")
+      == CommandResult { exit_code: 2, stderr: "cabins: --out is one of the input files\n" }
+    expect read_file(name) == before
+  })
+}
+
+test "an import that can't be saved is an error" with scenarios {
+  with_example(() => {
+    expect run_command("{inputs} --out nowhere/import.csv") == CommandResult {
+      exit_code: 3,
+      stderr: "cabins: couldn't write the import: nowhere/import.csv: no such file or folder\n",
+    }
+  })
+}
+
+// One booking that needs no call, so that the command exits with 0.
+fn with_easy_lodge(scene: fn()) {
+  with_example(() => {
+    header = "booking,party,category,arrive,depart,adults,children,contact"
+    write_file("one.csv", "{header}\nB1,Lima,canopy suite,2027-03-01,2027-03-03,2,0,")
+    write_file("none.csv", header)
+    write_file("import.csv", "an earlier import")
+    scene()
+  })
+}
+
+test "whatever fails, the import is the old one or the new one" with scenarios {
+  with_easy_lodge(
+    () => check_all_or_nothing("--reservations one.csv --cabins cabins.csv --out import.csv")
+  )
+}
+
+test "two runs at once leave one whole import" with scenarios {
+  rest = "--cabins cabins.csv --out import.csv"
+  with_easy_lodge(
+    () => check_concurrent("--reservations one.csv {rest}", "--reservations none.csv {rest}")
+  )
 }

@@ -25,3 +25,6 @@ pub fn Nights.count(self) -> Int { @end - @first }
 pub fn Nights.has(self, night: Int) -> Bool { @first <= night < @end }
 
 pub fn Nights.overlaps(self, other: Nights) -> Bool { @first < other.end and other.first < @end }
+
+// Every day of a booking has a date, since it was read from two of them.
+pub fn date_of(day: time.DayNumber) -> Date { Date.from_day_number(day) }

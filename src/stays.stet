@@ -18,7 +18,7 @@ pub fn join(lodge: Lodge, calendar: Calendar) -> List<Stay> {
   by_arrival = List
     .filled_by(lodge.bookings.size, at => Size(at))
     .sorted_by(at => lodge.bookings[at].nights.first)
-  for party, bookings in by_arrival.group_by(at => lodge.bookings[at].party) {
+  for _, bookings in by_arrival.group_by(at => lodge.bookings[at].party) {
     var own = List<Stay>()
     for chain in chains(lodge, bookings.filter(at => lodge.bookings[at].guests.adults > 0)) {
       own.push(stay_for(lodge, calendar, chain))
