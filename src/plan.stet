@@ -1,6 +1,6 @@
 // Who sleeps where, and what couldn't be done.
 import ./beds { Guests }
-import ./nights { Nights }
+import ./nights { Day, Nights }
 
 // Some of a party's guests in one cabin. This is a row of the import.
 pub data Placement {
@@ -32,8 +32,19 @@ pub type Obstacle = closed | promised_to(booking: Size) | cannot_fill
 
 pub data BrokenPromise { promise: Size, nights: Nights, reason: Obstacle }
 
+// Guests who have to change cabin on this day.
+pub data CabinChange {
+  party: Size,
+  day: Day,
+  from: Size,
+  to: Size,
+  guests: Guests,
+  bookings: List<Size>,
+}
+
 pub data Plan {
   placements: List<Placement> = [],
+  changes: List<CabinChange> = [],
   unplaced: List<Unplaced> = [],
   broken_promises: List<BrokenPromise> = [],
 }

@@ -1,5 +1,6 @@
 // Makes the plan: runs the search, turns its chart into rows, and has them audited.
 import ./audit
+import ./changes
 import ./chart { Chart }
 import ./dividing
 import ./lodge { Lodge }
@@ -19,7 +20,7 @@ pub fn make_plan(lodge: Lodge) -> Plan {
 fn propose(lodge: Lodge) -> Plan {
   season = Season(lodge)
   chart = search.arrange(season)
-  var proposed = Plan {}
+  var proposed = Plan { changes: changes.list(season, chart) }
   for stay in 0..season.stays.size {
     proposed.placements.append(placements_of(season, chart, stay))
     proposed.unplaced.append(unplaced_of(season, chart, stay))
