@@ -5,6 +5,7 @@ import system
 import ./import_file
 import ./lodge { Lodge }
 import ./planner
+import ./report
 import ./sheets { BadSheets, Sheet, Sheets }
 
 // Puts reservations that were sold by category into named cabins.
@@ -23,6 +24,7 @@ Options is cli.Cli {
   promises as "--promises FILE"
 }
 
+const calls_needed: u8 = 1
 const bad_input: u8 = 2
 const output_lost: u8 = 3
 
@@ -79,5 +81,12 @@ fn main() -> u8 {
     return report_error(output_lost, "couldn't write the import: {e.unquoted()}")
   }
 
-  0
+  io.write_stdout(report.render(lodge, plan)) catch e {
+    return report_error(
+      output_lost,
+      "the import was written, but the call list was lost: {e.unquoted()}",
+    )
+  }
+
+  if report.needs_calls(plan) { calls_needed } else { 0 }
 }

@@ -1,6 +1,7 @@
 // These tests run the real main on a simulated machine, which starts with the example's files.
 import server/scenarios {
-  CommandResult, check_all_or_nothing, check_concurrent, read_file, run_command, write_file,
+  CommandResult, check_all_or_nothing, check_concurrent, read_file, run_command, start_command,
+  write_file,
 }
 
 const example = embed "../example/"
@@ -84,4 +85,20 @@ test "two runs at once leave one whole import" with scenarios {
   with_easy_lodge(
     () => check_concurrent("--reservations one.csv {rest}", "--reservations none.csv {rest}")
   )
+}
+
+test "the exit code tells staff that there are calls to make" with scenarios {
+  with_example(() => {
+    outcome = run_command(command)
+    expect outcome.exit_code == 1 and outcome.stdout.contains("Moreau, arriving 2027-03-08")
+    expect read_file("import.csv") is not none
+  })
+}
+
+test "a call list that nobody received is an error" with scenarios {
+  with_example(() => {
+    process = start_command(command)
+    process.close_output()
+    expect process.wait_for_exit(1m) == 3
+  })
 }
