@@ -25,10 +25,10 @@ pub fn Cost.plus(self, other: Cost) -> Cost {
 }
 
 // Where a stay's guests sleep on each of its legs.
-pub data Lodging { legs: List<List<Share>> = [], cost: Cost = Cost {} }
+pub data Lodging { legs: List<List<Share>> = [], move_count: Int = 0, cost: Cost = Cost {} }
 
 pub fn Lodging.new(season: Season, stay: Size, take legs: List<List<Share>>) -> Lodging {
-  var cost = Cost {}, was_short = false
+  var cost = Cost {}, move_count = 0, was_short = false
   for at, shares in legs {
     leg = season.stays[stay].legs[at]
     night_count = season.calendar.nights_in(season.stays[stay].start + at).count()
@@ -44,14 +44,15 @@ pub fn Lodging.new(season: Season, stay: Size, take legs: List<List<Share>>) -> 
 
     if at > 0 and was_short != (unplaced > 0) { cost.upsets += 1 }
     if at > 0 and legs[at - 1] != shares {
-      cost.upsets += moves.between(legs[at - 1], shares).moves.size
+      move_count += moves.between(legs[at - 1], shares).moves.size
     }
 
     was_short = unplaced > 0
   }
 
   if cost.unplaced_nights > 0 { cost.upsets += 1 }
-  Lodging { legs, cost }
+  cost.upsets += move_count
+  Lodging { legs, move_count, cost }
 }
 
 pub type Chart {

@@ -1,15 +1,205 @@
-// Looks for the chart that costs the guests least.
-import random
-import ./chart { Chart }
-import ./fitting
+// Looks for the chart that costs the guests least. It fits the stays in order of arrival, and then
+// keeps refitting each one that came off badly together with some of its neighbors. It isn't
+// certain to find the best chart, since it gives up on a stay after a fixed number of tries.
+import random { Rng }
+import ./calendar { Periods }
+import ./chart { Chart, Cost, Lodging }
+import ./fitting { Taste }
 import ./season { Season }
+
+// How many fruitless tries a stay gets. A try that helps gives all its stays a new start.
+const tries_if_upset = 3000
+const tries_if_upgraded = 300
+
+// How many legs may be refitted in all. A badly overbooked lodge would otherwise take hours, for
+// very little gain. This isn't a time limit, so that a slow computer gives the same import.
+const base_effort = 500_000
+const effort_per_stay = 1000
+
+// How many other cabins a try may clear, and for how many periods on either side of the stay.
+const max_cabins = 5
+const max_margin = 16
+
+// Each try picks one of these, and each of its stays picks a taste from that.
+const mixes: List<List<Taste>> = [
+  [:thrifty],
+  [:thrifty],
+  [:thrifty, :roomy, :careless],
+  [:thrifty, :humble],
+  [:humble],
+  [:thrifty, :roomy, :careless, :humble, :restless],
+]
+
+type Search {
+  season: read Season,
+  chart: Chart,
+  rng: Rng,
+  ideals: List<Cost> = [],  // what each stay would cost if it had the lodge to itself
+  tries: List<Int> = [],
+}
 
 pub fn arrange(season: Season) -> Chart {
   // The seed is fixed, so that the same files always give the same import.
-  var rng = random.new(1), chart = Chart(season)
+  var search = Search { season, chart: Chart(season), rng: random.new(1) }
+
   for stay in 0..season.stays.size {
-    chart.put(season, stay, fitting.best_fit(season, chart, stay, edit rng))
+    search.ideals.push(fitting.best_fit(season, search.chart, stay, edit search.rng).cost)
   }
 
-  chart
+  for stay in 0..season.stays.size {
+    search.chart.put(season, stay, fitting.best_fit(season, search.chart, stay, edit search.rng))
+  }
+
+  search.improve(:everything)
+  search.improve(:moves)
+
+  // This comes last, so that nobody is left without a cabin that a rework has freed.
+  while search.settle_all() {}
+  take search.chart
+}
+
+// Finding beds makes moves as it goes, so those get a turn of their own afterward.
+type Aim = everything | moves
+
+fn Search.improve(edit self, aim: Aim) {
+  @tries = List.filled(@season.stays.size, 0)
+  var effort_left = base_effort + effort_per_stay * @season.stays.size, has_tried = true
+  while effort_left > 0 and has_tried {
+    has_tried = false
+    for stay in 0..@season.stays.size {
+      if @tries[stay] >= @tries_deserved(stay, aim) { continue }
+      @tries[stay] += 1
+      effort_left -= @rework(stay)
+      has_tried = true
+    }
+  }
+}
+
+fn Search.tries_deserved(self, stay: Size, aim: Aim) -> Int {
+  (cost, ideal) = (@chart.lodgings[stay].cost, @ideals[stay])
+  if @chart.lodgings[stay].move_count > 0 { return tries_if_upset }
+  if aim is :moves { return 0 }
+  if cost.unplaced_nights > ideal.unplaced_nights { return tries_if_upset }
+  if cost > ideal or cost.upgrade_nights > 0 { tries_if_upgraded } else { 0 }
+}
+
+// Refits a stay and some of its neighbors, and undoes that if it's worse. A change that is just as
+// good is kept, since a move may have to pass through several stays before it can be removed.
+// Returns how many legs were refitted.
+fn Search.rework(edit self, target: Size) -> Int {
+  window = @window_around(target)
+  var group = @neighbors(target, window)
+  if @rng.chance(0.5) { group.sort() } else { @rng.shuffle(edit group) }
+  before = group.map(stay => copy @chart.lodgings[stay])
+  old_cost = @cost_of(group)
+
+  // If they vacate only the window, those who are refitted first get the first choice just there.
+  is_partial = @rng.chance(0.3)
+  for stay in group {
+    @chart.vacate(@season, stay, if is_partial { window } else { @season.stays[stay].periods() })
+  }
+
+  tastes = mixes[@rng.below(mixes.size)][..]
+  for stay in group {
+    _ = @chart.lift(@season, stay)
+    taste = tastes[@rng.below(tastes.size)]
+    @chart.put(@season, stay, fitting.fit(@season, @chart, stay, taste, edit @rng))
+  }
+
+  for stay in group { _ = @settle(stay) }
+
+  new_cost = @cost_of(group)
+  if new_cost < old_cost {
+    for stay in group { @tries[stay] = 0 }
+  } else if new_cost > old_cost {
+    for stay in group { _ = @chart.lift(@season, stay) }
+    for at, stay in group { @chart.put(@season, stay, before[at]) }
+  }
+
+  group.sum(stay => @season.stays[stay].legs.size)
+}
+
+// Either part of the stay, or all of it with a margin.
+fn Search.window_around(edit self, stay: Size) -> Periods {
+  periods = @season.stays[stay].periods()
+  if @rng.chance(0.4) {
+    first = periods.first + @rng.below(periods.end - periods.first)
+    return Periods { first, end: first + 1 + @rng.below(periods.end - first) }
+  }
+
+  margin = 1 + @rng.below(max_margin)
+  Periods {
+    first: max(periods.first - @rng.below(margin), 0),
+    end: min(periods.end + @rng.below(margin), @season.calendar.period_count()),
+  }
+}
+
+// The stay, those who are in its way during the window, those who are in theirs, and so on.
+fn Search.neighbors(edit self, target: Size, window: Periods) -> List<Size> {
+  var group: List<Size> = [target], cabins = List<Size>()
+  for shares in @chart.lodgings[target].legs {
+    for share in shares { cabins.push_unique(share.cabin) }
+  }
+
+  for cabin in cabins { @add_holders(edit group, cabin, window) }
+  for _ in 0..=@rng.below(max_cabins) {
+    seeker = if @rng.chance(0.5) { target } else { group[@rng.below(group.size)] }
+    if @cabin_for(seeker) is some(cabin) { @add_holders(edit group, cabin, window) }
+  }
+
+  // Others who came off badly may have a cabin to give up, or a use for one.
+  if @rng.chance(0.5) {
+    present = @season.stays_in(window.first + @rng.below(window.end - window.first))
+    unlucky = present.filter(stay => @chart.lodgings[stay].cost > @ideals[stay])
+    count = min(1 + @rng.below(max_cabins), unlucky.size)
+    for stay in @rng.sample(unlucky, count) { group.push_unique(stay) }
+  }
+
+  group
+}
+
+fn Search.add_holders(self, edit group: List<Size>, cabin: Size, window: Periods) {
+  for period in window.first..window.end {
+    if @chart.holder(period, cabin) is some(stay) { group.push_unique(stay) }
+  }
+}
+
+// Picks a cabin that the stay could use, and more often one of its own category than an upgrade.
+fn Search.cabin_for(edit self, stay: Size) -> Size? {
+  legs = @season.stays[stay].legs[..]
+  category = legs[@rng.below(legs.size)].category
+  may_upgrade = @rng.chance(0.5)
+  var suitable = List<Size>()
+  for cabin in 0..@season.lodge.cabins.size {
+    steps = @season.upgrade_steps(category, cabin) else continue
+    if steps == 0 or may_upgrade { suitable.push(cabin) }
+  }
+
+  @rng.choice(suitable)
+}
+
+fn Search.cost_of(self, group: [Size]) -> Cost {
+  var total = Cost {}
+  for stay in group { total = total.plus(@chart.lodgings[stay].cost) }
+  total
+}
+
+// Returns whether any stay did better.
+fn Search.settle_all(edit self) -> Bool {
+  var has_improved = false
+  for stay in 0..@season.stays.size {
+    if @settle(stay) { has_improved = true }
+  }
+
+  has_improved
+}
+
+// Refits one stay while the others remain where they are, and returns whether it did better.
+fn Search.settle(edit self, stay: Size) -> Bool {
+  if @chart.lodgings[stay].cost <= @ideals[stay] { return false }
+  before = @chart.lift(@season, stay)
+  after = fitting.best_fit(@season, @chart, stay, edit @rng)
+  is_better = after.cost < before.cost
+  @chart.put(@season, stay, if is_better { after } else { before })
+  is_better
 }

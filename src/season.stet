@@ -10,6 +10,7 @@ pub type Season {
   pub readonly availability: Availability,
   pub readonly stays: List<Stay>,
   promised: List<List<List<Size>>>,  // by stay, and then by leg
+  present: List<List<Size>>,         // the stays in each period
   levels: List<Size>,                // for each category, how many different ranks are below it
 }
 
@@ -24,10 +25,25 @@ pub fn Season.new(lodge: Lodge) -> Season {
     )
   })
 
+  var present = List.filled(periods.period_count(), List<Size>())
+  for at, stay in joined {
+    for period in stay.start..stay.periods().end { present[period].push(at) }
+  }
+
   ranks = Set.of(lodge.categories.map(category => category.rank))
   levels = lodge.categories.map(category => Size(ranks.count(rank => rank < category.rank)))
-  Season { lodge, calendar: periods, availability: available, stays: joined, promised, levels }
+  Season {
+    lodge,
+    calendar: periods,
+    availability: available,
+    stays: joined,
+    promised,
+    present,
+    levels,
+  }
 }
+
+pub fn Season.stays_in(self, period: Size) -> [Size] { @present[period] }
 
 // The cabins that this leg of a stay has to use.
 pub fn Season.promised_cabins(self, stay: Size, leg: Size) -> [Size] { @promised[stay][leg] }
