@@ -1,5 +1,5 @@
 // Fits one stay into the gaps in the chart, a leg at a time. On each leg it houses as many guests
-// as the free cabins can, whatever its taste. The taste only decides which cabins it reaches for.
+// as the free cabins can, unless it's told to hold back. Its taste decides which cabins it takes.
 import random { Rng }
 import ./beds { Guests }
 import ./chart { Chart, Lodging }
@@ -7,14 +7,16 @@ import ./dividing { Share }
 import ./moves
 import ./season { Season }
 
-// What counts when cabins are compared. Those that count are weighed from left to right, and chance
-// settles a tie.
-pub table Taste | staying_put: Bool | one_cabin: Bool | economy: Bool {
-  thrifty       | true              | false           | true
-  roomy         | true              | true            | true
-  careless      | true              | false           | false
-  humble        | false             | false           | true
-  restless      | false             | false           | false
+// The first three columns are what counts when cabins are compared. They are weighed from left to
+// right, and chance settles a tie. A stay that holds back leaves some cabins that it needs, which
+// another party may be able to fill better.
+pub table Taste | staying_put: Bool | one_cabin: Bool | economy: Bool | holds_back: Bool {
+  thrifty       | true              | false           | true          | false
+  roomy         | true              | true            | true          | false
+  careless      | true              | false           | false         | false
+  humble        | false             | false           | true          | false
+  restless      | false             | false           | false         | false
+  modest        | false             | false           | false         | true
 }
 
 // Returns the better of the two sensible fits. The stay has to be off the chart.
@@ -51,6 +53,7 @@ fn Fitter.fit_leg(self, at: Size, before: [Share], edit rng: Rng) -> List<Share>
   }
 
   options.sort_by(cabin => @preference(at, cabin, before, largest, edit rng))
+  if @taste.holds_back { options.truncate(rng.below(guests.adults + 1)) }
   var chosen = dividing.choose(cabins, guests, @season.promised_cabins(@stay, at), options)
   var shares = dividing.divide(cabins, guests, chosen, before)
 

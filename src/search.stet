@@ -28,6 +28,7 @@ const mixes: List<List<Taste>> = [
   [:thrifty, :humble],
   [:humble],
   [:thrifty, :roomy, :careless, :humble, :restless],
+  [:thrifty, :restless, :modest],
 ]
 
 type Search {

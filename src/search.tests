@@ -57,3 +57,10 @@ test "a sold-out month is solved with no moves or upgrades" {
   set_time_limit(120s)
   expect total_cost(sold_out(each(0..10))) == Cost { cabin_nights: 180 }
 }
+
+test "a family gives up one of its cabins if that houses more guests in all" {
+  var sample = lodge_of([(river, "double"), (river, "double + child bed")])
+  book(edit sample, 0, river, span(0, 2), people(3))
+  book(edit sample, 1, river, span(0, 2), people(2, 2))
+  expect total_cost(sample).unplaced_nights == 4
+}
