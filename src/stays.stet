@@ -111,7 +111,13 @@ fn add_children(edit own: List<Stay>, lodge: Lodge, calendar: Calendar, at: Size
         period += 1
       }
     } else {
-      own.push(Stay { party: booking.party, start: period, legs: [leg_for(lodge, at)] })
+      leg = leg_for(lodge, at)
+      if edit own.last() is some(alone) and alone.legs[0] == leg and alone.periods().end == period {
+        alone.legs.push(leg)
+      } else {
+        own.push(Stay { party: booking.party, start: period, legs: [leg] })
+      }
+
       period += 1
     }
   }

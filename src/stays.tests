@@ -55,3 +55,10 @@ test "children join the adults who stay longest, and then those with fewest chil
   book(edit sample, 0, river, span(1, 3), people(0, 2))
   expect joined(sample) == "[[[0]], [[1], [1]], [[2, 3], [2, 3]]]"
 }
+
+test "children with no adult make one stay, however others' dates cut it up" {
+  var sample = lodge_of([])
+  book(edit sample, 0, river, span(1, 4), people(0, 2))
+  book(edit sample, 1, river, span(2, 3), people(2))
+  expect joined(sample) == "[[[0], [0], [0]], [[1]]]"
+}
