@@ -1,6 +1,9 @@
 #!/bin/sh
-# Tests the output and exit codes of the built program, $PROGRAM. It runs in an empty folder.
+# Runs the built program, $PROGRAM, on the example. It starts in an empty folder.
 set -eu
+
+here=$(dirname "$0")
+cp "$here"/../example/*.csv .
 
 # Runs a command, saves what it prints in the files out and err, and checks its exit code.
 expect_exit() {
@@ -18,7 +21,12 @@ expect_text() {
   grep -qF -- "$2" "$1" || { echo "expected '$2' in $1, but got: $(cat "$1")"; exit 1; }
 }
 
-expect_exit 2 "$PROGRAM" --reservations missing --cabins missing --out import.csv
+expect_exit 1 "$PROGRAM" --reservations reservations.csv --cabins cabins.csv \
+  --closures closures.csv --promises promises.csv --out import.csv
+diff "$here/example-calls.txt" out
+tr -d '\r' < import.csv | diff "$here/example-import.csv" -
+
+expect_exit 2 "$PROGRAM" --reservations missing --cabins cabins.csv --out import.csv
 expect_text err 'no such file or folder'
 
 expect_exit 0 "$PROGRAM" --help

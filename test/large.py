@@ -1,0 +1,89 @@
+#!/usr/bin/env python3
+"""Runs the built program on three years of a 100-cabin lodge, which is about 20,000 bookings.
+
+The bookings are made by filling real cabins and then forgetting which, so everyone can be placed
+with no moves. The import is checked here a night at a time.
+"""
+import collections
+import csv
+import datetime
+import os
+import random
+import subprocess
+
+Kind = collections.namedtuple("Kind", "category rank beds adult_places places")
+KINDS = [
+    Kind("garden", 1, "2 singles", 2, 2),
+    Kind("garden", 1, "double + child bed", 2, 3),
+    Kind("river", 2, "double", 2, 2),
+    Kind("river", 2, "double + single", 3, 3),
+    Kind("suite", 3, "king + bunk", 4, 4),
+]
+START = datetime.date(2027, 1, 1)
+
+
+def date(day):
+    return START + datetime.timedelta(day)
+
+
+def day_of(text):
+    return (datetime.date.fromisoformat(text) - START).days
+
+
+def write(name, header, rows):
+    with open(f"{name}.csv", "w", newline="") as file:
+        csv.writer(file).writerows([header.split(","), *rows])
+    return [f"--{name}", f"{name}.csv"]
+
+
+rng = random.Random(1)
+cabins = {f"C{number}": KINDS[number % len(KINDS)] for number in range(100)}
+reservations, closures, promises = [], [], {}
+booked, closed = {}, set()
+for cabin, kind in cabins.items():
+    end = 0
+    while end < 3 * 365:
+        first = end + rng.choice([0, 0, 1, 2])
+        end = first + rng.randint(2, 7)
+        if rng.random() < 0.03:
+            closures.append([cabin, date(first), date(end - 1)])
+            closed.update((cabin, night) for night in range(first, end))
+            continue
+        name = f"B{len(reservations)}"
+        adults = rng.randint(1, kind.adult_places)
+        children = rng.randint(0, kind.places - adults)
+        reservations.append([name, name, kind.category, date(first), date(end), adults, children, ""])
+        booked.update({(name, night): [adults, children] for night in range(first, end)})
+        if rng.random() < 0.1:
+            promises[name] = cabin
+rng.shuffle(reservations)
+
+run = subprocess.run(
+    [os.environ["PROGRAM"], "--out", "import.csv"]
+    + write("cabins", "cabin,category,rank,beds", [[name, *kind[:3]] for name, kind in cabins.items()])
+    + write("reservations", "booking,party,category,arrive,depart,adults,children,contact", reservations)
+    + write("closures", "cabin,first_night,last_night", closures)
+    + write("promises", "booking,cabin", promises.items()),
+    capture_output=True,
+    text=True,
+)
+assert run.returncode == 0 and "Nobody needs a call." in run.stdout, run.stdout[:2000] + run.stderr
+
+taken, placed = set(closed), collections.defaultdict(lambda: [0, 0])
+kept = set()
+with open("import.csv", newline="") as file:
+    for row in csv.DictReader(file):
+        cabin, party = row["cabin"], row["party"]
+        adults, children = int(row["adults"]), int(row["children"])
+        assert 1 <= adults <= cabins[cabin].adult_places, row
+        assert adults + children <= cabins[cabin].places, row
+        for night in range(day_of(row["arrive"]), day_of(row["depart"])):
+            assert (cabin, night) not in taken, row
+            taken.add((cabin, night))
+            placed[party, night][0] += adults
+            placed[party, night][1] += children
+            if promises.get(party) == cabin:
+                kept.add((party, night))
+
+assert placed == booked
+assert kept == {(party, night) for party, night in booked if party in promises}
