@@ -20,3 +20,14 @@ The spec is a brief, so these were decided without the owner.
 7. Nobody is left out while a suitable cabin stands free, or made to move when a free upgrade would spare them.
 
 ## Other rules
+- Plans are compared by fewest unplaced guest nights, then fewest moves and interrupted stays, then least upgrading, and then fewest cabins. So a group is divided within its category before it is upgraded to one large cabin.
+- A party may be placed in part, or for only some nights. Children are then never left over without one of their adults, unless none is booked.
+- A guest who is unplaced for a night may come back to a different cabin. That is listed as unplaced, and not as a move.
+- A promise covers every night of its booking on which the cabin is open, even if that forces a move or leaves someone else out. A booking may be promised several cabins.
+- A promised cabin that the party can't use, such as a double for one adult and two children, is held empty. The party is housed elsewhere if it can be, and gets a call.
+- Back-to-back bookings of a party are joined even if the category or the headcount changes. A change of headcount starts a new row in the import.
+- When several of a party's bookings end as others begin, they are joined one to one, by promised cabin, contact, headcount and category in that order. If two run on as one, or one as two, a move by the other's guests is listed, but the search doesn't try to avoid it.
+- A party's bookings for the same night get separate cabins and don't lend each other adults. The exception is a booking for children alone, which is housed together with one of the party's adult bookings, in the higher of their two categories.
+- An upgrade is listed, but needs no call.
+- Names of cabins, categories and bookings are matched without regard to case, as parties are. One that is unknown or repeated stops the run, as do a booking with no guests or no nights, and a headcount or a number of beds above 65,535.
+- `contact` may be blank, but a headcount may not. The import never replaces one of the input files.
