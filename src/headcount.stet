@@ -70,6 +70,7 @@ fn entries_of(lodge: Lodge, plan: Plan) -> List<Entry> {
     )
   }
 
+  // A guest who is reported counts just as one who is placed.
   prove every party: Int, night: Int, age: Age {
     balance(reported, party, night, age) == -plan.unplaced.sum(
       row => rules.heads(row.party, row.nights, row.guests, party, night, age)
@@ -93,12 +94,6 @@ fn party_balances(entries: [Entry], party: Size) -> Bool {
 
   prove every night: Int, age: Age { balance(entries, party, night, age) == 0 } by {
     edges_are_enough(own, party, night, age)
-    filter_sum(entries, entry => entry.party == party, entry => amount(entry, party, night, age))
-    sum_same(
-      entries,
-      entry => if entry.party == party { amount(entry, party, night, age) } else { 0 },
-      entry => amount(entry, party, night, age),
-    )
   }
 
   true
@@ -114,16 +109,8 @@ proof fn edges_are_enough(entries: [Entry], party: Int, night: Int, age: Age) {
   claim balance(entries, party, night, age) == 0
   decreases night - nights.earliest + 1
 
-  if night < nights.earliest {
-    sum_bounds(entries, entry => amount(entry, party, night, age), 0, 0)
-  } else if not entries.any(entry => entry.nights.first == night or entry.nights.end == night) {
-    edges_are_enough(entries, party, night - 1, age)
-    sum_same(
-      entries,
-      entry => amount(entry, party, night, age),
-      entry => amount(entry, party, night - 1, age),
-    )
-  }
+  is_edge = entries.any(entry => entry.nights.first == night or entry.nights.end == night)
+  if night >= nights.earliest and not is_edge { edges_are_enough(entries, party, night - 1, age) }
 }
 
 fn is_settled(entries: [Entry], party: Size, night: Int) -> Bool {
