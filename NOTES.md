@@ -29,5 +29,5 @@ The spec is a brief, so these were decided without the owner.
 - When several of a party's bookings end as others begin, they are joined one to one, by promised cabin, contact, headcount and category in that order. If two run on as one, or one as two, a move by the other's guests is listed, but the search doesn't try to avoid it.
 - A party's bookings for the same night get separate cabins and don't lend each other adults. The exception is a booking for children alone, which is housed together with one of the party's adult bookings, in the higher of their two categories.
 - An upgrade is listed, but needs no call.
-- Names of cabins, categories and bookings are matched without regard to case, as parties are. One that is unknown or repeated stops the run, as do a booking with no guests or no nights, and a headcount or a number of beds above 65,535.
+- Names of cabins, categories and bookings are matched without regard to case, as parties are. An unknown one stops the run, as do a cabin or booking that is listed twice, a booking with no guests or no nights, and a headcount or a number of beds above 65,535.
 - `contact` may be blank, but a headcount may not. The import never replaces one of the input files.
