@@ -1,13 +1,12 @@
-// Judges whole plans for small generated lodges, a night at a time. The model is written from the
-// rules in NOTES.md, and calls nothing of the planner's or the audit's.
-import csv
+// Plans small generated lodges, has the judge check every rule, and compares the plans with trying
+// every possibility.
 import random { Rng }
-import time
 import ./beds { Guests }
 import ./import_file
-import ./lodge { Booking, Lodge, Promise }
+import ./judge { is_closed, is_here, promised_to, suits }
+import ./lodge { Lodge, Promise }
 import ./nights
-import ./plan { Plan }
+import ./papers { Papers }
 import ./planner
 import ./report
 import ./samples { book, close, lodge_of, people, span }
@@ -33,153 +32,32 @@ fn any_lodge(edit rng: Rng, cabin_count: Size, kinds: [Text]) -> Lodge {
   sample
 }
 
-fn is_closed(sample: Lodge, cabin: Int, night: Int) -> Bool {
-  sample.closures.any(row => row.cabin == cabin and row.nights.first <= night < row.nights.end)
+// Plans the lodge, and checks every rule on what comes out.
+fn judged(sample: Lodge) -> Papers {
+  made = planner.make_plan(sample)
+  judge.check_run(sample, import_file.render(sample, made), report.render(sample, made))
 }
 
-fn is_here(booking: Booking, night: Int) -> Bool {
-  booking.nights.first <= night < booking.nights.end
-}
-
-// The booking that has the first promise of this cabin for this night.
-fn promised_to(sample: Lodge, cabin: Int, night: Int) -> Size? {
-  sample.promises.first_where(
-    row => row.cabin == cabin and is_here(sample.bookings[row.booking], night)
-  )?.booking
-}
-
-fn suits(sample: Lodge, booking: Booking, cabin: Int) -> Bool {
-  category = sample.cabins[cabin].category
-  category == booking.category
-    or sample.categories[category].rank > sample.categories[booking.category].rank
-}
-
-data ImportRow {
-  cabin: Text,
-  party: Text,
-  arrive: time.Date,
-  depart: time.Date,
-  adults: Int,
-  children: Int,
-}
-
-ImportRow is csv.Csv
-
-// Checks one night of the file that the new system would get.
-fn check_night(sample: Lodge, made: Plan, file: [ImportRow], night: Int) {
-  rows = file.filter(row => row.arrive.day_number() <= night < row.depart.day_number())
-  for at, cabin in sample.cabins {
-    inside = rows.filter(row => row.cabin == cabin.name)
-    expect inside.size <= if is_closed(sample, at, night) { 0 } else { 1 }
-    row = inside.first() else continue
-    expect 1 <= row.adults <= cabin.beds.adult_places
-      and row.adults + row.children <= cabin.beds.places
-    if promised_to(sample, at, night) is some(booking) {
-      expect row.party == sample.parties[sample.bookings[booking].party]
-    } else {
-      expect sample.bookings.any(booking => {
-        sample.parties[booking.party] == row.party
-          and is_here(booking, night)
-          and suits(sample, booking, at)
-      })
-    }
-  }
-
-  for party, name in sample.parties {
-    booked = sample.bookings.filter(row => row.party == party and is_here(row, night))
-    placed = rows.filter(row => row.party == name)
-    left =
-      made.unplaced.filter(row => row.party == party and row.nights.first <= night < row.nights.end)
-    expect booked.sum(row => row.guests.adults)
-      == placed.sum(row => row.adults) + left.sum(row => row.guests.adults)
-    expect booked.sum(row => row.guests.children)
-      == placed.sum(row => row.children) + left.sum(row => row.guests.children)
-    if booked.any(row => row.guests.adults > 0) { expect left.all(row => row.guests.adults > 0) }
-  }
-}
-
-// A party that gives up one cabin on a day and takes another, with everyone placed, gets a call.
-fn check_moves_are_listed(sample: Lodge, made: Plan, file: [ImportRow], day: Int) {
-  for party, name in sample.parties {
-    if made.unplaced.any(row => row.party == party) { continue }
-    (before, after) = (cabins_of(file, name, day - 1), cabins_of(file, name, day))
-    if not before.has_all(after) and not after.has_all(before) {
-      expect made.changes.any(change => change.party == party and change.day == day)
-    }
-  }
-
-  for change in made.changes.filter(change => change.day == day) {
-    name = sample.parties[change.party]
-    expect cabins_of(file, name, day - 1).has(sample.cabins[change.from].name)
-    expect cabins_of(file, name, day).has(sample.cabins[change.to].name)
-  }
-}
-
-// Whether nobody has the cabin on this night, or a claim to it, apart from `party` itself.
-fn is_free(sample: Lodge, file: [ImportRow], cabin: Int, night: Int, party: Size?) -> Bool {
-  not is_closed(sample, cabin, night)
-    and promised_to(sample, cabin, night) is none
-    and every other, name in sample.parties {
-      other == party or not cabins_of(file, name, night).has(sample.cabins[cabin].name)
-    }
-}
-
-fn check_no_cabin_is_wasted(sample: Lodge, made: Plan, file: [ImportRow], cabin: Int) {
-  layout = sample.cabins[cabin].beds
-  for row in made.unplaced {
-    can_use = row.bookings.all(at => suits(sample, sample.bookings[at], cabin))
-      and (row.guests.adults > 1
-        or (row.guests.adults == 1 and row.guests.children < layout.places))
-    for night in row.nights.first..row.nights.end {
-      expect not (can_use and is_free(sample, file, cabin, night, none))
-    }
-  }
-
-  // A party with one booking and no promise doesn't move if it could have had this cabin
-  // throughout.
-  for change in made.changes {
-    [booking] = sample.bookings.filter(row => row.party == change.party) else continue
-    if sample.promises.any(row => sample.bookings[row.booking] == booking) { continue }
-    if suits(sample, booking, cabin) and layout.can_sleep(booking.guests) {
-      expect any night in booking.nights.first..booking.nights.end {
-        not is_free(sample, file, cabin, night, change.party)
-      }
-    }
-  }
-}
-
-fn cabins_of(file: [ImportRow], party: Str, night: Int) -> Set<Text> {
-  rows = file.filter(
-    row => row.party == party and row.arrive.day_number() <= night < row.depart.day_number()
-  )
-  Set.of(rows.map(row => row.cabin))
-}
-
-test "the import keeps every rule, however tangled the bookings" (seed: u32) {
-  set_time_limit(120s)
+// Three parties with up to eight bookings between them, some of which are for children alone.
+pub fn tangled_lodge(seed: Int) -> Lodge {
   var rng = random.new(seed)
   var sample = any_lodge(edit rng, rng.between(1, 7), layouts)
   for booking in 0..rng.between(1, 8) {
     adults = rng.below(4)
     guests = people(adults, rng.below(3) + if adults == 0 { 1 } else { 0 })
     book(edit sample, rng.below(3), rng.below(3), any_nights(edit rng), guests)
+    if rng.chance(0.5) { sample.bookings[booking].contact = "555 010{rng.below(3)}" }
     while rng.chance(0.25) {
       sample.promises.push_unique(Promise { booking, cabin: rng.below(sample.cabins.size) })
     }
   }
 
-  made = planner.make_plan(sample)
-  file = csv.decode<ImportRow>(import_file.render(sample, made), ',')
-  for night in 0..=night_count {
-    check_night(sample, made, file, night)
-    check_moves_are_listed(sample, made, file, night)
-  }
+  sample
+}
 
-  for cabin in 0..sample.cabins.size { check_no_cabin_is_wasted(sample, made, file, cabin) }
-
-  calls = report.render(sample, made)
-  expect calls.count("UNPLACED") == made.unplaced.size and calls.count("MOVE") == made.changes.size
-  expect calls.count("BROKEN PROMISE") == made.broken_promises.size
+test "the import and the call list keep every rule, however tangled the bookings" (seed: u32) {
+  set_time_limit(120s)
+  _ = judged(tangled_lodge(seed))
 }
 
 // Tries every way to fill the cabins from `cabin` on, where each booking is a party of its own and
@@ -223,7 +101,7 @@ fn shortfalls(seed: Int) -> List<(Int, Int)> {
     )
   }
 
-  made = planner.make_plan(sample)
+  run = judged(sample)
   List.filled_by(night_count, night => {
     guests = sample.bookings.map(booking => if is_here(booking, night) {
       booking.guests
@@ -232,7 +110,7 @@ fn shortfalls(seed: Int) -> List<(Int, Int)> {
     })
 
     fewest = fewest_unplaced(sample, night, 0, guests) else panic("all can be left out together")
-    left = made.unplaced.filter(row => row.nights.first <= night < row.nights.end)
+    left = run.refusals.filter(row => row.nights.first <= night < row.nights.end)
     (fewest, left.sum(row => row.guests.adults + row.guests.children))
   })
 }
@@ -313,6 +191,6 @@ test "no plan for couples could have fewer moves" (seed: u32) {
     }
   }
 
-  made = planner.make_plan(sample)
-  expect fewest_moves(sample) == if made.unplaced.is_empty() { made.changes.size } else { none }
+  run = judged(sample)
+  expect fewest_moves(sample) == if run.refusals.is_empty() { run.moves.size } else { none }
 }

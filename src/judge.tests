@@ -1,0 +1,241 @@
+// Judges a run by its import and its printed report alone, a night at a time. It is written from
+// the rules in NOTES.md, and calls nothing of the planner's or the audit's.
+import ./beds { Guests }
+import ./lodge { Booking, Lodge }
+import ./nights { Nights }
+import ./papers { Imported, Papers, Upgrade }
+
+// Returns the papers, for a test that has more to ask of them.
+pub fn check_run(sample: Lodge, import_text: Str, report_text: Str) -> Papers {
+  run = papers.read_back(sample, import_text, report_text)
+  ends = sample.bookings.map(row => row.nights.end) + run.rows.map(row => row.nights.end)
+  for night in -1..=(ends.max() else 0) {
+    check_cabins(sample, run, night)
+    check_promises(sample, run, night)
+    check_upgrades(sample, run, night)
+    for party in 0..sample.parties.size {
+      check_headcount(sample, run, party, night)
+      check_moves(sample, run, party, night)
+    }
+  }
+
+  for cabin in 0..sample.cabins.size { check_no_cabin_is_wasted(sample, run, cabin) }
+  check_totals(sample, run)
+  check_headings(sample, run)
+  run
+}
+
+fn covers(dates: Nights, night: Int) -> Bool { dates.first <= night < dates.end }
+
+pub fn is_closed(sample: Lodge, cabin: Int, night: Int) -> Bool {
+  sample.closures.any(row => row.cabin == cabin and covers(row.nights, night))
+}
+
+pub fn is_here(booking: Booking, night: Int) -> Bool { covers(booking.nights, night) }
+
+// The booking that has the first promise of this cabin for this night.
+pub fn promised_to(sample: Lodge, cabin: Int, night: Int) -> Size? {
+  sample.promises.first_where(
+    row => row.cabin == cabin and is_here(sample.bookings[row.booking], night)
+  )?.booking
+}
+
+pub fn suits(sample: Lodge, booking: Booking, cabin: Int) -> Bool {
+  category = sample.cabins[cabin].category
+  category == booking.category
+    or sample.categories[category].rank > sample.categories[booking.category].rank
+}
+
+fn rows_of(run: Papers, party: Int, night: Int) -> List<Imported> {
+  run.rows.filter(row => row.party == party and covers(row.nights, night))
+}
+
+fn cabins_of(run: Papers, party: Int, night: Int) -> Set<Size> {
+  Set.of(rows_of(run, party, night).map(row => row.cabin))
+}
+
+fn is_in(sample: Lodge, run: Papers, booking: Size, cabin: Int, night: Int) -> Bool {
+  is_here(sample.bookings[booking], night)
+    and run.rows.any(
+      row => row.cabin == cabin and covers(row.nights, night) and row.bookings.has(booking)
+    )
+}
+
+type Age = adult | child
+
+fn heads(guests: Guests, age: Age) -> Int {
+  if age is :adult { guests.adults } else { guests.children }
+}
+
+fn booked(sample: Lodge, party: Int, night: Int, age: Age) -> Int {
+  here = sample.bookings.filter(row => row.party == party and is_here(row, night))
+  here.sum(row => heads(row.guests, age))
+}
+
+fn refused(run: Papers, party: Int, night: Int, age: Age) -> Int {
+  lines = run.refusals.filter(line => line.party == party and covers(line.nights, night))
+  lines.sum(line => heads(line.guests, age))
+}
+
+fn check_cabins(sample: Lodge, run: Papers, night: Int) {
+  for at, cabin in sample.cabins {
+    inside = run.rows.filter(row => row.cabin == at and covers(row.nights, night))
+    expect inside.size <= if is_closed(sample, at, night) { 0 } else { 1 }
+    row = inside.first() else continue
+    expect 1 <= row.guests.adults <= cabin.beds.adult_places
+      and row.guests.adults + row.guests.children <= cabin.beds.places
+    if promised_to(sample, at, night) is some(booking) {
+      expect row.party == sample.bookings[booking].party
+    } else {
+      expect sample.bookings.any(booking => {
+        booking.party == row.party and is_here(booking, night) and suits(sample, booking, at)
+      })
+    }
+  }
+}
+
+fn check_headcount(sample: Lodge, run: Papers, party: Int, night: Int) {
+  for age in Age.all {
+    placed = rows_of(run, party, night).sum(row => heads(row.guests, age))
+    expect booked(sample, party, night, age) == placed + refused(run, party, night, age)
+  }
+
+  if booked(sample, party, night, :adult) == 0 { return }
+  for line in run.refusals {
+    if line.party == party and covers(line.nights, night) { expect line.guests.adults > 0 }
+  }
+}
+
+// A promise is either kept or reported once, and not both.
+fn check_promises(sample: Lodge, run: Papers, night: Int) {
+  lines = run.breaches.filter(line => covers(line.nights, night))
+  broken = sample.promises.filter(promise => {
+    is_here(sample.bookings[promise.booking], night)
+      and not is_in(sample, run, promise.booking, promise.cabin, night)
+  })
+
+  expect lines.map(line => (line.booking, line.cabin)).sorted()
+    == broken.map(promise => (promise.booking, promise.cabin)).sorted()
+  for line in lines {
+    expect line.party == sample.bookings[line.booking].party
+    first = promised_to(sample, line.cabin, night) else panic("it was promised")
+    if is_closed(sample, line.cabin, night) {
+      expect line.reason == "is closed for repair"
+    } else if first != line.booking {
+      expect line.reason == "was promised to {sample.bookings[first].reference} first"
+    } else {
+      expect line.reason.starts_with("is held empty")
+      expect not run.rows.any(row => row.cabin == line.cabin and covers(row.nights, night))
+    }
+  }
+}
+
+fn check_moves(sample: Lodge, run: Papers, party: Int, day: Int) {
+  lines = run.moves.filter(line => line.party == party and line.day == day)
+  (before, after) = (rows_of(run, party, day - 1), rows_of(run, party, day))
+  for line in lines {
+    expect line.from != line.to and line.guests.adults + line.guests.children > 0
+    expect line.bookings.all(at => sample.bookings[at].party == party)
+    expect line.bookings.any(at => is_in(sample, run, at, line.to, day))
+  }
+
+  // Staff make the listed moves. Whoever still has to give up a bed is going home, or is unplaced.
+  for age in Age.all {
+    var evicted = 0
+    for cabin in 0..sample.cabins.size {
+      had = before.filter(row => row.cabin == cabin).sum(row => heads(row.guests, age))
+      has = after.filter(row => row.cabin == cabin).sum(row => heads(row.guests, age))
+      left = lines.filter(line => line.from == cabin).sum(line => heads(line.guests, age))
+      came = lines.filter(line => line.to == cabin).sum(line => heads(line.guests, age))
+      expect left <= had and came <= has
+      evicted += max(had - left + came - has, 0)
+    }
+
+    departing = max(booked(sample, party, day - 1, age) - booked(sample, party, day, age), 0)
+    expect evicted <= departing + refused(run, party, day, age)
+  }
+
+  // A party that gives up one cabin and takes another, with everyone placed, gets a call.
+  if run.refusals.any(line => line.party == party) { return }
+  (given_up, taken) = (cabins_of(run, party, day - 1), cabins_of(run, party, day))
+  if not given_up.has_all(taken) and not taken.has_all(given_up) { expect not lines.is_empty() }
+}
+
+// Whether nobody has the cabin on this night, or a claim to it, apart from `party` itself.
+fn is_free(sample: Lodge, run: Papers, cabin: Int, night: Int, party: Size?) -> Bool {
+  not is_closed(sample, cabin, night)
+    and promised_to(sample, cabin, night) is none
+    and run.rows.all(
+      row => row.party == party or row.cabin != cabin or not covers(row.nights, night)
+    )
+}
+
+fn check_no_cabin_is_wasted(sample: Lodge, run: Papers, cabin: Int) {
+  layout = sample.cabins[cabin].beds
+  for line in run.refusals {
+    can_use = line.bookings.all(at => suits(sample, sample.bookings[at], cabin))
+      and (line.guests.adults > 1
+        or (line.guests.adults == 1 and line.guests.children < layout.places))
+    for night in line.nights.first..line.nights.end {
+      expect not (can_use and is_free(sample, run, cabin, night, none))
+    }
+  }
+
+  // A party with one booking and no promise doesn't move if it could have had this cabin
+  // throughout.
+  for line in run.moves {
+    [booking] = sample.bookings.filter(row => row.party == line.party) else continue
+    if sample.promises.any(row => sample.bookings[row.booking] == booking) { continue }
+    if suits(sample, booking, cabin) and layout.can_sleep(booking.guests) {
+      expect any night in booking.nights.first..booking.nights.end {
+        not is_free(sample, run, cabin, night, line.party)
+      }
+    }
+  }
+}
+
+fn check_upgrades(sample: Lodge, run: Papers, night: Int) {
+  for at, booking in sample.bookings {
+    for cabin, given in sample.cabins {
+      is_better = sample.categories[given.category].rank > sample.categories[booking.category].rank
+      listed = run.upgrades.count(
+        line => line.booking == at and line.cabin == cabin and covers(line.nights, night)
+      )
+      expect listed == if is_better and is_in(sample, run, at, cabin, night) { 1 } else { 0 }
+    }
+  }
+}
+
+fn guest_nights(guests: Guests, dates: Nights) -> Int {
+  (guests.adults + guests.children) * (dates.end - dates.first)
+}
+
+fn check_totals(sample: Lodge, run: Papers) {
+  sold = sample.bookings.sum(row => guest_nights(row.guests, row.nights))
+  placed = run.rows.sum(row => guest_nights(row.guests, row.nights))
+  unplaced = run.refusals.sum(line => guest_nights(line.guests, line.nights))
+  expect sold == placed + unplaced
+  expect run.summary[1].replace(",", "")
+    == "Guest nights: {sold} booked {placed} placed {unplaced} unplaced. Moves: {run.moves.size}."
+  expect run.summary[2]
+    == if run.calls.is_empty() {
+      "Nobody needs a call."
+    } else {
+      "{run.calls.size.with_noun("call")} to make, in order of arrival:"
+    }
+}
+
+// A call has to be made before the party's boat leaves, and staff have to be able to make it.
+fn check_headings(sample: Lodge, run: Papers) {
+  expect run.calls.map(call => call.arrival).is_sorted()
+  expect Set.of(run.calls.map(call => (call.party, call.arrival))).size == run.calls.size
+  for call in run.calls {
+    own = sample.bookings.filter(row => row.party == call.party)
+    last_day = call.days.max() else panic("a call is about something")
+    expect not own.any(row => is_here(row, call.arrival - 1))
+    expect call.days.all(day => day >= call.arrival)
+    expect every night in call.arrival..=last_day { own.any(row => is_here(row, night)) }
+    expect call.bookings.all(at => call.contacts.contains(sample.bookings[at].contact))
+    expect (call.contacts == "no contact given") == own.all(row => row.contact.is_empty())
+  }
+}
