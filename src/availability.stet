@@ -3,7 +3,7 @@
 import ./calendar { Calendar }
 import ./dividing
 import ./lodge { Lodge }
-import ./stays { Leg }
+import ./stays { Group }
 
 pub type Status = open | closed | held(promise: Size)
 
@@ -34,12 +34,12 @@ pub fn Availability.status(self, period: Size, cabin: Size) -> Status {
   @statuses[period * @cabin_count + cabin]
 }
 
-// Returns the cabins that are held for this leg and that it can fill. One that it has no adult for,
-// or that would part children from their last adult, stays held and empty.
-pub fn Availability.promised_to(self, lodge: Lodge, leg: Leg, period: Size) -> List<Size> {
+// Returns the cabins that are held for this group and that it can fill. One that it has no adult
+// for, or that would part children from their last adult, stays held and empty.
+pub fn Availability.promised_to(self, lodge: Lodge, group: Group, period: Size) -> List<Size> {
   var promises = List<Size>()
   for cabin in 0..@cabin_count {
-    if @status(period, cabin) is :held(at) and leg.bookings.has(lodge.promises[at].booking) {
+    if @status(period, cabin) is :held(at) and group.bookings.has(lodge.promises[at].booking) {
       promises.push(at)
     }
   }
@@ -47,7 +47,7 @@ pub fn Availability.promised_to(self, lodge: Lodge, leg: Leg, period: Size) -> L
   var cabins = List<Size>()
   for at in promises.sorted() {
     cabins.push(lodge.promises[at].cabin)
-    if dividing.housed_in(lodge.cabins, leg.guests, cabins) is none { _ = cabins.pop() }
+    if dividing.housed_in(lodge.cabins, group.guests, cabins) is none { _ = cabins.pop() }
   }
 
   cabins

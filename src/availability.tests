@@ -19,8 +19,8 @@ fn filled_by(guests: Guests) -> Text {
   var sample = lodge_of([(river, "2 bunks"), (river, "double"), (river, "double")])
   book(edit sample, 0, river, span(1, 2), guests)
   for cabin in [2, 1, 0] { sample.promises.push(Promise { booking: 0, cabin }) }
-  leg = Leg { guests, category: river, bookings: [0] }
-  "{Availability(sample, Calendar(sample)).promised_to(sample, leg, 0)}"
+  group = Group { strand: 0, guests, category: river, bookings: [0] }
+  "{Availability(sample, Calendar(sample)).promised_to(sample, group, 0)}"
 }
 
 test filled_by {

@@ -4,8 +4,17 @@ pub data Guests { adults: Size = 0, children: Size = 0 }
 
 pub fn Guests.total(self) -> Size { @adults + @children }
 
+pub fn Guests.plus(self, others: Guests) -> Guests {
+  Guests { adults: @adults + others.adults, children: @children + others.children }
+}
+
 pub fn Guests.without(self, others: Guests) -> Guests {
   Guests { adults: @adults - others.adults, children: @children - others.children }
+}
+
+// As many adults, and as many children, as both have.
+pub fn Guests.common(self, others: Guests) -> Guests {
+  Guests { adults: min(@adults, others.adults), children: min(@children, others.children) }
 }
 
 // How many people a cabin sleeps. A child can take any place, but an adult can't take a child bed.

@@ -1,4 +1,4 @@
-import ./lodge { Lodge }
+import ./lodge { Lodge, Promise }
 import ./samples { book, close, lodge_of, people, river, span }
 import ./search
 
@@ -23,8 +23,9 @@ test "a move is listed when two bookings run on as one" {
   book(edit sample, 0, river, span(3, 5), people(4))
   close(edit sample, 2, 1, 3)
   close(edit sample, 1, 3, 5)
+  sample.promises.push(Promise { booking: 0, cabin: 0 })
   expect changes_in(sample)
-    == [CabinChange { party: 0, day: 3, from: 1, to: 2, guests: people(2), bookings: [0, 1, 2] }]
+    == [CabinChange { party: 0, day: 3, from: 1, to: 2, guests: people(2), bookings: [1, 2] }]
 }
 
 test "it's no move when one party leaves as another arrives" {
@@ -33,5 +34,15 @@ test "it's no move when one party leaves as another arrives" {
   book(edit sample, 1, river, span(3, 5), people(2))
   close(edit sample, 0, 3, 5)
   close(edit sample, 1, 1, 3)
+  expect changes_in(sample) == []
+}
+
+test "nobody moves needlessly when two bookings run on as one, or one as two" {
+  var sample = lodge_of([(river, "double"), (river, "double"), (river, "double")])
+  (apart, together) = each((span(1, 3), span(3, 5)), (span(3, 5), span(1, 3)))
+  book(edit sample, 0, river, apart, people(2))
+  book(edit sample, 1, river, apart, people(2))
+  book(edit sample, 1, river, apart, people(2))
+  book(edit sample, 1, river, together, people(4))
   expect changes_in(sample) == []
 }

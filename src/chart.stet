@@ -3,6 +3,7 @@ import ./calendar { Periods }
 import ./dividing { Share }
 import ./moves
 import ./season { Season }
+import ./stays { Group }
 
 // Costs are compared field by field, so no number of upgrades is as bad as one move, and no number
 // of moves is as bad as one guest without a bed.
@@ -28,31 +29,40 @@ pub fn Cost.plus(self, other: Cost) -> Cost {
 pub data Lodging { legs: List<List<Share>> = [], move_count: Int = 0, cost: Cost = Cost {} }
 
 pub fn Lodging.new(season: Season, stay: Size, take legs: List<List<Share>>) -> Lodging {
-  var cost = Cost {}, move_count = 0, was_short = false
+  var cost = Cost {}, move_count = 0
+  booked = season.stays[stay].legs[..]
   for at, shares in legs {
-    leg = season.stays[stay].legs[at]
     night_count = season.calendar.nights_in(season.stays[stay].start + at).count()
-    unplaced = leg.guests.total() - dividing.headcount(shares).total()
-    cost.unplaced_nights += unplaced * night_count
+    for group in booked[at].groups {
+      unplaced = unplaced_of(group, shares)
+      cost.unplaced_nights += unplaced * night_count
+      if at > 0 and booked[at - 1].find(group.strand) is some(index) {
+        was_short = unplaced_of(booked[at - 1].groups[index], legs[at - 1]) > 0
+        if was_short != (unplaced > 0) { cost.upsets += 1 }
+      }
+    }
+
     cost.cabin_nights += shares.size * night_count
     for share in shares {
       // Only a promise leads to a lesser cabin, and that is no upgrade.
-      if season.upgrade_steps(leg.category, share.cabin) is some(steps) {
+      category = booked[at].group_of(share.strand).category
+      if season.upgrade_steps(category, share.cabin) is some(steps) {
         cost.upgrade_nights += steps * night_count
       }
     }
 
-    if at > 0 and was_short != (unplaced > 0) { cost.upsets += 1 }
     if at > 0 and legs[at - 1] != shares {
-      move_count += moves.between(legs[at - 1], shares).moves.size
+      move_count += moves.between(legs[at - 1], shares, booked[at].turnovers).size
     }
-
-    was_short = unplaced > 0
   }
 
   if cost.unplaced_nights > 0 { cost.upsets += 1 }
   cost.upsets += move_count
   Lodging { legs, move_count, cost }
+}
+
+fn unplaced_of(group: Group, shares: [Share]) -> Int {
+  group.guests.total() - dividing.headcount_of(shares, group.strand).total()
 }
 
 pub type Chart {

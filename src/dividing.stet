@@ -5,8 +5,8 @@
 import ./beds { Guests }
 import ./lodge { Cabin }
 
-// Some of a group's guests, and their cabin.
-pub data Share { cabin: Size, guests: Guests }
+// Some of a group's guests, and their cabin. The strand says which of its stay's groups it is.
+pub data Share { cabin: Size, guests: Guests, strand: Size = 0 }
 
 // The beds of several cabins together.
 data Space { cabins: Size, adult_places: Size, places: Size } where cabins <= adult_places <= places
@@ -93,6 +93,15 @@ pub fn headcount(shares: [Share]) -> Guests {
     adults: shares.sum(share => share.guests.adults),
     children: shares.sum(share => share.guests.children),
   }
+}
+
+pub fn headcount_of(shares: [Share], strand: Size) -> Guests {
+  var total = Guests {}
+  for share in shares {
+    if share.strand == strand { total = total.plus(share.guests) }
+  }
+
+  total
 }
 
 pub fn guests_in(shares: [Share], cabin: Size) -> Guests {

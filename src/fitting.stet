@@ -6,6 +6,7 @@ import ./chart { Chart, Lodging }
 import ./dividing { Share }
 import ./moves
 import ./season { Season }
+import ./stays { Leg }
 
 // The first three columns are what counts when cabins are compared. They are weighed from left to
 // right, and chance settles a tie. A stay that holds back leaves some cabins that it needs, which
@@ -40,31 +41,64 @@ pub fn fit(season: Season, chart: Chart, stay: Size, taste: Taste, edit rng: Rng
 
 type Fitter { season: read Season, chart: read Chart, stay: Size, taste: Taste }
 
-fn Fitter.guests(self, at: Size) -> Guests { @season.stays[@stay].legs[at].guests }
+// One group of the stay, by the position of its leg and its own position there.
+data Slot { leg: Size, group: Size }
+
+fn Fitter.legs(self) -> [Leg] { @season.stays[@stay].legs }
+
+fn Fitter.group(self, slot: Slot) -> read stays.Group { @legs()[slot.leg].groups[slot.group] }
+
+fn Fitter.promised(self, slot: Slot) -> [Size] {
+  @season.promised_cabins(@stay, slot.leg)[slot.group]
+}
 
 fn Fitter.fit_leg(self, at: Size, before: [Share], edit rng: Rng) -> List<Share> {
-  if @taste.staying_put and @can_carry_on(at, before) { return copy before }
-
-  (cabins, guests) = (@season.lodge.cabins[..], @guests(at))
-  largest = @season.stays[@stay].legs[at..].max_by(leg => leg.guests.total())?.guests else guests
-  var options = List<Size>()
-  for cabin in 0..cabins.size {
-    if @is_option(at, cabin) { options.push(cabin) }
+  leg = @legs()[at]
+  if leg.groups.size == 1 {
+    return @fit_group(Slot { leg: at, group: 0 }, before, [], edit rng)
   }
 
-  options.sort_by(cabin => @preference(at, cabin, before, largest, edit rng))
-  if @taste.holds_back { options.truncate(rng.below(guests.adults + 1)) }
-  var chosen = dividing.choose(cabins, guests, @season.promised_cabins(@stay, at), options)
-  var shares = dividing.divide(cabins, guests, chosen, before)
+  // Groups that gain guests go last, and so can take over the cabins that the others give up.
+  var order = List.filled_by(leg.groups.size, group => Size(group)), shares = List<Share>()
+  rng.shuffle(edit order)
+  for group in order.sorted_by(group => leg.gains_guests(leg.groups[group].strand)) {
+    shares.append(@fit_group(Slot { leg: at, group }, before, shares, edit rng))
+  }
+
+  shares.sorted_by(share => share.cabin)
+}
+
+// `taken` is what the leg's other groups have been given so far.
+fn Fitter.fit_group(
+  self,
+  slot: Slot,
+  before: [Share],
+  taken: [Share],
+  edit rng: Rng,
+) -> List<Share> {
+  (cabins, leg, group) = (@season.lodge.cabins[..], @legs()[slot.leg], @group(slot))
+  own = before.filter(share => share.strand == group.strand)
+  if @taste.staying_put and @can_carry_on(slot, own, taken) { return own }
+
+  var options = List<Size>()
+  for cabin in 0..cabins.size {
+    if @is_option(slot, cabin) and not has_cabin(taken, cabin) { options.push(cabin) }
+  }
+
+  largest = @largest_from(slot)
+  options.sort_by(cabin => @preference(slot, cabin, before, largest, edit rng))
+  if @taste.holds_back { options.truncate(rng.below(group.guests.adults + 1)) }
+  var chosen = dividing.choose(cabins, group.guests, @promised(slot), options)
+  var shares = @divide(slot, chosen, before)
 
   // A cabin that's no longer needed is still kept if that spares its guests a move.
   for share in before {
     if chosen.has(share.cabin) or not options.has(share.cabin) { continue }
+    if not @could_join(slot, share) { continue }
     wider = chosen + [share.cabin]
-    housed = dividing.housed_in(cabins, guests, wider) else continue
-    kept = dividing.divide(cabins, guests, wider, before)
-    spares_a_move =
-      moves.between(before, kept).moves.size < moves.between(before, shares).moves.size
+    housed = dividing.housed_in(cabins, group.guests, wider) else continue
+    kept = @divide(slot, wider, before)
+    spares_a_move = count_moves(leg, before, taken, kept) < count_moves(leg, before, taken, shares)
     if spares_a_move and housed.total() == dividing.headcount(shares).total() {
       chosen = wider
       shares = kept
@@ -74,24 +108,54 @@ fn Fitter.fit_leg(self, at: Size, before: [Share], edit rng: Rng) -> List<Share>
   shares
 }
 
-// Whether last night's arrangement houses everyone on this leg too, and keeps its promises.
-fn Fitter.can_carry_on(self, at: Size, before: [Share]) -> Bool {
-  promised = @season.promised_cabins(@stay, at)
-  dividing.headcount(before) == @guests(at)
-    and before.all(share => promised.has(share.cabin) or @is_option(at, share.cabin))
-    and promised.all(cabin => before.any(share => share.cabin == cabin))
+fn count_moves(leg: Leg, before: [Share], taken: [Share], shares: [Share]) -> Size {
+  moves.between(before, taken + shares, leg.turnovers).size
 }
 
-fn Fitter.is_option(self, at: Size, cabin: Size) -> Bool {
-  stay = @season.stays[@stay]
-  @chart.is_free(@season, stay.start + at, cabin)
-    and @season.upgrade_steps(stay.legs[at].category, cabin) is not none
+fn has_cabin(shares: [Share], cabin: Size) -> Bool { shares.any(share => share.cabin == cabin) }
+
+fn Fitter.divide(self, slot: Slot, chosen: [Size], before: [Share]) -> List<Share> {
+  group = @group(slot)
+  var shares = dividing.divide(@season.lodge.cabins, group.guests, chosen, before)
+  for edit share in shares { share.strand = group.strand }
+  shares
 }
 
-// Cabins with lower keys are offered first. `largest` is the most guests that the stay will have.
+// Whether the guests who had this share last night may be in the slot's group now.
+fn Fitter.could_join(self, slot: Slot, share: Share) -> Bool {
+  (leg, strand) = (@legs()[slot.leg], @group(slot).strand)
+  share.strand == strand or (leg.gains_guests(strand) and leg.loses_guests(share.strand))
+}
+
+// The most guests that the group's strand will have.
+fn Fitter.largest_from(self, slot: Slot) -> Guests {
+  var largest = @group(slot).guests
+  for leg in @legs()[slot.leg + 1..] {
+    index = leg.find(@group(slot).strand) else break
+    if leg.groups[index].guests.total() > largest.total() { largest = leg.groups[index].guests }
+  }
+
+  largest
+}
+
+// Whether last night's arrangement houses the whole group on this leg too, and keeps its promises.
+fn Fitter.can_carry_on(self, slot: Slot, own: [Share], taken: [Share]) -> Bool {
+  promised = @promised(slot)
+  dividing.headcount(own) == @group(slot).guests
+    and own.all(share => promised.has(share.cabin) or @is_option(slot, share.cabin))
+    and own.all(share => not has_cabin(taken, share.cabin))
+    and promised.all(cabin => has_cabin(own, cabin))
+}
+
+fn Fitter.is_option(self, slot: Slot, cabin: Size) -> Bool {
+  @chart.is_free(@season, @season.stays[@stay].start + slot.leg, cabin)
+    and @season.upgrade_steps(@group(slot).category, cabin) is not none
+}
+
+// Cabins with lower keys are offered first. `largest` is the most guests that the group will have.
 fn Fitter.preference(
   self,
-  at: Size,
+  slot: Slot,
   cabin: Size,
   before: [Share],
   largest: Guests,
@@ -101,36 +165,61 @@ fn Fitter.preference(
   layout = @season.lodge.cabins[cabin].beds
   sleeps_all = layout.can_sleep(largest)
   if @taste.staying_put {
-    key[0] = if before.any(share => share.cabin == cabin) { 0 } else { 1 }
-    key[1] = -@reach(at, cabin)
+    key[0] = @distance(slot, cabin, before)
+    key[1] = -@reach(slot, cabin)
   }
 
   if @taste.one_cabin and not sleeps_all { key[2] = 1 }
   if @taste.economy {
-    key[3] = @season.upgrade_steps(@season.stays[@stay].legs[at].category, cabin)
-      else panic("an option is suitable")
+    key[3] = @season.upgrade_steps(@group(slot).category, cabin) else panic("an option is suitable")
 
     // The smallest cabin that sleeps everyone, or else the largest.
     key[4] = if sleeps_all { 0 } else { 1 }
     key[5] = if sleeps_all { layout.places } else { -layout.places }
-    key[6] = @loose_ends(at, cabin)
+    key[6] = @loose_ends(slot.leg, cabin)
   }
 
   key
 }
 
-// For how many legs, from this one on, guests could remain in the cabin.
-fn Fitter.reach(self, at: Size, cabin: Size) -> Size {
-  var end = at
-  while end < @season.stays[@stay].legs.size and @is_useful(end, cabin) { end += 1 }
-  end - at
+// A cabin that the group's guests are in comes first, and one that another group may want to keep
+// comes last.
+fn Fitter.distance(self, slot: Slot, cabin: Size, before: [Share]) -> Int {
+  share = before.first_where(share => share.cabin == cabin) else return 1
+  if @could_join(slot, share) { return 0 }
+  if @legs()[slot.leg].find(share.strand) is none { 1 } else { 2 }
 }
 
-fn Fitter.is_useful(self, at: Size, cabin: Size) -> Bool {
-  (cabins, guests) = (@season.lodge.cabins[..], @guests(at))
-  promised = @season.promised_cabins(@stay, at)
+// For how many legs, from this one on, guests could remain in the cabin.
+fn Fitter.reach(self, slot: Slot, cabin: Size) -> Size {
+  if not @is_useful(slot, cabin) { return 0 }
+  var last = slot
+  while @successor(last, cabin) is some(next) { last = next }
+  last.leg + 1 - slot.leg
+}
+
+// The group in which a slot's guests could keep the cabin for one more leg.
+fn Fitter.successor(self, slot: Slot, cabin: Size) -> Slot? {
+  (at, strand) = (slot.leg + 1, @group(slot).strand)
+  leg = try @legs().get(at)
+  if leg.find(strand) is some(group) and @is_useful(Slot { leg: at, group }, cabin) {
+    return Slot { leg: at, group }
+  }
+
+  if not leg.loses_guests(strand) { return none }
+  for group, heir in leg.groups {
+    if leg.gains_guests(heir.strand) and @is_useful(Slot { leg: at, group }, cabin) {
+      return Slot { leg: at, group }
+    }
+  }
+
+  none
+}
+
+fn Fitter.is_useful(self, slot: Slot, cabin: Size) -> Bool {
+  (cabins, guests, promised) = (@season.lodge.cabins[..], @group(slot).guests, @promised(slot))
   if promised.has(cabin) { return true }
-  @is_option(at, cabin)
+  @is_option(slot, cabin)
     and (guests.adults > 1 or cabins[cabin].beds.can_sleep(guests))
     and (promised.is_empty() or dividing.housed_in(cabins, guests, promised) != guests)
 }

@@ -194,3 +194,35 @@ test "no plan for couples could have fewer moves" (seed: u32) {
   run = judged(sample)
   expect fewest_moves(sample) == if run.refusals.is_empty() { run.moves.size } else { none }
 }
+
+// One party's guests, as so many couples for each of its bookings before and after it regroups.
+const regroupings: List<(List<Size>, List<Size>)> = [
+  ([1, 1], [2]),
+  ([2], [1, 1]),
+  ([1, 2], [3]),
+  ([3], [1, 1, 1]),
+]
+
+test "no plan could have fewer moves for a party whose bookings merge or split" (seed: u32) {
+  set_time_limit(120s)
+  var rng = random.new(seed)
+  var sample = any_lodge(edit rng, 5, ["double"]), couples = copy sample
+  for party in 1..3 {
+    (category, dates) = (Size(rng.below(2)), any_nights(edit rng))
+    book(edit sample, party, category, dates, people(2))
+    book(edit couples, party, category, dates, people(2))
+  }
+
+  // The same guests, booked as couples who stay throughout, need just as many moves.
+  (before, after) = regroupings[rng.below(regroupings.size)]
+  day = rng.between(1, night_count - 1)
+  for size in before { book(edit sample, 0, 0, span(0, day), people(2 * size)) }
+  for size in after {
+    book(edit sample, 0, 0, span(day, night_count), people(2 * size))
+  }
+
+  for _ in 0..before.sum() { book(edit couples, 0, 0, span(0, night_count), people(2)) }
+
+  run = judged(sample)
+  expect fewest_moves(couples) == if run.refusals.is_empty() { run.moves.size } else { none }
+}

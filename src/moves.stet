@@ -2,46 +2,70 @@
 // possible are taken to have stayed where they were.
 import ./beds { Guests }
 import ./dividing { Share }
+import ./stays { Turnover }
 
-pub data Move { from: Size, to: Size, guests: Guests }
+// `strands` has the strand that some of the guests were in, and the one that they are in now.
+pub data Move { from: Size, to: Size, guests: Guests, strands: List<(Size, Size)> }
 
-// `left` and `came` are the guests who gave up a cabin or took one without moving.
-pub data Changeover { moves: List<Move> = [], left: List<Share> = [], came: List<Share> = [] }
+// The ways in which last night's guests are matched with tonight's, from the likeliest down. A
+// cabin's guests are kept together where they can be.
+table Pairing    | same_cabin: Bool | same_strand: Bool | whole_share: Bool {
+  stayed         | true             | true              | false
+  stayed_as_new  | true             | false             | false
+  all_moved      | false            | true              | true
+  some_moved     | false            | true              | false
+  all_passed_on  | false            | false             | true
+  some_passed_on | false            | false             | false
+}
 
-pub fn between(before: [Share], after: [Share]) -> Changeover {
-  var left = copy before, came = copy after, moves = List<Move>()
-  for edit source in left {
-    for edit target in came {
-      if source.cabin == target.cabin { _ = pair_off(edit source.guests, edit target.guests) }
-    }
-  }
-
-  // A cabin's guests are kept together where they can be.
-  for exact in [true, false] {
+pub fn between(before: [Share], after: [Share], turnovers: [Turnover] = []) -> List<Move> {
+  var left = copy before, came = copy after, allowed = copy turnovers, moves = List<Move>()
+  for pairing in Pairing.all {
+    if turnovers.is_empty() and not pairing.same_strand { continue }
     for edit source in left {
+      if source.guests.total() == 0 { continue }
       for edit target in came {
-        if exact and source.guests != target.guests { continue }
-        guests = pair_off(edit source.guests, edit target.guests)
-        if guests.total() > 0 {
-          moves.push(Move { from: source.cabin, to: target.cabin, guests })
+        if not pairing.fits(source, target) { continue }
+        var guests = source.guests.common(target.guests)
+        if not pairing.same_strand {
+          guests = hand_over(edit allowed, source.strand, target.strand, guests)
         }
+
+        source.guests = source.guests.without(guests)
+        target.guests = target.guests.without(guests)
+        if guests.total() > 0 and not pairing.same_cabin { add(edit moves, source, target, guests) }
       }
     }
   }
 
-  left.retain(share => share.guests.total() > 0)
-  came.retain(share => share.guests.total() > 0)
-  Changeover { moves, left, came }
+  moves
 }
 
-// Takes as many guests from both as they have in common, and returns those.
-fn pair_off(edit one: Guests, edit other: Guests) -> Guests {
-  common = Guests {
-    adults: min(one.adults, other.adults),
-    children: min(one.children, other.children),
-  }
+fn Pairing.fits(self, source: Share, target: Share) -> Bool {
+  (source.cabin == target.cabin) == @same_cabin
+    and (source.strand == target.strand) == @same_strand
+    and (source.guests == target.guests or not @whole_share)
+}
 
-  one = one.without(common)
-  other = other.without(common)
-  common
+// No more guests pass between two strands than one has lost and the other has gained. Returns
+// those of the offered guests who can, and takes them off both counts.
+fn hand_over(edit allowed: List<Turnover>, from: Size, to: Size, offered: Guests) -> Guests {
+  source = allowed.find_where(change => change.strand == from) else return Guests {}
+  target = allowed.find_where(change => change.strand == to) else return Guests {}
+  guests = offered.common(allowed[source].leaving).common(allowed[target].joining)
+  allowed[source].leaving = allowed[source].leaving.without(guests)
+  allowed[target].joining = allowed[target].joining.without(guests)
+  guests
+}
+
+// All who go from one cabin to the same other make one move.
+fn add(edit moves: List<Move>, source: Share, target: Share, guests: Guests) {
+  (from, to) = (source.cabin, target.cabin)
+  link = (source.strand, target.strand)
+  if edit moves.first_where(move => move.from == from and move.to == to) is some(move) {
+    move.guests = move.guests.plus(guests)
+    move.strands.push(link)
+  } else {
+    moves.push(Move { from, to, guests, strands: [link] })
+  }
 }

@@ -36,67 +36,76 @@ fn propose(lodge: Lodge) -> Plan {
 // A row runs for as long as the same guests are in the same cabin.
 fn placements_of(season: Season, chart: Chart, at: Size) -> List<Placement> {
   stay = season.stays[at]
-  var rows = List<Placement>()
+  var rows = List<(Size, Placement)>()
   for index, leg in stay.legs {
     nights = season.calendar.nights_in(stay.start + index)
     for share in chart.lodgings[at].legs[index] {
-      if edit rows.last_where(row => row.cabin == share.cabin) is some(row)
-          and row.nights.end == nights.first
-          and row.guests == share.guests {
+      bookings = leg.group_of(share.strand).bookings[..]
+      if edit rows.last_where(((_, row)) => row.cabin == share.cabin) is some((strand, row))
+          and (strand, row.nights.end, row.guests) == (share.strand, nights.first, share.guests) {
         row.nights.end = nights.end
-        for booking in leg.bookings { row.bookings.push_unique(booking) }
+        for booking in bookings { row.bookings.push_unique(booking) }
       } else {
-        rows.push(Placement {
-          party: stay.party,
-          cabin: share.cabin,
-          nights,
-          guests: share.guests,
-          bookings: leg.bookings,
-        })
+        rows.push(
+          (
+            share.strand,
+            Placement {
+              party: stay.party,
+              cabin: share.cabin,
+              nights,
+              guests: share.guests,
+              bookings,
+            },
+          )
+        )
       }
     }
   }
 
-  rows
+  rows.map(((_, row)) => row)
 }
 
 fn unplaced_of(season: Season, chart: Chart, at: Size) -> List<Unplaced> {
   stay = season.stays[at]
-  var rows = List<Unplaced>()
+  var rows = List<(Size, Unplaced)>()
   for index, leg in stay.legs {
-    guests = leg.guests.without(dividing.headcount(chart.lodgings[at].legs[index]))
-    if guests.total() == 0 { continue }
     nights = season.calendar.nights_in(stay.start + index)
-    reason = shortage(season, at, index)
-    if edit rows.last() is some(row)
-        and (row.nights.end, row.guests, row.reason) == (nights.first, guests, reason) {
-      row.nights.end = nights.end
-      for booking in leg.bookings { row.bookings.push_unique(booking) }
-    } else {
-      rows.push(Unplaced { party: stay.party, nights, guests, reason, bookings: leg.bookings })
+    for position, group in leg.groups {
+      housed = dividing.headcount_of(chart.lodgings[at].legs[index], group.strand)
+      guests = group.guests.without(housed)
+      if guests.total() == 0 { continue }
+      reason = shortage(season, at, index, position)
+      if edit rows.last_where(((strand, _)) => strand == group.strand) is some((_, row))
+          and (row.nights.end, row.guests, row.reason) == (nights.first, guests, reason) {
+        row.nights.end = nights.end
+        for booking in group.bookings { row.bookings.push_unique(booking) }
+      } else {
+        row = Unplaced { party: stay.party, nights, guests, reason, bookings: group.bookings }
+        rows.push((group.strand, row))
+      }
     }
   }
 
-  rows
+  rows.map(((_, row)) => row)
 }
 
-fn shortage(season: Season, stay: Size, index: Size) -> Shortage {
-  leg = season.stays[stay].legs[index]
-  if leg.guests.adults == 0 { return :no_adult }
+fn shortage(season: Season, stay: Size, index: Size, position: Size) -> Shortage {
+  group = season.stays[stay].legs[index].groups[position]
+  if group.guests.adults == 0 { return :no_adult }
 
-  (cabins, promised) = (season.lodge.cabins[..], season.promised_cabins(stay, index))
+  (cabins, promised) = (season.lodge.cabins[..], season.promised_cabins(stay, index)[position][..])
   var suitable = List<Size>()
   for cabin in 0..cabins.size {
-    if season.upgrade_steps(leg.category, cabin) is not none and not promised.has(cabin) {
+    if season.upgrade_steps(group.category, cabin) is not none and not promised.has(cabin) {
       suitable.push(cabin)
     }
   }
 
-  if dividing.most_housed(cabins, leg.guests, [], promised + suitable) < leg.guests.total() {
+  if dividing.most_housed(cabins, group.guests, [], promised + suitable) < group.guests.total() {
     return :no_fit
   }
 
-  if dividing.most_housed(cabins, leg.guests, promised, suitable) < leg.guests.total() {
+  if dividing.most_housed(cabins, group.guests, promised, suitable) < group.guests.total() {
     return :promise_too_small
   }
 
@@ -129,8 +138,13 @@ fn breaches_of(season: Season, chart: Chart, promise: Size) -> List<BrokenPromis
 fn obstacle(season: Season, chart: Chart, at: Size, period: Size) -> Obstacle? {
   promise = season.lodge.promises[at]
   if chart.holder(period, promise.cabin) is some(holder) {
-    stay = season.stays[holder]
-    if stay.legs[period - stay.start].bookings.has(promise.booking) { return none }
+    index = period - season.stays[holder].start
+    leg = season.stays[holder].legs[index]
+    is_kept = chart.lodgings[holder].legs[index].any(share => {
+      share.cabin == promise.cabin and leg.group_of(share.strand).bookings.has(promise.booking)
+    })
+
+    if is_kept { return none }
   }
 
   match season.availability.status(period, promise.cabin) {

@@ -4,6 +4,7 @@
 import random { Rng }
 import ./calendar { Periods }
 import ./chart { Chart, Cost, Lodging }
+import ./draft
 import ./fitting { Taste }
 import ./season { Season }
 
@@ -11,10 +12,11 @@ import ./season { Season }
 const tries_if_upset = 3000
 const tries_if_upgraded = 300
 
-// How many legs may be refitted in all. A badly overbooked lodge would otherwise take hours, for
+// How many groups may be refitted in all. A badly overbooked lodge would otherwise take hours, for
 // very little gain. This isn't a time limit, so that a slow computer gives the same import.
 const base_effort = 500_000
 const effort_per_stay = 1000
+const draft_share = 4  // A draft gets this many times the effort that mending it does.
 
 // How many other cabins a try may clear, and for how many periods on either side of the stay.
 const max_cabins = 5
@@ -40,31 +42,57 @@ type Search {
 }
 
 pub fn arrange(season: Season) -> Chart {
-  // The seed is fixed, so that the same files always give the same import.
-  var search = Search { season, chart: Chart(season), rng: random.new(1) }
+  if not season.stays.any(stay => stay.is_tangled()) { return arrange_untangled(season) }
 
-  for stay in 0..season.stays.size {
-    search.ideals.push(fitting.best_fit(season, search.chart, stay, edit search.rng).cost)
-  }
+  // A large tangle is seldom improved by refitting all of it. So its strands are first arranged
+  // one by one, and the search then only has to mend what that overlooks.
+  simpler = season.draft()
+  var search = Search(season)
+  search.chart = draft.carry_over(simpler, arrange_untangled(simpler), season)
+  search.improve(:tangles)
+  search.finish()
+  take search.chart
+}
 
+fn arrange_untangled(season: Season) -> Chart {
+  var search = Search(season)
   for stay in 0..season.stays.size {
     search.chart.put(season, stay, fitting.best_fit(season, search.chart, stay, edit search.rng))
   }
 
   search.improve(:everything)
   search.improve(:moves)
-
-  // This comes last, so that nobody is left without a cabin that a rework has freed.
-  while search.settle_all() {}
+  search.finish()
   take search.chart
 }
 
+fn Search.new(season: Season) -> Search {
+  // The seed is fixed, so that the same files always give the same import.
+  var search = Search { season, chart: Chart(season), rng: random.new(1) }
+  for at, stay in season.stays {
+    cost = fitting.best_fit(season, search.chart, at, edit search.rng).cost
+
+    // A tangle's first fit may be far from its best, so it is held to a perfect one.
+    search.ideals.push(
+      if stay.is_tangled() { Cost { cabin_nights: cost.cabin_nights } } else { cost }
+    )
+  }
+
+  search
+}
+
+// This comes last, so that nobody is left without a cabin that a rework has freed.
+fn Search.finish(edit self) {
+  while @settle_all() {}
+}
+
 // Finding beds makes moves as it goes, so those get a turn of their own afterward.
-type Aim = everything | moves
+type Aim = everything | moves | tangles
 
 fn Search.improve(edit self, aim: Aim) {
   @tries = List.filled(@season.stays.size, 0)
   var effort_left = base_effort + effort_per_stay * @season.stays.size, has_tried = true
+  if aim is :tangles { effort_left /= draft_share }
   while effort_left > 0 and has_tried {
     has_tried = false
     for stay in 0..@season.stays.size {
@@ -77,6 +105,7 @@ fn Search.improve(edit self, aim: Aim) {
 }
 
 fn Search.tries_deserved(self, stay: Size, aim: Aim) -> Int {
+  if aim is :tangles and not @season.stays[stay].is_tangled() { return 0 }
   (cost, ideal) = (@chart.lodgings[stay].cost, @ideals[stay])
   if @chart.lodgings[stay].move_count > 0 { return tries_if_upset }
   if aim is :moves { return 0 }
@@ -86,7 +115,7 @@ fn Search.tries_deserved(self, stay: Size, aim: Aim) -> Int {
 
 // Refits a stay and some of its neighbors, and undoes that if it's worse. A change that is just as
 // good is kept, since a move may have to pass through several stays before it can be removed.
-// Returns how many legs were refitted.
+// Returns how many groups were refitted, over all their legs.
 fn Search.rework(edit self, target: Size) -> Int {
   window = @window_around(target)
   var group = @neighbors(target, window)
@@ -117,7 +146,7 @@ fn Search.rework(edit self, target: Size) -> Int {
     for at, stay in group { @chart.put(@season, stay, before[at]) }
   }
 
-  group.sum(stay => @season.stays[stay].legs.size)
+  group.sum(stay => @season.stays[stay].legs.sum(leg => leg.groups.size))
 }
 
 // Either part of the stay, or all of it with a margin.
@@ -168,7 +197,8 @@ fn Search.add_holders(self, edit group: List<Size>, cabin: Size, window: Periods
 // Picks a cabin that the stay could use, and more often one of its own category than an upgrade.
 fn Search.cabin_for(edit self, stay: Size) -> Size? {
   legs = @season.stays[stay].legs[..]
-  category = legs[@rng.below(legs.size)].category
+  groups = legs[@rng.below(legs.size)].groups[..]
+  category = groups[if groups.size > 1 { @rng.below(groups.size) } else { 0 }].category
   may_upgrade = @rng.chance(0.5)
   var suitable = List<Size>()
   for cabin in 0..@season.lodge.cabins.size {

@@ -9,19 +9,27 @@ pub type Season {
   pub readonly calendar: Calendar,
   pub readonly availability: Availability,
   pub readonly stays: List<Stay>,
-  promised: List<List<List<Size>>>,  // by stay, and then by leg
-  present: List<List<Size>>,         // the stays in each period
-  levels: List<Size>,                // for each category, how many different ranks are below it
+  promised: List<List<List<List<Size>>>>,  // by stay, leg and group
+  present: List<List<Size>>,  // the stays in each period
+  levels: List<Size>,  // for each category, how many different ranks are below it
 }
 
 pub fn Season.new(lodge: Lodge) -> Season {
   periods = Calendar(lodge)
+  season_of(lodge, periods, stays.join(lodge, periods))
+}
+
+// A simpler problem, in which no stay is tangled.
+pub fn Season.draft(self) -> Season {
+  season_of(@lodge, @calendar, stays.separate(@lodge, @calendar))
+}
+
+fn season_of(lodge: Lodge, periods: Calendar, take joined: List<Stay>) -> Season {
   available = Availability(lodge, periods)
-  joined = stays.join(lodge, periods)
   promised = joined.map(stay => {
     List.filled_by(
       stay.legs.size,
-      at => available.promised_to(lodge, stay.legs[at], stay.start + at),
+      at => stay.legs[at].groups.map(group => available.promised_to(lodge, group, stay.start + at)),
     )
   })
 
@@ -45,8 +53,8 @@ pub fn Season.new(lodge: Lodge) -> Season {
 
 pub fn Season.stays_in(self, period: Size) -> [Size] { @present[period] }
 
-// The cabins that this leg of a stay has to use.
-pub fn Season.promised_cabins(self, stay: Size, leg: Size) -> [Size] { @promised[stay][leg] }
+// The cabins that each group has to use on this leg of a stay.
+pub fn Season.promised_cabins(self, stay: Size, leg: Size) -> [List<Size>] { @promised[stay][leg] }
 
 // Returns how many steps the cabin is above the category, or none if it isn't good enough.
 pub fn Season.upgrade_steps(self, category: Size, cabin: Size) -> Size? {

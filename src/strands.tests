@@ -1,11 +1,13 @@
 import ./lodge { Promise }
 import ./samples { book, garden, lodge_of, people, river, span }
 
-fn stays_of(sample: Lodge) -> List<Stay> { join(sample, Calendar(sample)) }
+fn strands_of(sample: Lodge) -> List<Strand> {
+  by_party(sample, Calendar(sample)).values().flat_map(own => copy own)
+}
 
-// For each stay, the bookings of each leg.
+// For each strand, the bookings of each period.
 fn joined(sample: Lodge) -> Text {
-  "{stays_of(sample).map(stay => stay.legs.map(leg => leg.bookings))}"
+  "{strands_of(sample).map(strand => strand.groups.map(group => group.bookings))}"
 }
 
 test "back-to-back bookings are joined, in whatever order they are listed" {
@@ -13,7 +15,7 @@ test "back-to-back bookings are joined, in whatever order they are listed" {
   book(edit sample, 0, garden, span(30, 40), people(3))
   book(edit sample, 0, river, span(1, 30), people(2))
   expect joined(sample) == "[[[1], [0]]]"
-  expect stays_of(sample)[0].legs.map(leg => (leg.guests, leg.category))
+  expect strands_of(sample)[0].groups.map(group => (group.guests, group.category))
     == [(people(2), river), (people(3), garden)]
 }
 
@@ -43,8 +45,8 @@ test "children booked on their own join their party's adults while those are the
   book(edit sample, 0, river, span(2, 4), people(0, 2))
   book(edit sample, 1, river, span(3, 4), people(2))
   expect joined(sample) == "[[[0], [0, 1]], [[1]], [[2]]]"
-  expect stays_of(sample)[0].legs[1]
-    == Leg { guests: people(2, 2), category: river, bookings: [0, 1] }
+  expect strands_of(sample)[0].groups[1]
+    == Group { guests: people(2, 2), category: river, bookings: [0, 1] }
 }
 
 test "children join the adults who stay longest, and then those with fewest children to mind" {
@@ -56,7 +58,7 @@ test "children join the adults who stay longest, and then those with fewest chil
   expect joined(sample) == "[[[0]], [[1], [1]], [[2, 3], [2, 3]]]"
 }
 
-test "children with no adult make one stay, however others' dates cut it up" {
+test "children with no adult make one strand, however others' dates cut it up" {
   var sample = lodge_of([])
   book(edit sample, 0, river, span(1, 4), people(0, 2))
   book(edit sample, 1, river, span(2, 3), people(2))

@@ -1,0 +1,155 @@
+// Joins a party's back-to-back bookings into strands, so that its guests can keep their cabins.
+// Bookings that run side by side were sold as separate rooms, and remain separate strands.
+import ./beds { Guests }
+import ./calendar { Calendar, Periods }
+import ./lodge { Booking, Lodge }
+
+// A strand's guests in one period. The first booking is the adults', and any others are for
+// children alone.
+pub data Group { guests: Guests, category: Size, bookings: List<Size> }
+
+// There is a group for each period from `start` on.
+pub data Strand { start: Size, groups: List<Group> }
+
+pub fn Strand.periods(self) -> Periods { Periods { first: @start, end: @start + @groups.size } }
+
+pub fn Strand.guests_in(self, period: Int) -> Guests {
+  @groups.get(period - @start)?.guests else Guests {}
+}
+
+pub fn by_party(lodge: Lodge, calendar: Calendar) -> Map<Size, List<Strand>> {
+  by_arrival = List
+    .filled_by(lodge.bookings.size, at => Size(at))
+    .sorted_by(at => lodge.bookings[at].nights.first)
+  var all = Map<Size, List<Strand>>()
+  for party, bookings in by_arrival.group_by(at => lodge.bookings[at].party) {
+    all[party] = join(lodge, calendar, bookings)
+  }
+
+  all
+}
+
+// The bookings are one party's, in order of arrival.
+fn join(lodge: Lodge, calendar: Calendar, bookings: [Size]) -> List<Strand> {
+  var own = List<Strand>()
+  for chain in chains(lodge, bookings.filter(at => lodge.bookings[at].guests.adults > 0)) {
+    own.push(strand_for(lodge, calendar, chain))
+  }
+
+  for booking in bookings.filter(at => lodge.bookings[at].guests.adults == 0) {
+    add_children(edit own, lodge, calendar, booking)
+  }
+
+  own
+}
+
+// Links one party's bookings, which are in order of arrival, into lists that run back to back.
+fn chains(lodge: Lodge, bookings: [Size]) -> List<List<Size>> {
+  var linked = List<List<Size>>()
+  for arrivals in bookings.chunks_by(at => lodge.bookings[at].nights.first) {
+    day = lodge.bookings[arrivals[0]].nights.first
+    var pairs = List<(Size, Size)>(), unlinked = Set.of(arrivals)
+    for at, chain in linked {
+      if lodge.bookings[last_of(chain)].nights.end == day {
+        for booking in arrivals { pairs.push((at, booking)) }
+      }
+    }
+
+    pairs.sort_by(((at, booking)) => differences(lodge, last_of(linked[at]), booking))
+    for (at, booking) in pairs {
+      if unlinked.has(booking) and lodge.bookings[last_of(linked[at])].nights.end == day {
+        linked[at].push(booking)
+        _ = unlinked.swap_remove(booking)
+      }
+    }
+
+    for booking in arrivals {
+      if unlinked.has(booking) { linked.push([booking]) }
+    }
+  }
+
+  linked
+}
+
+fn last_of(chain: [Size]) -> Size { chain[chain.size - 1] }
+
+// When several of a party's bookings end as several begin, those that differ least are taken to be
+// the same people.
+fn differences(lodge: Lodge, ending: Size, starting: Size) -> (Bool, Bool, Bool, Bool) {
+  cabins = lodge.promises.filter(promise => promise.booking == ending).map(promise => promise.cabin)
+  same_cabin =
+    lodge.promises.any(promise => promise.booking == starting and cabins.has(promise.cabin))
+  (one, other) = (lodge.bookings[ending], lodge.bookings[starting])
+  (
+    not same_cabin,
+    one.contact != other.contact,
+    one.guests != other.guests,
+    one.category != other.category,
+  )
+}
+
+fn strand_for(lodge: Lodge, calendar: Calendar, chain: [Size]) -> Strand {
+  first = lodge.bookings[chain[0]]
+  var strand = Strand { start: calendar.periods_of(first.nights).first, groups: [] }
+  for booking in chain {
+    periods = calendar.periods_of(lodge.bookings[booking].nights)
+    strand.groups.grow_by(periods.end - periods.first, group_for(lodge, booking))
+  }
+
+  strand
+}
+
+fn group_for(lodge: Lodge, at: Size) -> Group {
+  Group { guests: lodge.bookings[at].guests, category: lodge.bookings[at].category, bookings: [at] }
+}
+
+// Children who were booked a room of their own join one of their party's strands, so that its
+// adults can be shared out. On nights when there is none, they make a strand that can't be placed.
+fn add_children(edit own: List<Strand>, lodge: Lodge, calendar: Calendar, at: Size) {
+  booking = lodge.bookings[at]
+  periods = calendar.periods_of(booking.nights)
+  var period = periods.first
+  while period < periods.end {
+    rest = Periods { first: period, end: periods.end }
+    if own.find_max_by(strand => hosting(strand, rest)) is some(host)
+        and hosting(own[host], rest).0 > 0 {
+      edit strand = own[host]
+      while period < min(periods.end, strand.periods().end) {
+        strand.groups[period - strand.start].add_children(lodge, at)
+        period += 1
+      }
+    } else {
+      group = group_for(lodge, at)
+      if edit own.last() is some(alone)
+          and alone.groups[0] == group
+          and alone.periods().end == period {
+        alone.groups.push(group)
+      } else {
+        own.push(Strand { start: period, groups: [group] })
+      }
+
+      period += 1
+    }
+  }
+}
+
+// How well a strand suits children who need adults for these periods: for how many of them, from
+// the first on, it has adults, and then how far those outnumber its children.
+fn hosting(strand: Strand, wanted: Periods) -> (Int, Int) {
+  group = strand.groups.get(wanted.first - strand.start) else return (0, 0)
+  if group.guests.adults == 0 { return (0, 0) }
+  (
+    min(wanted.end, strand.periods().end) - wanted.first,
+    group.guests.adults - group.guests.children,
+  )
+}
+
+// The group takes the higher of the two categories, so that nobody gets less than they booked.
+fn Group.add_children(edit self, lodge: Lodge, at: Size) {
+  booking = lodge.bookings[at]
+  @guests.children += booking.guests.children
+  @bookings.push(at)
+  if lodge.categories[booking.category].rank > lodge.categories[@category].rank {
+    @category = booking.category
+  }
+}
