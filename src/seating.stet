@@ -1,0 +1,187 @@
+// Gives out the beds in a party's cabins for one night, when some of its children were booked with
+// no adult. Each cabin is one group's, which is its host, and those children may sleep in any.
+import ./beds { Guests }
+import ./dividing { Share }
+import ./lodge { Lodge }
+import ./stays { Group }
+
+// A cabin, and the position of the group whose adults are in it.
+pub data Room { cabin: Size, host: Size }
+
+// `promised` has the cabins that each group has to be in. One that was promised to children alone
+// is in their host's list too.
+pub data Household { lodge: read Lodge, groups: [Group], promised: [List<Size>] }
+
+// Houses as many guests as the rooms can, and leaves them where they were `before` if it can.
+// Returns none if a room has no adult, a promise isn't kept, or children would be left over alone.
+pub fn Household.seat(self, rooms: [Room], before: [Share] = []) -> List<Share>? {
+  var seating = try Seating.start(self, rooms, before)
+
+  // Whoever is given a bed keeps one, so those who go first are the last to be left over.
+  for at, group in @groups {
+    if group.guests.adults > 0 { seating.seat_all(Kind { group: at, is_adult: false }, 0) }
+  }
+
+  var minders = 0
+  for at, group in @groups {
+    if group.guests.adults > 0 { continue }
+    seating.seat_all(Kind { group: at, is_adult: false }, 0)
+    if seating.waiting[at].children > 0 { minders = 1 }
+  }
+
+  for at in 0..@groups.size {
+    seating.seat_all(Kind { group: at, is_adult: true }, minders)
+  }
+
+  if seating.abandons_children() { return none }
+  seating.shares()
+}
+
+// Children may be in any cabin that is no lesser than they booked, since they go with their adult.
+fn Household.admits(self, at: Size, room: Room) -> Bool {
+  group = @groups[at]
+  if group.guests.adults > 0 { return at == room.host }
+  given = @lodge.categories[@lodge.cabins[room.cabin].category]
+  given.rank >= @lodge.categories[group.category].rank or @promised[room.host].has(room.cabin)
+}
+
+// Guests who are alike.
+data Kind { group: Size, is_adult: Bool }
+
+// Beds that are alike. `sleepers` leaves out those who can't be moved to another bed.
+data Pool { room: Size, is_for_adults: Bool, free: Size, sleepers: List<Kind> = [] }
+
+type Seating {
+  household: Household,
+  rooms: [Room],
+  before: [Share],
+  pools: List<Pool> = [],
+  housed: List<Guests>,   // by room, and then by group
+  waiting: List<Guests>,  // by group
+}
+
+// Puts an adult in each room, and a child in each that was promised to children.
+fn Seating.start(household: Household, rooms: [Room], before: [Share]) -> Seating? {
+  var seating = Seating {
+    household,
+    rooms,
+    before,
+    housed: List.filled(rooms.size * household.groups.size, Guests {}),
+    waiting: household.groups.map(group => group.guests),
+  }
+
+  for at, room in rooms {
+    layout = household.lodge.cabins[room.cabin].beds
+    var adult_places = layout.adult_places - 1, child_beds = layout.places - layout.adult_places
+    if seating.waiting[room.host].adults == 0 { return none }
+    seating.count(Kind { group: room.host, is_adult: true }, at, 1)
+    for index, group in household.groups {
+      if group.guests.adults > 0 or not household.promised[index].has(room.cabin) { continue }
+      if seating.waiting[index].children == 0 or adult_places + child_beds == 0 { return none }
+      if child_beds > 0 { child_beds -= 1 } else { adult_places -= 1 }
+      seating.count(Kind { group: index, is_adult: false }, at, 1)
+    }
+
+    seating.pools.push(Pool { room: at, is_for_adults: false, free: child_beds })
+    seating.pools.push(Pool { room: at, is_for_adults: true, free: adult_places })
+  }
+
+  seating
+}
+
+// Counts a guest into a room, or with -1, out of it.
+fn Seating.count(edit self, kind: Kind, room: Size, change: Int) {
+  edit housed = @housed[room * @waiting.size + kind.group]
+  if kind.is_adult {
+    housed.adults += change
+    @waiting[kind.group].adults -= change
+  } else {
+    housed.children += change
+    @waiting[kind.group].children -= change
+  }
+}
+
+fn Kind.among(self, guests: Guests) -> Size {
+  if @is_adult { guests.adults } else { guests.children }
+}
+
+// Stops when there are no more beds to be had, or only `minders` adults are left in all.
+fn Seating.seat_all(edit self, kind: Kind, minders: Size) {
+  while kind.among(@waiting[kind.group]) > 0 {
+    if kind.is_adult and @waiting.sum(guests => guests.adults) <= minders { return }
+    var asked: List<Kind> = [kind]
+    if not @find_bed(kind, edit asked) { return }
+  }
+}
+
+// Gives a guest a free bed, or else the bed of someone who can be found another.
+fn Seating.find_bed(edit self, kind: Kind, edit asked: List<Kind>) -> Bool {
+  var allowed = List<Size>()
+  for at, pool in @pools {
+    is_big_enough = pool.is_for_adults or not kind.is_adult
+    if is_big_enough and @household.admits(kind.group, @rooms[pool.room]) { allowed.push(at) }
+  }
+
+  if allowed.filter(at => @pools[at].free > 0).min_by(at => @order(kind, @pools[at])) is some(at) {
+    @pools[at].free -= 1
+    @pools[at].sleepers.push(kind)
+    @count(kind, @pools[at].room, 1)
+    return true
+  }
+
+  for at in allowed {
+    for bed in 0..@pools[at].sleepers.size {
+      other = @pools[at].sleepers[bed]
+      if asked.has(other) { continue }
+      asked.push(other)
+      @count(other, @pools[at].room, -1)
+      has_moved = @find_bed(other, edit asked)
+      sleeper = if has_moved { kind } else { other }
+      @pools[at].sleepers[bed] = sleeper
+      @count(sleeper, @pools[at].room, 1)
+      if has_moved { return true }
+    }
+  }
+
+  false
+}
+
+// A guest takes the free bed for which this is least.
+fn Seating.order(self, kind: Kind, pool: Pool) -> (Bool, Bool, Bool, Bool, Size) {
+  cabin = @rooms[pool.room].cabin
+  inside = @housed[pool.room * @waiting.size..][..@waiting.size]
+  now = Guests { adults: inside.sum(own => own.adults), children: inside.sum(own => own.children) }
+  last_night = @before.filter(share => share.cabin == cabin)
+  had = dividing.headcount(last_night)
+  own = dividing.headcount_of(last_night, @household.groups[kind.group].strand)
+  is_stranger = kind.among(inside[kind.group]) >= kind.among(own)
+  is_extra = kind.among(now) >= kind.among(had)
+  places = @household.lodge.cabins[cabin].beds.places
+  displaces = now.total() + had.without(had.common(now)).total() >= places
+  (is_stranger, is_extra, displaces, pool.is_for_adults, now.total())
+}
+
+// Whether any children are left over without an adult, though they came with one.
+fn Seating.abandons_children(self) -> Bool {
+  groups = @household.groups
+  has_minder =
+    @waiting.any(left => left.adults > 0) or groups.all(group => group.guests.adults == 0)
+  any at, left in @waiting {
+    left.children > 0
+      and if groups[at].guests.adults > 0 { left.adults == 0 } else { not has_minder }
+  }
+}
+
+fn Seating.shares(self) -> List<Share> {
+  var shares = List<Share>()
+  for at, room in @rooms {
+    for index, group in @household.groups {
+      guests = @housed[at * @waiting.size + index]
+      if guests.total() > 0 {
+        shares.push(Share { cabin: room.cabin, guests, strand: group.strand })
+      }
+    }
+  }
+
+  shares.sorted_by(share => share.cabin)
+}

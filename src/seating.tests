@@ -1,0 +1,114 @@
+import ./samples { garden, lodge_of, people, river, suite }
+
+pub fn groups_of(booked: [(Size, Guests)]) -> List<Group> {
+  List.filled_by(booked.size, strand => {
+    Group { strand, guests: booked[strand].1, category: booked[strand].0, bookings: [strand] }
+  })
+}
+
+fn rooms_of(hosts: [Size]) -> List<Room> {
+  List.filled_by(hosts.size, cabin => Room { cabin, host: hosts[cabin] })
+}
+
+// Everything is in one category, and `hosts` has a group for each cabin. Returns who is in each.
+fn seated(layouts: [Text], hosts: [Size], booked: [Guests]) -> List<Guests>? {
+  sample = lodge_of(layouts.map(layout => (river, layout)))
+  groups = groups_of(booked.map(guests => (river, guests)))
+  promised = groups.map(_ => List<Size>())
+  shares = try Household { lodge: sample, groups, promised }.seat(rooms_of(hosts))
+  List.filled_by(hosts.size, cabin => dividing.headcount(shares.filter(own => own.cabin == cabin)))
+}
+
+test seated {
+  ["double", "double"], [0, 1], [people(1), people(1), people(0, 2)] => [people(1, 1), people(1, 1)]
+  ["double"], [0], [people(2), people(0, 1)]                         => [people(1, 1)]
+  ["double"], [0], [people(1), people(0, 2)]                         => none
+  ["double"], [0], [people(1), people(1), people(0, 2)]              => [people(1, 1)]
+  ["double", "double"], [0, 0], [people(1), people(0, 1)]            => none
+  ["double", "double"], [0, 1], [people(1, 2), people(1)]            => none
+}
+
+test "children only sleep in a lesser cabin than they booked if it was promised" {
+  sample = lodge_of([(garden, "2 bunks"), (suite, "double")])
+  groups = groups_of([(garden, people(3)), (suite, people(0, 2))])
+  is_promised = each(false, true)
+  promised: List<List<Size>> = [if is_promised { [0] } else { [] }, []]
+  shares =
+    Household { lodge: sample, groups, promised }.seat(rooms_of([0, 0])) else panic("it fits")
+  expect shares.any(share => share.cabin == 0 and share.strand == 1) == is_promised
+  expect dividing.headcount(shares) == if is_promised { people(3, 2) } else { people(2, 1) }
+}
+
+type Few = Int where 0 <= it <= 2
+data Booked { category: Few, adults: Few, children: Few }
+data Offered { category: Few, extra_adults: Few, child_beds: Few, host: Few }
+type Offers = List<Offered> where it.size <= 3
+
+// Tries every headcount of every group in every room, from the `step`th of those pairs on.
+fn fewest_left(home: Household, rooms: [Room], step: Size, room: Guests, left: [Guests]) -> Int? {
+  (at, index) = (step / left.size, step % left.size)
+  if at == rooms.size {
+    is_safe = every group, guests in left {
+      came_alone = home.groups[group].guests.adults == 0
+      guests.children == 0
+        or guests.adults > 0
+        or (came_alone and left.any(any_left => any_left.adults > 0))
+    }
+
+    return if is_safe { left.sum(guests => guests.total()) } else { none }
+  }
+
+  (cabin, group) = (home.lodge.cabins[rooms[at].cabin], home.groups[index])
+  is_host = rooms[at].host == index
+  ranks = home.lodge.categories.map(category => category.rank)
+  may_join = group.guests.adults == 0 and ranks[cabin.category] >= ranks[group.category]
+  var fewest: Int? = none
+  (fewest_adults, spare) = if is_host { (1, left[index].adults) } else { (0, 0) }
+  for adults in fewest_adults..=spare {
+    for children in 0..=if is_host or may_join { left[index].children } else { 0 } {
+      fuller = people(adults, children).plus(if index == 0 { people(0) } else { room })
+      if not cabin.beds.can_sleep(fuller) { continue }
+      var rest = copy left
+      rest[index] = left[index].without(people(adults, children))
+      if fewest_left(home, rooms, step + 1, fuller, rest) is some(count) {
+        fewest = min(count, fewest else count)
+      }
+    }
+  }
+
+  fewest
+}
+
+test "as many are seated as by trying every way, and then nobody has to shift" (
+  booked: [Booked; 4],
+  offers: Offers,
+) {
+  sample = lodge_of(offers.map(row => {
+    (Size(row.category), "{1 + row.extra_adults} singles + {row.child_beds} child beds")
+  }))
+
+  groups = groups_of(List.filled_by(4, at => {
+    row = booked[at]
+    (
+      Size(row.category),
+      if at < 2 { people(1 + row.adults, row.children) } else { people(0, 1 + row.children) },
+    )
+  }))
+
+  promised = groups.map(_ => List<Size>())
+  home = Household { lodge: sample, groups, promised }
+  rooms = rooms_of(offers.map(row => Size(row.host % 2)))
+  everyone = groups.map(group => group.guests)
+  fewest = fewest_left(home, rooms, 0, people(0), everyone)
+  shares = home.seat(rooms) else {
+    expect fewest is none
+    return
+  }
+
+  expect fewest == everyone.sum(guests => guests.total()) - dividing.headcount(shares).total()
+  for at, cabin in sample.cabins {
+    expect cabin.beds.can_sleep(dividing.headcount(shares.filter(share => share.cabin == at)))
+  }
+
+  expect home.seat(rooms.reversed(), shares) == shares
+}
