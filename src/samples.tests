@@ -2,6 +2,7 @@
 import ./beds { Guests }
 import ./lodge { Booking, Cabin, Category, Closure, Lodge }
 import ./nights { Nights }
+import ./stays { Group }
 
 // The categories. Garden is the lowest, river and lake are equals, and suite is the highest.
 pub const garden = 0
@@ -36,4 +37,11 @@ pub fn book(edit sample: Lodge, party: Size, category: Size, dates: Nights, gues
 
 pub fn close(edit sample: Lodge, cabin: Size, first: Int, end: Int) {
   sample.closures.push(Closure { cabin, nights: span(first, end) })
+}
+
+// The groups of one leg, each as a category and its guests.
+pub fn groups_of(booked: [(Size, Guests)]) -> List<Group> {
+  List.filled_by(booked.size, strand => {
+    Group { strand, guests: booked[strand].1, category: booked[strand].0, bookings: [strand] }
+  })
 }

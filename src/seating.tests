@@ -1,10 +1,4 @@
-import ./samples { garden, lodge_of, people, river, suite }
-
-pub fn groups_of(booked: [(Size, Guests)]) -> List<Group> {
-  List.filled_by(booked.size, strand => {
-    Group { strand, guests: booked[strand].1, category: booked[strand].0, bookings: [strand] }
-  })
-}
+import ./samples { garden, groups_of, lodge_of, people, river, suite }
 
 fn rooms_of(hosts: [Size]) -> List<Room> {
   List.filled_by(hosts.size, cabin => Room { cabin, host: hosts[cabin] })

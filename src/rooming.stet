@@ -1,0 +1,90 @@
+// Finds a household cabins that house more of it, one added or exchanged cabin at a time.
+import ./dividing
+import ./seating { Household, Room }
+
+pub fn promised_rooms(home: Household) -> List<Room> {
+  var rooms = List<Room>()
+  for host, group in home.groups {
+    if group.guests.adults == 0 { continue }
+    for cabin in home.promised[host] { rooms.push(Room { cabin, host }) }
+  }
+
+  rooms
+}
+
+// Returns the promised rooms, and as many of the wanted ones as can be filled along with them.
+pub fn fillable(home: Household, wanted: [Room]) -> List<Room> {
+  var rooms = promised_rooms(home)
+  extra = wanted.filter(room => not rooms.any(kept => kept.cabin == room.cabin))
+  if home.seat(rooms + extra) is not none { return rooms + extra }
+  for room in extra {
+    rooms.push(room)
+    if home.seat(rooms) is none { _ = rooms.pop() }
+  }
+
+  rooms
+}
+
+// Returns none if the rooms can't all be filled.
+fn count_housed(home: Household, rooms: [Room]) -> Size? {
+  dividing.headcount(try home.seat(rooms)).total()
+}
+
+pub fn houses_all(home: Household, rooms: [Room]) -> Bool {
+  count_housed(home, rooms) == home.groups.sum(group => group.guests.total())
+}
+
+// `offers` has the cabins that each group may take, the best first. Afterward none of them would
+// house anyone more, whether beside a group's own cabins or in place of one.
+pub fn enlarge(home: Household, start: [Room], offers: [List<Size>]) -> List<Room> {
+  var rooms = copy start
+  while better_rooms(home, rooms, offers) is some(better) { rooms = trimmed(home, better) }
+  rooms
+}
+
+fn better_rooms(home: Household, rooms: [Room], offers: [List<Size>]) -> List<Room>? {
+  housed = count_housed(home, rooms) else panic("the rooms can be filled")
+  if housed == home.groups.sum(group => group.guests.total()) { return none }
+  for host, offered in offers {
+    for cabin in one_of_each_kind(home, offered, rooms) {
+      wider = rooms + [Room { cabin, host }]
+      if count_housed(home, wider) is some(count) and count > housed { return wider }
+      for at, room in rooms {
+        if room.host != host or home.promised[host].has(room.cabin) { continue }
+        var exchanged = copy rooms
+        exchanged[at].cabin = cabin
+        if count_housed(home, exchanged) is some(count) and count > housed { return exchanged }
+      }
+    }
+  }
+
+  none
+}
+
+// Cabins with the same category and beds house the same guests, so only the first is tried.
+fn one_of_each_kind(home: Household, offered: [Size], rooms: [Room]) -> List<Size> {
+  var found = List<Size>()
+  cabins = home.lodge.cabins[..]
+  for cabin in offered {
+    is_new = found.all(other => {
+      cabins[other].category != cabins[cabin].category or cabins[other].beds != cabins[cabin].beds
+    })
+
+    if is_new and not rooms.any(room => room.cabin == cabin) { found.push(cabin) }
+  }
+
+  found
+}
+
+// Gives back the rooms that house nobody more than the others do.
+fn trimmed(home: Household, all: [Room]) -> List<Room> {
+  housed = count_housed(home, all)
+  var rooms = copy all
+  for at in reverse 0..rooms.size {
+    if home.promised[rooms[at].host].has(rooms[at].cabin) { continue }
+    room = rooms.remove(at)
+    if count_housed(home, rooms) != housed { rooms.insert(at, room) }
+  }
+
+  rooms
+}
