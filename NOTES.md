@@ -27,7 +27,7 @@ The spec is a brief, so these were decided without the owner.
 - A promised cabin that the party can't use, such as a double for one adult and two children, is held empty. The party is housed elsewhere if it can be, and gets a call.
 - Back-to-back bookings of a party are joined even if the category or the headcount changes. A change of headcount starts a new row in the import.
 - When several of a party's bookings end as others begin, they are joined one to one, by promised cabin, contact, headcount and category in that order. If two run on as one, or one as two, the other guests are taken to pass between them, and a change of cabin counts as a move like any other.
-- A party's bookings for the same night get separate cabins and don't lend each other adults. The exception is a booking for children alone, which is housed together with one of the party's adult bookings, in the higher of their two categories.
+- A party's bookings for the same night get separate cabins and don't lend each other adults. The exception is a booking for children alone. They are shared out among the cabins of any of the party's adults, as long as the cabin suits those adults and is of no lower rank than the children booked.
 - An upgrade is listed, but needs no call.
 - Names of cabins, categories and bookings are matched without regard to case, as parties are. An unknown one stops the run, as do a cabin or booking that is listed twice, a booking with no guests or no nights, and a headcount or a number of beds above 65,535.
 - `contact` may be blank, but a headcount may not. The import never replaces one of the input files.

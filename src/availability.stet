@@ -1,13 +1,18 @@
 // Settles, before any search, which cabins are closed and which are held for a promise. Nothing
 // later can change this, which is why a promise is never traded for a better fit.
 import ./calendar { Calendar }
-import ./dividing
 import ./lodge { Lodge }
-import ./stays { Group }
+import ./rooming
+import ./seating { Household }
+import ./stays { Leg }
 
 pub type Status = open | closed | held(promise: Size)
 
-pub type Availability { cabin_count: Size, statuses: List<Status> }
+pub type Availability {
+  cabin_count: Size,
+  statuses: List<Status>,
+  promises: List<List<Size>>,  // by booking
+}
 
 pub fn Availability.new(lodge: Lodge, calendar: Calendar) -> Availability {
   cabin_count = lodge.cabins.size
@@ -19,7 +24,9 @@ pub fn Availability.new(lodge: Lodge, calendar: Calendar) -> Availability {
     }
   }
 
+  var promises = List.filled(lodge.bookings.size, List<Size>())
   for at, promise in lodge.promises {
+    promises[promise.booking].push(at)
     periods = calendar.periods_of(lodge.bookings[promise.booking].nights)
     for period in periods.first..periods.end {
       edit status = statuses[period * cabin_count + promise.cabin]
@@ -27,28 +34,63 @@ pub fn Availability.new(lodge: Lodge, calendar: Calendar) -> Availability {
     }
   }
 
-  Availability { cabin_count, statuses }
+  Availability { cabin_count, statuses, promises }
 }
 
 pub fn Availability.status(self, period: Size, cabin: Size) -> Status {
   @statuses[period * @cabin_count + cabin]
 }
 
-// Returns the cabins that are held for this group and that it can fill. One that it has no adult
+// Returns the promised cabins that each of the leg's groups can fill. One that there is no adult
 // for, or that would part children from their last adult, stays held and empty.
-pub fn Availability.promised_to(self, lodge: Lodge, group: Group, period: Size) -> List<Size> {
-  var promises = List<Size>()
-  for cabin in 0..@cabin_count {
-    if @status(period, cabin) is :held(at) and group.bookings.has(lodge.promises[at].booking) {
-      promises.push(at)
+pub fn Availability.promised_to(self, lodge: Lodge, leg: Leg, period: Size) -> List<List<Size>> {
+  var wishes = List<(Size, Size)>()
+  for at, group in leg.groups {
+    for promise in @promises[group.booking] { wishes.push((at, promise)) }
+  }
+
+  // Adults fill their own cabins before they're lent to children who were booked alone.
+  wishes.sort_by(((at, promise)) => (leg.groups[at].guests.adults == 0, promise))
+  var promised = leg.groups.map(_ => List<Size>())
+  for (at, promise) in wishes {
+    cabin = lodge.promises[promise].cabin
+    is_first = @status(period, cabin) == :held(promise)
+    if leg.groups[at].guests.adults > 0 {
+      if is_first { _ = fill(lodge, leg, edit promised, cabin, [at]) }
+    } else if promised.any(cabins => cabins.has(cabin)) {
+      _ = fill(lodge, leg, edit promised, cabin, [at])
+    } else if is_first {
+      for host in @hosts_for(lodge, leg, cabin) {
+        if fill(lodge, leg, edit promised, cabin, [at, host]) { break }
+      }
     }
   }
 
-  var cabins = List<Size>()
-  for at in promises.sorted() {
-    cabins.push(lodge.promises[at].cabin)
-    if dividing.housed_in(lodge.cabins, group.guests, cabins) is none { _ = cabins.pop() }
-  }
+  promised
+}
 
-  cabins
+// The groups with adults, with any that was promised the cabin too ahead of the rest, and then
+// those that booked least.
+fn Availability.hosts_for(self, lodge: Lodge, leg: Leg, cabin: Size) -> List<Size> {
+  hosts =
+    List.filled_by(leg.groups.size, at => Size(at)).filter(at => leg.groups[at].guests.adults > 0)
+  hosts.sorted_by(at => {
+    wants_it = @promises[leg.groups[at].booking].any(own => lodge.promises[own].cabin == cabin)
+    (not wants_it, lodge.categories[leg.groups[at].category].rank)
+  })
+}
+
+// Adds the cabin to these groups' lists, and returns true, if they can fill it.
+fn fill(
+  lodge: Lodge,
+  leg: Leg,
+  edit promised: List<List<Size>>,
+  cabin: Size,
+  groups: [Size],
+) -> Bool {
+  for at in groups { promised[at].push(cabin) }
+  home = Household { lodge, groups: leg.groups, promised }
+  if home.seat(rooming.promised_rooms(home)) is not none { return true }
+  for at in groups { _ = promised[at].pop() }
+  false
 }

@@ -1,6 +1,6 @@
 import ./beds { Guests }
 import ./lodge { Closure, Promise }
-import ./samples { book, lodge_of, people, river, span }
+import ./samples { book, groups_of, lodge_of, people, river, span }
 
 test "a closure comes before a promise, and an earlier promise before a later one" {
   var sample = lodge_of([(river, "double")])
@@ -19,8 +19,8 @@ fn filled_by(guests: Guests) -> Text {
   var sample = lodge_of([(river, "2 bunks"), (river, "double"), (river, "double")])
   book(edit sample, 0, river, span(1, 2), guests)
   for cabin in [2, 1, 0] { sample.promises.push(Promise { booking: 0, cabin }) }
-  group = Group { strand: 0, guests, category: river, bookings: [0] }
-  "{Availability(sample, Calendar(sample)).promised_to(sample, group, 0)}"
+  leg = Leg { groups: groups_of([(river, guests)]) }
+  "{Availability(sample, Calendar(sample)).promised_to(sample, leg, 0)[0]}"
 }
 
 test filled_by {

@@ -9,6 +9,8 @@ pub type Calendar { edges: List<Day> }
 // The periods from `first` up to but not including `end`.
 pub data Periods { first: Size, end: Size }
 
+pub fn Periods.overlaps(self, other: Periods) -> Bool { @first < other.end and other.first < @end }
+
 pub fn Calendar.new(lodge: Lodge) -> Calendar {
   var edges = List<Day>()
   for booking in lodge.bookings { edges.extend([booking.nights.first, booking.nights.end]) }

@@ -30,8 +30,8 @@ pub fn list(season: Season, chart: Chart) -> List<CabinChange> {
 fn bookings_of(move: Move, before: Leg, after: Leg) -> List<Size> {
   var bookings = Set<Size>()
   for (old_strand, new_strand) in move.strands {
-    if old_strand != new_strand { bookings.extend(before.group_of(old_strand).bookings) }
-    bookings.extend(after.group_of(new_strand).bookings)
+    if old_strand != new_strand { bookings.add(before.group_of(old_strand).booking) }
+    bookings.add(after.group_of(new_strand).booking)
   }
 
   bookings.keys().sorted()

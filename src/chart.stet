@@ -42,8 +42,10 @@ pub fn Lodging.new(season: Season, stay: Size, take legs: List<List<Share>>) -> 
       }
     }
 
-    cost.cabin_nights += shares.size * night_count
     for share in shares {
+      if not share.is_hosts() { continue }
+      cost.cabin_nights += night_count
+
       // Only a promise leads to a lesser cabin, and that is no upgrade.
       category = booked[at].group_of(share.strand).category
       if season.upgrade_steps(category, share.cabin) is some(steps) {
@@ -92,6 +94,7 @@ pub fn Chart.is_free(self, season: Season, period: Size, cabin: Size) -> Bool {
 pub fn Chart.put(edit self, season: Season, stay: Size, take lodging: Lodging) {
   for at, shares in lodging.legs {
     for share in shares {
+      if not share.is_hosts() { continue }
       edit holder = @holders[(season.stays[stay].start + at) * @cabin_count + share.cabin]
       if holder is not none { panic("only an empty cabin is given out") }
       holder = stay

@@ -8,6 +8,9 @@ import ./lodge { Cabin }
 // Some of a group's guests, and their cabin. The strand says which of its stay's groups it is.
 pub data Share { cabin: Size, guests: Guests, strand: Size = 0 }
 
+// A cabin in use has one share with adults, and may have others for children who were booked alone.
+pub fn Share.is_hosts(self) -> Bool { @guests.adults > 0 }
+
 // The beds of several cabins together.
 data Space { cabins: Size, adult_places: Size, places: Size } where cabins <= adult_places <= places
 
@@ -105,7 +108,7 @@ pub fn headcount_of(shares: [Share], strand: Size) -> Guests {
 }
 
 pub fn guests_in(shares: [Share], cabin: Size) -> Guests {
-  shares.first_where(share => share.cabin == cabin)?.guests else Guests {}
+  shares.first_where(share => share.cabin == cabin and share.is_hosts())?.guests else Guests {}
 }
 
 // Spreads the guests who can be housed over the chosen cabins. They stay where they were on the

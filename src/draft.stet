@@ -1,28 +1,90 @@
-// Turns a draft's chart, on which each strand is a stay of its own, into a chart of whole stays.
+// A draft is a simpler problem than the real one, whose answer gives the search a good start. Each
+// strand with adults is a stay of its own, and children who were booked alone all go with one.
 import ./chart { Chart, Lodging }
 import ./dividing { Share }
+import ./lodge { Lodge }
+import ./rooming
 import ./season { Season }
+import ./seating { Room }
+import ./stays { Stay }
+import ./strands { Strand }
 
+pub fn season_for(real: Season) -> Season {
+  var all = List<Stay>()
+  for party, own in strands.by_party(real.lodge, real.calendar) {
+    var hosts = own.filter(strand => strand.has_adults())
+    for strand in own {
+      if not strand.has_adults() { add_children(edit hosts, real.lodge, strand) }
+    }
+
+    for host in hosts { all.push(stays.stay_of(party, [host])) }
+  }
+
+  all.sort_by(stay => stay.start)
+  Season.of(real.lodge, real.calendar, all)
+}
+
+// On nights when there are no adults, the children are left out.
+fn add_children(edit hosts: List<Strand>, lodge: Lodge, children: Strand) {
+  end = children.periods().end
+  var period = children.start
+  while period < end {
+    edit host = hosts.max_by(strand => hosting(lodge, strand, children, period)) else return
+    (count, _, _) = hosting(lodge, host, children, period)
+    for hosted in period..period + count {
+      added = children.groups[hosted - children.start]
+      edit group = host.groups[hosted - host.start]
+      group.guests.children += added.guests.children
+      if lodge.categories[added.category].rank > lodge.categories[group.category].rank {
+        group.category = added.category
+      }
+    }
+
+    period += max(count, 1)
+  }
+}
+
+// How well a strand suits the children from this period on: for how many periods it is with them,
+// whether it has the same booked dates and category, and how far its adults outnumber its children.
+fn hosting(lodge: Lodge, strand: Strand, children: Strand, period: Size) -> (Int, Bool, Int) {
+  group = strand.groups.get(period - strand.start) else return (0, false, 0)
+  (ours, theirs) = (
+    lodge.bookings[group.booking],
+    lodge.bookings[children.groups[period - children.start].booking],
+  )
+  (
+    min(children.periods().end, strand.periods().end) - period,
+    ours.nights == theirs.nights and ours.category == theirs.category,
+    group.guests.adults - group.guests.children,
+  )
+}
+
+// Gives each real stay the cabins that its strands have on the draft's chart.
 pub fn carry_over(draft: Season, sketch: Chart, season: Season) -> Chart {
   var homes = List.filled(season.lodge.bookings.size, Size(0))  // each booking's stay in the draft
   for at, stay in draft.stays {
-    for leg in stay.legs { homes[leg.groups[0].bookings[0]] = at }
+    for leg in stay.legs { homes[leg.groups[0].booking] = at }
   }
 
   var chart = Chart(season)
   for at, stay in season.stays {
     var legs = List<List<Share>>()
     for index, leg in stay.legs {
-      var shares = List<Share>()
-      for group in leg.groups {
+      period = stay.start + index
+      var rooms = List<Room>()
+      for host, group in leg.groups {
         if group.guests.adults == 0 { continue }
-        home = homes[group.bookings[0]]
-        for share in sketch.lodgings[home].legs[stay.start + index - draft.stays[home].start] {
-          shares.push(Share { ..share, strand: group.strand })
+        home = homes[group.booking]
+        for share in sketch.lodgings[home].legs[period - draft.stays[home].start] {
+          is_open = season.availability.status(period, share.cabin) is :open
+          if is_open { rooms.push(Room { cabin: share.cabin, host }) }
         }
       }
 
-      legs.push(shares.sorted_by(share => share.cabin))
+      household = season.household(at, index)
+      shares = household.seat(rooming.fillable(household, rooms), legs.last() else [])
+        else panic("the rooms can be filled")
+      legs.push(shares)
     }
 
     chart.put(season, at, Lodging(season, at, legs))

@@ -5,6 +5,7 @@ import ./beds { Guests }
 import ./chart { Chart, Lodging }
 import ./dividing { Share }
 import ./moves
+import ./rooming
 import ./season { Season }
 import ./stays { Leg }
 
@@ -54,18 +55,60 @@ fn Fitter.promised(self, slot: Slot) -> [Size] {
 
 fn Fitter.fit_leg(self, at: Size, before: [Share], edit rng: Rng) -> List<Share> {
   leg = @legs()[at]
-  if leg.groups.size == 1 {
+  if leg.groups is [only] and only.guests.adults > 0 {
     return @fit_group(Slot { leg: at, group: 0 }, before, [], edit rng)
   }
 
   // Groups that gain guests go last, and so can take over the cabins that the others give up.
-  var order = List.filled_by(leg.groups.size, group => Size(group)), shares = List<Share>()
-  rng.shuffle(edit order)
-  for group in order.sorted_by(group => leg.gains_guests(leg.groups[group].strand)) {
-    shares.append(@fit_group(Slot { leg: at, group }, before, shares, edit rng))
+  var hosts = List<Size>(), shares = List<Share>()
+  for index, group in leg.groups {
+    if group.guests.adults > 0 { hosts.push(index) }
   }
 
+  rng.shuffle(edit hosts)
+  hosts.sort_by(host => leg.gains_guests(leg.groups[host].strand))
+  for host in hosts {
+    shares.append(@fit_group(Slot { leg: at, group: host }, before, shares, edit rng))
+  }
+
+  if leg.lone_children() > 0 { return @add_children(at, shares, before, edit rng) }
   shares.sorted_by(share => share.cabin)
+}
+
+// Finds beds for the children who were booked alone, with more or larger cabins if they need them.
+fn Fitter.add_children(
+  self,
+  at: Size,
+  taken: [Share],
+  before: [Share],
+  edit rng: Rng,
+) -> List<Share> {
+  home = @season.household(@stay, at)
+  var rooms = rooming.fillable(home, rooming.rooms_of(home, taken))
+  if not rooming.houses_all(home, rooms) {
+    offers = List.filled_by(home.groups.size, group => {
+      @options(Slot { leg: at, group }, before, [], edit rng)
+    })
+
+    rooms = rooming.enlarge(home, rooms, offers)
+  }
+
+  home.seat(rooms, before) else panic("the rooms can be filled")
+}
+
+// The cabins that a group may take, in the order of the fitter's taste.
+fn Fitter.options(self, slot: Slot, before: [Share], taken: [Share], edit rng: Rng) -> List<Size> {
+  adults = @group(slot).guests.adults
+  if adults == 0 { return [] }
+  var options = List<Size>()
+  for cabin in 0..@season.lodge.cabins.size {
+    if @is_option(slot, cabin) and not has_cabin(taken, cabin) { options.push(cabin) }
+  }
+
+  largest = @largest_from(slot)
+  options.sort_by(cabin => @preference(slot, cabin, before, largest, edit rng))
+  if @taste.holds_back { options.truncate(rng.below(adults + 1)) }
+  options
 }
 
 // `taken` is what the leg's other groups have been given so far.
@@ -80,14 +123,7 @@ fn Fitter.fit_group(
   own = before.filter(share => share.strand == group.strand)
   if @taste.staying_put and @can_carry_on(slot, own, taken) { return own }
 
-  var options = List<Size>()
-  for cabin in 0..cabins.size {
-    if @is_option(slot, cabin) and not has_cabin(taken, cabin) { options.push(cabin) }
-  }
-
-  largest = @largest_from(slot)
-  options.sort_by(cabin => @preference(slot, cabin, before, largest, edit rng))
-  if @taste.holds_back { options.truncate(rng.below(group.guests.adults + 1)) }
+  options = @options(slot, before, taken, edit rng)
   var chosen = dividing.choose(cabins, group.guests, @promised(slot), options)
   var shares = @divide(slot, chosen, before)
 
@@ -127,12 +163,18 @@ fn Fitter.could_join(self, slot: Slot, share: Share) -> Bool {
   share.strand == strand or (leg.gains_guests(strand) and leg.loses_guests(share.strand))
 }
 
-// The most guests that the group's strand will have.
+// The most guests that the group's strand will have, with its part of any children booked alone.
 fn Fitter.largest_from(self, slot: Slot) -> Guests {
-  var largest = @group(slot).guests
-  for leg in @legs()[slot.leg + 1..] {
+  var largest = Guests {}
+  for leg in @legs()[slot.leg..] {
     index = leg.find(@group(slot).strand) else break
-    if leg.groups[index].guests.total() > largest.total() { largest = leg.groups[index].guests }
+    var guests = leg.groups[index].guests
+    if leg.groups.size > 1 {
+      guests.children += leg.lone_children()
+        .ceil_div(leg.groups.count(group => group.guests.adults > 0))
+    }
+
+    if guests.total() > largest.total() { largest = guests }
   }
 
   largest
@@ -185,7 +227,7 @@ fn Fitter.preference(
 // A cabin that the group's guests are in comes first, and one that another group may want to keep
 // comes last.
 fn Fitter.distance(self, slot: Slot, cabin: Size, before: [Share]) -> Int {
-  share = before.first_where(share => share.cabin == cabin) else return 1
+  share = before.first_where(share => share.cabin == cabin and share.is_hosts()) else return 1
   if @could_join(slot, share) { return 0 }
   if @legs()[slot.leg].find(share.strand) is none { 1 } else { 2 }
 }

@@ -71,3 +71,10 @@ test "a couple keeps its cabin when a friend joins it" {
   close(edit sample, 1, 1, 3)
   expect fitted(sample) == "[[0], [0, 1]]"
 }
+
+test "children don't stay on in a cabin once their adults have gone" {
+  var sample = lodge_of([(river, "2 bunks")])
+  book(edit sample, 0, river, span(1, 2), people(1))
+  book(edit sample, 0, river, span(1, 3), people(0, 2))
+  expect fitted(sample) == "[[0, 0], []]"
+}

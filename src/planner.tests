@@ -1,6 +1,7 @@
 import ./beds { Guests }
 import ./lodge { Promise }
-import ./samples { book, close, lodge_of, people, river, span }
+import ./plan { Placement, Shortage, Unplaced }
+import ./samples { book, close, garden, lodge_of, people, river, span, suite }
 
 test "joined bookings make one row, until the headcount changes" {
   var sample = lodge_of([(river, "double")])
@@ -74,4 +75,32 @@ test "children with a room of their own get one of their parents" {
   book(edit sample, 0, river, span(1, 3), people(2))
   book(edit sample, 0, river, span(1, 3), people(0, 2))
   expect make_plan(sample).placements.map(row => row.guests) == [people(1, 1), people(1, 1)]
+}
+
+test "children booked alone are shared out among all their party's adults" {
+  var sample = lodge_of(List.filled(4, (Size(river), "double")))
+  book(edit sample, 0, river, span(1, 3), people(2))
+  book(edit sample, 0, river, span(1, 3), people(2))
+  book(edit sample, 0, river, span(1, 3), people(0, 4))
+  made = make_plan(sample)
+  expect made.unplaced == []
+    and made.placements.map(row => row.guests) == List.filled(4, people(1, 1))
+}
+
+test "adults who aren't with the children keep to the category that they booked" {
+  var sample = lodge_of([(garden, "double"), (suite, "double")])
+  book(edit sample, 0, garden, span(1, 3), people(3))
+  book(edit sample, 0, suite, span(1, 3), people(0, 1))
+  expect make_plan(sample).placements.map(row => (row.cabin, row.guests))
+    == [(0, people(2)), (1, people(1, 1))]
+}
+
+test "a cabin that was promised to children gets one of them and an adult" {
+  var sample = lodge_of([(garden, "double"), (river, "2 doubles")])
+  book(edit sample, 0, river, span(1, 3), people(2))
+  book(edit sample, 0, river, span(1, 3), people(0, 1))
+  sample.promises.push(Promise { booking: 1, cabin: 0 })
+  made = make_plan(sample)
+  expect made.broken_promises == []
+  expect made.placements.map(row => (row.cabin, row.guests)) == [(0, people(1, 1)), (1, people(1))]
 }

@@ -1,5 +1,5 @@
 // Finds a household cabins that house more of it, one added or exchanged cabin at a time.
-import ./dividing
+import ./dividing { Share }
 import ./seating { Household, Room }
 
 pub fn promised_rooms(home: Household) -> List<Room> {
@@ -10,6 +10,13 @@ pub fn promised_rooms(home: Household) -> List<Room> {
   }
 
   rooms
+}
+
+pub fn rooms_of(home: Household, shares: [Share]) -> List<Room> {
+  shares.filter(share => share.is_hosts()).map(share => Room {
+    cabin: share.cabin,
+    host: home.groups.find_where(group => group.strand == share.strand) else panic("it's theirs"),
+  })
 }
 
 // Returns the promised rooms, and as many of the wanted ones as can be filled along with them.
@@ -45,8 +52,11 @@ pub fn enlarge(home: Household, start: [Room], offers: [List<Size>]) -> List<Roo
 fn better_rooms(home: Household, rooms: [Room], offers: [List<Size>]) -> List<Room>? {
   housed = count_housed(home, rooms) else panic("the rooms can be filled")
   if housed == home.groups.sum(group => group.guests.total()) { return none }
-  for host, offered in offers {
-    for cabin in one_of_each_kind(home, offered, rooms) {
+
+  // Children who are given to the adults that stay longest are least likely to have to move.
+  hosts = List.filled_by(offers.size, at => Size(at)).sorted_by(at => -home.groups[at].end)
+  for host in hosts {
+    for cabin in one_of_each_kind(home, offers[host], rooms) {
       wider = rooms + [Room { cabin, host }]
       if count_housed(home, wider) is some(count) and count > housed { return wider }
       for at, room in rooms {

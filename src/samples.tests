@@ -42,6 +42,6 @@ pub fn close(edit sample: Lodge, cabin: Size, first: Int, end: Int) {
 // The groups of one leg, each as a category and its guests.
 pub fn groups_of(booked: [(Size, Guests)]) -> List<Group> {
   List.filled_by(booked.size, strand => {
-    Group { strand, guests: booked[strand].1, category: booked[strand].0, bookings: [strand] }
+    Group { strand, booking: strand, guests: booked[strand].1, category: booked[strand].0, end: 1 }
   })
 }

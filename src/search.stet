@@ -46,10 +46,12 @@ pub fn arrange(season: Season) -> Chart {
 
   // A large tangle is seldom improved by refitting all of it. So its strands are first arranged
   // one by one, and the search then only has to mend what that overlooks.
-  simpler = season.draft()
+  simpler = draft.season_for(season)
   var search = Search(season)
   search.chart = draft.carry_over(simpler, arrange_untangled(simpler), season)
-  search.improve(:tangles)
+  effort = effort_for(season) / draft_share
+  search.improve(:tangles, effort)
+  search.improve(:moves, effort)
   search.finish()
   take search.chart
 }
@@ -60,11 +62,13 @@ fn arrange_untangled(season: Season) -> Chart {
     search.chart.put(season, stay, fitting.best_fit(season, search.chart, stay, edit search.rng))
   }
 
-  search.improve(:everything)
-  search.improve(:moves)
+  search.improve(:everything, effort_for(season))
+  search.improve(:moves, effort_for(season))
   search.finish()
   take search.chart
 }
+
+fn effort_for(season: Season) -> Int { base_effort + effort_per_stay * season.stays.size }
 
 fn Search.new(season: Season) -> Search {
   // The seed is fixed, so that the same files always give the same import.
@@ -89,10 +93,9 @@ fn Search.finish(edit self) {
 // Finding beds makes moves as it goes, so those get a turn of their own afterward.
 type Aim = everything | moves | tangles
 
-fn Search.improve(edit self, aim: Aim) {
+fn Search.improve(edit self, aim: Aim, effort: Int) {
   @tries = List.filled(@season.stays.size, 0)
-  var effort_left = base_effort + effort_per_stay * @season.stays.size, has_tried = true
-  if aim is :tangles { effort_left /= draft_share }
+  var effort_left = effort, has_tried = true
   while effort_left > 0 and has_tried {
     has_tried = false
     for stay in 0..@season.stays.size {

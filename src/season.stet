@@ -2,6 +2,7 @@
 import ./availability { Availability }
 import ./calendar { Calendar }
 import ./lodge { Lodge }
+import ./seating { Household }
 import ./stays { Stay }
 
 pub type Season {
@@ -16,20 +17,15 @@ pub type Season {
 
 pub fn Season.new(lodge: Lodge) -> Season {
   periods = Calendar(lodge)
-  season_of(lodge, periods, stays.join(lodge, periods))
+  Season.of(lodge, periods, stays.join(lodge, periods))
 }
 
-// A simpler problem, in which no stay is tangled.
-pub fn Season.draft(self) -> Season {
-  season_of(@lodge, @calendar, stays.separate(@lodge, @calendar))
-}
-
-fn season_of(lodge: Lodge, periods: Calendar, take joined: List<Stay>) -> Season {
+pub fn Season.of(lodge: Lodge, periods: Calendar, take joined: List<Stay>) -> Season {
   available = Availability(lodge, periods)
   promised = joined.map(stay => {
     List.filled_by(
       stay.legs.size,
-      at => stay.legs[at].groups.map(group => available.promised_to(lodge, group, stay.start + at)),
+      at => available.promised_to(lodge, stay.legs[at], stay.start + at),
     )
   })
 
@@ -55,6 +51,10 @@ pub fn Season.stays_in(self, period: Size) -> [Size] { @present[period] }
 
 // The cabins that each group has to use on this leg of a stay.
 pub fn Season.promised_cabins(self, stay: Size, leg: Size) -> [List<Size>] { @promised[stay][leg] }
+
+pub fn Season.household(self, stay: Size, leg: Size) -> Household {
+  Household { lodge: @lodge, groups: @stays[stay].legs[leg].groups, promised: @promised[stay][leg] }
+}
 
 // Returns how many steps the cabin is above the category, or none if it isn't good enough.
 pub fn Season.upgrade_steps(self, category: Size, cabin: Size) -> Size? {

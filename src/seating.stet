@@ -147,7 +147,7 @@ fn Seating.find_bed(edit self, kind: Kind, edit asked: List<Kind>) -> Bool {
 }
 
 // A guest takes the free bed for which this is least.
-fn Seating.order(self, kind: Kind, pool: Pool) -> (Bool, Bool, Bool, Bool, Size) {
+fn Seating.order(self, kind: Kind, pool: Pool) -> (Bool, Bool, Bool, Bool, Int, Bool, Size) {
   cabin = @rooms[pool.room].cabin
   inside = @housed[pool.room * @waiting.size..][..@waiting.size]
   now = Guests { adults: inside.sum(own => own.adults), children: inside.sum(own => own.children) }
@@ -158,7 +158,23 @@ fn Seating.order(self, kind: Kind, pool: Pool) -> (Bool, Bool, Bool, Bool, Size)
   is_extra = kind.among(now) >= kind.among(had)
   places = @household.lodge.cabins[cabin].beds.places
   displaces = now.total() + had.without(had.common(now)).total() >= places
-  (is_stranger, is_extra, displaces, pool.is_for_adults, now.total())
+
+  // Children who were booked alone keep to the same adults, and choose those who stay longest.
+  (guest, host) = (@household.groups[kind.group], @household.groups[@rooms[pool.room].host])
+  was_together = @before.any(mine => {
+    mine.strand == guest.strand
+      and @before.any(theirs => theirs.strand == host.strand and theirs.cabin == mine.cabin)
+  })
+
+  (
+    is_stranger,
+    is_extra,
+    displaces,
+    not was_together,
+    -min(guest.end, host.end),
+    pool.is_for_adults,
+    now.total(),
+  )
 }
 
 // Whether any children are left over without an adult, though they came with one.

@@ -1,14 +1,15 @@
 // A stay is what the search fits into the chart in one go. It is usually one strand of bookings.
-// But where guests pass from one of a party's strands to another, as when two bookings run on as
-// one, those make one tangled stay, so that the search sees every move that it causes.
+// But some of a party's strands can't be judged apart, and those make one tangled stay: where
+// guests pass between them, as when two bookings run on as one, and where one's children need
+// others' adults.
 import graph { UnionFind }
 import ./beds { Guests }
 import ./calendar { Calendar, Periods }
 import ./lodge { Lodge }
 import ./strands { Strand }
 
-// The guests of one of a stay's strands, in one period.
-pub data Group { strand: Size, guests: Guests, category: Size, bookings: List<Size> }
+// The guests of one of a stay's strands, in one period. The strand goes on until the period `end`.
+pub data Group { strand: Size, booking: Size, guests: Guests, category: Size, end: Size }
 
 // How many guests a strand loses and gains as a period begins.
 pub data Turnover { strand: Size, leaving: Guests, joining: Guests }
@@ -29,6 +30,11 @@ pub fn Leg.group_of(self, strand: Size) -> read Group {
   @groups[@find(strand) else panic("only a leg's own strands are housed on it")]
 }
 
+// The children who were booked with no adult.
+pub fn Leg.lone_children(self) -> Size {
+  @groups.sum(group => if group.guests.adults == 0 { group.guests.children } else { 0 })
+}
+
 pub fn Leg.loses_guests(self, strand: Size) -> Bool {
   @turnovers.any(change => change.strand == strand and change.leaving.total() > 0)
 }
@@ -46,20 +52,18 @@ pub fn join(lodge: Lodge, calendar: Calendar) -> List<Stay> {
       for change in changes { _ = tangles.union(changes[0].strand, change.strand) }
     }
 
+    for at, children in own {
+      if children.has_adults() { continue }
+      for host, strand in own {
+        if strand.has_adults() and strand.periods().overlaps(children.periods()) {
+          _ = tangles.union(at, host)
+        }
+      }
+    }
+
     for _, members in List.filled_by(own.size, at => Size(at)).group_by(at => tangles.find(at)) {
       all.push(stay_of(party, members.map(at => copy own[at])))
     }
-  }
-
-  all.sort_by(stay => stay.start)
-  all
-}
-
-// Makes each strand a stay of its own, whoever passes between them.
-pub fn separate(lodge: Lodge, calendar: Calendar) -> List<Stay> {
-  var all = List<Stay>()
-  for party, own in strands.by_party(lodge, calendar) {
-    for strand in own { all.push(stay_of(party, [strand])) }
   }
 
   all.sort_by(stay => stay.start)
@@ -89,7 +93,7 @@ fn handovers(own: [Strand]) -> Map<Size, List<Turnover>> {
   found
 }
 
-fn stay_of(party: Size, members: [Strand]) -> Stay {
+pub fn stay_of(party: Size, members: [Strand]) -> Stay {
   start = members.map(strand => strand.start).min() else panic("a stay has a strand")
   var legs = List<Leg>()
   for at, strand in members {
@@ -97,9 +101,10 @@ fn stay_of(party: Size, members: [Strand]) -> Stay {
     for index, group in strand.groups {
       legs[strand.start + index - start].groups.push(Group {
         strand: at,
+        booking: group.booking,
         guests: group.guests,
         category: group.category,
-        bookings: group.bookings,
+        end: strand.periods().end,
       })
     }
   }

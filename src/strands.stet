@@ -4,14 +4,15 @@ import ./beds { Guests }
 import ./calendar { Calendar, Periods }
 import ./lodge { Booking, Lodge }
 
-// A strand's guests in one period. The first booking is the adults', and any others are for
-// children alone.
-pub data Group { guests: Guests, category: Size, bookings: List<Size> }
+// A strand's guests in one period.
+pub data Group { booking: Size, guests: Guests, category: Size }
 
-// There is a group for each period from `start` on.
+// There is a group for each period from `start` on. Either all of them have adults, or none has.
 pub data Strand { start: Size, groups: List<Group> }
 
 pub fn Strand.periods(self) -> Periods { Periods { first: @start, end: @start + @groups.size } }
+
+pub fn Strand.has_adults(self) -> Bool { @groups[0].guests.adults > 0 }
 
 pub fn Strand.guests_in(self, period: Int) -> Guests {
   @groups.get(period - @start)?.guests else Guests {}
@@ -31,16 +32,9 @@ pub fn by_party(lodge: Lodge, calendar: Calendar) -> Map<Size, List<Strand>> {
 
 // The bookings are one party's, in order of arrival.
 fn join(lodge: Lodge, calendar: Calendar, bookings: [Size]) -> List<Strand> {
-  var own = List<Strand>()
-  for chain in chains(lodge, bookings.filter(at => lodge.bookings[at].guests.adults > 0)) {
-    own.push(strand_for(lodge, calendar, chain))
-  }
-
-  for booking in bookings.filter(at => lodge.bookings[at].guests.adults == 0) {
-    add_children(edit own, lodge, calendar, booking)
-  }
-
-  own
+  led = chains(lodge, bookings.filter(at => lodge.bookings[at].guests.adults > 0))
+  alone = chains(lodge, bookings.filter(at => lodge.bookings[at].guests.adults == 0))
+  (led + alone).map(chain => strand_for(lodge, calendar, chain))
 }
 
 // Links one party's bookings, which are in order of arrival, into lists that run back to back.
@@ -99,57 +93,10 @@ fn strand_for(lodge: Lodge, calendar: Calendar, chain: [Size]) -> Strand {
   strand
 }
 
-fn group_for(lodge: Lodge, at: Size) -> Group {
-  Group { guests: lodge.bookings[at].guests, category: lodge.bookings[at].category, bookings: [at] }
-}
-
-// Children who were booked a room of their own join one of their party's strands, so that its
-// adults can be shared out. On nights when there is none, they make a strand that can't be placed.
-fn add_children(edit own: List<Strand>, lodge: Lodge, calendar: Calendar, at: Size) {
-  booking = lodge.bookings[at]
-  periods = calendar.periods_of(booking.nights)
-  var period = periods.first
-  while period < periods.end {
-    rest = Periods { first: period, end: periods.end }
-    if own.find_max_by(strand => hosting(strand, rest)) is some(host)
-        and hosting(own[host], rest).0 > 0 {
-      edit strand = own[host]
-      while period < min(periods.end, strand.periods().end) {
-        strand.groups[period - strand.start].add_children(lodge, at)
-        period += 1
-      }
-    } else {
-      group = group_for(lodge, at)
-      if edit own.last() is some(alone)
-          and alone.groups[0] == group
-          and alone.periods().end == period {
-        alone.groups.push(group)
-      } else {
-        own.push(Strand { start: period, groups: [group] })
-      }
-
-      period += 1
-    }
-  }
-}
-
-// How well a strand suits children who need adults for these periods: for how many of them, from
-// the first on, it has adults, and then how far those outnumber its children.
-fn hosting(strand: Strand, wanted: Periods) -> (Int, Int) {
-  group = strand.groups.get(wanted.first - strand.start) else return (0, 0)
-  if group.guests.adults == 0 { return (0, 0) }
-  (
-    min(wanted.end, strand.periods().end) - wanted.first,
-    group.guests.adults - group.guests.children,
-  )
-}
-
-// The group takes the higher of the two categories, so that nobody gets less than they booked.
-fn Group.add_children(edit self, lodge: Lodge, at: Size) {
-  booking = lodge.bookings[at]
-  @guests.children += booking.guests.children
-  @bookings.push(at)
-  if lodge.categories[booking.category].rank > lodge.categories[@category].rank {
-    @category = booking.category
+fn group_for(lodge: Lodge, booking: Size) -> Group {
+  Group {
+    booking,
+    guests: lodge.bookings[booking].guests,
+    category: lodge.bookings[booking].category,
   }
 }

@@ -1,0 +1,93 @@
+// Turns a stay's legs on the chart into the plan's rows. A row runs for as long as it is about the
+// same guests.
+import ./beds { Guests }
+import ./chart { Chart }
+import ./dividing { Share }
+import ./nights { Nights }
+import ./plan { Placement, Unplaced }
+import ./season { Season }
+import ./shortages
+import ./stays { Group, Leg }
+
+// `members` are the row's guests on its latest leg, as the part of each group that is in it.
+data Run<Key> { key: Key, nights: Nights, members: List<Group>, bookings: List<Size> = [] }
+
+fn Run.guests(self) -> Guests {
+  Guests {
+    adults: @members.sum(member => member.guests.adults),
+    children: @members.sum(member => member.guests.children),
+  }
+}
+
+// Lengthens a row that ends as these nights begin, or else starts one.
+fn add<Key: Plain + Equal>(edit runs: List<Run<Key>>, key: Key, nights: Nights, members: [Group]) {
+  at = runs.find_last_where(
+    run => run.key == key and run.nights.end == nights.first and are_alike(run.members, members)
+  ) else runs.size
+  if at == runs.size { runs.push(Run { key, nights, members: copy members }) }
+  runs[at].nights.end = nights.end
+  for member in members { runs[at].bookings.push_unique(member.booking) }
+}
+
+fn are_alike(one: [Group], other: [Group]) -> Bool {
+  one.map(member => (member.strand, member.guests))
+    == other.map(member => (member.strand, member.guests))
+}
+
+pub fn placements(season: Season, chart: Chart, at: Size) -> List<Placement> {
+  stay = season.stays[at]
+  var runs = List<Run<Size>>()
+  for index, leg in stay.legs {
+    for shares in chart.lodgings[at].legs[index].chunks_by(share => share.cabin) {
+      members = shares.map(share => Group { ..leg.group_of(share.strand), guests: share.guests })
+      add(edit runs, shares[0].cabin, season.calendar.nights_in(stay.start + index), members)
+    }
+  }
+
+  runs.map(run => Placement {
+    party: stay.party,
+    cabin: run.key,
+    nights: run.nights,
+    guests: run.guests(),
+    bookings: run.bookings,
+  })
+}
+
+pub fn unplaced(season: Season, chart: Chart, at: Size) -> List<Unplaced> {
+  stay = season.stays[at]
+  var runs = List<Run<plan.Shortage>>()
+  for index, leg in stay.legs {
+    for members in left_over(leg, chart.lodgings[at].legs[index]) {
+      reason = shortages.reason(season, at, index, members[0].strand)
+      add(edit runs, reason, season.calendar.nights_in(stay.start + index), members)
+    }
+  }
+
+  runs.map(run => Unplaced {
+    party: stay.party,
+    nights: run.nights,
+    guests: run.guests(),
+    reason: run.key,
+    bookings: run.bookings,
+  })
+}
+
+// The members of each of a leg's rows. Children who were booked alone go with the first adults.
+fn left_over(leg: Leg, shares: [Share]) -> List<List<Group>> {
+  var found = List<List<Group>>()
+  for group in leg.groups.sorted_by(group => group.guests.adults == 0) {
+    rest = Group {
+      ..group,
+      guests: group.guests.without(dividing.headcount_of(shares, group.strand)),
+    }
+
+    if rest.guests.total() == 0 { continue }
+    if rest.guests.adults == 0 and found.first() is some([first, ..]) and first.guests.adults > 0 {
+      found[0].push(rest)
+    } else {
+      found.push([rest])
+    }
+  }
+
+  found
+}

@@ -1,0 +1,75 @@
+// Says why guests have no bed. It only blames the lodge's own size, or a promise, if that is
+// certain.
+import ./beds { Guests }
+import ./dividing
+import ./lodge { Cabin }
+import ./plan { Shortage }
+import ./season { Season }
+import ./seating { Household }
+
+// Guests, the cabins that they have to use, and the others that would do.
+data Demand { guests: Guests, promised: List<Size>, suitable: List<Size> }
+
+pub fn reason(season: Season, stay: Size, index: Size, strand: Size) -> Shortage {
+  (leg, home) = (season.stays[stay].legs[index], season.household(stay, index))
+  own = leg.find(strand) else panic("the strand is on this leg")
+  if leg.groups[own].guests.adults == 0 { return :no_adult }
+
+  var demands: List<Demand> = [demand_of(season, home, [own])]
+  if leg.lone_children() > 0 {
+    all = demand_of(season, home, List.filled_by(leg.groups.size, at => Size(at)))
+    if has_too_many_children(home, all) { return :no_fit }
+    demands.push(all)
+  }
+
+  cabins = season.lodge.cabins[..]
+  if demands.any(need => falls_short(cabins, need.guests, [], need.promised + need.suitable)) {
+    return :no_fit
+  }
+
+  if demands.any(need => falls_short(cabins, need.guests, need.promised, need.suitable)) {
+    return :promise_too_small
+  }
+
+  period = season.stays[stay].start + index
+  if demands[0].suitable.any(cabin => season.availability.status(period, cabin) is :closed) {
+    :repairs
+  } else {
+    :overbooked
+  }
+}
+
+// Takes the groups as one. If even that doesn't fit, they don't.
+fn demand_of(season: Season, home: Household, groups: [Size]) -> Demand {
+  var guests = Guests {}
+  for at in groups { guests = guests.plus(home.groups[at].guests) }
+  hosts = groups.filter(at => home.groups[at].guests.adults > 0)
+  promised = hosts.flat_map(at => home.promised[at])
+  suitable = List.filled_by(season.lodge.cabins.size, cabin => Size(cabin)).filter(cabin => {
+    not promised.has(cabin)
+      and hosts.any(at => season.upgrade_steps(home.groups[at].category, cabin) is not none)
+  })
+
+  Demand { guests, promised, suitable }
+}
+
+fn falls_short(cabins: [Cabin], guests: Guests, required: [Size], optional: [Size]) -> Bool {
+  dividing.most_housed(cabins, guests, required, optional) < guests.total()
+}
+
+// Whether a booking's lone children outnumber the beds beside an adult that are good enough for
+// them.
+fn has_too_many_children(home: Household, all: Demand) -> Bool {
+  (cabins, categories) = (home.lodge.cabins[..], home.lodge.categories[..])
+  usable = all.promised + all.suitable
+  home.groups.any(group => {
+    good = usable.filter(cabin => {
+      all.promised.has(cabin)
+        or categories[cabins[cabin].category].rank >= categories[group.category].rank
+    })
+
+    spare_beds = good.map(cabin => cabins[cabin].beds.places - 1).sorted()
+    group.guests.adults == 0
+      and group.guests.children > spare_beds.last_items(all.guests.adults).sum()
+  })
+}
