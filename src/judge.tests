@@ -15,6 +15,7 @@ pub fn check_run(sample: Lodge, import_text: Str, report_text: Str) -> Papers {
     check_upgrades(sample, run, night)
     for party in 0..sample.parties.size {
       check_headcount(sample, run, party, night)
+      check_bookings(sample, run, party, night)
       check_moves(sample, run, party, night)
     }
   }
@@ -40,10 +41,11 @@ pub fn promised_to(sample: Lodge, cabin: Int, night: Int) -> Size? {
   )?.booking
 }
 
+// Children who were booked alone go with an adult, so any cabin that isn't lesser will do for them.
 pub fn suits(sample: Lodge, booking: Booking, cabin: Int) -> Bool {
   category = sample.cabins[cabin].category
-  category == booking.category
-    or sample.categories[category].rank > sample.categories[booking.category].rank
+  (given, sold) = (sample.categories[category].rank, sample.categories[booking.category].rank)
+  category == booking.category or given > sold or (given == sold and booking.guests.adults == 0)
 }
 
 fn rows_of(run: Papers, party: Int, night: Int) -> List<Imported> {
@@ -84,12 +86,44 @@ fn check_cabins(sample: Lodge, run: Papers, night: Int) {
     row = inside.first() else continue
     expect 1 <= row.guests.adults <= cabin.beds.adult_places
       and row.guests.adults + row.guests.children <= cabin.beds.places
+    present = present_on(sample, row.bookings, night)
+    expect present.count(booking => sample.bookings[booking].guests.adults > 0) == 1
     if promised_to(sample, at, night) is some(booking) {
-      expect row.party == sample.bookings[booking].party
+      expect present.has(booking)
     } else {
-      expect sample.bookings.any(booking => {
-        booking.party == row.party and is_here(booking, night) and suits(sample, booking, at)
-      })
+      expect present.all(booking => suits(sample, sample.bookings[booking], at))
+    }
+  }
+}
+
+fn present_on(sample: Lodge, bookings: [Size], night: Int) -> List<Size> {
+  bookings.filter(at => is_here(sample.bookings[at], night))
+}
+
+// The rows and lines that name only some of a party's bookings can't have more guests than those
+// booked. With the totals right too, every booking's guests are then where it is named.
+fn check_bookings(sample: Lodge, run: Papers, party: Int, night: Int) {
+  refusals = run.refusals.filter(line => line.party == party and covers(line.nights, night))
+  entries = rows_of(run, party, night)
+      .map(row => (present_on(sample, row.bookings, night), row.guests))
+    + refusals.map(line => (present_on(sample, line.bookings, night), line.guests))
+  var subsets: List<List<Size>> = [[]]
+  for at, booking in sample.bookings {
+    if booking.party == party and is_here(booking, night) {
+      subsets.append(subsets.map(others => others + [at]))
+    }
+  }
+
+  for (named, guests) in entries {
+    expect named.all(at => sample.bookings[at].party == party)
+    expect guests.children >= named.count(at => sample.bookings[at].guests.adults == 0)
+  }
+
+  for subset in subsets {
+    within = entries.filter(((named, _)) => named.all(at => subset.has(at)))
+    for age in Age.all {
+      expect within.sum(((_, guests)) => heads(guests, age))
+        <= subset.sum(at => heads(sample.bookings[at].guests, age))
     }
   }
 }
@@ -173,11 +207,14 @@ fn is_free(sample: Lodge, run: Papers, cabin: Int, night: Int, party: Size?) -> 
 fn check_no_cabin_is_wasted(sample: Lodge, run: Papers, cabin: Int) {
   layout = sample.cabins[cabin].beds
   for line in run.refusals {
-    can_use = line.bookings.all(at => suits(sample, sample.bookings[at], cabin))
-      and (line.guests.adults > 1
-        or (line.guests.adults == 1 and line.guests.children < layout.places))
     for night in line.nights.first..line.nights.end {
-      expect not (can_use and is_free(sample, run, cabin, night, none))
+      named = present_on(sample, line.bookings, night).map(at => sample.bookings[at])
+      an_adult_could_go = line.guests.adults > 1
+        and named.any(booking => booking.guests.adults > 0 and suits(sample, booking, cabin))
+      all_could_go = line.guests.adults == 1
+        and line.guests.children < layout.places
+        and named.all(booking => suits(sample, booking, cabin))
+      expect not ((an_adult_could_go or all_could_go) and is_free(sample, run, cabin, night, none))
     }
   }
 

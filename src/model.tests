@@ -60,11 +60,11 @@ test "the import and the call list keep every rule, however tangled the bookings
   _ = judged(tangled_lodge(seed))
 }
 
-// Tries every way to fill the cabins from `cabin` on, where each booking is a party of its own and
-// `left` has its guests who are still without a bed. Returns the fewest who can remain so.
+// Tries every way to fill the cabins from `cabin` on, where `left` has each booking's guests who
+// are still without a bed. Returns the fewest who can remain so.
 fn fewest_unplaced(sample: Lodge, night: Int, cabin: Int, left: [Guests]) -> Int? {
   if cabin == sample.cabins.size {
-    if left.any(guests => guests.children > 0 and guests.adults == 0) { return none }
+    if leaves_children_alone(sample, night, left) { return none }
     return left.sum(guests => guests.adults + guests.children)
   }
 
@@ -77,8 +77,10 @@ fn fewest_unplaced(sample: Lodge, night: Int, cabin: Int, left: [Guests]) -> Int
       for children in 0..=min(guests.children, layout.places - adults) {
         var rest = copy left
         rest[at] = people(guests.adults - adults, guests.children - children)
-        if fewest_unplaced(sample, night, cabin + 1, rest) is some(count) {
-          fewest = min(count, fewest else count)
+        for way in with_lone_children(sample, at, cabin, layout.places - adults - children, rest) {
+          if fewest_unplaced(sample, night, cabin + 1, way) is some(count) {
+            fewest = min(count, fewest else count)
+          }
         }
       }
     }
@@ -87,8 +89,54 @@ fn fewest_unplaced(sample: Lodge, night: Int, cabin: Int, left: [Guests]) -> Int
   fewest
 }
 
-// For each night of a crowded lodge, the fewest guests who could be unplaced and how many are.
-fn shortfalls(seed: Int) -> List<(Int, Int)> {
+// Every way to give a cabin's spare beds to children of the host's party who were booked alone.
+fn with_lone_children(
+  sample: Lodge,
+  host: Int,
+  cabin: Int,
+  spare: Int,
+  left: [Guests],
+) -> List<List<Guests>> {
+  var ways: List<(List<Guests>, Int)> = [(copy left, spare)]
+  for at, booking in sample.bookings {
+    if booking.party != sample.bookings[host].party or booking.guests.adults > 0 { continue }
+    if not suits(sample, booking, cabin) { continue }
+    for (way, beds) in copy ways {
+      for count in 1..=min(beds, way[at].children) {
+        var fuller = copy way
+        fuller[at].children -= count
+        ways.push((fuller, beds - count))
+      }
+    }
+  }
+
+  ways.map(((way, _)) => way)
+}
+
+fn leaves_children_alone(sample: Lodge, night: Int, left: [Guests]) -> Bool {
+  any at, booking in sample.bookings {
+    minders = List.filled_by(left.size, other => other).filter(other => {
+      theirs = sample.bookings[other]
+      is_theirs = if booking.guests.adults > 0 {
+        other == at
+      } else {
+        theirs.party == booking.party
+      }
+
+      is_theirs and theirs.guests.adults > 0 and is_here(theirs, night)
+    })
+
+    left[at].children > 0
+      and not minders.is_empty()
+      and minders.all(other => left[other].adults == 0)
+  }
+}
+
+fn guests_on(sample: Lodge, night: Int) -> List<Guests> {
+  sample.bookings.map(booking => if is_here(booking, night) { booking.guests } else { people(0) })
+}
+
+fn crowded_lodge(seed: Int) -> Lodge {
   var rng = random.new(seed)
   var sample = any_lodge(edit rng, 4, layouts)
   for party in 0..4 {
@@ -101,15 +149,34 @@ fn shortfalls(seed: Int) -> List<(Int, Int)> {
     )
   }
 
+  sample
+}
+
+// One party has two bookings with adults and one or two for children alone, and there's a couple.
+fn lodge_with_lone_children(seed: Int) -> Lodge {
+  var rng = random.new(seed)
+  var sample = any_lodge(edit rng, 4, layouts)
+  for at in 0..rng.between(3, 4) {
+    guests = if at < 2 {
+      people(1 + rng.below(2), rng.below(2))
+    } else {
+      people(0, 1 + rng.below(3))
+    }
+
+    dates = if rng.chance(0.5) { span(1, 3) } else { any_nights(edit rng) }
+    book(edit sample, 0, rng.below(2), dates, guests)
+  }
+
+  book(edit sample, 1, rng.below(2), any_nights(edit rng), people(2))
+  sample
+}
+
+// For each night, the fewest guests who could be unplaced and how many are.
+fn shortfalls(sample: Lodge) -> List<(Int, Int)> {
   run = judged(sample)
   List.filled_by(night_count, night => {
-    guests = sample.bookings.map(booking => if is_here(booking, night) {
-      booking.guests
-    } else {
-      people(0)
-    })
-
-    fewest = fewest_unplaced(sample, night, 0, guests) else panic("all can be left out together")
+    fewest = fewest_unplaced(sample, night, 0, guests_on(sample, night))
+      else panic("all can be left out together")
     left = run.refusals.filter(row => row.nights.first <= night < row.nights.end)
     (fewest, left.sum(row => row.guests.adults + row.guests.children))
   })
@@ -117,7 +184,7 @@ fn shortfalls(seed: Int) -> List<(Int, Int)> {
 
 test "guests are unplaced only on a night when they can't all fit" (seed: u32) {
   set_time_limit(120s)
-  for (fewest, actual) in shortfalls(seed) {
+  for (fewest, actual) in shortfalls(crowded_lodge(seed)) {
     expect actual >= fewest and (actual == 0) == (fewest == 0)
   }
 }
@@ -126,7 +193,40 @@ test "guests are unplaced only on a night when they can't all fit" (seed: u32) {
 // as seed 250_436.
 test "in these crowded lodges, no plan could leave fewer guests unplaced" {
   set_time_limit(120s)
-  for (fewest, actual) in shortfalls(each(250_000..250_080)) { expect actual == fewest }
+  for (fewest, actual) in shortfalls(crowded_lodge(each(250_000..250_080))) {
+    expect actual == fewest
+  }
+}
+
+test "a party with several bookings is only left out on a night when not all can fit" (seed: u32) {
+  set_time_limit(120s)
+  for (fewest, actual) in shortfalls(lodge_with_lone_children(seed)) {
+    expect actual >= fewest and (actual == 0) == (fewest == 0)
+  }
+}
+
+// The search falls a guest short in about one in 3,000 of these, such as seed 1688.
+test "in these lodges with lone children, no plan could leave fewer guests unplaced" {
+  set_time_limit(120s)
+  for (fewest, actual) in shortfalls(lodge_with_lone_children(each(0..20))) {
+    expect actual == fewest
+  }
+}
+
+test "a party is only told that it wouldn't fit in an empty lodge if that is so" (seed: u32) {
+  set_time_limit(120s)
+  sample = lodge_with_lone_children(seed)
+  for line in judged(sample).refusals.filter(line => line.reason.contains("empty lodge")) {
+    empty = Lodge {
+      ..sample,
+      closures: [],
+      bookings: sample.bookings.filter(row => row.party == line.party),
+    }
+
+    for night in line.nights.first..line.nights.end {
+      expect fewest_unplaced(empty, night, 0, guests_on(empty, night)) != 0
+    }
+  }
 }
 
 // Every way to give each of a night's bookings a cabin of its own, as a cabin for each booking.

@@ -6,6 +6,7 @@ import ./calendar { Periods }
 import ./chart { Chart, Cost, Lodging }
 import ./draft
 import ./fitting { Taste }
+import ./mending
 import ./season { Season }
 
 // How many fruitless tries a stay gets. A try that helps gives all its stays a new start.
@@ -49,6 +50,7 @@ pub fn arrange(season: Season) -> Chart {
   simpler = draft.season_for(season)
   var search = Search(season)
   search.chart = draft.carry_over(simpler, arrange_untangled(simpler), season)
+  _ = search.mend_all()
   effort = effort_for(season) / draft_share
   search.improve(:tangles, effort)
   search.improve(:moves, effort)
@@ -87,7 +89,7 @@ fn Search.new(season: Season) -> Search {
 
 // This comes last, so that nobody is left without a cabin that a rework has freed.
 fn Search.finish(edit self) {
-  while @settle_all() {}
+  while @mend_all() or @settle_all() {}
 }
 
 // Finding beds makes moves as it goes, so those get a turn of their own afterward.
@@ -216,6 +218,20 @@ fn Search.cost_of(self, group: [Size]) -> Cost {
   var total = Cost {}
   for stay in group { total = total.plus(@chart.lodgings[stay].cost) }
   total
+}
+
+// Returns whether any stay needed it.
+fn Search.mend_all(edit self) -> Bool {
+  var has_improved = false
+  for stay in 0..@season.stays.size {
+    if @chart.lodgings[stay].cost.upsets == 0 { continue }
+    before = @chart.lift(@season, stay)
+    after = mending.house_more(@season, @chart, stay, before)
+    if after.cost < before.cost { has_improved = true }
+    @chart.put(@season, stay, after)
+  }
+
+  has_improved
 }
 
 // Returns whether any stay did better.
