@@ -3,7 +3,7 @@
 import ./beds { Guests }
 import ./lodge { Booking, Lodge }
 import ./nights { Nights }
-import ./papers { Imported, Papers, Upgrade }
+import ./papers { Imported, Move, Papers, Upgrade }
 
 // Returns the papers, for a test that has more to ask of them.
 pub fn check_run(sample: Lodge, import_text: Str, report_text: Str) -> Papers {
@@ -21,6 +21,7 @@ pub fn check_run(sample: Lodge, import_text: Str, report_text: Str) -> Papers {
   }
 
   for cabin in 0..sample.cabins.size { check_no_cabin_is_wasted(sample, run, cabin) }
+  for line in run.moves { check_move_is_needed(sample, run, line) }
   check_totals(sample, run)
   check_headings(sample, run)
   run
@@ -228,6 +229,34 @@ fn check_no_cabin_is_wasted(sample: Lodge, run: Papers, cabin: Int) {
         not is_free(sample, run, cabin, night, line.party)
       }
     }
+  }
+}
+
+// When all of a cabin's guests move to an empty one, no cabin would have done for the party's
+// whole time in both. This holds however many bookings the party has.
+fn check_move_is_needed(sample: Lodge, run: Papers, line: Move) {
+  is_whole = rows_of(run, line.party, line.day - 1)
+    .any(row => row.cabin == line.from and row.guests == line.guests)
+  if not is_whole or cabins_of(run, line.party, line.day - 1).has(line.to) { return }
+
+  var spent = List<(Int, Imported)>()
+  for (cabin, start, step) in [(line.from, line.day - 1, -1), (line.to, line.day, 1)] {
+    var night = start
+    while rows_of(run, line.party, night).first_where(row => row.cabin == cabin) is some(row) {
+      spent.push((night, row))
+      night += step
+    }
+  }
+
+  for cabin, other in sample.cabins {
+    expect not spent.all(((night, row)) => {
+      row.cabin == cabin
+        or (is_free(sample, run, cabin, night, none)
+          and promised_to(sample, row.cabin, night) is none
+          and other.beds.can_sleep(row.guests)
+          and present_on(sample, row.bookings, night)
+            .all(at => suits(sample, sample.bookings[at], cabin)))
+    })
   }
 }
 

@@ -3,6 +3,7 @@
 // be off the chart.
 import ./chart { Chart, Lodging }
 import ./dividing { Share }
+import ./moves
 import ./rooming
 import ./season { Season }
 import ./stays { Group }
@@ -47,4 +48,76 @@ fn free_cabins(
       season.upgrade_steps(group.category, cabin) else 0,
     )
   })
+}
+
+// The legs on which the stay has a cabin without a break.
+data Spell { cabin: Size, first: Size, end: Size }
+
+// Afterward, no move would be spared by giving the guests one cabin for the spells on both sides of
+// it, whether that is the one that they leave, the one that they go to or an upgrade.
+pub fn spare_moves(season: Season, chart: Chart, stay: Size, take lodging: Lodging) -> Lodging {
+  var best = lodging
+  for at in 1..best.legs.size {
+    while spare_a_move(season, chart, stay, best, at) is some(better) { best = better }
+  }
+
+  best
+}
+
+fn spare_a_move(season: Season, chart: Chart, stay: Size, lodging: Lodging, at: Size) -> Lodging? {
+  legs = lodging.legs[..]
+  if legs[at - 1] == legs[at] { return none }
+  var best: Lodging? = none
+  for move in moves.between(legs[at - 1], legs[at], season.stays[stay].legs[at].turnovers) {
+    first = (legs[..at].find_last_where(shares => not uses(shares, move.from)) else -1) + 1
+    end = at + (legs[at..].find_where(shares => not uses(shares, move.to)) else legs.size - at)
+    spells = [Spell { cabin: move.from, first, end: at }, Spell { cabin: move.to, first: at, end }]
+    for cabin in 0..season.lodge.cabins.size {
+      if not spells.all(spell => can_take(season, chart, stay, legs, spell, cabin)) { continue }
+      changed = Lodging(season, stay, rehoused(legs, spells, cabin))
+      if changed.cost < (best?.cost else lodging.cost) { best = changed }
+    }
+  }
+
+  best
+}
+
+fn uses(shares: [Share], cabin: Size) -> Bool { shares.any(share => share.cabin == cabin) }
+
+// Whether a spell's guests could have this cabin for all of it.
+fn can_take(
+  season: Season,
+  chart: Chart,
+  stay: Size,
+  legs: [List<Share>],
+  spell: Spell,
+  cabin: Size,
+) -> Bool {
+  if cabin == spell.cabin { return true }
+  for at in spell.first..spell.end {
+    if not chart.is_free(season, season.stays[stay].start + at, cabin) { return false }
+    if uses(legs[at], cabin) { return false }
+    if season.promised_cabins(stay, at).any(promised => promised.has(spell.cabin)) { return false }
+    inside = legs[at].filter(share => share.cabin == spell.cabin)
+    if not season.lodge.cabins[cabin].beds.can_sleep(dividing.headcount(inside)) { return false }
+    leg = season.stays[stay].legs[at]
+    if not inside.all(share => season.suits(leg.group_of(share.strand), cabin)) { return false }
+  }
+
+  true
+}
+
+fn rehoused(before: [List<Share>], spells: [Spell], cabin: Size) -> List<List<Share>> {
+  var legs = copy before
+  for spell in spells {
+    for edit shares in legs[spell.first..spell.end] {
+      for edit share in shares {
+        if share.cabin == spell.cabin { share.cabin = cabin }
+      }
+
+      shares.sort_by(share => share.cabin)
+    }
+  }
+
+  legs
 }

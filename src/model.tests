@@ -33,8 +33,8 @@ fn any_lodge(edit rng: Rng, cabin_count: Size, kinds: [Text]) -> Lodge {
 }
 
 // Plans the lodge, and checks every rule on what comes out.
-fn judged(sample: Lodge) -> Papers {
-  made = planner.make_plan(sample)
+fn judged(sample: Lodge, max_effort: Int = Int.max_value()) -> Papers {
+  made = planner.make_plan(sample, max_effort)
   judge.check_run(sample, import_file.render(sample, made), report.render(sample, made))
 }
 
@@ -58,6 +58,27 @@ pub fn tangled_lodge(seed: Int) -> Lodge {
 test "the import and the call list keep every rule, however tangled the bookings" (seed: u32) {
   set_time_limit(120s)
   _ = judged(tangled_lodge(seed))
+}
+
+// Ten nights, on which four parties come and go with up to 24 bookings.
+fn busy_lodge(seed: Int) -> Lodge {
+  var rng = random.new(seed)
+  var sample = any_lodge(edit rng, rng.between(4, 12), layouts)
+  for booking in 0..rng.between(8, 24) {
+    (first, adults) = (rng.below(7), rng.below(4))
+    guests = people(adults, rng.below(2) + if adults == 0 { 1 } else { 0 })
+    book(edit sample, rng.below(4), rng.below(2), span(first, first + rng.between(1, 4)), guests)
+    while rng.chance(0.15) {
+      sample.promises.push_unique(Promise { booking, cabin: rng.below(sample.cabins.size) })
+    }
+  }
+
+  sample
+}
+
+test "every rule is kept even when the search runs out of effort" (seed: u32) {
+  set_time_limit(120s)
+  _ = judged(busy_lodge(seed), each(0, 2000))
 }
 
 // Tries every way to fill the cabins from `cabin` on, where `left` has each booking's guests who

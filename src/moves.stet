@@ -22,6 +22,13 @@ pub fn between(before: [Share], after: [Share], turnovers: [Turnover] = []) -> L
   var left = copy before, came = copy after, allowed = copy turnovers, moves = List<Move>()
   for pairing in Pairing.all {
     if turnovers.is_empty() and not pairing.same_strand { continue }
+
+    // The largest go first, so that the number of moves doesn't depend on how cabins are numbered.
+    if pairing is :some_moved {
+      left.sort_by(share => size_order(share))
+      came.sort_by(share => size_order(share))
+    }
+
     for edit source in left {
       if source.guests.total() == 0 { continue }
       for edit target in came {
@@ -39,6 +46,10 @@ pub fn between(before: [Share], after: [Share], turnovers: [Turnover] = []) -> L
   }
 
   moves
+}
+
+fn size_order(share: Share) -> (Int, Int, Size) {
+  (-share.guests.adults, -share.guests.children, share.strand)
 }
 
 fn Pairing.fits(self, source: Share, target: Share) -> Bool {

@@ -47,3 +47,9 @@ test "guests who pass to another strand have only moved if they change cabin" {
   expect between(before, [couple_of(0, 0), couple_of(0, 2)], turnovers)
     == [Move { from: 1, to: 2, guests: people(2), strands: [(1, 0)] }]
 }
+
+test "guests who can move together do, whichever cabin comes first" {
+  (small, large) = each((1, 2), (2, 1))
+  after = [in_cabin(small, 1), in_cabin(large, 2)].sorted_by(share => share.cabin)
+  expect between([in_cabin(0, 2, 2)], after) == [move(0, large, people(2))]
+}

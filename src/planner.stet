@@ -9,17 +9,17 @@ import ./rules
 import ./search
 import ./season { Season }
 
-pub fn make_plan(lodge: Lodge) -> Plan {
+pub fn make_plan(lodge: Lodge, max_effort: Int = Int.max_value()) -> Plan {
   claim rules.is_safe(lodge, result)
 
-  proposed = propose(lodge)
+  proposed = propose(lodge, max_effort)
   if not audit.passes(lodge, proposed) { panic("the search made a plan that breaks a rule") }
   proposed
 }
 
-fn propose(lodge: Lodge) -> Plan {
+fn propose(lodge: Lodge, max_effort: Int) -> Plan {
   season = Season(lodge)
-  chart = search.arrange(season)
+  chart = search.arrange(season, max_effort)
   var proposed = Plan { changes: changes.list(season, chart) }
   for stay in 0..season.stays.size {
     proposed.placements.append(rows.placements(season, chart, stay))

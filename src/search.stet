@@ -42,35 +42,40 @@ type Search {
   tries: List<Int> = [],
 }
 
-pub fn arrange(season: Season) -> Chart {
-  if not season.stays.any(stay => stay.is_tangled()) { return arrange_untangled(season) }
+// The rules hold however low `max_effort` is. Tests lower it, as a large lodge in effect does.
+pub fn arrange(season: Season, max_effort: Int = Int.max_value()) -> Chart {
+  if not season.stays.any(stay => stay.is_tangled()) {
+    return arrange_untangled(season, max_effort)
+  }
 
   // A large tangle is seldom improved by refitting all of it. So its strands are first arranged
   // one by one, and the search then only has to mend what that overlooks.
   simpler = draft.season_for(season)
   var search = Search(season)
-  search.chart = draft.carry_over(simpler, arrange_untangled(simpler), season)
+  search.chart = draft.carry_over(simpler, arrange_untangled(simpler, max_effort), season)
   _ = search.mend_all()
-  effort = effort_for(season) / draft_share
+  effort = effort_for(season, max_effort) / draft_share
   search.improve(:tangles, effort)
   search.improve(:moves, effort)
   search.finish()
   take search.chart
 }
 
-fn arrange_untangled(season: Season) -> Chart {
+fn arrange_untangled(season: Season, max_effort: Int) -> Chart {
   var search = Search(season)
   for stay in 0..season.stays.size {
     search.chart.put(season, stay, fitting.best_fit(season, search.chart, stay, edit search.rng))
   }
 
-  search.improve(:everything, effort_for(season))
-  search.improve(:moves, effort_for(season))
+  search.improve(:everything, effort_for(season, max_effort))
+  search.improve(:moves, effort_for(season, max_effort))
   search.finish()
   take search.chart
 }
 
-fn effort_for(season: Season) -> Int { base_effort + effort_per_stay * season.stays.size }
+fn effort_for(season: Season, max_effort: Int) -> Int {
+  min(base_effort + effort_per_stay * season.stays.size, max_effort)
+}
 
 fn Search.new(season: Season) -> Search {
   // The seed is fixed, so that the same files always give the same import.
@@ -226,7 +231,8 @@ fn Search.mend_all(edit self) -> Bool {
   for stay in 0..@season.stays.size {
     if @chart.lodgings[stay].cost.upsets == 0 { continue }
     before = @chart.lift(@season, stay)
-    after = mending.house_more(@season, @chart, stay, before)
+    housed = mending.house_more(@season, @chart, stay, before)
+    after = mending.spare_moves(@season, @chart, stay, housed)
     if after.cost < before.cost { has_improved = true }
     @chart.put(@season, stay, after)
   }

@@ -3,7 +3,7 @@ import ./availability { Availability }
 import ./calendar { Calendar }
 import ./lodge { Lodge }
 import ./seating { Household }
-import ./stays { Stay }
+import ./stays { Group, Stay }
 
 pub type Season {
   pub readonly lodge: Lodge,
@@ -62,4 +62,10 @@ pub fn Season.upgrade_steps(self, category: Size, cabin: Size) -> Size? {
   if actual == category { return 0 }
   steps = @levels[actual] - @levels[category]
   if steps > 0 { steps } else { none }
+}
+
+// Children who were booked alone go with an adult, so any cabin that isn't lesser will do for them.
+pub fn Season.suits(self, group: Group, cabin: Size) -> Bool {
+  if group.guests.adults > 0 { return @upgrade_steps(group.category, cabin) is not none }
+  @levels[@lodge.cabins[cabin].category] >= @levels[group.category]
 }
