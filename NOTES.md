@@ -20,7 +20,7 @@ The spec is a brief, so these were decided without the owner.
 7. Nobody is left out while a suitable cabin stands free, or made to move when a free upgrade would spare them.
 
 ## Other rules
-- Plans are compared by fewest unplaced guest nights, then fewest moves and interrupted stays, then least upgrading, and then fewest cabins. So a group is divided within its category before it is upgraded to one large cabin.
+- Plans are compared by fewest unplaced guest nights, then fewest moves and interrupted stays, then least upgrading, and then fewest cabins. Within one party, moving fewer guests also comes before upgrading less. A group is divided within its category before it is upgraded to one large cabin.
 - A party may be placed in part, or for only some nights. Children are then never left over without one of their adults, unless none is booked.
 - A guest who is unplaced for a night may come back to a different cabin. That is listed as unplaced, and not as a move.
 - A promise covers every night of its booking on which the cabin is open, even if that forces a move or leaves someone else out. A booking may be promised several cabins.

@@ -10,6 +10,7 @@ import ./stays { Group }
 pub data Cost {
   unplaced_nights: Int = 0,
   upsets: Int = 0,  // moves, and stays that are refused or interrupted
+  moved_guests: Int = 0,
   upgrade_nights: Int = 0,
   cabin_nights: Int = 0,
 }
@@ -20,6 +21,7 @@ pub fn Cost.plus(self, other: Cost) -> Cost {
   Cost {
     unplaced_nights: @unplaced_nights + other.unplaced_nights,
     upsets: @upsets + other.upsets,
+    moved_guests: @moved_guests + other.moved_guests,
     upgrade_nights: @upgrade_nights + other.upgrade_nights,
     cabin_nights: @cabin_nights + other.cabin_nights,
   }
@@ -54,7 +56,9 @@ pub fn Lodging.new(season: Season, stay: Size, take legs: List<List<Share>>) -> 
     }
 
     if at > 0 and legs[at - 1] != shares {
-      move_count += moves.between(legs[at - 1], shares, booked[at].turnovers).size
+      made = moves.between(legs[at - 1], shares, booked[at].turnovers)
+      move_count += made.size
+      cost.moved_guests += made.sum(move => move.guests.total())
     }
   }
 

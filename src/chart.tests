@@ -33,7 +33,8 @@ test "an upgrade is better than a move, and a move is better than no bed" {
     < couple_in(2, 2).cost
     < couple_in(0, 1).cost
     < couple_in(none, 0).cost
-  expect couple_in(0, 2).cost == Cost { upsets: 1, upgrade_nights: 3, cabin_nights: 5 }
+  expect couple_in(0, 2).cost
+    == Cost { upsets: 1, moved_guests: 2, upgrade_nights: 3, cabin_nights: 5 }
   expect couple_in(0, none).cost == Cost { unplaced_nights: 6, upsets: 2, cabin_nights: 2 }
 }
 

@@ -347,3 +347,7 @@ test "no plan could have fewer moves for a party whose bookings merge or split" 
   run = judged(sample)
   expect fewest_moves(couples) == if run.refusals.is_empty() { run.moves.size } else { none }
 }
+
+test "a guest is spared a move even if the list of moves gets no shorter" {
+  _ = judged(busy_lodge(39_760), 1000)
+}

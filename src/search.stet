@@ -219,10 +219,12 @@ fn Search.cabin_for(edit self, stay: Size) -> Size? {
   @rng.choice(suitable)
 }
 
+// This leaves out how many guests move, so that a move can pass from a small party to a large one
+// on its way to being removed.
 fn Search.cost_of(self, group: [Size]) -> Cost {
   var total = Cost {}
   for stay in group { total = total.plus(@chart.lodgings[stay].cost) }
-  total
+  Cost { ..total, moved_guests: 0 }
 }
 
 // Returns whether any stay needed it.

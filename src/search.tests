@@ -22,7 +22,7 @@ test "a couple moves rather than take the only cabin that a family fits in" {
   book(edit sample, 1, suite, span(2, 4), people(1, 3))
   close(edit sample, 0, 3, 5)
   close(edit sample, 1, 1, 3)
-  expect total_cost(sample) == Cost { upsets: 1, cabin_nights: 6 }
+  expect total_cost(sample) == Cost { upsets: 1, moved_guests: 2, cabin_nights: 6 }
 }
 
 // Fills every night of every cabin with a booking that suits it, and promises some of them theirs.
