@@ -12,6 +12,7 @@ pub fn passes(lodge: Lodge, plan: Plan) -> Bool {
     and cabins_are_open(lodge, plan)
     and guests_fit(lodge, plan)
     and headcount.adds_up(lodge, plan)
+    and headcount.bookings_add_up(lodge, plan)
     and promises_are_respected(lodge, plan)
 }
 

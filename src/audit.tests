@@ -1,7 +1,7 @@
 import ./beds { Guests }
 import ./lodge { Closure, Promise }
 import ./plan { BrokenPromise, Unplaced }
-import ./samples { book, lodge_of, people, river, span }
+import ./samples { book, lodge_of, part_of, people, river, span }
 
 // A lodge that has booked exactly the guests that these rows place.
 fn lodge_for(rows: [Placement]) -> Lodge {
@@ -10,7 +10,17 @@ fn lodge_for(rows: [Placement]) -> Lodge {
   sample
 }
 
-fn accepts(rows: List<Placement>) -> Bool { passes(lodge_for(rows), Plan { placements: rows }) }
+// Makes each row all of one booking's, which has the same number as its party.
+fn labeled(plan: Plan) -> Plan {
+  var named = copy plan
+  for edit row in named.placements { row.parts = [part_of(row.party, row.nights, row.guests)] }
+  for edit row in named.unplaced { row.parts = [part_of(row.party, row.nights, row.guests)] }
+  named
+}
+
+fn approves(sample: Lodge, plan: Plan) -> Bool { passes(sample, labeled(plan)) }
+
+fn accepts(rows: List<Placement>) -> Bool { approves(lodge_for(rows), Plan { placements: rows }) }
 
 fn couple(party: Size, cabin: Size, first: Int, end: Int) -> Placement {
   Placement { party, cabin, nights: span(first, end), guests: people(2) }
@@ -18,7 +28,7 @@ fn couple(party: Size, cabin: Size, first: Int, end: Int) -> Placement {
 
 test "one party may arrive on the day that another departs, but no sooner" {
   expect accepts([couple(0, 0, 1, 3), couple(1, 0, 3, 5), couple(2, 1, 1, 5)])
-  expect not accepts([couple(0, 0, 1, 4), couple(2, 1, 1, 5), couple(1, 0, 3, 5)])
+  expect not accepts([couple(0, 0, 1, 4), couple(1, 1, 1, 5), couple(2, 0, 3, 5)])
   expect not accepts([couple(0, 0, 2, 3), couple(1, 0, 1, 5)])
 }
 
@@ -27,7 +37,7 @@ test "a cabin can't be used on a night when it's closed" {
   var sample = lodge_for(plan.placements)
   night = each(1..5)
   sample.closures.push(Closure { cabin: 0, nights: span(night, night + 1) })
-  expect passes(sample, plan) == (night == 1 or night == 4)
+  expect approves(sample, plan) == (night == 1 or night == 4)
 }
 
 fn accepts_in_cabin(cabin: Size, guests: Guests) -> Bool {
@@ -46,7 +56,7 @@ test accepts_in_cabin {
 test "every guest night has to be placed or reported, exactly once" {
   sample = lodge_for([Placement { ..couple(0, 0, 1, 5), guests: people(2, 1) }])
   placements: List<Placement> = [Placement { ..couple(0, 0, 1, 3), guests: people(2, 1) }]
-  expect not passes(sample, Plan { placements })
+  expect not approves(sample, Plan { placements })
 
   rest = Unplaced {
     party: each(0, 1),
@@ -55,24 +65,24 @@ test "every guest night has to be placed or reported, exactly once" {
     reason: :overbooked,
   }
 
-  expect passes(sample, Plan { placements, unplaced: [rest] })
+  expect approves(sample, Plan { placements, unplaced: [rest] })
     == (rest == Unplaced { ..rest, party: 0, nights: span(3, 5), guests: people(2, 1) })
 }
 
 test "a guest who never booked can't be placed" {
-  expect not passes(lodge_for([]), Plan { placements: [couple(0, 0, 1, 2)] })
+  expect not approves(lodge_for([]), Plan { placements: [couple(0, 0, 1, 2)] })
 }
 
 test "a promise has to be kept or reported on each of its nights" {
   placements: List<Placement> = [couple(0, 0, 1, 2), couple(0, 1, 2, 4)]
   var sample = lodge_for([couple(0, 0, 1, 4)])
   sample.promises.push(Promise { booking: 0, cabin: 0 })
-  expect passes(sample, Plan { placements: [couple(0, 0, 1, 4)] })
-  expect not passes(sample, Plan { placements })
+  expect approves(sample, Plan { placements: [couple(0, 0, 1, 4)] })
+  expect not approves(sample, Plan { placements })
 
   end = each(3, 4)
   report = BrokenPromise { promise: 0, nights: span(2, end), reason: :closed }
-  expect passes(sample, Plan { placements, broken_promises: [report] }) == (end == 4)
+  expect approves(sample, Plan { placements, broken_promises: [report] }) == (end == 4)
 }
 
 test "a promised cabin can only go to someone who was promised it earlier" {
@@ -86,5 +96,27 @@ test "a promised cabin can only go to someone who was promised it earlier" {
     broken_promises: [BrokenPromise { promise, nights: span(1, 3), reason: :promised_to(1) }],
   }
 
-  expect passes(sample, plan) == (promise == 1)
+  expect approves(sample, plan) == (promise == 1)
+}
+
+test "a row has to name the bookings whose guests it has" {
+  var sample = lodge_of([(river, "2 bunks"), (river, "2 bunks"), (river, "2 bunks")])
+  dates = span(1, 2)
+  for (party, adults) in [(0, 1), (0, 2), (1, 2)] {
+    book(edit sample, party, river, dates, people(adults))
+  }
+
+  named = [each(0..4), each(0..4), each(0..4)]
+  placements = List.filled_by(3, at => {
+    (party, guests) = (sample.bookings[at].party, sample.bookings[at].guests)
+    Placement {
+      party,
+      cabin: at,
+      nights: dates,
+      guests,
+      parts: [part_of(named[at], dates, guests)],
+    }
+  })
+
+  expect passes(sample, Plan { placements }) == (named == [0, 1, 2])
 }

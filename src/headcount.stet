@@ -3,7 +3,7 @@
 import ./beds { Guests }
 import ./lodge { Lodge }
 import ./nights { Nights }
-import ./plan { Plan }
+import ./plan { Part, Plan }
 import ./rules { Age }
 
 data Entry { party: Size, nights: Nights, guests: Guests, is_credit: Bool }
@@ -21,10 +21,14 @@ pub fn adds_up(lodge: Lodge, plan: Plan) -> Bool {
   claim if result { rules.every_guest_night_is_counted(lodge, plan) }
 
   entries = entries_of(lodge, plan)
-  parties = Set.of(entries.map(entry => entry.party))
-  if not parties.all(party => party_balances(entries, party)) { return false }
+  by_party = entries.group_by(entry => entry.party)
+  if not every party, own in by_party { party_balances(own, party) } { return false }
   prove every party: Int, night: Int, age: Age { balance(entries, party, night, age) == 0 } by {
-    if not entries.any(entry => entry.party == party) {
+    if Size.of(party) is some(key) and by_party.get(key) is some(own) {
+      prove own == entries.filter(entry => entry.party == key)
+      prove balance(own, party, night, age) == 0
+    } else {
+      prove not entries.any(entry => entry.party == party)
       sum_bounds(entries, entry => amount(entry, party, night, age), 0, 0)
     }
   }
@@ -78,6 +82,46 @@ fn entries_of(lodge: Lodge, plan: Plan) -> List<Entry> {
   }
 
   booked + placed + reported
+}
+
+pub fn bookings_add_up(lodge: Lodge, plan: Plan) -> Bool {
+  claim if result { rules.every_booking_is_counted(lodge, plan) }
+
+  parts = plan.placements.flat_map(row => row.parts) + plan.unplaced.flat_map(row => row.parts)
+  by_booking = parts.group_by(part => part.booking)
+  plan.placements.all(
+    row => make_up(row.parts, row.nights, row.guests) and belong_to(lodge, row.parts, row.party)
+  )
+    and plan.unplaced.all(
+      row => make_up(row.parts, row.nights, row.guests) and belong_to(lodge, row.parts, row.party)
+    )
+    and every at, booking in lodge.bookings {
+      by_booking.get(at) is some(own) and make_up(own, booking.nights, booking.guests)
+    }
+}
+
+fn belong_to(lodge: Lodge, parts: [Part], party: Size) -> Bool {
+  claim result == rules.belong_to(lodge, parts, party)
+
+  parts.all(part => part.guests.total() > 0 and lodge.bookings.get(part.booking)?.party == party)
+}
+
+fn make_up(parts: [Part], dates: Nights, guests: Guests) -> Bool {
+  claim if result { rules.make_up(parts, dates, guests) }
+
+  debits = parts.map(part => Entry {
+    party: 0,
+    nights: part.nights,
+    guests: part.guests,
+    is_credit: false,
+  })
+
+  prove every night: Int, age: Age {
+    balance(debits, 0, night, age)
+      == -parts.sum(part => rules.heads_on(part.nights, part.guests, night, age))
+  }
+
+  party_balances(debits + [Entry { party: 0, nights: dates, guests, is_credit: true }], 0)
 }
 
 fn party_balances(entries: [Entry], party: Size) -> Bool {

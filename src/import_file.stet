@@ -2,7 +2,7 @@
 import csv
 import ./lodge { Lodge }
 import ./nights
-import ./plan { Plan }
+import ./plan { Plan, bookings_of }
 import ./rules
 
 pub fn render(lodge: Lodge, plan: Plan) -> Text {
@@ -18,7 +18,7 @@ pub fn render(lodge: Lodge, plan: Plan) -> Text {
       "{nights.date_of(row.nights.end)}",
       "{row.guests.adults}",
       "{row.guests.children}",
-      lodge.references(row.bookings),
+      lodge.references(bookings_of(row.parts)),
     ])
   }
 

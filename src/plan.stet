@@ -2,13 +2,18 @@
 import ./beds { Guests }
 import ./nights { Day, Nights }
 
+// The guests of one booking that a row has.
+pub data Part { booking: Size, nights: Nights, guests: Guests }
+
+pub fn bookings_of(parts: [Part]) -> List<Size> { parts.map(part => part.booking) }
+
 // Some of a party's guests in one cabin. This is a row of the import.
 pub data Placement {
   party: Size,
   cabin: Size,
   nights: Nights,
   guests: Guests,
-  bookings: List<Size> = [],
+  parts: List<Part> = [],
 }
 
 // Why guests have no bed.
@@ -24,7 +29,7 @@ pub data Unplaced {
   nights: Nights,
   guests: Guests,
   reason: Shortage,
-  bookings: List<Size> = [],
+  parts: List<Part> = [],
 }
 
 // Why a promise can't be kept.

@@ -1,7 +1,7 @@
 import ./beds { Guests }
 import ./lodge { Promise }
 import ./plan { Placement, Shortage, Unplaced }
-import ./samples { book, close, garden, lodge_of, people, river, span, suite }
+import ./samples { book, close, garden, lodge_of, part_of, people, river, span, suite }
 
 test "joined bookings make one row, until the headcount changes" {
   var sample = lodge_of([(river, "double")])
@@ -10,8 +10,20 @@ test "joined bookings make one row, until the headcount changes" {
   book(edit sample, 0, river, span(5, 6), people(1))
   expect make_plan(sample) == Plan {
     placements: [
-      Placement { party: 0, cabin: 0, nights: span(1, 5), guests: people(2), bookings: [0, 1] },
-      Placement { party: 0, cabin: 0, nights: span(5, 6), guests: people(1), bookings: [2] },
+      Placement {
+        party: 0,
+        cabin: 0,
+        nights: span(1, 5),
+        guests: people(2),
+        parts: [part_of(0, span(1, 3), people(2)), part_of(1, span(3, 5), people(2))],
+      },
+      Placement {
+        party: 0,
+        cabin: 0,
+        nights: span(5, 6),
+        guests: people(1),
+        parts: [part_of(2, span(5, 6), people(1))],
+      },
     ],
   }
 }
@@ -65,7 +77,7 @@ test "a promised cabin is kept even if giving it up would house more guests" {
       nights: span(2, 3),
       guests: people(1, 3),
       reason: :overbooked,
-      bookings: [0],
+      parts: [part_of(0, span(2, 3), people(1, 3))],
     },
   ]
 }

@@ -4,7 +4,7 @@ import unicode
 import ./beds { Guests }
 import ./lodge { Lodge }
 import ./nights { Day, Nights }
-import ./plan { Obstacle, Plan, Shortage }
+import ./plan { Obstacle, Plan, Shortage, bookings_of }
 
 // One thing to tell a party.
 data Topic { party: Size, day: Day, bookings: List<Size>, label: Text, detail: Text }
@@ -65,7 +65,7 @@ fn topics(lodge: Lodge, plan: Plan) -> List<Topic> {
     found.push(Topic {
       party: row.party,
       day: row.nights.first,
-      bookings: row.bookings,
+      bookings: bookings_of(row.parts),
       label: "UNPLACED",
       detail,
     })
@@ -112,16 +112,11 @@ fn upgrades(lodge: Lodge, plan: Plan) -> Text {
   for row in plan.placements.sorted_by(row => (row.nights.first, row.cabin)) {
     cabin = lodge.cabins[row.cabin]
     given = lodge.categories[cabin.category]
-    for at in row.bookings {
-      booking = lodge.bookings[at]
+    for part in row.parts {
+      booking = lodge.bookings[part.booking]
       sold = lodge.categories[booking.category]
       if sold.rank >= given.rank { continue }
-      both = Nights {
-        first: max(row.nights.first, booking.nights.first),
-        end: min(row.nights.end, booking.nights.end),
-      }
-
-      detail = "{describe_nights(both)}: {sold.name} to {given.name} ({cabin.name})"
+      detail = "{describe_nights(part.nights)}: {sold.name} to {given.name} ({cabin.name})"
       rows.push(["", lodge.parties[row.party], booking.reference, detail])
     }
   }

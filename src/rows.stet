@@ -4,13 +4,13 @@ import ./beds { Guests }
 import ./chart { Chart }
 import ./dividing { Share }
 import ./nights { Nights }
-import ./plan { Placement, Unplaced }
+import ./plan { Part, Placement, Unplaced }
 import ./season { Season }
 import ./shortages
 import ./stays { Group, Leg }
 
 // `members` are the row's guests on its latest leg, as the part of each group that is in it.
-data Run<Key> { key: Key, nights: Nights, members: List<Group>, bookings: List<Size> = [] }
+data Run<Key> { key: Key, nights: Nights, members: List<Group>, parts: List<Part> = [] }
 
 fn Run.guests(self) -> Guests {
   Guests {
@@ -26,7 +26,13 @@ fn add<Key: Plain + Equal>(edit runs: List<Run<Key>>, key: Key, nights: Nights, 
   ) else runs.size
   if at == runs.size { runs.push(Run { key, nights, members: copy members }) }
   runs[at].nights.end = nights.end
-  for member in members { runs[at].bookings.push_unique(member.booking) }
+  for member in members {
+    if edit runs[at].parts.first_where(part => part.booking == member.booking) is some(part) {
+      part.nights.end = nights.end
+    } else {
+      runs[at].parts.push(Part { booking: member.booking, nights, guests: member.guests })
+    }
+  }
 }
 
 fn are_alike(one: [Group], other: [Group]) -> Bool {
@@ -49,7 +55,7 @@ pub fn placements(season: Season, chart: Chart, at: Size) -> List<Placement> {
     cabin: run.key,
     nights: run.nights,
     guests: run.guests(),
-    bookings: run.bookings,
+    parts: run.parts,
   })
 }
 
@@ -68,7 +74,7 @@ pub fn unplaced(season: Season, chart: Chart, at: Size) -> List<Unplaced> {
     nights: run.nights,
     guests: run.guests(),
     reason: run.key,
-    bookings: run.bookings,
+    parts: run.parts,
   })
 }
 

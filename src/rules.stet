@@ -3,7 +3,7 @@
 import ./beds { Guests }
 import ./lodge { Lodge, Promise }
 import ./nights { Nights }
-import ./plan { Plan }
+import ./plan { Part, Placement, Plan }
 
 pub spec fn is_safe(lodge: Lodge, plan: Plan) -> Bool {
   no_cabin_is_shared(plan)
@@ -11,6 +11,7 @@ pub spec fn is_safe(lodge: Lodge, plan: Plan) -> Bool {
     and everyone_has_a_bed(lodge, plan)
     and every_cabin_has_an_adult(plan)
     and every_guest_night_is_counted(lodge, plan)
+    and every_booking_is_counted(lodge, plan)
     and every_promise_is_respected(lodge, plan)
 }
 
@@ -72,6 +73,46 @@ pub spec fn missing(lodge: Lodge, plan: Plan, party: Int, night: Int, age: Age) 
 
 pub spec fn every_guest_night_is_counted(lodge: Lodge, plan: Plan) -> Bool {
   every party: Int, night: Int, age: Age { missing(lodge, plan, party, night, age) == 0 }
+}
+
+pub spec fn heads_on(dates: Nights, guests: Guests, night: Int, age: Age) -> Int {
+  if not dates.has(night) { return 0 }
+  if age is :adult { guests.adults } else { guests.children }
+}
+
+// On every night, the parts have just these guests.
+pub spec fn make_up(parts: [Part], dates: Nights, guests: Guests) -> Bool {
+  every night: Int, age: Age {
+    parts.sum(part => heads_on(part.nights, part.guests, night, age))
+      == heads_on(dates, guests, night, age)
+  }
+}
+
+// Each part has some guests, from a booking of this party.
+pub spec fn belong_to(lodge: Lodge, parts: [Part], party: Int) -> Bool {
+  every part in parts {
+    lodge.bookings.get(part.booking) is some(booking)
+      and booking.party == party
+      and part.guests.adults + part.guests.children > 0
+  }
+}
+
+pub spec fn all_parts(plan: Plan) -> [Part] {
+  plan.placements.flat_map(row => row.parts) + plan.unplaced.flat_map(row => row.parts)
+}
+
+// The bookings that a row names are really those whose guests it has, which the rules below rely
+// on.
+pub spec fn every_booking_is_counted(lodge: Lodge, plan: Plan) -> Bool {
+  (every row in plan.placements {
+    make_up(row.parts, row.nights, row.guests) and belong_to(lodge, row.parts, row.party)
+  })
+    and (every row in plan.unplaced {
+      make_up(row.parts, row.nights, row.guests) and belong_to(lodge, row.parts, row.party)
+    })
+    and every at, booking in lodge.bookings {
+      make_up(all_parts(plan).filter(part => part.booking == at), booking.nights, booking.guests)
+    }
 }
 
 pub spec fn is_promised(lodge: Lodge, promise: Promise, cabin: Int, night: Int) -> Bool {

@@ -2,6 +2,7 @@
 import ./beds { Guests }
 import ./lodge { Booking, Cabin, Category, Closure, Lodge }
 import ./nights { Nights }
+import ./plan { Part }
 import ./stays { Group }
 
 // The categories. Garden is the lowest, river and lake are equals, and suite is the highest.
@@ -44,4 +45,8 @@ pub fn groups_of(booked: [(Size, Guests)]) -> List<Group> {
   List.filled_by(booked.size, strand => {
     Group { strand, booking: strand, guests: booked[strand].1, category: booked[strand].0, end: 1 }
   })
+}
+
+pub fn part_of(booking: Size, dates: Nights, guests: Guests) -> Part {
+  Part { booking, nights: dates, guests }
 }
