@@ -1,5 +1,6 @@
 // Checks a plan against the lodge's own records. It shares nothing with the search, which is then
 // free to be as clever as it likes.
+import ./category_audit
 import ./headcount
 import ./lodge { Booking, Lodge, Promise }
 import ./plan { Placement, Plan }
@@ -13,6 +14,7 @@ pub fn passes(lodge: Lodge, plan: Plan) -> Bool {
     and guests_fit(lodge, plan)
     and headcount.adds_up(lodge, plan)
     and headcount.bookings_add_up(lodge, plan)
+    and category_audit.passes(lodge, plan)
     and promises_are_respected(lodge, plan)
 }
 

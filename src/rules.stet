@@ -12,6 +12,8 @@ pub spec fn is_safe(lodge: Lodge, plan: Plan) -> Bool {
     and every_cabin_has_an_adult(plan)
     and every_guest_night_is_counted(lodge, plan)
     and every_booking_is_counted(lodge, plan)
+    and bookings_have_own_cabins(lodge, plan)
+    and nobody_is_downgraded(lodge, plan)
     and every_promise_is_respected(lodge, plan)
 }
 
@@ -113,6 +115,59 @@ pub spec fn every_booking_is_counted(lodge: Lodge, plan: Plan) -> Bool {
     and every at, booking in lodge.bookings {
       make_up(all_parts(plan).filter(part => part.booking == at), booking.nights, booking.guests)
     }
+}
+
+pub spec fn has_guests_of(row: Placement, booking: Int, night: Int) -> Bool {
+  any part in row.parts { part.booking == booking and part.nights.has(night) }
+}
+
+pub spec fn is_for_children_alone(lodge: Lodge, booking: Int) -> Bool {
+  lodge.bookings.get(booking) is some(sold) and sold.guests.adults == 0
+}
+
+pub spec fn has_one_host(lodge: Lodge, row: Placement) -> Bool {
+  every one in row.parts {
+    every other in row.parts {
+      every night: Int {
+        if one.booking != other.booking and one.nights.has(night) and other.nights.has(night) {
+          is_for_children_alone(lodge, one.booking) or is_for_children_alone(lodge, other.booking)
+        }
+      }
+    }
+  }
+}
+
+// Only children who were booked alone share another booking's cabin.
+pub spec fn bookings_have_own_cabins(lodge: Lodge, plan: Plan) -> Bool {
+  every row in plan.placements { has_one_host(lodge, row) }
+}
+
+// Children who were booked alone go with an adult, so any category of their rank will do for them.
+pub spec fn suits(lodge: Lodge, at: Int, cabin: Int) -> Bool {
+  lodge.bookings.get(at) is some(booking)
+    and lodge.cabins.get(cabin) is some(offered)
+    and lodge.categories.get(booking.category) is some(sold)
+    and lodge.categories.get(offered.category) is some(given)
+    and (offered.category == booking.category
+      or given.rank > sold.rank
+      or (given.rank == sold.rank and is_for_children_alone(lodge, at)))
+}
+
+// The cabin was promised to a booking that is in it on this night.
+pub spec fn keeps_a_promise(lodge: Lodge, row: Placement, night: Int) -> Bool {
+  any promise in lodge.promises {
+    promise.cabin == row.cabin and has_guests_of(row, promise.booking, night)
+  }
+}
+
+pub spec fn nobody_is_downgraded(lodge: Lodge, plan: Plan) -> Bool {
+  every row in plan.placements {
+    every part in row.parts {
+      every night in part.nights.first..part.nights.end {
+        suits(lodge, part.booking, row.cabin) or keeps_a_promise(lodge, row, night)
+      }
+    }
+  }
 }
 
 pub spec fn is_promised(lodge: Lodge, promise: Promise, cabin: Int, night: Int) -> Bool {

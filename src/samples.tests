@@ -2,7 +2,7 @@
 import ./beds { Guests }
 import ./lodge { Booking, Cabin, Category, Closure, Lodge }
 import ./nights { Nights }
-import ./plan { Part }
+import ./plan { Part, Placement }
 import ./stays { Group }
 
 // The categories. Garden is the lowest, river and lake are equals, and suite is the highest.
@@ -49,4 +49,10 @@ pub fn groups_of(booked: [(Size, Guests)]) -> List<Group> {
 
 pub fn part_of(booking: Size, dates: Nights, guests: Guests) -> Part {
   Part { booking, nights: dates, guests }
+}
+
+// A row of party 0's, for the nights of its first part.
+pub fn row_of(cabin: Size, parts: [Part]) -> Placement {
+  guests = people(parts.sum(part => part.guests.adults), parts.sum(part => part.guests.children))
+  Placement { party: 0, cabin, nights: parts[0].nights, guests, parts: copy parts }
 }
