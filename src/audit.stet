@@ -4,6 +4,7 @@ import ./category_audit
 import ./headcount
 import ./lodge { Booking, Lodge, Promise }
 import ./plan { Placement, Plan }
+import ./promise_audit
 import ./rules
 
 pub fn passes(lodge: Lodge, plan: Plan) -> Bool {
@@ -16,6 +17,7 @@ pub fn passes(lodge: Lodge, plan: Plan) -> Bool {
     and headcount.bookings_add_up(lodge, plan)
     and category_audit.passes(lodge, plan)
     and promises_are_respected(lodge, plan)
+    and promise_audit.passes(lodge, plan)
 }
 
 fn cabins_are_private(plan: Plan) -> Bool {
@@ -65,16 +67,21 @@ fn promise_is_respected(lodge: Lodge, plan: Plan, at: Size, booking: Booking) ->
     }
   }
 
-  cabin = lodge.promises[at].cabin
+  (cabin, owner) = (lodge.promises[at].cabin, lodge.promises[at].booking)
   rows = plan.placements.filter(row => row.cabin == cabin and row.nights.overlaps(booking.nights))
   reports = plan.broken_promises.filter(report => report.promise == at)
   rivals = lodge.promises[..at].filter(earlier => earlier.cabin == cabin)
   every night in booking.nights.first..booking.nights.end {
-    is_kept = rows.any(row => row.nights.has(night) and row.party == booking.party)
-    is_traded = rows.any(row => row.nights.has(night) and row.party != booking.party)
+    is_kept = rows.any(row => row.nights.has(night) and houses(row, booking.party, owner, night))
+    is_traded =
+      rows.any(row => row.nights.has(night) and not houses(row, booking.party, owner, night))
     (is_kept or reports.any(report => report.nights.has(night)))
       and (not is_traded or rivals.any(rival => covers(lodge, rival, night)))
   }
+}
+
+fn houses(row: Placement, party: Size, booking: Size, night: Int) -> Bool {
+  row.party == party and row.parts.any(part => part.booking == booking and part.nights.has(night))
 }
 
 fn covers(lodge: Lodge, promise: Promise, night: Int) -> Bool {

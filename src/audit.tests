@@ -80,6 +80,7 @@ test "a promise has to be kept or reported on each of its nights" {
   expect approves(sample, Plan { placements: [couple(0, 0, 1, 4)] })
   expect not approves(sample, Plan { placements })
 
+  sample.closures.push(Closure { cabin: 0, nights: span(2, 4) })
   end = each(3, 4)
   report = BrokenPromise { promise: 0, nights: span(2, end), reason: :closed }
   expect approves(sample, Plan { placements, broken_promises: [report] }) == (end == 4)

@@ -3,7 +3,7 @@
 import ./beds { Guests }
 import ./lodge { Lodge, Promise }
 import ./nights { Nights }
-import ./plan { Part, Placement, Plan }
+import ./plan { BrokenPromise, Part, Placement, Plan }
 
 pub spec fn is_safe(lodge: Lodge, plan: Plan) -> Bool {
   no_cabin_is_shared(plan)
@@ -15,6 +15,7 @@ pub spec fn is_safe(lodge: Lodge, plan: Plan) -> Bool {
     and bookings_have_own_cabins(lodge, plan)
     and nobody_is_downgraded(lodge, plan)
     and every_promise_is_respected(lodge, plan)
+    and promises_break_only_if_they_must(lodge, plan)
 }
 
 // This covers two rows of one party too, so a cabin's guests on a night are those of a single row.
@@ -176,18 +177,23 @@ pub spec fn is_promised(lodge: Lodge, promise: Promise, cabin: Int, night: Int) 
     and booking.nights.has(night)
 }
 
-// On this night the party is in the cabin, or staff are told that it isn't. No other party is in
-// it, unless an earlier promise was made for the same cabin and night.
+// On this night the booking is in the cabin, or staff are told that it isn't. Nobody is in it
+// without them, unless an earlier promise was made for the same cabin and night.
 pub spec fn is_respected(lodge: Lodge, plan: Plan, at: Int, party: Int, night: Int) -> Bool {
   require 0 <= at < lodge.promises.size
 
-  cabin = lodge.promises[at].cabin
+  (cabin, booking) = (lodge.promises[at].cabin, lodge.promises[at].booking)
   is_kept = any row in plan.placements {
-    row.cabin == cabin and row.nights.has(night) and row.party == party
+    row.cabin == cabin
+      and row.nights.has(night)
+      and row.party == party
+      and has_guests_of(row, booking, night)
   }
 
   is_traded = any row in plan.placements {
-    row.cabin == cabin and row.nights.has(night) and row.party != party
+    row.cabin == cabin
+      and row.nights.has(night)
+      and (row.party != party or not has_guests_of(row, booking, night))
   }
 
   is_reported = any report in plan.broken_promises {
@@ -205,4 +211,81 @@ pub spec fn every_promise_is_respected(lodge: Lodge, plan: Plan) -> Bool {
         is_respected(lodge, plan, at, booking.party, night)
       }
   }
+}
+
+pub spec fn is_spoken_for(lodge: Lodge, cabin: Int, night: Int) -> Bool {
+  any promise in lodge.promises { is_promised(lodge, promise, cabin, night) }
+}
+
+pub spec fn places_beside_an_adult(lodge: Lodge, cabin: Int) -> Int {
+  if lodge.cabins.get(cabin) is some(found) { found.beds.places - 1 } else { 0 }
+}
+
+// Each promised cabin that a booking is in ties down one of its adults. Its last adult can only be
+// spared for another if the children would all fit, since none may be left over alone. `rows` are
+// those of the booking's party.
+pub spec fn can_spare_an_adult(
+  lodge: Lodge,
+  rows: [Placement],
+  at: Int,
+  cabin: Int,
+  night: Int,
+) -> Bool {
+  host = lodge.bookings.get(at) else return false
+  tied =
+    rows.filter(row => has_guests_of(row, at, night) and is_spoken_for(lodge, row.cabin, night))
+  alone = lodge.bookings.filter(
+    other => other.party == host.party and other.guests.adults == 0 and other.nights.has(night)
+  )
+  children = host.guests.children + alone.sum(other => other.guests.children)
+  places =
+    tied.sum(row => places_beside_an_adult(lodge, row.cabin)) + places_beside_an_adult(lodge, cabin)
+  free_adults = host.guests.adults - tied.size
+  free_adults > 1 or (free_adults == 1 and children <= places)
+}
+
+// Children who were booked alone need a child who isn't in another of their promised cabins, a bed
+// for that child, and any of the party's adults.
+pub spec fn could_fill(lodge: Lodge, rows: [Placement], promise: Promise, night: Int) -> Bool {
+  booking = lodge.bookings.get(promise.booking) else return false
+  if booking.guests.adults > 0 {
+    return can_spare_an_adult(lodge, rows, promise.booking, promise.cabin, night)
+  }
+
+  kept = rows.count(row => {
+    has_guests_of(row, promise.booking, night)
+      and any own in lodge.promises { own.booking == promise.booking and own.cabin == row.cabin }
+  })
+
+  kept < booking.guests.children
+    and places_beside_an_adult(lodge, promise.cabin) > 0
+    and any at, host in lodge.bookings {
+      host.party == booking.party
+        and host.nights.has(night)
+        and can_spare_an_adult(lodge, rows, at, promise.cabin, night)
+    }
+}
+
+// On each night of the report, the promise is really broken, and for the reason that it gives.
+pub spec fn is_justified(lodge: Lodge, plan: Plan, report: BrokenPromise) -> Bool {
+  promise = lodge.promises.get(report.promise) else return false
+  booking = lodge.bookings.get(promise.booking) else return false
+  rows = plan.placements.filter(row => row.party == booking.party)
+  every night in report.nights.first..report.nights.end {
+    is_kept = any row in rows {
+      row.cabin == promise.cabin and has_guests_of(row, promise.booking, night)
+    }
+
+    booking.nights.has(night) and not is_kept and match report.reason {
+      :closed => is_closed(lodge, promise.cabin, night)
+      :promised_to(first) => any earlier in lodge.promises[..report.promise] {
+        earlier.booking == first and is_promised(lodge, earlier, promise.cabin, night)
+      }
+      :cannot_fill => not could_fill(lodge, rows, promise, night)
+    }
+  }
+}
+
+pub spec fn promises_break_only_if_they_must(lodge: Lodge, plan: Plan) -> Bool {
+  every report in plan.broken_promises { is_justified(lodge, plan, report) }
 }
