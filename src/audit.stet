@@ -6,6 +6,7 @@ import ./lodge { Booking, Lodge, Promise }
 import ./plan { Placement, Plan }
 import ./promise_audit
 import ./rules
+import ./vacancy_audit
 
 pub fn passes(lodge: Lodge, plan: Plan) -> Bool {
   claim if result { rules.is_safe(lodge, plan) }
@@ -18,6 +19,7 @@ pub fn passes(lodge: Lodge, plan: Plan) -> Bool {
     and category_audit.passes(lodge, plan)
     and promises_are_respected(lodge, plan)
     and promise_audit.passes(lodge, plan)
+    and vacancy_audit.passes(lodge, plan)
 }
 
 fn cabins_are_private(plan: Plan) -> Bool {

@@ -54,7 +54,11 @@ test accepts_in_cabin {
 }
 
 test "every guest night has to be placed or reported, exactly once" {
-  sample = lodge_for([Placement { ..couple(0, 0, 1, 5), guests: people(2, 1) }])
+  var sample = lodge_for([Placement { ..couple(0, 0, 1, 5), guests: people(2, 1) }])
+  for cabin in 0..2 {
+    sample.closures.push(Closure { cabin, nights: span(3 * (1 - cabin), 9) })
+  }
+
   placements: List<Placement> = [Placement { ..couple(0, 0, 1, 3), guests: people(2, 1) }]
   expect not approves(sample, Plan { placements })
 

@@ -3,7 +3,7 @@
 import ./beds { Guests }
 import ./lodge { Lodge, Promise }
 import ./nights { Nights }
-import ./plan { BrokenPromise, Part, Placement, Plan }
+import ./plan { BrokenPromise, Part, Placement, Plan, Unplaced }
 
 pub spec fn is_safe(lodge: Lodge, plan: Plan) -> Bool {
   no_cabin_is_shared(plan)
@@ -16,6 +16,7 @@ pub spec fn is_safe(lodge: Lodge, plan: Plan) -> Bool {
     and nobody_is_downgraded(lodge, plan)
     and every_promise_is_respected(lodge, plan)
     and promises_break_only_if_they_must(lodge, plan)
+    and nobody_is_left_out_needlessly(lodge, plan)
 }
 
 // This covers two rows of one party too, so a cabin's guests on a night are those of a single row.
@@ -288,4 +289,35 @@ pub spec fn is_justified(lodge: Lodge, plan: Plan, report: BrokenPromise) -> Boo
 
 pub spec fn promises_break_only_if_they_must(lodge: Lodge, plan: Plan) -> Bool {
   every report in plan.broken_promises { is_justified(lodge, plan, report) }
+}
+
+pub spec fn stands_free(lodge: Lodge, plan: Plan, cabin: Int, night: Int) -> Bool {
+  not is_closed(lodge, cabin, night)
+    and not is_spoken_for(lodge, cabin, night)
+    and not any row in plan.placements { row.cabin == cabin and row.nights.has(night) }
+}
+
+// One of the part's adults could have the cabin, either because another is left to be with the
+// children, or because they could all go in too.
+pub spec fn could_use(lodge: Lodge, row: Unplaced, part: Part, cabin: Int) -> Bool {
+  offered = lodge.cabins.get(cabin) else return false
+  all_could_go = 1 + row.guests.children <= offered.beds.places and every other in row.parts {
+    if other.nights.overlaps(part.nights) { suits(lodge, other.booking, cabin) }
+  }
+
+  part.guests.adults > 0
+    and suits(lodge, part.booking, cabin)
+    and (row.guests.adults > 1 or all_could_go)
+}
+
+pub spec fn nobody_is_left_out_needlessly(lodge: Lodge, plan: Plan) -> Bool {
+  every cabin in 0..lodge.cabins.size {
+    every row in plan.unplaced {
+      every part in row.parts {
+        every night in part.nights.first..part.nights.end {
+          not (could_use(lodge, row, part, cabin) and stands_free(lodge, plan, cabin, night))
+        }
+      }
+    }
+  }
 }
