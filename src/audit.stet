@@ -3,6 +3,7 @@
 import ./category_audit
 import ./headcount
 import ./lodge { Booking, Lodge, Promise }
+import ./move_audit
 import ./plan { Placement, Plan }
 import ./promise_audit
 import ./rules
@@ -20,6 +21,7 @@ pub fn passes(lodge: Lodge, plan: Plan) -> Bool {
     and promises_are_respected(lodge, plan)
     and promise_audit.passes(lodge, plan)
     and vacancy_audit.passes(lodge, plan)
+    and move_audit.passes(lodge, plan)
 }
 
 fn cabins_are_private(plan: Plan) -> Bool {

@@ -1,9 +1,9 @@
 // What makes a plan safe to import. These are definitions for proofs, and never run: the audit is
 // proved to accept only plans that meet them.
 import ./beds { Guests }
-import ./lodge { Lodge, Promise }
+import ./lodge { Booking, Lodge, Promise }
 import ./nights { Nights }
-import ./plan { BrokenPromise, Part, Placement, Plan, Unplaced }
+import ./plan { BrokenPromise, CabinChange, Part, Placement, Plan, Unplaced }
 
 pub spec fn is_safe(lodge: Lodge, plan: Plan) -> Bool {
   no_cabin_is_shared(plan)
@@ -17,6 +17,8 @@ pub spec fn is_safe(lodge: Lodge, plan: Plan) -> Bool {
     and every_promise_is_respected(lodge, plan)
     and promises_break_only_if_they_must(lodge, plan)
     and nobody_is_left_out_needlessly(lodge, plan)
+    and every_move_is_listed(lodge, plan)
+    and every_listed_move_happens(plan)
 }
 
 // This covers two rows of one party too, so a cabin's guests on a night are those of a single row.
@@ -319,5 +321,123 @@ pub spec fn nobody_is_left_out_needlessly(lodge: Lodge, plan: Plan) -> Bool {
         }
       }
     }
+  }
+}
+
+pub spec fn of_age(guests: Guests, age: Age) -> Int {
+  if age is :adult { guests.adults } else { guests.children }
+}
+
+pub spec fn heads_of(parts: [Part], booking: Int, night: Int, age: Age) -> Int {
+  parts.sum(part => if part.booking == booking {
+    heads_on(part.nights, part.guests, night, age)
+  } else {
+    0
+  })
+}
+
+// How many too many a cabin has once a day's listed moves are made, given that day's rows.
+pub spec fn evicted(
+  ended: [Placement],
+  begun: [Placement],
+  made: [CabinChange],
+  cabin: Int,
+  age: Age,
+) -> Int {
+  had = ended.sum(row => if row.cabin == cabin { of_age(row.guests, age) } else { 0 })
+  has = begun.sum(row => if row.cabin == cabin { of_age(row.guests, age) } else { 0 })
+  left = made.sum(change => if change.from == cabin { of_age(change.guests, age) } else { 0 })
+  came = made.sum(change => if change.to == cabin { of_age(change.guests, age) } else { 0 })
+  max(had - left + came - has, 0)
+}
+
+// Those of a party who lose their cabin on this day with no listed move are no more than go home or
+// are reported as unplaced. Guests whose booking ends as another begins don't go home.
+pub spec fn party_is_accounted_for(
+  cabin_count: Int,
+  booked: [Booking],
+  rows: [Placement],
+  unplaced: [Unplaced],
+  changes: [CabinChange],
+  day: Int,
+  age: Age,
+) -> Bool {
+  ended = rows.filter(row => row.nights.end == day)
+  begun = rows.filter(row => row.nights.first == day)
+  made = changes.filter(change => change.day == day)
+  departing = booked.sum(row => if row.nights.end == day { of_age(row.guests, age) } else { 0 })
+    - booked.sum(row => if row.nights.first == day { of_age(row.guests, age) } else { 0 })
+  range_list(0, cabin_count).sum(cabin => evicted(ended, begun, made, cabin, age))
+    <= max(departing, 0) + unplaced.sum(row => heads_on(row.nights, row.guests, day, age))
+}
+
+// If a booking goes on after a part of it ends, those guests are still in the cabin, are reported
+// as unplaced, or have a move out of it that names the booking. This catches two bookings that swap
+// cabins, which leaves the party's headcounts as they were.
+pub spec fn part_is_accounted_for(
+  lodge: Lodge,
+  rows: [Placement],
+  unplaced: [Unplaced],
+  changes: [CabinChange],
+  cabin: Int,
+  part: Part,
+  age: Age,
+) -> Bool {
+  (booking, day) = (part.booking, part.nights.end)
+  stayed = rows.filter(row => row.cabin == cabin).flat_map(row => row.parts)
+  left_out = unplaced.flat_map(row => row.parts)
+  moved = changes.filter(
+    change => change.day == day and change.from == cabin and change.bookings.has(booking)
+  )
+
+  (lodge.bookings.get(booking) is some(sold) and sold.nights.end == day)
+    or of_age(part.guests, age)
+      <= heads_of(stayed, booking, day, age)
+        + heads_of(left_out, booking, day, age)
+        + moved.sum(change => of_age(change.guests, age))
+}
+
+pub spec fn ending_is_accounted_for(lodge: Lodge, plan: Plan, ending: Placement) -> Bool {
+  booked = lodge.bookings.filter(row => row.party == ending.party)
+  rows = plan.placements.filter(row => row.party == ending.party)
+  unplaced = plan.unplaced.filter(row => row.party == ending.party)
+  changes = plan.changes.filter(row => row.party == ending.party)
+  every age: Age {
+    party_is_accounted_for(
+      lodge.cabins.size, booked, rows, unplaced, changes, ending.nights.end, age,
+    )
+      and every part in ending.parts {
+        part_is_accounted_for(lodge, rows, unplaced, changes, ending.cabin, part, age)
+      }
+  }
+}
+
+// Guests only leave a cabin on a day when one of their party's rows ends.
+pub spec fn every_move_is_listed(lodge: Lodge, plan: Plan) -> Bool {
+  every row in plan.placements { ending_is_accounted_for(lodge, plan, row) }
+}
+
+// The guests are in one cabin until that day, and in the other from it. `rows` are their party's.
+pub spec fn happens(rows: [Placement], change: CabinChange) -> Bool {
+  (adults, children) = (change.guests.adults, change.guests.children)
+  change.from != change.to
+    and adults + children > 0
+    and (any row in rows {
+      row.cabin == change.from
+        and row.nights.end == change.day
+        and row.guests.adults >= adults
+        and row.guests.children >= children
+    })
+    and any row in rows {
+      row.cabin == change.to
+        and row.nights.first == change.day
+        and row.guests.adults >= adults
+        and row.guests.children >= children
+    }
+}
+
+pub spec fn every_listed_move_happens(plan: Plan) -> Bool {
+  every change in plan.changes {
+    happens(plan.placements.filter(row => row.party == change.party), change)
   }
 }
