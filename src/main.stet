@@ -33,6 +33,10 @@ claim before io.save(_, contents, _) {
   last import_file.render returned text and contents == text.bytes
 }
 
+// The call list is made from the same plan as the import, and is printed whole.
+claim before report.render(lodge, plan) { last import_file.render(lodge, plan) returned _ }
+claim before io.write_stdout(printed) { last report.render returned text and printed == text.bytes }
+
 claim never uses files except [files.read, io.save]
 
 fn read_sheet(file: cli.File) -> Sheet {
