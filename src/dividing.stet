@@ -22,6 +22,14 @@ fn space_in(cabins: [Cabin], chosen: [Size]) -> Space {
   }
 }
 
+fn Space.plus(self, other: Space) -> Space {
+  Space {
+    cabins: @cabins + other.cabins,
+    adult_places: @adult_places + other.adult_places,
+    places: @places + other.places,
+  }
+}
+
 // Returns the most guests who can be housed with every cabin in use, or none if they can't all be.
 fn Space.houses(self, guests: Guests) -> Guests? {
   claim if result is some(housed) {
@@ -59,7 +67,8 @@ pub fn housed_in(cabins: [Cabin], guests: Guests, chosen: [Size]) -> Guests? {
 
 // Counts the most guests that the required cabins can house, with the help of any optional ones.
 pub fn most_housed(cabins: [Cabin], guests: Guests, required: [Size], optional: [Size]) -> Size {
-  if housed_in(cabins, guests, required + optional) is some(housed) { return housed.total() }
+  all = space_in(cabins, required).plus(space_in(cabins, optional))
+  if all.houses(guests) is some(housed) { return housed.total() }
 
   // There are too few adults for them all, so the largest cabins are best. If some children still
   // don't fit, one cabin fewer frees an adult to stay with them.

@@ -98,11 +98,14 @@ fn Fitter.add_children(
 
 // The cabins that a group may take, in the order of the fitter's taste.
 fn Fitter.options(self, slot: Slot, before: [Share], taken: [Share], edit rng: Rng) -> List<Size> {
-  adults = @group(slot).guests.adults
+  (adults, category) = (@group(slot).guests.adults, @group(slot).category)
   if adults == 0 { return [] }
+  period = @season.stays[@stay].start + slot.leg
   var options = List<Size>()
-  for cabin in 0..@season.lodge.cabins.size {
-    if @is_option(slot, cabin) and not has_cabin(taken, cabin) { options.push(cabin) }
+  for cabin in @season.cabins_for(category) {
+    if @chart.is_free(@season, period, cabin) and not has_cabin(taken, cabin) {
+      options.push(cabin)
+    }
   }
 
   largest = @largest_from(slot)

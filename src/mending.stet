@@ -38,10 +38,7 @@ fn free_cabins(
   nearby: [Share],
 ) -> List<Size> {
   if group.guests.adults == 0 { return [] }
-  free = List.filled_by(season.lodge.cabins.size, cabin => Size(cabin)).filter(cabin => {
-    chart.is_free(season, period, cabin) and season.upgrade_steps(group.category, cabin) is not none
-  })
-
+  free = season.cabins_for(group.category).filter(cabin => chart.is_free(season, period, cabin))
   free.sorted_by(cabin => {
     (
       not nearby.any(share => share.cabin == cabin),

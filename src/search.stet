@@ -13,11 +13,11 @@ import ./season { Season }
 const tries_if_upset = 3000
 const tries_if_upgraded = 300
 
-// How many groups may be refitted in all. A badly overbooked lodge would otherwise take hours, for
-// very little gain. This isn't a time limit, so that a slow computer gives the same import.
+// How many plain legs may be refitted in all. A badly overbooked lodge would otherwise take hours,
+// for very little gain. This isn't a time limit, so that a slow computer gives the same import.
 const base_effort = 500_000
 const effort_per_stay = 1000
-const draft_share = 4  // A draft gets this many times the effort that mending it does.
+const draft_share = 8  // A draft gets this many times the effort that mending it does.
 
 // How many other cabins a try may clear, and for how many periods on either side of the stay.
 const max_cabins = 5
@@ -125,7 +125,7 @@ fn Search.tries_deserved(self, stay: Size, aim: Aim) -> Int {
 
 // Refits a stay and some of its neighbors, and undoes that if it's worse. A change that is just as
 // good is kept, since a move may have to pass through several stays before it can be removed.
-// Returns how many groups were refitted, over all their legs.
+// Returns the effort that it took, which for a leg grows with the square of its groups.
 fn Search.rework(edit self, target: Size) -> Int {
   window = @window_around(target)
   var group = @neighbors(target, window)
@@ -156,7 +156,7 @@ fn Search.rework(edit self, target: Size) -> Int {
     for at, stay in group { @chart.put(@season, stay, before[at]) }
   }
 
-  group.sum(stay => @season.stays[stay].legs.sum(leg => leg.groups.size))
+  group.sum(stay => @season.stays[stay].legs.sum(leg => leg.groups.size * leg.groups.size))
 }
 
 // Either part of the stay, or all of it with a margin.
@@ -210,13 +210,9 @@ fn Search.cabin_for(edit self, stay: Size) -> Size? {
   groups = legs[@rng.below(legs.size)].groups[..]
   category = groups[if groups.size > 1 { @rng.below(groups.size) } else { 0 }].category
   may_upgrade = @rng.chance(0.5)
-  var suitable = List<Size>()
-  for cabin in 0..@season.lodge.cabins.size {
-    steps = @season.upgrade_steps(category, cabin) else continue
-    if steps == 0 or may_upgrade { suitable.push(cabin) }
-  }
-
-  @rng.choice(suitable)
+  suitable = @season.cabins_for(category)
+  if may_upgrade { return @rng.choice(suitable) }
+  @rng.choice(suitable.filter(cabin => @season.lodge.cabins[cabin].category == category))
 }
 
 // This leaves out how many guests move, so that a move can pass from a small party to a large one

@@ -13,6 +13,7 @@ pub type Season {
   promised: List<List<List<List<Size>>>>,  // by stay, leg and group
   present: List<List<Size>>,  // the stays in each period
   levels: List<Size>,  // for each category, how many different ranks are below it
+  suitable: List<List<Size>> = [],  // by category
 }
 
 pub fn Season.new(lodge: Lodge) -> Season {
@@ -36,7 +37,7 @@ pub fn Season.of(lodge: Lodge, periods: Calendar, take joined: List<Stay>) -> Se
 
   ranks = Set.of(lodge.categories.map(category => category.rank))
   levels = lodge.categories.map(category => Size(ranks.count(rank => rank < category.rank)))
-  Season {
+  var season = Season {
     lodge,
     calendar: periods,
     availability: available,
@@ -45,9 +46,20 @@ pub fn Season.of(lodge: Lodge, periods: Calendar, take joined: List<Stay>) -> Se
     present,
     levels,
   }
+
+  cabins = List.filled_by(lodge.cabins.size, cabin => Size(cabin))
+  for category in 0..lodge.categories.size {
+    good = cabins.filter(cabin => season.upgrade_steps(category, cabin) is not none)
+    season.suitable.push(good)
+  }
+
+  season
 }
 
 pub fn Season.stays_in(self, period: Size) -> [Size] { @present[period] }
+
+// The cabins of this category, and those that are an upgrade from it.
+pub fn Season.cabins_for(self, category: Size) -> [Size] { @suitable[category] }
 
 // The cabins that each group has to use on this leg of a stay.
 pub fn Season.promised_cabins(self, stay: Size, leg: Size) -> [List<Size>] { @promised[stay][leg] }
