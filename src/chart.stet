@@ -31,10 +31,16 @@ pub fn Cost.plus(self, other: Cost) -> Cost {
 pub data Lodging { legs: List<List<Share>> = [], move_count: Int = 0, cost: Cost = Cost {} }
 
 pub fn Lodging.new(season: Season, stay: Size, take legs: List<List<Share>>) -> Lodging {
+  (cost, move_count) = cost_from(season, stay, 0, legs)
+  Lodging { legs, move_count, cost }
+}
+
+// The cost and the number of moves of some of a stay's legs, from the `first` on.
+pub fn cost_from(season: Season, stay: Size, first: Size, legs: [List<Share>]) -> (Cost, Int) {
   var cost = Cost {}, move_count = 0
-  booked = season.stays[stay].legs[..]
+  booked = season.stays[stay].legs[first..]
   for at, shares in legs {
-    night_count = season.calendar.nights_in(season.stays[stay].start + at).count()
+    night_count = season.calendar.nights_in(season.stays[stay].start + first + at).count()
     for group in booked[at].groups {
       unplaced = unplaced_of(group, shares)
       cost.unplaced_nights += unplaced * night_count
@@ -64,7 +70,7 @@ pub fn Lodging.new(season: Season, stay: Size, take legs: List<List<Share>>) -> 
 
   if cost.unplaced_nights > 0 { cost.upsets += 1 }
   cost.upsets += move_count
-  Lodging { legs, move_count, cost }
+  (cost, move_count)
 }
 
 fn unplaced_of(group: Group, shares: [Share]) -> Int {

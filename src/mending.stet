@@ -1,7 +1,7 @@
 // Makes the small changes to one stay that rule 7 demands, and leaves the rest of it as it is. A
 // refit may miss them, since it starts afresh and can lose elsewhere what it gains. The stay has to
 // be off the chart.
-import ./chart { Chart, Lodging }
+import ./chart { Chart, Lodging, cost_from }
 import ./dividing { Share }
 import ./moves
 import ./rooming
@@ -53,30 +53,45 @@ data Spell { cabin: Size, first: Size, end: Size }
 // Afterward, no move would be spared by giving the guests one cabin for the spells on both sides of
 // it, whether that is the one that they leave, the one that they go to or an upgrade.
 pub fn spare_moves(season: Season, chart: Chart, stay: Size, take lodging: Lodging) -> Lodging {
-  var best = lodging
-  for at in 1..best.legs.size {
-    while spare_a_move(season, chart, stay, best, at) is some(better) { best = better }
+  var legs = take lodging.legs
+  for at in 1..legs.size {
+    while spare_a_move(season, chart, stay, edit legs, at) {}
   }
 
-  best
+  Lodging(season, stay, legs)
 }
 
-fn spare_a_move(season: Season, chart: Chart, stay: Size, lodging: Lodging, at: Size) -> Lodging? {
-  legs = lodging.legs[..]
-  if legs[at - 1] == legs[at] { return none }
-  var best: Lodging? = none
+// Returns whether it did.
+fn spare_a_move(
+  season: Season,
+  chart: Chart,
+  stay: Size,
+  edit legs: List<List<Share>>,
+  at: Size,
+) -> Bool {
+  if legs[at - 1] == legs[at] { return false }
   for move in moves.between(legs[at - 1], legs[at], season.stays[stay].legs[at].turnovers) {
     first = (legs[..at].find_last_where(shares => not uses(shares, move.from)) else -1) + 1
     end = at + (legs[at..].find_where(shares => not uses(shares, move.to)) else legs.size - at)
     spells = [Spell { cabin: move.from, first, end: at }, Spell { cabin: move.to, first: at, end }]
-    for cabin in 0..season.lodge.cabins.size {
-      if not spells.all(spell => can_take(season, chart, stay, legs, spell, cabin)) { continue }
-      changed = Lodging(season, stay, rehoused(legs, spells, cabin))
-      if changed.cost < (best?.cost else lodging.cost) { best = changed }
+    usable = List.filled_by(season.lodge.cabins.size, cabin => Size(cabin)).filter(cabin => {
+      spells.all(spell => can_take(season, chart, stay, legs, spell, cabin))
+    })
+
+    if usable.is_empty() { continue }
+
+    // Only the spells' legs can cost more or less, and the changes into and out of them.
+    (start, stop) = (max(first - 1, 0), min(end + 1, legs.size))
+    ways = usable.map(cabin => rehoused(legs[start..stop], start, spells, cabin))
+    best = ways.min_by(way => cost_from(season, stay, start, way).0) else panic("there's a way")
+    if cost_from(season, stay, start, best).0
+        < cost_from(season, stay, start, legs[start..stop]).0 {
+      for index, shares in best { legs[start + index] = shares }
+      return true
     }
   }
 
-  best
+  false
 }
 
 fn uses(shares: [Share], cabin: Size) -> Bool { shares.any(share => share.cabin == cabin) }
@@ -104,10 +119,11 @@ fn can_take(
   true
 }
 
-fn rehoused(before: [List<Share>], spells: [Spell], cabin: Size) -> List<List<Share>> {
+// `before` has the legs from `start` on.
+fn rehoused(before: [List<Share>], start: Size, spells: [Spell], cabin: Size) -> List<List<Share>> {
   var legs = copy before
   for spell in spells {
-    for edit shares in legs[spell.first..spell.end] {
+    for edit shares in legs[spell.first - start..spell.end - start] {
       for edit share in shares {
         if share.cabin == spell.cabin { share.cabin = cabin }
       }

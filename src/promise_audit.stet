@@ -74,11 +74,12 @@ fn can_spare_an_adult(lodge: Lodge, rows: [Placement], at: Size, cabin: Size, ni
     rows.filter(row => has_guests_of(row, at, night) and is_spoken_for(lodge, row.cabin, night))
   if host.guests.adults != tied.size + 1 { return host.guests.adults > tied.size + 1 }
 
+  places = tied.sum(row => spare_places(lodge, row.cabin)) + spare_places(lodge, cabin)
+  if host.guests.children > places { return false }
   alone = lodge.bookings.filter(
     other => other.party == host.party and other.guests.adults == 0 and other.nights.has(night)
   )
-  host.guests.children + alone.sum(other => other.guests.children)
-    <= tied.sum(row => spare_places(lodge, row.cabin)) + spare_places(lodge, cabin)
+  host.guests.children + alone.sum(other => other.guests.children) <= places
 }
 
 fn has_guests_of(row: Placement, booking: Size, night: Int) -> Bool {

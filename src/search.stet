@@ -19,6 +19,9 @@ const base_effort = 500_000
 const effort_per_stay = 1000
 const draft_share = 8  // A draft gets this many times the effort that mending it does.
 
+// A tangle that takes more effort than this to refit is only ever drafted and mended.
+const max_tangle_effort = 10_000
+
 // How many other cabins a try may clear, and for how many periods on either side of the stay.
 const max_cabins = 5
 const max_margin = 16
@@ -39,6 +42,7 @@ type Search {
   chart: Chart,
   rng: Rng,
   ideals: List<Cost> = [],  // what each stay would cost if it had the lodge to itself
+  efforts: List<Int> = [],  // what it takes to refit each stay
   tries: List<Int> = [],
 }
 
@@ -81,15 +85,23 @@ fn Search.new(season: Season) -> Search {
   // The seed is fixed, so that the same files always give the same import.
   var search = Search { season, chart: Chart(season), rng: random.new(1) }
   for at, stay in season.stays {
-    cost = fitting.best_fit(season, search.chart, at, edit search.rng).cost
-
-    // A tangle's first fit may be far from its best, so it is held to a perfect one.
-    search.ideals.push(
-      if stay.is_tangled() { Cost { cabin_nights: cost.cabin_nights } } else { cost }
-    )
+    search.efforts.push(stay.legs.sum(leg => leg.groups.size * leg.groups.size))
+    search.ideals.push(search.ideal_for(at))
   }
 
   search
+}
+
+fn Search.ideal_for(edit self, stay: Size) -> Cost {
+  if @is_unwieldy(stay) { return Cost {} }
+  cost = fitting.best_fit(@season, @chart, stay, edit @rng).cost
+
+  // A tangle's first fit may be far from its best, so it is held to a perfect one.
+  if @season.stays[stay].is_tangled() { Cost { cabin_nights: cost.cabin_nights } } else { cost }
+}
+
+fn Search.is_unwieldy(self, stay: Size) -> Bool {
+  @efforts[stay] > max_tangle_effort and @season.stays[stay].is_tangled()
 }
 
 // This comes last, so that nobody is left without a cabin that a rework has freed.
@@ -116,6 +128,7 @@ fn Search.improve(edit self, aim: Aim, effort: Int) {
 
 fn Search.tries_deserved(self, stay: Size, aim: Aim) -> Int {
   if aim is :tangles and not @season.stays[stay].is_tangled() { return 0 }
+  if @is_unwieldy(stay) { return 0 }
   (cost, ideal) = (@chart.lodgings[stay].cost, @ideals[stay])
   if @chart.lodgings[stay].move_count > 0 { return tries_if_upset }
   if aim is :moves { return 0 }
@@ -125,10 +138,11 @@ fn Search.tries_deserved(self, stay: Size, aim: Aim) -> Int {
 
 // Refits a stay and some of its neighbors, and undoes that if it's worse. A change that is just as
 // good is kept, since a move may have to pass through several stays before it can be removed.
-// Returns the effort that it took, which for a leg grows with the square of its groups.
+// Returns the effort that it took.
 fn Search.rework(edit self, target: Size) -> Int {
   window = @window_around(target)
   var group = @neighbors(target, window)
+  group.retain(stay => not @is_unwieldy(stay))
   if @rng.chance(0.5) { group.sort() } else { @rng.shuffle(edit group) }
   before = group.map(stay => copy @chart.lodgings[stay])
   old_cost = @cost_of(group)
@@ -156,7 +170,7 @@ fn Search.rework(edit self, target: Size) -> Int {
     for at, stay in group { @chart.put(@season, stay, before[at]) }
   }
 
-  group.sum(stay => @season.stays[stay].legs.sum(leg => leg.groups.size * leg.groups.size))
+  group.sum(stay => @efforts[stay])
 }
 
 // Either part of the stay, or all of it with a margin.
@@ -250,7 +264,7 @@ fn Search.settle_all(edit self) -> Bool {
 
 // Refits one stay while the others remain where they are, and returns whether it did better.
 fn Search.settle(edit self, stay: Size) -> Bool {
-  if @chart.lodgings[stay].cost <= @ideals[stay] { return false }
+  if @chart.lodgings[stay].cost <= @ideals[stay] or @is_unwieldy(stay) { return false }
   before = @chart.lift(@season, stay)
   after = fitting.best_fit(@season, @chart, stay, edit @rng)
   is_better = after.cost < before.cost
