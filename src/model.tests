@@ -351,3 +351,32 @@ test "no plan could have fewer moves for a party whose bookings merge or split" 
 test "a guest is spared a move even if the list of moves gets no shorter" {
   _ = judged(busy_lodge(39_760), 1000)
 }
+
+// In these, refitting alone leaves a needless move, or a guest outside a free cabin.
+test "what the search misses is mended afterward" {
+  (seed, effort) = each((41, 0), (57, 0), (1559, 0), (34, 2000), (627, 2000))
+  _ = judged(busy_lodge(seed), effort)
+}
+
+// Most of the bookings are one party's, and their promises clash and compete for its adults.
+fn overpromised_lodge(seed: Int) -> Lodge {
+  var rng = random.new(seed)
+  var sample = any_lodge(edit rng, rng.between(2, 8), layouts + ["single + 3 child beds"])
+  for booking in 0..rng.between(2, 7) {
+    adults = if rng.chance(0.4) { 0 } else { rng.between(1, 3) }
+    guests = people(adults, rng.below(4) + if adults == 0 { 1 } else { 0 })
+    party = if rng.chance(0.8) { 0 } else { 1 }
+    book(edit sample, party, rng.below(4), any_nights(edit rng), guests)
+    while rng.chance(0.5) {
+      sample.promises.push_unique(Promise { booking, cabin: rng.below(sample.cabins.size) })
+    }
+  }
+
+  rng.shuffle(edit sample.promises)
+  sample
+}
+
+test "every rule is kept when a party has more promises than it can use" (seed: u32) {
+  set_time_limit(120s)
+  _ = judged(overpromised_lodge(seed), 500)
+}
