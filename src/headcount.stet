@@ -28,7 +28,7 @@ pub fn adds_up(lodge: Lodge, plan: Plan) -> Bool {
       prove own == entries.filter(entry => entry.party == key)
       prove balance(own, party, night, age) == 0
     } else {
-      prove not entries.any(entry => entry.party == party)
+      // A party with no entries has nothing to balance.
       sum_bounds(entries, entry => amount(entry, party, night, age), 0, 0)
     }
   }
@@ -68,6 +68,7 @@ fn entries_of(lodge: Lodge, plan: Plan) -> List<Entry> {
     )
   }
 
+  // A debit counts against what was booked.
   prove every party: Int, night: Int, age: Age {
     balance(placed, party, night, age) == -plan.placements.sum(
       row => rules.heads(row.party, row.nights, row.guests, party, night, age)

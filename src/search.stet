@@ -17,7 +17,7 @@ const tries_if_upgraded = 300
 // for very little gain. This isn't a time limit, so that a slow computer gives the same import.
 const base_effort = 500_000
 const effort_per_stay = 1000
-const draft_share = 8  // A draft gets this many times the effort that mending it does.
+const draft_share = 8  // A draft gets this many times the effort that follows it.
 
 // A tangle that takes more effort than this to refit is only ever drafted and mended.
 const max_tangle_effort = 10_000
@@ -53,7 +53,7 @@ pub fn arrange(season: Season, max_effort: Int = Int.max_value()) -> Chart {
   }
 
   // A large tangle is seldom improved by refitting all of it. So its strands are first arranged
-  // one by one, and the search then only has to mend what that overlooks.
+  // one by one, and the search then only has to put right what that overlooks.
   simpler = draft.season_for(season)
   var search = Search(season)
   search.chart = draft.carry_over(simpler, arrange_untangled(simpler, max_effort), season)

@@ -41,6 +41,7 @@ fn cover(spans: [Nights], wanted: Nights) -> Bool {
 
   var reached = wanted.first
   for span in spans {
+    // The spans so far leave no gap before `reached`.
     invariant every night in wanted.first..reached {
       any dates in spans { dates.has(night) }
     }
