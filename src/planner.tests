@@ -116,3 +116,23 @@ test "a cabin that was promised to children gets one of them and an adult" {
   expect made.broken_promises == []
   expect made.placements.map(row => (row.cabin, row.guests)) == [(0, people(1, 1)), (1, people(1))]
 }
+
+test "a whole family moves into its promised cabin when that reopens" {
+  var sample = lodge_of([(garden, "2 singles"), (garden, "2 singles"), (suite, "king + bunk")])
+  booked: List<Guests> = each([people(2, 2)], [people(2), people(0, 2)])
+  for guests in booked { book(edit sample, 0, garden, span(1, 8), guests) }
+  sample.promises.push(Promise { booking: each(0..booked.size), cabin: 2 })
+  close(edit sample, 2, 1, 2)
+  rows = make_plan(sample).placements.filter(row => row.nights.has(2))
+  expect rows.map(row => (row.cabin, row.guests)) == [(2, people(2, 2))]
+}
+
+test "a guest who came early joins their partner in the promised cabin" {
+  var sample = lodge_of([(river, "double"), (river, "double")])
+  book(edit sample, 0, river, span(1, 3), people(1))
+  book(edit sample, 0, river, span(3, 8), people(2))
+  sample.promises.push(Promise { booking: 1, cabin: 0 })
+  close(edit sample, 0, 1, 2)
+  rows = make_plan(sample).placements.filter(row => row.nights.has(3))
+  expect rows.map(row => (row.cabin, row.guests)) == [(0, people(2))]
+}
