@@ -17,6 +17,7 @@ pub fn check_run(sample: Lodge, import_text: Str, report_text: Str) -> Papers {
       check_headcount(sample, run, party, night)
       check_bookings(sample, run, party, night)
       check_moves(sample, run, party, night)
+      check_promised_beds_are_used(sample, run, party, night)
     }
   }
 
@@ -161,6 +162,28 @@ fn check_promises(sample: Lodge, run: Papers, night: Int) {
     } else {
       expect line.reason.starts_with("is held empty")
       expect not run.rows.any(row => row.cabin == line.cabin and covers(row.nights, night))
+    }
+  }
+}
+
+// Nobody sleeps elsewhere, or goes without, if their promised cabins have a bed for everyone.
+// Children who were booked alone count as their adults' own, unless several bookings have adults.
+fn check_promised_beds_are_used(sample: Lodge, run: Papers, party: Size, night: Int) {
+  own = List
+    .filled_by(sample.bookings.size, at => Size(at))
+    .filter(at => sample.bookings[at].party == party)
+  here = present_on(sample, own, night)
+  hosts = here.filter(at => sample.bookings[at].guests.adults > 0)
+  if hosts.size > 1 and hosts.size < here.size { return }
+  for host in hosts {
+    family = here.filter(at => at == host or not hosts.has(at))
+    rows = rows_of(run, party, night)
+      .filter(row => promised_to(sample, row.cabin, night) is some(owner) and family.has(owner))
+    layouts = rows.map(row => sample.cabins[row.cabin].beds)
+    everyone = family.sum(at => sample.bookings[at].guests.total())
+    if sample.bookings[host].guests.adults <= layouts.sum(layout => layout.adult_places)
+        and everyone <= layouts.sum(layout => layout.places) {
+      expect rows.sum(row => row.guests.total()) == everyone
     }
   }
 }

@@ -1,12 +1,41 @@
-// The part of the audit that sees that a promise is only reported as broken if it had to be.
+// The part of the audit that sees that a promise is kept for all of its booking's guests, and is
+// only reported as broken if it had to be.
 import ./lodge { Lodge, Promise }
 import ./plan { BrokenPromise, Placement, Plan }
 import ./rules
 
 pub fn passes(lodge: Lodge, plan: Plan) -> Bool {
   claim if result { rules.promises_break_only_if_they_must(lodge, plan) }
+  claim if result { rules.promises_are_kept_for_everyone(lodge, plan) }
 
   plan.broken_promises.all(report => is_justified(lodge, plan, report))
+    and lodge.promises.all(promise => is_kept_for_everyone(lodge, plan, promise.booking))
+}
+
+fn is_kept_for_everyone(lodge: Lodge, plan: Plan, at: Size) -> Bool {
+  claim if result { rules.is_kept_for_everyone(lodge, plan, at) }
+
+  booking = lodge.bookings.get(at) else return false
+  own = lodge.promises.filter(promise => promise.booking == at)
+  rows = plan.placements.filter(
+    row => row.party == booking.party and own.any(promise => promise.cabin == row.cabin)
+  )
+  every night in booking.nights.first..booking.nights.end { is_together(lodge, rows, at, night) }
+}
+
+// `rows` are those of the booking's party in the cabins that it was promised.
+fn is_together(lodge: Lodge, rows: [Placement], at: Size, night: Int) -> Bool {
+  claim if result { rules.is_together(lodge, rows, at, night) }
+
+  booking = lodge.bookings.get(at) else return false
+  kept = rows.filter(row => has_guests_of(row, at, night))
+  if kept.sum(row => row.guests.total()) == booking.guests.total() { return true }
+  kept.sum(row => lodge.cabins.get(row.cabin)?.beds.places else 0) < booking.guests.total()
+    or kept.sum(row => lodge.cabins.get(row.cabin)?.beds.adult_places else 0)
+      < booking.guests.adults
+    or lodge.bookings.any(
+      other => other.party == booking.party and other.guests.adults == 0 and other.nights.has(night)
+    )
 }
 
 fn is_justified(lodge: Lodge, plan: Plan, report: BrokenPromise) -> Bool {

@@ -70,3 +70,24 @@ test "a promise isn't kept by giving its cabin to another of the party's booking
   placements = List.filled_by(2, at => row_of(at, [part_of(at, dates, people(2))]))
   expect audit.passes(sample, Plan { placements }) == (booking == 0)
 }
+
+// A booking is promised cabin 0, which has this layout. One adult is there, and the rest next door.
+fn may_be_divided(layout: Str, guests: Guests) -> Bool {
+  var sample = lodge_of([(river, layout), (river, "2 bunks")])
+  dates = span(1, 3)
+  book(edit sample, 0, river, dates, guests)
+  sample.promises.push(Promise { booking: 0, cabin: 0 })
+  audit.passes(sample, Plan {
+    placements: [
+      row_of(0, [part_of(0, dates, people(1))]),
+      row_of(1, [part_of(0, dates, guests.without(people(1)))]),
+    ],
+  })
+}
+
+test may_be_divided {
+  "double", people(2)                => false
+  "double", people(2, 1)             => true
+  "double + child bed", people(2, 1) => false
+  "double + child bed", people(3)    => true
+}

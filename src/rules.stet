@@ -16,6 +16,7 @@ pub spec fn is_safe(lodge: Lodge, plan: Plan) -> Bool {
     and nobody_is_downgraded(lodge, plan)
     and every_promise_is_respected(lodge, plan)
     and promises_break_only_if_they_must(lodge, plan)
+    and promises_are_kept_for_everyone(lodge, plan)
     and nobody_is_left_out_needlessly(lodge, plan)
     and every_move_is_listed(lodge, plan)
     and every_listed_move_happens(plan)
@@ -291,6 +292,42 @@ pub spec fn is_justified(lodge: Lodge, plan: Plan, report: BrokenPromise) -> Boo
 
 pub spec fn promises_break_only_if_they_must(lodge: Lodge, plan: Plan) -> Bool {
   every report in plan.broken_promises { is_justified(lodge, plan, report) }
+}
+
+pub spec fn has_lone_children(lodge: Lodge, party: Int, night: Int) -> Bool {
+  any booking in lodge.bookings {
+    booking.party == party and booking.guests.adults == 0 and booking.nights.has(night)
+  }
+}
+
+pub spec fn have_beds_for(lodge: Lodge, rows: [Placement], guests: Guests) -> Bool {
+  guests.adults <= rows.sum(row => lodge.cabins.get(row.cabin)?.beds.adult_places else 0)
+    and guests.adults + guests.children
+      <= rows.sum(row => lodge.cabins.get(row.cabin)?.beds.places else 0)
+}
+
+// If the promised cabins that a booking is in have beds for all its guests, they are all there. But
+// its adults may be needed elsewhere for children who were booked alone.
+pub spec fn is_together(lodge: Lodge, rows: [Placement], at: Int, night: Int) -> Bool {
+  booking = lodge.bookings.get(at) else return false
+  kept = rows.filter(row => has_guests_of(row, at, night))
+  inside = kept.sum(row => row.guests.adults + row.guests.children)
+  inside == booking.guests.adults + booking.guests.children
+    or not have_beds_for(lodge, kept, booking.guests)
+    or has_lone_children(lodge, booking.party, night)
+}
+
+pub spec fn is_kept_for_everyone(lodge: Lodge, plan: Plan, at: Int) -> Bool {
+  booking = lodge.bookings.get(at) else return false
+  own = lodge.promises.filter(promise => promise.booking == at)
+  rows = plan.placements.filter(
+    row => row.party == booking.party and own.any(promise => promise.cabin == row.cabin)
+  )
+  every night in booking.nights.first..booking.nights.end { is_together(lodge, rows, at, night) }
+}
+
+pub spec fn promises_are_kept_for_everyone(lodge: Lodge, plan: Plan) -> Bool {
+  every promise in lodge.promises { is_kept_for_everyone(lodge, plan, promise.booking) }
 }
 
 pub spec fn stands_free(lodge: Lodge, plan: Plan, cabin: Int, night: Int) -> Bool {
