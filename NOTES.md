@@ -25,6 +25,7 @@ The spec is a brief, so these were decided without the owner.
 - A party may be placed in part, or for only some nights. Children are then never left over without one of their adults, unless none is booked.
 - A guest who is unplaced for a night may come back to a different cabin. That is listed as unplaced, and not as a move.
 - A promise covers every night of its booking on which the cabin is open, even if that forces a move or leaves someone else out. A booking may be promised several cabins. A promise is to the booking, so it isn't kept by putting others of the party there.
+- If a booking's promised cabins have beds for all its guests, they all sleep there, even if that takes more moves. But it may be divided to house its party's children who were booked alone. A booking that is too large for its promised cabins may leave beds in them empty.
 - A cabin that was promised to children alone gets at least one of them, and an adult of the party who isn't needed for their own booking's promises. Whoever joins a booking in its promised cabin may be in a lesser category than they booked.
 - A promised cabin that the party can't use, such as a double for one adult and two children, is held empty. The party is housed elsewhere if it can be, and gets a call.
 - Back-to-back bookings of a party are joined even if the category or the headcount changes. A change of headcount starts a new row in the import, and so may a cabin's passing between bookings that merge or split.

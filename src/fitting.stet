@@ -53,6 +53,12 @@ fn Fitter.promised(self, slot: Slot) -> [Size] {
   @season.promised_cabins(@stay, slot.leg)[slot.group]
 }
 
+// Such a group takes no other cabin, even to spare some of its guests a move.
+fn Fitter.fits_as_promised(self, slot: Slot) -> Bool {
+  (guests, promised) = (@group(slot).guests, @promised(slot))
+  not promised.is_empty() and dividing.housed_in(@season.lodge.cabins, guests, promised) == guests
+}
+
 fn Fitter.fit_leg(self, at: Size, before: [Share], edit rng: Rng) -> List<Share> {
   leg = @legs()[at]
   if leg.groups is [only] and only.guests.adults > 0 {
@@ -122,6 +128,8 @@ fn Fitter.fit_group(
   taken: [Share],
   edit rng: Rng,
 ) -> List<Share> {
+  if @fits_as_promised(slot) { return @divide(slot, @promised(slot), before) }
+
   (cabins, leg, group) = (@season.lodge.cabins[..], @legs()[slot.leg], @group(slot))
   own = before.filter(share => share.strand == group.strand)
   if @taste.staying_put and @can_carry_on(slot, own, taken) { return own }
@@ -262,11 +270,11 @@ fn Fitter.successor(self, slot: Slot, cabin: Size) -> Slot? {
 }
 
 fn Fitter.is_useful(self, slot: Slot, cabin: Size) -> Bool {
-  (cabins, guests, promised) = (@season.lodge.cabins[..], @group(slot).guests, @promised(slot))
-  if promised.has(cabin) { return true }
+  if @promised(slot).has(cabin) { return true }
+  guests = @group(slot).guests
   @is_option(slot, cabin)
-    and (guests.adults > 1 or cabins[cabin].beds.can_sleep(guests))
-    and (promised.is_empty() or dividing.housed_in(cabins, guests, promised) != guests)
+    and (guests.adults > 1 or @season.lodge.cabins[cabin].beds.can_sleep(guests))
+    and not @fits_as_promised(slot)
 }
 
 // Counts the gaps that taking this cabin would leave, before this leg and after the stay. With

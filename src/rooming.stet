@@ -19,9 +19,11 @@ pub fn rooms_of(home: Household, shares: [Share]) -> List<Room> {
   })
 }
 
-// Returns the promised rooms, and as many of the wanted ones as can be filled along with them.
+// Returns the promised rooms. Unless those house everyone, it adds as many of the wanted ones as
+// can be filled along with them.
 pub fn fillable(home: Household, wanted: [Room]) -> List<Room> {
   var rooms = promised_rooms(home)
+  if houses_all(home, rooms) { return rooms }
   extra = wanted.filter(room => not rooms.any(kept => kept.cabin == room.cabin))
   if home.seat(rooms + extra) is not none { return rooms + extra }
   for room in extra {
