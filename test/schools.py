@@ -1,0 +1,52 @@
+#!/usr/bin/env python3
+"""Runs the built program on a school trip whose pupils were booked apart from their teachers.
+
+It has to take seconds, and house as many as the lodge could.
+"""
+import csv
+import os
+import subprocess
+
+# Each kind of cabin's category, rank and beds, and how many it sleeps.
+KINDS = [
+    ("garden", 1, "2 singles", 2),
+    ("garden", 1, "double + child bed", 3),
+    ("river", 2, "double", 2),
+    ("river", 2, "double + single", 3),
+    ("suite", 3, "king + bunk", 4),
+]
+MAX_SECONDS = 60
+
+
+def write(name, header, rows):
+    with open(f"{name}.csv", "w", newline="") as file:
+        csv.writer(file).writerows([header.split(","), *rows])
+    return [f"--{name}", f"{name}.csv"]
+
+
+def check_trip(cabin_count, teachers, pupils):
+    """`teachers` and `pupils` have the headcount of each of their bookings."""
+    kinds = [KINDS[number % len(KINDS)] for number in range(cabin_count)]
+    booked = [(count, 0) for count in teachers] + [(0, count) for count in pupils]
+    reservations = [
+        [f"B{number}", "School", "garden", "2027-03-01", "2027-03-06", *guests, ""]
+        for number, guests in enumerate(booked)
+    ]
+    run = subprocess.run(
+        [os.environ["PROGRAM"], "--out", "import.csv"]
+        + write("cabins", "cabin,category,rank,beds", [[f"C{at}", *kind[:3]] for at, kind in enumerate(kinds)])
+        + write("reservations", "booking,party,category,arrive,depart,adults,children,contact", reservations),
+        capture_output=True,
+        text=True,
+        timeout=MAX_SECONDS,
+    )
+
+    # Each teacher takes one of the largest cabins, unless one has to stay with pupils left over.
+    places = sorted((kind[3] for kind in kinds), reverse=True)[: sum(teachers)]
+    everyone = sum(teachers) + sum(pupils)
+    housed = everyone if everyone <= sum(places) else sum(places[:-1])
+    assert run.returncode == (0 if housed == everyone else 1), run.stderr
+    assert f" booked, {5 * housed:,} placed" in run.stdout, (housed, run.stdout[:200])
+
+
+check_trip(40, [20], [50])
