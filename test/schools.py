@@ -1,10 +1,12 @@
 #!/usr/bin/env python3
-"""Runs the built program on a school trip whose pupils were booked apart from their teachers.
+"""Runs the built program on school trips whose pupils were booked apart from their teachers.
 
-It has to take seconds, and house as many as the lodge could.
+Whatever its size, and however it was booked, each has to take seconds, and house as many as the
+lodge could.
 """
 import csv
 import os
+import random
 import subprocess
 
 # Each kind of cabin's category, rank and beds, and how many it sleeps.
@@ -49,4 +51,18 @@ def check_trip(cabin_count, teachers, pupils):
     assert f" booked, {5 * housed:,} placed" in run.stdout, (housed, run.stdout[:200])
 
 
+def split(total, count):
+    return [(total + at) // count for at in range(count)]
+
+
 check_trip(40, [20], [50])
+
+rng = random.Random(1)
+for least in [4, 8, 16, 24, 32, 48]:
+    teachers = rng.randint(least, least + 8)
+    pupils = rng.randint(2 * teachers, 4 * teachers)
+    check_trip(
+        rng.randint(2 * teachers, 3 * teachers),
+        split(teachers, rng.choice([1, 2, 4])),
+        split(pupils, rng.choice([1, 3, teachers])),
+    )
