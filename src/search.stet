@@ -8,6 +8,7 @@ import ./draft
 import ./fitting { Taste }
 import ./mending
 import ./season { Season }
+import ./stays { Leg }
 
 // How many fruitless tries a stay gets. A try that helps gives all its stays a new start.
 const tries_if_upset = 3000
@@ -17,7 +18,8 @@ const tries_if_upgraded = 300
 // for very little gain. This isn't a time limit, so that a slow computer gives the same import.
 const base_effort = 500_000
 const effort_per_stay = 1000
-const draft_share = 8  // A draft gets this many times the effort that follows it.
+const offers_per_leg = 256  // Offering a guest a cabin this many times counts as one plain leg.
+const draft_share = 8       // A draft gets this many times the effort that follows it.
 
 // A tangle that takes more effort than this to refit is only ever drafted and mended.
 const max_tangle_effort = 10_000
@@ -81,11 +83,21 @@ fn effort_for(season: Season, max_effort: Int) -> Int {
   min(base_effort + effort_per_stay * season.stays.size, max_effort)
 }
 
+// What it takes to refit a leg, in plain legs. Many children who were booked alone are far more
+// work than their few groups suggest. Each may add a cabin, after which the party is seated again
+// without each of its cabins in turn, and a seating offers every guest every cabin.
+fn effort_of(leg: Leg, cabin_count: Size) -> Int {
+  cabins = min(leg.groups.sum(group => group.guests.adults), cabin_count)
+  seatings = min(leg.lone_children(), cabins) * cabins
+  offers = seatings * leg.groups.sum(group => group.guests.total()) * cabins
+  max(leg.groups.size * leg.groups.size, offers / offers_per_leg)
+}
+
 fn Search.new(season: Season) -> Search {
   // The seed is fixed, so that the same files always give the same import.
   var search = Search { season, chart: Chart(season), rng: random.new(1) }
   for at, stay in season.stays {
-    search.efforts.push(stay.legs.sum(leg => leg.groups.size * leg.groups.size))
+    search.efforts.push(stay.legs.sum(leg => effort_of(leg, season.lodge.cabins.size)))
     search.ideals.push(search.ideal_for(at))
   }
 
