@@ -48,6 +48,11 @@ test "a spreadsheet's export is read as it comes" {
   expect lodge.cabins.map(cabin => cabin.name) == ["Onça"]
 }
 
+test "two other columns may have the same heading" {
+  lodge = load_cabins("cabin,Notes,category,rank,beds,notes\nBoto,new roof,river,2,double,\n")
+  expect lodge.cabins.map(cabin => cabin.name) == ["Boto"]
+}
+
 test "every bad cabin is reported with its line" {
   rows = """
     Boto,river,2,double
