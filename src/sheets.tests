@@ -53,6 +53,38 @@ test "two other columns may have the same heading" {
   expect lodge.cabins.map(cabin => cabin.name) == ["Boto"]
 }
 
+// A column that isn't read. `heading` picks one from a short list, so that some are repeated.
+data OtherColumn { position: u8, heading: u8, cell: Text }
+
+test "other columns change nothing, whatever is in them" (
+  others: List<OtherColumn>,
+  any_heading: Text,
+) {
+  headings: List<Text> = ["", "Notes", "notes ", "Last\npainted", "a, b, c; d; e", "#{any_heading}"]
+  var header: List<Text> = ["Cabin", "category", "rank", "beds"]
+  var row: List<Text> = ["Boto", "river", "2", "double, single"]
+  for other in others {
+    at = other.position % (header.size + 1)
+    header.insert(at, headings[other.heading % headings.size])
+    row.insert(at, other.cell)
+  }
+
+  var writer = csv.Writer.for_programs(each(',', ';'))
+  writer.write_row(header)
+  writer.write_row(row)
+  text = writer.take_text()
+  expect load_cabins(text) == load_cabins(cabin_header + "Boto,river,2,3 singles")
+
+  writer.write_row(row)
+  expect cabin_problems(text + writer.take_text())
+    == ["cabins: line {text.count("\n") + 1}: cabin \"Boto\" is listed twice"]
+}
+
+test "a column that is read can't be given twice" {
+  expect cabin_problems("cabin,category,rank,beds,Beds\nBoto,river,2,double,single")
+    == ["cabins: line 1: two columns have the same name"]
+}
+
 test "every bad cabin is reported with its line" {
   rows = """
     Boto,river,2,double
