@@ -80,9 +80,10 @@ pub fn load(sheets: Sheets) -> Lodge {
 fn each_row<Row: csv.Csv + Owned>(sheet: Sheet, add: fn(Row) fails BadRow) {
   var problems = List<Text>()
   {
-    var reader = csv.named_reader(sheet.text, csv.guess_separator(sheet.text))
-    reader.rename_columns(name => unicode.name_key(name).replace(" ", "_"))
-    for column in csv.column_names<Row>() {
+    columns = csv.column_names<Row>()
+    separator = separator_of(sheet.text, columns)
+    var reader = csv.named_reader(with_plain_header(sheet.text, separator, columns), separator)
+    for column in columns {
       if not reader.names.has(column) { problems.push("{sheet.name}: no column \"{column}\"") }
     }
 
@@ -101,6 +102,33 @@ fn each_row<Row: csv.Csv + Owned>(sheet: Sheet, add: fn(Row) fails BadRow) {
   }
 
   if not problems.is_empty() { fail BadSheets { problems } }
+}
+
+fn column_name(heading: Str) -> Text { unicode.name_key(heading).replace(" ", "_") }
+
+// The one with which the header has most of these columns. A guess from the rows could be misled by
+// the punctuation in a column of notes.
+fn separator_of(text: Str, columns: [Text]) -> csv.Separator {
+  separators: [csv.Separator; 4] = [',', ';', '\t', '|']
+  separators.max_by(separator => {
+    var header = csv.reader(text, separator)
+    _ = header.next() catch csv.ParseError(_) { return 0 }
+    header.row.count(heading => columns.has(column_name(heading)))
+  }) else panic("there are separators")
+}
+
+// Spells these columns' headings as they are given, and blanks the others, since the reader refuses
+// any other heading that is repeated. Every row stays on its line.
+fn with_plain_header(text: Str, separator: csv.Separator, columns: [Text]) -> Text {
+  var header = csv.reader(text, separator), writer = csv.Writer.for_programs(separator)
+  if not header.next() { return text }
+  for heading in header.row {
+    name = column_name(heading)
+    writer.write_cell(if columns.has(name) { name } else { "" })
+  }
+
+  last_line = header.line + header.row.sum(heading => heading.count("\n"))
+  "\n".repeat(last_line - 1) + writer.take_text() + text.split('\n').list()[last_line..].join("\n")
 }
 
 fn Loader.add_cabin(edit self, row: CabinRow) {

@@ -53,6 +53,11 @@ test "two other columns may have the same heading" {
   expect lodge.cabins.map(cabin => cabin.name) == ["Boto"]
 }
 
+test "commas in other columns don't hide that a file uses semicolons" {
+  lodge = load_cabins(";;;cabin;category;rank;beds\n,;\"\n,\";\"\na\";Boto;river;2;double, single")
+  expect lodge.cabins.map(cabin => cabin.name) == ["Boto"]
+}
+
 // A column that isn't read. `heading` picks one from a short list, so that some are repeated.
 data OtherColumn { position: u8, heading: u8, cell: Text }
 
