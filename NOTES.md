@@ -4,6 +4,9 @@
 The spec is a brief, so these were decided without the owner.
 
 - **May one booking's children sleep with another booking's adults?** Only if they were booked with no adult. So if a party books one adult with three children, and three more adults, and the lodge has only doubles, the family is reported as unplaced while cabins stand free. Rule 7 could be read to forbid that, but a call seemed safer than parting children from their own adult unasked.
+- **Should a promised cabin that its party can't use go to someone else?** It is held empty until staff have called, even if the party is housed elsewhere. So a second booking that was promised it doesn't get it, and others may be reported as "overbooked" while it stands empty.
+- **May guests who would fit in one cabin be kept in two, to spare a move?** Yes, with no call, unless they were promised the one. A couple who each had a cabin with a child keep both cabins after the children leave.
+- **How many guests is a promise for, if its cabin can't sleep them all?** At least one. Six adults who are promised a suite for four may have just two in it, if that spares a move.
 - **What are the two systems' file formats?** Neither is given. The command reads and writes CSV, with the columns in README.md.
 - **What makes two bookings one party?** The same `party` cell, apart from case and outer spaces. Two unrelated families called Silva need different cells, or they are taken for one party.
 - **What is an upgrade?** A category with a higher `rank` in the cabins file. Another category of the same rank is not a substitute.
@@ -25,7 +28,7 @@ The spec is a brief, so these were decided without the owner.
 - A party may be placed in part, or for only some nights. Children are then never left over without one of their adults, unless none is booked.
 - A guest who is unplaced for a night may come back to a different cabin. That is listed as unplaced, and not as a move.
 - A promise covers every night of its booking on which the cabin is open, even if that forces a move or leaves someone else out. A booking may be promised several cabins. A promise is to the booking, so it isn't kept by putting others of the party there.
-- If a booking's promised cabins have beds for all its guests, they all sleep there, even if that takes more moves. But it may be divided to house its party's children who were booked alone. A booking that is too large for its promised cabins may leave beds in them empty.
+- If a booking's promised cabins have beds for all its guests, they all sleep there, even if that takes more moves. But it may be divided to house its party's children who were booked alone.
 - A cabin that was promised to children alone gets at least one of them, and an adult of the party who isn't needed for their own booking's promises. Whoever joins a booking in its promised cabin may be in a lesser category than they booked.
 - A promised cabin that the party can't use, such as a double for one adult and two children, is held empty. The party is housed elsewhere if it can be, and gets a call.
 - Back-to-back bookings of a party are joined even if the category or the headcount changes. A change of headcount starts a new row in the import, and so may a cabin's passing between bookings that merge or split.
@@ -34,4 +37,5 @@ The spec is a brief, so these were decided without the owner.
 - A move names the bookings that its guests now have, and any that they left in a merge or a split. A row of the import, or an unplaced line, names just the bookings whose guests it has.
 - An upgrade is listed, but needs no call.
 - Names of cabins, categories and bookings are matched without regard to case, as parties are. An unknown one stops the run, as do a cabin or booking that is listed twice, a booking with no guests or no nights, and a headcount or a number of beds above 65,535.
+- An option that is given twice takes its last value, so all closures have to be in one file, and so do all promises.
 - `contact` may be blank, but a headcount may not. The import never replaces one of the input files.
