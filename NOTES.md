@@ -1,19 +1,5 @@
 # Notes
 
-## Open questions
-The spec is a brief, so these were decided without the owner.
-
-- **May one booking's children sleep with another booking's adults?** Only if they were booked with no adult. So if a party books one adult with three children, and three more adults, and the lodge has only doubles, the family is reported as unplaced while cabins stand free. Rule 7 could be read to forbid that, but a call seemed safer than parting children from their own adult unasked.
-- **Should a promised cabin that its party can't use go to someone else?** It is held empty until staff have called, even if the party is housed elsewhere. So a second booking that was promised it doesn't get it, and others may be reported as "overbooked" while it stands empty.
-- **May guests who would fit in one cabin be kept in two, to spare a move?** Yes, with no call, unless they were promised the one. A couple who each had a cabin with a child keep both cabins after the children leave.
-- **How many guests is a promise for, if its cabin can't sleep them all?** At least one. Six adults who are promised a suite for four may have just two in it, if that spares a move.
-- **What are the two systems' file formats?** Neither is given. The command reads and writes CSV, with the columns in README.md.
-- **What makes two bookings one party?** The same `party` cell, apart from case and outer spaces. Two unrelated families called Silva need different cells, or they are taken for one party.
-- **What is an upgrade?** A category with a higher `rank` in the cabins file. Another category of the same rank is not a substitute.
-- **Does a booking say how many rooms were sold?** It is assumed not to. A row gets as many cabins as its guests need, so guests who paid for separate rooms need a row each.
-- **Who keeps a cabin that was promised twice?** The promise listed first, on the nights that both cover. The other is reported.
-- **Who goes without when the lodge is overbooked?** Whoever leaves the fewest guest nights unplaced. The date of booking plays no part.
-
 ## Rules that must always hold
 1. No cabin holds two parties on one night, and nobody sleeps in a cabin that is closed for repair.
 2. No cabin holds more guests than its beds allow.
@@ -21,21 +7,28 @@ The spec is a brief, so these were decided without the owner.
 4. A promised cabin is never given to anyone else, and a promise that can't be kept is reported.
 5. Children are never housed without an adult from their party.
 6. Nobody is put in a lesser category than they booked, unless they were promised that cabin.
-7. Nobody is left out while a suitable cabin stands free, or made to move when a free upgrade would spare them.
+7. Nobody is left out while a suitable cabin stands free, or made to move when a free upgrade would spare them. But a party's bookings don't lend each other adults, except to children who were booked alone. So one adult with three children isn't placed in a lodge of doubles, even if their party has three more adults on another booking.
 
 ## Other rules
+- The command reads and writes CSV, with the columns in README.md.
+- Two bookings are one party if they have the same `party` cell, apart from case and outer spaces. Two unrelated families called Silva need different cells.
+- An upgrade is a category with a higher `rank` in the cabins file. Another category of the same rank is not a substitute. An upgrade is listed, but needs no call.
+- A booking doesn't say how many rooms were sold. A row gets as many cabins as its guests need, so guests who paid for separate rooms need a row each.
 - Plans are compared by fewest unplaced guest nights, then fewest moves and interrupted stays, then least upgrading, and then fewest cabins. Within one party, moving fewer guests also comes before upgrading less. A group is divided within its category before it is upgraded to one large cabin.
+- When the lodge is overbooked, those go without who leave the fewest guest nights unplaced. The date of booking plays no part.
+- Guests who would fit in one cabin may be kept in two to spare a move, with no call, unless they were promised the one. A couple who each had a cabin with a child keep both cabins after the children leave.
 - A party may be placed in part, or for only some nights. Children are then never left over without one of their adults, unless none is booked.
 - A guest who is unplaced for a night may come back to a different cabin. That is listed as unplaced, and not as a move.
 - A promise covers every night of its booking on which the cabin is open, even if that forces a move or leaves someone else out. A booking may be promised several cabins. A promise is to the booking, so it isn't kept by putting others of the party there.
+- If a cabin was promised twice, the promise listed first stands on the nights that both cover, and the other is reported.
 - If a booking's promised cabins have beds for all its guests, they all sleep there, even if that takes more moves. But it may be divided to house its party's children who were booked alone.
+- If its promised cabin can't sleep all of a booking's guests, the promise is for at least one. Six adults who are promised a suite for four may have just two in it, if that spares a move.
 - A cabin that was promised to children alone gets at least one of them, and an adult of the party who isn't needed for their own booking's promises. Whoever joins a booking in its promised cabin may be in a lesser category than they booked.
-- A promised cabin that the party can't use, such as a double for one adult and two children, is held empty. The party is housed elsewhere if it can be, and gets a call.
+- A promised cabin that the party can't use, such as a double for one adult and two children, is held empty until staff have called, even from a second booking that was promised it. The party is housed elsewhere if it can be, and gets a call.
 - Back-to-back bookings of a party are joined even if the category or the headcount changes. A change of headcount starts a new row in the import, and so may a cabin's passing between bookings that merge or split.
 - When several of a party's bookings end as others begin, they are joined one to one, by promised cabin, contact, headcount and category in that order. If two run on as one, or one as two, the other guests are taken to pass between them, and a change of cabin counts as a move like any other.
-- A party's bookings for the same night get separate cabins and don't lend each other adults. The exception is a booking for children alone. They are shared out among the cabins of any of the party's adults, as long as the cabin suits those adults and is of no lower rank than the children booked.
+- A party's bookings for the same night get separate cabins. But children who were booked alone are shared out among the cabins of any of the party's adults, as long as the cabin suits those adults and is of no lower rank than the children booked.
 - A move names the bookings that its guests now have, and any that they left in a merge or a split. A row of the import, or an unplaced line, names just the bookings whose guests it has.
-- An upgrade is listed, but needs no call.
 - Names of cabins, categories and bookings are matched without regard to case, as parties are. An unknown one stops the run, as do a cabin or booking that is listed twice, a booking with no guests or no nights, and a headcount or a number of beds above 65,535.
 - An option that is given twice takes its last value, so all closures have to be in one file, and so do all promises.
 - `contact` may be blank, but a headcount may not. The import never replaces one of the input files.
