@@ -49,6 +49,15 @@ test "input that is missing or wrong is refused" with scenarios {
   })
 }
 
+test "a second file of closures is refused, and doesn't replace the first" with scenarios {
+  with_example(() => {
+    write_file("roofs.csv", "cabin,first_night,last_night\nArara,2027-04-01,2027-04-02\n")
+    outcome = run_command("{command} --closures roofs.csv")
+    expect outcome.exit_code == 2 and outcome.stderr.contains("--closures")
+    expect read_file("import.csv") is none
+  })
+}
+
 test "the import never replaces an input" with scenarios {
   with_example(() => {
     name = each("reservations.csv", "cabins.csv", "closures.csv", "promises.csv")
