@@ -8,6 +8,7 @@
 5. Children are never housed without an adult from their party.
 6. Nobody is put in a lesser category than they booked, unless they were promised that cabin.
 7. Nobody is left out while a suitable cabin stands free, or made to move when a free upgrade would spare them. But a party's bookings don't lend each other adults, except to children who were booked alone. So one adult with three children isn't placed in a lodge of doubles, even if their party has three more adults on another booking.
+8. No file that is named on the command line is ignored.
 
 ## Other rules
 - The command reads and writes CSV, with the columns in README.md.
@@ -30,5 +31,4 @@
 - A party's bookings for the same night get separate cabins. But children who were booked alone are shared out among the cabins of any of the party's adults, as long as the cabin suits those adults and is of no lower rank than the children booked.
 - A move names the bookings that its guests now have, and any that they left in a merge or a split. A row of the import, or an unplaced line, names just the bookings whose guests it has.
 - Names of cabins, categories and bookings are matched without regard to case, as parties are. An unknown one stops the run, as do a cabin or booking that is listed twice, a booking with no guests or no nights, and a headcount or a number of beds above 65,535.
-- An option that is given twice takes its last value, so all closures have to be in one file, and so do all promises.
 - `contact` may be blank, but a headcount may not. The import never replaces one of the input files.

@@ -68,7 +68,7 @@ fn report_error(exit_code: u8, message: Str) -> u8 {
 }
 
 fn main() -> u8 {
-  options = cli.read<Options>("cabins") catch e { return cli.report(e) }
+  options = cli.read<Options>("cabins", reject_repeats: true) catch e { return cli.report(e) }
   lodge = read_lodge(options) catch e {
     for problem in e.problems { _ = report_error(bad_input, problem) }
     return bad_input

@@ -58,6 +58,18 @@ test "a second file of closures is refused, and doesn't replace the first" with 
   })
 }
 
+test "any option that is given twice stops the run, even with the same value" with scenarios {
+  with_example(() => {
+    given = command.words().list()
+    [option, file] = given[2 * each(0..given.size / 2)..][..2] else panic("each has a value")
+    again = "{option}{each(" ", "=")}{each("{file}", "other.csv")}"
+    outcome = run_command(each("{again} {command}", "{command} {again}"))
+    expect outcome.exit_code == 2 and outcome.stdout == ""
+    expect outcome.stderr.contains("{option} was given twice")
+    expect read_file("import.csv") is none and read_file("other.csv") is none
+  })
+}
+
 test "the import never replaces an input" with scenarios {
   with_example(() => {
     name = each("reservations.csv", "cabins.csv", "closures.csv", "promises.csv")
