@@ -21,6 +21,7 @@ pub fn passes(lodge: Lodge, plan: Plan) -> Bool {
     and promises_are_respected(lodge, plan)
     and promise_audit.passes(lodge, plan)
     and vacancy_audit.passes(lodge, plan)
+    and vacancy_audit.reasons_are_true(lodge, plan)
     and move_audit.passes(lodge, plan)
 }
 

@@ -3,7 +3,7 @@
 import ./beds { Guests }
 import ./lodge { Booking, Lodge }
 import ./nights { Nights }
-import ./papers { Imported, Move, Papers, Upgrade }
+import ./papers { Imported, Move, Papers, Refusal, Upgrade }
 
 // Returns the papers, for a test that has more to ask of them.
 pub fn check_run(sample: Lodge, import_text: Str, report_text: Str) -> Papers {
@@ -22,6 +22,7 @@ pub fn check_run(sample: Lodge, import_text: Str, report_text: Str) -> Papers {
   }
 
   for cabin in 0..sample.cabins.size { check_no_cabin_is_wasted(sample, run, cabin) }
+  for line in run.refusals { check_overbooking(sample, run, line) }
   for line in run.moves { check_move_is_needed(sample, run, line) }
   check_totals(sample, run)
   check_headings(sample, run)
@@ -228,17 +229,42 @@ fn is_free(sample: Lodge, run: Papers, cabin: Int, night: Int, party: Size?) -> 
     )
 }
 
+fn could_take(sample: Lodge, cabin: Int, line: Refusal, night: Int) -> Bool {
+  named = present_on(sample, line.bookings, night).map(at => sample.bookings[at])
+  an_adult_could_go = line.guests.adults > 1
+    and named.any(booking => booking.guests.adults > 0 and suits(sample, booking, cabin))
+  all_could_go = line.guests.adults == 1
+    and line.guests.children < sample.cabins[cabin].beds.places
+    and named.all(booking => suits(sample, booking, cabin))
+  an_adult_could_go or all_could_go
+}
+
+// "Overbooked" names the first cabin that is held empty and could take some of the guests, if any.
+fn check_overbooking(sample: Lodge, run: Papers, line: Refusal) {
+  if not line.reason.starts_with("overbooked") { return }
+  for night in line.nights.first..line.nights.end {
+    reasons = List.filled_by(sample.cabins.size, cabin => cabin).filter_map(cabin => {
+      owner = sample.bookings[try promised_to(sample, cabin, night)]
+      is_empty = not is_closed(sample, cabin, night)
+        and not run.rows.any(row => row.cabin == cabin and covers(row.nights, night))
+      if not is_empty or not could_take(sample, cabin, line, night) { return none }
+      "overbooked while {sample.cabins[cabin].name} is held empty for {owner.reference}"
+    })
+
+    if reasons.first() is some(expected) {
+      expect line.reason == expected
+    } else {
+      expect line.reason is "overbooked" | "overbooked during repairs"
+    }
+  }
+}
+
 fn check_no_cabin_is_wasted(sample: Lodge, run: Papers, cabin: Int) {
   layout = sample.cabins[cabin].beds
   for line in run.refusals {
     for night in line.nights.first..line.nights.end {
-      named = present_on(sample, line.bookings, night).map(at => sample.bookings[at])
-      an_adult_could_go = line.guests.adults > 1
-        and named.any(booking => booking.guests.adults > 0 and suits(sample, booking, cabin))
-      all_could_go = line.guests.adults == 1
-        and line.guests.children < layout.places
-        and named.all(booking => suits(sample, booking, cabin))
-      expect not ((an_adult_could_go or all_could_go) and is_free(sample, run, cabin, night, none))
+      expect not (could_take(sample, cabin, line, night)
+        and is_free(sample, run, cabin, night, none))
     }
   }
 

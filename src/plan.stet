@@ -20,6 +20,8 @@ pub data Placement {
 pub type Shortage =
   | overbooked
   | repairs  // The lodge is overbooked while a suitable cabin is closed.
+  // The lodge is overbooked while a cabin that could take some of them is kept for a promise.
+  | held_empty(cabin: Size, booking: Size)
   | no_adult
   | no_fit             // They wouldn't fit even in an empty lodge.
   | promise_too_small  // They would, but for the adult that their promised cabin takes.

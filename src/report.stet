@@ -61,7 +61,8 @@ fn topics(lodge: Lodge, plan: Plan) -> List<Topic> {
   }
 
   for row in plan.unplaced {
-    detail = "{describe_nights(row.nights)}: {describe_guests(row.guests)}; {describe_shortage(row.reason)}"
+    reason = describe_shortage(lodge, row.reason)
+    detail = "{describe_nights(row.nights)}: {describe_guests(row.guests)}; {reason}"
     found.push(Topic {
       party: row.party,
       day: row.nights.first,
@@ -141,12 +142,18 @@ fn describe_guests(guests: Guests) -> Text {
   }
 }
 
-table describe_shortage(reason: Shortage) -> Str {
-  :overbooked        => "overbooked"
-  :repairs           => "overbooked during repairs"
-  :no_adult          => "no adult of their party is booked"
-  :no_fit            => "too few suitable beds or adults, even in an empty lodge"
-  :promise_too_small => "they would fit only without their promised cabin"
+fn describe_shortage(lodge: Lodge, reason: Shortage) -> Text {
+  match reason {
+    :overbooked => "overbooked"
+    :repairs => "overbooked during repairs"
+    :held_empty(cabin, booking) => {
+      (name, reference) = (lodge.cabins[cabin].name, lodge.bookings[booking].reference)
+      "overbooked while {name} is held empty for {reference}"
+    }
+    :no_adult => "no adult of their party is booked"
+    :no_fit => "too few suitable beds or adults, even in an empty lodge"
+    :promise_too_small => "they would fit only without their promised cabin"
+  }
 }
 
 fn describe_obstacle(lodge: Lodge, reason: Obstacle) -> Text {

@@ -18,6 +18,8 @@ pub spec fn is_safe(lodge: Lodge, plan: Plan) -> Bool {
     and promises_break_only_if_they_must(lodge, plan)
     and promises_are_kept_for_everyone(lodge, plan)
     and nobody_is_left_out_needlessly(lodge, plan)
+    and no_empty_cabin_is_hidden(lodge, plan)
+    and held_cabins_are_as_reported(lodge, plan)
     and every_move_is_listed(lodge, plan)
     and every_listed_move_happens(plan)
 }
@@ -330,10 +332,13 @@ pub spec fn promises_are_kept_for_everyone(lodge: Lodge, plan: Plan) -> Bool {
   every promise in lodge.promises { is_kept_for_everyone(lodge, plan, promise.booking) }
 }
 
-pub spec fn stands_free(lodge: Lodge, plan: Plan, cabin: Int, night: Int) -> Bool {
+pub spec fn stands_empty(lodge: Lodge, plan: Plan, cabin: Int, night: Int) -> Bool {
   not is_closed(lodge, cabin, night)
-    and not is_spoken_for(lodge, cabin, night)
     and not any row in plan.placements { row.cabin == cabin and row.nights.has(night) }
+}
+
+pub spec fn stands_free(lodge: Lodge, plan: Plan, cabin: Int, night: Int) -> Bool {
+  stands_empty(lodge, plan, cabin, night) and not is_spoken_for(lodge, cabin, night)
 }
 
 // One of the part's adults could have the cabin, either because another is left to be with the
@@ -358,6 +363,52 @@ pub spec fn nobody_is_left_out_needlessly(lodge: Lodge, plan: Plan) -> Bool {
         }
       }
     }
+  }
+}
+
+// Nobody is told only that the lodge is overbooked while a cabin that could take them is empty.
+pub spec fn no_empty_cabin_is_hidden(lodge: Lodge, plan: Plan) -> Bool {
+  every cabin in 0..lodge.cabins.size {
+    every row in plan.unplaced {
+      if row.reason is :overbooked | :repairs {
+        every part in row.parts {
+          every night in part.nights.first..part.nights.end {
+            not (could_use(lodge, row, part, cabin) and stands_empty(lodge, plan, cabin, night))
+          }
+        }
+      }
+    }
+  }
+}
+
+pub spec fn is_promised_first(lodge: Lodge, booking: Int, cabin: Int, night: Int) -> Bool {
+  any at, promise in lodge.promises {
+    promise.booking == booking
+      and is_promised(lodge, promise, cabin, night)
+      and not any earlier in lodge.promises[..at] { is_promised(lodge, earlier, cabin, night) }
+  }
+}
+
+// On each of the row's nights, one call to that booking would free a cabin for some of its guests.
+pub spec fn is_held_empty(
+  lodge: Lodge,
+  plan: Plan,
+  row: Unplaced,
+  cabin: Int,
+  booking: Int,
+) -> Bool {
+  every night in row.nights.first..row.nights.end {
+    stands_empty(lodge, plan, cabin, night)
+      and is_promised_first(lodge, booking, cabin, night)
+      and any part in row.parts {
+        part.nights.has(night) and could_use(lodge, row, part, cabin)
+      }
+  }
+}
+
+pub spec fn held_cabins_are_as_reported(lodge: Lodge, plan: Plan) -> Bool {
+  every row in plan.unplaced {
+    if row.reason is :held_empty(cabin, booking) { is_held_empty(lodge, plan, row, cabin, booking) }
   }
 }
 
