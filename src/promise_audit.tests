@@ -35,7 +35,7 @@ fn may_be_held_empty(booked: [Guests]) -> Bool {
   audit.passes(sample, Plan {
     unplaced: List.filled_by(booked.size, at => {
       parts: List<plan.Part> = [part_of(at, dates, booked[at])]
-      Unplaced { party: 0, nights: dates, guests: booked[at], reason: :overbooked, parts }
+      Unplaced { party: 0, nights: dates, guests: booked[at], reason: :no_fit, parts }
     }),
     broken_promises: [BrokenPromise { promise: 0, nights: dates, reason: :cannot_fill }],
   })

@@ -64,7 +64,7 @@ pub fn unplaced(season: Season, chart: Chart, at: Size) -> List<Unplaced> {
   var runs = List<Run<plan.Shortage>>()
   for index, leg in stay.legs {
     for members in left_over(leg, chart.lodgings[at].legs[index]) {
-      reason = shortages.reason(season, at, index, members[0].strand)
+      reason = shortages.reason(season, chart, at, index, members)
       add(edit runs, reason, season.calendar.nights_in(stay.start + index), members)
     }
   }

@@ -1,18 +1,21 @@
 // Says why guests have no bed. It only blames the lodge's own size, or a promise, if that is
 // certain.
 import ./beds { Guests }
+import ./chart { Chart }
 import ./dividing
 import ./lodge { Cabin }
 import ./plan { Shortage }
 import ./season { Season }
 import ./seating { Household }
+import ./stays { Group }
 
 // Guests, the cabins that they have to use, and the others that would do.
 data Demand { guests: Guests, promised: List<Size>, suitable: List<Size> }
 
-pub fn reason(season: Season, stay: Size, index: Size, strand: Size) -> Shortage {
+// `left` are the guests of one row, with any adults first.
+pub fn reason(season: Season, chart: Chart, stay: Size, index: Size, left: [Group]) -> Shortage {
   (leg, home) = (season.stays[stay].legs[index], season.household(stay, index))
-  own = leg.find(strand) else panic("the strand is on this leg")
+  own = leg.find(left[0].strand) else panic("the strand is on this leg")
   if leg.groups[own].guests.adults == 0 { return :no_adult }
 
   var demands: List<Demand> = [demand_of(season, home, [own])]
@@ -32,11 +35,25 @@ pub fn reason(season: Season, stay: Size, index: Size, strand: Size) -> Shortage
   }
 
   period = season.stays[stay].start + index
+  for cabin in 0..cabins.size {
+    :held(promise) = season.availability.status(period, cabin) else continue
+    if chart.holder(period, cabin) is none and could_take(season, cabin, left) {
+      return :held_empty(cabin, season.lodge.promises[promise].booking)
+    }
+  }
+
   if demands[0].suitable.any(cabin => season.availability.status(period, cabin) is :closed) {
     :repairs
   } else {
     :overbooked
   }
+}
+
+// The last adult can only go with all the children.
+fn could_take(season: Season, cabin: Size, left: [Group]) -> Bool {
+  if left[0].guests.adults > 1 { return season.suits(left[0], cabin) }
+  left.all(group => season.suits(group, cabin))
+    and left.sum(group => group.guests.total()) <= season.lodge.cabins[cabin].beds.places
 }
 
 // Takes the groups as one. If even that doesn't fit, they don't.

@@ -6,13 +6,7 @@ import ./samples { book, close, garden, lodge_of, part_of, people, river, row_of
 
 fn refusal(guests: Guests) -> Unplaced {
   dates = span(1, 4)
-  Unplaced {
-    party: 0,
-    nights: dates,
-    guests,
-    reason: :overbooked,
-    parts: [part_of(0, dates, guests)],
-  }
+  Unplaced { party: 0, nights: dates, guests, reason: :no_fit, parts: [part_of(0, dates, guests)] }
 }
 
 // The lodge's only cabin is a double, and nobody is in it.
