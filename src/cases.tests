@@ -178,3 +178,31 @@ test "the first of several held cabins is named, even during repairs" {
 
     """
 }
+
+test "a long stay moves for the one night on which that houses everyone" {
+  rows = Rows {
+    cabins: """
+      Tatu,garden,1,2 singles
+      Paca,garden,1,2 singles
+      Jaci,garden,1,2 bunks
+      """,
+    reservations: """
+      B1,Field Course,garden,2027-03-01,2027-03-31,4,0,course@example.org
+      B2,Haddad,garden,2027-03-12,2027-03-15,1,3,haddad@example.org
+      B3,Silva,garden,2027-03-15,2027-03-16,2,0,silva@example.org
+      B4,Costa,garden,2027-03-15,2027-03-16,2,0,costa@example.org
+      """,
+  }
+
+  expect call_list(rows) == """
+    Read 4 bookings, 3 cabins, 0 closures and 0 promises.
+    Guest nights: 136 booked, 136 placed, 0 unplaced. Moves: 2.
+
+    1 call to make, in order of arrival:
+
+    Field Course, arriving 2027-03-01 (course@example.org)
+      MOVE  B1  on 2027-03-15: 2 adults from Tatu to Jaci
+      MOVE  B1  on 2027-03-15: 2 adults from Paca to Jaci
+
+    """
+}

@@ -1,0 +1,34 @@
+#!/usr/bin/env python3
+"""Runs the built program on the owner's month and year, in which a field course of 12 stays
+throughout. Each has to finish within a minute, and house as many as its nights did one at a time.
+"""
+import os
+import pathlib
+import re
+import subprocess
+
+HERE = pathlib.Path(__file__).parent
+SHEETS = ["cabins", "reservations", "closures", "promises"]
+MAX_SECONDS = 60
+
+
+def call_list(folder):
+    run = subprocess.run(
+        [os.environ["PROGRAM"], "--out", "import.csv"]
+        + [f"--{name}={folder / name}.csv" for name in SHEETS],
+        capture_output=True,
+        text=True,
+        timeout=MAX_SECONDS,
+    )
+    assert run.returncode in (0, 1), run.stderr
+    return run.stdout
+
+
+def check_season(name, max_unplaced):
+    printed = call_list(HERE / name)
+    unplaced = int(re.search(r"(\d+) unplaced", printed.replace(",", ""))[1])
+    assert unplaced <= max_unplaced, (name, unplaced)
+
+
+check_season("month", 26)
+check_season("year", 379)
