@@ -4,7 +4,7 @@ import random { Rng }
 import ./beds { Guests }
 import ./import_file
 import ./judge { is_closed, is_here, promised_to, suits }
-import ./lodge { Lodge, Promise }
+import ./lodge { Booking, Closure, Lodge, Promise }
 import ./nights
 import ./papers { Papers }
 import ./planner
@@ -198,25 +198,24 @@ fn shortfalls(sample: Lodge) -> List<(Int, Int)> {
   List.filled_by(night_count, night => {
     fewest = fewest_unplaced(sample, night, 0, guests_on(sample, night))
       else panic("all can be left out together")
-    left = run.refusals.filter(row => row.nights.first <= night < row.nights.end)
-    (fewest, left.sum(row => row.guests.adults + row.guests.children))
+    (fewest, unplaced_on(run, night))
   })
 }
 
-test "guests are unplaced only on a night when they can't all fit" (seed: u32) {
+test "no plan could leave fewer guests unplaced on any night" (seed: u32) {
   set_time_limit(120s)
-  for (fewest, actual) in shortfalls(crowded_lodge(seed)) {
-    expect actual >= fewest and (actual == 0) == (fewest == 0)
-  }
+  for (fewest, actual) in shortfalls(crowded_lodge(seed)) { expect actual == fewest }
 }
 
-// This isn't so of every lodge. The search falls a guest short in about one in 1,500 of these, such
-// as seed 250_436.
 test "in these crowded lodges, no plan could leave fewer guests unplaced" {
   set_time_limit(120s)
   for (fewest, actual) in shortfalls(crowded_lodge(each(250_000..250_080))) {
     expect actual == fewest
   }
+}
+
+test "a guest whom refitting alone leaves out is housed" {
+  for (fewest, actual) in shortfalls(crowded_lodge(250_436)) { expect actual == fewest }
 }
 
 test "a party with several bookings is only left out on a night when not all can fit" (seed: u32) {
@@ -248,6 +247,78 @@ test "a party is only told that it wouldn't fit in an empty lodge if that is so"
       expect fewest_unplaced(empty, night, 0, guests_on(empty, night)) != 0
     }
   }
+}
+
+// A group stays throughout, while up to twenty bookings of any kind come and go.
+fn lodge_with_long_stay(seed: Int) -> Lodge {
+  var rng = random.new(seed)
+  var sample = any_lodge(edit rng, rng.between(5, 10), layouts + ["3 singles"])
+  book(edit sample, 0, 0, span(0, 12), people(rng.between(3, 6)))
+  for booking in 1..=rng.between(8, 20) {
+    (first, adults) = (rng.below(10), rng.below(4))
+    guests = people(adults, rng.below(2) + if adults == 0 { 1 } else { 0 })
+    book(edit sample, rng.below(5), rng.below(2), span(first, first + rng.between(1, 3)), guests)
+    if rng.chance(0.15) {
+      sample.promises.push(Promise { booking, cabin: rng.below(sample.cabins.size) })
+    }
+  }
+
+  sample
+}
+
+// What is left of the files when they are cut down to one night.
+fn cut_down(sample: Lodge, night: Int) -> Lodge {
+  var alone = Lodge { ..sample, bookings: [], closures: [], promises: [] }
+  var positions = Map<Size, Size>()
+  for at, booking in sample.bookings {
+    if not is_here(booking, night) { continue }
+    positions[at] = alone.bookings.size
+    alone.bookings.push(Booking { ..booking, nights: span(night, night + 1) })
+  }
+
+  for row in sample.closures {
+    if row.nights.has(night) {
+      alone.closures.push(Closure { ..row, nights: span(night, night + 1) })
+    }
+  }
+
+  for row in sample.promises {
+    if positions.get(row.booking) is some(booking) {
+      alone.promises.push(Promise { ..row, booking })
+    }
+  }
+
+  alone
+}
+
+fn unplaced_on(run: Papers, night: Int) -> Int {
+  run.refusals.filter(row => row.nights.has(night)).sum(row => row.guests.total())
+}
+
+fn check_against_nights_alone(sample: Lodge, max_effort: Int) {
+  whole = judged(sample, max_effort)
+  for night in 0..12 {
+    left_out = unplaced_on(whole, night)
+    if left_out > 0 {
+      expect left_out <= unplaced_on(judged(cut_down(sample, night), max_effort), night)
+    }
+  }
+}
+
+test "each night houses as many guests as it does when run alone" (seed: u32) {
+  set_time_limit(120s)
+  check_against_nights_alone(lodge_with_long_stay(seed), each(0, 1000))
+}
+
+// Either booking could spare an adult for the children's cabin, but only one choice houses
+// everyone.
+test "who joins children in their promised cabin doesn't depend on other nights" {
+  var sample = lodge_of([(0, "double"), (0, "double")])
+  book(edit sample, 0, 0, span(1, 2), people(1))
+  book(edit sample, 0, 0, span(0, 2), people(2))
+  book(edit sample, 0, 0, span(1, 2), people(0, 1))
+  sample.promises.push(Promise { booking: 2, cabin: 0 })
+  check_against_nights_alone(sample, Int.max_value())
 }
 
 // Every way to give each of a night's bookings a cabin of its own, as a cabin for each booking.
