@@ -4,13 +4,11 @@ import ./beds { Guests }
 import ./chart { Chart }
 import ./dividing
 import ./lodge { Cabin }
+import ./packing { Demand }
 import ./plan { Shortage }
 import ./season { Season }
 import ./seating { Household }
 import ./stays { Group }
-
-// Guests, the cabins that they have to use, and the others that would do.
-data Demand { guests: Guests, promised: List<Size>, suitable: List<Size> }
 
 // `left` are the guests of one row, with any adults first.
 pub fn reason(season: Season, chart: Chart, stay: Size, index: Size, left: [Group]) -> Shortage {
