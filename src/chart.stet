@@ -27,15 +27,40 @@ pub fn Cost.plus(self, other: Cost) -> Cost {
   }
 }
 
+fn Cost.minus(self, other: Cost) -> Cost {
+  Cost {
+    unplaced_nights: @unplaced_nights - other.unplaced_nights,
+    upsets: @upsets - other.upsets,
+    moved_guests: @moved_guests - other.moved_guests,
+    upgrade_nights: @upgrade_nights - other.upgrade_nights,
+    cabin_nights: @cabin_nights - other.cabin_nights,
+  }
+}
+
 // Where a stay's guests sleep on each of its legs.
 pub data Lodging { legs: List<List<Share>> = [], move_count: Int = 0, cost: Cost = Cost {} }
 
 pub fn Lodging.new(season: Season, stay: Size, take legs: List<List<Share>>) -> Lodging {
-  (cost, move_count) = cost_from(season, stay, 0, legs)
+  var (cost, move_count) = cost_from(season, stay, 0, legs)
+  if cost.unplaced_nights > 0 { cost.upsets += 1 }
   Lodging { legs, move_count, cost }
 }
 
-// The cost and the number of moves of some of a stay's legs, from the `first` on.
+// Replaces some legs from the `first` on. Only they and their neighbors are costed again.
+fn Lodging.splice(edit self, season: Season, stay: Size, first: Size, legs: [List<Share>]) {
+  (start, end) = (max(first - 1, 0), min(first + legs.size + 1, @legs.size))
+  (old_cost, old_moves) = cost_from(season, stay, start, @legs[start..end])
+  for at, shares in legs { @legs[first + at] = shares }
+  (new_cost, new_moves) = cost_from(season, stay, start, @legs[start..end])
+
+  if @cost.unplaced_nights > 0 { @cost.upsets -= 1 }
+  @cost = @cost.plus(new_cost).minus(old_cost)
+  if @cost.unplaced_nights > 0 { @cost.upsets += 1 }
+  @move_count += new_moves - old_moves
+}
+
+// The cost and the number of moves of some of a stay's legs, from the `first` on. This leaves out
+// the upset of being refused at all, which a stay has only once.
 pub fn cost_from(season: Season, stay: Size, first: Size, legs: [List<Share>]) -> (Cost, Int) {
   var cost = Cost {}, move_count = 0
   booked = season.stays[stay].legs[first..]
@@ -68,7 +93,6 @@ pub fn cost_from(season: Season, stay: Size, first: Size, legs: [List<Share>]) -
     }
   }
 
-  if cost.unplaced_nights > 0 { cost.upsets += 1 }
   cost.upsets += move_count
   (cost, move_count)
 }
@@ -101,17 +125,38 @@ pub fn Chart.is_free(self, season: Season, period: Size, cabin: Size) -> Bool {
   @holder(period, cabin) is none and season.availability.status(period, cabin) is :open
 }
 
+// Where a stay's guests sleep in a period. There are none before it begins.
+pub fn Chart.shares(self, season: Season, stay: Size, period: Int) -> [Share] {
+  at = period - season.stays[stay].start
+  if at < 0 { [] } else { @lodgings[stay].legs[at] }
+}
+
+// How many of a stay's guests have no bed in one of its periods.
+pub fn Chart.unplaced(self, season: Season, stay: Size, period: Size) -> Int {
+  groups = season.stays[stay].leg_in(period).groups[..]
+  groups.sum(group => unplaced_of(group, @shares(season, stay, period)))
+}
+
 pub fn Chart.put(edit self, season: Season, stay: Size, take lodging: Lodging) {
-  for at, shares in lodging.legs {
+  @hold(stay, season.stays[stay].start, lodging.legs)
+  @lodgings[stay] = lodging
+}
+
+// Gives a stay new legs from this period on, in place of some that it has vacated.
+pub fn Chart.put_from(edit self, season: Season, stay: Size, period: Size, legs: [List<Share>]) {
+  @hold(stay, period, legs)
+  @lodgings[stay].splice(season, stay, period - season.stays[stay].start, legs)
+}
+
+fn Chart.hold(edit self, stay: Size, period: Size, legs: [List<Share>]) {
+  for at, shares in legs {
     for share in shares {
       if not share.is_hosts() { continue }
-      edit holder = @holders[(season.stays[stay].start + at) * @cabin_count + share.cabin]
+      edit holder = @holders[(period + at) * @cabin_count + share.cabin]
       if holder is not none { panic("only an empty cabin is given out") }
       holder = stay
     }
   }
-
-  @lodgings[stay] = lodging
 }
 
 // Takes a stay off the chart, and returns where it was.
@@ -120,12 +165,12 @@ pub fn Chart.lift(edit self, season: Season, stay: Size) -> Lodging {
   replace(edit @lodgings[stay], Lodging {})
 }
 
-// Lets others take a stay's cabins in these periods. The stay then has to be lifted.
+// Lets others take a stay's cabins in these periods. The stay then has to be lifted, or be
+// given new legs for them.
 pub fn Chart.vacate(edit self, season: Season, stay: Size, window: Periods) {
-  for at, shares in @lodgings[stay].legs {
-    period = season.stays[stay].start + at
-    if not (window.first <= period < window.end) { continue }
-    for share in shares {
+  start = season.stays[stay].start
+  for period in max(window.first, start)..min(window.end, start + @lodgings[stay].legs.size) {
+    for share in @lodgings[stay].legs[period - start] {
       edit holder = @holders[period * @cabin_count + share.cabin]
       if holder == stay { holder = none }
     }

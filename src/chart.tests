@@ -49,3 +49,17 @@ test "a stay holds its cabins until it vacates them or is lifted" {
   expect chart.lift(booked, 0) == couple_in(0, 1)
   expect chart == Chart(booked)
 }
+
+test "a chart with one leg replaced is the same as one made with it" {
+  booked = couple_season()
+  cabins: [Size?; 4] = [none, 0, 1, 2]
+  var legs = [cabins[each(0..4)], cabins[each(0..4)]], spliced = Chart(booked), made = Chart(booked)
+  spliced.put(booked, 0, couple_in(legs[0], legs[1]))
+
+  period = each(0..2)
+  legs[period] = cabins[each(0..4)]
+  made.put(booked, 0, couple_in(legs[0], legs[1]))
+  spliced.vacate(booked, 0, Periods { first: period, end: period + 1 })
+  spliced.put_from(booked, 0, period, made.lodgings[0].legs[period..period + 1])
+  expect spliced == made
+}

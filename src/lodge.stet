@@ -8,6 +8,9 @@ pub data Category { name: Text, rank: Int }
 
 pub data Cabin { name: Text, category: Size, beds: Beds }
 
+// Cabins of one kind house the same guests.
+pub fn Cabin.kind(self) -> (Size, Beds) { (@category, @beds) }
+
 pub data Booking {
   reference: Text,
   party: Size,

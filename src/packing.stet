@@ -25,7 +25,7 @@ pub fn solve(
   to_beat: Int,
   max_steps: Int = usual_steps,
 ) -> Verdict {
-  kinds = open.group_by(cabin => (cabins[cabin].category, cabins[cabin].beds)).values()
+  kinds = open.group_by(cabin => cabins[cabin].kind()).values()
 
   // Those with the least choice go first, after which more of the cabins are interchangeable.
   order = List
@@ -56,7 +56,7 @@ data Link { pick: Pick, previous: Size? }
 
 type Packer {
   cabins: [Cabin],
-  kinds: [List<Size>],  // the open cabins, in sets that have the same category and beds
+  kinds: [List<Size>],  // the open cabins, by kind
   demands: [Demand],
   to_beat: Int,
   steps_left: Int,

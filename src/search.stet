@@ -1,10 +1,12 @@
 // Looks for the chart that costs the guests least. It fits the stays in order of arrival, and then
 // keeps refitting each one that came off badly together with some of its neighbors. It isn't
-// certain to find the best chart, since it gives up on a stay after a fixed number of tries.
+// certain to find the best chart, since it gives up on a stay after a fixed number of tries. But it
+// ends with each night as full as it would be if it were planned alone.
 import random { Rng }
 import ./calendar { Periods }
 import ./chart { Chart, Cost, Lodging }
 import ./draft
+import ./filling
 import ./fitting { Taste }
 import ./mending
 import ./season { Season }
@@ -46,6 +48,7 @@ type Search {
   ideals: List<Cost> = [],  // what each stay would cost if it had the lodge to itself
   efforts: List<Int> = [],  // what it takes to refit each stay
   tries: List<Int> = [],
+  allowances: List<Int>,  // by period, how many may be unplaced without its being filled again
 }
 
 // The rules hold however low `max_effort` is. Tests lower it, as a large lodge in effect does.
@@ -62,6 +65,7 @@ pub fn arrange(season: Season, max_effort: Int = Int.max_value()) -> Chart {
   _ = search.mend_all()
   effort = effort_for(season, max_effort) / draft_share
   search.improve(:tangles, effort)
+  _ = search.fill_nights()
   search.improve(:moves, effort)
   search.finish()
   take search.chart
@@ -74,6 +78,7 @@ fn arrange_untangled(season: Season, max_effort: Int) -> Chart {
   }
 
   search.improve(:everything, effort_for(season, max_effort))
+  _ = search.fill_nights()
   search.improve(:moves, effort_for(season, max_effort))
   search.finish()
   take search.chart
@@ -94,8 +99,10 @@ fn effort_of(leg: Leg, cabin_count: Size) -> Int {
 }
 
 fn Search.new(season: Season) -> Search {
+  allowances = List.filled(season.calendar.period_count(), 0)
+
   // The seed is fixed, so that the same files always give the same import.
-  var search = Search { season, chart: Chart(season), rng: random.new(1) }
+  var search = Search { season, chart: Chart(season), rng: random.new(1), allowances }
   for at, stay in season.stays {
     search.efforts.push(stay.legs.sum(leg => effort_of(leg, season.lodge.cabins.size)))
     search.ideals.push(search.ideal_for(at))
@@ -116,9 +123,24 @@ fn Search.is_unwieldy(self, stay: Size) -> Bool {
   @efforts[stay] > max_tangle_effort and @season.stays[stay].is_tangled()
 }
 
-// This comes last, so that nobody is left without a cabin that a rework has freed.
+// This comes last, so that nobody is left without a cabin that a rework has freed, and no night
+// gives up a bed for the sake of another.
 fn Search.finish(edit self) {
-  while @mend_all() or @settle_all() {}
+  while @mend_all() or @settle_all() or @fill_nights() {}
+}
+
+// Returns whether any night could house more.
+fn Search.fill_nights(edit self) -> Bool {
+  var has_improved = false
+  for period in 0..@allowances.size {
+    unplaced = filling.unplaced_in(@season, @chart, period)
+    if unplaced <= @allowances[period] { continue }
+    filling.fill(@season, edit @chart, period)
+    @allowances[period] = filling.unplaced_in(@season, @chart, period)
+    if @allowances[period] < unplaced { has_improved = true }
+  }
+
+  has_improved
 }
 
 // Finding beds makes moves as it goes, so those get a turn of their own afterward.

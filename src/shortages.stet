@@ -55,7 +55,7 @@ fn could_take(season: Season, cabin: Size, left: [Group]) -> Bool {
 }
 
 // Takes the groups as one. If even that doesn't fit, they don't.
-fn demand_of(season: Season, home: Household, groups: [Size]) -> Demand {
+pub fn demand_of(season: Season, home: Household, groups: [Size]) -> Demand {
   var guests = Guests {}
   for at in groups { guests = guests.plus(home.groups[at].guests) }
   hosts = groups.filter(at => home.groups[at].guests.adults > 0)

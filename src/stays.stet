@@ -22,6 +22,8 @@ pub data Stay { party: Size, start: Size, legs: List<Leg> }
 
 pub fn Stay.periods(self) -> Periods { Periods { first: @start, end: @start + @legs.size } }
 
+pub fn Stay.leg_in(self, period: Size) -> read Leg { @legs[period - @start] }
+
 pub fn Stay.is_tangled(self) -> Bool { @legs.any(leg => leg.groups.size > 1) }
 
 pub fn Leg.find(self, strand: Size) -> Size? { @groups.find_where(group => group.strand == strand) }

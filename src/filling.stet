@@ -1,0 +1,112 @@
+// Makes one period house as many guests as it would if it were planned alone, whatever moves that
+// takes. Who can sleep where on a night doesn't depend on any other night, so this is always
+// possible.
+import ./calendar { Periods }
+import ./chart { Chart }
+import ./dividing
+import ./packing { Demand }
+import ./rooming
+import ./season { Season }
+import ./seating { Room }
+import ./shortages
+
+// An open cabin, and the booking whose adults are to have it.
+data Allotment { booking: Size, cabin: Size }
+
+pub fn unplaced_in(season: Season, chart: Chart, period: Size) -> Int {
+  season.stays_in(period).sum(stay => chart.unplaced(season, stay, period))
+}
+
+// Leaves the chart as it is unless more guests can be housed.
+pub fn fill(season: Season, edit chart: Chart, period: Size) {
+  open = List
+    .filled_by(season.lodge.cabins.size, cabin => Size(cabin))
+    .filter(cabin => season.availability.status(period, cabin) is :open)
+  (demands, bookings) = demands_in(season, period)
+  is_exact =
+    season.stays_in(period).all(stay => season.stays[stay].leg_in(period).lone_children() == 0)
+  verdict = packing.solve(season.lodge.cabins, open, demands, unplaced_in(season, chart, period))
+  allotments = match verdict {
+    :better(picks) if is_exact =>
+      picks.map(pick => Allotment { booking: bookings[pick.demand], cabin: pick.cabin })
+    else => return
+  }
+
+  adopt(season, edit chart, period, least_changed(season, chart, period, open, allotments))
+}
+
+// A demand for each booking, and which booking that is. But a party with children who were booked
+// alone makes one demand, which may be easier to meet than its bookings really are.
+fn demands_in(season: Season, period: Size) -> (List<Demand>, List<Size>) {
+  var demands = List<Demand>(), bookings = List<Size>()
+  for stay in season.stays_in(period) {
+    leg = season.stays[stay].leg_in(period)
+    home = season.household(stay, period - season.stays[stay].start)
+    all = List.filled_by(leg.groups.size, at => Size(at))
+    for groups in all.chunks(if leg.lone_children() > 0 { all.size } else { 1 }) {
+      demands.push(shortages.demand_of(season, home, groups))
+      bookings.push(leg.groups[groups[0]].booking)
+    }
+  }
+
+  (demands, bookings)
+}
+
+// Exchanges cabins that are alike. Guests keep the one that they have if they can, or else the one
+// that they had in the period before.
+fn least_changed(
+  season: Season,
+  chart: Chart,
+  period: Size,
+  open: [Size],
+  allotments: [Allotment],
+) -> List<Allotment> {
+  cabins = season.lodge.cabins[..]
+  var free = copy open, waiting = copy allotments, given = List<Allotment>()
+  precedents: [Size?; 3] = [period, max(period - 1, 0), none]
+  for precedent in precedents {
+    waiting.retain(wanted => {
+      at = free.find_where(cabin => {
+        cabins[cabin].kind() == cabins[wanted.cabin].kind()
+          and (precedent.map(then => host_of(season, chart, then, cabin) == wanted.booking)
+            else true)
+      }) else return true
+
+      given.push(Allotment { ..wanted, cabin: free.remove(at) })
+      false
+    })
+  }
+
+  given
+}
+
+// The booking whose adults are in the cabin.
+fn host_of(season: Season, chart: Chart, period: Size, cabin: Size) -> Size? {
+  stay = try chart.holder(period, cabin)
+  hosts = try chart.shares(season, stay, period)
+    .first_where(share => share.cabin == cabin and share.is_hosts())
+  season.stays[stay].leg_in(period).group_of(hosts.strand).booking
+}
+
+// Gives everyone their promised cabins and these, if that houses more than the chart does.
+fn adopt(season: Season, edit chart: Chart, period: Size, allotments: [Allotment]) {
+  present = season.stays_in(period)
+  legs = present.map(stay => {
+    home = season.household(stay, period - season.stays[stay].start)
+    rooms = allotments.filter_map(given => Room {
+      cabin: given.cabin,
+      host: try home.groups.find_where(group => group.booking == given.booking),
+    })
+
+    home.seat(rooming.fillable(home, rooms), chart.shares(season, stay, period - 1))
+      else panic("the rooms can be filled")
+  })
+
+  housed = present.sum(stay => dividing.headcount(chart.shares(season, stay, period)).total())
+  if legs.sum(shares => dividing.headcount(shares).total()) <= housed { return }
+  for stay in present {
+    chart.vacate(season, stay, Periods { first: period, end: period + 1 })
+  }
+
+  for at, stay in present { chart.put_from(season, stay, period, legs[at..at + 1]) }
+}
