@@ -10,6 +10,7 @@
 7. Nobody is left out while a suitable cabin stands free, or made to move when a free upgrade would spare them. But a party's bookings don't lend each other adults, except to children who were booked alone. So one adult with three children isn't placed in a lodge of doubles, even if their party has three more adults on another booking.
 8. No file that is named on the command line is ignored.
 9. A cabin that the call list says is held empty really is empty, is promised to that booking, and could take some of those guests.
+10. Each night houses as many guests as it does when run alone. So nobody is left out on a night that houses everyone when it's run alone.
 
 ## Other rules
 - The command reads and writes CSV, with the columns in README.md.
@@ -25,7 +26,7 @@
 - If a cabin was promised twice, the promise listed first stands on the nights that both cover, and the other is reported.
 - If a booking's promised cabins have beds for all its guests, they all sleep there, even if that takes more moves. But it may be divided to house its party's children who were booked alone.
 - If its promised cabin can't sleep all of a booking's guests, the promise is for at least one. Six adults who are promised a suite for four may have just two in it, if that spares a move.
-- A cabin that was promised to children alone gets at least one of them, and an adult of the party who isn't needed for their own booking's promises. Whoever joins a booking in its promised cabin may be in a lesser category than they booked.
+- A cabin that was promised to children alone gets at least one of them, and an adult of the party who isn't needed for their own booking's promises. Of bookings that would do equally well, the first in the file spares that adult. Whoever joins a booking in its promised cabin may be in a lesser category than they booked.
 - A promised cabin that the party can't use, such as a double for one adult and two children, is held empty until staff have called, even from a second booking that was promised it. The party is housed elsewhere if it can be, and gets a call.
 - Such a cabin is named in place of "overbooked" or "overbooked during repairs" if it suits the booking that is left out and has room for one of its adults, along with the children if that is their last adult. Of several, the first in the cabins file is named, with the booking that was promised it first. This is judged night by night, and a new line starts where the reason changes.
 - Back-to-back bookings of a party are joined even if the category or the headcount changes. A change of headcount starts a new row in the import, and so may a cabin's passing between bookings that merge or split.

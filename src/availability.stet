@@ -70,13 +70,13 @@ pub fn Availability.promised_to(self, lodge: Lodge, leg: Leg, period: Size) -> L
 }
 
 // The groups with adults, with any that was promised the cabin too ahead of the rest, and then
-// those that booked least.
+// those that booked least. A tie goes by the file, since a night mustn't depend on who came first.
 fn Availability.hosts_for(self, lodge: Lodge, leg: Leg, cabin: Size) -> List<Size> {
   hosts =
     List.filled_by(leg.groups.size, at => Size(at)).filter(at => leg.groups[at].guests.adults > 0)
   hosts.sorted_by(at => {
     wants_it = @promises[leg.groups[at].booking].any(own => lodge.promises[own].cabin == cabin)
-    (not wants_it, lodge.categories[leg.groups[at].category].rank)
+    (not wants_it, lodge.categories[leg.groups[at].category].rank, leg.groups[at].booking)
   })
 }
 

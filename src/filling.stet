@@ -4,8 +4,10 @@
 import ./calendar { Periods }
 import ./chart { Chart }
 import ./dividing
+import ./lodge { Booking, Closure, Lodge, Promise }
 import ./packing { Demand }
 import ./rooming
+import ./search
 import ./season { Season }
 import ./seating { Room }
 import ./shortages
@@ -18,10 +20,8 @@ pub fn unplaced_in(season: Season, chart: Chart, period: Size) -> Int {
 }
 
 // Leaves the chart as it is unless more guests can be housed.
-pub fn fill(season: Season, edit chart: Chart, period: Size) {
-  open = List
-    .filled_by(season.lodge.cabins.size, cabin => Size(cabin))
-    .filter(cabin => season.availability.status(period, cabin) is :open)
+pub fn fill(season: Season, edit chart: Chart, period: Size, max_effort: Int) {
+  open = open_cabins(season, period)
   (demands, bookings) = demands_in(season, period)
   is_exact =
     season.stays_in(period).all(stay => season.stays[stay].leg_in(period).lone_children() == 0)
@@ -29,7 +29,8 @@ pub fn fill(season: Season, edit chart: Chart, period: Size) {
   allotments = match verdict {
     :better(picks) if is_exact =>
       picks.map(pick => Allotment { booking: bookings[pick.demand], cabin: pick.cabin })
-    else => return
+    :no_better => return
+    else => planned_alone(season, period, max_effort) else return
   }
 
   adopt(season, edit chart, period, least_changed(season, chart, period, open, allotments))
@@ -50,6 +51,36 @@ fn demands_in(season: Season, period: Size) -> (List<Demand>, List<Size>) {
   }
 
   (demands, bookings)
+}
+
+// Searches the lodge as it would be if its files were cut down to this period, for when there's no
+// exact answer. Returns none if that is all they have.
+fn planned_alone(season: Season, period: Size, max_effort: Int) -> List<Allotment>? {
+  if season.calendar.period_count() == 1 { return none }
+  (whole, nights) = (season.lodge, season.calendar.nights_in(period))
+  here = List
+    .filled_by(whole.bookings.size, at => Size(at))
+    .filter(at => whole.bookings[at].nights.overlaps(nights))
+  alone = Season(Lodge {
+    ..whole,
+    bookings: here.map(at => Booking { ..whole.bookings[at], nights }),
+    closures: whole.closures
+      .filter(row => row.nights.overlaps(nights))
+      .map(row => Closure { ..row, nights }),
+    promises: whole.promises.filter_map(row => Promise {
+      ..row,
+      booking: try here.find(row.booking),
+    }),
+  })
+
+  chart = search.arrange(alone, max_effort)
+  open_cabins(alone, 0)
+    .filter_map(cabin => Allotment { booking: here[try host_of(alone, chart, 0, cabin)], cabin })
+}
+
+fn open_cabins(season: Season, period: Size) -> List<Size> {
+  all = List.filled_by(season.lodge.cabins.size, cabin => Size(cabin))
+  all.filter(cabin => season.availability.status(period, cabin) is :open)
 }
 
 // Exchanges cabins that are alike. Guests keep the one that they have if they can, or else the one

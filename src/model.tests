@@ -310,6 +310,10 @@ test "each night houses as many guests as it does when run alone" (seed: u32) {
   check_against_nights_alone(lodge_with_long_stay(seed), each(0, 1000))
 }
 
+test "a night with children who were booked alone is searched by itself" {
+  check_against_nights_alone(lodge_with_long_stay(240), 0)
+}
+
 // Either booking could spare an adult for the children's cabin, but only one choice houses
 // everyone.
 test "who joins children in their promised cabin doesn't depend on other nights" {

@@ -45,6 +45,7 @@ type Search {
   season: read Season,
   chart: Chart,
   rng: Rng,
+  max_effort: Int,
   ideals: List<Cost> = [],  // what each stay would cost if it had the lodge to itself
   efforts: List<Int> = [],  // what it takes to refit each stay
   tries: List<Int> = [],
@@ -60,7 +61,7 @@ pub fn arrange(season: Season, max_effort: Int = Int.max_value()) -> Chart {
   // A large tangle is seldom improved by refitting all of it. So its strands are first arranged
   // one by one, and the search then only has to put right what that overlooks.
   simpler = draft.season_for(season)
-  var search = Search(season)
+  var search = Search(season, max_effort)
   search.chart = draft.carry_over(simpler, arrange_untangled(simpler, max_effort), season)
   _ = search.mend_all()
   effort = effort_for(season, max_effort) / draft_share
@@ -72,7 +73,7 @@ pub fn arrange(season: Season, max_effort: Int = Int.max_value()) -> Chart {
 }
 
 fn arrange_untangled(season: Season, max_effort: Int) -> Chart {
-  var search = Search(season)
+  var search = Search(season, max_effort)
   for stay in 0..season.stays.size {
     search.chart.put(season, stay, fitting.best_fit(season, search.chart, stay, edit search.rng))
   }
@@ -98,11 +99,11 @@ fn effort_of(leg: Leg, cabin_count: Size) -> Int {
   max(leg.groups.size * leg.groups.size, offers / offers_per_leg)
 }
 
-fn Search.new(season: Season) -> Search {
+fn Search.new(season: Season, max_effort: Int) -> Search {
   allowances = List.filled(season.calendar.period_count(), 0)
 
   // The seed is fixed, so that the same files always give the same import.
-  var search = Search { season, chart: Chart(season), rng: random.new(1), allowances }
+  var search = Search { season, chart: Chart(season), rng: random.new(1), max_effort, allowances }
   for at, stay in season.stays {
     search.efforts.push(stay.legs.sum(leg => effort_of(leg, season.lodge.cabins.size)))
     search.ideals.push(search.ideal_for(at))
@@ -135,7 +136,7 @@ fn Search.fill_nights(edit self) -> Bool {
   for period in 0..@allowances.size {
     unplaced = filling.unplaced_in(@season, @chart, period)
     if unplaced <= @allowances[period] { continue }
-    filling.fill(@season, edit @chart, period)
+    filling.fill(@season, edit @chart, period, @max_effort)
     @allowances[period] = filling.unplaced_in(@season, @chart, period)
     if @allowances[period] < unplaced { has_improved = true }
   }
