@@ -11,6 +11,11 @@ pub data Periods { first: Size, end: Size }
 
 pub fn Periods.overlaps(self, other: Periods) -> Bool { @first < other.end and other.first < @end }
 
+// The two have to overlap.
+pub fn Periods.common(self, other: Periods) -> Periods {
+  Periods { first: max(@first, other.first), end: min(@end, other.end) }
+}
+
 pub fn Calendar.new(lodge: Lodge) -> Calendar {
   var edges = List<Day>()
   for booking in lodge.bookings { edges.extend([booking.nights.first, booking.nights.end]) }

@@ -2,6 +2,7 @@
 // as the free cabins can, unless it's told to hold back. Its taste decides which cabins it takes.
 import random { Rng }
 import ./beds { Guests }
+import ./calendar { Periods }
 import ./chart { Chart, Lodging }
 import ./dividing { Share }
 import ./moves
@@ -30,17 +31,38 @@ pub fn best_fit(season: Season, chart: Chart, stay: Size, edit rng: Rng) -> Lodg
 }
 
 pub fn fit(season: Season, chart: Chart, stay: Size, taste: Taste, edit rng: Rng) -> Lodging {
-  fitter = Fitter { season, chart, stay, taste }
+  periods = season.stays[stay].periods()
+  Lodging(season, stay, fit_stretch(season, chart, stay, periods, taste, edit rng))
+}
+
+// Returns new legs for some periods that the stay has vacated, to go between its others.
+pub fn fit_stretch(
+  season: Season,
+  chart: Chart,
+  stay: Size,
+  stretch: Periods,
+  taste: Taste,
+  edit rng: Rng,
+) -> List<List<Share>> {
+  start = season.stays[stay].start
+  fitter = Fitter { season, chart, stay, taste, end: stretch.end - start }
   var legs = List<List<Share>>()
-  for at in 0..season.stays[stay].legs.size {
-    shares = fitter.fit_leg(at, if at > 0 { legs[at - 1][..] } else { [] }, edit rng)
+  for period in stretch.first..stretch.end {
+    before = if legs.last() is some(last) {
+      last[..]
+    } else {
+      chart.shares(season, stay, period - 1)
+    }
+
+    shares = fitter.fit_leg(period - start, before, edit rng)
     legs.push(shares)
   }
 
-  Lodging(season, stay, legs)
+  legs
 }
 
-type Fitter { season: read Season, chart: read Chart, stay: Size, taste: Taste }
+// The stay's legs from `end` on are to remain as they are.
+type Fitter { season: read Season, chart: read Chart, stay: Size, taste: Taste, end: Size }
 
 // One group of the stay, by the position of its leg and its own position there.
 data Slot { leg: Size, group: Size }
@@ -177,7 +199,7 @@ fn Fitter.could_join(self, slot: Slot, share: Share) -> Bool {
 // The most guests that the group's strand will have, with its part of any children booked alone.
 fn Fitter.largest_from(self, slot: Slot) -> Guests {
   var largest = Guests {}
-  for leg in @legs()[slot.leg..] {
+  for leg in @legs()[slot.leg..@end] {
     index = leg.find(@group(slot).strand) else break
     var guests = leg.groups[index].guests
     if leg.groups.size > 1 {
@@ -270,6 +292,11 @@ fn Fitter.successor(self, slot: Slot, cabin: Size) -> Slot? {
 }
 
 fn Fitter.is_useful(self, slot: Slot, cabin: Size) -> Bool {
+  // After a stretch, all that counts is whether the guests would go on in the same cabin.
+  if slot.leg >= @end {
+    return slot.leg == @end and @chart.holder(@season.stays[@stay].start + @end, cabin) == @stay
+  }
+
   if @promised(slot).has(cabin) { return true }
   guests = @group(slot).guests
   @is_option(slot, cabin)

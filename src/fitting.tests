@@ -78,3 +78,19 @@ test "children don't stay on in a cabin once their adults have gone" {
   book(edit sample, 0, river, span(1, 3), people(0, 2))
   expect fitted(sample) == "[[0, 0], []]"
 }
+
+test "part of a stay is refitted to match the nights on either side of it" {
+  var sample = lodge_of(List.filled(3, (Size(river), "double")))
+  for night in 0..3 {
+    book(edit sample, 0, river, span(night, night + 1), people(2))
+  }
+
+  booked = Season(sample)
+  var chart = Chart(booked), rng = random.new(each(0..3))
+  legs: List<List<Share>> = List.filled(3, [Share { cabin: each(0..3), guests: people(2) }])
+  chart.put(booked, 0, Lodging(booked, 0, legs))
+
+  stretch = Periods { first: each(0, 1), end: 2 }
+  chart.vacate(booked, 0, stretch)
+  expect fit_stretch(booked, chart, 0, stretch, :thrifty, edit rng) == legs[stretch.first..2]
+}

@@ -2,13 +2,17 @@
 // keeps refitting each one that came off badly together with some of its neighbors. It isn't
 // certain to find the best chart, since it gives up on a stay after a fixed number of tries. But it
 // ends with each night as full as it would be if it were planned alone.
+part patching
+
 import random { Rng }
 import ./calendar { Periods }
 import ./chart { Chart, Cost, Lodging }
+import ./dividing { Share }
 import ./draft
 import ./filling
 import ./fitting { Taste }
 import ./mending
+import ./moves { Move }
 import ./season { Season }
 import ./stays { Leg }
 
@@ -25,6 +29,9 @@ const draft_share = 8       // A draft gets this many times the effort that foll
 
 // A tangle that takes more effort than this to refit is only ever drafted and mended.
 const max_tangle_effort = 10_000
+
+// Reworks seldom take a move out of a stay with more legs than this.
+const max_rework_legs = 28
 
 // How many other cabins a try may clear, and for how many periods on either side of the stay.
 const max_cabins = 5
@@ -66,8 +73,7 @@ pub fn arrange(season: Season, max_effort: Int = Int.max_value()) -> Chart {
   _ = search.mend_all()
   effort = effort_for(season, max_effort) / draft_share
   search.improve(:tangles, effort)
-  _ = search.fill_nights()
-  search.improve(:moves, effort)
+  search.fill_and_spare_moves(effort)
   search.finish()
   take search.chart
 }
@@ -79,8 +85,7 @@ fn arrange_untangled(season: Season, max_effort: Int) -> Chart {
   }
 
   search.improve(:everything, effort_for(season, max_effort))
-  _ = search.fill_nights()
-  search.improve(:moves, effort_for(season, max_effort))
+  search.fill_and_spare_moves(effort_for(season, max_effort))
   search.finish()
   take search.chart
 }
@@ -122,6 +127,17 @@ fn Search.ideal_for(edit self, stay: Size) -> Cost {
 
 fn Search.is_unwieldy(self, stay: Size) -> Bool {
   @efforts[stay] > max_tangle_effort and @season.stays[stay].is_tangled()
+}
+
+// Finds the last beds, and then takes out the moves that they don't need. Filling a night moves
+// guests in the middle of any stay, which only patches can put right.
+fn Search.fill_and_spare_moves(edit self, effort: Int) {
+  has_filled = @fill_nights()
+  if not has_filled { @improve(:moves, effort) }
+  if has_filled
+      or @chart.lodgings.any(own => own.move_count > 0 and own.legs.size > max_rework_legs) {
+    @patch_all(effort)
+  }
 }
 
 // This comes last, so that nobody is left without a cabin that a rework has freed, and no night

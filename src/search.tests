@@ -64,3 +64,28 @@ test "a family gives up one of its cabins if that houses more guests in all" {
   book(edit sample, 1, river, span(0, 2), people(2, 2))
   expect total_cost(sample).unplaced_nights == 4
 }
+
+// A couple stays for 40 nights in a lodge of three doubles, and two other couples come each night.
+// The first is put in a different cabin every `spell` nights.
+fn moves_once_patched(spell: Size) -> Int {
+  var sample = lodge_of(List.filled(3, (Size(river), "double")))
+  book(edit sample, 0, river, span(0, 40), people(2))
+  for at in 0..80 {
+    book(edit sample, 1 + at, river, span(at / 2, at / 2 + 1), people(2))
+  }
+
+  booked = Season(sample)
+  var search = Search(booked, Int.max_value())
+  legs: List<List<Share>> =
+    List.filled_by(40, night => [Share { cabin: night / spell % 3, guests: people(2) }])
+  search.chart.put(booked, 0, Lodging(booked, 0, legs))
+  for stay in 1..booked.stays.size {
+    search.chart.put(booked, stay, fitting.best_fit(booked, search.chart, stay, edit search.rng))
+  }
+
+  search.patch_all(20_000)
+  expect search.chart.lodgings.all(own => own.cost.unplaced_nights == 0)
+  search.chart.lodgings.sum(own => own.move_count)
+}
+
+expect moves_once_patched(each(1, 5, 20)) == 0

@@ -1,6 +1,8 @@
 #!/usr/bin/env python3
 """Runs the built program on the owner's month and year, in which a field course of 12 stays
 throughout. Each has to finish within a minute, and house as many as its nights did one at a time.
+
+The fewest moves that those beds take isn't known. The limits are a little above what the search finds.
 """
 import os
 import pathlib
@@ -24,11 +26,11 @@ def call_list(folder):
     return run.stdout
 
 
-def check_season(name, max_unplaced):
+def check_season(name, max_unplaced, max_moves):
     printed = call_list(HERE / name)
-    unplaced = int(re.search(r"(\d+) unplaced", printed.replace(",", ""))[1])
-    assert unplaced <= max_unplaced, (name, unplaced)
+    unplaced, moves = map(int, re.search(r"(\d+) unplaced. Moves: (\d+)", printed.replace(",", "")).groups())
+    assert unplaced <= max_unplaced and moves <= max_moves, (name, unplaced, moves)
 
 
-check_season("month", 26)
-check_season("year", 379)
+check_season("month", 26, 14)
+check_season("year", 379, 420)

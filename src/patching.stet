@@ -1,0 +1,159 @@
+// Takes out moves by changing a few nights at a time. Refitting whole stays can't do that for a
+// long one, since a new fit is nearly sure to be worse somewhere along its length.
+part of search
+
+// Each round makes one try at each move. A leg takes less time to patch than to rework, so patches
+// get more effort.
+const patch_rounds = 10_000
+const patch_effort_factor = 3
+
+// A stay with more legs than this is too long to be refitted whole by a patch.
+const max_short_legs = 10
+
+// How many other cabins a patch may clear, and for how many periods on either side of the move.
+const max_patch_cabins = 6
+const max_patch_margin = 10
+
+const patch_tastes: List<Taste> = [:thrifty, :thrifty, :thrifty, :thrifty, :roomy, :careless]
+
+// Some or all of a stay's periods.
+data Stretch { stay: Size, periods: Periods }
+
+// What some stretches were like before a patch.
+data Original { stretches: List<Stretch>, legs: List<List<List<Share>>>, cost: Cost }
+
+fn Search.patch_all(edit self, effort: Int) {
+  var effort_left = effort * patch_effort_factor
+  for _ in 0..patch_rounds {
+    for (stay, period) in @sore_spots() {
+      if effort_left <= 0 { return }
+      original = @refit_around(stay, period)
+      @undo_if_worse(original)
+      effort_left -= original.stretches.sum(stretch => @effort_in(stretch))
+    }
+  }
+}
+
+// Each stay and period that begins with a move. Some of those with guests unplaced are added, since
+// it may upset fewer people to leave out others.
+fn Search.sore_spots(edit self) -> List<(Size, Size)> {
+  var spots = List<(Size, Size)>()
+  for at, stay in @season.stays {
+    if @chart.lodgings[at].cost.upsets == 0 { continue }
+    for period in stay.start..stay.periods().end {
+      is_short = @chart.unplaced(@season, at, period) > 0
+      if not @moves_into(at, period).is_empty() or (is_short and @rng.chance(0.1)) {
+        spots.push((at, period))
+      }
+    }
+  }
+
+  spots
+}
+
+fn Search.moves_into(self, stay: Size, period: Size) -> List<Move> {
+  (before, after) = (@chart.shares(@season, stay, period - 1), @chart.shares(@season, stay, period))
+  if before == after { return [] }
+  moves.between(before, after, @season.stays[stay].leg_in(period).turnovers)
+}
+
+fn Search.effort_in(self, stretch: Stretch) -> Int {
+  stay = @season.stays[stretch.stay]
+  legs = stay.legs[stretch.periods.first - stay.start..stretch.periods.end - stay.start]
+  legs.sum(leg => effort_of(leg, @season.lodge.cabins.size))
+}
+
+// Refits the target and some of its neighbors for a few periods.
+fn Search.refit_around(edit self, target: Size, period: Size) -> Original {
+  window = @window_near(target, period)
+  takes_whole = @rng.chance(0.5)
+  stretches = @rivals(target, period, window).map(stay => {
+    periods = @season.stays[stay].periods()
+    is_whole = takes_whole and @season.stays[stay].legs.size <= max_short_legs
+    Stretch { stay, periods: if is_whole { periods } else { periods.common(window) } }
+  })
+
+  original = @remember(stretches)
+  for stretch in stretches { @chart.vacate(@season, stretch.stay, stretch.periods) }
+  for stretch in stretches {
+    taste = patch_tastes[@rng.below(patch_tastes.size)]
+    legs = fitting.fit_stretch(@season, @chart, stretch.stay, stretch.periods, taste, edit @rng)
+    @chart.put_from(@season, stretch.stay, stretch.periods.first, legs)
+  }
+
+  original
+}
+
+// A few periods on either side. Half the time, one side instead runs as far as another of the
+// target's moves, since the two may cancel out.
+fn Search.window_near(edit self, target: Size, period: Size) -> Periods {
+  margin = 1 + @rng.below(1 + @rng.below(max_patch_margin))
+  var first = max(period - @rng.below(margin + 1), 0)
+  var end = min(period + 1 + @rng.below(margin), @season.calendar.period_count())
+  own = @season.stays[target].periods()
+  match @rng.below(4) {
+    0 => {
+      end = period + 1
+      while end < own.end and not @stops_at(target, end) { end += 1 }
+    }
+    1 => {
+      first = max(period - 1, own.first)
+      while first > own.first and not @stops_at(target, first) { first -= 1 }
+    }
+    else => {}
+  }
+
+  Periods { first, end }
+}
+
+fn Search.stops_at(edit self, target: Size, period: Size) -> Bool {
+  not @moves_into(target, period).is_empty() and @rng.chance(0.7)
+}
+
+// The target, those who have the cabins that it moves between or a few others during the window,
+// and perhaps some who have no bed. They come in the order in which to refit them.
+fn Search.rivals(edit self, target: Size, period: Size, window: Periods) -> List<Size> {
+  var group: List<Size> = [target]
+  for cabin in @moves_into(target, period).flat_map(move => [move.from, move.to]) {
+    if @rng.chance(0.75) { @add_holders(edit group, cabin, window) }
+  }
+
+  for _ in 0..=@rng.below(max_patch_cabins) {
+    @add_holders(edit group, @rng.below(@season.lodge.cabins.size), window)
+  }
+
+  if @rng.chance(0.5) {
+    for stay in @season.stays_in(period) {
+      if @chart.unplaced(@season, stay, period) > 0 and @rng.chance(0.5) { group.push_unique(stay) }
+    }
+  }
+
+  if @rng.chance(0.5) { group.sort() } else { @rng.shuffle(edit group) }
+  group
+}
+
+fn Search.remember(self, stretches: [Stretch]) -> Original {
+  legs = stretches.map(stretch => {
+    (start, periods) = (@season.stays[stretch.stay].start, stretch.periods)
+    copy @chart.lodgings[stretch.stay].legs[periods.first - start..periods.end - start]
+  })
+
+  Original {
+    stretches: copy stretches,
+    legs,
+    cost: @cost_of(stretches.map(stretch => stretch.stay)),
+  }
+}
+
+// A patch that is just as good is kept, as a rework is.
+fn Search.undo_if_worse(edit self, original: Original) {
+  cost = @cost_of(original.stretches.map(stretch => stretch.stay))
+  if cost > original.cost { @rewrite(original.stretches, original.legs) }
+}
+
+fn Search.rewrite(edit self, stretches: [Stretch], legs: [List<List<Share>>]) {
+  for stretch in stretches { @chart.vacate(@season, stretch.stay, stretch.periods) }
+  for at, stretch in stretches {
+    @chart.put_from(@season, stretch.stay, stretch.periods.first, legs[at])
+  }
+}
