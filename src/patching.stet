@@ -27,7 +27,8 @@ fn Search.patch_all(edit self, effort: Int) {
   for _ in 0..patch_rounds {
     for (stay, period) in @sore_spots() {
       if effort_left <= 0 { return }
-      original = @refit_around(stay, period)
+      swap = if @rng.chance(0.5) { @swap_around(stay, period) } else { none }
+      original = swap else @refit_around(stay, period)
       @undo_if_worse(original)
       effort_left -= original.stretches.sum(stretch => @effort_in(stretch))
     }
@@ -156,4 +157,75 @@ fn Search.rewrite(edit self, stretches: [Stretch], legs: [List<List<Share>>]) {
   for at, stretch in stretches {
     @chart.put_from(@season, stretch.stay, stretch.periods.first, legs[at])
   }
+}
+
+// Lets two cabins exchange all their guests, on one side of the target's move and for as long as
+// that is easy. This can carry a move a long way, to where it meets another or is not needed.
+fn Search.swap_around(edit self, target: Size, period: Size) -> Original? {
+  move = try @rng.choice(@moves_into(target, period))
+  (start, one, wanted) = if @rng.chance(0.5) {
+    (period, move.to, move.from)
+  } else {
+    (period - 1, move.from, move.to)
+  }
+
+  other = if @rng.chance(0.3) { wanted } else { @rng.below(@season.lodge.cabins.size) }
+  if one == other or not @can_swap(start, one, other) { return none }
+
+  window = Periods {
+    first: @last_to_swap(start, -1, one, other),
+    end: @last_to_swap(start, 1, one, other) + 1,
+  }
+
+  var group = List<Size>()
+  for cabin in [one, other] { @add_holders(edit group, cabin, window) }
+  original = @remember(group.map(stay => {
+    Stretch { stay, periods: @season.stays[stay].periods().common(window) }
+  }))
+
+  @rewrite(
+    original.stretches,
+    original.legs.map(legs => legs.map(shares => swapped(shares, one, other))),
+  )
+  original
+}
+
+fn swapped(shares: [Share], one: Size, other: Size) -> List<Share> {
+  var found = copy shares
+  for edit share in found {
+    if share.cabin == one { share.cabin = other } else if share.cabin == other { share.cabin = one }
+  }
+
+  found.sorted_by(share => share.cabin)
+}
+
+// Goes back or forward until both cabins change hands, or sometimes until just one does.
+fn Search.last_to_swap(edit self, start: Size, step: Int, one: Size, other: Size) -> Size {
+  var last = start
+  while @can_swap(last + step, one, other) {
+    stayers = [one, other].count(cabin => {
+      @chart.holder(last, cabin) is some(stay) and @chart.holder(last + step, cabin) == stay
+    })
+
+    if stayers == 0 or (stayers == 1 and @rng.chance(0.3)) { break }
+    last += step
+  }
+
+  last
+}
+
+fn Search.can_swap(self, period: Int, one: Size, other: Size) -> Bool {
+  0 <= period < @season.calendar.period_count()
+    and @can_hand_over(period, one, other)
+    and @can_hand_over(period, other, one)
+}
+
+// Whether a cabin is open and unpromised, and any guests in it could have another.
+fn Search.can_hand_over(self, period: Size, from: Size, to: Size) -> Bool {
+  if @season.availability.status(period, from) is not :open { return false }
+  stay = @chart.holder(period, from) else return true
+  inside = @chart.shares(@season, stay, period).filter(share => share.cabin == from)
+  leg = @season.stays[stay].leg_in(period)
+  @season.lodge.cabins[to].beds.can_sleep(dividing.headcount(inside))
+    and inside.all(share => @season.suits(leg.group_of(share.strand), to))
 }

@@ -89,3 +89,23 @@ fn moves_once_patched(spell: Size) -> Int {
 }
 
 expect moves_once_patched(each(1, 5, 20)) == 0
+
+// A couple has the first cabin, and the second is empty.
+fn can_swap_with(other: (Size, Text), is_promised: Bool) -> Bool {
+  var sample = lodge_of([(river, "double"), other])
+  book(edit sample, 0, river, span(0, 1), people(2))
+  if is_promised { sample.promises.push(Promise { booking: 0, cabin: 0 }) }
+  booked = Season(sample)
+  var search = Search(booked, 0)
+  search.chart.put(booked, 0, Lodging(booked, 0, [[Share { cabin: 0, guests: people(2) }]]))
+  expect search.can_swap(0, 0, 1) == search.can_swap(0, 1, 0)
+  search.can_swap(0, 0, 1)
+}
+
+test can_swap_with {
+  (river, "double"), false  => true
+  (suite, "2 bunks"), false => true
+  (river, "double"), true   => false
+  (river, "single"), false  => false
+  (garden, "double"), false => false
+}

@@ -33,4 +33,4 @@ def check_season(name, max_unplaced, max_moves):
 
 
 check_season("month", 26, 14)
-check_season("year", 379, 420)
+check_season("year", 379, 380)
