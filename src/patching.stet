@@ -2,9 +2,10 @@
 // long one, since a new fit is nearly sure to be worse somewhere along its length.
 part of search
 
-// Each round makes one try at each move. A leg takes less time to patch than to rework, so patches
-// get more effort.
-const patch_rounds = 10_000
+// Each round makes one try at each move. This many in a row may spare nobody.
+const max_idle_rounds = 3000
+
+// A leg takes less time to patch than to rework, so patches get more effort.
 const patch_effort_factor = 3
 
 // A stay with more legs than this is too long to be refitted whole by a patch.
@@ -22,14 +23,22 @@ data Stretch { stay: Size, periods: Periods }
 // What some stretches were like before a patch.
 data Original { stretches: List<Stretch>, legs: List<List<List<Share>>>, cost: Cost }
 
+// A patch that is just as good is kept, as a rework is.
 fn Search.patch_all(edit self, effort: Int) {
-  var effort_left = effort * patch_effort_factor
-  for _ in 0..patch_rounds {
+  var effort_left = effort * patch_effort_factor, idle_rounds = 0
+  while idle_rounds < max_idle_rounds {
+    idle_rounds += 1
     for (stay, period) in @sore_spots() {
       if effort_left <= 0 { return }
       swap = if @rng.chance(0.5) { @swap_around(stay, period) } else { none }
       original = swap else @refit_around(stay, period)
-      @undo_if_worse(original)
+      cost = @cost_of(original.stretches.map(stretch => stretch.stay))
+      if cost > original.cost {
+        @rewrite(original.stretches, original.legs)
+      } else if cost.upsets < original.cost.upsets {
+        idle_rounds = 0
+      }
+
       effort_left -= original.stretches.sum(stretch => @effort_in(stretch))
     }
   }
@@ -144,12 +153,6 @@ fn Search.remember(self, stretches: [Stretch]) -> Original {
     legs,
     cost: @cost_of(stretches.map(stretch => stretch.stay)),
   }
-}
-
-// A patch that is just as good is kept, as a rework is.
-fn Search.undo_if_worse(edit self, original: Original) {
-  cost = @cost_of(original.stretches.map(stretch => stretch.stay))
-  if cost > original.cost { @rewrite(original.stretches, original.legs) }
 }
 
 fn Search.rewrite(edit self, stretches: [Stretch], legs: [List<List<Share>>]) {
