@@ -140,10 +140,13 @@ fn Packer.picks_of(self, way: Way) -> List<Pick> {
 
 // `uses` has the kinds that this turn's demand can use, and then each later one's. Of two kinds
 // that can stand in for each other, the earlier counts as the lesser.
-fn Packer.lesser_kinds(self, uses: [List<Bool>]) -> List<List<Size>> {
+fn Packer.lesser_kinds(edit self, uses: [List<Bool>]) -> List<List<Size>> {
+  distinct_uses = Set.of(uses).keys()
+  @steps_left -= @kinds.size * @kinds.size * distinct_uses.size
   usable = List.filled_by(@kinds.size, kind => Size(kind)).filter(kind => uses[0][kind])
   List.filled_by(@kinds.size, kind => usable.filter(other => {
-    @can_stand_in(uses, kind, other) and (other < kind or not @can_stand_in(uses, other, kind))
+    @can_stand_in(distinct_uses, kind, other)
+      and (other < kind or not @can_stand_in(distinct_uses, other, kind))
   }))
 }
 

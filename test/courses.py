@@ -1,36 +1,95 @@
 #!/usr/bin/env python3
-"""Runs the built program on the owner's month and year, in which a field course of 12 stays
-throughout. Each has to finish within a minute, and house as many as its nights did one at a time.
+"""Runs the built program on seasons in which a field course stays throughout.
 
-The fewest moves that those beds take isn't known. The limits are a little above what the search finds.
+Each has to finish within a minute, and house as many on each night as a run of just that night.
+The month and the year are the owner's. The fewest moves that their beds take isn't known, so those
+limits are a little above what the search finds.
 """
+import collections
+import csv
+import datetime
 import os
 import pathlib
+import random
 import re
 import subprocess
 
 HERE = pathlib.Path(__file__).parent
-SHEETS = ["cabins", "reservations", "closures", "promises"]
+HEADERS = {
+    "cabins": "cabin,category,rank,beds",
+    "reservations": "booking,party,category,arrive,depart,adults,children,contact",
+    "closures": "cabin,first_night,last_night",
+    "promises": "booking,cabin",
+}
 MAX_SECONDS = 60
 
 
-def call_list(folder):
+def later(date, days):
+    return str(datetime.date.fromisoformat(date) + datetime.timedelta(days))
+
+
+def read(folder):
+    return {name: list(csv.reader((HERE / folder / f"{name}.csv").open()))[1:] for name in HEADERS}
+
+
+def plan(sheets):
+    """Returns how many are unplaced on each night, and the number of moves."""
+    for name, header in HEADERS.items():
+        with open(f"{name}.csv", "w", newline="") as file:
+            csv.writer(file).writerows([header.split(","), *sheets[name]])
     run = subprocess.run(
-        [os.environ["PROGRAM"], "--out", "import.csv"]
-        + [f"--{name}={folder / name}.csv" for name in SHEETS],
+        [os.environ["PROGRAM"], "--out", "import.csv"] + [f"--{name}={name}.csv" for name in HEADERS],
         capture_output=True,
         text=True,
         timeout=MAX_SECONDS,
     )
     assert run.returncode in (0, 1), run.stderr
-    return run.stdout
+
+    unplaced = collections.Counter()
+    for nights, first, who in re.findall(r"UNPLACED .* (\d+) nights? from (\S+): (.*);", run.stdout):
+        for night in range(int(nights)):
+            unplaced[later(first, night)] += sum(map(int, re.findall(r"\d+", who)))
+    assert f" {sum(unplaced.values()):,} unplaced." in run.stdout
+    return unplaced, run.stdout.count("  MOVE  ")
 
 
-def check_season(name, max_unplaced, max_moves):
-    printed = call_list(HERE / name)
-    unplaced, moves = map(int, re.search(r"(\d+) unplaced. Moves: (\d+)", printed.replace(",", "")).groups())
-    assert unplaced <= max_unplaced and moves <= max_moves, (name, unplaced, moves)
+def cut_down(sheets, night):
+    here = [row for row in sheets["reservations"] if row[3] <= night < row[4]]
+    return {
+        "cabins": sheets["cabins"],
+        "reservations": [[*row[:3], night, later(night, 1), *row[5:]] for row in here],
+        "closures": [[cabin, night, night] for cabin, first, last in sheets["closures"] if first <= night <= last],
+        "promises": [row for row in sheets["promises"] if any(row[0] == own[0] for own in here)],
+    }
 
 
-check_season("month", 26, 14)
-check_season("year", 379, 380)
+def check_nights(sheets):
+    """Returns how many guest nights are unplaced, and the number of moves."""
+    unplaced, moves = plan(sheets)
+    for night, count in unplaced.items():
+        alone, _ = plan(cut_down(sheets, night))
+        assert count <= alone[night], (night, count, alone[night])
+    return sum(unplaced.values()), moves
+
+
+def varied_lodge():
+    """A fortnight in a lodge with too many kinds of cabin for its nights to be solved exactly."""
+    rng = random.Random(1)
+    cabins = [
+        [f"C{at}", f"grade {at // 2}", at // 4, f"{rng.randint(2, 4)} singles + {rng.randint(0, 1)} child beds"]
+        for at in range(80)
+    ]
+    reservations = [["G1", "Field Course", "grade 0", "2027-03-01", "2027-03-15", 24, 0, ""]]
+    for at in range(350):
+        arrive = later("2027-03-01", rng.randrange(12))
+        dates = [arrive, later(arrive, rng.randint(1, 5))]
+        guests = [rng.randint(1, 4), rng.randint(0, 2)]
+        reservations.append([f"B{at}", f"P{at}", f"grade {rng.randrange(30)}", *dates, *guests, ""])
+    return {"cabins": cabins, "reservations": reservations, "closures": [], "promises": []}
+
+
+for folder, max_unplaced, max_moves in [("month", 26, 14), ("year", 379, 380)]:
+    unplaced, moves = check_nights(read(folder))
+    assert unplaced <= max_unplaced and moves <= max_moves, (folder, unplaced, moves)
+
+check_nights(varied_lodge())
