@@ -10,7 +10,7 @@
 7. Nobody is left out while a suitable cabin stands free, or made to move when a free upgrade would spare them. But a party's bookings don't lend each other adults, except to children who were booked alone. So one adult with three children isn't placed in a lodge of doubles, even if their party has three more adults on another booking.
 8. No file that is named on the command line is ignored.
 9. A cabin that the call list says is held empty really is empty, is promised to that booking, and could take some of those guests.
-10. Each night houses as many guests as it does when run alone. So nobody is left out on a night that houses everyone when it's run alone.
+10. Each night houses as many guests as it does when run alone, with all the files cut down to that night. So nobody is left out on a night that houses everyone when it's run alone.
 
 ## Other rules
 - The command reads and writes CSV, with the columns in README.md.
