@@ -1,5 +1,10 @@
 # Notes
 
+## Open questions
+- A party whose rows have to change anyway, say for a corrected name or a shorter stay, ties on "fewest parties whose rows change". "The rest as today" would then take back its upgrade, but the ticket also says "never for a tidier fit". We keep it in its cabins, unless those no longer house all its guests. Is that right?
+- Is a move on the same day as before, but from or to another cabin, a new one? We count it as new, since the guests were told something else.
+- Staff may edit a row to put two bookings with adults in one cabin, which today's rules don't allow. We let it stand for just one of them. Should it stand for neither?
+
 ## Rules that must always hold
 1. No cabin holds two parties on one night, and nobody sleeps in a cabin that is closed for repair.
 2. No cabin holds more guests than its beds allow.
@@ -10,7 +15,11 @@
 7. Nobody is left out while a suitable cabin stands free, or made to move when a free upgrade would spare them. But a party's bookings don't lend each other adults, except to children who were booked alone. So one adult with three children isn't placed in a lodge of doubles, even if their party has three more adults on another booking.
 8. No file that is named on the command line is ignored.
 9. A cabin that the call list says is held empty really is empty, is promised to that booking, and could take some of those guests.
-10. Each night houses as many guests as it does when run alone, with all the files cut down to that night. So nobody is left out on a night that houses everyone when it's run alone.
+10. Each night houses as many guests as it does when run alone, with all the files cut down to that night, including any previous import. So nobody is left out on a night that houses everyone when it's run alone.
+11. Nobody whose previous row stands loses a bed to another party. A row stands on a night if its guests are booked, and its cabin exists, is open, suits and sleeps them, and isn't promised to another booking. If fewer are now booked, it stands for those who remain. Only their own party's promises and the rules about children can cost them that bed.
+12. Making the listed changes to the previous import gives exactly the new one, apart from case.
+13. Nothing in the previous import can make the new one break any of these rules.
+14. A run on its own import, with the same files, changes nothing.
 
 ## Other rules
 - The command reads and writes CSV, with the columns in README.md.
@@ -18,6 +27,10 @@
 - An upgrade is a category with a higher `rank` in the cabins file. Another category of the same rank is not a substitute. An upgrade is listed, but needs no call.
 - A booking doesn't say how many rooms were sold. A row gets as many cabins as its guests need, so guests who paid for separate rooms need a row each.
 - Plans are compared by fewest unplaced guest nights, then fewest moves and interrupted stays, then least upgrading, and then fewest cabins. Within one party, moving fewer guests also comes before upgrading less. A group is divided within its category before it is upgraded to one large cabin.
+- With a previous import, the beds that it gave come first. Plans are then compared by fewest unplaced guest nights, fewest new moves and interruptions, fewest parties whose rows change, and then as above. But no cabin is swapped just to upgrade less or to use fewer cabins, unless the party's cabins no longer house it. Rule 7 still takes out an old move that one free cabin would spare.
+- A move is old if the previous import has it on the same day, between the same two cabins. A stay's interruptions are new as far as it has more than before. A booking with no previous row counts as having been refused.
+- If their own party's promises or children keep guests from sleeping as their standing row says, they come before all who have no standing row, but never take the bed of someone who can stay put.
+- A previous row's guests are those of the bookings that it names, whatever its `party` cell says. If several of those have adults on one night, it stands for the one of which it can keep most. A row with no adult, or no guests, is no error but doesn't stand.
 - When the lodge is overbooked, those go without who leave the fewest guest nights unplaced. The date of booking plays no part.
 - Guests who would fit in one cabin may be kept in two to spare a move, with no call, unless they were promised the one. A couple who each had a cabin with a child keep both cabins after the children leave.
 - A party may be placed in part, or for only some nights. Children are then never left over without one of their adults, unless none is booked.
@@ -33,5 +46,5 @@
 - When several of a party's bookings end as others begin, they are joined one to one, by promised cabin, contact, headcount and category in that order. If two run on as one, or one as two, the other guests are taken to pass between them, and a change of cabin counts as a move like any other.
 - A party's bookings for the same night get separate cabins. But children who were booked alone are shared out among the cabins of any of the party's adults, as long as the cabin suits those adults and is of no lower rank than the children booked.
 - A move names the bookings that its guests now have, and any that they left in a merge or a split. A row of the import, or an unplaced line, names just the bookings whose guests it has.
-- Names of cabins, categories and bookings are matched without regard to case, as parties are. An unknown one stops the run, as do a cabin or booking that is listed twice, a booking with no guests or no nights, and a headcount or a number of beds above 65,535.
+- Names of cabins, categories and bookings are matched without regard to case, as parties are. An unknown one stops the run, as do a cabin or booking that is listed twice, a booking with no guests or no nights, and a headcount or a number of beds above 65,535. But the previous import may name cabins and bookings that are no longer listed.
 - `contact` may be blank, but a headcount may not. The import never replaces one of the input files.
