@@ -25,6 +25,20 @@ pub data Closure { cabin: Size, nights: Nights }
 // A promise covers all of its booking's nights.
 pub data Promise { booking: Size, cabin: Size }
 
+// The cells of a row of an import that hold names, as they are written there.
+pub data Labels { cabin: Text = "", party: Text = "", bookings: Text = "" }
+
+// A row of an earlier import. It may name a cabin, a party or bookings that are no longer listed,
+// and only its labels have those.
+pub data PreviousRow {
+  cabin: Size?,
+  party: Size?,
+  nights: Nights,
+  guests: Guests,
+  bookings: List<Size>,
+  labels: Labels = Labels {},
+}
+
 pub data Lodge {
   categories: List<Category> = [],
   cabins: List<Cabin> = [],
@@ -32,6 +46,7 @@ pub data Lodge {
   bookings: List<Booking> = [],
   closures: List<Closure> = [],
   promises: List<Promise> = [],  // Where two clash, the earlier in this list stands.
+  previous: List<PreviousRow>? = none,
 }
 
 pub fn Lodge.references(self, bookings: [Size]) -> Text {

@@ -3,13 +3,19 @@ import csv
 import time { Date }
 import unicode
 import ./beds { Guests }
-import ./lodge { Booking, Cabin, Category, Closure, Lodge, Promise }
+import ./lodge { Booking, Cabin, Category, Closure, Labels, Lodge, PreviousRow, Promise }
 import ./nights { Nights }
 
 // A file's contents, and its name for messages.
 pub data Sheet { name: Text, text: Text }
 
-pub data Sheets { cabins: Sheet, reservations: Sheet, closures: Sheet?, promises: Sheet? }
+pub data Sheets {
+  cabins: Sheet,
+  reservations: Sheet,
+  closures: Sheet?,
+  promises: Sheet?,
+  previous: Sheet? = none,
+}
 
 // Each problem names its file and line.
 pub data BadSheets { problems: List<Text> }
@@ -37,6 +43,18 @@ ClosureRow is csv.Csv
 
 data PromiseRow { booking: Text, cabin: Text }
 PromiseRow is csv.Csv
+
+data ImportRow {
+  cabin: Text,
+  party: Text,
+  arrive: Date,
+  depart: Date,
+  adults: u16,
+  children: u16,
+  bookings: Text,
+}
+
+ImportRow is csv.Csv
 
 // The positions of the names that have been read, by `unicode.name_key`.
 type Names { kind: Text, positions: Map<Text, Size> = Map() }
@@ -73,18 +91,26 @@ pub fn load(sheets: Sheets) -> Lodge {
   each_row<ReservationRow>(sheets.reservations, row => loader.add_booking(row))
   if sheets.closures is some(sheet) { each_row<ClosureRow>(sheet, row => loader.add_closure(row)) }
   if sheets.promises is some(sheet) { each_row<PromiseRow>(sheet, row => loader.add_promise(row)) }
+  if sheets.previous is some(sheet) { loader.lodge.previous = loader.read_previous(sheet) }
   take loader.lodge
 }
 
 // Fails if any row is bad. Later sheets then go unread, since they may refer to that row.
-fn each_row<Row: csv.Csv + Owned>(sheet: Sheet, add: fn(Row) fails BadRow) {
+fn each_row<Row: csv.Csv + Owned>(
+  sheet: Sheet,
+  add: fn(Row) fails BadRow,
+  names_header_line: Bool = false,
+) {
   var problems = List<Text>()
   {
     columns = csv.column_names<Row>()
     separator = separator_of(sheet.text, columns)
     var reader = csv.named_reader(with_plain_header(sheet.text, separator, columns), separator)
+    place = if names_header_line { " on line {max(reader.line, 1)}" } else { "" }
     for column in columns {
-      if not reader.names.has(column) { problems.push("{sheet.name}: no column \"{column}\"") }
+      if not reader.names.has(column) {
+        problems.push("{sheet.name}: no column \"{column}\"{place}")
+      }
     }
 
     if not problems.is_empty() { fail BadSheets { problems } }
@@ -188,4 +214,44 @@ fn Loader.add_closure(edit self, row: ClosureRow) {
 fn Loader.add_promise(edit self, row: PromiseRow) {
   promise = Promise { booking: @bookings.known(row.booking), cabin: @cabins.known(row.cabin) }
   @lodge.promises.push_unique(promise)
+}
+
+fn Loader.read_previous(self, sheet: Sheet) -> List<PreviousRow> {
+  var rows = List<PreviousRow>(), taken = Map<Text, List<Nights>>()
+  most_pluses = @lodge.bookings.map(booking => booking.reference.count("+")).max() else 0
+  each_row<ImportRow>(sheet, row => {
+    dates = Nights.between(row.arrive, row.depart)
+      else fail BadRow { message: "depart must be after arrive" }
+    edit earlier = taken.get_or_insert(unicode.name_key(row.cabin), [])
+    if earlier.first_where(other => other.overlaps(dates)) is some(other) {
+      night = nights.date_of(max(other.first, dates.first))
+      fail BadRow { message: "an earlier row has cabin \"{row.cabin}\" on {night}" }
+    }
+
+    earlier.push(dates)
+    rows.push(PreviousRow {
+      cabin: @cabins.find(row.cabin),
+      party: @parties.find(row.party),
+      nights: dates,
+      guests: Guests { adults: row.adults, children: row.children },
+      bookings: @bookings_in(row.bookings, most_pluses),
+      labels: Labels { cabin: row.cabin, party: row.party, bookings: row.bookings },
+    })
+  }, names_header_line: true)
+
+  rows
+}
+
+// Reads a cell such as "B2 + B3". A reference may have pluses of its own, so the longest is taken.
+fn Loader.bookings_in(self, cell: Str, most_pluses: Size) -> List<Size> {
+  pieces = cell.split('+').list()
+  var found = List<Size>(), start = 0
+  while start < pieces.size {
+    var end = min(start + 1 + most_pluses, pieces.size)
+    while end > start + 1 and @bookings.find(pieces[start..end].join("+")) is none { end -= 1 }
+    if @bookings.find(pieces[start..end].join("+")) is some(booking) { found.push_unique(booking) }
+    start = end
+  }
+
+  found
 }

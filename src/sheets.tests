@@ -173,3 +173,81 @@ test "closures and promises have to name what exists" {
   expect row_problems(one_booking, promises: "B2,Boto\nB1,Anta")
     == [`promises: line 2: there is no booking "B2"`, `promises: line 3: there is no cabin "Anta"`]
 }
+
+const import_header = "cabin,party,arrive,depart,adults,children,bookings\n"
+
+// The lodge has Boto, and Silva's bookings B1, B2 and B1+1.
+fn load_previous(text: Str) -> List<PreviousRow> {
+  bookings = ["B1", "B2", "B1+1"].map(name => one_booking.replace("B1", name)).join("")
+  lodge = load(Sheets {
+    cabins: Sheet { name: "cabins", text: cabin_header + "Boto,river,2,double" },
+    reservations: Sheet { name: "reservations", text: reservation_header + bookings },
+    closures: none,
+    promises: none,
+    previous: Sheet { name: "previous", text },
+  })
+
+  lodge.previous else panic("it was given")
+}
+
+fn previous_problems(text: Str) -> List<Text> {
+  _ = load_previous(text) catch e { return e.problems }
+  []
+}
+
+test "a previous import may name what is no longer listed" {
+  rows = """
+    BOTO,silva,2027-03-01,2027-03-04,2,1,b1
+    Anta,Lima,2027-03-01,2027-03-04,2,1,B9
+    """
+  (dates, guests) = (Nights { first: 20_878, end: 20_881 }, Guests { adults: 2, children: 1 })
+  expect load_previous(import_header + rows) == [
+    PreviousRow {
+      cabin: 0,
+      party: 0,
+      nights: dates,
+      guests,
+      bookings: [0],
+      labels: Labels { cabin: "BOTO", party: "silva", bookings: "b1" },
+    },
+    PreviousRow {
+      cabin: none,
+      party: none,
+      nights: dates,
+      guests,
+      bookings: [],
+      labels: Labels { cabin: "Anta", party: "Lima", bookings: "B9" },
+    },
+  ]
+}
+
+fn bookings_named(cell: Str) -> List<Size> {
+  load_previous("{import_header}Boto,Silva,2027-03-01,2027-03-04,2,0,{cell}")[0].bookings
+}
+
+test bookings_named {
+  "B1 + B2"      => [0, 1]
+  "b2+b1"        => [1, 0]
+  "B9 + B2 + B2" => [1]
+  "B1+1 + B1"    => [2, 0]
+  ""             => []
+}
+
+test "every bad row of a previous import is reported with its line" {
+  rows = """
+    Anta,Silva,2027-03-01,2027-03-04,2,0,B1
+    Anta,Silva,2027-03-04,2027-03-05,2,0,B1
+    anta,Lima,2027-02-27,2027-03-02,2,0,B9
+    Boto,Lima,2027-03-02,2027-03-02,2,0,B9
+    Boto,Lima,2027-02-30,2027-03-02,2,0,B9
+    Boto,Lima,2027-03-01,2027-03-02,-2,0,B9
+    """
+  expect previous_problems(import_header + rows) == [
+    `previous: line 4: an earlier row has cabin "anta" on 2027-03-01`,
+    `previous: line 5: depart must be after arrive`,
+    `previous: line 6: arrive must be a date, such as 2026-01-02`,
+    `previous: line 7: adults must be from 0 to 65535`,
+  ]
+  expect previous_problems("cabin,party,arrive,depart,adults,children\n")
+    == [`previous: no column "bookings" on line 1`]
+}
