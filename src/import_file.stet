@@ -1,24 +1,39 @@
 // The file for the new booking system, with a row for each party's time in each cabin.
 import csv
-import ./lodge { Lodge }
-import ./nights
+import ./beds { Guests }
+import ./lodge { Labels, Lodge }
+import ./nights { Nights }
 import ./plan { Plan, bookings_of }
 import ./rules
+
+pub data Row { labels: Labels, nights: Nights, guests: Guests }
+
+pub fn rows_of(lodge: Lodge, plan: Plan) -> List<Row> {
+  plan.placements.sorted_by(row => (row.nights.first, row.cabin)).map(row => Row {
+    labels: Labels {
+      cabin: lodge.cabins[row.cabin].name,
+      party: lodge.parties[row.party],
+      bookings: lodge.references(bookings_of(row.parts)),
+    },
+    nights: row.nights,
+    guests: row.guests,
+  })
+}
 
 pub fn render(lodge: Lodge, plan: Plan) -> Text {
   proved require rules.is_safe(lodge, plan)
 
   var writer = csv.Writer.for_programs(',')
   writer.write_row(["cabin", "party", "arrive", "depart", "adults", "children", "bookings"])
-  for row in plan.placements.sorted_by(row => (row.nights.first, row.cabin)) {
+  for row in rows_of(lodge, plan) {
     writer.write_row([
-      lodge.cabins[row.cabin].name,
-      lodge.parties[row.party],
+      row.labels.cabin,
+      row.labels.party,
       "{nights.date_of(row.nights.first)}",
       "{nights.date_of(row.nights.end)}",
       "{row.guests.adults}",
       "{row.guests.children}",
-      lodge.references(bookings_of(row.parts)),
+      row.labels.bookings,
     ])
   }
 

@@ -14,6 +14,7 @@ data Options {
   cabins: cli.File,        // each cabin's category and beds
   closures: cli.File?,     // the nights on which cabins are closed for repair
   promises: cli.File?,     // the cabins that were promised to bookings
+  previous: cli.File?,     // an import from an earlier run, to change as little as possible
   out: cli.File,           // where to write the import
 }
 
@@ -21,7 +22,8 @@ Options is cli.Cli {
   reservations as "--reservations FILE",
   cabins as "--cabins FILE",
   closures as "--closures FILE",
-  promises as "--promises FILE"
+  promises as "--promises FILE",
+  previous as "--previous FILE"
 }
 
 const calls_needed: u8 = 1
@@ -50,15 +52,17 @@ fn read_lodge(options: Options) -> Lodge {
     reservations: read_sheet(options.reservations),
     closures: options.closures.map(file => read_sheet(file)),
     promises: options.promises.map(file => read_sheet(file)),
+    previous: options.previous.map(file => read_sheet(file)),
   })
 }
 
 fn is_an_input(options: Options, path: Path) -> Bool {
-  inputs: [cli.File?; 4] = [
+  inputs: [cli.File?; 5] = [
     options.reservations,
     options.cabins,
     options.closures,
     options.promises,
+    options.previous,
   ]
   inputs.any(input => input is some(file) and io.is_same_file(file.path(), path))
 }

@@ -80,6 +80,59 @@ test "the import never replaces an input" with scenarios {
   })
 }
 
+const import_header = "cabin,party,arrive,depart,adults,children,bookings"
+
+test "the previous import is never replaced, and can't be given twice" with scenarios {
+  with_example(() => {
+    write_file("old.csv", import_header)
+    expect run_command("{inputs} --previous old.csv --out ./old.csv")
+      == CommandResult { exit_code: 2, stderr: "cabins: --out is one of the input files\n" }
+    expect read_file("old.csv") == import_header
+
+    outcome = run_command("{command} --previous old.csv --previous old.csv")
+    expect outcome.exit_code == 2 and outcome.stderr.contains("--previous was given twice")
+  })
+}
+
+test "two previous rows in one cabin stop the run" with scenarios {
+  with_example(() => {
+    write_sheet("old.csv", import_header, [
+      "Boto,Haddad,2027-03-01,2027-03-03,2,0,B1", "Boto,Silva,2027-03-01,2027-03-05,2,0,B3",
+    ])
+    expect run_command("{command} --previous old.csv") == CommandResult {
+      exit_code: 2,
+      stderr: "cabins: old.csv: line 3: an earlier row has cabin \"Boto\" on 2027-03-01\n",
+    }
+
+    expect read_file("import.csv") is none
+  })
+}
+
+test "the changes to the previous import come last, and need no call" with scenarios {
+  with_easy_lodge(() => {
+    rest = "--reservations one.csv --cabins cabins.csv"
+    write_sheet("old.csv", import_header, ["Anta,Silva,2027-03-02,2027-03-03,1,1,B8 + B9"])
+    expect run_command("{rest} --previous old.csv --out import.csv") == CommandResult {
+      exit_code: 0,
+      stdout: """
+        Read 1 booking, 6 cabins, 0 closures and 0 promises.
+        Guest nights: 4 booked, 4 placed, 0 unplaced. Moves: 0.
+
+        Nobody needs a call.
+
+        2 changes to the previous import:
+          REMOVE  Silva  B8 + B9  1 night from 2027-03-02: 1 adult and 1 child in Anta
+          ADD     Lima   B1       2 nights from 2027-03-01: 2 adults in Onça
+
+        """,
+    }
+
+    again = run_command("{rest} --previous import.csv --out again.csv")
+    expect again.stdout.ends_with("a call.\n\nNothing has changed since the previous import.\n")
+    expect read_file("again.csv") == read_file("import.csv")
+  })
+}
+
 test "an import that can't be saved is an error" with scenarios {
   with_example(() => {
     expect run_command("{inputs} --out nowhere/import.csv") == CommandResult {

@@ -1,7 +1,10 @@
-// What staff are told: the totals, whom to call before their boat leaves, and who was upgraded.
+// What staff are told: the totals, whom to call before their boat leaves, who was upgraded, and
+// what has changed since any previous import.
 import printf
 import unicode
 import ./beds { Guests }
+import ./edits
+import ./import_file { Row }
 import ./lodge { Lodge }
 import ./nights { Day, Nights }
 import ./plan { Obstacle, Plan, Shortage, bookings_of }
@@ -14,7 +17,11 @@ pub fn needs_calls(plan: Plan) -> Bool {
 }
 
 pub fn render(lodge: Lodge, plan: Plan) -> Text {
-  totals(lodge, plan) + "\n" + call_list(lodge, plan) + upgrades(lodge, plan)
+  totals(lodge, plan)
+    + "\n"
+    + call_list(lodge, plan)
+    + upgrades(lodge, plan)
+    + edit_list(lodge, plan)
 }
 
 fn totals(lodge: Lodge, plan: Plan) -> Text {
@@ -124,6 +131,24 @@ fn upgrades(lodge: Lodge, plan: Plan) -> Text {
 
   if rows.is_empty() { return "" }
   "\n{rows.size.with_noun("upgrade")}:\n{unicode.format_table(rows, [])}"
+}
+
+fn edit_list(lodge: Lodge, plan: Plan) -> Text {
+  previous = lodge.previous else return ""
+  found = edits.between(
+    previous.map(row => Row { labels: row.labels, nights: row.nights, guests: row.guests }),
+    import_file.rows_of(lodge, plan),
+  )
+
+  lines = found.removed.map(row => edit_line("REMOVE", row))
+    + found.added.map(row => edit_line("ADD", row))
+  if lines.is_empty() { return "\nNothing has changed since the previous import.\n" }
+  "\n{lines.size.with_noun("change")} to the previous import:\n{unicode.format_table(lines, [])}"
+}
+
+fn edit_line(action: Str, row: Row) -> List<Text> {
+  detail = "{describe_nights(row.nights)}: {describe_guests(row.guests)} in {row.labels.cabin}"
+  ["", action, row.labels.party, row.labels.bookings, detail]
 }
 
 fn describe_nights(dates: Nights) -> Text {
