@@ -4,6 +4,7 @@
 // adults beds and reported a child alone would be of no use to that family.
 import ./beds { Guests }
 import ./lodge { Cabin }
+import ./owing { Owed }
 
 // Some of a group's guests, and their cabin. The strand says which of its stay's groups it is.
 pub data Share { cabin: Size, guests: Guests, strand: Size = 0 }
@@ -61,8 +62,20 @@ fn Space.houses(self, guests: Guests) -> Guests? {
   Guests { adults: @cabins, children: child_places }
 }
 
-pub fn housed_in(cabins: [Cabin], guests: Guests, chosen: [Size]) -> Guests? {
-  space_in(cabins, chosen).houses(guests)
+// Children get the beds first, unless that leaves out adults who are owed one.
+pub fn housed_in(cabins: [Cabin], guests: Guests, chosen: [Size], owed: Owed = Owed {}) -> Guests? {
+  space = space_in(cabins, chosen)
+  var housed = try space.houses(guests)
+
+  // One adult has to remain with any child who gives up a bed.
+  most_adults = min(min(owed.standing.adults, guests.adults - 1), space.adult_places)
+  while housed.adults < most_adults and housed.children > 0 {
+    traded = Guests { adults: housed.adults + 1, children: housed.children - 1 }
+    if owed.shortfall(guests, traded) >= owed.shortfall(guests, housed) { break }
+    housed = traded
+  }
+
+  housed
 }
 
 // Counts the most guests that the required cabins can house, with the help of any optional ones.
@@ -122,8 +135,14 @@ pub fn guests_in(shares: [Share], cabin: Size) -> Guests {
 
 // Spreads the guests who can be housed over the chosen cabins. They stay where they were on the
 // night before as far as they can, and are otherwise spread evenly.
-pub fn divide(cabins: [Cabin], guests: Guests, chosen: [Size], before: [Share]) -> List<Share> {
-  housed = housed_in(cabins, guests, chosen) else panic("the chosen cabins can be filled")
+pub fn divide(
+  cabins: [Cabin],
+  guests: Guests,
+  chosen: [Size],
+  before: [Share],
+  owed: Owed = Owed {},
+) -> List<Share> {
+  housed = housed_in(cabins, guests, chosen, owed) else panic("the chosen cabins can be filled")
   var shares = chosen.sorted().map(cabin => Share { cabin, guests: Guests { adults: 1 } })
   for _ in shares.size..housed.adults {
     edit share = shares.min_by(share => adult_order(cabins, share, guests_in(before, share.cabin)))

@@ -3,20 +3,31 @@
 // possible.
 import ./calendar { Periods }
 import ./chart { Chart }
-import ./dividing
+import ./dividing { Share }
 import ./lodge { Booking, Closure, Lodge, Promise }
+import ./owing { Shortfall }
 import ./packing { Demand }
 import ./rooming
 import ./search
 import ./season { Season }
 import ./seating { Room }
 import ./shortages
+import ./stays
 
 // An open cabin, and the booking whose adults are to have it.
 data Allotment { booking: Size, cabin: Size }
 
-pub fn unplaced_in(season: Season, chart: Chart, period: Size) -> Int {
-  season.stays_in(period).sum(stay => chart.unplaced(season, stay, period))
+pub fn shortfall_in(season: Season, chart: Chart, period: Size) -> Shortfall {
+  var total = Shortfall {}
+  for stay in season.stays_in(period) {
+    total = total.plus(shortfall_with(season, stay, period, chart.shares(season, stay, period)))
+  }
+
+  total
+}
+
+fn shortfall_with(season: Season, stay: Size, period: Size, shares: [Share]) -> Shortfall {
+  stays.shortfall_of(season.stays[stay].leg_in(period).groups, shares)
 }
 
 // Leaves the chart as it is unless more guests can be housed.
@@ -25,7 +36,7 @@ pub fn fill(season: Season, edit chart: Chart, period: Size, max_effort: Int) {
   (demands, bookings) = demands_in(season, period)
   is_exact =
     season.stays_in(period).all(stay => season.stays[stay].leg_in(period).lone_children() == 0)
-  verdict = packing.solve(season.lodge.cabins, open, demands, unplaced_in(season, chart, period))
+  verdict = packing.solve(season.lodge.cabins, open, demands, shortfall_in(season, chart, period))
   allotments = match verdict {
     :better(picks) if is_exact =>
       picks.map(pick => Allotment { booking: bookings[pick.demand], cabin: pick.cabin })
@@ -133,8 +144,12 @@ fn adopt(season: Season, edit chart: Chart, period: Size, allotments: [Allotment
       else panic("the rooms can be filled")
   })
 
-  housed = present.sum(stay => dividing.headcount(chart.shares(season, stay, period)).total())
-  if legs.sum(shares => dividing.headcount(shares).total()) <= housed { return }
+  var shortfall = Shortfall {}
+  for at, stay in present {
+    shortfall = shortfall.plus(shortfall_with(season, stay, period, legs[at]))
+  }
+
+  if shortfall >= shortfall_in(season, chart, period) { return }
   for stay in present {
     chart.vacate(season, stay, Periods { first: period, end: period + 1 })
   }

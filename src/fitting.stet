@@ -185,7 +185,7 @@ fn has_cabin(shares: [Share], cabin: Size) -> Bool { shares.any(share => share.c
 
 fn Fitter.divide(self, slot: Slot, chosen: [Size], before: [Share]) -> List<Share> {
   group = @group(slot)
-  var shares = dividing.divide(@season.lodge.cabins, group.guests, chosen, before)
+  var shares = dividing.divide(@season.lodge.cabins, group.guests, chosen, before, group.owed)
   for edit share in shares { share.strand = group.strand }
   shares
 }

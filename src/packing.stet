@@ -1,12 +1,13 @@
-// Finds the way of sharing out one night's cabins that leaves out the fewest guests. It gives each
-// demand a turn, and keeps the best way to reach each count of cabins taken. So it is exact, but it
-// gives up if there are too many such counts.
+// Finds the way of sharing out one night's cabins that leaves out the fewest guests, and first of
+// those who are owed a bed. It gives each demand a turn, and keeps the best way to reach each count
+// of cabins taken. So it is exact, but it gives up if there are too many such counts.
 import ./beds { Guests }
 import ./dividing
 import ./lodge { Cabin }
+import ./owing { Owed, Shortfall }
 
 // Guests, the cabins that they have to use, and the others that would do.
-pub data Demand { guests: Guests, promised: List<Size>, suitable: List<Size> }
+pub data Demand { guests: Guests, promised: List<Size>, suitable: List<Size>, owed: Owed = Owed {} }
 
 // An open cabin, and the position of the demand that gets it.
 pub data Pick { demand: Size, cabin: Size }
@@ -17,12 +18,12 @@ pub type Verdict = no_better | better(List<Pick>) | too_many_ways
 const usual_steps = 20_000_000
 const steps_per_way = 32
 
-// Looks for the best way that leaves out fewer guests than `to_beat`.
+// Looks for the best way that falls less short than `to_beat`.
 pub fn solve(
   cabins: [Cabin],
   open: [Size],
   demands: [Demand],
-  to_beat: Int,
+  to_beat: Shortfall,
   max_steps: Int = usual_steps,
 ) -> Verdict {
   kinds = open.group_by(cabin => cabins[cabin].kind()).values()
@@ -45,12 +46,12 @@ pub fn solve(
     if packer.steps_left < 0 { return :too_many_ways }
   }
 
-  best = packer.ways.values().min_by(way => way.unplaced) else return :no_better
+  best = packer.ways.values().min_by(way => way.shortfall) else return :no_better
   :better(packer.picks_of(best))
 }
 
 // A way to house the demands that have had their turn. Its latest pick is in the packer's trail.
-data Way { unplaced: Int = 0, latest: Size? = none }
+data Way { shortfall: Shortfall = Shortfall {}, latest: Size? = none }
 
 data Link { pick: Pick, previous: Size? }
 
@@ -58,7 +59,7 @@ type Packer {
   cabins: [Cabin],
   kinds: [List<Size>],  // the open cabins, by kind
   demands: [Demand],
-  to_beat: Int,
+  to_beat: Shortfall,
   steps_left: Int,
   ways: Map<List<Size>, Way> = Map(),  // by how many of each kind they take
   trail: List<Link> = [],
@@ -74,15 +75,14 @@ data Hand { taken: List<Size>, cabins: List<Size>, kinds: List<Size> = [] }
 // Tries the hand, and all that can be made by adding cabins of its last kind or later ones.
 fn Packer.deal(edit self, turn: Turn, way: Way, edit hand: Hand) {
   if @steps_left < 0 { return }
-  guests = @demands[turn.demand].guests
-  housed = @count_housed(guests, hand) else return
-  unplaced = way.unplaced + guests.total() - housed
-  if unplaced < (@ways.get(hand.taken)?.unplaced else @to_beat)
-      and not @is_wasteful(turn, edit hand, housed) {
-    @keep(turn, Way { ..way, unplaced }, hand)
+  own = @shortfall_with(turn, hand) else return
+  shortfall = way.shortfall.plus(own)
+  if shortfall < (@ways.get(hand.taken)?.shortfall else @to_beat)
+      and not @is_wasteful(turn, edit hand, own) {
+    @keep(turn, Way { ..way, shortfall }, hand)
   }
 
-  if housed == guests.total() { return }
+  if own.unplaced == 0 { return }
   for kind in (hand.kinds.last() else 0)..@kinds.size {
     if not turn.can_use[kind] { continue }
     hand.cabins.push(@kinds[kind].get(hand.taken[kind]) else continue)
@@ -96,21 +96,22 @@ fn Packer.deal(edit self, turn: Turn, way: Way, edit hand: Hand) {
 }
 
 // Returns none if the guests can't fill the hand's cabins.
-fn Packer.count_housed(edit self, guests: Guests, hand: Hand) -> Size? {
+fn Packer.shortfall_with(edit self, turn: Turn, hand: Hand) -> Shortfall? {
   @steps_left -= hand.cabins.size + @kinds.size
-  (try dividing.housed_in(@cabins, guests, hand.cabins)).total()
+  (guests, owed) = (@demands[turn.demand].guests, @demands[turn.demand].owed)
+  owed.shortfall(guests, try dividing.housed_in(@cabins, guests, hand.cabins, owed))
 }
 
 // Whether as many would be housed if one of the cabins were exchanged for a lesser that is left.
-fn Packer.is_wasteful(edit self, turn: Turn, edit hand: Hand, housed: Size) -> Bool {
+fn Packer.is_wasteful(edit self, turn: Turn, edit hand: Hand, shortfall: Shortfall) -> Bool {
   for index, kind in copy hand.kinds {
     if index > 0 and hand.kinds[index - 1] == kind { continue }
     at = hand.cabins.size - hand.kinds.size + index
     for other in turn.lesser[kind] {
       own = replace(edit hand.cabins[at], @kinds[other].get(hand.taken[other]) else continue)
-      count = @count_housed(@demands[turn.demand].guests, hand)
+      instead = @shortfall_with(turn, hand)
       hand.cabins[at] = own
-      if count == housed { return true }
+      if instead == shortfall { return true }
     }
   }
 

@@ -1,21 +1,22 @@
 import random
 import ./samples { lodge_of, people, river }
 
-// How many are left out if each demand has these cabins, or none if one of them can't fill its own.
-fn unplaced_with(cabins: [Cabin], demands: [Demand], picks: [Pick]) -> Int? {
-  var unplaced = 0
+// Who is left out if each demand has these cabins, or none if one of them can't fill its own.
+fn unplaced_with(cabins: [Cabin], demands: [Demand], picks: [Pick]) -> Shortfall? {
+  var unplaced = Shortfall {}
   for at, demand in demands {
     own = demand.promised + picks.filter(pick => pick.demand == at).map(pick => pick.cabin)
-    unplaced += demand.guests.total() - (try dividing.housed_in(cabins, demand.guests, own)).total()
+    housed = try dividing.housed_in(cabins, demand.guests, own, demand.owed)
+    unplaced = unplaced.plus(demand.owed.shortfall(demand.guests, housed))
   }
 
   unplaced
 }
 
 // Tries every cabin that is still `open` with every demand that it suits, and with none.
-fn fewest_unplaced(cabins: [Cabin], open: [Size], demands: [Demand], picks: [Pick]) -> Int? {
+fn fewest_unplaced(cabins: [Cabin], open: [Size], demands: [Demand], picks: [Pick]) -> Shortfall? {
   cabin = open.first() else return unplaced_with(cabins, demands, picks)
-  var counts: List<Int?> = [fewest_unplaced(cabins, open[1..], demands, picks)]
+  var counts: List<Shortfall?> = [fewest_unplaced(cabins, open[1..], demands, picks)]
   for at, demand in demands {
     if not demand.suitable.has(cabin) { continue }
     counts.push(fewest_unplaced(cabins, open[1..], demands, picks + [Pick { demand: at, cabin }]))
@@ -48,10 +49,15 @@ test "the way that is found is a real one, and none leaves out fewer" (seed: u32
   })
 
   if demands[0].guests.adults > 1 { demands[0].promised = [0] }
+  if each(false, true) {
+    for edit demand in demands { demand.owed = samples.any_owed(edit rng, demand.guests) }
+  }
+
   fewest = fewest_unplaced(cabins, open, demands, []) else panic("all can be left out")
   expect solve(cabins, open, demands, fewest) == :no_better
 
-  :better(picks) = solve(cabins, open, demands, fewest + each(1, 99)) else panic("there is a way")
+  to_beat = fewest.plus(each(Shortfall { unplaced: 1 }, Shortfall { firm: 99 }))
+  :better(picks) = solve(cabins, open, demands, to_beat) else panic("there is a way")
   expect unplaced_with(cabins, demands, picks) == fewest
   expect picks.all(pick => demands[pick.demand].suitable.has(pick.cabin))
   expect Set.of(picks.map(pick => pick.cabin)).size == picks.size
@@ -60,6 +66,6 @@ test "the way that is found is a real one, and none leaves out fewer" (seed: u32
 test "it gives no answer if it runs out of steps" {
   cabins = lodge_of([(river, "double"), (river, "3 singles")]).cabins
   demands = [2, 3].map(adults => Demand { guests: people(adults), promised: [], suitable: [0, 1] })
-  expect solve(cabins, [0, 1], demands, 1) is :better(_)
-  expect solve(cabins, [0, 1], demands, 1, max_steps: 10) == :too_many_ways
+  expect solve(cabins, [0, 1], demands, Shortfall { unplaced: 1 }) is :better(_)
+  expect solve(cabins, [0, 1], demands, Shortfall { unplaced: 1 }, max_steps: 10) == :too_many_ways
 }

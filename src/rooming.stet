@@ -1,6 +1,8 @@
 // Finds a household cabins that house more of it, one added or exchanged cabin at a time.
 import ./dividing { Share }
+import ./owing { Shortfall }
 import ./seating { Household, Room }
+import ./stays
 
 pub fn promised_rooms(home: Household) -> List<Room> {
   var rooms = List<Room>()
@@ -35,12 +37,12 @@ pub fn fillable(home: Household, wanted: [Room]) -> List<Room> {
 }
 
 // Returns none if the rooms can't all be filled.
-fn count_housed(home: Household, rooms: [Room]) -> Size? {
-  dividing.headcount(try home.seat(rooms)).total()
+fn shortfall_in(home: Household, rooms: [Room]) -> Shortfall? {
+  stays.shortfall_of(home.groups, try home.seat(rooms))
 }
 
 pub fn houses_all(home: Household, rooms: [Room]) -> Bool {
-  count_housed(home, rooms) == home.groups.sum(group => group.guests.total())
+  shortfall_in(home, rooms) == Shortfall {}
 }
 
 // `offers` has the cabins that each group may take, the best first. Afterward none of them would
@@ -52,20 +54,20 @@ pub fn enlarge(home: Household, start: [Room], offers: [List<Size>]) -> List<Roo
 }
 
 fn better_rooms(home: Household, rooms: [Room], offers: [List<Size>]) -> List<Room>? {
-  housed = count_housed(home, rooms) else panic("the rooms can be filled")
-  if housed == home.groups.sum(group => group.guests.total()) { return none }
+  shortfall = shortfall_in(home, rooms) else panic("the rooms can be filled")
+  if shortfall.unplaced == 0 { return none }
 
   // Children who are given to the adults that stay longest are least likely to have to move.
   hosts = List.filled_by(offers.size, at => Size(at)).sorted_by(at => -home.groups[at].end)
   for host in hosts {
     for cabin in one_of_each_kind(home, offers[host], rooms) {
       wider = rooms + [Room { cabin, host }]
-      if count_housed(home, wider) is some(count) and count > housed { return wider }
+      if shortfall_in(home, wider) is some(left) and left < shortfall { return wider }
       for at, room in rooms {
         if room.host != host or home.promised[host].has(room.cabin) { continue }
         var exchanged = copy rooms
         exchanged[at].cabin = cabin
-        if count_housed(home, exchanged) is some(count) and count > housed { return exchanged }
+        if shortfall_in(home, exchanged) is some(left) and left < shortfall { return exchanged }
       }
     }
   }
@@ -90,12 +92,12 @@ fn one_of_each_kind(home: Household, offered: [Size], rooms: [Room]) -> List<Siz
 
 // Gives back the rooms that house nobody more than the others do.
 fn trimmed(home: Household, all: [Room]) -> List<Room> {
-  housed = count_housed(home, all)
+  shortfall = shortfall_in(home, all)
   var rooms = copy all
   for at in reverse 0..rooms.size {
     if home.promised[rooms[at].host].has(rooms[at].cabin) { continue }
     room = rooms.remove(at)
-    if count_housed(home, rooms) != housed { rooms.insert(at, room) }
+    if shortfall_in(home, rooms) != shortfall { rooms.insert(at, room) }
   }
 
   rooms

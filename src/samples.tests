@@ -1,7 +1,9 @@
 // Short ways to write a lodge in a test. Days are small numbers.
+import random { Rng }
 import ./beds { Guests }
 import ./lodge { Booking, Cabin, Category, Closure, Lodge }
 import ./nights { Nights }
+import ./owing { Owed }
 import ./plan { Part, Placement }
 import ./stays { Group }
 
@@ -55,4 +57,13 @@ pub fn part_of(booking: Size, dates: Nights, guests: Guests) -> Part {
 pub fn row_of(cabin: Size, parts: [Part]) -> Placement {
   guests = people(parts.sum(part => part.guests.adults), parts.sum(part => part.guests.children))
   Placement { party: 0, cabin, nights: parts[0].nights, guests, parts: copy parts }
+}
+
+pub fn some_of(edit rng: Rng, guests: Guests) -> Guests {
+  people(rng.below(guests.adults + 1), rng.below(guests.children + 1))
+}
+
+pub fn any_owed(edit rng: Rng, guests: Guests) -> Owed {
+  standing = some_of(edit rng, guests)
+  Owed { firm: some_of(edit rng, standing), standing }
 }

@@ -13,6 +13,7 @@ import ./filling
 import ./fitting { Taste }
 import ./mending
 import ./moves { Move }
+import ./owing { Shortfall }
 import ./season { Season }
 import ./stays { Leg }
 
@@ -56,7 +57,7 @@ type Search {
   ideals: List<Cost> = [],  // what each stay would cost if it had the lodge to itself
   efforts: List<Int> = [],  // what it takes to refit each stay
   tries: List<Int> = [],
-  allowances: List<Int>,  // by period, how many may be unplaced without its being filled again
+  allowances: List<Shortfall>,  // how far each period may fall short without being filled again
 }
 
 // The rules hold however low `max_effort` is. Tests lower it, as a large lodge in effect does.
@@ -105,7 +106,7 @@ fn effort_of(leg: Leg, cabin_count: Size) -> Int {
 }
 
 fn Search.new(season: Season, max_effort: Int) -> Search {
-  allowances = List.filled(season.calendar.period_count(), 0)
+  allowances = List.filled(season.calendar.period_count(), Shortfall {})
 
   // The seed is fixed, so that the same files always give the same import.
   var search = Search { season, chart: Chart(season), rng: random.new(1), max_effort, allowances }
@@ -150,11 +151,11 @@ fn Search.finish(edit self) {
 fn Search.fill_nights(edit self) -> Bool {
   var has_improved = false
   for period in 0..@allowances.size {
-    unplaced = filling.unplaced_in(@season, @chart, period)
-    if unplaced <= @allowances[period] { continue }
+    shortfall = filling.shortfall_in(@season, @chart, period)
+    if shortfall <= @allowances[period] { continue }
     filling.fill(@season, edit @chart, period, @max_effort)
-    @allowances[period] = filling.unplaced_in(@season, @chart, period)
-    if @allowances[period] < unplaced { has_improved = true }
+    @allowances[period] = filling.shortfall_in(@season, @chart, period)
+    if @allowances[period] < shortfall { has_improved = true }
   }
 
   has_improved

@@ -3,6 +3,7 @@
 import ./beds { Guests }
 import ./dividing { Share }
 import ./lodge { Lodge }
+import ./owing { Owed }
 import ./stays { Group }
 
 // A cabin, and the position of the group whose adults are in it.
@@ -15,9 +16,18 @@ pub data Household { lodge: read Lodge, groups: [Group], promised: [List<Size>] 
 // Houses as many guests as the rooms can, and leaves them where they were `before` if it can.
 // Returns none if a room has no adult, a promise isn't kept, or children would be left over alone.
 pub fn Household.seat(self, rooms: [Room], before: [Share] = []) -> List<Share>? {
-  var seating = try Seating.start(self, rooms, before)
+  if @groups.any(group => group.owed.firm != Guests {}) {
+    var seating = try Seating.start(self, rooms, before)
+    seating.seat_firm()
+    if @seat_rest(seating) is some(shares) { return shares }
+  }
 
-  // Whoever is given a bed keeps one, so those who go first are the last to be left over.
+  @seat_rest(try Seating.start(self, rooms, before))
+}
+
+// Whoever is given a bed keeps one, so those who go first are the last to be left over.
+fn Household.seat_rest(self, take seating: Seating) -> List<Share>? {
+  if @groups.any(group => group.owed != Owed {}) { seating.seat_standing() }
   for at, group in @groups {
     if group.guests.adults > 0 { seating.seat_all(Kind { group: at, is_adult: false }, 0) }
   }
@@ -114,6 +124,52 @@ fn Seating.seat_all(edit self, kind: Kind, minders: Size) {
   }
 }
 
+// Stops when there are no more beds to be had, or as many of this kind are housed as `wanted` has.
+fn Seating.seat_up_to(edit self, kind: Kind, wanted: Guests) {
+  booked = @household.groups[kind.group].guests
+  while kind.among(booked.without(@waiting[kind.group])) < kind.among(wanted) {
+    var asked: List<Kind> = [kind]
+    if not @find_bed(kind, edit asked) { return }
+  }
+}
+
+fn Seating.seat_firm(edit self) {
+  for at, group in @household.groups {
+    for is_adult in [true, false] { @seat_up_to(Kind { group: at, is_adult }, group.owed.firm) }
+  }
+}
+
+// This never leaves children without an adult who could have stayed with them.
+fn Seating.seat_standing(edit self) {
+  groups = @household.groups
+  for at, group in groups {
+    if not @has_minder(at) {
+      @seat_up_to(Kind { group: at, is_adult: false }, group.guests)
+    }
+  }
+
+  for at, group in groups {
+    @seat_up_to(Kind { group: at, is_adult: false }, group.owed.standing)
+  }
+
+  has_lone_children = any at, left in @waiting {
+    groups[at].guests.adults == 0 and left.children > 0
+  }
+
+  for at, group in groups {
+    is_last = @waiting[at].adults == @waiting.sum(left => left.adults)
+    minders = if @waiting[at].children > 0 or (has_lone_children and is_last) { 1 } else { 0 }
+    adults = min(group.owed.standing.adults, max(group.guests.adults - minders, 0))
+    @seat_up_to(Kind { group: at, is_adult: true }, Guests { adults })
+  }
+}
+
+// Whether an adult is still without a bed who could stay with this group's children.
+fn Seating.has_minder(self, at: Size) -> Bool {
+  if @household.groups[at].guests.adults > 0 { return @waiting[at].adults > 0 }
+  @waiting.any(left => left.adults > 0)
+}
+
 // Gives a guest a free bed, or else the bed of someone who can be found another.
 fn Seating.find_bed(edit self, kind: Kind, edit asked: List<Kind>) -> Bool {
   var allowed = List<Size>()
@@ -179,13 +235,8 @@ fn Seating.order(self, kind: Kind, pool: Pool) -> (Bool, Bool, Bool, Bool, Int, 
 
 // Whether any children are left over without an adult, though they came with one.
 fn Seating.abandons_children(self) -> Bool {
-  groups = @household.groups
-  has_minder =
-    @waiting.any(left => left.adults > 0) or groups.all(group => group.guests.adults == 0)
-  any at, left in @waiting {
-    left.children > 0
-      and if groups[at].guests.adults > 0 { left.adults == 0 } else { not has_minder }
-  }
+  @household.groups.any(group => group.guests.adults > 0)
+    and any at, left in @waiting { left.children > 0 and not @has_minder(at) }
 }
 
 fn Seating.shares(self) -> List<Share> {

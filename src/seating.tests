@@ -1,3 +1,5 @@
+import random
+import ./stays
 import ./samples { garden, groups_of, lodge_of, people, river, suite }
 
 fn rooms_of(hosts: [Size]) -> List<Room> {
@@ -105,4 +107,70 @@ test "as many are seated as by trying every way, and then nobody has to shift" (
   }
 
   expect home.seat(rooms.reversed(), shares) == shares
+}
+
+test "whoever had a bed can keep one when more of the party come" (seed: u32) {
+  var rng = random.new(seed)
+  sample = lodge_of(List.filled_by(3, _ => {
+    (Size(rng.below(3)), "{rng.between(1, 3)} singles + {rng.below(3)} child beds")
+  }))
+
+  rooms = rooms_of(List.filled_by(3, _ => Size(rng.below(2))))
+  promised = List.filled(4, List<Size>())
+  var groups = groups_of(List.filled_by(4, at => {
+    guests = if at < 2 {
+      people(rng.between(1, 4), rng.below(3))
+    } else {
+      people(0, rng.between(1, 2))
+    }
+
+    (Size(rng.below(3)), guests)
+  }))
+
+  had = Household { lodge: sample, groups, promised }.seat(rooms) else return
+  for edit group in groups {
+    firm = dividing.headcount_of(had, group.strand)
+
+    // Any more children come with another adult.
+    if group.guests.adults > 0 { group.guests = group.guests.plus(people(1, rng.below(3))) }
+    group.owed = Owed {
+      firm,
+      standing: firm.plus(samples.some_of(edit rng, group.guests.without(firm))),
+    }
+  }
+
+  shares = Household { lodge: sample, groups, promised }.seat(rooms) else panic("it did before")
+  expect stays.shortfall_of(groups, shares).firm == 0
+}
+
+test "one booking is seated as well as by trying every headcount, whoever is owed a bed" (
+  seed: u32,
+) {
+  var rng = random.new(seed)
+  sample = lodge_of(List.filled_by(2, _ => {
+    (Size(river), "{rng.between(1, 3)} singles + {rng.below(2)} child beds")
+  }))
+
+  guests = people(rng.between(3, 6), rng.below(5))
+  owed = samples.any_owed(edit rng, guests)
+  (one, other) = (sample.cabins[0].beds, sample.cabins[1].beds)
+  var ways = List<owing.Shortfall>()
+  for adults in 2..=min(guests.adults, one.adult_places + other.adult_places) {
+    for children in 0..=min(guests.children, one.places + other.places - adults) {
+      if children == guests.children or adults < guests.adults {
+        ways.push(owed.shortfall(guests, people(adults, children)))
+      }
+    }
+  }
+
+  housed = dividing.housed_in(sample.cabins, guests, [0, 1], owed) else panic("an adult is spare")
+  expect owed.shortfall(guests, housed) == ways.min()
+
+  // Rooms that can't keep the firm beds are never used.
+  if owed.shortfall(guests, housed).firm > 0 { return }
+  groups = [Group { ..groups_of([(river, guests)])[0], owed }]
+  promised = [List<Size>()]
+  shares =
+    Household { lodge: sample, groups, promised }.seat(rooms_of([0, 0])) else panic("it fits")
+  expect stays.shortfall_of(groups, shares) == ways.min()
 }

@@ -4,6 +4,7 @@ import ./beds { Guests }
 import ./chart { Chart }
 import ./dividing
 import ./lodge { Cabin }
+import ./owing { Owed }
 import ./packing { Demand }
 import ./plan { Shortage }
 import ./season { Season }
@@ -56,8 +57,12 @@ fn could_take(season: Season, cabin: Size, left: [Group]) -> Bool {
 
 // Takes the groups as one. If even that doesn't fit, they don't.
 pub fn demand_of(season: Season, home: Household, groups: [Size]) -> Demand {
-  var guests = Guests {}
-  for at in groups { guests = guests.plus(home.groups[at].guests) }
+  var guests = Guests {}, owed = Owed {}
+  for at in groups {
+    guests = guests.plus(home.groups[at].guests)
+    owed = owed.plus(home.groups[at].owed)
+  }
+
   hosts = groups.filter(at => home.groups[at].guests.adults > 0)
   promised = hosts.flat_map(at => home.promised[at])
   suitable = List.filled_by(season.lodge.cabins.size, cabin => Size(cabin)).filter(cabin => {
@@ -65,7 +70,7 @@ pub fn demand_of(season: Season, home: Household, groups: [Size]) -> Demand {
       and hosts.any(at => season.upgrade_steps(home.groups[at].category, cabin) is not none)
   })
 
-  Demand { guests, promised, suitable }
+  Demand { guests, promised, suitable, owed }
 }
 
 fn falls_short(cabins: [Cabin], guests: Guests, required: [Size], optional: [Size]) -> Bool {

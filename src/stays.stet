@@ -5,11 +5,31 @@
 import graph { UnionFind }
 import ./beds { Guests }
 import ./calendar { Calendar, Periods }
+import ./dividing { Share }
 import ./lodge { Lodge }
+import ./owing { Owed, Shortfall }
 import ./strands { Strand }
 
 // The guests of one of a stay's strands, in one period. The strand goes on until the period `end`.
-pub data Group { strand: Size, booking: Size, guests: Guests, category: Size, end: Size }
+pub data Group {
+  strand: Size,
+  booking: Size,
+  guests: Guests,
+  category: Size,
+  end: Size,
+  owed: Owed = Owed {},
+}
+
+// `shares` may have other groups' guests too.
+pub fn shortfall_of(groups: [Group], shares: [Share]) -> Shortfall {
+  var total = Shortfall {}
+  for group in groups {
+    housed = dividing.headcount_of(shares, group.strand)
+    total = total.plus(group.owed.shortfall(group.guests, housed))
+  }
+
+  total
+}
 
 // How many guests a strand loses and gains as a period begins.
 pub data Turnover { strand: Size, leaving: Guests, joining: Guests }
