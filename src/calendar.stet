@@ -1,5 +1,5 @@
-// Cuts time into periods, within which no booking or closure begins or ends. All the nights of a
-// period are planned alike, so a long stay or closure costs no more than a short one.
+// Cuts time into periods, within which no booking, closure or previous row begins or ends. All the
+// nights of a period are planned alike, so a long stay or closure costs no more than a short one.
 import ./lodge { Lodge }
 import ./nights { Day, Nights }
 
@@ -20,6 +20,10 @@ pub fn Calendar.new(lodge: Lodge) -> Calendar {
   var edges = List<Day>()
   for booking in lodge.bookings { edges.extend([booking.nights.first, booking.nights.end]) }
   for closure in lodge.closures { edges.extend([closure.nights.first, closure.nights.end]) }
+  if lodge.previous is some(previous) {
+    for row in previous { edges.extend([row.nights.first, row.nights.end]) }
+  }
+
   edges.sort()
   edges.dedup()
   Calendar { edges }
@@ -31,7 +35,7 @@ pub fn Calendar.nights_in(self, period: Size) -> Nights {
   Nights { first: @edges[period], end: @edges[period + 1] }
 }
 
-// The nights have to be those of one of the lodge's bookings or closures.
+// The nights have to be those of one of the lodge's bookings, closures or previous rows.
 pub fn Calendar.periods_of(self, dates: Nights) -> Periods {
   Periods {
     first: @edges.partition_point(edge => edge < dates.first),

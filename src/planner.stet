@@ -22,7 +22,7 @@ fn propose(lodge: Lodge, max_effort: Int) -> Plan {
   chart = search.arrange(season, max_effort)
   var proposed = Plan { changes: changes.list(season, chart) }
   for stay in 0..season.stays.size {
-    proposed.placements.append(rows.placements(season, chart, stay))
+    proposed.placements.append(rows.placements(season, stay, chart.lodgings[stay].legs))
     proposed.unplaced.append(rows.unplaced(season, chart, stay))
   }
 

@@ -40,11 +40,11 @@ fn are_alike(one: [Group], other: [Group]) -> Bool {
     == other.map(member => (member.strand, member.guests))
 }
 
-pub fn placements(season: Season, chart: Chart, at: Size) -> List<Placement> {
+pub fn placements(season: Season, at: Size, legs: [List<Share>]) -> List<Placement> {
   stay = season.stays[at]
   var runs = List<Run<Size>>()
   for index, leg in stay.legs {
-    for shares in chart.lodgings[at].legs[index].chunks_by(share => share.cabin) {
+    for shares in legs[index].chunks_by(share => share.cabin) {
       members = shares.map(share => Group { ..leg.group_of(share.strand), guests: share.guests })
       add(edit runs, shares[0].cabin, season.calendar.nights_in(stay.start + index), members)
     }

@@ -1,7 +1,7 @@
 // Short ways to write a lodge in a test. Days are small numbers.
 import random { Rng }
 import ./beds { Guests }
-import ./lodge { Booking, Cabin, Category, Closure, Lodge }
+import ./lodge { Booking, Cabin, Category, Closure, Lodge, PreviousRow }
 import ./nights { Nights }
 import ./owing { Owed }
 import ./plan { Part, Placement }
@@ -40,6 +40,19 @@ pub fn book(edit sample: Lodge, party: Size, category: Size, dates: Nights, gues
 
 pub fn close(edit sample: Lodge, cabin: Size, first: Int, end: Int) {
   sample.closures.push(Closure { cabin, nights: span(first, end) })
+}
+
+// Adds a row to the previous import.
+pub fn give(edit sample: Lodge, cabin: Size, bookings: [Size], dates: Nights, guests: Guests) {
+  party = sample.bookings[bookings[0]].party
+  labels = lodge.Labels {
+    cabin: sample.cabins[cabin].name,
+    party: sample.parties[party],
+    bookings: sample.references(bookings),
+  }
+
+  row = PreviousRow { cabin, party, nights: dates, guests, bookings: copy bookings, labels }
+  sample.previous = (sample.previous else []) + [row]
 }
 
 // The groups of one leg, each as a category and its guests.

@@ -1,6 +1,8 @@
 // The problem that the search has to solve, in the form in which it looks things up.
 import ./availability { Availability }
+import ./beds { Guests }
 import ./calendar { Calendar }
+import ./history { Past }
 import ./lodge { Lodge }
 import ./seating { Household }
 import ./stays { Group, Stay }
@@ -10,6 +12,7 @@ pub type Season {
   pub readonly calendar: Calendar,
   pub readonly availability: Availability,
   pub readonly stays: List<Stay>,
+  pub readonly pasts: List<Past> = [],  // by stay, if there's a previous import
   promised: List<List<List<List<Size>>>>,  // by stay, leg and group
   present: List<List<Size>>,  // the stays in each period
   levels: List<Size>,  // for each category, how many different ranks are below it
@@ -18,7 +21,17 @@ pub type Season {
 
 pub fn Season.new(lodge: Lodge) -> Season {
   periods = Calendar(lodge)
-  Season.of(lodge, periods, stays.join(lodge, periods))
+  var season = Season.of(lodge, periods, stays.join(lodge, periods))
+  previous = lodge.previous else return season
+  pasts = history.recall(season, previous)
+  for at, past in pasts {
+    for index, leg in past.legs {
+      for group, owed in leg.owed { season.stays[at].legs[index].groups[group].owed = owed }
+    }
+  }
+
+  season.pasts = pasts
+  season
 }
 
 pub fn Season.of(lodge: Lodge, periods: Calendar, take joined: List<Stay>) -> Season {
@@ -76,8 +89,12 @@ pub fn Season.upgrade_steps(self, category: Size, cabin: Size) -> Size? {
   if steps > 0 { steps } else { none }
 }
 
-// Children who were booked alone go with an adult, so any cabin that isn't lesser will do for them.
 pub fn Season.suits(self, group: Group, cabin: Size) -> Bool {
-  if group.guests.adults > 0 { return @upgrade_steps(group.category, cabin) is not none }
-  @levels[@lodge.cabins[cabin].category] >= @levels[group.category]
+  @suits_guests(group.category, group.guests, cabin)
+}
+
+// Children who were booked alone go with an adult, so any cabin that isn't lesser will do for them.
+pub fn Season.suits_guests(self, category: Size, booked: Guests, cabin: Size) -> Bool {
+  if booked.adults > 0 { return @upgrade_steps(category, cabin) is not none }
+  @levels[@lodge.cabins[cabin].category] >= @levels[category]
 }
