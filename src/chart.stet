@@ -6,44 +6,54 @@ import ./season { Season }
 import ./stays { Group }
 
 // Costs are compared field by field, so no number of upgrades is as bad as one move, and no number
-// of moves is as bad as one guest without a bed.
+// of moves is as bad as one guest without a bed. Those marked * need a previous import.
 pub data Cost {
+  firm_nights: Int = 0,      // * the guest nights that are owed and not given
+  standing_nights: Int = 0,  // *
   unplaced_nights: Int = 0,
-  upsets: Int = 0,  // moves, and stays that are refused or interrupted
+  new_upsets: Int = 0,       // * those that the previous import doesn't have
+  changed_parties: Int = 0,  // * leaving out any whose rows change whatever the plan
+  upsets: Int = 0,           // moves, and stays that are refused or interrupted
   moved_guests: Int = 0,
+  swaps: Int = 0,  // * of cabins that would still do
   upgrade_nights: Int = 0,
   cabin_nights: Int = 0,
+  differences: Int = 0,  // * from the rows that stand, night by night
 }
 
 pub Cost is Ordered
 
-pub fn Cost.plus(self, other: Cost) -> Cost {
+pub fn Cost.plus(self, other: Cost) -> Cost { @plus_times(other, 1) }
+
+fn Cost.minus(self, other: Cost) -> Cost { @plus_times(other, -1) }
+
+fn Cost.plus_times(self, other: Cost, factor: Int) -> Cost {
   Cost {
-    unplaced_nights: @unplaced_nights + other.unplaced_nights,
-    upsets: @upsets + other.upsets,
-    moved_guests: @moved_guests + other.moved_guests,
-    upgrade_nights: @upgrade_nights + other.upgrade_nights,
-    cabin_nights: @cabin_nights + other.cabin_nights,
+    firm_nights: @firm_nights + factor * other.firm_nights,
+    standing_nights: @standing_nights + factor * other.standing_nights,
+    unplaced_nights: @unplaced_nights + factor * other.unplaced_nights,
+    new_upsets: @new_upsets + factor * other.new_upsets,
+    changed_parties: @changed_parties + factor * other.changed_parties,
+    upsets: @upsets + factor * other.upsets,
+    moved_guests: @moved_guests + factor * other.moved_guests,
+    swaps: @swaps + factor * other.swaps,
+    upgrade_nights: @upgrade_nights + factor * other.upgrade_nights,
+    cabin_nights: @cabin_nights + factor * other.cabin_nights,
+    differences: @differences + factor * other.differences,
   }
 }
 
-fn Cost.minus(self, other: Cost) -> Cost {
-  Cost {
-    unplaced_nights: @unplaced_nights - other.unplaced_nights,
-    upsets: @upsets - other.upsets,
-    moved_guests: @moved_guests - other.moved_guests,
-    upgrade_nights: @upgrade_nights - other.upgrade_nights,
-    cabin_nights: @cabin_nights - other.cabin_nights,
-  }
+// Where a stay's guests sleep on each of its legs. `tally` is what `cost_from` makes of them all.
+pub data Lodging {
+  legs: List<List<Share>> = [],
+  move_count: Int = 0,
+  tally: Cost = Cost {},
+  cost: Cost = Cost {},
 }
-
-// Where a stay's guests sleep on each of its legs.
-pub data Lodging { legs: List<List<Share>> = [], move_count: Int = 0, cost: Cost = Cost {} }
 
 pub fn Lodging.new(season: Season, stay: Size, take legs: List<List<Share>>) -> Lodging {
-  var (cost, move_count) = cost_from(season, stay, 0, legs)
-  if cost.unplaced_nights > 0 { cost.upsets += 1 }
-  Lodging { legs, move_count, cost }
+  (tally, move_count) = cost_from(season, stay, 0, legs)
+  Lodging { legs, move_count, tally, cost: whole_cost(season, stay, tally, move_count) }
 }
 
 // Replaces some legs from the `first` on. Only they and their neighbors are costed again.
@@ -53,14 +63,23 @@ fn Lodging.splice(edit self, season: Season, stay: Size, first: Size, legs: [Lis
   for at, shares in legs { @legs[first + at] = shares }
   (new_cost, new_moves) = cost_from(season, stay, start, @legs[start..end])
 
-  if @cost.unplaced_nights > 0 { @cost.upsets -= 1 }
-  @cost = @cost.plus(new_cost).minus(old_cost)
-  if @cost.unplaced_nights > 0 { @cost.upsets += 1 }
+  @tally = @tally.plus(new_cost).minus(old_cost)
   @move_count += new_moves - old_moves
+  @cost = whole_cost(season, stay, @tally, @move_count)
+}
+
+// Adds what can only be said of a stay as a whole.
+fn whole_cost(season: Season, stay: Size, tally: Cost, move_count: Int) -> Cost {
+  var cost = tally
+  if cost.unplaced_nights > 0 { cost.upsets += 1 }
+  past = season.pasts.get(stay) else return cost
+  cost.new_upsets += max(cost.upsets - move_count - past.interruptions, 0)
+  if cost.differences > 0 and not past.must_change { cost.changed_parties = 1 }
+  cost
 }
 
 // The cost and the number of moves of some of a stay's legs, from the `first` on. This leaves out
-// the upset of being refused at all, which a stay has only once.
+// what a stay has only once, such as the upset of being refused at all.
 pub fn cost_from(season: Season, stay: Size, first: Size, legs: [List<Share>]) -> (Cost, Int) {
   var cost = Cost {}, move_count = 0
   booked = season.stays[stay].legs[first..]
@@ -90,11 +109,50 @@ pub fn cost_from(season: Season, stay: Size, first: Size, legs: [List<Share>]) -
       made = moves.between(legs[at - 1], shares, booked[at].turnovers)
       move_count += made.size
       cost.moved_guests += made.sum(move => move.guests.total())
+      if season.pasts.get(stay) is some(past) {
+        cost.new_upsets += made.count(
+          move => not past.legs[first + at].moves.has((move.from, move.to))
+        )
+      }
     }
   }
 
   cost.upsets += move_count
+  if stay < season.pasts.size {
+    cost = cost.plus(cost_of_changing(season, stay, first, legs))
+  }
+
   (cost, move_count)
+}
+
+// A swap counts once, however long it lasts.
+fn cost_of_changing(season: Season, stay: Size, first: Size, legs: [List<Share>]) -> Cost {
+  var cost = Cost {}, swapped = 0
+  for at, shares in legs {
+    night_count = season.calendar.nights_in(season.stays[stay].start + first + at).count()
+    (groups, past) =
+      (season.stays[stay].legs[first + at].groups[..], season.pasts[stay].legs[first + at])
+    shortfall = stays.shortfall_of(groups, shares)
+    cost.firm_nights += shortfall.firm * night_count
+    cost.standing_nights += shortfall.standing * night_count
+
+    before = replace(edit swapped, 0)
+    if shares == past.standing { continue }
+    differences = shares.count(share => not past.standing.has(share))
+      + past.standing.count(share => not shares.has(share))
+    cost.differences += differences * night_count
+    if stays.shortfall_of(groups, past.kept).unplaced == 0 {
+      swapped = min(cabins_beyond(shares, past.standing), cabins_beyond(past.standing, shares))
+      cost.swaps += max(swapped - before, 0)
+    }
+  }
+
+  cost
+}
+
+// How many of these shares' cabins the others don't have.
+fn cabins_beyond(shares: [Share], others: [Share]) -> Size {
+  shares.count(share => share.is_hosts() and others.all(other => other.cabin != share.cabin))
 }
 
 fn unplaced_of(group: Group, shares: [Share]) -> Int {
