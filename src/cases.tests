@@ -4,7 +4,13 @@ import ./report
 import ./sheets { Sheet, Sheets }
 
 // Each file, without its header.
-data Rows { cabins: Text, reservations: Text, closures: Text = "", promises: Text = "" }
+data Rows {
+  cabins: Text,
+  reservations: Text,
+  closures: Text = "",
+  promises: Text = "",
+  previous: Text? = none,
+}
 
 fn sheet(header: Str, rows: Str) -> Sheet { Sheet { name: "sheet", text: "{header}\n{rows}" } }
 
@@ -15,6 +21,9 @@ fn call_list(rows: Rows) -> Text {
     reservations: sheet(header, rows.reservations),
     closures: sheet("cabin,first_night,last_night", rows.closures),
     promises: sheet("booking,cabin", rows.promises),
+    previous: rows.previous.map(
+      text => sheet("cabin,party,arrive,depart,adults,children,bookings", text)
+    ),
   })
 
   report.render(lodge, planner.make_plan(lodge))
@@ -203,6 +212,230 @@ test "a long stay moves for the one night on which that houses everyone" {
     Field Course, arriving 2027-03-01 (course@example.org)
       MOVE  B1  on 2027-03-15: 2 adults from Tatu to Jaci
       MOVE  B1  on 2027-03-15: 2 adults from Paca to Jaci
+
+    """
+}
+
+test "an upgrade isn't taken back when a cancellation frees the cabin that was booked" {
+  rows = Rows {
+    cabins: """
+      Boto,river double,2,1 double
+      Tucano,canopy suite,3,1 king
+      """,
+    reservations: "B2,Silva,river double,2027-03-01,2027-03-04,2,0,",
+    previous: """
+      Boto,Haddad,2027-03-01,2027-03-04,2,0,B1
+      Tucano,Silva,2027-03-01,2027-03-04,2,0,B2
+      """,
+  }
+
+  expect call_list(rows) == """
+    Read 1 booking, 2 cabins, 0 closures and 0 promises.
+    Guest nights: 6 booked, 6 placed, 0 unplaced. Moves: 0.
+
+    Nobody needs a call.
+
+    1 upgrade:
+      Silva  B2  3 nights from 2027-03-01: river double to canopy suite (Tucano)
+
+    1 change to the previous import:
+      REMOVE  Haddad  B1  3 nights from 2027-03-01: 2 adults in Boto
+
+    """
+}
+
+test "a guest keeps their bed under a corrected name, though giving it away would house more" {
+  rows = Rows {
+    cabins: "Boto,river double,2,1 double",
+    reservations: """
+      B1,Okafor,river double,2027-03-01,2027-03-04,1,0,
+      B2,Silva,river double,2027-03-02,2027-03-05,2,0,
+      """,
+    previous: "Boto,Okafer,2027-03-01,2027-03-04,2,0,B1",
+  }
+
+  expect call_list(rows) == """
+    Read 2 bookings, 1 cabin, 0 closures and 0 promises.
+    Guest nights: 9 booked, 5 placed, 4 unplaced. Moves: 0.
+
+    1 call to make, in order of arrival:
+
+    Silva, arriving 2027-03-02 (no contact given)
+      UNPLACED  B2  2 nights from 2027-03-02: 2 adults; overbooked
+
+    3 changes to the previous import:
+      REMOVE  Okafer  B1  3 nights from 2027-03-01: 2 adults in Boto
+      ADD     Okafor  B1  3 nights from 2027-03-01: 1 adult in Boto
+      ADD     Silva   B2  1 night from 2027-03-04: 2 adults in Boto
+
+    """
+}
+
+test "an upgrade is taken back to house someone" {
+  rows = Rows {
+    cabins: """
+      Boto,river double,2,1 double
+      Arara,river double,2,1 double
+      Tucano,canopy suite,3,1 king
+      """,
+    reservations: """
+      B1,Moreau,river double,2027-03-01,2027-03-04,2,0,
+      B2,Silva,river double,2027-03-01,2027-03-03,1,1,
+      B3,Silva,river double,2027-03-03,2027-03-04,1,1,
+      B4,Tanaka,canopy suite,2027-03-03,2027-03-05,2,0,
+      """,
+    previous: """
+      Arara,Moreau,2027-03-01,2027-03-04,2,0,B1
+      Tucano,Silva,2027-03-01,2027-03-04,1,1,B2 + B3
+      """,
+  }
+
+  expect call_list(rows) == """
+    Read 4 bookings, 3 cabins, 0 closures and 0 promises.
+    Guest nights: 16 booked, 16 placed, 0 unplaced. Moves: 0.
+
+    Nobody needs a call.
+
+    3 changes to the previous import:
+      REMOVE  Silva   B2 + B3  3 nights from 2027-03-01: 1 adult and 1 child in Tucano
+      ADD     Silva   B2 + B3  3 nights from 2027-03-01: 1 adult and 1 child in Boto
+      ADD     Tanaka  B4       2 nights from 2027-03-03: 2 adults in Tucano
+
+    """
+}
+
+test "a cabin that is now promised away costs its guests their bed, and nobody else's" {
+  rows = Rows {
+    cabins: """
+      Boto,river double,2,1 double
+      Arara,river double,2,1 double
+      """,
+    reservations: """
+      B1,Haddad,river double,2027-03-01,2027-03-03,2,0,
+      B2,Okafor,river double,2027-03-01,2027-03-03,1,0,
+      B3,Silva,river double,2027-03-01,2027-03-03,2,0,
+      """,
+    promises: "B3,Boto",
+    previous: """
+      Boto,Haddad,2027-03-01,2027-03-03,2,0,B1
+      Arara,Okafor,2027-03-01,2027-03-03,1,0,B2
+      """,
+  }
+
+  expect call_list(rows) == """
+    Read 3 bookings, 2 cabins, 0 closures and 1 promise.
+    Guest nights: 10 booked, 6 placed, 4 unplaced. Moves: 0.
+
+    1 call to make, in order of arrival:
+
+    Haddad, arriving 2027-03-01 (no contact given)
+      UNPLACED  B1  2 nights from 2027-03-01: 2 adults; overbooked
+
+    2 changes to the previous import:
+      REMOVE  Haddad  B1  2 nights from 2027-03-01: 2 adults in Boto
+      ADD     Silva   B3  2 nights from 2027-03-01: 2 adults in Boto
+
+    """
+}
+
+test "cabins are swapped to spare a new move" {
+  rows = Rows {
+    cabins: """
+      Boto,river double,2,1 double
+      Arara,river double,2,1 double
+      Jacana,river double,2,1 double
+      """,
+    reservations: """
+      B1,Haddad,river double,2027-03-01,2027-03-03,2,0,
+      B2,Moreau,river double,2027-03-03,2027-03-05,2,0,
+      B3,Silva,river double,2027-03-01,2027-03-05,2,0,
+      """,
+    closures: "Jacana,2027-03-02,2027-03-03",
+    promises: "B1,Boto",
+    previous: """
+      Boto,Haddad,2027-03-01,2027-03-03,2,0,B1
+      Arara,Moreau,2027-03-03,2027-03-05,2,0,B2
+      Jacana,Silva,2027-03-01,2027-03-05,2,0,B3
+      """,
+  }
+
+  expect call_list(rows) == """
+    Read 3 bookings, 3 cabins, 1 closure and 1 promise.
+    Guest nights: 16 booked, 16 placed, 0 unplaced. Moves: 0.
+
+    Nobody needs a call.
+
+    4 changes to the previous import:
+      REMOVE  Moreau  B2  2 nights from 2027-03-03: 2 adults in Arara
+      REMOVE  Silva   B3  4 nights from 2027-03-01: 2 adults in Jacana
+      ADD     Silva   B3  4 nights from 2027-03-01: 2 adults in Arara
+      ADD     Moreau  B2  2 nights from 2027-03-03: 2 adults in Boto
+
+    """
+}
+
+test "an old move stays while no free cabin would spare it" {
+  rows = Rows {
+    cabins: """
+      Boto,river double,2,1 double
+      Arara,river double,2,1 double
+      """,
+    reservations: """
+      B1,Haddad,river double,2027-03-01,2027-03-03,2,0,
+      B2,Moreau,river double,2027-03-03,2027-03-05,2,0,
+      B3,Silva,river double,2027-03-01,2027-03-05,2,0,
+      """,
+    previous: """
+      Boto,Silva,2027-03-01,2027-03-03,2,0,B3
+      Arara,Haddad,2027-03-01,2027-03-03,2,0,B1
+      Boto,Moreau,2027-03-03,2027-03-05,2,0,B2
+      Arara,Silva,2027-03-03,2027-03-05,2,0,B3
+      """,
+  }
+
+  expect call_list(rows) == """
+    Read 3 bookings, 2 cabins, 0 closures and 0 promises.
+    Guest nights: 16 booked, 16 placed, 0 unplaced. Moves: 1.
+
+    1 call to make, in order of arrival:
+
+    Silva, arriving 2027-03-01 (no contact given)
+      MOVE  B3  on 2027-03-03: 2 adults from Boto to Arara
+
+    Nothing has changed since the previous import.
+
+    """
+}
+
+test "an old move goes when one free cabin spares it" {
+  rows = Rows {
+    cabins: """
+      Boto,river double,2,1 double
+      Arara,river double,2,1 double
+      """,
+    reservations: """
+      B1,Haddad,river double,2027-03-01,2027-03-03,2,0,
+      B3,Silva,river double,2027-03-01,2027-03-05,2,0,
+      """,
+    previous: """
+      Boto,Silva,2027-03-01,2027-03-03,2,0,B3
+      Arara,Haddad,2027-03-01,2027-03-03,2,0,B1
+      Boto,Moreau,2027-03-03,2027-03-05,2,0,B2
+      Arara,Silva,2027-03-03,2027-03-05,2,0,B3
+      """,
+  }
+
+  expect call_list(rows) == """
+    Read 2 bookings, 2 cabins, 0 closures and 0 promises.
+    Guest nights: 12 booked, 12 placed, 0 unplaced. Moves: 0.
+
+    Nobody needs a call.
+
+    4 changes to the previous import:
+      REMOVE  Silva   B3  2 nights from 2027-03-01: 2 adults in Boto
+      REMOVE  Moreau  B2  2 nights from 2027-03-03: 2 adults in Boto
+      REMOVE  Silva   B3  2 nights from 2027-03-03: 2 adults in Arara
+      ADD     Silva   B3  4 nights from 2027-03-01: 2 adults in Boto
 
     """
 }

@@ -4,7 +4,7 @@
 import ./calendar { Periods }
 import ./chart { Chart }
 import ./dividing { Share }
-import ./lodge { Booking, Closure, Lodge, Promise }
+import ./lodge { Booking, Closure, Lodge, PreviousRow, Promise }
 import ./owing { Shortfall }
 import ./packing { Demand }
 import ./rooming
@@ -82,6 +82,13 @@ fn planned_alone(season: Season, period: Size, max_effort: Int) -> List<Allotmen
       ..row,
       booking: try here.find(row.booking),
     }),
+    previous: whole.previous.map(rows => {
+      rows.filter(row => row.nights.overlaps(nights)).map(row => PreviousRow {
+        ..row,
+        nights,
+        bookings: row.bookings.filter_map(booking => here.find(booking)),
+      })
+    }),
   })
 
   chart = search.arrange(alone, max_effort)
@@ -140,8 +147,15 @@ fn adopt(season: Season, edit chart: Chart, period: Size, allotments: [Allotment
       host: try home.groups.find_where(group => group.booking == given.booking),
     })
 
-    home.seat(rooming.fillable(home, rooms), chart.shares(season, stay, period - 1))
+    shares = home.seat(rooming.fillable(home, rooms), chart.shares(season, stay, period - 1))
       else panic("the rooms can be filled")
+
+    // Those who have been told their cabins aren't shuffled between them.
+    now = chart.shares(season, stay, period)
+    is_same = stay < season.pasts.size
+      and rooming.rooms_of(home, shares) == rooming.rooms_of(home, now)
+      and shortfall_with(season, stay, period, shares) >= shortfall_with(season, stay, period, now)
+    if is_same { copy now } else { shares }
   })
 
   var shortfall = Shortfall {}

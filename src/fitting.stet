@@ -12,18 +12,31 @@ import ./stays { Leg }
 
 // The first three columns are what counts when cabins are compared. They are weighed from left to
 // right, and chance settles a tie. A stay that holds back leaves some cabins that it needs, which
-// another party may be able to fill better.
+// another party may be able to fill better. A loyal one goes back to where the previous import
+// had it, on each leg where that houses as many.
 pub table Taste | staying_put: Bool | one_cabin: Bool | economy: Bool | holds_back: Bool {
   thrifty       | true              | false           | true          | false
   roomy         | true              | true            | true          | false
   careless      | true              | false           | false         | false
   humble        | false             | false           | true          | false
   restless      | false             | false           | false         | false
+  loyal         | true              | false           | true          | false
   modest        | false             | false           | false         | true
 }
 
-// Returns the better of the two sensible fits. The stay has to be off the chart.
+// Returns the best of the sensible fits. The stay has to be off the chart.
 pub fn best_fit(season: Season, chart: Chart, stay: Size, edit rng: Rng) -> Lodging {
+  past = season.pasts.get(stay) else return best_new_fit(season, chart, stay, edit rng)
+  loyal = fit(season, chart, stay, :loyal, edit rng)
+  if loyal.cost.unplaced_nights == 0 and loyal.cost.differences == 0 and not past.must_change {
+    return loyal
+  }
+
+  other = best_new_fit(season, chart, stay, edit rng)
+  if other.cost < loyal.cost { other } else { loyal }
+}
+
+fn best_new_fit(season: Season, chart: Chart, stay: Size, edit rng: Rng) -> Lodging {
   thrifty = fit(season, chart, stay, :thrifty, edit rng)
   if thrifty.cost.upsets == 0 { return thrifty }
   roomy = fit(season, chart, stay, :roomy, edit rng)
@@ -82,6 +95,26 @@ fn Fitter.fits_as_promised(self, slot: Slot) -> Bool {
 }
 
 fn Fitter.fit_leg(self, at: Size, before: [Share], edit rng: Rng) -> List<Share> {
+  if @taste is not :loyal { return @fit_afresh(at, before, edit rng) }
+  (kept, period) = (@season.pasts[@stay].legs[at].kept[..], @season.stays[@stay].start + at)
+  if kept.any(share => @chart.holder(period, share.cabin) is not none) {
+    return @fit_afresh(at, before, edit rng)
+  }
+
+  shortfall = stays.shortfall_of(@legs()[at].groups, kept)
+  if shortfall.unplaced == 0 { return copy kept }
+  fresh = @fit_afresh(at, before, edit rng)
+  if stays.shortfall_of(@legs()[at].groups, fresh) < shortfall { fresh } else { copy kept }
+}
+
+// Where any previous import has the stay on this leg, or else on the next for which it has a row.
+fn Fitter.usual_shares(self, at: Size) -> [Share] {
+  past = @season.pasts.get(@stay) else return []
+  leg = past.legs[at..].first_where(leg => not leg.standing.is_empty()) else return []
+  leg.standing
+}
+
+fn Fitter.fit_afresh(self, at: Size, before: [Share], edit rng: Rng) -> List<Share> {
   leg = @legs()[at]
   if leg.groups is [only] and only.guests.adults > 0 {
     return @fit_group(Slot { leg: at, group: 0 }, before, [], edit rng)
@@ -136,8 +169,8 @@ fn Fitter.options(self, slot: Slot, before: [Share], taken: [Share], edit rng: R
     }
   }
 
-  largest = @largest_from(slot)
-  options.sort_by(cabin => @preference(slot, cabin, before, largest, edit rng))
+  (largest, usual) = (@largest_from(slot), @usual_shares(slot.leg))
+  options.sort_by(cabin => @preference(slot, cabin, before, usual, largest, edit rng))
   if @taste.holds_back { options.truncate(rng.below(adults + 1)) }
   options
 }
@@ -185,7 +218,8 @@ fn has_cabin(shares: [Share], cabin: Size) -> Bool { shares.any(share => share.c
 
 fn Fitter.divide(self, slot: Slot, chosen: [Size], before: [Share]) -> List<Share> {
   group = @group(slot)
-  var shares = dividing.divide(@season.lodge.cabins, group.guests, chosen, before, group.owed)
+  pattern = if before.is_empty() { @usual_shares(slot.leg) } else { before }
+  var shares = dividing.divide(@season.lodge.cabins, group.guests, chosen, pattern, group.owed)
   for edit share in shares { share.strand = group.strand }
   shares
 }
@@ -233,10 +267,11 @@ fn Fitter.preference(
   slot: Slot,
   cabin: Size,
   before: [Share],
+  usual: [Share],
   largest: Guests,
   edit rng: Rng,
-) -> [Int; 8] {
-  var key = [0, 0, 0, 0, 0, 0, 0, rng.below(1 << 30)]
+) -> [Int; 9] {
+  var key = [0, 0, 0, 0, 0, 0, 0, 0, rng.below(1 << 30)]
   layout = @season.lodge.cabins[cabin].beds
   sleeps_all = layout.can_sleep(largest)
   if @taste.staying_put {
@@ -245,13 +280,14 @@ fn Fitter.preference(
   }
 
   if @taste.one_cabin and not sleeps_all { key[2] = 1 }
+  if @taste.staying_put and has_cabin(usual, cabin) { key[3] = -1 }
   if @taste.economy {
-    key[3] = @season.upgrade_steps(@group(slot).category, cabin) else panic("an option is suitable")
+    key[4] = @season.upgrade_steps(@group(slot).category, cabin) else panic("an option is suitable")
 
     // The smallest cabin that sleeps everyone, or else the largest.
-    key[4] = if sleeps_all { 0 } else { 1 }
-    key[5] = if sleeps_all { layout.places } else { -layout.places }
-    key[6] = @loose_ends(slot.leg, cabin)
+    key[5] = if sleeps_all { 0 } else { 1 }
+    key[6] = if sleeps_all { layout.places } else { -layout.places }
+    key[7] = @loose_ends(slot.leg, cabin)
   }
 
   key

@@ -1,21 +1,31 @@
 // Makes the small changes to one stay that rule 7 demands, and leaves the rest of it as it is. A
 // refit may miss them, since it starts afresh and can lose elsewhere what it gains. The stay has to
 // be off the chart.
-import ./chart { Chart, Lodging, cost_from }
+import ./chart { Chart, Cost, Lodging, cost_from }
 import ./dividing { Share }
 import ./moves
+import ./owing { Owed }
 import ./rooming
 import ./season { Season }
+import ./seating { Household }
 import ./stays { Group }
 
 // Afterward, no free cabin would house any more of the stay's guests on any leg.
 pub fn house_more(season: Season, chart: Chart, stay: Size, lodging: Lodging) -> Lodging {
   var legs = copy lodging.legs
   for at in 0..legs.size {
-    home = season.household(stay, at)
+    booked = season.household(stay, at)
     housed = dividing.headcount(legs[at]).total()
-    if housed == home.groups.sum(group => group.guests.total()) { continue }
+    if housed == booked.groups.sum(group => group.guests.total()) { continue }
 
+    // A run on this plan's import will owe a bed to all who have one, and mustn't find more.
+    is_revising = stay < season.pasts.size
+    groups = booked.groups.map(group => {
+      firm = dividing.headcount_of(legs[at], group.strand)
+      if is_revising { Group { ..group, owed: Owed { ..group.owed, firm } } } else { group }
+    })
+
+    home = Household { ..booked, groups }
     nearby = legs[max(at - 1, 0)..min(at + 2, legs.size)].flat_map(shares => copy shares)
     offers = home.groups.map(group => {
       free_cabins(season, chart, season.stays[stay].start + at, group, nearby)
@@ -58,7 +68,32 @@ pub fn spare_moves(season: Season, chart: Chart, stay: Size, take lodging: Lodgi
     while spare_a_move(season, chart, stay, edit legs, at) {}
   }
 
-  Lodging(season, stay, legs)
+  spared = Lodging(season, stay, legs)
+  if stay >= season.pasts.size or spared.move_count == 0 { return spared }
+  in_one_cabin(season, chart, stay) else spared
+}
+
+// Puts the same guests in one free cabin throughout, which spares them any move between several.
+// Without a previous import, a refit does that.
+fn in_one_cabin(season: Season, chart: Chart, stay: Size) -> Lodging? {
+  booked = season.stays[stay]
+  (guests, strand) = (booked.legs[0].groups[0].guests, booked.legs[0].groups[0].strand)
+  cabins = List.filled_by(season.lodge.cabins.size, cabin => Size(cabin)).filter(cabin => {
+    season.lodge.cabins[cabin].beds.can_sleep(guests) and every at, leg in booked.legs {
+      leg.groups is [group]
+        and group.guests == guests
+        and season.promised_cabins(stay, at)[0].is_empty()
+        and season.suits(group, cabin)
+        and chart.is_free(season, booked.start + at, cabin)
+    }
+  })
+
+  ways = cabins.map(cabin => {
+    shares: List<Share> = [Share { cabin, guests, strand }]
+    Lodging(season, stay, List.filled(booked.legs.size, shares))
+  })
+
+  try ways.min_by(way => way.cost)
 }
 
 // Returns whether it did.
@@ -83,15 +118,20 @@ fn spare_a_move(
     // Only the spells' legs can cost more or less, and the changes into and out of them.
     (start, stop) = (max(first - 1, 0), min(end + 1, legs.size))
     ways = usable.map(cabin => rehoused(legs[start..stop], start, spells, cabin))
-    best = ways.min_by(way => cost_from(season, stay, start, way).0) else panic("there's a way")
-    if cost_from(season, stay, start, best).0
-        < cost_from(season, stay, start, legs[start..stop]).0 {
-      for index, shares in best { legs[start + index] = shares }
-      return true
-    }
+    (now, _) = cost_from(season, stay, start, legs[start..stop])
+    better = ways.filter(way => is_relief(season, cost_from(season, stay, start, way).0, now))
+    best = better.min_by(way => cost_from(season, stay, start, way).0) else continue
+    for index, shares in best { legs[start + index] = shares }
+    return true
   }
 
   false
+}
+
+// An old move goes though that changes the party's rows, but a tidier fit isn't worth a change.
+fn is_relief(season: Season, cost: Cost, before: Cost) -> Bool {
+  if season.lodge.previous is none { return cost < before }
+  (cost.upsets, cost.moved_guests) < (before.upsets, before.moved_guests)
 }
 
 fn uses(shares: [Share], cabin: Size) -> Bool { shares.any(share => share.cabin == cabin) }

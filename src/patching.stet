@@ -35,7 +35,7 @@ fn Search.patch_all(edit self, effort: Int) {
       cost = @cost_of(original.stretches.map(stretch => stretch.stay))
       if cost > original.cost {
         @rewrite(original.stretches, original.legs)
-      } else if cost.upsets < original.cost.upsets {
+      } else if spares_anyone(cost, original.cost) {
         idle_rounds = 0
       }
 
@@ -44,17 +44,32 @@ fn Search.patch_all(edit self, effort: Int) {
   }
 }
 
+fn spares_anyone(cost: Cost, before: Cost) -> Bool {
+  (cost.new_upsets, cost.changed_parties, cost.upsets)
+    < (before.new_upsets, before.changed_parties, before.upsets)
+}
+
 // Each stay and period that begins with a move. Some of those with guests unplaced are added, since
 // it may upset fewer people to leave out others.
 fn Search.sore_spots(edit self) -> List<(Size, Size)> {
   var spots = List<(Size, Size)>()
   for at, stay in @season.stays {
-    if @chart.lodgings[at].cost.upsets == 0 { continue }
+    is_sore = if @is_revising() {
+      @is_disturbed(at) and @chart.lodgings[at].cost > @ideals[at]
+    } else {
+      @chart.lodgings[at].cost.upsets > 0
+    }
+
+    if not is_sore { continue }
     for period in stay.start..stay.periods().end {
       is_short = @chart.unplaced(@season, at, period) > 0
-      if not @moves_into(at, period).is_empty() or (is_short and @rng.chance(0.1)) {
-        spots.push((at, period))
+      is_spot = if @is_revising() {
+        @is_freshly_sore(at, period)
+      } else {
+        not @moves_into(at, period).is_empty()
       }
+
+      if is_spot or (is_short and @rng.chance(0.1)) { spots.push((at, period)) }
     }
   }
 
@@ -85,8 +100,9 @@ fn Search.refit_around(edit self, target: Size, period: Size) -> Original {
 
   original = @remember(stretches)
   for stretch in stretches { @chart.vacate(@season, stretch.stay, stretch.periods) }
+  tastes = if @is_revising() { revision_patch_tastes[..] } else { patch_tastes[..] }
   for stretch in stretches {
-    taste = patch_tastes[@rng.below(patch_tastes.size)]
+    taste = tastes[@rng.below(tastes.size)]
     legs = fitting.fit_stretch(@season, @chart, stretch.stay, stretch.periods, taste, edit @rng)
     @chart.put_from(@season, stretch.stay, stretch.periods.first, legs)
   }
@@ -138,6 +154,7 @@ fn Search.rivals(edit self, target: Size, period: Size, window: Periods) -> List
     }
   }
 
+  if @is_revising() { @add_chain(edit group, window) }
   if @rng.chance(0.5) { group.sort() } else { @rng.shuffle(edit group) }
   group
 }

@@ -2,7 +2,7 @@
 // keeps refitting each one that came off badly together with some of its neighbors. It isn't
 // certain to find the best chart, since it gives up on a stay after a fixed number of tries. But it
 // ends with each night as full as it would be if it were planned alone.
-part patching
+part patching, revising
 
 import random { Rng }
 import ./calendar { Periods }
@@ -58,10 +58,12 @@ type Search {
   efforts: List<Int> = [],  // what it takes to refit each stay
   tries: List<Int> = [],
   allowances: List<Shortfall>,  // how far each period may fall short without being filled again
+  is_crowded: List<Bool> = [],  // by stay, whether anyone is left out during it
 }
 
 // The rules hold however low `max_effort` is. Tests lower it, as a large lodge in effect does.
 pub fn arrange(season: Season, max_effort: Int = Int.max_value()) -> Chart {
+  if season.lodge.previous is not none { return revise(season, max_effort) }
   if not season.stays.any(stay => stay.is_tangled()) {
     return arrange_untangled(season, max_effort)
   }
@@ -162,7 +164,7 @@ fn Search.fill_nights(edit self) -> Bool {
 }
 
 // Finding beds makes moves as it goes, so those get a turn of their own afterward.
-type Aim = everything | moves | tangles
+type Aim = everything | moves | tangles | changes
 
 fn Search.improve(edit self, aim: Aim, effort: Int) {
   @tries = List.filled(@season.stays.size, 0)
@@ -181,6 +183,7 @@ fn Search.improve(edit self, aim: Aim, effort: Int) {
 fn Search.tries_deserved(self, stay: Size, aim: Aim) -> Int {
   if aim is :tangles and not @season.stays[stay].is_tangled() { return 0 }
   if @is_unwieldy(stay) { return 0 }
+  if aim is :changes { return @tries_for_change(stay) }
   (cost, ideal) = (@chart.lodgings[stay].cost, @ideals[stay])
   if @chart.lodgings[stay].move_count > 0 { return tries_if_upset }
   if aim is :moves { return 0 }
@@ -194,6 +197,11 @@ fn Search.tries_deserved(self, stay: Size, aim: Aim) -> Int {
 fn Search.rework(edit self, target: Size) -> Int {
   window = @window_around(target)
   var group = @neighbors(target, window)
+  if @is_revising() {
+    @add_chain(edit group, window)
+    group.retain(stay => not @is_long(stay))
+  }
+
   group.retain(stay => not @is_unwieldy(stay))
   if @rng.chance(0.5) { group.sort() } else { @rng.shuffle(edit group) }
   before = group.map(stay => copy @chart.lodgings[stay])
@@ -205,7 +213,8 @@ fn Search.rework(edit self, target: Size) -> Int {
     @chart.vacate(@season, stay, if is_partial { window } else { @season.stays[stay].periods() })
   }
 
-  tastes = mixes[@rng.below(mixes.size)][..]
+  choices = if @is_revising() { revision_mixes[..] } else { mixes[..] }
+  tastes = choices[@rng.below(choices.size)][..]
   for stay in group {
     _ = @chart.lift(@season, stay)
     taste = tastes[@rng.below(tastes.size)]
@@ -286,6 +295,7 @@ fn Search.cabin_for(edit self, stay: Size) -> Size? {
 fn Search.cost_of(self, group: [Size]) -> Cost {
   var total = Cost {}
   for stay in group { total = total.plus(@chart.lodgings[stay].cost) }
+  if @is_revising() { total.changed_parties = @count_changed_parties(group) }
   Cost { ..total, moved_guests: 0 }
 }
 
@@ -297,7 +307,7 @@ fn Search.mend_all(edit self) -> Bool {
     before = @chart.lift(@season, stay)
     housed = mending.house_more(@season, @chart, stay, before)
     after = mending.spare_moves(@season, @chart, stay, housed)
-    if after.cost < before.cost { has_improved = true }
+    if after.legs != before.legs { has_improved = true }
     @chart.put(@season, stay, after)
   }
 

@@ -15,6 +15,7 @@ pub type Season {
   pub readonly pasts: List<Past> = [],  // by stay, if there's a previous import
   promised: List<List<List<List<Size>>>>,  // by stay, leg and group
   present: List<List<Size>>,  // the stays in each period
+  visits: List<List<Size>>,  // the stays of each party
   levels: List<Size>,  // for each category, how many different ranks are below it
   suitable: List<List<Size>> = [],  // by category
 }
@@ -44,7 +45,9 @@ pub fn Season.of(lodge: Lodge, periods: Calendar, take joined: List<Stay>) -> Se
   })
 
   var present = List.filled(periods.period_count(), List<Size>())
+  var visits = List.filled(lodge.parties.size, List<Size>())
   for at, stay in joined {
+    visits[stay.party].push(at)
     for period in stay.start..stay.periods().end { present[period].push(at) }
   }
 
@@ -57,6 +60,7 @@ pub fn Season.of(lodge: Lodge, periods: Calendar, take joined: List<Stay>) -> Se
     stays: joined,
     promised,
     present,
+    visits,
     levels,
   }
 
@@ -70,6 +74,8 @@ pub fn Season.of(lodge: Lodge, periods: Calendar, take joined: List<Stay>) -> Se
 }
 
 pub fn Season.stays_in(self, period: Size) -> [Size] { @present[period] }
+
+pub fn Season.stays_of(self, party: Size) -> [Size] { @visits[party] }
 
 // The cabins of this category, and those that are an upgrade from it.
 pub fn Season.cabins_for(self, category: Size) -> [Size] { @suitable[category] }
