@@ -4,9 +4,7 @@ import server/scenarios {
   write_file,
 }
 import ./judge
-import ./lodge { Cabin }
 import ./model
-import ./nights { date_of }
 import ./samples
 
 const example = embed "../example/"
@@ -182,37 +180,6 @@ test "a call list that nobody received is an error" with scenarios {
   })
 }
 
-// Writes the files that describe a lodge. A category is only known by its cabins, so one with none
-// first gets a cabin that is closed throughout.
-fn write_lodge(edit sample: Lodge) {
-  for category in 0..sample.categories.size {
-    if sample.cabins.any(cabin => cabin.category == category) { continue }
-    samples.close(edit sample, sample.cabins.size, 0, 99)
-    sample.cabins.push(Cabin { ..sample.cabins[0], name: "Shut{category}", category })
-  }
-
-  write_sheet("cabins.csv", "cabin,category,rank,beds", sample.cabins.map(row => {
-    (sold, layout) = (sample.categories[row.category], row.beds)
-    child_beds = layout.places - layout.adult_places
-    "{row.name},{sold.name},{sold.rank},{layout.adult_places} singles + {child_beds} child beds"
-  }))
-
-  header = "booking,party,category,arrive,depart,adults,children,contact"
-  write_sheet("reservations.csv", header, sample.bookings.map(row => {
-    "{row.reference},{sample.parties[row.party]},{sample.categories[row.category].name},"
-      + "{date_of(row.nights.first)},{date_of(row.nights.end)},"
-      + "{row.guests.adults},{row.guests.children},{row.contact}"
-  }))
-
-  write_sheet("closures.csv", "cabin,first_night,last_night", sample.closures.map(row => {
-    "{sample.cabins[row.cabin].name},{date_of(row.nights.first)},{date_of(row.nights.end - 1)}"
-  }))
-
-  write_sheet("promises.csv", "booking,cabin", sample.promises.map(row => {
-    "{sample.bookings[row.booking].reference},{sample.cabins[row.cabin].name}"
-  }))
-}
-
 fn write_sheet(name: Str, header: Str, rows: [Text]) {
   write_file(name, "{header}\n{rows.join("\n")}")
 }
@@ -221,8 +188,13 @@ test "from the files to the call list and the exit code, every rule is kept" (se
     with scenarios {
   set_time_limit(120s)
   with_example(() => {
-    var sample = model.tangled_lodge(seed)
-    write_lodge(edit sample)
+    sample = samples.with_every_category(model.tangled_lodge(seed))
+    files = samples.sheets_of(sample)
+    for file in [files.cabins, files.reservations] { write_file(file.name, file.text) }
+    for file in [files.closures, files.promises].filter_map(file => file) {
+      write_file(file.name, file.text)
+    }
+
     outcome = run_command(command)
     run = judge.check_run(sample, read_file("import.csv") else "", outcome.stdout)
     expect outcome.exit_code == if run.calls.is_empty() { 0 } else { 1 }

@@ -14,7 +14,7 @@ import ./samples { book, close, lodge_of, people, span }
 const night_count = 4
 const layouts: List<Text> = ["single", "double", "double", "double + child bed", "2 bunks"]
 
-fn any_nights(edit rng: Rng) -> nights.Nights {
+pub fn any_nights(edit rng: Rng) -> nights.Nights {
   first = rng.below(night_count)
   span(first, first + 1 + rng.below(night_count - first))
 }
@@ -61,7 +61,7 @@ test "the import and the call list keep every rule, however tangled the bookings
 }
 
 // Ten nights, on which four parties come and go with up to 24 bookings.
-fn busy_lodge(seed: Int) -> Lodge {
+pub fn busy_lodge(seed: Int) -> Lodge {
   var rng = random.new(seed)
   var sample = any_lodge(edit rng, rng.between(4, 12), layouts)
   for booking in 0..rng.between(8, 24) {
@@ -250,7 +250,7 @@ test "a party is only told that it wouldn't fit in an empty lodge if that is so"
 }
 
 // A group stays throughout, while up to twenty bookings of any kind come and go.
-fn lodge_with_long_stay(seed: Int) -> Lodge {
+pub fn lodge_with_long_stay(seed: Int) -> Lodge {
   var rng = random.new(seed)
   var sample = any_lodge(edit rng, rng.between(5, 10), layouts + ["3 singles"])
   book(edit sample, 0, 0, span(0, 12), people(rng.between(3, 6)))
@@ -434,7 +434,7 @@ test "what the search misses is mended afterward" {
 }
 
 // Most of the bookings are one party's, and their promises clash and compete for its adults.
-fn overpromised_lodge(seed: Int) -> Lodge {
+pub fn overpromised_lodge(seed: Int) -> Lodge {
   var rng = random.new(seed)
   var sample = any_lodge(edit rng, rng.between(2, 8), layouts + ["single + 3 child beds"])
   for booking in 0..rng.between(2, 7) {

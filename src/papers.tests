@@ -128,7 +128,7 @@ fn count_of(text: Str) -> Size {
   halves(text, " ").0.to_int() else panic("no number in {text}")
 }
 
-fn day_of(text: Str) -> Int {
+pub fn day_of(text: Str) -> Int {
   (time.Date.parse(text) else panic("{text} is no date")).day_number()
 }
 

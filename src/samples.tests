@@ -2,9 +2,10 @@
 import random { Rng }
 import ./beds { Guests }
 import ./lodge { Booking, Cabin, Category, Closure, Lodge, PreviousRow }
-import ./nights { Nights }
+import ./nights { Nights, date_of }
 import ./owing { Owed }
 import ./plan { Part, Placement }
+import ./sheets { Sheet, Sheets }
 import ./stays { Group }
 
 // The categories. Garden is the lowest, river and lake are equals, and suite is the highest.
@@ -79,4 +80,47 @@ pub fn some_of(edit rng: Rng, guests: Guests) -> Guests {
 pub fn any_owed(edit rng: Rng, guests: Guests) -> Owed {
   standing = some_of(edit rng, guests)
   Owed { firm: some_of(edit rng, standing), standing }
+}
+
+// A category is only known by its cabins, so one with none gets a cabin that is closed throughout.
+pub fn with_every_category(given: Lodge) -> Lodge {
+  var sample = copy given
+  for category in 0..sample.categories.size {
+    if sample.cabins.any(cabin => cabin.category == category) { continue }
+    close(edit sample, sample.cabins.size, 0, 99)
+    sample.cabins.push(Cabin { ..sample.cabins[0], name: "Shut{category}", category })
+  }
+
+  sample
+}
+
+fn sheet_of(name: Str, header: Str, rows: [Text]) -> Sheet {
+  Sheet { name, text: "{header}\n{rows.join("\n")}" }
+}
+
+// The files that describe a lodge.
+pub fn sheets_of(given: Lodge) -> Sheets {
+  sample = with_every_category(given)
+  cabins = sheet_of("cabins.csv", "cabin,category,rank,beds", sample.cabins.map(row => {
+    (sold, layout) = (sample.categories[row.category], row.beds)
+    child_beds = layout.places - layout.adult_places
+    "{row.name},{sold.name},{sold.rank},{layout.adult_places} singles + {child_beds} child beds"
+  }))
+
+  header = "booking,party,category,arrive,depart,adults,children,contact"
+  reservations = sheet_of("reservations.csv", header, sample.bookings.map(row => {
+    "{row.reference},{sample.parties[row.party]},{sample.categories[row.category].name},"
+      + "{date_of(row.nights.first)},{date_of(row.nights.end)},"
+      + "{row.guests.adults},{row.guests.children},{row.contact}"
+  }))
+
+  closures = sheet_of("closures.csv", "cabin,first_night,last_night", sample.closures.map(row => {
+    "{sample.cabins[row.cabin].name},{date_of(row.nights.first)},{date_of(row.nights.end - 1)}"
+  }))
+
+  promises = sheet_of("promises.csv", "booking,cabin", sample.promises.map(row => {
+    "{sample.bookings[row.booking].reference},{sample.cabins[row.cabin].name}"
+  }))
+
+  Sheets { cabins, reservations, closures, promises }
 }

@@ -1,0 +1,237 @@
+// Runs generated lodges, changes their files as staff might, and runs them again. The rules about
+// the previous import are written here from the ticket's words.
+import random { Rng }
+import ./beds { Guests }
+import ./import_file
+import ./judge { is_closed, is_here, promised_to, suits }
+import ./lodge { Lodge, PreviousRow, Promise }
+import ./model { any_nights }
+import ./nights { date_of }
+import ./papers { Papers }
+import ./planner
+import ./report
+import ./samples { book, close, people, span }
+import ./sheets { Sheet }
+
+// `lodge` is as the program read it, and `edits` is the end of what it printed.
+pub data Run { lodge: Lodge, import_text: Text, papers: Papers, edits: Text }
+
+// Runs the lodge from its files, and checks every rule that holds with or without a previous
+// import.
+pub fn run(sample: Lodge, previous: Text?, max_effort: Int) -> Run {
+  var files = samples.sheets_of(sample)
+  files.previous = previous.map(text => Sheet { name: "previous", text })
+  loaded = sheets.load(files) catch e { panic("{e.problems.join("; ")}") }
+  made = planner.make_plan(loaded, max_effort)
+  (import_text, printed) = (import_file.render(loaded, made), report.render(loaded, made))
+  (calls, edits) = if previous is none { (printed[..], "") } else { last_paragraph(printed) }
+  if previous is some(text) { check_edits(text, edits, import_text) }
+  Run { lodge: loaded, import_text, papers: judge.check_run(loaded, import_text, calls), edits }
+}
+
+fn last_paragraph(text: Str) -> (Str, Str) {
+  size = (text.split_text("\n\n").last() else panic("there's always one")).size
+  (text[..text.size - size], text[text.size - size..])
+}
+
+// Each row of an import, as the list of changes would give it.
+fn lines_of(import_text: Str) -> List<Text> {
+  import_text.lines()[1..].map(line => {
+    [cabin, party, arrive, depart, adults, children, bookings] =
+      line.split(',').list() else panic("a row has seven cells")
+    count = papers.day_of(depart) - papers.day_of(arrive)
+    who = [(adults, "adult", "adults"), (children, "child", "children")]
+      .filter(((number, _, _)) => number != "0")
+      .map(((number, one, many)) => "{number} {if number == "1" { one } else { many }}")
+    "{party} {bookings} {count.with_noun("night")} from {arrive}: {who.join(" and ")} in {cabin}"
+  })
+}
+
+// Staff work down the list, and end with the new import.
+fn check_edits(previous: Str, edits: Str, import_text: Str) {
+  (before, after) = (lines_of(previous), lines_of(import_text))
+  expected = before.filter(line => not after.has(line)).map(line => "REMOVE {line}")
+    + after.filter(line => not before.has(line)).map(line => "ADD {line}")
+  expect edits.lines()[1..].map(line => line.words().list().join(" ")) == expected
+  expect edits.lines()[0]
+    == if expected.is_empty() {
+      "Nothing has changed since the previous import."
+    } else {
+      "{expected.size.with_noun("change")} to the previous import:"
+    }
+}
+
+fn any_guests(edit rng: Rng) -> Guests {
+  adults = rng.below(4)
+  people(adults, rng.below(3) + if adults == 0 { 1 } else { 0 })
+}
+
+type Event =
+  | sale
+  | headcount
+  | dates
+  | category
+  | party
+  | closure
+  | reopening
+  | refit
+  | promise
+  | withdrawal
+
+// Makes a few changes to the files, and perhaps a cancellation.
+pub fn changed(sample: Lodge, edit rng: Rng) -> Lodge {
+  var next = copy sample
+  for _ in 0..rng.below(4) {
+    (booking, cabin) = (rng.below(next.bookings.size), rng.below(next.cabins.size))
+    match Event.all[rng.below(Event.all.size)] {
+      :sale =>
+        book(edit next, rng.below(6), rng.below(2), any_nights(edit rng), any_guests(edit rng))
+      :headcount => next.bookings[booking].guests = any_guests(edit rng)
+      :dates => next.bookings[booking].nights = any_nights(edit rng)
+      :category => next.bookings[booking].category = rng.below(3)
+      :party => next.bookings[booking].party = rng.below(next.parties.size)
+      :closure => close(edit next, cabin, rng.below(2), rng.between(2, 4))
+      :reopening => _ = next.closures.pop()
+      :refit => next.cabins[cabin].beds = sample.cabins[rng.below(sample.cabins.size)].beds
+      :promise => next.promises.push_unique(Promise { booking, cabin })
+      :withdrawal => _ = next.promises.pop()
+    }
+  }
+
+  if rng.chance(0.5) {
+    cancelled = rng.below(next.bookings.size)
+    _ = next.bookings.remove(cancelled)
+    next.promises.retain(row => row.booking != cancelled)
+    for edit row in next.promises {
+      if row.booking > cancelled { row.booking -= 1 }
+    }
+  }
+
+  next
+}
+
+// An import that pays no heed to any rule, but that of one row in a cabin at a time.
+fn any_import(sample: Lodge, edit rng: Rng) -> Text {
+  var text = "cabin,party,arrive,depart,adults,children,bookings\n"
+  for cabin in sample.cabins.map(row => row.name) + ["Gone"] {
+    var day = rng.below(3) - 1
+    while day < 4 {
+      (end, guests) = (day + rng.between(1, 3), any_guests(edit rng))
+      named = List.filled_by(rng.between(1, 3), _ => "B{rng.below(sample.bookings.size + 1)}")
+      text.add("{cabin},P{rng.below(3)},{date_of(day)},{date_of(end)},")
+      text.add("{guests.adults},{guests.children},{named.join(" + ")}\n")
+      day = end + rng.below(2)
+    }
+  }
+
+  text
+}
+
+// A row that stands on some night, with those of its guests who are still booked.
+data Claim { cabin: Size, bookings: List<Size>, guests: Guests }
+
+// Rows that mix parties, or two bookings with adults, are left out.
+fn claim_of(sample: Lodge, row: PreviousRow, party: Int, night: Int) -> Claim? {
+  cabin = try row.cabin
+  bookings = row.bookings.filter(at => is_here(sample.bookings[at], night))
+  booked = bookings.map(at => sample.bookings[at])
+  guests = people(
+    min(row.guests.adults, booked.sum(own => own.guests.adults)),
+    min(row.guests.children, booked.sum(own => own.guests.children)),
+  )
+
+  is_theirs = if promised_to(sample, cabin, night) is some(owner) {
+    bookings.has(owner)
+  } else {
+    booked.all(own => suits(sample, own, cabin))
+  }
+
+  stands = row.nights.has(night)
+    and booked.all(own => own.party == party)
+    and booked.count(own => own.guests.adults > 0) == 1
+    and guests.adults > 0
+    and not is_closed(sample, cabin, night)
+    and sample.cabins[cabin].beds.can_sleep(guests)
+    and is_theirs
+  if stands { Claim { cabin, bookings, guests } } else { none }
+}
+
+// `is_as_booked` says whether a party's rows are still true to its bookings.
+fn check_beds_are_kept(again: Run, is_as_booked: fn(Size) -> Bool) {
+  (sample, rows) = (again.lodge, again.papers.rows[..])
+  previous = sample.previous else panic("there was one")
+  for party in 0..sample.parties.size {
+    for night in 0..12 {
+      claims = previous.filter_map(row => claim_of(sample, row, party, night))
+      here = sample.bookings.filter(own => own.party == party and is_here(own, night))
+      has_new_promise = any cabin in 0..sample.cabins.size {
+        promised_to(sample, cabin, night) is some(owner)
+          and sample.bookings[owner].party == party
+          and not claims.any(own => own.cabin == cabin)
+      }
+
+      if has_new_promise { continue }
+      placed = rows.filter(row => row.party == party and row.nights.has(night))
+      if here.any(own => own.guests.adults == 0) {
+        if not is_as_booked(party) { continue }
+        expect placed.sum(row => row.guests.adults) >= claims.sum(own => own.guests.adults)
+        expect placed.sum(row => row.guests.children) >= claims.sum(own => own.guests.children)
+        continue
+      }
+
+      for at, booking in sample.bookings {
+        own = claims.filter(one => one.bookings == [at])
+        if own.is_empty() { continue }
+        adults = min(own.sum(one => one.guests.adults), booking.guests.adults)
+        children = min(own.sum(one => one.guests.children), booking.guests.children)
+        leaves_children = adults == booking.guests.adults and children < booking.guests.children
+        if leaves_children or (children > 0 and own.size > adults) { continue }
+        theirs = placed.filter(row => row.bookings.has(at))
+        expect theirs.sum(row => row.guests.adults) >= adults
+        expect theirs.sum(row => row.guests.children) >= children
+      }
+    }
+  }
+}
+
+fn bookings_of(sample: Lodge, party: Str) -> List<(Text, nights.Nights, Guests)> {
+  own = sample.bookings.filter(row => sample.parties[row.party] == party)
+  own.map(row => (row.reference, row.nights, row.guests))
+}
+
+fn any_lodge(seed: Int) -> Lodge {
+  match seed % 4 {
+    0 => model.tangled_lodge(seed)
+    1 => model.busy_lodge(seed)
+    2 => model.overpromised_lodge(seed)
+    else => model.lodge_with_long_stay(seed)
+  }
+}
+
+// Returns the run after the files were changed.
+fn check_second_run(seed: Int, max_effort: Int) -> Run {
+  var rng = random.new(seed)
+  before = any_lodge(seed)
+  after = changed(before, edit rng)
+  again = run(after, run(before, none, max_effort).import_text, max_effort)
+  check_beds_are_kept(again, party => {
+    name = again.lodge.parties[party]
+    bookings_of(before, name) == bookings_of(after, name)
+  })
+
+  again
+}
+
+test "after any changes to the files, every rule is kept and so are the beds that we gave" (
+  seed: u32,
+) {
+  set_time_limit(120s)
+  _ = check_second_run(seed, each(0, 1000))
+}
+
+test "nothing in the previous import can make the new one break a rule" (seed: u32) {
+  set_time_limit(120s)
+  var rng = random.new(seed)
+  sample = any_lodge(seed)
+  check_beds_are_kept(run(sample, any_import(sample, edit rng), each(0, 1000)), _ => false)
+}
