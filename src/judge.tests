@@ -1,7 +1,7 @@
 // Judges a run by its import and its printed report alone, a night at a time. It is written from
 // the rules in NOTES.md, and calls nothing of the planner's or the audit's.
 import ./beds { Guests }
-import ./lodge { Booking, Lodge }
+import ./lodge { Booking, Lodge, Promise }
 import ./nights { Nights }
 import ./papers { Imported, Move, Papers, Refusal, Upgrade }
 
@@ -182,7 +182,17 @@ fn check_promised_beds_are_used(sample: Lodge, run: Papers, party: Size, night: 
       .filter(row => promised_to(sample, row.cabin, night) is some(owner) and family.has(owner))
     layouts = rows.map(row => sample.cabins[row.cabin].beds)
     everyone = family.sum(at => sample.bookings[at].guests.total())
-    if sample.bookings[host].guests.adults <= layouts.sum(layout => layout.adult_places)
+
+    // A cabin that was promised to children has one of them, who may take an adult's bed.
+    adult_places = rows.sum(row => {
+      layout = sample.cabins[row.cabin].beds
+      children = family.count(
+        at => at != host and sample.promises.has(Promise { booking: at, cabin: row.cabin })
+      )
+      min(layout.adult_places, layout.places - children)
+    })
+
+    if sample.bookings[host].guests.adults <= adult_places
         and everyone <= layouts.sum(layout => layout.places) {
       expect rows.sum(row => row.guests.total()) == everyone
     }

@@ -455,3 +455,7 @@ test "every rule is kept when a party has more promises than it can use" (seed: 
   set_time_limit(120s)
   _ = judged(overpromised_lodge(seed), 500)
 }
+
+test "a child who was promised a cabin has a bed there, though an adult then goes without" {
+  _ = judged(overpromised_lodge(2446), 500)
+}
