@@ -173,7 +173,13 @@ fn check_beds_are_kept(again: Run, is_as_booked: fn(Size) -> Bool) {
       if has_new_promise { continue }
       placed = rows.filter(row => row.party == party and row.nights.has(night))
       if here.any(own => own.guests.adults == 0) {
-        if not is_as_booked(party) { continue }
+        // A promise to children alone also decides which booking's adult joins them.
+        picks_a_host = here.count(own => own.guests.adults > 0) > 1 and claims.any(own => {
+          promised_to(sample, own.cabin, night) is some(owner)
+            and sample.bookings[owner].guests.adults == 0
+        })
+
+        if picks_a_host or not is_as_booked(party) { continue }
         expect placed.sum(row => row.guests.adults) >= claims.sum(own => own.guests.adults)
         expect placed.sum(row => row.guests.children) >= claims.sum(own => own.guests.children)
         continue
@@ -199,7 +205,7 @@ fn bookings_of(sample: Lodge, party: Str) -> List<(Text, nights.Nights, Guests)>
   own.map(row => (row.reference, row.nights, row.guests))
 }
 
-fn any_lodge(seed: Int) -> Lodge {
+pub fn any_lodge(seed: Int) -> Lodge {
   match seed % 4 {
     0 => model.tangled_lodge(seed)
     1 => model.busy_lodge(seed)
@@ -209,7 +215,7 @@ fn any_lodge(seed: Int) -> Lodge {
 }
 
 // Returns the run after the files were changed.
-fn check_second_run(seed: Int, max_effort: Int) -> Run {
+pub fn check_second_run(seed: Int, max_effort: Int) -> Run {
   var rng = random.new(seed)
   before = any_lodge(seed)
   after = changed(before, edit rng)
@@ -234,4 +240,27 @@ test "nothing in the previous import can make the new one break a rule" (seed: u
   var rng = random.new(seed)
   sample = any_lodge(seed)
   check_beds_are_kept(run(sample, any_import(sample, edit rng), each(0, 1000)), _ => false)
+}
+
+fn check_own_import(first: Run, max_effort: Int) {
+  again = run(first.lodge, first.import_text, max_effort)
+  expect again.import_text == first.import_text
+  expect again.papers.summary[1] == first.papers.summary[1]
+    or again.papers.moves.size < first.papers.moves.size
+}
+
+test "a run on its own import changes nothing" (seed: u32) {
+  set_time_limit(120s)
+  effort = each(0, 1000)
+  check_own_import(run(any_lodge(seed), none, effort), effort)
+}
+
+test "nor does a run on the import of a second run" (seed: u32) {
+  set_time_limit(120s)
+  effort = each(0, 1000)
+  check_own_import(check_second_run(seed, effort), effort)
+}
+
+test "a row is one row though the order of its children's bookings changes along it" {
+  check_own_import(run(any_lodge(3343), none, 500), 500)
 }

@@ -34,11 +34,12 @@ pub fn by_stay(season: Season, previous: [PreviousRow]) -> List<List<Tenancy>> {
     for period in periods.first..periods.end {
       company = company_of(season, row, period) else continue
       edit own = found[homes[company.bookings[0]].0]
+      strands = company.bookings.map(booking => homes[booking].1)
       next = Tenancy {
         cabin,
         periods: Periods { first: period, end: period + 1 },
         guests: company.guests,
-        strands: company.bookings.map(booking => homes[booking].1),
+        strands: strands[..1] + strands[1..].sorted(),
         stands: company.stands,
       }
 
