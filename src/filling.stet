@@ -4,6 +4,7 @@
 import ./calendar { Periods }
 import ./chart { Chart }
 import ./dividing { Share }
+import ./history
 import ./lodge { Booking, Closure, Lodge, PreviousRow, Promise }
 import ./owing { Shortfall }
 import ./packing { Demand }
@@ -38,13 +39,56 @@ pub fn fill(season: Season, edit chart: Chart, period: Size, max_effort: Int) {
     season.stays_in(period).all(stay => season.stays[stay].leg_in(period).lone_children() == 0)
   verdict = packing.solve(season.lodge.cabins, open, demands, shortfall_in(season, chart, period))
   allotments = match verdict {
-    :better(picks) if is_exact =>
+    :better(picks) if is_exact => {
+      if is_left_as_it_was(season, chart, period, max_effort) { return }
       picks.map(pick => Allotment { booking: bookings[pick.demand], cabin: pick.cabin })
+    }
     :no_better => return
     else => planned_alone(season, period, max_effort) else return
   }
 
-  adopt(season, edit chart, period, least_changed(season, chart, period, open, allotments))
+  adopt(season, edit chart, period, allotments)
+}
+
+// Returns false only if it's certain that no plan could house more.
+pub fn may_house_more(season: Season, chart: Chart, period: Size) -> Bool {
+  (shortfall, open) = (shortfall_in(season, chart, period), open_cabins(season, period))
+  shortfall.unplaced > 0
+    and packing.solve(season.lodge.cabins, open, demands_in(season, period).0, shortfall)
+      is not :no_better
+}
+
+// Whether a period is just as the previous import had it, and is as full as a first run is sure to
+// make it. Such a period isn't searched. It may be that first run's own, and any bed that the first
+// run missed would then be a change with no cause.
+pub fn is_left_as_it_was(season: Season, chart: Chart, period: Size, max_effort: Int) -> Bool {
+  if not is_unchanged(season, chart, period) { return false }
+  (alone, _) = cut_down(season, period, none)
+  shortfall_in(season, chart, period).unplaced
+    <= shortfall_in(alone, search.arrange(alone, max_effort), 0).unplaced
+}
+
+fn is_unchanged(season: Season, chart: Chart, period: Size) -> Bool {
+  previous = season.lodge.previous else return false
+  history.are_alike(season, rows_in(season, period, previous), rows_on(season, chart, period))
+}
+
+// Does to a period what a run on this chart's own import would, so that such a run finds nothing
+// left to do. Returns whether that houses more.
+pub fn forestall(season: Season, edit chart: Chart, period: Size, max_effort: Int) -> Bool {
+  if not may_house_more(season, chart, period) or is_unchanged(season, chart, period) {
+    return false
+  }
+
+  before = shortfall_in(season, chart, period)
+  (alone, here) = cut_down(season, period, rows_on(season, chart, period))
+  adopt(
+    season,
+    edit chart,
+    period,
+    allotments_of(alone, search.revise_once(alone, max_effort), here),
+  )
+  shortfall_in(season, chart, period) < before
 }
 
 // A demand for each booking, and which booking that is. But a party with children who were booked
@@ -65,15 +109,30 @@ fn demands_in(season: Season, period: Size) -> (List<Demand>, List<Size>) {
 }
 
 // Searches the lodge as it would be if its files were cut down to this period, for when there's no
-// exact answer. Returns none if that is all they have.
+// exact answer. If that is all they have, it's searched without its previous import, if it has one.
 fn planned_alone(season: Season, period: Size, max_effort: Int) -> List<Allotment>? {
-  if season.calendar.period_count() == 1 { return none }
+  is_all = season.calendar.period_count() == 1
+  if is_all and season.lodge.previous is none { return none }
+  previous = if is_all {
+    none
+  } else {
+    season.lodge.previous.map(rows => rows_in(season, period, rows))
+  }
+
+  (alone, here) = cut_down(season, period, previous)
+  allotments_of(alone, search.arrange(alone, max_effort), here)
+}
+
+// Also returns which of the whole lodge's bookings each of the new season's is.
+fn cut_down(season: Season, period: Size, previous: List<PreviousRow>?) -> (Season, List<Size>) {
   (whole, nights) = (season.lodge, season.calendar.nights_in(period))
   here = List
     .filled_by(whole.bookings.size, at => Size(at))
     .filter(at => whole.bookings[at].nights.overlaps(nights))
   alone = Season(Lodge {
-    ..whole,
+    categories: whole.categories,
+    cabins: whole.cabins,
+    parties: whole.parties,
     bookings: here.map(at => Booking { ..whole.bookings[at], nights }),
     closures: whole.closures
       .filter(row => row.nights.overlaps(nights))
@@ -82,18 +141,43 @@ fn planned_alone(season: Season, period: Size, max_effort: Int) -> List<Allotmen
       ..row,
       booking: try here.find(row.booking),
     }),
-    previous: whole.previous.map(rows => {
-      rows.filter(row => row.nights.overlaps(nights)).map(row => PreviousRow {
-        ..row,
-        nights,
-        bookings: row.bookings.filter_map(booking => here.find(booking)),
-      })
-    }),
+    previous: previous.map(rows => rows.map(row => PreviousRow {
+      ..row,
+      bookings: row.bookings.filter_map(booking => here.find(booking)),
+    })),
   })
 
-  chart = search.arrange(alone, max_effort)
+  (alone, here)
+}
+
+fn allotments_of(alone: Season, chart: Chart, here: [Size]) -> List<Allotment> {
   open_cabins(alone, 0)
     .filter_map(cabin => Allotment { booking: here[try host_of(alone, chart, 0, cabin)], cabin })
+}
+
+// The previous import, cut down to one period.
+fn rows_in(season: Season, period: Size, previous: [PreviousRow]) -> List<PreviousRow> {
+  nights = season.calendar.nights_in(period)
+  previous.filter(row => row.nights.overlaps(nights)).map(row => PreviousRow { ..row, nights })
+}
+
+// The chart's own import, cut down to one period.
+fn rows_on(season: Season, chart: Chart, period: Size) -> List<PreviousRow> {
+  var rows = List<PreviousRow>()
+  for stay in season.stays_in(period) {
+    leg = season.stays[stay].leg_in(period)
+    for shares in chart.shares(season, stay, period).chunks_by(share => share.cabin) {
+      rows.push(PreviousRow {
+        cabin: shares[0].cabin,
+        party: season.stays[stay].party,
+        nights: season.calendar.nights_in(period),
+        guests: dividing.headcount(shares),
+        bookings: shares.map(share => leg.group_of(share.strand).booking),
+      })
+    }
+  }
+
+  rows
 }
 
 fn open_cabins(season: Season, period: Size) -> List<Size> {
@@ -107,11 +191,10 @@ fn least_changed(
   season: Season,
   chart: Chart,
   period: Size,
-  open: [Size],
   allotments: [Allotment],
 ) -> List<Allotment> {
   cabins = season.lodge.cabins[..]
-  var free = copy open, waiting = copy allotments, given = List<Allotment>()
+  var free = open_cabins(season, period), waiting = copy allotments, given = List<Allotment>()
   precedents: [Size?; 3] = [period, max(period - 1, 0), none]
   for precedent in precedents {
     waiting.retain(wanted => {
@@ -137,8 +220,10 @@ fn host_of(season: Season, chart: Chart, period: Size, cabin: Size) -> Size? {
   season.stays[stay].leg_in(period).group_of(hosts.strand).booking
 }
 
-// Gives everyone their promised cabins and these, if that houses more than the chart does.
-fn adopt(season: Season, edit chart: Chart, period: Size, allotments: [Allotment]) {
+// Gives everyone their promised cabins and ones like these, if that houses more than the chart
+// does.
+fn adopt(season: Season, edit chart: Chart, period: Size, wanted: [Allotment]) {
+  allotments = least_changed(season, chart, period, wanted)
   present = season.stays_in(period)
   legs = present.map(stay => {
     home = season.household(stay, period - season.stays[stay].start)

@@ -2,9 +2,8 @@
 // been told of, and how it could be housed with the least change.
 import ./beds { Guests }
 import ./dividing { Share }
-import ./lodge { PreviousRow }
+import ./lodge { Labels, PreviousRow }
 import ./moves
-import ./nights { Day }
 import ./owing { Owed }
 import ./plan { Placement, bookings_of }
 import ./rooming
@@ -32,45 +31,36 @@ pub fn recall(season: Season, previous: [PreviousRow]) -> List<Past> {
   own = tenancies.by_stay(season, previous)
   var pasts = List.filled_by(own.size, stay => past_of(season, stay, own[stay]))
 
-  var had = List.filled(season.lodge.parties.size, List<Outline>()), kept = copy had
+  var had = List.filled(season.lodge.parties.size, List<PreviousRow>()), kept = copy had
   for row in previous {
-    if row.party is some(party) { had[party].push(outline_of(season, row)) }
+    if row.party is some(party) { had[party].push(row) }
   }
 
   for at, past in pasts {
     for row in rows.placements(season, at, past.legs.map(leg => leg.kept)) {
-      kept[row.party].push(outline_of(season, as_previous(row)))
+      kept[row.party].push(PreviousRow {
+        cabin: row.cabin,
+        party: row.party,
+        nights: row.nights,
+        guests: row.guests,
+        bookings: bookings_of(row.parts),
+      })
     }
   }
 
-  differs = List.filled_by(had.size, party => Set.of(had[party]) != Set.of(kept[party]))
-  for at, stay in season.stays { pasts[at].must_change = differs[stay.party] }
+  is_kept = List.filled_by(had.size, party => are_alike(season, had[party], kept[party]))
+  for at, stay in season.stays { pasts[at].must_change = not is_kept[stay.party] }
   pasts
 }
 
-pub fn as_previous(row: Placement) -> PreviousRow {
-  PreviousRow {
-    cabin: row.cabin,
-    party: row.party,
-    nights: row.nights,
-    guests: row.guests,
-    bookings: bookings_of(row.parts),
-  }
+// Whether these are the same rows, however they are written or ordered.
+pub fn are_alike(season: Season, one: [PreviousRow], other: [PreviousRow]) -> Bool {
+  Set.of(one.map(row => plain(season, row))) == Set.of(other.map(row => plain(season, row)))
 }
 
-// A row, without regard to how it is written.
-pub data Outline { cabin: Size?, first: Day, end: Day, guests: Guests, bookings: List<Size> }
-
-pub fn outline_of(season: Season, row: PreviousRow) -> Outline {
-  Outline {
-    cabin: row.cabin,
-    first: row.nights.first,
-    end: row.nights.end,
-    guests: row.guests,
-    bookings: row.bookings
-      .filter(at => season.lodge.bookings[at].nights.overlaps(row.nights))
-      .sorted(),
-  }
+fn plain(season: Season, row: PreviousRow) -> PreviousRow {
+  bookings = row.bookings.filter(at => season.lodge.bookings[at].nights.overlaps(row.nights))
+  PreviousRow { ..row, bookings: bookings.sorted(), labels: Labels {} }
 }
 
 fn past_of(season: Season, at: Size, own: [Tenancy]) -> Past {

@@ -82,14 +82,25 @@ test "every rule is kept even when the search runs out of effort" (seed: u32) {
 }
 
 // Tries every way to fill the cabins from `cabin` on, where `left` has each booking's guests who
-// are still without a bed. Returns the fewest who can remain so.
-fn fewest_unplaced(sample: Lodge, night: Int, cabin: Int, left: [Guests]) -> Int? {
+// are still without a bed. Returns the fewest who can remain so, if each booking in `owed` has
+// beds for at least those guests.
+pub fn fewest_unplaced(
+  sample: Lodge,
+  night: Int,
+  cabin: Int,
+  left: [Guests],
+  owed: [(Size, Guests)] = [],
+) -> Int? {
   if cabin == sample.cabins.size {
+    for (at, guests) in owed {
+      if sample.bookings[at].guests.without(left[at]).common(guests) != guests { return none }
+    }
+
     if leaves_children_alone(sample, night, left) { return none }
     return left.sum(guests => guests.adults + guests.children)
   }
 
-  var fewest = fewest_unplaced(sample, night, cabin + 1, left)
+  var fewest = fewest_unplaced(sample, night, cabin + 1, left, owed)
   if is_closed(sample, cabin, night) { return fewest }
   layout = sample.cabins[cabin].beds
   for at, guests in left {
@@ -99,7 +110,7 @@ fn fewest_unplaced(sample: Lodge, night: Int, cabin: Int, left: [Guests]) -> Int
         var rest = copy left
         rest[at] = people(guests.adults - adults, guests.children - children)
         for way in with_lone_children(sample, at, cabin, layout.places - adults - children, rest) {
-          if fewest_unplaced(sample, night, cabin + 1, way) is some(count) {
+          if fewest_unplaced(sample, night, cabin + 1, way, owed) is some(count) {
             fewest = min(count, fewest else count)
           }
         }
@@ -153,11 +164,11 @@ fn leaves_children_alone(sample: Lodge, night: Int, left: [Guests]) -> Bool {
   }
 }
 
-fn guests_on(sample: Lodge, night: Int) -> List<Guests> {
+pub fn guests_on(sample: Lodge, night: Int) -> List<Guests> {
   sample.bookings.map(booking => if is_here(booking, night) { booking.guests } else { people(0) })
 }
 
-fn crowded_lodge(seed: Int) -> Lodge {
+pub fn crowded_lodge(seed: Int) -> Lodge {
   var rng = random.new(seed)
   var sample = any_lodge(edit rng, 4, layouts)
   for party in 0..4 {
@@ -174,7 +185,7 @@ fn crowded_lodge(seed: Int) -> Lodge {
 }
 
 // One party has two bookings with adults and one or two for children alone, and there's a couple.
-fn lodge_with_lone_children(seed: Int) -> Lodge {
+pub fn lodge_with_lone_children(seed: Int) -> Lodge {
   var rng = random.new(seed)
   var sample = any_lodge(edit rng, 4, layouts)
   for at in 0..rng.between(3, 4) {
@@ -267,7 +278,7 @@ pub fn lodge_with_long_stay(seed: Int) -> Lodge {
 }
 
 // What is left of the files when they are cut down to one night.
-fn cut_down(sample: Lodge, night: Int) -> Lodge {
+pub fn cut_down(sample: Lodge, night: Int) -> Lodge {
   var alone = Lodge { ..sample, bookings: [], closures: [], promises: [] }
   var positions = Map<Size, Size>()
   for at, booking in sample.bookings {
@@ -291,7 +302,7 @@ fn cut_down(sample: Lodge, night: Int) -> Lodge {
   alone
 }
 
-fn unplaced_on(run: Papers, night: Int) -> Int {
+pub fn unplaced_on(run: Papers, night: Int) -> Int {
   run.refusals.filter(row => row.nights.has(night)).sum(row => row.guests.total())
 }
 

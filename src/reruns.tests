@@ -264,3 +264,72 @@ test "nor does a run on the import of a second run" (seed: u32) {
 test "a row is one row though the order of its children's bookings changes along it" {
   check_own_import(run(any_lodge(3343), none, 500), 500)
 }
+
+// A booking is cancelled, another is sold and a cabin may close. No headcount changes.
+fn resold(sample: Lodge, edit rng: Rng) -> Lodge {
+  var next = copy sample
+  book(edit next, 5, rng.below(2), any_nights(edit rng), people(rng.between(1, 3), rng.below(3)))
+  _ = next.bookings.remove(rng.below(next.bookings.size))
+  if rng.chance(0.5) {
+    close(edit next, rng.below(4), rng.below(2), rng.between(2, 4))
+  }
+
+  next
+}
+
+fn run_resold(before: Lodge, seed: Int) -> Run {
+  var rng = random.new(seed + 1)
+  run(resold(before, edit rng), run(before, none, Int.max_value()).import_text, Int.max_value())
+}
+
+test "no plan that keeps the beds that we gave could leave fewer guests unplaced" (seed: u32) {
+  set_time_limit(120s)
+  again = run_resold(model.crowded_lodge(seed), seed)
+  (sample, previous) = (again.lodge, again.lodge.previous else [])
+  for night in 0..4 {
+    owed = List.filled_by(sample.bookings.size, at => {
+      claims = previous.filter_map(row => claim_of(sample, row, sample.bookings[at].party, night))
+      (
+        Size(at),
+        people(claims.sum(own => own.guests.adults), claims.sum(own => own.guests.children)),
+      )
+    })
+
+    expect model.fewest_unplaced(sample, night, 0, model.guests_on(sample, night), owed)
+      == model.unplaced_on(again.papers, night)
+  }
+}
+
+test "a party with children booked alone is only left out again if not all can fit" (seed: u32) {
+  set_time_limit(120s)
+  again = run_resold(model.lodge_with_lone_children(seed), seed)
+  for night in 0..4 {
+    fewest = model.fewest_unplaced(again.lodge, night, 0, model.guests_on(again.lodge, night))
+    expect (fewest == 0) == (model.unplaced_on(again.papers, night) == 0)
+  }
+}
+
+fn import_cut_down(rows: [PreviousRow], night: Int) -> Text {
+  lines = rows.filter(row => row.nights.has(night)).map(row => {
+    "{row.labels.cabin},{row.labels.party},{date_of(night)},{date_of(night + 1)},"
+      + "{row.guests.adults},{row.guests.children},{row.labels.bookings}\n"
+  })
+
+  "cabin,party,arrive,depart,adults,children,bookings\n{lines.join("")}"
+}
+
+pub fn check_against_nights_alone(seed: Int, max_effort: Int) {
+  whole = check_second_run(seed, max_effort)
+  for night in 0..12 {
+    left_out = model.unplaced_on(whole.papers, night)
+    if left_out == 0 { continue }
+    previous = import_cut_down(whole.lodge.previous else [], night)
+    alone = run(model.cut_down(whole.lodge, night), previous, max_effort)
+    expect left_out <= model.unplaced_on(alone.papers, night)
+  }
+}
+
+test "each night houses as many as when it's run alone with its previous rows" (seed: u32) {
+  set_time_limit(120s)
+  check_against_nights_alone(seed, each(0, 1000))
+}

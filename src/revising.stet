@@ -28,21 +28,63 @@ const revision_patch_tastes: List<Taste> = [
 
 fn revise(season: Season, max_effort: Int) -> Chart {
   var search = Search(season, max_effort)
-  for stay, past in season.pasts {
-    search.chart.put(season, stay, Lodging(season, stay, past.legs.map(leg => leg.kept)))
+  search.revise()
+  while search.forestall_all() {
+    while search.mend_all() {}
   }
 
-  for stay in 0..season.stays.size { search.take_in(stay) }
-  search.soothe()
-  if search.fill_nights() { search.soothe() }
+  take search.chart
+}
+
+// This may leave a bed that a run on its own import would find.
+pub fn revise_once(season: Season, max_effort: Int) -> Chart {
+  var search = Search(season, max_effort)
+  search.revise()
+  take search.chart
+}
+
+fn Search.revise(edit self) {
+  for stay, past in @season.pasts {
+    @chart.put(@season, stay, Lodging(@season, stay, past.legs.map(leg => leg.kept)))
+  }
+
+  for stay in 0..@season.stays.size { @take_in(stay) }
+  @soothe()
+  if @season.calendar.period_count() == 1 {
+    @search_only_night()
+  } else if @fill_nights() {
+    @soothe()
+  }
 
   // From here on nothing goes back to how it was, since that could bring back a needless move.
-  if search.mend_all() {
-    for stay in 0..season.stays.size { search.settle_mended(stay) }
+  if @mend_all() {
+    for stay in 0..@season.stays.size { @settle_mended(stay) }
   }
 
-  while search.mend_all() or search.fill_nights() {}
-  take search.chart
+  while @mend_all() or @fill_nights() {}
+}
+
+// A longer season relies on this for any night that can't be solved exactly.
+fn Search.search_only_night(edit self) {
+  @allowances[0] = filling.shortfall_in(@season, @chart, 0)
+  if not filling.may_house_more(@season, @chart, 0) { return }
+  if filling.is_left_as_it_was(@season, @chart, 0, @max_effort) { return }
+  filling.fill(@season, edit @chart, 0, @max_effort)
+  if filling.may_house_more(@season, @chart, 0) {
+    @improve(:beds, effort_for(@season, @max_effort) / draft_share)
+  }
+
+  @soothe()
+}
+
+// Returns whether any night could house more.
+fn Search.forestall_all(edit self) -> Bool {
+  var has_improved = false
+  for period in 0..@season.calendar.period_count() {
+    if filling.forestall(@season, edit @chart, period, @max_effort) { has_improved = true }
+  }
+
+  has_improved
 }
 
 fn Search.is_revising(self) -> Bool { @season.lodge.previous is not none }

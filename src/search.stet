@@ -164,7 +164,7 @@ fn Search.fill_nights(edit self) -> Bool {
 }
 
 // Finding beds makes moves as it goes, so those get a turn of their own afterward.
-type Aim = everything | moves | tangles | changes
+type Aim = everything | moves | tangles | changes | beds
 
 fn Search.improve(edit self, aim: Aim, effort: Int) {
   @tries = List.filled(@season.stays.size, 0)
@@ -188,6 +188,7 @@ fn Search.tries_deserved(self, stay: Size, aim: Aim) -> Int {
   if @chart.lodgings[stay].move_count > 0 { return tries_if_upset }
   if aim is :moves { return 0 }
   if cost.unplaced_nights > ideal.unplaced_nights { return tries_if_upset }
+  if aim is :beds { return 0 }
   if cost > ideal or cost.upgrade_nights > 0 { tries_if_upgraded } else { 0 }
 }
 
