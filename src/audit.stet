@@ -5,6 +5,7 @@ import ./headcount
 import ./lodge { Booking, Lodge, Promise }
 import ./move_audit
 import ./plan { Placement, Plan }
+import ./previous_audit
 import ./promise_audit
 import ./rules
 import ./vacancy_audit
@@ -23,6 +24,7 @@ pub fn passes(lodge: Lodge, plan: Plan) -> Bool {
     and vacancy_audit.passes(lodge, plan)
     and vacancy_audit.reasons_are_true(lodge, plan)
     and move_audit.passes(lodge, plan)
+    and previous_audit.passes(lodge, plan)
 }
 
 fn cabins_are_private(plan: Plan) -> Bool {

@@ -157,7 +157,7 @@ fn File.explains_part(self, lodge: Lodge, cabin: Size, part: Part, age: Age) -> 
       + moved.sum(change => count(change.guests, age))
 }
 
-fn count_of(parts: [Part], booking: Size, night: Int, age: Age) -> Int {
+pub fn count_of(parts: [Part], booking: Size, night: Int, age: Age) -> Int {
   claim result == rules.heads_of(parts, booking, night, age)
 
   parts.sum(part => if part.booking == booking {

@@ -1,7 +1,7 @@
 // What makes a plan safe to import. These are definitions for proofs, and never run: the audit is
 // proved to accept only plans that meet them.
 import ./beds { Guests }
-import ./lodge { Booking, Lodge, Promise }
+import ./lodge { Booking, Lodge, PreviousRow, Promise }
 import ./nights { Nights }
 import ./plan { BrokenPromise, CabinChange, Part, Placement, Plan, Unplaced }
 
@@ -22,6 +22,7 @@ pub spec fn is_safe(lodge: Lodge, plan: Plan) -> Bool {
     and held_cabins_are_as_reported(lodge, plan)
     and every_move_is_listed(lodge, plan)
     and every_listed_move_happens(plan)
+    and given_beds_are_kept(lodge, plan)
 }
 
 // This covers two rows of one party too, so a cabin's guests on a night are those of a single row.
@@ -527,5 +528,76 @@ pub spec fn happens(rows: [Placement], change: CabinChange) -> Bool {
 pub spec fn every_listed_move_happens(plan: Plan) -> Bool {
   every change in plan.changes {
     happens(plan.placements.filter(row => row.party == change.party), change)
+  }
+}
+
+// The row's cabin would still do on this night for those of its guests who are still booked.
+pub spec fn stands(lodge: Lodge, row: PreviousRow, at: Int, night: Int) -> Bool {
+  booking = lodge.bookings.get(at) else return false
+  cabin = row.cabin else return false
+  offered = lodge.cabins.get(cabin) else return false
+  adults = min(row.guests.adults, booking.guests.adults)
+  children = min(row.guests.children, booking.guests.children)
+  1 <= adults <= offered.beds.adult_places
+    and adults + children <= offered.beds.places
+    and not is_closed(lodge, cabin, night)
+    and if is_spoken_for(lodge, cabin, night) {
+      is_promised_first(lodge, at, cabin, night)
+    } else {
+      suits(lodge, at, cabin)
+    }
+}
+
+// It's unclear whose guests a row has if it names another booking of that night.
+pub spec fn is_shared(lodge: Lodge, row: PreviousRow, at: Int, night: Int) -> Bool {
+  any other in row.bookings {
+    other != at and lodge.bookings.get(other) is some(sold) and sold.nights.has(night)
+  }
+}
+
+// The booking has beds for the guests of its standing rows, unless it was promised some other cabin
+// or its party's children may need the adults elsewhere. `rows` are the previous ones that name it,
+// and `placed` are its parts that have beds.
+pub spec fn keeps_its_beds(
+  lodge: Lodge,
+  rows: [PreviousRow],
+  placed: [Part],
+  at: Int,
+  night: Int,
+) -> Bool {
+  booking = lodge.bookings.get(at) else return false
+  standing = rows.filter(row => row.nights.has(night) and stands(lodge, row, at, night))
+  adults = min(standing.sum(row => row.guests.adults), booking.guests.adults)
+  children = min(standing.sum(row => row.guests.children), booking.guests.children)
+  (heads_of(placed, at, night, :adult) >= adults
+      and heads_of(placed, at, night, :child) >= children)
+    or (adults == booking.guests.adults and children < booking.guests.children)
+    or (children > 0 and standing.size > adults)
+    or has_lone_children(lodge, booking.party, night)
+    or (any row in rows { row.nights.has(night) and is_shared(lodge, row, at, night) })
+    or any promise in lodge.promises {
+      promise.booking == at and not standing.any(row => row.cabin == promise.cabin)
+    }
+}
+
+pub spec fn is_rightly_left_out(
+  lodge: Lodge,
+  previous: [PreviousRow],
+  housed: [Part],
+  part: Part,
+) -> Bool {
+  rows = previous.filter(row => row.bookings.has(part.booking))
+  placed = housed.filter(own => own.booking == part.booking)
+  every night in part.nights.first..part.nights.end {
+    keeps_its_beds(lodge, rows, placed, part.booking, night)
+  }
+}
+
+// Every guest is counted, so only a booking with some unplaced can have lost a bed.
+pub spec fn given_beds_are_kept(lodge: Lodge, plan: Plan) -> Bool {
+  previous = lodge.previous else return true
+  housed = plan.placements.flat_map(row => row.parts)
+  every row in plan.unplaced {
+    every part in row.parts { is_rightly_left_out(lodge, previous, housed, part) }
   }
 }
