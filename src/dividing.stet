@@ -134,25 +134,29 @@ pub fn guests_in(shares: [Share], cabin: Size) -> Guests {
 }
 
 // Spreads the guests who can be housed over the chosen cabins. They stay where they were on the
-// night before as far as they can, and are otherwise spread evenly.
+// night before as far as they can, and are otherwise spread evenly. With `fills_new`, the rest go
+// first to cabins that had nobody, which leaves the others' rows as they were.
 pub fn divide(
   cabins: [Cabin],
   guests: Guests,
   chosen: [Size],
   before: [Share],
   owed: Owed = Owed {},
+  fills_new: Bool = false,
 ) -> List<Share> {
   housed = housed_in(cabins, guests, chosen, owed) else panic("the chosen cabins can be filled")
   var shares = chosen.sorted().map(cabin => Share { cabin, guests: Guests { adults: 1 } })
   for _ in shares.size..housed.adults {
-    edit share = shares.min_by(share => adult_order(cabins, share, guests_in(before, share.cabin)))
-      else panic("guests are only housed if there's a cabin")
+    edit share = shares.min_by(
+      share => adult_order(cabins, share, guests_in(before, share.cabin), fills_new)
+    ) else panic("guests are only housed if there's a cabin")
     share.guests.adults += 1
   }
 
   for _ in 0..housed.children {
-    edit share = shares.min_by(share => child_order(cabins, share, guests_in(before, share.cabin)))
-      else panic("guests are only housed if there's a cabin")
+    edit share = shares.min_by(
+      share => child_order(cabins, share, guests_in(before, share.cabin), fills_new)
+    ) else panic("guests are only housed if there's a cabin")
     share.guests.children += 1
   }
 
@@ -160,14 +164,29 @@ pub fn divide(
 }
 
 // The next adult goes to the cabin for which this is least.
-fn adult_order(cabins: [Cabin], share: Share, before: Guests) -> (Bool, Bool, Bool, Size) {
+fn adult_order(
+  cabins: [Cabin],
+  share: Share,
+  before: Guests,
+  fills_new: Bool,
+) -> (Bool, Bool, Bool, Bool, Size) {
   (layout, adults) = (cabins[share.cabin].beds, share.guests.adults)
   is_full = adults == layout.adult_places
   displaces_child = adults + before.children >= layout.places
-  (is_full, adults >= before.adults, displaces_child, adults)
+  (is_full, adults >= before.adults, displaces_child, fills_new and before.total() > 0, adults)
 }
 
-fn child_order(cabins: [Cabin], share: Share, before: Guests) -> (Bool, Bool, Size) {
+fn child_order(
+  cabins: [Cabin],
+  share: Share,
+  before: Guests,
+  fills_new: Bool,
+) -> (Bool, Bool, Bool, Size) {
   is_full = share.guests.total() == cabins[share.cabin].beds.places
-  (is_full, share.guests.children >= before.children, share.guests.total())
+  (
+    is_full,
+    share.guests.children >= before.children,
+    fills_new and before.total() > 0,
+    share.guests.total(),
+  )
 }

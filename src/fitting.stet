@@ -219,7 +219,14 @@ fn has_cabin(shares: [Share], cabin: Size) -> Bool { shares.any(share => share.c
 fn Fitter.divide(self, slot: Slot, chosen: [Size], before: [Share]) -> List<Share> {
   group = @group(slot)
   pattern = if before.is_empty() { @usual_shares(slot.leg) } else { before }
-  var shares = dividing.divide(@season.lodge.cabins, group.guests, chosen, pattern, group.owed)
+  var shares = dividing.divide(
+    @season.lodge.cabins,
+    group.guests,
+    chosen,
+    pattern,
+    group.owed,
+    fills_new: @season.lodge.previous is not none,
+  )
   for edit share in shares { share.strand = group.strand }
   shares
 }
