@@ -111,7 +111,7 @@ pub fn changed(sample: Lodge, edit rng: Rng) -> Lodge {
 }
 
 // An import that pays no heed to any rule, but that of one row in a cabin at a time.
-fn any_import(sample: Lodge, edit rng: Rng) -> Text {
+pub fn any_import(sample: Lodge, edit rng: Rng) -> Text {
   var text = "cabin,party,arrive,depart,adults,children,bookings\n"
   for cabin in sample.cabins.map(row => row.name) + ["Gone"] {
     var day = rng.below(3) - 1
@@ -157,7 +157,7 @@ fn claim_of(sample: Lodge, row: PreviousRow, party: Int, night: Int) -> Claim? {
 }
 
 // `is_as_booked` says whether a party's rows are still true to its bookings.
-fn check_beds_are_kept(again: Run, is_as_booked: fn(Size) -> Bool) {
+pub fn check_beds_are_kept(again: Run, is_as_booked: fn(Size) -> Bool) {
   (sample, rows) = (again.lodge, again.papers.rows[..])
   previous = sample.previous else panic("there was one")
   for party in 0..sample.parties.size {
@@ -239,10 +239,13 @@ test "nothing in the previous import can make the new one break a rule" (seed: u
   set_time_limit(120s)
   var rng = random.new(seed)
   sample = any_lodge(seed)
-  check_beds_are_kept(run(sample, any_import(sample, edit rng), each(0, 1000)), _ => false)
+  effort = each(0, 1000)
+  again = run(sample, any_import(sample, edit rng), effort)
+  check_beds_are_kept(again, _ => false)
+  check_own_import(again, effort)
 }
 
-fn check_own_import(first: Run, max_effort: Int) {
+pub fn check_own_import(first: Run, max_effort: Int) {
   again = run(first.lodge, first.import_text, max_effort)
   expect again.import_text == first.import_text
   expect again.papers.summary[1] == first.papers.summary[1]
@@ -332,4 +335,10 @@ pub fn check_against_nights_alone(seed: Int, max_effort: Int) {
 test "each night houses as many as when it's run alone with its previous rows" (seed: u32) {
   set_time_limit(120s)
   check_against_nights_alone(seed, each(0, 1000))
+}
+
+test "a guess at whose children a row has doesn't show a move that could be spared" {
+  var rng = random.new(718)
+  sample = any_lodge(718)
+  check_own_import(run(sample, any_import(sample, edit rng), 300), 300)
 }

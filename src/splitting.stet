@@ -16,9 +16,19 @@ const start_heat = 3.0
 const fault_weight = 2
 
 // `faults` are what no import of ours would have. It's compared field by field.
-data Doubt { faults: Int = 0, moves: Int = 0 }
+data Doubt { faults: Int = 0, moves: Int = 0, moved_guests: Int = 0 }
 
 Doubt is Ordered
+
+fn Doubt.weight(self) -> Int { fault_weight * @faults + @moves }
+
+fn Doubt.replacing(self, before: Doubt, after: Doubt) -> Doubt {
+  Doubt {
+    faults: @faults - before.faults + after.faults,
+    moves: @moves - before.moves + after.moves,
+    moved_guests: @moved_guests - before.moved_guests + after.moved_guests,
+  }
+}
 
 type Splitter {
   stay: read Stay,
@@ -111,9 +121,8 @@ fn Splitter.try_shift(edit self, at: Size, heat: F64, edit doubt: Doubt, edit rn
   before = @doubt_around(@tenancies[at])
   @shift(at, from, to)
   after = @doubt_around(@tenancies[at])
-  (faults, moved) = (after.faults - before.faults, after.moves - before.moves)
-  if rng.float() < (-F64(fault_weight * faults + moved) / heat).exp() {
-    doubt = Doubt { faults: doubt.faults + faults, moves: doubt.moves + moved }
+  if rng.float() < (F64(before.weight() - after.weight()) / heat).exp() {
+    doubt = doubt.replacing(before, after)
   } else {
     @shift(at, to, from)
   }
@@ -149,15 +158,16 @@ fn Splitter.doubt_in(self, first: Size, end: Size) -> Doubt {
   })
 
   var doubt = Doubt { faults }
-  for at in max(first, 1)..min(end + 1, @legs.size) { doubt.moves += @moves_into(at) }
+  for at in max(first, 1)..min(end + 1, @legs.size) {
+    if @legs[at - 1] == @legs[at] { continue }
+    made = moves.between(@legs[at - 1], @legs[at], @stay.legs[at].turnovers)
+    doubt.moves += made.size
+    doubt.moved_guests += made.sum(move => move.guests.total())
+  }
+
   doubt
 }
 
 fn Splitter.shares_in(self, at: Size, cabin: Size) -> List<Share> {
   @legs[at].filter(share => share.cabin == cabin)
-}
-
-fn Splitter.moves_into(self, at: Size) -> Size {
-  if @legs[at - 1] == @legs[at] { return 0 }
-  moves.between(@legs[at - 1], @legs[at], @stay.legs[at].turnovers).size
 }
