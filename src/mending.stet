@@ -1,6 +1,7 @@
 // Makes the small changes to one stay that rule 7 demands, and leaves the rest of it as it is. A
 // refit may miss them, since it starts afresh and can lose elsewhere what it gains. The stay has to
 // be off the chart.
+import ./beds { Guests }
 import ./chart { Chart, Cost, Lodging, cost_from }
 import ./dividing { Share }
 import ./moves
@@ -63,9 +64,13 @@ data Spell { cabin: Size, first: Size, end: Size }
 // Afterward, no move would be spared by giving the guests one cabin for the spells on both sides of
 // it, whether that is the one that they leave, the one that they go to or an upgrade.
 pub fn spare_moves(season: Season, chart: Chart, stay: Size, take lodging: Lodging) -> Lodging {
+  // A previous import doesn't say which booking each child is from, so we've had to guess.
+  is_guess = stay < season.pasts.size
+    and lodging.cost.differences == 0
+    and season.stays[stay].legs.any(leg => leg.lone_children() > 0)
   var legs = take lodging.legs
   for at in 1..legs.size {
-    while spare_a_move(season, chart, stay, edit legs, at) {}
+    while spare_a_move(season, chart, stay, edit legs, at, is_guess) {}
   }
 
   spared = Lodging(season, stay, legs)
@@ -96,13 +101,14 @@ fn in_one_cabin(season: Season, chart: Chart, stay: Size) -> Lodging? {
   try ways.min_by(way => way.cost)
 }
 
-// Returns whether it did.
+// Returns whether it did. A guess is only changed if the headcounts alone show the move.
 fn spare_a_move(
   season: Season,
   chart: Chart,
   stay: Size,
   edit legs: List<List<Share>>,
   at: Size,
+  is_guess: Bool,
 ) -> Bool {
   if legs[at - 1] == legs[at] { return false }
   for move in moves.between(legs[at - 1], legs[at], season.stays[stay].legs[at].turnovers) {
@@ -119,7 +125,12 @@ fn spare_a_move(
     (start, stop) = (max(first - 1, 0), min(end + 1, legs.size))
     ways = usable.map(cabin => rehoused(legs[start..stop], start, spells, cabin))
     (now, _) = cost_from(season, stay, start, legs[start..stop])
-    better = ways.filter(way => is_relief(season, cost_from(season, stay, start, way).0, now))
+    is_sure = not is_guess or headcount_in(legs[at - 1], move.from) == move.guests
+    better = ways.filter(way => {
+      is_relief(season, cost_from(season, stay, start, way).0, now)
+        and (is_sure or count_leavers(way) < count_leavers(legs[start..stop]))
+    })
+
     best = better.min_by(way => cost_from(season, stay, start, way).0) else continue
     for index, shares in best { legs[start + index] = shares }
     return true
@@ -132,6 +143,23 @@ fn spare_a_move(
 fn is_relief(season: Season, cost: Cost, before: Cost) -> Bool {
   if season.lodge.previous is none { return cost < before }
   (cost.upsets, cost.moved_guests) < (before.upsets, before.moved_guests)
+}
+
+// How many times a guest leaves a cabin, going by headcounts alone.
+fn count_leavers(legs: [List<Share>]) -> Int {
+  var count = 0
+  for at in 1..legs.size {
+    for shares in legs[at - 1].chunks_by(share => share.cabin) {
+      had = dividing.headcount(shares)
+      count += had.without(had.common(headcount_in(legs[at], shares[0].cabin))).total()
+    }
+  }
+
+  count
+}
+
+fn headcount_in(shares: [Share], cabin: Size) -> Guests {
+  dividing.headcount(shares.filter(share => share.cabin == cabin))
 }
 
 fn uses(shares: [Share], cabin: Size) -> Bool { shares.any(share => share.cabin == cabin) }

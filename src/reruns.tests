@@ -341,4 +341,5 @@ test "a guess at whose children a row has doesn't show a move that could be spar
   var rng = random.new(718)
   sample = any_lodge(718)
   check_own_import(run(sample, any_import(sample, edit rng), 300), 300)
+  check_own_import(run(any_lodge(65_034), none, 300), 300)
 }
