@@ -79,7 +79,7 @@ type Event =
   | withdrawal
 
 // Makes a few changes to the files, and perhaps a cancellation.
-pub fn changed(sample: Lodge, edit rng: Rng) -> Lodge {
+fn changed(sample: Lodge, edit rng: Rng) -> Lodge {
   var next = copy sample
   for _ in 0..rng.below(4) {
     (booking, cabin) = (rng.below(next.bookings.size), rng.below(next.cabins.size))
@@ -111,7 +111,7 @@ pub fn changed(sample: Lodge, edit rng: Rng) -> Lodge {
 }
 
 // An import that pays no heed to any rule, but that of one row in a cabin at a time.
-pub fn any_import(sample: Lodge, edit rng: Rng) -> Text {
+fn any_import(sample: Lodge, edit rng: Rng) -> Text {
   var text = "cabin,party,arrive,depart,adults,children,bookings\n"
   for cabin in sample.cabins.map(row => row.name) + ["Gone"] {
     var day = rng.below(3) - 1
@@ -157,7 +157,7 @@ fn claim_of(sample: Lodge, row: PreviousRow, party: Int, night: Int) -> Claim? {
 }
 
 // `is_as_booked` says whether a party's rows are still true to its bookings.
-pub fn check_beds_are_kept(again: Run, is_as_booked: fn(Size) -> Bool) {
+fn check_beds_are_kept(again: Run, is_as_booked: fn(Size) -> Bool) {
   (sample, rows) = (again.lodge, again.papers.rows[..])
   previous = sample.previous else panic("there was one")
   for party in 0..sample.parties.size {
@@ -205,7 +205,7 @@ fn bookings_of(sample: Lodge, party: Str) -> List<(Text, nights.Nights, Guests)>
   own.map(row => (row.reference, row.nights, row.guests))
 }
 
-pub fn any_lodge(seed: Int) -> Lodge {
+fn any_lodge(seed: Int) -> Lodge {
   match seed % 4 {
     0 => model.tangled_lodge(seed)
     1 => model.busy_lodge(seed)
@@ -215,7 +215,7 @@ pub fn any_lodge(seed: Int) -> Lodge {
 }
 
 // Returns the run after the files were changed.
-pub fn check_second_run(seed: Int, max_effort: Int) -> Run {
+fn check_second_run(seed: Int, max_effort: Int) -> Run {
   var rng = random.new(seed)
   before = any_lodge(seed)
   after = changed(before, edit rng)
@@ -245,7 +245,7 @@ test "nothing in the previous import can make the new one break a rule" (seed: u
   check_own_import(again, effort)
 }
 
-pub fn check_own_import(first: Run, max_effort: Int) {
+fn check_own_import(first: Run, max_effort: Int) {
   again = run(first.lodge, first.import_text, max_effort)
   expect again.import_text == first.import_text
   expect again.papers.summary[1] == first.papers.summary[1]
@@ -321,7 +321,7 @@ fn import_cut_down(rows: [PreviousRow], night: Int) -> Text {
   "cabin,party,arrive,depart,adults,children,bookings\n{lines.join("")}"
 }
 
-pub fn check_against_nights_alone(seed: Int, max_effort: Int) {
+fn check_against_nights_alone(seed: Int, max_effort: Int) {
   whole = check_second_run(seed, max_effort)
   for night in 0..12 {
     left_out = model.unplaced_on(whole.papers, night)

@@ -4,6 +4,8 @@
 Each has to finish within a minute, and house as many on each night as a run of just that night.
 The month and the year are the owner's. The fewest moves that their beds take isn't known, so those
 limits are a little above what the search finds.
+
+Each is then run again on its own import, and the year also after each of 20 cancellations.
 """
 import collections
 import csv
@@ -12,7 +14,10 @@ import os
 import pathlib
 import random
 import re
+import shutil
+import statistics
 import subprocess
+import time
 
 HERE = pathlib.Path(__file__).parent
 HEADERS = {
@@ -32,19 +37,23 @@ def read(folder):
     return {name: list(csv.reader((HERE / folder / f"{name}.csv").open()))[1:] for name in HEADERS}
 
 
-def plan(sheets):
-    """Returns how many are unplaced on each night, and the number of moves."""
+def run_on(sheets, *options):
     for name, header in HEADERS.items():
         with open(f"{name}.csv", "w", newline="") as file:
             csv.writer(file).writerows([header.split(","), *sheets[name]])
     run = subprocess.run(
-        [os.environ["PROGRAM"], "--out", "import.csv"] + [f"--{name}={name}.csv" for name in HEADERS],
+        [os.environ["PROGRAM"], "--out", "import.csv", *options] + [f"--{name}={name}.csv" for name in HEADERS],
         capture_output=True,
         text=True,
         timeout=MAX_SECONDS,
     )
     assert run.returncode in (0, 1), run.stderr
+    return run
 
+
+def plan(sheets):
+    """Returns how many are unplaced on each night, and the number of moves."""
+    run = run_on(sheets)
     unplaced = collections.Counter()
     for nights, first, who in re.findall(r"UNPLACED .* (\d+) nights? from (\S+): (.*);", run.stdout):
         for night in range(int(nights)):
@@ -64,12 +73,42 @@ def cut_down(sheets, night):
 
 
 def check_nights(sheets):
-    """Returns how many guest nights are unplaced, and the number of moves."""
+    """Returns the guest nights that are unplaced, the moves and the seconds, and leaves first.csv."""
+    start = time.monotonic()
     unplaced, moves = plan(sheets)
+    seconds = time.monotonic() - start
+    shutil.copy("import.csv", "first.csv")
+    assert run_on(sheets, "--previous=first.csv").stdout.endswith("Nothing has changed since the previous import.\n")
+    assert pathlib.Path("import.csv").read_bytes() == pathlib.Path("first.csv").read_bytes()
+
     for night, count in unplaced.items():
         alone, _ = plan(cut_down(sheets, night))
         assert count <= alone[night], (night, count, alone[night])
-    return sum(unplaced.values()), moves
+    return sum(unplaced.values()), moves, seconds
+
+
+def beds_in(name):
+    beds = collections.Counter()
+    for _, party, arrive, depart, adults, children, _ in list(csv.reader(open(name, newline="")))[1:]:
+        while arrive < depart:
+            beds[party, arrive, "adults"] += int(adults)
+            beds[party, arrive, "children"] += int(children)
+            arrive = later(arrive, 1)
+    return beds
+
+
+def check_cancellations(sheets, first_seconds):
+    """Nobody else loses a bed, few parties change, and it takes no longer than the first run."""
+    given, changed, seconds = beds_in("first.csv"), [], []
+    for booking, party, *_ in random.Random(1).sample(sheets["reservations"], 20):
+        rest = {name: [row for row in sheets[name] if row[0] != booking] for name in ["reservations", "promises"]}
+        start = time.monotonic()
+        run = run_on(sheets | rest, "--previous=first.csv")
+        seconds.append(time.monotonic() - start)
+        assert {loser for loser, _, _ in given - beds_in("import.csv")} <= {party}, booking
+        changed.append(len(set(re.findall(r"^  (?:REMOVE|ADD) +(.+?)  ", run.stdout, re.MULTILINE))))
+    assert statistics.median(changed) <= 3 and max(changed) <= 12, changed
+    assert max(seconds) <= first_seconds, (seconds, first_seconds)
 
 
 def varied_lodge():
@@ -89,7 +128,8 @@ def varied_lodge():
 
 
 for folder, max_unplaced, max_moves in [("month", 26, 14), ("year", 379, 380)]:
-    unplaced, moves = check_nights(read(folder))
+    unplaced, moves, seconds = check_nights(read(folder))
     assert unplaced <= max_unplaced and moves <= max_moves, (folder, unplaced, moves)
 
+check_cancellations(read("year"), seconds)
 check_nights(varied_lodge())

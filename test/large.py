@@ -87,3 +87,7 @@ with open("import.csv", newline="") as file:
 
 assert placed == booked
 assert kept == {(party, night) for party, night in booked if party in promises}
+
+options = run.args[3:] + ["--previous", "import.csv", "--out", "again.csv"]
+again = subprocess.run([os.environ["PROGRAM"], *options], capture_output=True, text=True)
+assert again.stdout.endswith("Nothing has changed since the previous import.\n"), again.stderr

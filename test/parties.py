@@ -97,3 +97,7 @@ for line in run.stdout.splitlines():
 
 assert refusals > 0, "the lodge is meant to be overbooked"
 assert +found == +booked
+
+options = run.args[3:] + ["--previous", "import.csv", "--out", "again.csv"]
+again = subprocess.run([os.environ["PROGRAM"], *options], capture_output=True, text=True)
+assert again.stdout.endswith("Nothing has changed since the previous import.\n"), again.stderr

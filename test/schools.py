@@ -50,6 +50,10 @@ def check_trip(cabin_count, teachers, pupils):
     assert run.returncode == (0 if housed == everyone else 1), run.stderr
     assert f" booked, {5 * housed:,} placed" in run.stdout, (housed, run.stdout[:200])
 
+    options = run.args[3:] + ["--previous", "import.csv", "--out", "again.csv"]
+    again = subprocess.run([os.environ["PROGRAM"], *options], capture_output=True, text=True, timeout=MAX_SECONDS)
+    assert again.stdout == run.stdout + "\nNothing has changed since the previous import.\n", again.stderr
+
 
 def split(total, count):
     return [(total + at) // count for at in range(count)]
