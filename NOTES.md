@@ -19,7 +19,6 @@
 11. Nobody whose previous row stands loses a bed to another party. A row stands on a night if its guests are booked, and its cabin exists, is open, suits and sleeps them, and isn't promised to another booking. If fewer are now booked, it stands for those who remain. Only their own party's promises and the rules about children can cost them that bed.
 12. Making the listed changes to the previous import gives exactly the new one, apart from case.
 13. Nothing in the previous import can make the new one break any of these rules.
-14. A run on its own import, with the same files, changes nothing.
 
 ## Other rules
 - The command reads and writes CSV, with the columns in README.md.
@@ -28,6 +27,7 @@
 - A booking doesn't say how many rooms were sold. A row gets as many cabins as its guests need, so guests who paid for separate rooms need a row each.
 - Plans are compared by fewest unplaced guest nights, then fewest moves and interrupted stays, then least upgrading, and then fewest cabins. Within one party, moving fewer guests also comes before upgrading less. A group is divided within its category before it is upgraded to one large cabin.
 - With a previous import, the beds that it gave come first. Plans are then compared by fewest unplaced guest nights, fewest new moves and interruptions, fewest parties whose rows change, and then as above. But no cabin is swapped just to upgrade less or to use fewer cabins, unless the party's cabins no longer house it. Rule 7 still takes out an old move that one free cabin would spare.
+- A run on its own import, with the same files, changes nothing. So a night that is just as the previous import had it is only rearranged if a first run of that night would house more. But rules 7 and 10 come first where the import leaves open whose children a row has, and they are taken to be those that make the fewest moves.
 - A move is old if the previous import has it on the same day, between the same two cabins. A stay's interruptions are new as far as it has more than before. A booking with no previous row counts as having been refused.
 - If their own party's promises or children keep guests from sleeping as their standing row says, they come before all who have no standing row, but never take the bed of someone who can stay put.
 - A previous row's guests are those of the bookings that it names, whatever its `party` cell says. If several of those have adults on one night, it stands for the one of which it can keep most. A row with no adult, or no guests, is no error but doesn't stand.

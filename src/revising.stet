@@ -26,6 +26,7 @@ const revision_patch_tastes: List<Taste> = [
   :careless,
 ]
 
+// A run on the import of this chart finds nothing left to do.
 fn revise(season: Season, max_effort: Int) -> Chart {
   var search = Search(season, max_effort)
   search.revise()

@@ -26,6 +26,13 @@ expect_exit 1 "$PROGRAM" --reservations reservations.csv --cabins cabins.csv \
 diff "$here/example-calls.txt" out
 tr -d '\r' < import.csv | diff "$here/example-import.csv" -
 
+# The round that README.md shows: a cancellation, and a lesser cabin that was accepted.
+grep -v '^B109,' reservations.csv > cancelled.csv
+sed 's/B106,Boto/B106,Tatu/' promises.csv > accepted.csv
+expect_exit 0 "$PROGRAM" --reservations cancelled.csv --cabins cabins.csv \
+  --closures closures.csv --promises accepted.csv --previous import.csv --out import-2.csv
+diff "$here/example-changes.txt" out
+
 expect_exit 2 "$PROGRAM" --reservations missing --cabins cabins.csv --out import.csv
 expect_text err 'no such file or folder'
 
