@@ -1,9 +1,7 @@
 # Notes
 
 ## Open questions
-- A party whose rows have to change anyway, say for a corrected name or a shorter stay, ties on "fewest parties whose rows change". "The rest as today" would then take back its upgrade, but the ticket also says "never for a tidier fit". We keep it in its cabins, unless those no longer house all its guests. Is that right?
-- Is a move on the same day as before, but from or to another cabin, a new one? We count it as new, since the guests were told something else.
-- Staff may edit a row to put two bookings with adults in one cabin, which today's rules don't allow. We let it stand for just one of them. Should it stand for neither?
+- Switches "normally follow the previous file's order", but that order can put a party in a cabin that a later switch has yet to leave. We keep rule 14, so such a switch waits. Rows that trade cabins can't all be switched in any order, so one of them is still removed and added. If the booking system can swap two stays in one step, should those all be switches?
 
 ## Rules that must always hold
 1. No cabin holds two parties on one night, and nobody sleeps in a cabin that is closed for repair.
@@ -19,6 +17,8 @@
 11. Nobody whose previous row stands loses a bed to another party. A row stands on a night if its guests are booked, and its cabin exists, is open, suits and sleeps them, and isn't promised to another booking. If fewer are now booked, it stands for those who remain. Only their own party's promises and the rules about children can cost them that bed.
 12. Making the listed changes to the previous import gives exactly the new one, apart from case.
 13. Nothing in the previous import can make the new one break any of these rules.
+14. Staff who work down the list of changes, a line at a time, never book a cabin twice.
+15. A switch never hides a change of dates, guests, party or bookings.
 
 ## Other rules
 - The command reads and writes CSV, with the columns in README.md.
@@ -26,11 +26,14 @@
 - An upgrade is a category with a higher `rank` in the cabins file. Another category of the same rank is not a substitute. An upgrade is listed, but needs no call.
 - A booking doesn't say how many rooms were sold. A row gets as many cabins as its guests need, so guests who paid for separate rooms need a row each.
 - Plans are compared by fewest unplaced guest nights, then fewest moves and interrupted stays, then least upgrading, and then fewest cabins. Within one party, moving fewer guests also comes before upgrading less. A group is divided within its category before it is upgraded to one large cabin.
-- With a previous import, the beds that it gave come first. Plans are then compared by fewest unplaced guest nights, fewest new moves and interruptions, fewest parties whose rows change, and then as above. But no cabin is swapped just to upgrade less or to use fewer cabins, unless the party's cabins no longer house it. Rule 7 still takes out an old move that one free cabin would spare.
+- With a previous import, the beds that it gave come first. Plans are then compared by fewest unplaced guest nights, fewest new moves and interruptions, fewest parties whose rows change, and then as above. But no cabin is swapped just to upgrade less or to use fewer cabins, unless the party's cabins no longer house it. So a party whose rows change anyway keeps its upgrade. Rule 7 still takes out an old move that one free cabin would spare.
 - A run on its own import, with the same files, changes nothing. So a night that is just as the previous import had it is only rearranged if a first run of that night would house more. But rules 7 and 10 come first where the import leaves open whose children a row has, and they are taken to be those that make the fewest moves.
-- A move is old if the previous import has it on the same day, between the same two cabins. A stay's interruptions are new as far as it has more than before. A booking with no previous row counts as having been refused.
+- A move is old if the previous import has it on the same day, between the same two cabins, and is otherwise new. A stay's interruptions are new as far as it has more than before. A booking with no previous row counts as having been refused.
 - If their own party's promises or children keep guests from sleeping as their standing row says, they come before all who have no standing row, but never take the bed of someone who can stay put.
 - A previous row's guests are those of the bookings that it names, whatever its `party` cell says. If several of those have adults on one night, it stands for the one of which it can keep most. A row with no adult, or no guests, is no error but doesn't stand.
+- A row that would be removed and one that would be added are one switch if they differ only in their cabin, apart from case. Of several that are alike, the first in the previous file goes with the first in the new import, and so on. The old cabin is spelled as in the previous file, and the rest as in the new import.
+- Switches come between the removals and the additions. The next is always the first in the previous file whose new cabin is free by then.
+- Where switches would wait for each other in a ring, the longest stay is removed and added, or of equals the first in the previous file. But no row is if it could be switched along with those that are.
 - When the lodge is overbooked, those go without who leave the fewest guest nights unplaced. The date of booking plays no part.
 - Guests who would fit in one cabin may be kept in two to spare a move, with no call, unless they were promised the one. A couple who each had a cabin with a child keep both cabins after the children leave.
 - A party may be placed in part, or for only some nights. Children are then never left over without one of their adults, unless none is booked.
