@@ -296,9 +296,8 @@ test "an upgrade is taken back to house someone" {
 
     Nobody needs a call.
 
-    3 changes to the previous import:
-      REMOVE  Silva   B2 + B3  3 nights from 2027-03-01: 1 adult and 1 child in Tucano
-      ADD     Silva   B2 + B3  3 nights from 2027-03-01: 1 adult and 1 child in Boto
+    2 changes to the previous import:
+      SWITCH  Silva   B2 + B3  3 nights from 2027-03-01: 1 adult and 1 child from Tucano to Boto
       ADD     Tanaka  B4       2 nights from 2027-03-03: 2 adults in Tucano
 
     """
@@ -365,11 +364,9 @@ test "cabins are swapped to spare a new move" {
 
     Nobody needs a call.
 
-    4 changes to the previous import:
-      REMOVE  Moreau  B2  2 nights from 2027-03-03: 2 adults in Arara
-      REMOVE  Silva   B3  4 nights from 2027-03-01: 2 adults in Jacana
-      ADD     Silva   B3  4 nights from 2027-03-01: 2 adults in Arara
-      ADD     Moreau  B2  2 nights from 2027-03-03: 2 adults in Boto
+    2 changes to the previous import:
+      SWITCH  Moreau  B2  2 nights from 2027-03-03: 2 adults from Arara to Boto
+      SWITCH  Silva   B3  4 nights from 2027-03-01: 2 adults from Jacana to Arara
 
     """
 }

@@ -1,42 +1,42 @@
 // Works out what staff have to do to the previous import to make it the new one.
-import unicode
 import ./import_file { Row }
-import ./lodge { Labels }
+import ./switches { Switch }
 
-pub data Edits { removed: List<Row>, added: List<Row> }
+pub data Edits { removed: List<Row>, switched: List<Switch> = [], added: List<Row> }
 
-// Both lists keep the order of their files.
+// Removals and additions keep the order of their files.
 pub fn between(previous: [Row], current: [Row]) -> Edits {
   // Making the edits gives exactly the new import.
   claim every key: Row {
     lists(current, key)
-      == ((lists(previous, key) and not lists(result.removed, key)) or lists(result.added, key))
+      == ((lists(previous, key) and not lists(taken_out(result), key))
+        or lists(put_in(result), key))
   }
 
   // No edit is needless, or impossible.
-  claim every row in result.removed { previous.has(row) and not lists(current, key_of(row)) }
-  claim every row in result.added { current.has(row) and not lists(previous, key_of(row)) }
+  claim every row in taken_out(result) { previous.has(row) and not lists(current, row.key()) }
+  claim every row in put_in(result) { current.has(row) and not lists(previous, row.key()) }
 
-  Edits { removed: missing_from(current, previous), added: missing_from(previous, current) }
+  (going, coming) = (missing_from(current, previous), missing_from(previous, current))
+  switched = switches.find(going, coming)
+  Edits {
+    removed: missing_from(switched.map(switch => switch.from), going),
+    switched,
+    added: missing_from(switched.map(switch => switch.to), coming),
+  }
 }
 
+spec fn taken_out(edits: Edits) -> [Row] {
+  edits.removed + edits.switched.map(switch => switch.from)
+}
+
+spec fn put_in(edits: Edits) -> [Row] { edits.switched.map(switch => switch.to) + edits.added }
+
 spec fn lists(rows: [Row], key: Row) -> Bool {
-  any row in rows { key_of(row) == key }
+  any row in rows { row.key() == key }
 }
 
 fn missing_from(others: [Row], rows: [Row]) -> List<Row> {
-  keys = Set.of(others.map(row => key_of(row)))
-  rows.filter(row => not keys.has(key_of(row)))
-}
-
-// Two rows are the same if they differ only in case.
-fn key_of(row: Row) -> Row {
-  Row {
-    ..row,
-    labels: Labels {
-      cabin: unicode.name_key(row.labels.cabin),
-      party: unicode.name_key(row.labels.party),
-      bookings: unicode.name_key(row.labels.bookings),
-    },
-  }
+  keys = Set.of(others.map(row => row.key()))
+  rows.filter(row => not keys.has(row.key()))
 }

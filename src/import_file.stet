@@ -1,5 +1,6 @@
 // The file for the new booking system, with a row for each party's time in each cabin.
 import csv
+import unicode
 import ./beds { Guests }
 import ./lodge { Labels, Lodge }
 import ./nights { Nights }
@@ -7,6 +8,18 @@ import ./plan { Plan, bookings_of }
 import ./rules
 
 pub data Row { labels: Labels, nights: Nights, guests: Guests }
+
+// Two rows are the same if they differ only in case.
+pub fn Row.key(self) -> Row {
+  Row {
+    ..self,
+    labels: Labels {
+      cabin: unicode.name_key(@labels.cabin),
+      party: unicode.name_key(@labels.party),
+      bookings: unicode.name_key(@labels.bookings),
+    },
+  }
+}
 
 pub fn rows_of(lodge: Lodge, plan: Plan) -> List<Row> {
   plan.placements.sorted_by(row => (row.nights.first, row.cabin)).map(row => Row {

@@ -140,14 +140,21 @@ fn edit_list(lodge: Lodge, plan: Plan) -> Text {
     import_file.rows_of(lodge, plan),
   )
 
-  lines = found.removed.map(row => edit_line("REMOVE", row))
-    + found.added.map(row => edit_line("ADD", row))
+  lines = found.removed.map(row => edit_line("REMOVE", row, "in {row.labels.cabin}"))
+    + found.switched.map(
+      switch => edit_line(
+        "SWITCH",
+        switch.to,
+        "from {switch.from.labels.cabin} to {switch.to.labels.cabin}",
+      )
+    )
+    + found.added.map(row => edit_line("ADD", row, "in {row.labels.cabin}"))
   if lines.is_empty() { return "\nNothing has changed since the previous import.\n" }
   "\n{lines.size.with_noun("change")} to the previous import:\n{unicode.format_table(lines, [])}"
 }
 
-fn edit_line(action: Str, row: Row) -> List<Text> {
-  detail = "{describe_nights(row.nights)}: {describe_guests(row.guests)} in {row.labels.cabin}"
+fn edit_line(action: Str, row: Row, place: Str) -> List<Text> {
+  detail = "{describe_nights(row.nights)}: {describe_guests(row.guests)} {place}"
   ["", action, row.labels.party, row.labels.bookings, detail]
 }
 

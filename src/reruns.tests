@@ -2,6 +2,7 @@
 // the previous import are written here from the ticket's words.
 import random { Rng }
 import ./beds { Guests }
+import ./desk
 import ./import_file
 import ./judge { is_closed, is_here, promised_to, suits }
 import ./lodge { Lodge, PreviousRow, Promise }
@@ -25,40 +26,13 @@ pub fn run(sample: Lodge, previous: Text?, max_effort: Int) -> Run {
   made = planner.make_plan(loaded, max_effort)
   (import_text, printed) = (import_file.render(loaded, made), report.render(loaded, made))
   (calls, edits) = if previous is none { (printed[..], "") } else { last_paragraph(printed) }
-  if previous is some(text) { check_edits(text, edits, import_text) }
+  if previous is some(text) { desk.check_edits(text, edits, import_text) }
   Run { lodge: loaded, import_text, papers: judge.check_run(loaded, import_text, calls), edits }
 }
 
 fn last_paragraph(text: Str) -> (Str, Str) {
   size = (text.split_text("\n\n").last() else panic("there's always one")).size
   (text[..text.size - size], text[text.size - size..])
-}
-
-// Each row of an import, as the list of changes would give it.
-fn lines_of(import_text: Str) -> List<Text> {
-  import_text.lines()[1..].map(line => {
-    [cabin, party, arrive, depart, adults, children, bookings] =
-      line.split(',').list() else panic("a row has seven cells")
-    count = papers.day_of(depart) - papers.day_of(arrive)
-    who = [(adults, "adult", "adults"), (children, "child", "children")]
-      .filter(((number, _, _)) => number != "0")
-      .map(((number, one, many)) => "{number} {if number == "1" { one } else { many }}")
-    "{party} {bookings} {count.with_noun("night")} from {arrive}: {who.join(" and ")} in {cabin}"
-  })
-}
-
-// Staff work down the list, and end with the new import.
-fn check_edits(previous: Str, edits: Str, import_text: Str) {
-  (before, after) = (lines_of(previous), lines_of(import_text))
-  expected = before.filter(line => not after.has(line)).map(line => "REMOVE {line}")
-    + after.filter(line => not before.has(line)).map(line => "ADD {line}")
-  expect edits.lines()[1..].map(line => line.words().list().join(" ")) == expected
-  expect edits.lines()[0]
-    == if expected.is_empty() {
-      "Nothing has changed since the previous import."
-    } else {
-      "{expected.size.with_noun("change")} to the previous import:"
-    }
 }
 
 fn any_guests(edit rng: Rng) -> Guests {

@@ -106,7 +106,7 @@ def check_cancellations(sheets, first_seconds):
         run = run_on(sheets | rest, "--previous=first.csv")
         seconds.append(time.monotonic() - start)
         assert {loser for loser, _, _ in given - beds_in("import.csv")} <= {party}, booking
-        changed.append(len(set(re.findall(r"^  (?:REMOVE|ADD) +(.+?)  ", run.stdout, re.MULTILINE))))
+        changed.append(len(set(re.findall(r"^  (?:REMOVE|SWITCH|ADD) +(.+?)  ", run.stdout, re.MULTILINE))))
     assert statistics.median(changed) <= 3 and max(changed) <= 12, changed
     assert max(seconds) <= first_seconds, (seconds, first_seconds)
 
