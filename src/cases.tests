@@ -436,3 +436,192 @@ test "an old move goes when one free cabin spares it" {
 
     """
 }
+
+test "a row whose cabin is closed is switched to another" {
+  rows = Rows {
+    cabins: """
+      Boto,river double,2,1 double
+      Arara,river double,2,1 double
+      """,
+    reservations: "B1,Haddad,river double,2027-03-01,2027-03-04,2,0,",
+    closures: "Boto,2027-03-02,2027-03-02",
+    previous: "Boto,Haddad,2027-03-01,2027-03-04,2,0,B1",
+  }
+
+  expect call_list(rows) == """
+    Read 1 booking, 2 cabins, 1 closure and 0 promises.
+    Guest nights: 6 booked, 6 placed, 0 unplaced. Moves: 0.
+
+    Nobody needs a call.
+
+    1 change to the previous import:
+      SWITCH  Haddad  B1  3 nights from 2027-03-01: 2 adults from Boto to Arara
+
+    """
+}
+
+test "switches come between the removals and the additions" {
+  rows = Rows {
+    cabins: """
+      Boto,river double,2,1 double
+      Tucano,canopy suite,3,1 king
+      """,
+    reservations: """
+      B2,Silva,river double,2027-03-01,2027-03-04,2,0,
+      B30,Lindqvist,canopy suite,2027-03-02,2027-03-03,1,1,
+      """,
+    previous: """
+      Tucano,Silva,2027-03-01,2027-03-04,2,0,B2
+      Boto,Haddad,2027-03-02,2027-03-05,2,0,B1
+      """,
+  }
+
+  expect call_list(rows) == """
+    Read 2 bookings, 2 cabins, 0 closures and 0 promises.
+    Guest nights: 8 booked, 8 placed, 0 unplaced. Moves: 0.
+
+    Nobody needs a call.
+
+    3 changes to the previous import:
+      REMOVE  Haddad     B1   3 nights from 2027-03-02: 2 adults in Boto
+      SWITCH  Silva      B2   3 nights from 2027-03-01: 2 adults from Tucano to Boto
+      ADD     Lindqvist  B30  1 night from 2027-03-02: 1 adult and 1 child in Tucano
+
+    """
+}
+
+test "a switch never hides a change of dates, party or guests" {
+  rows = Rows {
+    cabins: """
+      Boto,river double,2,1 double
+      Arara,river double,2,1 double
+      """,
+    reservations: """
+      B1,Haddad,river double,2027-03-01,2027-03-04,2,0,
+      B2,Okafor,river double,2027-03-05,2027-03-07,2,0,
+      B3,Silva,river double,2027-03-08,2027-03-10,1,0,
+      """,
+    closures: "Boto,2027-03-01,2027-03-10",
+    previous: """
+      Boto,Haddad,2027-03-01,2027-03-03,2,0,B1
+      Boto,Okafer,2027-03-05,2027-03-07,2,0,B2
+      Boto,Silva,2027-03-08,2027-03-10,2,0,B3
+      """,
+  }
+
+  expect call_list(rows) == """
+    Read 3 bookings, 2 cabins, 1 closure and 0 promises.
+    Guest nights: 12 booked, 12 placed, 0 unplaced. Moves: 0.
+
+    Nobody needs a call.
+
+    6 changes to the previous import:
+      REMOVE  Haddad  B1  2 nights from 2027-03-01: 2 adults in Boto
+      REMOVE  Okafer  B2  2 nights from 2027-03-05: 2 adults in Boto
+      REMOVE  Silva   B3  2 nights from 2027-03-08: 2 adults in Boto
+      ADD     Haddad  B1  3 nights from 2027-03-01: 2 adults in Arara
+      ADD     Okafor  B2  2 nights from 2027-03-05: 2 adults in Arara
+      ADD     Silva   B3  2 nights from 2027-03-08: 1 adult in Arara
+
+    """
+}
+
+test "a group's rows are switched first to first" {
+  rows = Rows {
+    cabins: """
+      Tatu,garden twin,1,2 singles
+      Paca,garden twin,1,2 singles
+      Cutia,garden twin,1,2 singles
+      Anta,garden twin,1,2 singles
+      """,
+    reservations: "B1,Birders,garden twin,2027-03-01,2027-03-03,4,0,",
+    closures: """
+      Tatu,2027-03-01,2027-03-02
+      Paca,2027-03-01,2027-03-02
+      """,
+    previous: """
+      Paca,Birders,2027-03-01,2027-03-03,2,0,B1
+      Tatu,Birders,2027-03-01,2027-03-03,2,0,B1
+      """,
+  }
+
+  expect call_list(rows) == """
+    Read 1 booking, 4 cabins, 2 closures and 0 promises.
+    Guest nights: 8 booked, 8 placed, 0 unplaced. Moves: 0.
+
+    Nobody needs a call.
+
+    2 changes to the previous import:
+      SWITCH  Birders  B1  2 nights from 2027-03-01: 2 adults from Paca to Cutia
+      SWITCH  Birders  B1  2 nights from 2027-03-01: 2 adults from Tatu to Anta
+
+    """
+}
+
+test "a switch spells the old cabin as it was, and the rest as it is now" {
+  rows = Rows {
+    cabins: """
+      Tucano,canopy suite,3,1 king
+      Boto,river double,2,1 double
+      """,
+    reservations: """
+      B1,Silva,river double,2027-03-01,2027-03-03,1,1,
+      B2,Silva,river double,2027-03-03,2027-03-04,1,1,
+      B3,Moreau,canopy suite,2027-03-06,2027-03-08,2,0,
+      """,
+    previous: """
+      JACANA,MOREAU,2027-03-06,2027-03-08,2,0,b3
+      JACANA,SILVA,2027-03-01,2027-03-04,1,1,b1 + b2
+      """,
+  }
+
+  expect call_list(rows) == """
+    Read 3 bookings, 2 cabins, 0 closures and 0 promises.
+    Guest nights: 10 booked, 10 placed, 0 unplaced. Moves: 0.
+
+    Nobody needs a call.
+
+    2 changes to the previous import:
+      SWITCH  Moreau  B3       2 nights from 2027-03-06: 2 adults from JACANA to Tucano
+      SWITCH  Silva   B1 + B2  3 nights from 2027-03-01: 1 adult and 1 child from JACANA to Boto
+
+    """
+}
+
+test "a switch is listed apart from the move that it alters" {
+  rows = Rows {
+    cabins: """
+      Boto,river double,2,1 double
+      Arara,river double,2,1 double
+      Tucano,canopy suite,3,1 king
+      """,
+    reservations: "B1,Moreau,river double,2027-03-01,2027-03-05,2,0,",
+    closures: """
+      Boto,2027-03-03,2027-03-04
+      Arara,2027-03-01,2027-03-04
+      """,
+    promises: "B1,Boto",
+    previous: """
+      Boto,Moreau,2027-03-01,2027-03-03,2,0,B1
+      Arara,Moreau,2027-03-03,2027-03-05,2,0,B1
+      """,
+  }
+
+  expect call_list(rows) == """
+    Read 1 booking, 3 cabins, 2 closures and 1 promise.
+    Guest nights: 8 booked, 8 placed, 0 unplaced. Moves: 1.
+
+    1 call to make, in order of arrival:
+
+    Moreau, arriving 2027-03-01 (no contact given)
+      BROKEN PROMISE  B1  2 nights from 2027-03-03: Boto is closed for repair
+      MOVE            B1  on 2027-03-03: 2 adults from Boto to Tucano
+
+    1 upgrade:
+      Moreau  B1  2 nights from 2027-03-03: river double to canopy suite (Tucano)
+
+    1 change to the previous import:
+      SWITCH  Moreau  B1  2 nights from 2027-03-03: 2 adults from Arara to Tucano
+
+    """
+}
