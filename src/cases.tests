@@ -625,3 +625,41 @@ test "a switch is listed apart from the move that it alters" {
 
     """
 }
+
+test "a switch waits for its cabin, and one of two parties that trade cabins is typed in again" {
+  rows = Rows {
+    cabins: """
+      Boto,river double,2,1 double
+      Arara,river double,2,1 double
+      Jacana,river double,2,1 double
+      """,
+    reservations: """
+      B1,Haddad,river double,2027-03-01,2027-03-03,2,0,
+      B2,Silva,river double,2027-03-01,2027-03-04,2,0,
+      B3,Moreau,river double,2027-03-08,2027-03-10,2,0,
+      B4,Okafor,river double,2027-03-09,2027-03-11,2,0,
+      """,
+    promises: "B1,Arara\nB2,Boto\nB3,Arara\nB4,Jacana",
+    previous: """
+      Boto,Haddad,2027-03-01,2027-03-03,2,0,B1
+      Arara,Silva,2027-03-01,2027-03-04,2,0,B2
+      Boto,Moreau,2027-03-08,2027-03-10,2,0,B3
+      Arara,Okafor,2027-03-09,2027-03-11,2,0,B4
+      """,
+  }
+
+  expect call_list(rows) == """
+    Read 4 bookings, 3 cabins, 0 closures and 4 promises.
+    Guest nights: 18 booked, 18 placed, 0 unplaced. Moves: 0.
+
+    Nobody needs a call.
+
+    5 changes to the previous import:
+      REMOVE  Silva   B2  3 nights from 2027-03-01: 2 adults in Arara
+      SWITCH  Haddad  B1  2 nights from 2027-03-01: 2 adults from Boto to Arara
+      SWITCH  Okafor  B4  2 nights from 2027-03-09: 2 adults from Arara to Jacana
+      SWITCH  Moreau  B3  2 nights from 2027-03-08: 2 adults from Boto to Arara
+      ADD     Silva   B2  3 nights from 2027-03-01: 2 adults in Boto
+
+    """
+}

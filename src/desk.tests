@@ -53,7 +53,13 @@ fn expected_lines(before: [Entry], after: [Entry]) -> List<Text> {
     if alike.get(earlier) is some(to) { pairs.push(Pair { from, to }) }
   }
 
-  switched = in_order(pairs)
+  // The longest stays, and of those the first, are the last to be given the chance of a switch.
+  var possible = List<Pair>()
+  for pair in pairs.reversed().sorted_by(pair => pair.to.end - pair.to.first) {
+    if in_order(possible + [pair]).size > possible.size { possible.push(pair) }
+  }
+
+  switched = in_order(pairs.filter(pair => possible.has(pair)))
   going.filter(row => not switched.any(pair => pair.from == row)).map(row => removal(row))
     + switched.map(pair => switch(pair))
     + coming.filter(row => not switched.any(pair => pair.to == row)).map(row => addition(row))

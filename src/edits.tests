@@ -1,5 +1,5 @@
-import ./samples { people, span }
 import ./lodge { Labels }
+import ./samples { people, span }
 
 fn row_in(cabin: Str, party: Str = "Silva", bookings: Str = "B1 + B2") -> Row {
   Row { labels: Labels { cabin, party, bookings }, nights: span(1, 3), guests: people(2) }
@@ -77,7 +77,18 @@ test "a switch doesn't wait for guests who depart as its own arrive" {
   expect summary_for([("A", "B", 3, 5), ("B", "A", 1, 3)]) == ["A to B", "B to A"]
 }
 
-test "two parties can't both be switched into each other's cabins" {
-  expect summary_for([("A", "B", 1, 3), ("B", "A", 1, 3)])
-    == ["remove A", "remove B", "add B", "add A"]
+test "of two parties that trade cabins, the first is removed and added" {
+  expect summary_for([("A", "B", 1, 3), ("B", "A", 1, 3)]) == ["remove A", "B to A", "add B"]
+}
+
+test "one row of each ring is removed, and none that only waits for a ring" {
+  expect summary_for([("X", "A", 3, 9), ("A", "B", 1, 4), ("B", "C", 0, 3), ("C", "A", 0, 3)])
+    == ["remove A", "X to A", "C to A", "B to C", "add B"]
+  expect summary_for([("A", "B", 1, 3), ("C", "D", 1, 3), ("B", "A", 1, 3), ("D", "C", 1, 3)])
+    == ["remove A", "remove C", "B to A", "D to C", "add B", "add D"]
+}
+
+test "a long stay that trades cabins with two short ones is the only one removed" {
+  expect summary_for([("A", "B", 1, 3), ("B", "A", 1, 5), ("A", "B", 3, 5)])
+    == ["remove B", "A to B", "A to B", "add A"]
 }

@@ -317,3 +317,39 @@ test "a guess at whose children a row has doesn't show a move that could be spar
   check_own_import(run(sample, any_import(sample, edit rng), 300), 300)
   check_own_import(run(any_lodge(65_034), none, 300), 300)
 }
+
+// A full lodge of doubles whose bookings are all promised a cabin, picked by `seed`.
+fn promised_afresh(stays: [nights.Nights], seed: Int) -> Lodge {
+  var rng = random.new(seed), free_from = List.filled(4, 0)
+  var sample = samples.lodge_of(List.filled(4, (Size(samples.river), "double")))
+  for booking, dates in stays {
+    free = List.filled_by(4, cabin => cabin).filter(cabin => free_from[cabin] <= dates.first)
+    cabin = free[rng.below(free.size)]
+    free_from[cabin] = dates.end
+    book(edit sample, booking, samples.river, dates, people(2))
+    sample.promises.push(Promise { booking, cabin })
+  }
+
+  sample
+}
+
+test "the changes can be made in turn when a full lodge's cabins are all dealt out again" (
+  seed: u32,
+) {
+  set_time_limit(120s)
+  var rng = random.new(seed), stays = List<nights.Nights>()
+  for _ in 0..4 {
+    var day = rng.below(2)
+    while day < 7 {
+      end = day + rng.between(1, 5)
+      stays.push(span(day, end))
+      day = end + rng.below(4) / 3
+    }
+  }
+
+  stays.sort_by(dates => dates.first)
+  lines = run(promised_afresh(stays, seed + 1), none, 0).import_text.lines().map(line => "{line}\n")
+  var rows = copy lines[1..]
+  rng.shuffle(edit rows)
+  _ = run(promised_afresh(stays, seed + 2), lines[0] + rows.join(""), 0)
+}

@@ -10,7 +10,8 @@ pub data Switch { from: Row, to: Row }
 // Returns the switches in the order to make them, once the other rows that go have been removed.
 pub fn find(going: [Row], coming: [Row]) -> List<Switch> {
   pairs = pair_up(going, coming)
-  in_turn(waits_of(pairs)).map(at => pairs[at])
+  possible = without_rings(pairs)
+  in_turn(waits_of(possible)).map(at => possible[at])
 }
 
 // Of rows that are alike, the first that goes is paired with the first that comes, and so on.
@@ -41,8 +42,22 @@ fn waits_of(pairs: [Switch]) -> List<List<Int>> {
   })
 }
 
-// The next is always the first that has nothing left to wait for. One whose turn never comes is
-// left out.
+// Switches that wait for each other in a ring can't all be made, so one is left to be removed and
+// added. That is the longest stay, which is likeliest to be in other rings too, or else the first.
+fn without_rings(pairs: [Switch]) -> List<Switch> {
+  waits = waits_of(pairs)
+  (waits_for, positions) = (Graph.of_lists(waits), List.filled_by(pairs.size, at => at))
+  var is_kept = List.filled(pairs.size, false)
+  for at in positions.sorted_by(at => (pairs[at].to.nights.count(), -at)) {
+    ahead = waits[at].filter(other => is_kept[other])
+    closes_ring = waits_for.reached_along(ahead, (_, next) => next == at or is_kept[next])[at]
+    is_kept[at] = not closes_ring
+  }
+
+  positions.filter(at => is_kept[at]).map(at => pairs[at])
+}
+
+// The next is always the first that has nothing left to wait for.
 fn in_turn(waits: [List<Int>]) -> List<Int> {
   waiters = Graph.of_lists(waits).reversed()
   var has_left = List.filled(waits.size, false), order = List<Int>()
