@@ -2,13 +2,15 @@
 """Runs the built program on three years of a 100-cabin lodge, which is about 20,000 bookings.
 
 The bookings are made by filling real cabins and then forgetting which, so everyone can be placed
-with no moves. The import is checked here a night at a time.
+with no moves. The import is checked here a night at a time. Then every booking is promised
+the cabin that it was made in, which changes nearly every row, and the list of changes is worked down.
 """
 import collections
 import csv
 import datetime
 import os
 import random
+import re
 import subprocess
 
 Kind = collections.namedtuple("Kind", "category rank beds adult_places places")
@@ -39,7 +41,7 @@ def write(name, header, rows):
 rng = random.Random(1)
 cabins = {f"C{number}": KINDS[number % len(KINDS)] for number in range(100)}
 reservations, closures, promises = [], [], {}
-booked, closed = {}, set()
+booked, closed, made_in = {}, set(), {}
 for cabin, kind in cabins.items():
     end = 0
     while end < 3 * 365:
@@ -54,6 +56,7 @@ for cabin, kind in cabins.items():
         children = rng.randint(0, kind.places - adults)
         reservations.append([name, name, kind.category, date(first), date(end), adults, children, ""])
         booked.update({(name, night): [adults, children] for night in range(first, end)})
+        made_in[name] = cabin
         if rng.random() < 0.1:
             promises[name] = cabin
 rng.shuffle(reservations)
@@ -91,3 +94,30 @@ assert kept == {(party, night) for party, night in booked if party in promises}
 options = run.args[3:] + ["--previous", "import.csv", "--out", "again.csv"]
 again = subprocess.run([os.environ["PROGRAM"], *options], capture_output=True, text=True)
 assert again.stdout.endswith("Nothing has changed since the previous import.\n"), again.stderr
+
+
+def guests_by_night(name):
+    with open(name, newline="") as file:
+        return {
+            (row["cabin"], night): row["bookings"]
+            for row in csv.DictReader(file)
+            for night in range(day_of(row["arrive"]), day_of(row["depart"]))
+        }
+
+
+write("promises", "booking,cabin", made_in.items())
+dealt = subprocess.run([os.environ["PROGRAM"], *options], capture_output=True, text=True)
+assert dealt.returncode == 0, dealt.stderr
+system, counts = guests_by_night("import.csv"), collections.Counter()
+for line in dealt.stdout.split("changes to the previous import:\n")[1].splitlines():
+    action, booking, count, first = re.match(r"  (\w+) +\w+ +(\w+) +(\d+) nights from (\S+):", line).groups()
+    named = re.findall(r"C\d+", line)
+    counts[action] += 1
+    for night in range(day_of(first), day_of(first) + int(count)):
+        if action != "ADD":
+            assert system.pop((named[0], night)) == booking, line
+        if action != "REMOVE":
+            assert (named[-1], night) not in system, line
+            system[named[-1], night] = booking
+assert system == guests_by_night("again.csv")
+assert counts["SWITCH"] > counts["REMOVE"] == counts["ADD"] > 0, counts
