@@ -1,6 +1,6 @@
 // Works out what staff have to do to the previous import to make it the new one.
 import ./import_file { Row }
-import ./switches { Switch }
+import ./switches { Switch, changes_only_cabin, clash }
 
 pub data Edits { removed: List<Row>, switched: List<Switch> = [], added: List<Row> }
 
@@ -9,13 +9,26 @@ pub fn between(previous: [Row], current: [Row]) -> Edits {
   // Making the edits gives exactly the new import.
   claim every key: Row {
     lists(current, key)
-      == ((lists(previous, key) and not lists(taken_out(result), key))
-        or lists(put_in(result), key))
+      == ((lists(previous, key) and not takes_out(result, key)) or puts_in(result, key))
   }
 
   // No edit is needless, or impossible.
-  claim every row in taken_out(result) { previous.has(row) and not lists(current, row.key()) }
-  claim every row in put_in(result) { current.has(row) and not lists(previous, row.key()) }
+  claim every row in result.removed { previous.has(row) and not lists(current, row.key()) }
+  claim every row in result.added { current.has(row) and not lists(previous, row.key()) }
+  claim every switch in result.switched {
+    previous.has(switch.from)
+      and not lists(current, switch.from.key())
+      and current.has(switch.to)
+      and not lists(previous, switch.to.key())
+  }
+
+  // A switch never hides a change of dates, guests, party or bookings.
+  claim every switch in result.switched { changes_only_cabin(switch) }
+
+  // Nor does it go into a cabin that a later switch has yet to leave.
+  claim every at, switch in result.switched {
+    every later in at..result.switched.size { not clash(switch.to, result.switched[later].from) }
+  }
 
   (going, coming) = (missing_from(current, previous), missing_from(previous, current))
   switched = switches.find(going, coming)
@@ -26,17 +39,22 @@ pub fn between(previous: [Row], current: [Row]) -> Edits {
   }
 }
 
-spec fn taken_out(edits: Edits) -> [Row] {
-  edits.removed + edits.switched.map(switch => switch.from)
+spec fn takes_out(edits: Edits, key: Row) -> Bool {
+  lists(edits.removed, key) or any switch in edits.switched { switch.from.key() == key }
 }
 
-spec fn put_in(edits: Edits) -> [Row] { edits.switched.map(switch => switch.to) + edits.added }
+spec fn puts_in(edits: Edits, key: Row) -> Bool {
+  lists(edits.added, key) or any switch in edits.switched { switch.to.key() == key }
+}
 
 spec fn lists(rows: [Row], key: Row) -> Bool {
   any row in rows { row.key() == key }
 }
 
 fn missing_from(others: [Row], rows: [Row]) -> List<Row> {
+  claim every row in result { rows.has(row) and not lists(others, row.key()) }
+  claim every row in rows { lists(others, row.key()) or result.has(row) }
+
   keys = Set.of(others.map(row => row.key()))
   rows.filter(row => not keys.has(row.key()))
 }

@@ -7,8 +7,33 @@ import ./lodge { Labels }
 // One stay, as the previous import had it and as the new one has it.
 pub data Switch { from: Row, to: Row }
 
+pub spec fn changes_only_cabin(switch: Switch) -> Bool {
+  (from, to) = (switch.from, switch.to)
+  from.nights == to.nights
+    and from.guests == to.guests
+    and unicode.name_key(from.labels.party) == unicode.name_key(to.labels.party)
+    and unicode.name_key(from.labels.bookings) == unicode.name_key(to.labels.bookings)
+}
+
+// Whether the rows have the same cabin on some night.
+pub spec fn clash(one: Row, other: Row) -> Bool {
+  unicode.name_key(one.labels.cabin) == unicode.name_key(other.labels.cabin)
+    and max(one.nights.first, other.nights.first) < min(one.nights.end, other.nights.end)
+}
+
+spec fn are_pairs_of(pairs: [Switch], going: [Row], coming: [Row]) -> Bool {
+  every pair in pairs {
+    going.has(pair.from) and coming.has(pair.to) and changes_only_cabin(pair)
+  }
+}
+
 // Returns the switches in the order to make them, once the other rows that go have been removed.
 pub fn find(going: [Row], coming: [Row]) -> List<Switch> {
+  claim are_pairs_of(result, going, coming)
+  claim every at in 0..result.size {
+    every later in at..result.size { not clash(result[at].to, result[later].from) }
+  }
+
   pairs = pair_up(going, coming)
   possible = without_rings(pairs)
   in_turn(waits_of(possible)).map(at => possible[at])
@@ -16,8 +41,15 @@ pub fn find(going: [Row], coming: [Row]) -> List<Switch> {
 
 // Of rows that are alike, the first that goes is paired with the first that comes, and so on.
 fn pair_up(going: [Row], coming: [Row]) -> List<Switch> {
+  claim are_pairs_of(result, going, coming)
+
   var unpaired = coming.reversed().group_by(row => stay_of(row)), pairs = List<Switch>()
   for from in going {
+    invariant are_pairs_of(pairs, going, coming)
+    invariant every stay, rows in unpaired {
+      every row in rows { coming.has(row) and is_of_stay(row, stay) }
+    }
+
     edit alike = unpaired.get(stay_of(from)) else continue
     to = alike.pop() else continue
     pairs.push(Switch { from, to })
@@ -27,12 +59,28 @@ fn pair_up(going: [Row], coming: [Row]) -> List<Switch> {
 }
 
 fn stay_of(row: Row) -> Row {
+  claim is_of_stay(row, result)
+
   key = row.key()
   Row { ..key, labels: Labels { ..key.labels, cabin: "" } }
 }
 
+spec fn is_of_stay(row: Row, stay: Row) -> Bool {
+  stay.nights == row.nights
+    and stay.guests == row.guests
+    and stay.labels.party == unicode.name_key(row.labels.party)
+    and stay.labels.bookings == unicode.name_key(row.labels.bookings)
+}
+
 // For each switch, those that have to leave its new cabin first.
 fn waits_of(pairs: [Switch]) -> List<List<Int>> {
+  claim result.size == pairs.size
+  claim every at in 0..pairs.size {
+    every other in 0..pairs.size {
+      if clash(pairs[at].to, pairs[other].from) { result[at].has(other) }
+    }
+  }
+
   leaving = List
     .filled_by(pairs.size, at => at)
     .group_by(at => unicode.name_key(pairs[at].from.labels.cabin))
@@ -45,11 +93,15 @@ fn waits_of(pairs: [Switch]) -> List<List<Int>> {
 // Switches that wait for each other in a ring can't all be made, so one is left to be removed and
 // added. That is the longest stay, which is likeliest to be in other rings too, or else the first.
 fn without_rings(pairs: [Switch]) -> List<Switch> {
+  claim every pair in result { pairs.has(pair) }
+
   waits = waits_of(pairs)
   (waits_for, positions) = (Graph.of_lists(waits), List.filled_by(pairs.size, at => at))
   var is_kept = List.filled(pairs.size, false)
   for at in positions.sorted_by(at => (pairs[at].to.nights.count(), -at)) {
     ahead = waits[at].filter(other => is_kept[other])
+
+    // allow(slow-guard): it only looks at `ahead`, as the search then does.
     closes_ring = waits_for.reached_along(ahead, (_, next) => next == at or is_kept[next])[at]
     is_kept[at] = not closes_ring
   }
@@ -59,10 +111,17 @@ fn without_rings(pairs: [Switch]) -> List<Switch> {
 
 // The next is always the first that has nothing left to wait for.
 fn in_turn(waits: [List<Int>]) -> List<Int> {
+  claim is_in_turn(result, waits)
+
   waiters = Graph.of_lists(waits).reversed()
   var has_left = List.filled(waits.size, false), order = List<Int>()
   var to_try = Heap.of(List.filled_by(waits.size, at => at), (a, b) => a < b)
   while to_try.pop((a, b) => a < b) is some(at) {
+    invariant has_left.size == waits.size and is_in_turn(order, waits)
+    invariant every made in order {
+      has_left[made] and every other in waits[made] { 0 <= other < waits.size and has_left[other] }
+    }
+
     if has_left[at] or not waits[at].all(other => has_left[other]) { continue }
     has_left[at] = true
     order.push(at)
@@ -70,4 +129,10 @@ fn in_turn(waits: [List<Int>]) -> List<Int> {
   }
 
   order
+}
+
+spec fn is_in_turn(order: [Int], waits: [List<Int>]) -> Bool {
+  (every made in order { 0 <= made < waits.size }) and every at in 0..order.size {
+    every later in at..order.size { not waits[order[at]].has(order[later]) }
+  }
 }
