@@ -1,6 +1,6 @@
 // Works out what staff have to do to the previous import to make it the new one.
 import ./import_file { Row }
-import ./switches { Switch, changes_only_cabin, clash }
+import ./switches { Switch, changes_only_cabin, clash, has_no_repeats, use_each_row_once }
 
 pub data Edits { removed: List<Row>, switched: List<Switch> = [], added: List<Row> }
 
@@ -20,6 +20,15 @@ pub fn between(previous: [Row], current: [Row]) -> Edits {
       and not lists(current, switch.from.key())
       and current.has(switch.to)
       and not lists(previous, switch.to.key())
+  }
+
+  // No row is in two lines.
+  claim if has_no_repeats(previous) and has_no_repeats(current) {
+    use_each_row_once(result.switched)
+  }
+
+  claim every switch in result.switched {
+    not lists(result.removed, switch.from.key()) and not lists(result.added, switch.to.key())
   }
 
   // A switch never hides a change of dates, guests, party or bookings.
@@ -54,6 +63,7 @@ spec fn lists(rows: [Row], key: Row) -> Bool {
 fn missing_from(others: [Row], rows: [Row]) -> List<Row> {
   claim every row in result { rows.has(row) and not lists(others, row.key()) }
   claim every row in rows { lists(others, row.key()) or result.has(row) }
+  claim if has_no_repeats(rows) { has_no_repeats(result) }
 
   keys = Set.of(others.map(row => row.key()))
   rows.filter(row => not keys.has(row.key()))

@@ -21,6 +21,12 @@ pub spec fn clash(one: Row, other: Row) -> Bool {
     and max(one.nights.first, other.nights.first) < min(one.nights.end, other.nights.end)
 }
 
+pub spec fn has_no_repeats<T: Exact>(items: [T]) -> Bool { items.all_distinct(item => item) }
+
+pub spec fn use_each_row_once(pairs: [Switch]) -> Bool {
+  pairs.all_distinct(pair => pair.from) and pairs.all_distinct(pair => pair.to)
+}
+
 spec fn are_pairs_of(pairs: [Switch], going: [Row], coming: [Row]) -> Bool {
   every pair in pairs {
     going.has(pair.from) and coming.has(pair.to) and changes_only_cabin(pair)
@@ -30,6 +36,7 @@ spec fn are_pairs_of(pairs: [Switch], going: [Row], coming: [Row]) -> Bool {
 // Returns the switches in the order to make them, once the other rows that go have been removed.
 pub fn find(going: [Row], coming: [Row]) -> List<Switch> {
   claim are_pairs_of(result, going, coming)
+  claim if has_no_repeats(going) and has_no_repeats(coming) { use_each_row_once(result) }
   claim every at in 0..result.size {
     every later in at..result.size { not clash(result[at].to, result[later].from) }
   }
@@ -42,9 +49,18 @@ pub fn find(going: [Row], coming: [Row]) -> List<Switch> {
 // Of rows that are alike, the first that goes is paired with the first that comes, and so on.
 fn pair_up(going: [Row], coming: [Row]) -> List<Switch> {
   claim are_pairs_of(result, going, coming)
+  claim if has_no_repeats(going) and has_no_repeats(coming) { use_each_row_once(result) }
 
-  var unpaired = coming.reversed().group_by(row => stay_of(row)), pairs = List<Switch>()
-  for from in going {
+  var unpaired = last_first_by_stay(coming), pairs = List<Switch>()
+  for at, from in going {
+    invariant every pair in pairs { going[..at].has(pair.from) }
+    invariant if has_no_repeats(going) { pairs.all_distinct(pair => pair.from) }
+    invariant if has_no_repeats(coming) {
+      pairs.all_distinct(pair => pair.to) and every _, rows in unpaired {
+        has_no_repeats(rows) and every pair in pairs { not rows.has(pair.to) }
+      }
+    }
+
     invariant are_pairs_of(pairs, going, coming)
     invariant every stay, rows in unpaired {
       every row in rows { coming.has(row) and is_of_stay(row, stay) }
@@ -58,6 +74,31 @@ fn pair_up(going: [Row], coming: [Row]) -> List<Switch> {
   pairs
 }
 
+fn last_first_by_stay(rows: [Row]) -> Map<Row, List<Row>> {
+  claim every stay, alike in result {
+    every row in alike { rows.has(row) and is_of_stay(row, stay) }
+  }
+
+  claim if has_no_repeats(rows) {
+    every _, alike in result { has_no_repeats(alike) }
+  }
+
+  var found = Map<Row, List<Row>>()
+  for at, row in reverse rows {
+    invariant every stay, alike in found {
+      every other in alike { rows[at..].has(other) and is_of_stay(other, stay) }
+    }
+
+    invariant if has_no_repeats(rows) {
+      every _, alike in found { has_no_repeats(alike) }
+    }
+
+    found.get_or_insert(stay_of(row), []).push(row)
+  }
+
+  found
+}
+
 fn stay_of(row: Row) -> Row {
   claim is_of_stay(row, result)
 
@@ -68,6 +109,7 @@ fn stay_of(row: Row) -> Row {
 spec fn is_of_stay(row: Row, stay: Row) -> Bool {
   stay.nights == row.nights
     and stay.guests == row.guests
+    and stay.labels.cabin == ""
     and stay.labels.party == unicode.name_key(row.labels.party)
     and stay.labels.bookings == unicode.name_key(row.labels.bookings)
 }
@@ -94,6 +136,7 @@ fn waits_of(pairs: [Switch]) -> List<List<Int>> {
 // added. That is the longest stay, which is likeliest to be in other rings too, or else the first.
 fn without_rings(pairs: [Switch]) -> List<Switch> {
   claim every pair in result { pairs.has(pair) }
+  claim if use_each_row_once(pairs) { use_each_row_once(result) }
 
   waits = waits_of(pairs)
   (waits_for, positions) = (Graph.of_lists(waits), List.filled_by(pairs.size, at => at))
@@ -111,13 +154,13 @@ fn without_rings(pairs: [Switch]) -> List<Switch> {
 
 // The next is always the first that has nothing left to wait for.
 fn in_turn(waits: [List<Int>]) -> List<Int> {
-  claim is_in_turn(result, waits)
+  claim is_in_turn(result, waits) and has_no_repeats(result)
 
   waiters = Graph.of_lists(waits).reversed()
   var has_left = List.filled(waits.size, false), order = List<Int>()
   var to_try = Heap.of(List.filled_by(waits.size, at => at), (a, b) => a < b)
   while to_try.pop((a, b) => a < b) is some(at) {
-    invariant has_left.size == waits.size and is_in_turn(order, waits)
+    invariant has_left.size == waits.size and is_in_turn(order, waits) and has_no_repeats(order)
     invariant every made in order {
       has_left[made] and every other in waits[made] { 0 <= other < waits.size and has_left[other] }
     }
