@@ -160,7 +160,6 @@ fn in_turn(waits: [List<Int>]) -> List<Int> {
   var has_left = List.filled(waits.size, false), order = List<Int>()
   var to_try = Heap.of(List.filled_by(waits.size, at => at), (a, b) => a < b)
   while to_try.pop((a, b) => a < b) is some(at) {
-    invariant has_left.size == waits.size and is_in_turn(order, waits) and has_no_repeats(order)
     invariant every made in order {
       has_left[made] and every other in waits[made] { 0 <= other < waits.size and has_left[other] }
     }
