@@ -8,7 +8,8 @@ One bug was found, and a small one beside it. The program wasn't changed.
 - About 17,500 generated lodges of up to 12 cabins, each run again after cancellations, new bookings,
   closures, promises and corrections. A separate script checked 3,700 of them against rules 10, 12
   and 14, on their own import and with the reservations in another order, and the rest against
-  rule 11. None panicked, booked a cabin twice or lost a standing bed outside the stated exceptions.
+  rule 11. None panicked or booked a cabin twice. Only parties with children lost a standing bed,
+  and the few of those that were read followed the rules about children.
 - The year in test/, with children booked apart, school trips, an agency as a party, 200 one-night
   bookings, a departure in 2207 and 65,535 adults. Each took 14 to 16 s, and at most 2 s to run again.
 - Files that are empty, cut short, doubled, in UTF-16 or with other line ends. Names with quotes,
