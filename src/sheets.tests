@@ -251,3 +251,8 @@ test "every bad row of a previous import is reported with its line" {
   expect previous_problems("cabin,party,arrive,depart,adults,children\n")
     == [`previous: no column "bookings" on line 1`]
 }
+
+test "a previous row with a blank cabin is refused" {
+  expect previous_problems(import_header + ",Silva,2027-03-01,2027-03-04,2,0,B1")
+    == ["previous: line 2: the cabin is blank"]
+}
