@@ -256,3 +256,41 @@ test "a previous row with a blank cabin is refused" {
   expect previous_problems(import_header + ",Silva,2027-03-01,2027-03-04,2,0,B1")
     == ["previous: line 2: the cabin is blank"]
 }
+
+// The five files, each of which ends with a line that only has `cabin` to be wrong.
+fn files_naming(cabin: Str) -> List<Text> {
+  [
+    "{cabin_header}Boto,river,2,double\n{cabin},river,2,king\n",
+    reservation_header + one_booking,
+    "cabin,first_night,last_night\nBoto,2027-04-01,2027-04-01\n{cabin},2027-04-01,2027-04-01\n",
+    "booking,cabin\nB1,Boto\nB1,{cabin}\n",
+    "{import_header}Boto,Silva,2027-03-01,2027-03-02,2,1,B1\n"
+      + "{cabin},Silva,2027-03-02,2027-03-04,2,1,B1\n",
+  ]
+}
+
+// Each file is named by its position.
+fn load_files(texts: [Text]) -> Lodge {
+  files = List.filled_by(texts.size, at => Sheet { name: "{at}", text: texts[at] })
+  load(Sheets {
+    cabins: files[0],
+    reservations: files[1],
+    closures: files[2],
+    promises: files[3],
+    previous: files[4],
+  })
+}
+
+fn file_problems(texts: [Text]) -> List<Text> {
+  _ = load_files(texts) catch e { return e.problems }
+  []
+}
+
+test "no file has a row with no cabin, however the blank is typed" {
+  var files = files_naming("Tatu")
+  expect file_problems(files) == []
+
+  at = each(0, 2, 3, 4)
+  files[at] = files_naming(each("", "  ", "\t", "\u{a0}", `""`, `" "`))[at]
+  expect file_problems(files) is [problem] and problem.starts_with("{at}: line 3: ")
+}
