@@ -65,9 +65,14 @@ fn Names.known(self, name: Str) -> Size {
   @find(name) else fail BadRow { message: "there is no {@kind} \"{name}\"" }
 }
 
-fn Names.add(edit self, name: Str) -> Size {
+fn Names.key_of(self, name: Str) -> Text {
   key = unicode.name_key(name)
   if key.is_empty() { fail BadRow { message: "the {@kind} is blank" } }
+  key
+}
+
+fn Names.add(edit self, name: Str) -> Size {
+  key = @key_of(name)
   if @positions.has(key) {
     fail BadRow { message: "{@kind} \"{name}\" is listed twice" }
   }
@@ -222,7 +227,7 @@ fn Loader.read_previous(self, sheet: Sheet) -> List<PreviousRow> {
   each_row<ImportRow>(sheet, row => {
     dates = Nights.between(row.arrive, row.depart)
       else fail BadRow { message: "depart must be after arrive" }
-    edit earlier = taken.get_or_insert(unicode.name_key(row.cabin), [])
+    edit earlier = taken.get_or_insert(@cabins.key_of(row.cabin), [])
     if earlier.first_where(other => other.overlaps(dates)) is some(other) {
       night = nights.date_of(max(other.first, dates.first))
       fail BadRow { message: "an earlier row has cabin \"{row.cabin}\" on {night}" }
