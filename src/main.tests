@@ -200,3 +200,20 @@ test "from the files to the call list and the exit code, every rule is kept" (se
     expect outcome.exit_code == if run.calls.is_empty() { 0 } else { 1 }
   })
 }
+
+test "ditto marks stop the run" with scenarios {
+  with_example(() => {
+    write_sheet("dittos.csv", "booking,party,category,arrive,depart,adults,children,contact", [
+      `B1,Silva,river double,2027-03-01,2027-03-03,2,0,ana@example.org`,
+      `B2,Silva,river double,2027-03-03,2027-03-05,2,0,"`,
+      `B3,Silva,river double,2027-03-05,2027-03-07,2,0,"`,
+    ])
+    expect run_command("--reservations dittos.csv --cabins cabins.csv --out import.csv")
+      == CommandResult {
+        exit_code: 2,
+        stderr: "cabins: dittos.csv: line 3: a quote stands alone; ditto marks can't be read\n",
+      }
+
+    expect read_file("import.csv") is none
+  })
+}
