@@ -294,3 +294,37 @@ test "no file has a row with no cabin, however the blank is typed" {
   files[at] = files_naming(each("", "  ", "\t", "\u{a0}", `""`, `" "`))[at]
   expect file_problems(files) is [problem] and problem.starts_with("{at}: line 3: ")
 }
+
+// The cells of the five files, each with a column of notes and four rows.
+fn annotated_files() -> List<List<List<Text>>> {
+  patterns = [
+    (cabin_header, "C#,river,2,double"),
+    (reservation_header, "B#,Silva,river,2027-03-01,2027-03-04,2,1,ana"),
+    ("cabin,first_night,last_night", "C#,2027-04-01,2027-04-01"),
+    ("booking,cabin", "B#,C#"),
+    (import_header, "C#,Silva,2027-03-01,2027-03-04,2,1,B#"),
+  ]
+  patterns.map(((header, row)) => {
+    lines = ["{header.trim()},notes"] + List.filled_by(4, at => "{row.replace("#", "{at}")},none")
+    lines.map(line => line.split(',').map(cell => "{cell}"))
+  })
+}
+
+data Mark { row: u8, column: u8, is_padded: Bool }
+
+test "ditto marks are refused at the first of them, in whichever cells and file they are" (
+  first: Mark,
+  others: List<Mark>,
+) {
+  var files = annotated_files()
+  (at, separator, line_end) = (each(0..5), each(",", ";", "\t"), each("\n", "\r\n"))
+  marks = others + [first]
+  for mark in marks {
+    edit cells = files[at][1 + mark.row % 4]
+    cells[mark.column % cells.size] = if mark.is_padded { `"  ` } else { `"` }
+  }
+
+  line = 2 + (marks.map(mark => mark.row % 4).min() else panic("there's a mark"))
+  texts = files.map(rows => rows.map(cells => cells.join(separator) + line_end).join(""))
+  expect file_problems(texts) is [problem] and problem.starts_with("{at}: line {line}: ")
+}
