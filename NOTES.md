@@ -19,9 +19,11 @@
 13. Nothing in the previous import can make the new one break any of these rules.
 14. Staff who work down the list of changes, a line at a time, never book a cabin twice.
 15. A switch never hides a change of dates, guests, party or bookings.
+16. No booking, closure or promise is lost to a ditto mark.
 
 ## Other rules
 - The command reads and writes CSV, with the columns in README.md.
+- Only a file's first ditto mark is reported, after any bad rows above it. Tabs and no-break spaces beside a quote count as spaces.
 - Two bookings are one party if they have the same `party` cell, apart from case and outer spaces. Two unrelated families called Silva need different cells.
 - An upgrade is a category with a higher `rank` in the cabins file. Another category of the same rank is not a substitute. An upgrade is listed, but needs no call.
 - A booking doesn't say how many rooms were sold. A row gets as many cabins as its guests need, so guests who paid for separate rooms need a row each.

@@ -106,11 +106,20 @@ fn each_row<Row: csv.Csv + Owned>(
   add: fn(Row) fails BadRow,
   names_header_line: Bool = false,
 ) {
-  var problems = List<Text>()
+  columns = csv.column_names<Row>()
+  separator = separator_of(sheet.text, columns)
+  var text = sheet.text.trim_prefix("\u{feff}"), problems = List<Text>(), dittos = List<Text>()
+
+  // There's no telling where the rows are after a ditto mark, so only those before it are read.
+  if first_ditto(text, separator) is some(ditto) {
+    line = text[..ditto.at].count("\n") + 1
+    dittos.push("{sheet.name}: line {line}: a quote stands alone; ditto marks can't be read")
+    text = text[..ditto.row_start]
+    if text.is_blank() { fail BadSheets { problems: dittos } }
+  }
+
   {
-    columns = csv.column_names<Row>()
-    separator = separator_of(sheet.text, columns)
-    var reader = csv.named_reader(with_plain_header(sheet.text, separator, columns), separator)
+    var reader = csv.named_reader(with_plain_header(text, separator, columns), separator)
     place = if names_header_line { " on line {max(reader.line, 1)}" } else { "" }
     for column in columns {
       if not reader.names.has(column) {
@@ -128,11 +137,48 @@ fn each_row<Row: csv.Csv + Owned>(
         })
       }
     }
+
+    problems.append(dittos)
   } catch csv.ParseError(e) {
     problems.push("{sheet.name}: line {e.line}: {e.kind.message()}")
   }
 
   if not problems.is_empty() { fail BadSheets { problems } }
+}
+
+// The positions of a quote, and of the row that it is in.
+data Ditto { at: Size, row_start: Size }
+
+// Finds a quote that stands alone, and opens a cell of several lines. That is valid CSV, but it is
+// nearly sure to be a ditto mark, and the cell would swallow every line up to the next one.
+fn first_ditto(text: Str, separator: csv.Separator) -> Ditto? {
+  var at = 0, row_start = 0
+  while at < text.size {
+    if text[at] == '\n' { row_start = at + 1 }
+    if text[at] == '"' and (at == row_start or text[at - 1] == separator) {
+      end = try closing_quote(text, at)
+      (first_line, rest) = text[at + 1..end].cut('\n')
+      if rest is not none and unicode.trim(first_line.cut(separator).0).is_empty() {
+        return Ditto { at, row_start }
+      }
+
+      at = end
+    }
+
+    at += 1
+  }
+
+  none
+}
+
+// Two quotes together stand for one, and don't close the cell.
+fn closing_quote(text: Str, opening: Size) -> Size? {
+  var at = opening + 1
+  loop {
+    at += try text[at..].find('"')
+    if text.get(at + 1) != '"' { return at }
+    at += 2
+  }
 }
 
 fn column_name(heading: Str) -> Text { unicode.name_key(heading).replace(" ", "_") }

@@ -54,14 +54,21 @@ test "two other columns may have the same heading" {
 }
 
 test "commas in other columns don't hide that a file uses semicolons" {
-  lodge = load_cabins(";;;cabin;category;rank;beds\n,;\"\n,\";\"\na\";Boto;river;2;double, single")
+  lodge = load_cabins(";;;cabin;category;rank;beds\n,;\",\n\";\"a\n\";Boto;river;2;double, single")
   expect lodge.cabins.map(cabin => cabin.name) == ["Boto"]
 }
 
 // A column that isn't read. `heading` picks one from a short list, so that some are repeated.
 data OtherColumn { position: u8, heading: u8, cell: Text }
 
-test "other columns change nothing, whatever is in them" (
+const ditto_problem = "a quote stands alone; ditto marks can't be read"
+
+fn starts_like_a_ditto(cell: Str, separator: csv.Separator) -> Bool {
+  next = cell.chars.first_where(char => char == '\n' or not char.is_space())
+  cell.contains("\n") and (next == '\n' or next == Char(separator))
+}
+
+test "other columns change nothing, whatever is in them but a ditto mark" (
   others: List<OtherColumn>,
   any_heading: Text,
 ) {
@@ -74,10 +81,16 @@ test "other columns change nothing, whatever is in them" (
     row.insert(at, other.cell)
   }
 
-  var writer = csv.Writer.for_programs(each(',', ';'))
+  separator: csv.Separator = each(',', ';')
+  var writer = csv.Writer.for_programs(separator)
   writer.write_row(header)
   writer.write_row(row)
   text = writer.take_text()
+  if (header + row).any(cell => starts_like_a_ditto(cell, separator)) {
+    expect cabin_problems(text) is [problem] and problem.ends_with(ditto_problem)
+    return
+  }
+
   expect load_cabins(text) == load_cabins(cabin_header + "Boto,river,2,3 singles")
 
   writer.write_row(row)
@@ -327,4 +340,26 @@ test "ditto marks are refused at the first of them, in whichever cells and file 
   line = 2 + (marks.map(mark => mark.row % 4).min() else panic("there's a mark"))
   texts = files.map(rows => rows.map(cells => cells.join(separator) + line_end).join(""))
   expect file_problems(texts) is [problem] and problem.starts_with("{at}: line {line}: ")
+}
+
+fn problems_with_notes(heading: Str, rows: Str) -> List<Text> {
+  cabin_problems("{heading},{cabin_header}{rows}")
+    .map(problem => problem.trim_prefix("cabins: ").replace(ditto_problem, "ditto"))
+}
+
+test problems_with_notes {
+  "notes", "\"new\nroof\",A,river,2,king"               => []
+  "notes", "\"\"\"\nroof\",A,river,2,king"              => []
+  "notes", "\", new\",A,river,2,king"                   => []
+  "notes", "\";\nroof\",A,river,2,king"                 => []
+  "notes", "\" \r\nroof\",A,river,2,king"               => ["line 2: ditto"]
+  "notes", "\"new\nroof\",A,river,2,\"\n,B,river,2,\""  => ["line 3: ditto"]
+  "notes", "\",A,river,2,king\n\"a, b\",B,river,2,king" => ["line 2: ditto"]
+  "notes", "\",A,river,2,king\n"                        => ["line 2: a quote isn't closed"]
+  "\u{feff}\"", "\",A,river,2,king"                     => ["line 1: ditto"]
+}
+
+test "bad rows before a ditto mark are still reported" {
+  expect problems_with_notes("notes", ",,river,2,king\n\",A,river,2,king\n\",B,river,2,king")
+    == ["line 2: the cabin is blank", "line 3: ditto"]
 }
