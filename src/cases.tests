@@ -663,3 +663,26 @@ test "a switch waits for its cabin, and one of two parties that trade cabins is 
 
     """
 }
+
+test "a couple who stay on aren't taken for a friend whose contact is blank too" {
+  rows = Rows {
+    cabins: """
+      Tatu,twin,1,2 singles
+      Boto,double,2,1 double
+      Arara,double,2,1 double
+      """,
+    reservations: """
+      B1,Silva,double,2027-03-01,2027-03-03,2,0,ana@example.org
+      B2,Silva,twin,2027-03-01,2027-03-03,1,0,
+      B3,Silva,double,2027-03-03,2027-03-05,2,0,
+      """,
+  }
+
+  expect call_list(rows) == """
+    Read 3 bookings, 3 cabins, 0 closures and 0 promises.
+    Guest nights: 10 booked, 10 placed, 0 unplaced. Moves: 0.
+
+    Nobody needs a call.
+
+    """
+}
