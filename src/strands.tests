@@ -45,3 +45,44 @@ test "children with no adult make one strand, however others' dates cut it up" {
   book(edit sample, 1, river, span(2, 3), people(2))
   expect joined(sample) == "[[0, 0, 0], [1]]"
 }
+
+// Ways to type the contacts of two people. The first list is for a contact that isn't known.
+const spellings: List<List<Text>> = [
+  ["", " ", "\u{a0}"],
+  ["ana@example.org", "Ana@Example.org", " ana@example.org\u{a0}"],
+  ["joão@example.org", "JOÃO@example.org"],
+]
+
+type Person = Int where 0 <= it <= 2
+data Room { person: Person, spelling: u8, is_single: Bool, is_garden: Bool }
+type Rooms = List<Room> where it.size <= 6
+
+test "who stays on depends on whose contacts are known, and not on how they are typed" (
+  rooms: Rooms,
+) {
+  var typed = lodge_of([])
+  for at, room in rooms {
+    (category, adults) =
+      (if room.is_garden { garden } else { river }, if room.is_single { 1 } else { 2 })
+    book(edit typed, 0, category, span(at % 2, at % 2 + 1), people(adults))
+  }
+
+  var known = copy typed
+  for at, room in rooms {
+    ways = spellings[room.person][..]
+    typed.bookings[at].contact = ways[room.spelling % ways.size]
+    known.bookings[at].contact = if room.person == 0 { "stranger {at}" } else { ways[0] }
+  }
+
+  expect joined(typed) == joined(known)
+}
+
+test "a contact tells who stays on before a headcount does" {
+  var sample = lodge_of([])
+  book(edit sample, 0, river, span(1, 2), people(2))
+  book(edit sample, 0, river, span(1, 2), people(1))
+  book(edit sample, 0, river, span(2, 3), people(2))
+  sample.bookings[1].contact = "ana@example.org"
+  sample.bookings[2].contact = each(spellings[1])
+  expect joined(sample) == "[[0], [1, 2]]"
+}
