@@ -2,6 +2,7 @@
 // Bookings that run side by side were sold as separate rooms, and remain separate strands.
 import ./beds { Guests }
 import ./calendar { Calendar, Periods }
+import ./clues { Clues }
 import ./lodge { Booking, Lodge }
 
 // A strand's guests in one period.
@@ -22,23 +23,24 @@ pub fn by_party(lodge: Lodge, calendar: Calendar) -> Map<Size, List<Strand>> {
   by_arrival = List
     .filled_by(lodge.bookings.size, at => Size(at))
     .sorted_by(at => lodge.bookings[at].nights.first)
+  known = Clues(lodge)
   var all = Map<Size, List<Strand>>()
   for party, bookings in by_arrival.group_by(at => lodge.bookings[at].party) {
-    all[party] = join(lodge, calendar, bookings)
+    all[party] = join(lodge, known, calendar, bookings)
   }
 
   all
 }
 
 // The bookings are one party's, in order of arrival.
-fn join(lodge: Lodge, calendar: Calendar, bookings: [Size]) -> List<Strand> {
-  led = chains(lodge, bookings.filter(at => lodge.bookings[at].guests.adults > 0))
-  alone = chains(lodge, bookings.filter(at => lodge.bookings[at].guests.adults == 0))
+fn join(lodge: Lodge, known: Clues, calendar: Calendar, bookings: [Size]) -> List<Strand> {
+  led = chains(lodge, known, bookings.filter(at => lodge.bookings[at].guests.adults > 0))
+  alone = chains(lodge, known, bookings.filter(at => lodge.bookings[at].guests.adults == 0))
   (led + alone).map(chain => strand_for(lodge, calendar, chain))
 }
 
 // Links one party's bookings, which are in order of arrival, into lists that run back to back.
-fn chains(lodge: Lodge, bookings: [Size]) -> List<List<Size>> {
+fn chains(lodge: Lodge, known: Clues, bookings: [Size]) -> List<List<Size>> {
   var linked = List<List<Size>>()
   for arrivals in bookings.chunks_by(at => lodge.bookings[at].nights.first) {
     day = lodge.bookings[arrivals[0]].nights.first
@@ -49,7 +51,7 @@ fn chains(lodge: Lodge, bookings: [Size]) -> List<List<Size>> {
       }
     }
 
-    pairs.sort_by(((at, booking)) => differences(lodge, last_of(linked[at]), booking))
+    pairs.sort_by(((at, booking)) => differences(lodge, known, last_of(linked[at]), booking))
     for (at, booking) in pairs {
       if unlinked.has(booking) and lodge.bookings[last_of(linked[at])].nights.end == day {
         linked[at].push(booking)
@@ -69,14 +71,19 @@ fn last_of(chain: [Size]) -> Size { chain[chain.size - 1] }
 
 // When several of a party's bookings end as several begin, those that differ least are taken to be
 // the same people.
-fn differences(lodge: Lodge, ending: Size, starting: Size) -> (Bool, Bool, Bool, Bool) {
+fn differences(
+  lodge: Lodge,
+  known: Clues,
+  ending: Size,
+  starting: Size,
+) -> (Bool, Bool, Bool, Bool) {
   cabins = lodge.promises.filter(promise => promise.booking == ending).map(promise => promise.cabin)
   same_cabin =
     lodge.promises.any(promise => promise.booking == starting and cabins.has(promise.cabin))
   (one, other) = (lodge.bookings[ending], lodge.bookings[starting])
   (
     not same_cabin,
-    one.contact != other.contact,
+    not known.share_contact(ending, starting),
     one.guests != other.guests,
     one.category != other.category,
   )
