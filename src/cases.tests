@@ -686,3 +686,61 @@ test "a couple who stay on aren't taken for a friend whose contact is blank too"
 
     """
 }
+
+const two_doubles = "Boto,double,1,1 double\nArara,double,1,1 double"
+
+// What follows the totals, if nobody needs a call.
+fn changes_with_no_call(rows: Rows) -> Text {
+  printed = call_list(rows)
+  printed.cut_text("Nobody needs a call.\n\n").1 else printed
+}
+
+test "a joined stay isn't split when its party books another room" {
+  rows = Rows {
+    cabins: two_doubles,
+    reservations: """
+      B1,Silva,double,2027-03-01,2027-03-03,2,0,ana@example.org
+      B2,Silva,double,2027-03-03,2027-03-05,2,0,ana@example.org
+      B3,Silva,double,2027-02-28,2027-03-03,2,0,ana@example.org
+      """,
+    previous: "Arara,Silva,2027-03-01,2027-03-05,2,0,B1 + B2",
+  }
+
+  expect changes_with_no_call(rows) == """
+    1 change to the previous import:
+      ADD  Silva  B3  3 nights from 2027-02-28: 2 adults in Boto
+
+    """
+}
+
+test "nor when the reservations are sorted" {
+  rows = Rows {
+    cabins: two_doubles,
+    reservations: """
+      B1,Silva,double,2027-03-01,2027-03-03,2,0,
+      B2,Silva,double,2027-03-01,2027-03-03,2,0,
+      B4,Silva,double,2027-03-03,2027-03-05,2,0,
+      B3,Silva,double,2027-03-03,2027-03-05,2,0,
+      """,
+    previous: """
+      Boto,Silva,2027-03-01,2027-03-05,2,0,B2 + B4
+      Arara,Silva,2027-03-01,2027-03-05,2,0,B1 + B3
+      """,
+  }
+
+  expect changes_with_no_call(rows) == "Nothing has changed since the previous import.\n"
+}
+
+test "a row isn't typed in again because its children's bookings were sorted" {
+  rows = Rows {
+    cabins: "Onca,double,1,1 double + 1 bunk",
+    reservations: """
+      B3,Silva,double,2027-03-01,2027-03-03,0,1,
+      B2,Silva,double,2027-03-01,2027-03-03,0,1,
+      B1,Silva,double,2027-03-01,2027-03-03,2,0,
+      """,
+    previous: "Onca,Silva,2027-03-01,2027-03-03,2,2,B1 + B2 + B3",
+  }
+
+  expect changes_with_no_call(rows) == "Nothing has changed since the previous import.\n"
+}
