@@ -20,6 +20,8 @@
 14. Staff who work down the list of changes, a line at a time, never book a cabin twice.
 15. A switch never hides a change of dates, guests, party or bookings.
 16. No booking, closure or promise is lost to a ditto mark.
+17. A second run never splits a joined stay for a tidier fit.
+18. Merely sorting the reservations changes no row of the previous import. But rules 7 and 10 come first, in the rare case that the new order shows a bed or spares a move that the search had missed.
 
 ## Other rules
 - The command reads and writes CSV, with the columns in README.md.
@@ -44,12 +46,12 @@
 - If a cabin was promised twice, the promise listed first stands on the nights that both cover, and the other is reported.
 - If a booking's promised cabins have beds for all its guests, they all sleep there, even if that takes more moves. But it may be divided to house its party's children who were booked alone.
 - If its promised cabin can't sleep all of a booking's guests, the promise is for at least one. Six adults who are promised a suite for four may have just two in it, if that spares a move.
-- A cabin that was promised to children alone gets at least one of them, and an adult of the party who isn't needed for their own booking's promises. Of bookings that would do equally well, the first in the file spares that adult. Whoever joins a booking in its promised cabin may be in a lesser category than they booked.
+- A cabin that was promised to children alone gets at least one of them, and an adult of the party who isn't needed for their own booking's promises. Of bookings that could spare that adult, it's the one that the previous import has there, and of others that would do equally well, the first in the file. Whoever joins a booking in its promised cabin may be in a lesser category than they booked.
 - A promised cabin that the party can't use, such as a double for one adult and two children, is held empty until staff have called, even from a second booking that was promised it. The party is housed elsewhere if it can be, and gets a call.
 - Such a cabin is named in place of "overbooked" or "overbooked during repairs" if it suits the booking that is left out and has room for one of its adults, along with the children if that is their last adult. Of several, the first in the cabins file is named, with the booking that was promised it first. This is judged night by night, and a new line starts where the reason changes.
 - Back-to-back bookings of a party are joined even if the category or the headcount changes. A change of headcount starts a new row in the import, and so may a cabin's passing between bookings that merge or split.
-- When several of a party's bookings end as others begin, they are joined one to one, by promised cabin, contact, headcount and category in that order. If two run on as one, or one as two, the other guests are taken to pass between them, and a change of cabin counts as a move like any other.
+- When several of a party's bookings end as others begin, they are joined one to one, by promised cabin, a previous row that names both, contact, headcount and category in that order. A stay that the previous import joined in two rows of one cabin, as its headcount changed, comes between contact and headcount. A tie goes to those who arrived first, and then to the lower references, with B9 before B10. If two run on as one, or one as two, the other guests are taken to pass between them, and a change of cabin counts as a move like any other.
 - A party's bookings for the same night get separate cabins. But children who were booked alone are shared out among the cabins of any of the party's adults, as long as the cabin suits those adults and is of no lower rank than the children booked.
-- A move names the bookings that its guests now have, and any that they left in a merge or a split. A row of the import, or an unplaced line, names just the bookings whose guests it has.
+- A move names the bookings that its guests now have, and any that they left in a merge or a split. A row of the import, or an unplaced line, names just the bookings whose guests it has. A row keeps their order if the previous import has the same bookings for the same nights.
 - Names of cabins, categories and bookings are matched without regard to case, as parties are. An unknown one stops the run, as do a cabin or booking that is listed twice, a booking with no guests or no nights, and a headcount or a number of beds above 65,535. But the previous import may name cabins and bookings that are no longer listed.
 - `contact` may be blank, but a headcount may not. The import never replaces one of the input files.

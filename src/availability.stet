@@ -1,6 +1,7 @@
 // Settles, before any search, which cabins are closed and which are held for a promise. Nothing
 // later can change this, which is why a promise is never traded for a better fit.
 import ./calendar { Calendar }
+import ./clues { Clues }
 import ./lodge { Lodge }
 import ./rooming
 import ./seating { Household }
@@ -12,6 +13,8 @@ pub type Availability {
   cabin_count: Size,
   statuses: List<Status>,
   promises: List<List<Size>>,  // by booking
+  calendar: Calendar,
+  known: Clues,
 }
 
 pub fn Availability.new(lodge: Lodge, calendar: Calendar) -> Availability {
@@ -34,7 +37,7 @@ pub fn Availability.new(lodge: Lodge, calendar: Calendar) -> Availability {
     }
   }
 
-  Availability { cabin_count, statuses, promises }
+  Availability { cabin_count, statuses, promises, calendar, known: Clues(lodge) }
 }
 
 pub fn Availability.status(self, period: Size, cabin: Size) -> Status {
@@ -60,7 +63,7 @@ pub fn Availability.promised_to(self, lodge: Lodge, leg: Leg, period: Size) -> L
     } else if promised.any(cabins => cabins.has(cabin)) {
       _ = fill(lodge, leg, edit promised, cabin, [at])
     } else if is_first {
-      for host in @hosts_for(lodge, leg, cabin) {
+      for host in @hosts_for(lodge, leg, cabin, period) {
         if fill(lodge, leg, edit promised, cabin, [at, host]) { break }
       }
     }
@@ -69,14 +72,18 @@ pub fn Availability.promised_to(self, lodge: Lodge, leg: Leg, period: Size) -> L
   promised
 }
 
-// The groups with adults, with any that was promised the cabin too ahead of the rest, and then
-// those that booked least. A tie goes by the file, since a night mustn't depend on who came first.
-fn Availability.hosts_for(self, lodge: Lodge, leg: Leg, cabin: Size) -> List<Size> {
+// The groups with adults, with any that was promised the cabin too ahead of the rest, then one that
+// the previous import has there, and then those that booked least. A tie goes by the file, since a
+// night mustn't depend on who came first.
+fn Availability.hosts_for(self, lodge: Lodge, leg: Leg, cabin: Size, period: Size) -> List<Size> {
+  night = @calendar.nights_in(period).first
   hosts =
     List.filled_by(leg.groups.size, at => Size(at)).filter(at => leg.groups[at].guests.adults > 0)
   hosts.sorted_by(at => {
-    wants_it = @promises[leg.groups[at].booking].any(own => lodge.promises[own].cabin == cabin)
-    (not wants_it, lodge.categories[leg.groups[at].category].rank, leg.groups[at].booking)
+    booking = leg.groups[at].booking
+    wants_it = @promises[booking].any(own => lodge.promises[own].cabin == cabin)
+    had_it = @known.cabins_on(booking, night).has(cabin)
+    (not wants_it, not had_it, lodge.categories[leg.groups[at].category].rank, booking)
   })
 }
 

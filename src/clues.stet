@@ -1,9 +1,15 @@
 // What the files let on about which of a party's bookings belong together.
 import unicode
+import ./beds { Guests }
 import ./lodge { Lodge }
+import ./nights { Day, Nights }
+
+// A row of the previous import, and its position there.
+data Stint { row: Size, cabin: Size?, nights: Nights, guests: Guests }
 
 pub type Clues {
-  contacts: List<Size?>,  // by booking, a number for each different one that isn't blank
+  contacts: List<Size?>,      // by booking, a number for each different one that isn't blank
+  stints: List<List<Stint>>,  // by booking, the rows that name it
 }
 
 pub fn Clues.new(lodge: Lodge) -> Clues {
@@ -13,9 +19,42 @@ pub fn Clues.new(lodge: Lodge) -> Clues {
     contacts.push(if key.is_empty() { none } else { known.get_or_insert(key, at) })
   }
 
-  Clues { contacts }
+  var stints = List.filled(lodge.bookings.size, List<Stint>())
+  if lodge.previous is some(previous) {
+    for at, row in previous {
+      stint = Stint { row: at, cabin: row.cabin, nights: row.nights, guests: row.guests }
+      for booking in row.bookings { stints[booking].push(stint) }
+    }
+  }
+
+  Clues { contacts, stints }
 }
 
 pub fn Clues.share_contact(self, one: Size, other: Size) -> Bool {
   @contacts[one] is not none and @contacts[one] == @contacts[other]
+}
+
+// Whether a previous row names both.
+pub fn Clues.share_row(self, one: Size, other: Size) -> Bool {
+  @stints[one].any(ours => @stints[other].any(theirs => ours.row == theirs.row))
+}
+
+// Whether a row of one ended on this day, and a row of the other began.
+pub fn Clues.rows_meet(self, ending: Size, starting: Size, day: Day) -> Bool {
+  @stints[ending].any(stint => stint.nights.end == day)
+    and @stints[starting].any(stint => stint.nights.first == day)
+}
+
+// Whether they did so in just the same cabins, as a stay does when its headcount changes.
+pub fn Clues.share_cabins(self, ending: Size, starting: Size, day: Day) -> Bool {
+  before = @stints[ending].filter(stint => stint.nights.has(day - 1))
+  after = @stints[starting].filter(stint => stint.nights.has(day))
+  before.size == after.size > 0 and before.all(one => after.any(other => {
+    one.cabin is not none and one.cabin == other.cabin and one.guests != other.guests
+  }))
+}
+
+// The cabins in which the previous import has a booking on this night.
+pub fn Clues.cabins_on(self, booking: Size, night: Day) -> List<Size> {
+  @stints[booking].filter(stint => stint.nights.has(night)).filter_map(stint => stint.cabin)
 }

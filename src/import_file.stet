@@ -2,9 +2,9 @@
 import csv
 import unicode
 import ./beds { Guests }
-import ./lodge { Labels, Lodge }
+import ./lodge { Labels, Lodge, PreviousRow }
 import ./nights { Nights }
-import ./plan { Plan, bookings_of }
+import ./plan { Placement, Plan, bookings_of }
 import ./rules
 
 pub data Row { labels: Labels, nights: Nights, guests: Guests }
@@ -22,15 +22,24 @@ pub fn Row.key(self) -> Row {
 }
 
 pub fn rows_of(lodge: Lodge, plan: Plan) -> List<Row> {
+  had = (lodge.previous else []).group_by(row => (row.nights, row.bookings.sorted()))
   plan.placements.sorted_by(row => (row.nights.first, row.cabin)).map(row => Row {
     labels: Labels {
       cabin: lodge.cabins[row.cabin].name,
       party: lodge.parties[row.party],
-      bookings: lodge.references(bookings_of(row.parts)),
+      bookings: lodge.references(in_usual_order(row, had)),
     },
     nights: row.nights,
     guests: row.guests,
   })
+}
+
+// A row's bookings keep the order in which the previous import has them, so that it isn't typed in
+// again for that alone.
+fn in_usual_order(row: Placement, had: Map<(Nights, List<Size>), List<PreviousRow>>) -> List<Size> {
+  bookings = bookings_of(row.parts)
+  alike = had.get((row.nights, bookings.sorted())) else return bookings
+  alike.max_by(other => other.cabin == row.cabin)?.bookings else bookings
 }
 
 pub fn render(lodge: Lodge, plan: Plan) -> Text {

@@ -1,9 +1,11 @@
 // Joins a party's back-to-back bookings into strands, so that its guests can keep their cabins.
 // Bookings that run side by side were sold as separate rooms, and remain separate strands.
+import unicode
 import ./beds { Guests }
 import ./calendar { Calendar, Periods }
 import ./clues { Clues }
 import ./lodge { Booking, Lodge }
+import ./nights { Day }
 
 // A strand's guests in one period.
 pub data Group { booking: Size, guests: Guests, category: Size }
@@ -39,28 +41,30 @@ fn join(lodge: Lodge, known: Clues, calendar: Calendar, bookings: [Size]) -> Lis
   (led + alone).map(chain => strand_for(lodge, calendar, chain))
 }
 
+// A booking that ends as another begins, and whose guests may be the same.
+data Link { ending: Size, starting: Size }
+
 // Links one party's bookings, which are in order of arrival, into lists that run back to back.
 fn chains(lodge: Lodge, known: Clues, bookings: [Size]) -> List<List<Size>> {
   var linked = List<List<Size>>()
   for arrivals in bookings.chunks_by(at => lodge.bookings[at].nights.first) {
     day = lodge.bookings[arrivals[0]].nights.first
-    var pairs = List<(Size, Size)>(), unlinked = Set.of(arrivals)
-    for at, chain in linked {
-      if lodge.bookings[last_of(chain)].nights.end == day {
-        for booking in arrivals { pairs.push((at, booking)) }
-      }
-    }
+    leaving = linked.filter(chain => lodge.bookings[last_of(chain)].nights.end == day)
 
-    pairs.sort_by(((at, booking)) => differences(lodge, known, last_of(linked[at]), booking))
-    for (at, booking) in pairs {
-      if unlinked.has(booking) and lodge.bookings[last_of(linked[at])].nights.end == day {
-        linked[at].push(booking)
-        _ = unlinked.swap_remove(booking)
-      }
-    }
+    // A guess goes by the references, so that sorting the file can't change it.
+    starters = arrivals.sorted_by(at => guessing_order(lodge, at))
+    possible = leaving.sorted_by(chain => guessing_order(lodge, chain[0])).flat_map(chain => {
+      starters.map(starting => Link { ending: last_of(chain), starting })
+    })
 
+    links = likeliest(lodge, known, possible, ran_on(lodge, known, possible, day))
     for booking in arrivals {
-      if unlinked.has(booking) { linked.push([booking]) }
+      ending = links.first_where(link => link.starting == booking)?.ending
+      if edit linked.first_where(chain => last_of(chain) == ending) is some(chain) {
+        chain.push(booking)
+      } else {
+        linked.push([booking])
+      }
     }
   }
 
@@ -69,24 +73,52 @@ fn chains(lodge: Lodge, known: Clues, bookings: [Size]) -> List<List<Size>> {
 
 fn last_of(chain: [Size]) -> Size { chain[chain.size - 1] }
 
+// B9 comes before B10.
+fn guessing_order(lodge: Lodge, at: Size) -> (Day, Size, Text) {
+  booking = lodge.bookings[at]
+  (booking.nights.first, booking.reference.size, unicode.name_key(booking.reference))
+}
+
+// The stays that the previous import joined in two rows, as their headcount changed. It's not
+// enough that those are in one cabin, since others of the party may have moved into it.
+fn ran_on(lodge: Lodge, known: Clues, possible: [Link], day: Day) -> List<Link> {
+  had = possible.filter(link => {
+    known.share_row(link.ending, link.starting) or known.rows_meet(link.ending, link.starting, day)
+  })
+
+  in_one_cabin_first =
+    had.sorted_by(link => not known.share_cabins(link.ending, link.starting, day))
+  likeliest(lodge, known, in_one_cabin_first, [])
+    .filter(link => known.share_cabins(link.ending, link.starting, day))
+}
+
 // When several of a party's bookings end as several begin, those that differ least are taken to be
-// the same people.
-fn differences(
-  lodge: Lodge,
-  known: Clues,
-  ending: Size,
-  starting: Size,
-) -> (Bool, Bool, Bool, Bool) {
+// the same people, or of equals the first.
+fn likeliest(lodge: Lodge, known: Clues, possible: [Link], earlier: [Link]) -> List<Link> {
+  var links = List<Link>(), taken = Set<Size>()
+  for link in possible.sorted_by(link => differences(lodge, known, link, earlier)) {
+    if taken.has(link.ending) or taken.has(link.starting) { continue }
+    taken.extend([link.ending, link.starting])
+    links.push(link)
+  }
+
+  links
+}
+
+fn differences(lodge: Lodge, known: Clues, link: Link, earlier: [Link]) -> [Bool; 6] {
+  (ending, starting) = (link.ending, link.starting)
   cabins = lodge.promises.filter(promise => promise.booking == ending).map(promise => promise.cabin)
   same_cabin =
     lodge.promises.any(promise => promise.booking == starting and cabins.has(promise.cabin))
   (one, other) = (lodge.bookings[ending], lodge.bookings[starting])
-  (
+  [
     not same_cabin,
+    not known.share_row(ending, starting),
     not known.share_contact(ending, starting),
+    not earlier.has(link),
     one.guests != other.guests,
     one.category != other.category,
-  )
+  ]
 }
 
 fn strand_for(lodge: Lodge, calendar: Calendar, chain: [Size]) -> Strand {

@@ -1,5 +1,5 @@
 import ./lodge { Promise }
-import ./samples { book, garden, lodge_of, people, river, span }
+import ./samples { book, garden, give, lodge_of, people, river, span }
 
 fn strands_of(sample: Lodge) -> List<Strand> {
   by_party(sample, Calendar(sample)).values().flat_map(own => copy own)
@@ -85,4 +85,49 @@ test "a contact tells who stays on before a headcount does" {
   sample.bookings[1].contact = "ana@example.org"
   sample.bookings[2].contact = each(spellings[1])
   expect joined(sample) == "[[0], [1, 2]]"
+}
+
+// Two rooms end as a third begins. The first has the third's contact and headcount.
+fn two_rooms_and_one() -> Lodge {
+  var sample = lodge_of([(river, "2 bunks"), (river, "2 bunks")])
+  book(edit sample, 0, river, span(1, 2), people(2))
+  book(edit sample, 0, river, span(1, 2), people(1))
+  book(edit sample, 0, river, span(2, 3), people(2))
+  for at in [0, 2] { sample.bookings[at].contact = "ana" }
+  sample
+}
+
+test "a previous row tells who stays on after a promised cabin, and before a contact" {
+  var sample = two_rooms_and_one()
+  give(edit sample, 1, [1, 2], span(1, 3), people(1))
+  expect joined(sample) == "[[0], [1, 2]]"
+
+  sample.promises = [Promise { booking: 0, cabin: 0 }, Promise { booking: 2, cabin: 0 }]
+  expect joined(sample) == "[[0, 2], [1]]"
+}
+
+test "a stay that ran on in a second row isn't split for a new room with a closer headcount" {
+  var sample = two_rooms_and_one()
+  give(edit sample, 1, [1], span(1, 2), people(1))
+  give(edit sample, 1, [2], span(2, 3), people(2))
+  expect joined(sample) == "[[0, 2], [1]]"
+
+  sample.bookings[1].contact = "ana"
+  expect joined(sample) == "[[0], [1, 2]]"
+
+  // If the first room was there all along, its guests were moved into the second's cabin.
+  give(edit sample, 0, [0], span(1, 2), people(2))
+  expect joined(sample) == "[[0, 2], [1]]"
+}
+
+test "a guess at who stays on goes by the references, unless the previous import shows it" {
+  var sample = lodge_of([(river, "double"), (river, "double")])
+  for _ in 0..2 { book(edit sample, 0, river, span(1, 2), people(2)) }
+  book(edit sample, 0, river, span(2, 3), people(1))
+  sample.bookings[0].reference = "B10"
+  expect joined(sample) == "[[0], [1, 2]]"
+
+  for cabin in 0..2 { give(edit sample, cabin, [cabin], span(1, 2), people(2)) }
+  give(edit sample, 0, [2], span(2, 3), people(1))
+  expect joined(sample) == "[[0, 2], [1]]"
 }

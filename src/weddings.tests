@@ -1,7 +1,6 @@
 // Runs parties of several rooms twice, and asks who stays with whom. The rules are written here
 // from the ticket's words, and judged by the two imports and the call list.
 import random { Rng }
-import ./judge { is_here }
 import ./lodge { Lodge, Promise }
 import ./model
 import ./papers { Imported, Papers }
