@@ -744,3 +744,85 @@ test "a row isn't typed in again because its children's bookings were sorted" {
 
   expect changes_with_no_call(rows) == "Nothing has changed since the previous import.\n"
 }
+
+const two_triples = "Boto,double,1,1 double + 1 child bed\nArara,double,1,1 double + 1 child bed"
+
+const ana_and_child = """
+  B1,Silva,double,2027-03-03,2027-03-05,2,0,ana@example.org
+  B2,Silva,double,2027-03-03,2027-03-05,0,1,ana@example.org
+
+  """
+
+test "a child stays with their parents when friends join the party" {
+  rows = Rows {
+    cabins: two_triples,
+    reservations: ana_and_child + "B3,Silva,double,2027-03-02,2027-03-05,2,0,tom@example.org",
+    previous: "Arara,Silva,2027-03-03,2027-03-05,2,1,B1 + B2",
+  }
+
+  expect changes_with_no_call(rows) == """
+    1 change to the previous import:
+      ADD  Silva  B3  3 nights from 2027-03-02: 2 adults in Boto
+
+    """
+}
+
+test "two families don't trade children when one's cabin closes" {
+  rows = Rows {
+    cabins: two_triples + "\nTucano,double,1,1 double + 1 child bed",
+    reservations: ana_and_child + """
+      B3,Silva,double,2027-03-01,2027-03-05,2,0,rui@example.org
+      B4,Silva,double,2027-03-01,2027-03-05,0,1,rui@example.org
+      """,
+    closures: "Boto,2027-03-01,2027-03-04",
+    previous: """
+      Boto,Silva,2027-03-01,2027-03-05,2,1,B3 + B4
+      Arara,Silva,2027-03-03,2027-03-05,2,1,B1 + B2
+      """,
+  }
+
+  expect changes_with_no_call(rows) == """
+    1 change to the previous import:
+      SWITCH  Silva  B3 + B4  4 nights from 2027-03-01: 2 adults and 1 child from Boto to Tucano
+
+    """
+}
+
+test "nor do they on a first run, with or without contacts" {
+  (ana, rui) = each(("ana@example.org", "rui@example.org"), ("", ""))
+  rows = Rows {
+    cabins: two_triples,
+    reservations: """
+      B1,Silva,double,2027-03-01,2027-03-03,1,1,{ana}
+      B2,Silva,double,2027-03-01,2027-03-03,0,1,{ana}
+      B3,Silva,double,2027-03-01,2027-03-04,2,0,{rui}
+      B4,Silva,double,2027-03-01,2027-03-04,0,1,{rui}
+      """,
+  }
+
+  expect call_list(rows) == """
+    Read 4 bookings, 2 cabins, 0 closures and 0 promises.
+    Guest nights: 15 booked, 15 placed, 0 unplaced. Moves: 0.
+
+    Nobody needs a call.
+
+    """
+}
+
+test "a child who is booked later joins the booking with the same contact" {
+  rows = Rows {
+    cabins: two_triples,
+    reservations: ana_and_child + "B3,Silva,double,2027-03-01,2027-03-05,2,0,rui@example.org",
+    previous: """
+      Arara,Silva,2027-03-01,2027-03-05,2,0,B3
+      Boto,Silva,2027-03-03,2027-03-05,2,0,B1
+      """,
+  }
+
+  expect changes_with_no_call(rows) == """
+    2 changes to the previous import:
+      REMOVE  Silva  B1       2 nights from 2027-03-03: 2 adults in Boto
+      ADD     Silva  B1 + B2  2 nights from 2027-03-03: 2 adults and 1 child in Boto
+
+    """
+}
