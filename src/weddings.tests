@@ -1,11 +1,13 @@
 // Runs parties of several rooms twice, and asks who stays with whom. The rules are written here
 // from the ticket's words, and judged by the two imports and the call list.
 import random { Rng }
-import ./lodge { Lodge, Promise }
+import ./judge { is_closed, is_here, promised_to, suits }
+import ./lodge { Cabin, Lodge, Promise }
 import ./model
 import ./papers { Imported, Papers }
 import ./reruns { Run, run }
 import ./samples { book, close, lodge_of, people, span }
+import ./beds
 
 const seed_count = 300  // Faults here are rare, so these tests don't settle for a few lodges.
 const effort = 1000
@@ -90,16 +92,21 @@ test "sorting the reservations changes no row" {
 }
 
 // The party books another room or cancels a booking, or a cabin closes.
-fn second_run(seed: Int) -> Run {
-  var rng = random.new(seed + 1), sample = wedding(seed)
-  first = run(sample, none, effort)
+fn changed(before: Lodge, edit rng: Rng) -> Lodge {
+  var sample = copy before
   match rng.below(4) {
     0 => close_one(edit sample, edit rng)
     1 => sample = with_bookings(sample, positions(sample.bookings.size)[1..])
     else => add_room(edit sample, edit rng)
   }
 
-  run(shuffled(sample, edit rng), first.import_text, effort)
+  shuffled(sample, edit rng)
+}
+
+fn second_run(seed: Int) -> Run {
+  var rng = random.new(seed + 1)
+  sample = wedding(seed)
+  run(changed(sample, edit rng), run(sample, none, effort).import_text, effort)
 }
 
 fn rows_with(papers: Papers, booking: Size, night: Int) -> List<Imported> {
@@ -129,4 +136,157 @@ fn check_stays_are_joined(again: Run) {
 test "a second run never splits a joined stay with no call" {
   set_time_limit(120s)
   check_stays_are_joined(second_run(each(0..seed_count)))
+}
+
+// On each night, the children who were booked alone are only with adults whom they were with
+// before, unless none of those is still booked.
+fn check_children_stay(again: Run) {
+  (sample, previous) = (again.lodge, again.lodge.previous else [])
+  for children in positions(sample.bookings.size).filter(at => not has_adults(sample, at)) {
+    for night in sample.bookings[children].nights.first..sample.bookings[children].nights.end {
+      had = previous
+        .filter(row => row.nights.has(night) and row.bookings.has(children))
+        .flat_map(row => row.bookings)
+        .filter(at => has_adults(sample, at) and is_here(sample.bookings[at], night))
+      rows = rows_with(again.papers, children, night)
+      expect had.is_empty() or rows.all(row => row.bookings.any(at => had.has(at)))
+    }
+  }
+}
+
+// With so many suites and no promises, neither a bed nor a move depends on where the children are.
+fn check_with_suites_to_spare(seed: Int) {
+  var rng = random.new(seed + 1)
+  sample = Lodge { ..wedding(seed), promises: [] }
+  var after = changed(sample, edit rng)
+  for at in 0..8 {
+    layout = beds.Beds { adult_places: 20, places: 20 }
+    after.cabins.push(Cabin { name: "Suite{at}", category: samples.suite, beds: layout })
+  }
+
+  first = run(sample, none, effort)
+  if first.papers.calls.is_empty() { check_children_stay(run(after, first.import_text, effort)) }
+}
+
+test "a second run never gives a child to other adults while cabins stand free" {
+  set_time_limit(120s)
+  check_with_suites_to_spare(each(0..seed_count))
+}
+
+// Whether a cabin could take this row and leave the others as they are.
+fn fits_somewhere(sample: Lodge, others: [Imported], row: Imported) -> Bool {
+  any cabin in 0..sample.cabins.size {
+    sample.cabins[cabin].beds.can_sleep(row.guests)
+      and row.bookings.all(at => suits(sample, sample.bookings[at], cabin))
+      and not others.any(other => other.cabin == cabin and other.nights.overlaps(row.nights))
+      and every night in row.nights.first..row.nights.end {
+        not is_closed(sample, cabin, night) and promised_to(sample, cabin, night) is none
+      }
+  }
+}
+
+// The party books a room, perhaps with a child booked apart. Returns the row that it would make.
+fn add_one_row(edit sample: Lodge, edit rng: Rng) -> Imported {
+  (start, dates) = (sample.bookings.size, span(rng.below(2), rng.between(2, 6)))
+  (adults, children) = (rng.between(1, 2), rng.below(2))
+  book(edit sample, 0, 0, dates, people(adults))
+  if children > 0 { book(edit sample, 0, 0, dates, people(0, children)) }
+  bookings = positions(sample.bookings.size)[start..].map(at => at)
+  Imported { party: 0, cabin: 0, nights: dates, guests: people(adults, children), bookings }
+}
+
+// Closes the cabin of one row for a night, and returns that row.
+fn close_one_row(edit sample: Lodge, rows: [Imported], edit rng: Rng) -> Imported {
+  row = rows[rng.below(rows.size)]
+  night = rng.between(row.nights.first, row.nights.end - 1)
+  close(edit sample, row.cabin, night, night + 1)
+  row
+}
+
+fn check_one_row_will_do(seed: Int) {
+  var rng = random.new(seed + 1), sample = wedding(seed)
+  first = run(sample, none, effort)
+  if not first.papers.calls.is_empty() { return }
+  row = if rng.chance(0.5) {
+    add_one_row(edit sample, edit rng)
+  } else {
+    close_one_row(edit sample, first.papers.rows, edit rng)
+  }
+
+  // Where a row meets another, its guests may stay on, and one change could then make a move.
+  others = first.papers.rows.filter(other => other != row)
+  is_alone = others.all(other => {
+    other.nights.first != row.nights.end and other.nights.end != row.nights.first
+  })
+
+  is_promised = sample.promises.any(promise => row.bookings.has(promise.booking))
+  if is_promised or not is_alone or not fits_somewhere(sample, others, row) { return }
+  again = run(sample, first.import_text, effort)
+  expect again.papers.calls == [] and others.all(other => again.papers.rows.has(other))
+}
+
+test "if adding or switching one row will do, the other rows stay as they are" {
+  set_time_limit(120s)
+  check_one_row_will_do(each(0..2 * seed_count))
+}
+
+// A party of families that arrive in any order. Returns their lodge with each family as one
+// booking, and with some of the children booked apart.
+fn families(seed: Int) -> (Lodge, Lodge) {
+  var rng = random.new(seed)
+  count = rng.between(2, 4)
+  var whole = lodge_of(List.filled_by(count + rng.below(3), _ => {
+    (Size(rng.below(2)), copy layouts[rng.below(layouts.size)])
+  }))
+
+  var apart = copy whole
+  for family in 0..count {
+    dates = span(rng.below(2), rng.between(2, 4))
+    (guests, alone) = (people(rng.between(1, 2), rng.below(4) / 3), people(0, min(rng.below(3), 1)))
+    book(edit whole, 0, 0, dates, guests.plus(alone))
+    for part in [guests, alone].filter(part => part.total() > 0) {
+      book(edit apart, 0, 0, dates, part)
+      apart.bookings[apart.bookings.size - 1].contact = "family {family}"
+    }
+  }
+
+  (whole, shuffled(apart, edit rng))
+}
+
+// The unplaced guest nights, the moves, and the cabin nights that are upgrades and in all.
+fn score(made: Run) -> (Int, Int, Int, Int) {
+  (sample, rows) = (made.lodge, made.papers.rows[..])
+  (
+    made.papers.refusals.sum(line => line.guests.total() * line.nights.count()),
+    made.papers.moves.size,
+    rows.sum(row => {
+      is_upgrade = sample.categories[sample.cabins[row.cabin].category].rank > 1
+      if is_upgrade { row.nights.count() } else { 0 }
+    }),
+    rows.sum(row => row.nights.count()),
+  )
+}
+
+fn check_families(seed: Int) {
+  (whole, apart) = families(seed)
+  as_one = run(whole, none, Int.max_value())
+  if not as_one.papers.calls.is_empty() { return }
+  made = run(apart, none, Int.max_value())
+  are_together = made.papers.rows.all(row => {
+    Set.of(row.bookings.map(at => copy apart.bookings[at].contact)).size == 1
+  })
+
+  expect score(made) < score(as_one) or (score(made) == score(as_one) and are_together)
+
+  for_strangers = Lodge {
+    ..apart,
+    bookings: apart.bookings.map(booking => lodge.Booking { ..booking, contact: "" }),
+  }
+
+  expect run(for_strangers, none, Int.max_value()).papers.calls == []
+}
+
+test "children booked apart are with their own family, unless that makes a worse plan" {
+  set_time_limit(120s)
+  check_families(each(0..seed_count))
 }
