@@ -1,9 +1,11 @@
 // The room chart: which stay has each cabin in each period, and what that costs its guests.
 import ./calendar { Periods }
 import ./dividing { Share }
+import ./history { PastLeg }
 import ./moves
 import ./season { Season }
 import ./stays { Group }
+import ./wards
 
 // Costs are compared field by field, so no number of upgrades is as bad as one move, and no number
 // of moves is as bad as one guest without a bed. Those marked * need a previous import.
@@ -12,12 +14,14 @@ pub data Cost {
   standing_nights: Int = 0,  // *
   unplaced_nights: Int = 0,
   new_upsets: Int = 0,       // * those that the previous import doesn't have
+  partings: Int = 0,         // * the nights that children are with other adults than they were
   changed_parties: Int = 0,  // * leaving out any whose rows change whatever the plan
   upsets: Int = 0,           // moves, and stays that are refused or interrupted
   moved_guests: Int = 0,
-  swaps: Int = 0,  // * of cabins that would still do
+  swaps: Int = 0,  // * of cabins that would still do, and other changes to rows that would
   upgrade_nights: Int = 0,
   cabin_nights: Int = 0,
+  strays: Int = 0,       // the nights that children aren't with the adults who have their contact
   differences: Int = 0,  // * from the rows that stand, night by night
 }
 
@@ -33,12 +37,14 @@ fn Cost.plus_times(self, other: Cost, factor: Int) -> Cost {
     standing_nights: @standing_nights + factor * other.standing_nights,
     unplaced_nights: @unplaced_nights + factor * other.unplaced_nights,
     new_upsets: @new_upsets + factor * other.new_upsets,
+    partings: @partings + factor * other.partings,
     changed_parties: @changed_parties + factor * other.changed_parties,
     upsets: @upsets + factor * other.upsets,
     moved_guests: @moved_guests + factor * other.moved_guests,
     swaps: @swaps + factor * other.swaps,
     upgrade_nights: @upgrade_nights + factor * other.upgrade_nights,
     cabin_nights: @cabin_nights + factor * other.cabin_nights,
+    strays: @strays + factor * other.strays,
     differences: @differences + factor * other.differences,
   }
 }
@@ -105,6 +111,17 @@ pub fn cost_from(season: Season, stay: Size, first: Size, legs: [List<Share>]) -
       }
     }
 
+    if booked[at].lone_children() > 0 {
+      now = wards.in_shares(shares)
+      due = season.household(stay, first + at).wards
+      cost.partings += wards.count_parted(booked[at], due, now) * night_count
+      for ward in now {
+        if wards.missed_kin(booked[at], ward) is not none {
+          cost.strays += ward.count * night_count
+        }
+      }
+    }
+
     if at > 0 and legs[at - 1] != shares {
       made = moves.between(legs[at - 1], shares, booked[at].turnovers)
       move_count += made.size
@@ -127,7 +144,7 @@ pub fn cost_from(season: Season, stay: Size, first: Size, legs: [List<Share>]) -
 
 // A swap counts once, however long it lasts.
 fn cost_of_changing(season: Season, stay: Size, first: Size, legs: [List<Share>]) -> Cost {
-  var cost = Cost {}, swapped = 0
+  var cost = Cost {}, swapped = 0, altered = List<Share>()
   for at, shares in legs {
     night_count = season.calendar.nights_in(season.stays[stay].start + first + at).count()
     (groups, past) =
@@ -136,18 +153,31 @@ fn cost_of_changing(season: Season, stay: Size, first: Size, legs: [List<Share>]
     cost.firm_nights += shortfall.firm * night_count
     cost.standing_nights += shortfall.standing * night_count
 
-    before = replace(edit swapped, 0)
+    (before, already) = (replace(edit swapped, 0), replace(edit altered, []))
     if shares == past.standing { continue }
     differences = shares.count(share => not past.standing.has(share))
       + past.standing.count(share => not shares.has(share))
     cost.differences += differences * night_count
     if stays.shortfall_of(groups, past.kept).unplaced == 0 {
       swapped = min(cabins_beyond(shares, past.standing), cabins_beyond(past.standing, shares))
-      cost.swaps += max(swapped - before, 0)
     }
+
+    altered = past.standing.filter(row => is_altered(groups, past, row, shares))
+    cost.swaps += max(swapped - before, altered.count(row => not already.has(row)))
   }
 
   cost
+}
+
+// Whether the cabin of a standing row now has other guests, though the row's booking has just as
+// many as it had.
+fn is_altered(groups: [Group], past: PastLeg, row: Share, shares: [Share]) -> Bool {
+  row.is_hosts()
+    and (shares.any(share => share.cabin == row.cabin and not past.standing.has(share))
+      or past.standing.any(share => share.cabin == row.cabin and not shares.has(share)))
+    and groups.any(group => {
+      group.strand == row.strand and group.guests == dividing.headcount_of(past.had, row.strand)
+    })
 }
 
 // How many of these shares' cabins the others don't have.

@@ -30,6 +30,8 @@ pub fn Clues.new(lodge: Lodge) -> Clues {
   Clues { contacts, stints }
 }
 
+pub fn Clues.contact_of(self, booking: Size) -> Size? { @contacts[booking] }
+
 pub fn Clues.share_contact(self, one: Size, other: Size) -> Bool {
   @contacts[one] is not none and @contacts[one] == @contacts[other]
 }

@@ -13,12 +13,15 @@ import ./seating { Household }
 import ./splitting
 import ./stays { Group, Leg, Stay }
 import ./tenancies { Tenancy }
+import ./wards { Ward }
 
 pub data PastLeg {
+  had: List<Share>,  // the rows whose guests are still booked, whether or not they stand
   standing: List<Share>,  // the rows that stand, which together may have more than are booked
   kept: List<Share>,  // as near to those as today's rules allow, in no cabin that another stay has
   owed: List<Owed>,  // by group
   moves: List<(Size, Size)>,  // from and to, as the leg begins
+  wards: List<Ward>,
 }
 
 pub data Past {
@@ -74,10 +77,11 @@ fn past_of(season: Season, at: Size, own: [Tenancy]) -> Past {
     }
   }
 
+  together = wards.recall(stay, had)
   legs = List.filled_by(had.size, index => {
     leg = stay.legs[index]
     standing = had[index].filter(share => not fallen[index].has(share.cabin))
-    kept = keep(season, at, index, standing)
+    kept = keep(season, at, index, standing, together[index])
     owed = leg.groups.map(group => {
       due = housed_of(group, standing)
       Owed { firm: due.common(housed_of(group, kept)), standing: due }
@@ -85,7 +89,14 @@ fn past_of(season: Season, at: Size, own: [Tenancy]) -> Past {
 
     before = had[max(index - 1, 0)][..]
     made = if before == had[index] { [] } else { moves.between(before, had[index], leg.turnovers) }
-    PastLeg { standing, kept, owed, moves: made.map(move => (move.from, move.to)) }
+    PastLeg {
+      had: had[index],
+      standing,
+      kept,
+      owed,
+      moves: made.map(move => (move.from, move.to)),
+      wards: together[index],
+    }
   })
 
   Past { legs, interruptions: count_interruptions(stay, had) }
@@ -112,7 +123,13 @@ fn count_interruptions(stay: Stay, had: [List<Share>]) -> Int {
 }
 
 // Seats a leg's guests in their promised cabins and those whose rows stand.
-fn keep(season: Season, stay: Size, index: Size, standing: [Share]) -> List<Share> {
+fn keep(
+  season: Season,
+  stay: Size,
+  index: Size,
+  standing: [Share],
+  together: [Ward],
+) -> List<Share> {
   (home, leg) = (season.household(stay, index), season.stays[stay].legs[index])
   period = season.stays[stay].start + index
   rooms = rooming.rooms_of(home, standing)
@@ -129,7 +146,7 @@ fn keep(season: Season, stay: Size, index: Size, standing: [Share]) -> List<Shar
     Group { ..group, owed: Owed { firm: due, standing: due } }
   })
 
-  owed_home = Household { ..home, groups }
+  owed_home = Household { ..home, groups, wards: together }
   largest_first = usable.sorted_by(room => -season.lodge.cabins[room.cabin].beds.places)
   owed_home.seat(rooming.fillable(owed_home, largest_first), standing)
     else panic("the rooms can be filled")

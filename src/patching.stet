@@ -45,8 +45,8 @@ fn Search.patch_all(edit self, effort: Int) {
 }
 
 fn spares_anyone(cost: Cost, before: Cost) -> Bool {
-  (cost.new_upsets, cost.changed_parties, cost.upsets)
-    < (before.new_upsets, before.changed_parties, before.upsets)
+  (cost.new_upsets, cost.partings, cost.changed_parties, cost.upsets)
+    < (before.new_upsets, before.partings, before.changed_parties, before.upsets)
 }
 
 // Each stay and period that begins with a move. Some of those with guests unplaced are added, since

@@ -84,7 +84,12 @@ pub fn Season.cabins_for(self, category: Size) -> [Size] { @suitable[category] }
 pub fn Season.promised_cabins(self, stay: Size, leg: Size) -> [List<Size>] { @promised[stay][leg] }
 
 pub fn Season.household(self, stay: Size, leg: Size) -> Household {
-  Household { lodge: @lodge, groups: @stays[stay].legs[leg].groups, promised: @promised[stay][leg] }
+  Household {
+    lodge: @lodge,
+    groups: @stays[stay].legs[leg].groups,
+    promised: @promised[stay][leg],
+    wards: if stay < @pasts.size { @pasts[stay].legs[leg].wards[..] } else { [] },
+  }
 }
 
 // Returns how many steps the cabin is above the category, or none if it isn't good enough.

@@ -5,13 +5,19 @@ import ./dividing { Share }
 import ./lodge { Lodge }
 import ./owing { Owed }
 import ./stays { Group }
+import ./wards { Ward }
 
 // A cabin, and the position of the group whose adults are in it.
 pub data Room { cabin: Size, host: Size }
 
 // `promised` has the cabins that each group has to be in. One that was promised to children alone
-// is in their host's list too.
-pub data Household { lodge: read Lodge, groups: [Group], promised: [List<Size>] }
+// is in their host's list too. `wards` only decide between beds, and never how many get one.
+pub data Household {
+  lodge: read Lodge,
+  groups: [Group],
+  promised: [List<Size>],
+  wards: [Ward] = [],
+}
 
 // Houses as many guests as the rooms can, and leaves them where they were `before` if it can.
 // Returns none if a room has no adult, a promise isn't kept, or children would be left over alone.
@@ -30,6 +36,11 @@ fn Household.seat_rest(self, take seating: Seating) -> List<Share>? {
   if @groups.any(group => group.owed != Owed {}) { seating.seat_standing() }
   for at, group in @groups {
     if group.guests.adults > 0 { seating.seat_all(Kind { group: at, is_adult: false }, 0) }
+  }
+
+  for ward in @wards {
+    at = @groups.find_where(group => group.strand == ward.children) else panic("it's theirs")
+    seating.seat_all(Kind { group: at, is_adult: false }, 0)
   }
 
   var minders = 0
@@ -203,7 +214,11 @@ fn Seating.find_bed(edit self, kind: Kind, edit asked: List<Kind>) -> Bool {
 }
 
 // A guest takes the free bed for which this is least.
-fn Seating.order(self, kind: Kind, pool: Pool) -> (Bool, Bool, Bool, Bool, Int, Bool, Size) {
+fn Seating.order(
+  self,
+  kind: Kind,
+  pool: Pool,
+) -> ((Bool, Bool, Bool, Bool), (Bool, Int, Bool, Bool, Size), Bool, Size) {
   cabin = @rooms[pool.room].cabin
   inside = @housed[pool.room * @waiting.size..][..@waiting.size]
   now = Guests { adults: inside.sum(own => own.adults), children: inside.sum(own => own.children) }
@@ -215,7 +230,8 @@ fn Seating.order(self, kind: Kind, pool: Pool) -> (Bool, Bool, Bool, Bool, Int, 
   places = @household.lodge.cabins[cabin].beds.places
   displaces = now.total() + had.without(had.common(now)).total() >= places
 
-  // Children who were booked alone keep to the same adults, and choose those who stay longest.
+  // Children who were booked alone keep to the same adults. Or else they choose among those who
+  // stay as long as they do: their kin, those who have just come, and then those who leave soonest.
   (guest, host) = (@household.groups[kind.group], @household.groups[@rooms[pool.room].host])
   was_together = @before.any(mine => {
     mine.strand == guest.strand
@@ -223,14 +239,30 @@ fn Seating.order(self, kind: Kind, pool: Pool) -> (Bool, Bool, Bool, Bool, Int, 
   })
 
   (
-    is_stranger,
-    is_extra,
-    displaces,
-    not was_together,
-    -min(guest.end, host.end),
+    (is_stranger, not @is_due(kind, @rooms[pool.room].host), is_extra, displaces),
+    (
+      not was_together,
+      -min(guest.end, host.end),
+      not guest.is_kin(host),
+      guest.guests.adults == 0 and not last_night.is_empty(),
+      host.end,
+    ),
     pool.is_for_adults,
     now.total(),
   )
+}
+
+// Whether another of these children belongs with this host.
+fn Seating.is_due(self, kind: Kind, host: Size) -> Bool {
+  groups = @household.groups
+  due = wards.count_of(@household.wards, groups[kind.group].strand, groups[host].strand)
+  if due == 0 { return false }
+  var count = 0
+  for at, room in @rooms {
+    if room.host == host { count += @housed[at * groups.size + kind.group].children }
+  }
+
+  count < due
 }
 
 // Whether any children are left over without an adult, though they came with one.

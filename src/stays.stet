@@ -17,7 +17,12 @@ pub data Group {
   guests: Guests,
   category: Size,
   end: Size,
+  contact: Size? = none,
   owed: Owed = Owed {},
+}
+
+pub fn Group.is_kin(self, other: Group) -> Bool {
+  @contact is not none and @contact == other.contact
 }
 
 // `shares` may have other groups' guests too.
@@ -127,6 +132,7 @@ pub fn stay_of(party: Size, members: [Strand]) -> Stay {
         guests: group.guests,
         category: group.category,
         end: strand.periods().end,
+        contact: group.contact,
       })
     }
   }

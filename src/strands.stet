@@ -8,7 +8,7 @@ import ./lodge { Booking, Lodge }
 import ./nights { Day }
 
 // A strand's guests in one period.
-pub data Group { booking: Size, guests: Guests, category: Size }
+pub data Group { booking: Size, guests: Guests, category: Size, contact: Size? }
 
 // There is a group for each period from `start` on. Either all of them have adults, or none has.
 pub data Strand { start: Size, groups: List<Group> }
@@ -38,7 +38,7 @@ pub fn by_party(lodge: Lodge, calendar: Calendar) -> Map<Size, List<Strand>> {
 fn join(lodge: Lodge, known: Clues, calendar: Calendar, bookings: [Size]) -> List<Strand> {
   led = chains(lodge, known, bookings.filter(at => lodge.bookings[at].guests.adults > 0))
   alone = chains(lodge, known, bookings.filter(at => lodge.bookings[at].guests.adults == 0))
-  (led + alone).map(chain => strand_for(lodge, calendar, chain))
+  (led + alone).map(chain => strand_for(lodge, known, calendar, chain))
 }
 
 // A booking that ends as another begins, and whose guests may be the same.
@@ -121,21 +121,22 @@ fn differences(lodge: Lodge, known: Clues, link: Link, earlier: [Link]) -> [Bool
   ]
 }
 
-fn strand_for(lodge: Lodge, calendar: Calendar, chain: [Size]) -> Strand {
+fn strand_for(lodge: Lodge, known: Clues, calendar: Calendar, chain: [Size]) -> Strand {
   first = lodge.bookings[chain[0]]
   var strand = Strand { start: calendar.periods_of(first.nights).first, groups: [] }
   for booking in chain {
     periods = calendar.periods_of(lodge.bookings[booking].nights)
-    strand.groups.grow_by(periods.end - periods.first, group_for(lodge, booking))
+    strand.groups.grow_by(periods.end - periods.first, group_for(lodge, known, booking))
   }
 
   strand
 }
 
-fn group_for(lodge: Lodge, booking: Size) -> Group {
+fn group_for(lodge: Lodge, known: Clues, booking: Size) -> Group {
   Group {
     booking,
     guests: lodge.bookings[booking].guests,
     category: lodge.bookings[booking].category,
+    contact: known.contact_of(booking),
   }
 }

@@ -1,0 +1,68 @@
+// Whom children who were booked alone belong with, and how many of them are with other adults.
+import ./dividing { Share }
+import ./stays { Group, Leg, Stay }
+
+// So many of one strand's children are to be with another's adults.
+pub data Ward { children: Size, host: Size, count: Size }
+
+// The strand whose adults are in the cabin.
+pub fn host_in(shares: [Share], cabin: Size) -> Size {
+  shares.first_where(share => share.cabin == cabin and share.is_hosts())?.strand
+    else panic("a cabin in use has an adult")
+}
+
+// Who is with whom on a leg.
+pub fn in_shares(shares: [Share]) -> List<Ward> {
+  var found = List<Ward>()
+  for share in shares {
+    if share.is_hosts() { continue }
+    host = host_in(shares, share.cabin)
+    if edit found.first_where(ward => ward.children == share.strand and ward.host == host)
+        is some(ward) {
+      ward.count += share.guests.children
+    } else {
+      found.push(Ward { children: share.strand, host, count: share.guests.children })
+    }
+  }
+
+  found
+}
+
+pub fn count_of(wards: [Ward], children: Size, host: Size) -> Size {
+  wards.first_where(ward => ward.children == children and ward.host == host)?.count else 0
+}
+
+// The wards of each leg, given where the previous import `had` the stay. Children who were with one
+// booking belong with it even if there are now more of them, or they now have other nights.
+pub fn recall(stay: Stay, had: [List<Share>]) -> List<List<Ward>> {
+  by_leg = had.map(shares => in_shares(shares))
+  ever = by_leg.flat_map(own => copy own).group_by(ward => ward.children)
+  List.filled_by(had.size, at => stay.legs[at].groups.flat_map(group => {
+    earlier = ever.get(group.strand) else return []
+    own = by_leg[at].filter(ward => ward.children == group.strand)
+    if own.size > 1 { return own }
+    (own + earlier)
+      .filter(ward => stay.legs[at].find(ward.host) is not none)
+      .first_items(1)
+      .map(ward => Ward { ..ward, count: group.guests.children })
+  }))
+}
+
+// How many children have left the adults that they are `due` to be with, for others.
+pub fn count_parted(leg: Leg, due: [Ward], now: [Ward]) -> Int {
+  leg.groups.sum(group => min(excess(due, now, group.strand), excess(now, due, group.strand)))
+}
+
+fn excess(wards: [Ward], others: [Ward], children: Size) -> Int {
+  wards.sum(ward => {
+    if ward.children != children { return 0 }
+    max(ward.count - count_of(others, children, ward.host), 0)
+  })
+}
+
+// The adults who have the same contact as these children, unless the children are with some.
+pub fn missed_kin(leg: Leg, ward: Ward) -> Size? {
+  children = leg.group_of(ward.children)
+  if children.contact is none or children.is_kin(leg.group_of(ward.host)) { return none }
+  leg.groups.first_where(group => group.guests.adults > 0 and children.is_kin(group))?.strand
+}
