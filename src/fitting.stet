@@ -1,14 +1,19 @@
 // Fits one stay into the gaps in the chart, a leg at a time. On each leg it houses as many guests
 // as the free cabins can, unless it's told to hold back. Its taste decides which cabins it takes.
+part regrouping
+
 import random { Rng }
 import ./beds { Guests }
 import ./calendar { Periods }
-import ./chart { Chart, Lodging }
+import ./chart { Chart, Cost, Lodging }
 import ./dividing { Share }
 import ./moves
+import ./owing { Owed }
 import ./rooming
 import ./season { Season }
-import ./stays { Leg }
+import ./seating { Household }
+import ./stays { Group, Leg }
+import ./wards { Ward }
 
 // The first three columns are what counts when cabins are compared. They are weighed from left to
 // right, and chance settles a tie. A stay that holds back leaves some cabins that it needs, which
@@ -45,7 +50,13 @@ fn best_new_fit(season: Season, chart: Chart, stay: Size, edit rng: Rng) -> Lodg
 
 pub fn fit(season: Season, chart: Chart, stay: Size, taste: Taste, edit rng: Rng) -> Lodging {
   periods = season.stays[stay].periods()
-  Lodging(season, stay, fit_stretch(season, chart, stay, periods, taste, edit rng))
+  lodging = Lodging(season, stay, fit_stretch(season, chart, stay, periods, taste, edit rng))
+  if taste is not :loyal or (lodging.cost.differences == 0 and lodging.cost.unplaced_nights == 0) {
+    return lodging
+  }
+
+  steady = steady_fit(season, chart, stay, edit rng) else return lodging
+  if steady.cost < lodging.cost { steady } else { lodging }
 }
 
 // Returns new legs for some periods that the stay has vacated, to go between its others.
@@ -58,7 +69,7 @@ pub fn fit_stretch(
   edit rng: Rng,
 ) -> List<List<Share>> {
   start = season.stays[stay].start
-  fitter = Fitter { season, chart, stay, taste, end: stretch.end - start }
+  fitter = Fitter(season, chart, stay, taste, stretch.end - start)
   var legs = List<List<Share>>()
   for period in stretch.first..stretch.end {
     before = if legs.last() is some(last) {
@@ -74,18 +85,34 @@ pub fn fit_stretch(
   legs
 }
 
-// The stay's legs from `end` on are to remain as they are.
-type Fitter { season: read Season, chart: read Chart, stay: Size, taste: Taste, end: Size }
+// The stay's legs from `end` on are to remain as they are. If some of its guests are `settled`,
+// those include all in promised cabins, and `legs` has only the others.
+type Fitter {
+  season: read Season,
+  chart: read Chart,
+  stay: Size,
+  taste: Taste,
+  end: Size,
+  legs: [Leg],
+  settled: [List<Share>] = [],
+}
+
+fn Fitter.new(season: Season, chart: Chart, stay: Size, taste: Taste, end: Size) -> Fitter {
+  Fitter { season, chart, stay, taste, end, legs: season.stays[stay].legs }
+}
 
 // One group of the stay, by the position of its leg and its own position there.
 data Slot { leg: Size, group: Size }
 
-fn Fitter.legs(self) -> [Leg] { @season.stays[@stay].legs }
-
-fn Fitter.group(self, slot: Slot) -> read stays.Group { @legs()[slot.leg].groups[slot.group] }
+fn Fitter.group(self, slot: Slot) -> read Group { @legs[slot.leg].groups[slot.group] }
 
 fn Fitter.promised(self, slot: Slot) -> [Size] {
-  @season.promised_cabins(@stay, slot.leg)[slot.group]
+  if @settled.is_empty() { @season.promised_cabins(@stay, slot.leg)[slot.group] } else { [] }
+}
+
+fn Fitter.is_free(self, at: Size, cabin: Size) -> Bool {
+  @chart.is_free(@season, @season.stays[@stay].start + at, cabin)
+    and (@settled.is_empty() or not has_cabin(@settled[at], cabin))
 }
 
 // Such a group takes no other cabin, even to spare some of its guests a move.
@@ -101,26 +128,35 @@ fn Fitter.fit_leg(self, at: Size, before: [Share], edit rng: Rng) -> List<Share>
     return @fit_afresh(at, before, edit rng)
   }
 
-  shortfall = stays.shortfall_of(@legs()[at].groups, kept)
+  shortfall = stays.shortfall_of(@legs[at].groups, kept)
   if shortfall.unplaced == 0 { return copy kept }
   fresh = @fit_afresh(at, before, edit rng)
-  if stays.shortfall_of(@legs()[at].groups, fresh) < shortfall { fresh } else { copy kept }
+  if stays.shortfall_of(@legs[at].groups, fresh) < shortfall { fresh } else { copy kept }
 }
 
-// Where any previous import has the stay on this leg, or else on the next for which it has a row.
-fn Fitter.usual_shares(self, at: Size) -> [Share] {
+// Where any previous import has the group on this leg, or else on the next for which it has a row.
+fn Fitter.usual_shares(self, slot: Slot) -> List<Share> {
   past = @season.pasts.get(@stay) else return []
-  leg = past.legs[at..].first_where(leg => not leg.standing.is_empty()) else return []
-  leg.standing
+  strand = @group(slot).strand
+  leg = past.legs[slot.leg..].first_where(leg => leg.standing.any(share => share.strand == strand))
+    else return []
+  leg.standing.filter(share => share.strand == strand)
 }
 
 fn Fitter.fit_afresh(self, at: Size, before: [Share], edit rng: Rng) -> List<Share> {
-  leg = @legs()[at]
+  leg = @legs[at]
   if leg.groups is [only] and only.guests.adults > 0 {
     return @fit_group(Slot { leg: at, group: 0 }, before, [], edit rng)
   }
 
-  // Groups that gain guests go last, and so can take over the cabins that the others give up.
+  shares = @fit_hosts(at, before, edit rng)
+  if leg.lone_children() == 0 { return shares.sorted_by(share => share.cabin) }
+  @add_children(at, @season.household(@stay, at), shares, before, edit rng)
+}
+
+// Groups that gain guests go last, and so can take over the cabins that the others give up.
+fn Fitter.fit_hosts(self, at: Size, before: [Share], edit rng: Rng) -> List<Share> {
+  leg = @legs[at]
   var hosts = List<Size>(), shares = List<Share>()
   for index, group in leg.groups {
     if group.guests.adults > 0 { hosts.push(index) }
@@ -132,19 +168,18 @@ fn Fitter.fit_afresh(self, at: Size, before: [Share], edit rng: Rng) -> List<Sha
     shares.append(@fit_group(Slot { leg: at, group: host }, before, shares, edit rng))
   }
 
-  if leg.lone_children() > 0 { return @add_children(at, shares, before, edit rng) }
-  shares.sorted_by(share => share.cabin)
+  shares
 }
 
 // Finds beds for the children who were booked alone, with more or larger cabins if they need them.
 fn Fitter.add_children(
   self,
   at: Size,
+  home: Household,
   taken: [Share],
   before: [Share],
   edit rng: Rng,
 ) -> List<Share> {
-  home = @season.household(@stay, at)
   var rooms = rooming.fillable(home, rooming.rooms_of(home, taken))
   if not rooming.houses_all(home, rooms) {
     offers = List.filled_by(home.groups.size, group => {
@@ -161,15 +196,12 @@ fn Fitter.add_children(
 fn Fitter.options(self, slot: Slot, before: [Share], taken: [Share], edit rng: Rng) -> List<Size> {
   (adults, category) = (@group(slot).guests.adults, @group(slot).category)
   if adults == 0 { return [] }
-  period = @season.stays[@stay].start + slot.leg
   var options = List<Size>()
   for cabin in @season.cabins_for(category) {
-    if @chart.is_free(@season, period, cabin) and not has_cabin(taken, cabin) {
-      options.push(cabin)
-    }
+    if @is_free(slot.leg, cabin) and not has_cabin(taken, cabin) { options.push(cabin) }
   }
 
-  (largest, usual) = (@largest_from(slot), @usual_shares(slot.leg))
+  (largest, usual) = (@largest_from(slot), @usual_shares(slot))
   options.sort_by(cabin => @preference(slot, cabin, before, usual, largest, edit rng))
   if @taste.holds_back { options.truncate(rng.below(adults + 1)) }
   options
@@ -185,7 +217,7 @@ fn Fitter.fit_group(
 ) -> List<Share> {
   if @fits_as_promised(slot) { return @divide(slot, @promised(slot), before) }
 
-  (cabins, leg, group) = (@season.lodge.cabins[..], @legs()[slot.leg], @group(slot))
+  (cabins, leg, group) = (@season.lodge.cabins[..], @legs[slot.leg], @group(slot))
   own = before.filter(share => share.strand == group.strand)
   if @taste.staying_put and @can_carry_on(slot, own, taken) { return own }
 
@@ -218,7 +250,8 @@ fn has_cabin(shares: [Share], cabin: Size) -> Bool { shares.any(share => share.c
 
 fn Fitter.divide(self, slot: Slot, chosen: [Size], before: [Share]) -> List<Share> {
   group = @group(slot)
-  pattern = if before.is_empty() { @usual_shares(slot.leg) } else { before }
+  usual = @usual_shares(slot)
+  pattern = if before.is_empty() { usual[..] } else { before }
   var shares = dividing.divide(
     @season.lodge.cabins,
     group.guests,
@@ -233,16 +266,17 @@ fn Fitter.divide(self, slot: Slot, chosen: [Size], before: [Share]) -> List<Shar
 
 // Whether the guests who had this share last night may be in the slot's group now.
 fn Fitter.could_join(self, slot: Slot, share: Share) -> Bool {
-  (leg, strand) = (@legs()[slot.leg], @group(slot).strand)
+  (leg, strand) = (@legs[slot.leg], @group(slot).strand)
   share.strand == strand or (leg.gains_guests(strand) and leg.loses_guests(share.strand))
 }
 
 // The most guests that the group's strand will have, with its part of any children booked alone.
 fn Fitter.largest_from(self, slot: Slot) -> Guests {
   var largest = Guests {}
-  for leg in @legs()[slot.leg..@end] {
+  for leg in @legs[slot.leg..@end] {
     index = leg.find(@group(slot).strand) else break
     var guests = leg.groups[index].guests
+    if guests.adults == 0 { break }
     if leg.groups.size > 1 {
       guests.children += leg.lone_children()
         .ceil_div(leg.groups.count(group => group.guests.adults > 0))
@@ -264,8 +298,7 @@ fn Fitter.can_carry_on(self, slot: Slot, own: [Share], taken: [Share]) -> Bool {
 }
 
 fn Fitter.is_option(self, slot: Slot, cabin: Size) -> Bool {
-  @chart.is_free(@season, @season.stays[@stay].start + slot.leg, cabin)
-    and @season.upgrade_steps(@group(slot).category, cabin) is not none
+  @is_free(slot.leg, cabin) and @season.upgrade_steps(@group(slot).category, cabin) is not none
 }
 
 // Cabins with lower keys are offered first. `largest` is the most guests that the group will have.
@@ -305,7 +338,7 @@ fn Fitter.preference(
 fn Fitter.distance(self, slot: Slot, cabin: Size, before: [Share]) -> Int {
   share = before.first_where(share => share.cabin == cabin and share.is_hosts()) else return 1
   if @could_join(slot, share) { return 0 }
-  if @legs()[slot.leg].find(share.strand) is none { 1 } else { 2 }
+  if @legs[slot.leg].find(share.strand) is none { 1 } else { 2 }
 }
 
 // For how many legs, from this one on, guests could remain in the cabin.
@@ -319,7 +352,7 @@ fn Fitter.reach(self, slot: Slot, cabin: Size) -> Size {
 // The group in which a slot's guests could keep the cabin for one more leg.
 fn Fitter.successor(self, slot: Slot, cabin: Size) -> Slot? {
   (at, strand) = (slot.leg + 1, @group(slot).strand)
-  leg = try @legs().get(at)
+  leg = try @legs.get(at)
   if leg.find(strand) is some(group) and @is_useful(Slot { leg: at, group }, cabin) {
     return Slot { leg: at, group }
   }
@@ -341,7 +374,13 @@ fn Fitter.is_useful(self, slot: Slot, cabin: Size) -> Bool {
   }
 
   if @promised(slot).has(cabin) { return true }
-  guests = @group(slot).guests
+  (guests, strand) = (@group(slot).guests, @group(slot).strand)
+
+  // With none left to fit, the strand's guests could go on into a cabin that it has settled.
+  if guests.total() == 0 {
+    return @settled[slot.leg].any(own => own.cabin == cabin and own.strand == strand)
+  }
+
   @is_option(slot, cabin)
     and (guests.adults > 1 or @season.lodge.cabins[cabin].beds.can_sleep(guests))
     and not @fits_as_promised(slot)

@@ -31,7 +31,7 @@ fn revise(season: Season, max_effort: Int) -> Chart {
   var search = Search(season, max_effort)
   search.revise()
   while search.forestall_all() {
-    while search.mend_all() {}
+    while search.mend_all() or search.regroup_all() {}
   }
 
   take search.chart
@@ -62,7 +62,7 @@ fn Search.revise(edit self) {
     for stay in 0..@season.stays.size { @settle_mended(stay) }
   }
 
-  while @mend_all() or @fill_nights() {}
+  while @mend_all() or @fill_nights() or @regroup_all() {}
 }
 
 // A longer season relies on this for any night that can't be solved exactly.
@@ -105,6 +105,7 @@ fn Search.take_in(edit self, stay: Size) {
   }
 
   if @is_disturbed(stay) { _ = @settle(stay) }
+  _ = @regroup(stay)
 }
 
 // Takes out new moves, and puts parties back where they were.

@@ -146,7 +146,7 @@ fn Search.fill_and_spare_moves(edit self, effort: Int) {
 // This comes last, so that nobody is left without a cabin that a rework has freed, and no night
 // gives up a bed for the sake of another.
 fn Search.finish(edit self) {
-  while @mend_all() or @settle_all() or @fill_nights() {}
+  while @mend_all() or @settle_all() or @fill_nights() or @regroup_all() {}
 }
 
 // Returns whether any night could house more.
@@ -323,6 +323,28 @@ fn Search.settle_all(edit self) -> Bool {
   }
 
   has_improved
+}
+
+// Returns whether any stay did better. It makes no more moves, or mending might undo it forever.
+fn Search.regroup_all(edit self) -> Bool {
+  var has_improved = false
+  for stay in 0..@season.stays.size {
+    if @regroup(stay) { has_improved = true }
+  }
+
+  has_improved
+}
+
+fn Search.regroup(edit self, stay: Size) -> Bool {
+  if not @season.stays[stay].is_tangled() or (@is_revising() and not @is_disturbed(stay)) {
+    return false
+  }
+
+  before = @chart.lift(@season, stay)
+  after = fitting.regroup(@season, @chart, stay, before, edit @rng)
+  is_better = after.cost < before.cost
+  @chart.put(@season, stay, after)
+  is_better
 }
 
 // Refits one stay while the others remain where they are, and returns whether it did better.

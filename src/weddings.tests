@@ -138,18 +138,25 @@ test "a second run never splits a joined stay with no call" {
   check_stays_are_joined(second_run(each(0..seed_count)))
 }
 
-// On each night, the children who were booked alone are only with adults whom they were with
-// before, unless none of those is still booked.
+// Children who were booked alone are only with adults whom they were with on that night before.
+// But if those of some night have cancelled, they may change on others too, to spare a move.
 fn check_children_stay(again: Run) {
   (sample, previous) = (again.lodge, again.lodge.previous else [])
   for children in positions(sample.bookings.size).filter(at => not has_adults(sample, at)) {
-    for night in sample.bookings[children].nights.first..sample.bookings[children].nights.end {
-      had = previous
-        .filter(row => row.nights.has(night) and row.bookings.has(children))
+    dates = sample.bookings[children].nights
+    hosts = List.filled_by(dates.count(), at => {
+      previous
+        .filter(row => row.nights.has(dates.first + at) and row.bookings.has(children))
         .flat_map(row => row.bookings)
-        .filter(at => has_adults(sample, at) and is_here(sample.bookings[at], night))
-      rows = rows_with(again.papers, children, night)
-      expect had.is_empty() or rows.all(row => row.bookings.any(at => had.has(at)))
+        .filter(
+          host => has_adults(sample, host) and is_here(sample.bookings[host], dates.first + at)
+        )
+    })
+
+    if hosts.any(had => had.is_empty()) { continue }
+    for at, had in hosts {
+      rows = rows_with(again.papers, children, dates.first + at)
+      expect rows.all(row => row.bookings.any(host => had.has(host)))
     }
   }
 }

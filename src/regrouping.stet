@@ -1,0 +1,258 @@
+// Refits some of a stay's rooms and leaves its others as they are. Children who were booked alone
+// are counted in with one booking's adults, so that those get cabins for the whole family. The stay
+// has to be off the chart.
+part of fitting
+
+// Returns a lodging that costs less, if refitting a room or two at a time finds one. It never has
+// more moves.
+pub fn regroup(season: Season, chart: Chart, stay: Size, given: Lodging, edit rng: Rng) -> Lodging {
+  var best = copy given, has_improved = true
+  if steady_fit(season, chart, stay, edit rng) is some(steady)
+      and improves(steady.cost, best.cost) {
+    best = steady
+  }
+
+  while replace(edit has_improved, false) {
+    for trouble in troubles(season, stay, best.legs) {
+      settled = settled_in(season, stay, best.legs, room => trouble.hosts.has(room.strand))
+      due = wards_for(season, stay, best.legs, trouble.children)
+      other = refit(season, chart, stay, settled, due, edit rng)
+      if improves(other.cost, best.cost) {
+        best = other
+        has_improved = true
+      }
+    }
+  }
+
+  best
+}
+
+fn improves(cost: Cost, before: Cost) -> Bool {
+  cost < before and (cost.upsets, cost.moved_guests) <= (before.upsets, before.moved_guests)
+}
+
+// Keeps the rooms that the previous import gave the stay, apart from any that can't be had for all
+// their nights. Returns none if there is no such import, or only one room.
+fn steady_fit(season: Season, chart: Chart, stay: Size, edit rng: Rng) -> Lodging? {
+  past = try season.pasts.get(stay)
+  booked = season.stays[stay]
+  var lost = Set<(Size, Size)>(), short = Set<Size>()
+  for at, leg in past.legs {
+    for room in leg.had + leg.kept {
+      is_ours =
+        has_cabin(leg.kept, room.cabin) and chart.holder(booked.start + at, room.cabin) is none
+      if room.is_hosts() and not is_ours {
+        lost.add((room.strand, room.cabin))
+        short.add(room.strand)
+      }
+    }
+
+    for group in booked.legs[at].groups {
+      if dividing.headcount_of(leg.kept, group.strand) != group.guests { short.add(group.strand) }
+    }
+  }
+
+  has_others = booked.is_tangled() or (lost.size > 0 and past.legs.any(leg => leg.had.size > 1))
+  if not has_others { return none }
+  kept = past.legs.map(leg => leg.kept)
+  due = past.legs.map(leg => leg.wards)
+  other_rooms = settled_in(season, stay, kept, room => lost.has((room.strand, room.cabin)))
+  by_room = refit(season, chart, stay, other_rooms, due, edit rng)
+  if by_room.cost.new_upsets == 0 { return by_room }
+  other_strands = settled_in(season, stay, kept, room => short.has(room.strand))
+  by_strand = refit(season, chart, stay, other_strands, due, edit rng)
+  if by_strand.cost < by_room.cost { by_strand } else { by_room }
+}
+
+// Strands of adults that might do better if they were refitted together. If it names a strand of
+// children, only those are to change adults.
+data Trouble { hosts: List<Size>, children: Size? = none }
+
+fn troubles(season: Season, stay: Size, legs: [List<Share>]) -> List<Trouble> {
+  var found = Set<Trouble>()
+  for at, leg in season.stays[stay].legs {
+    (shares, now) = (legs[at][..], wards.in_shares(legs[at]))
+    for ward in now {
+      for host in rightful_hosts(leg, season.household(stay, at).wards, now, ward) {
+        found.add(Trouble { hosts: [ward.host, host], children: ward.children })
+        found.add(Trouble { hosts: [ward.host, host] })
+      }
+    }
+
+    if at > 0 and legs[at - 1] != shares {
+      for move in moves.between(legs[at - 1], shares, leg.turnovers) {
+        (from, to) = (wards.host_in(legs[at - 1], move.from), wards.host_in(shares, move.to))
+        found.add(Trouble { hosts: [from, to] })
+      }
+    }
+
+    standing = season.pasts.get(stay).map(past => past.legs[at].standing[..]) else continue
+    for share in shares.filter(share => not standing.has(share)) {
+      host = wards.host_in(shares, share.cabin)
+      found.add(Trouble { hosts: [host] })
+      if has_cabin(standing, share.cabin) {
+        found.add(Trouble { hosts: [host, wards.host_in(standing, share.cabin)] })
+      }
+    }
+  }
+
+  all = Set.of(found.keys().flat_map(trouble => trouble.hosts))
+  if all.size > 2 { found.add(Trouble { hosts: all.keys() }) }
+  found.keys()
+}
+
+// Those with whom a ward's children should rather be.
+fn rightful_hosts(leg: Leg, due: [Ward], now: [Ward], ward: Ward) -> List<Size> {
+  own = due.filter(other => other.children == ward.children)
+  if own.is_empty() { return [wards.missed_kin(leg, ward)].filter_map(kin => kin) }
+  missed = own.filter(other => wards.count_of(now, other.children, other.host) < other.count)
+  missed.map(other => other.host).filter(host => host != ward.host)
+}
+
+// The previous import's wards, but if `children` are named, the others stay with whom they are now.
+fn wards_for(season: Season, stay: Size, legs: [List<Share>], children: Size?) -> List<List<Ward>> {
+  List.filled_by(legs.size, at => {
+    due = season.household(stay, at).wards
+    if children is none { return copy due }
+    due.filter(ward => ward.children == children)
+      + wards.in_shares(legs[at]).filter(ward => ward.children != children)
+  })
+}
+
+// Leaves out the rooms that are to be refitted, which `is_loose` picks by their adults' shares. A
+// promised cabin keeps its adults all the same.
+fn settled_in(
+  season: Season,
+  stay: Size,
+  legs: [List<Share>],
+  is_loose: fn(Share) -> Bool,
+) -> List<List<Share>> {
+  List.filled_by(legs.size, at => {
+    loose = legs[at].filter(share => share.is_hosts() and is_loose(share))
+    legs[at].filter(share => {
+      not has_cabin(loose, share.cabin)
+        or (share.is_hosts() and season.promised_cabins(stay, at).any(own => own.has(share.cabin)))
+    })
+  })
+}
+
+fn refit(
+  season: Season,
+  chart: Chart,
+  stay: Size,
+  settled: [List<Share>],
+  due: [List<Ward>],
+  edit rng: Rng,
+) -> Lodging {
+  whole = Fitter(season, chart, stay, :thrifty, settled.size)
+  var rest = List<Remainder>()
+  for at, fixed in settled {
+    rest.push(whole.remainder(at, fixed, due[at], rest.last()?.wards else []))
+  }
+
+  thrifty = whole.fit_around(settled, rest, edit rng)
+  roomy = Fitter { ..whole, taste: :roomy }.fit_around(settled, rest, edit rng)
+  if roomy.cost < thrifty.cost { roomy } else { thrifty }
+}
+
+// The guests who aren't settled on a leg, with the children counted in as `wards` say.
+data Remainder { leg: Leg, wards: List<Ward> }
+
+// First picks cabins as if each family were one booking, and then seats the real bookings in them.
+fn Fitter.fit_around(self, settled: [List<Share>], rest: [Remainder], edit rng: Rng) -> Lodging {
+  families = rest.map(own => own.leg)
+  picker = Fitter { ..self, legs: families, settled }
+  var legs = List<List<Share>>(), picked = List<Share>()
+  for at, fixed in settled {
+    if stays.shortfall_of(@legs[at].groups, fixed).unplaced == 0 {
+      picked = []
+      legs.push(fixed)
+      continue
+    }
+
+    var before = replace(edit picked, []) + settled[max(at - 1, 0)]
+    before.retain(share => not has_cabin(fixed, share.cabin))
+    picked = picker.fit_hosts(at, before, edit rng)
+
+    had = if @stay < @season.pasts.size { @season.pasts[@stay].legs[at].had[..] } else { [] }
+    lost = had.filter(share => not has_cabin(fixed, share.cabin))
+    wanted = fixed + picked.flat_map(room => likely_guests(room, legs.last() else [], lost))
+    home = Household { ..@season.household(@stay, at), wards: rest[at].wards }
+    shares = @add_children(at, home, wanted, wanted, edit rng)
+    legs.push(shares)
+  }
+
+  Lodging(@season, @stay, legs)
+}
+
+// Whose children a picked room has: the same as last night, or as a previous row that it replaces.
+fn likely_guests(room: Share, before: [Share], lost: [Share]) -> List<Share> {
+  models = [before.filter(share => share.cabin == room.cabin)]
+    + lost.group_by(share => share.cabin).values()
+  model = models.first_where(inside => {
+    dividing.headcount(inside) == room.guests and inside.any(share => share.strand == room.strand)
+  }) else return [room]
+
+  model.map(share => Share { ..share, cabin: room.cabin })
+}
+
+// `earlier` are the wards of the leg before.
+fn Fitter.remainder(self, at: Size, fixed: [Share], known: [Ward], earlier: [Ward]) -> Remainder {
+  (leg, housed) = (@legs[at], wards.in_shares(fixed))
+  var due = copy known
+  var groups = leg.groups.map(group => {
+    guests = group.guests.without(dividing.headcount_of(fixed, group.strand))
+    Group { ..group, guests, owed: Owed {} }
+  })
+
+  var has_wards = List.filled(groups.size, false)
+  for index, children in leg.groups {
+    if children.guests.adults > 0 or groups[index].guests.children == 0 { continue }
+    if not due.any(ward => ward.children == children.strand)
+        and @likeliest_host(at, children, groups, earlier) is some(host) {
+      due.push(Ward { children: children.strand, host, count: children.guests.children })
+    }
+
+    for ward in due.filter(ward => ward.children == children.strand) {
+      host = leg.find(ward.host) else panic("a ward's host is on its leg")
+      missing = ward.count - wards.count_of(housed, ward.children, ward.host)
+      count = min(missing, groups[index].guests.children)
+      if groups[host].guests.adults == 0 or count <= 0 { continue }
+      groups[index].guests.children -= count
+      groups[host].guests.children += count
+      has_wards[host] = true
+      categories = @season.lodge.categories[..]
+      if categories[children.category].rank > categories[groups[host].category].rank {
+        groups[host].category = children.category
+      }
+    }
+  }
+
+  for group, is_divided in has_wards {
+    if not is_divided and @fits_as_promised(Slot { leg: at, group }) {
+      groups[group].guests = Guests {}
+    }
+  }
+
+  Remainder { leg: Leg { groups, turnovers: leg.turnovers }, wards: due }
+}
+
+// Of the adults who are being refitted, those who would best take children who belong with none.
+fn Fitter.likeliest_host(self, at: Size, children: Group, left: [Group], earlier: [Ward]) -> Size? {
+  bookings = @season.lodge.bookings[..]
+  hosts = List.filled_by(left.size, group => Slot { leg: at, group }).filter_map(slot => {
+    is_open = left[slot.group].guests.adults > 0
+      or (@group(slot).guests.adults > 0 and not @promised(slot).is_empty())
+    if is_open { left[slot.group] } else { none }
+  })
+
+  hosts.max_by(
+    host => (
+      wards.count_of(earlier, children.strand, host.strand) > 0,
+      min(host.end, children.end),
+      host.is_kin(children),
+      bookings[host.booking].nights == bookings[children.booking].nights,
+      host.guests.adults - host.guests.children,
+    )
+  )?.strand
+}
