@@ -51,12 +51,15 @@ fn best_new_fit(season: Season, chart: Chart, stay: Size, edit rng: Rng) -> Lodg
 pub fn fit(season: Season, chart: Chart, stay: Size, taste: Taste, edit rng: Rng) -> Lodging {
   periods = season.stays[stay].periods()
   lodging = Lodging(season, stay, fit_stretch(season, chart, stay, periods, taste, edit rng))
-  if taste is not :loyal or (lodging.cost.differences == 0 and lodging.cost.unplaced_nights == 0) {
-    return lodging
+  other = if taste is not :loyal {
+    family_fit(season, chart, stay, lodging, taste, edit rng)
+  } else if lodging.cost.differences > 0 or lodging.cost.unplaced_nights > 0 {
+    steady_fit(season, chart, stay, edit rng)
+  } else {
+    none
   }
 
-  steady = steady_fit(season, chart, stay, edit rng) else return lodging
-  if steady.cost < lodging.cost { steady } else { lodging }
+  if other is some(better) and better.cost < lodging.cost { better } else { lodging }
 }
 
 // Returns new legs for some periods that the stay has vacated, to go between its others.

@@ -64,6 +64,20 @@ fn steady_fit(season: Season, chart: Chart, stay: Size, edit rng: Rng) -> Lodgin
   if by_strand.cost < by_room.cost { by_strand } else { by_room }
 }
 
+// Refits every room, if a fit has some children with the wrong adults.
+fn family_fit(
+  season: Season,
+  chart: Chart,
+  stay: Size,
+  given: Lodging,
+  taste: Taste,
+  edit rng: Rng,
+) -> Lodging? {
+  if given.cost.partings == 0 and given.cost.strays == 0 { return none }
+  settled = settled_in(season, stay, given.legs, _ => true)
+  refit(season, chart, stay, settled, wards_for(season, stay, given.legs, none), edit rng, [taste])
+}
+
 // Strands of adults that might do better if they were refitted together. If it names a strand of
 // children, only those are to change adults.
 data Trouble { hosts: List<Size>, children: Size? = none }
@@ -143,6 +157,7 @@ fn refit(
   settled: [List<Share>],
   due: [List<Ward>],
   edit rng: Rng,
+  tastes: [Taste] = [:thrifty, :roomy],
 ) -> Lodging {
   whole = Fitter(season, chart, stay, :thrifty, settled.size)
   var rest = List<Remainder>()
@@ -150,9 +165,8 @@ fn refit(
     rest.push(whole.remainder(at, fixed, due[at], rest.last()?.wards else []))
   }
 
-  thrifty = whole.fit_around(settled, rest, edit rng)
-  roomy = Fitter { ..whole, taste: :roomy }.fit_around(settled, rest, edit rng)
-  if roomy.cost < thrifty.cost { roomy } else { thrifty }
+  fits = tastes.map(taste => Fitter { ..whole, taste }.fit_around(settled, rest, edit rng))
+  fits.min_by(lodging => lodging.cost) else panic("there's a taste")
 }
 
 // The guests who aren't settled on a leg, with the children counted in as `wards` say.
