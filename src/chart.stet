@@ -63,7 +63,7 @@ pub fn Lodging.new(season: Season, stay: Size, take legs: List<List<Share>>) -> 
 }
 
 // Replaces some legs from the `first` on. Only they and their neighbors are costed again.
-fn Lodging.splice(edit self, season: Season, stay: Size, first: Size, legs: [List<Share>]) {
+pub fn Lodging.splice(edit self, season: Season, stay: Size, first: Size, legs: [List<Share>]) {
   (start, end) = (max(first - 1, 0), min(first + legs.size + 1, @legs.size))
   (old_cost, old_moves) = cost_from(season, stay, start, @legs[start..end])
   for at, shares in legs { @legs[first + at] = shares }

@@ -154,7 +154,7 @@ fn Fitter.fit_afresh(self, at: Size, before: [Share], edit rng: Rng) -> List<Sha
 
   shares = @fit_hosts(at, before, edit rng)
   if leg.lone_children() == 0 { return shares.sorted_by(share => share.cabin) }
-  @add_children(at, @season.household(@stay, at), shares, before, edit rng)
+  @add_children(at, shares, before, edit rng)
 }
 
 // Groups that gain guests go last, and so can take over the cabins that the others give up.
@@ -178,11 +178,11 @@ fn Fitter.fit_hosts(self, at: Size, before: [Share], edit rng: Rng) -> List<Shar
 fn Fitter.add_children(
   self,
   at: Size,
-  home: Household,
   taken: [Share],
   before: [Share],
   edit rng: Rng,
 ) -> List<Share> {
+  home = @season.household(@stay, at)
   var rooms = rooming.fillable(home, rooming.rooms_of(home, taken))
   if not rooming.houses_all(home, rooms) {
     offers = List.filled_by(home.groups.size, group => {

@@ -3,25 +3,25 @@
 // has to be off the chart.
 part of fitting
 
+// How many fruitless refits one strand gets in a round. A teacher may be the contact for all the
+// pupils of a school, and can't take them all.
+const max_misses = 8
+
 // Returns a lodging that costs less, if refitting a room or two at a time finds one. It never has
 // more moves.
 pub fn regroup(season: Season, chart: Chart, stay: Size, given: Lodging, edit rng: Rng) -> Lodging {
-  var best = copy given, has_improved = true
+  var best = copy given
   if steady_fit(season, chart, stay, edit rng) is some(steady)
       and improves(steady.cost, best.cost) {
     best = steady
   }
 
-  while replace(edit has_improved, false) {
-    for trouble in troubles(season, stay, best.legs) {
-      settled = settled_in(season, stay, best.legs, room => trouble.hosts.has(room.strand))
-      due = wards_for(season, stay, best.legs, trouble.children)
-      other = refit(season, chart, stay, settled, due, edit rng)
-      if improves(other.cost, best.cost) {
-        best = other
-        has_improved = true
-      }
-    }
+  var misses = Map<Size, Int>()
+  for trouble in troubles(season, stay, best.legs) {
+    if (misses.get(trouble.hosts[0]) else 0) >= max_misses { continue }
+    job = Job(season, stay, best.legs, room => trouble.hosts.has(room.strand), trouble.children)
+    other = refit(season, chart, stay, best, job.narrowed(best.legs), edit rng)
+    if improves(other.cost, best.cost) { best = other } else { misses.increment(trouble.hosts[0]) }
   }
 
   best
@@ -47,20 +47,26 @@ fn steady_fit(season: Season, chart: Chart, stay: Size, edit rng: Rng) -> Lodgin
       }
     }
 
-    for group in booked.legs[at].groups {
-      if dividing.headcount_of(leg.kept, group.strand) != group.guests { short.add(group.strand) }
+    // Children who have no bed may need their adults to take a larger cabin.
+    groups = booked.legs[at].groups[..]
+    for group in groups {
+      if dividing.headcount_of(leg.kept, group.strand) == group.guests { continue }
+      short.add(group.strand)
+      if group.guests.adults > 0 { continue }
+      host = leg.wards.first_where(ward => ward.children == group.strand)?.host
+        else groups.first_where(other => other.guests.adults > 0 and other.is_kin(group))?.strand
+      if host is some(strand) { short.add(strand) }
     }
   }
 
   has_others = booked.is_tangled() or (lost.size > 0 and past.legs.any(leg => leg.had.size > 1))
   if not has_others { return none }
-  kept = past.legs.map(leg => leg.kept)
-  due = past.legs.map(leg => leg.wards)
-  other_rooms = settled_in(season, stay, kept, room => lost.has((room.strand, room.cabin)))
-  by_room = refit(season, chart, stay, other_rooms, due, edit rng)
-  if by_room.cost.new_upsets == 0 { return by_room }
-  other_strands = settled_in(season, stay, kept, room => short.has(room.strand))
-  by_strand = refit(season, chart, stay, other_strands, due, edit rng)
+  kept = Lodging(season, stay, past.legs.map(leg => leg.kept))
+  rooms = Job(season, stay, kept.legs, room => lost.has((room.strand, room.cabin)))
+  by_room = refit(season, chart, stay, kept, rooms, edit rng)
+  if by_room.cost.unplaced_nights == 0 and by_room.cost.new_upsets == 0 { return by_room }
+  strands = Job(season, stay, kept.legs, room => short.has(room.strand))
+  by_strand = refit(season, chart, stay, kept, strands, edit rng)
   if by_strand.cost < by_room.cost { by_strand } else { by_room }
 }
 
@@ -74,12 +80,11 @@ fn family_fit(
   edit rng: Rng,
 ) -> Lodging? {
   if given.cost.partings == 0 and given.cost.strays == 0 { return none }
-  settled = settled_in(season, stay, given.legs, _ => true)
-  refit(season, chart, stay, settled, wards_for(season, stay, given.legs, none), edit rng, [taste])
+  refit(season, chart, stay, given, Job(season, stay, given.legs, _ => true), edit rng, [taste])
 }
 
-// Strands of adults that might do better if they were refitted together. If it names a strand of
-// children, only those are to change adults.
+// Strands of adults that might do better if they were refitted together, for the sake of the first.
+// If it names a strand of children, only those are to change adults.
 data Trouble { hosts: List<Size>, children: Size? = none }
 
 fn troubles(season: Season, stay: Size, legs: [List<Share>]) -> List<Trouble> {
@@ -88,13 +93,14 @@ fn troubles(season: Season, stay: Size, legs: [List<Share>]) -> List<Trouble> {
     (shares, now) = (legs[at][..], wards.in_shares(legs[at]))
     for ward in now {
       for host in rightful_hosts(leg, season.household(stay, at).wards, now, ward) {
-        found.add(Trouble { hosts: [ward.host, host], children: ward.children })
-        found.add(Trouble { hosts: [ward.host, host] })
+        found.add(Trouble { hosts: [host, ward.host], children: ward.children })
+        found.add(Trouble { hosts: [host, ward.host] })
       }
     }
 
     if at > 0 and legs[at - 1] != shares {
       for move in moves.between(legs[at - 1], shares, leg.turnovers) {
+        if move.guests.adults > 0 { continue }
         (from, to) = (wards.host_in(legs[at - 1], move.from), wards.host_in(shares, move.to))
         found.add(Trouble { hosts: [from, to] })
       }
@@ -123,68 +129,87 @@ fn rightful_hosts(leg: Leg, due: [Ward], now: [Ward], ward: Ward) -> List<Size> 
   missed.map(other => other.host).filter(host => host != ward.host)
 }
 
-// The previous import's wards, but if `children` are named, the others stay with whom they are now.
-fn wards_for(season: Season, stay: Size, legs: [List<Share>], children: Size?) -> List<List<Ward>> {
-  List.filled_by(legs.size, at => {
-    due = season.household(stay, at).wards
-    if children is none { return copy due }
-    due.filter(ward => ward.children == children)
-      + wards.in_shares(legs[at]).filter(ward => ward.children != children)
-  })
-}
+// What a refit is to do. On the legs from `first` up to `end`, it finds beds for all who aren't
+// `settled`, and for children with the adults that they are `due` to be with.
+data Job { settled: List<List<Share>>, due: List<List<Ward>>, first: Size, end: Size }
 
-// Leaves out the rooms that are to be refitted, which `is_loose` picks by their adults' shares. A
-// promised cabin keeps its adults all the same.
-fn settled_in(
+// `is_loose` picks the rooms to refit by their adults' shares, but a promised cabin keeps its
+// adults all the same. Children go back to the adults that the previous import had them with,
+// unless just one strand of `children` is to.
+fn Job.new(
   season: Season,
   stay: Size,
   legs: [List<Share>],
   is_loose: fn(Share) -> Bool,
-) -> List<List<Share>> {
-  List.filled_by(legs.size, at => {
+  children: Size? = none,
+) -> Job {
+  settled = List.filled_by(legs.size, at => {
     loose = legs[at].filter(share => share.is_hosts() and is_loose(share))
     legs[at].filter(share => {
       not has_cabin(loose, share.cabin)
         or (share.is_hosts() and season.promised_cabins(stay, at).any(own => own.has(share.cabin)))
     })
   })
+
+  due = List.filled_by(legs.size, at => {
+    had = season.household(stay, at).wards
+    if children is none or settled[at] == legs[at] { return copy had }
+    had.filter(ward => ward.children == children)
+      + wards.in_shares(legs[at]).filter(ward => ward.children != children)
+  })
+
+  Job { settled, due, first: 0, end: legs.size }
+}
+
+// Leaves out the legs that have no loose room, since a party's stay may be far longer than any of
+// its rooms.
+fn Job.narrowed(take self, legs: [List<Share>]) -> Job {
+  loose = List.filled_by(legs.size, at => Size(at)).filter(at => @settled[at] != legs[at])
+  Job { ..self, first: loose.first() else 0, end: (loose.last() else -1) + 1 }
 }
 
 fn refit(
   season: Season,
   chart: Chart,
   stay: Size,
-  settled: [List<Share>],
-  due: [List<Ward>],
+  given: Lodging,
+  job: Job,
   edit rng: Rng,
   tastes: [Taste] = [:thrifty, :roomy],
 ) -> Lodging {
-  whole = Fitter(season, chart, stay, :thrifty, settled.size)
-  var rest = List<Remainder>()
-  for at, fixed in settled {
-    rest.push(whole.remainder(at, fixed, due[at], rest.last()?.wards else []))
+  whole = Fitter(season, chart, stay, :thrifty, given.legs.size)
+  var rest = List.filled(given.legs.size, Remainder {})
+  for at in job.first..job.end {
+    rest[at] = whole.remainder(at, job.settled[at], job.due[at], rest[max(at - 1, 0)].wards)
   }
 
-  fits = tastes.map(taste => Fitter { ..whole, taste }.fit_around(settled, rest, edit rng))
+  fits = tastes.map(taste => {
+    var lodging = copy given
+    legs = Fitter { ..whole, taste }.fit_around(job, rest, edit rng)
+    lodging.splice(season, stay, job.first, legs)
+    lodging
+  })
+
   fits.min_by(lodging => lodging.cost) else panic("there's a taste")
 }
 
 // The guests who aren't settled on a leg, with the children counted in as `wards` say.
-data Remainder { leg: Leg, wards: List<Ward> }
+data Remainder { leg: Leg = Leg {}, wards: List<Ward> = [] }
 
 // First picks cabins as if each family were one booking, and then seats the real bookings in them.
-fn Fitter.fit_around(self, settled: [List<Share>], rest: [Remainder], edit rng: Rng) -> Lodging {
+fn Fitter.fit_around(self, job: Job, rest: [Remainder], edit rng: Rng) -> List<List<Share>> {
   families = rest.map(own => own.leg)
-  picker = Fitter { ..self, legs: families, settled }
+  picker = Fitter { ..self, legs: families, settled: job.settled }
   var legs = List<List<Share>>(), picked = List<Share>()
-  for at, fixed in settled {
+  for at in job.first..job.end {
+    fixed = job.settled[at]
     if stays.shortfall_of(@legs[at].groups, fixed).unplaced == 0 {
       picked = []
       legs.push(fixed)
       continue
     }
 
-    var before = replace(edit picked, []) + settled[max(at - 1, 0)]
+    var before = replace(edit picked, []) + job.settled[max(at - 1, 0)]
     before.retain(share => not has_cabin(fixed, share.cabin))
     picked = picker.fit_hosts(at, before, edit rng)
 
@@ -192,11 +217,11 @@ fn Fitter.fit_around(self, settled: [List<Share>], rest: [Remainder], edit rng: 
     lost = had.filter(share => not has_cabin(fixed, share.cabin))
     wanted = fixed + picked.flat_map(room => likely_guests(room, legs.last() else [], lost))
     home = Household { ..@season.household(@stay, at), wards: rest[at].wards }
-    shares = @add_children(at, home, wanted, wanted, edit rng)
-    legs.push(shares)
+    rooms = rooming.fillable(home, rooming.rooms_of(home, wanted))
+    legs.push(home.seat(rooms, wanted) else panic("the rooms can be filled"))
   }
 
-  Lodging(@season, @stay, legs)
+  legs
 }
 
 // Whose children a picked room has: the same as last night, or as a previous row that it replaces.
