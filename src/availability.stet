@@ -5,7 +5,7 @@ import ./clues { Clues }
 import ./lodge { Lodge }
 import ./rooming
 import ./seating { Household }
-import ./stays { Leg }
+import ./stays { Group, Leg }
 
 pub type Status = open | closed | held(promise: Size)
 
@@ -63,7 +63,7 @@ pub fn Availability.promised_to(self, lodge: Lodge, leg: Leg, period: Size) -> L
     } else if promised.any(cabins => cabins.has(cabin)) {
       _ = fill(lodge, leg, edit promised, cabin, [at])
     } else if is_first {
-      for host in @hosts_for(lodge, leg, cabin, period) {
+      for host in @hosts_for(lodge, leg, leg.groups[at], cabin, period) {
         if fill(lodge, leg, edit promised, cabin, [at, host]) { break }
       }
     }
@@ -72,18 +72,38 @@ pub fn Availability.promised_to(self, lodge: Lodge, leg: Leg, period: Size) -> L
   promised
 }
 
-// The groups with adults, with any that was promised the cabin too ahead of the rest, then one that
-// the previous import has there, and then those that booked least. A tie goes by the file, since a
-// night mustn't depend on who came first.
-fn Availability.hosts_for(self, lodge: Lodge, leg: Leg, cabin: Size, period: Size) -> List<Size> {
+// The groups with adults, in the order in which to ask them to join these children. Any that was
+// promised the cabin too comes first, then one that the previous import has with the children, and
+// then those that booked least. A tie goes by the contact and then by the file, since a night
+// mustn't depend on who came first.
+fn Availability.hosts_for(
+  self,
+  lodge: Lodge,
+  leg: Leg,
+  children: Group,
+  cabin: Size,
+  period: Size,
+) -> List<Size> {
   night = @calendar.nights_in(period).first
+  theirs = @known.cabins_on(children.booking, night)
   hosts =
     List.filled_by(leg.groups.size, at => Size(at)).filter(at => leg.groups[at].guests.adults > 0)
+
+  // Kin aren't divided among cabins if others would fit whole.
+  layout = lodge.cabins[cabin].beds
+  whole = hosts.filter(at => layout.can_sleep(leg.groups[at].guests.plus(children.guests)))
   hosts.sorted_by(at => {
-    booking = leg.groups[at].booking
-    wants_it = @promises[booking].any(own => lodge.promises[own].cabin == cabin)
-    had_it = @known.cabins_on(booking, night).has(cabin)
-    (not wants_it, not had_it, lodge.categories[leg.groups[at].category].rank, booking)
+    host = leg.groups[at]
+    wants_it = @promises[host.booking].any(own => lodge.promises[own].cabin == cabin)
+    had = @known.cabins_on(host.booking, night)
+    (
+      not wants_it,
+      not (had.has(cabin) and theirs.has(cabin)),
+      not had.any(own => theirs.has(own)),
+      lodge.categories[host.category].rank,
+      not (host.is_kin(children) and (whole.is_empty() or whole.has(at))),
+      host.booking,
+    )
   })
 }
 

@@ -1,7 +1,7 @@
 import ./beds { Guests }
 import ./lodge { Promise }
-import ./plan { Placement, Shortage, Unplaced }
-import ./samples { book, close, garden, lodge_of, part_of, people, river, span, suite }
+import ./plan { Placement, Shortage, Unplaced, bookings_of }
+import ./samples { book, close, garden, give, lodge_of, part_of, people, river, span, suite }
 
 test "joined bookings make one row, until the headcount changes" {
   var sample = lodge_of([(river, "double")])
@@ -135,4 +135,29 @@ test "a guest who came early joins their partner in the promised cabin" {
   close(edit sample, 0, 1, 2)
   rows = make_plan(sample).placements.filter(row => row.nights.has(3))
   expect rows.map(row => (row.cabin, row.guests)) == [(0, people(2))]
+}
+
+// Two bookings could join a child in the child's promised cabin, which sleeps three. The second has
+// the child's contact. Returns the bookings in that cabin.
+fn company_in_promised_cabin(adults: (Size, Size), previous_host: Size?) -> List<Size> {
+  var sample = lodge_of(List.filled(4, (Size(river), "double + child bed")))
+  for guests in [people(adults.0), people(adults.1), people(0, 1)] {
+    book(edit sample, 0, river, span(1, 3), guests)
+  }
+
+  for at in 1..3 { sample.bookings[at].contact = "ana" }
+  sample.promises.push(Promise { booking: 2, cabin: 0 })
+  if previous_host is some(host) {
+    give(edit sample, 1, [host, 2], span(1, 3), people(2, 1))
+    give(edit sample, 2, [1 - host], span(1, 3), people(2))
+  }
+
+  make_plan(sample).placements.filter(row => row.cabin == 0).flat_map(row => bookings_of(row.parts))
+}
+
+test company_in_promised_cabin {
+  (2, 2), none => [1, 2]
+  (2, 3), none => [0, 2]  // The second would have to be divided.
+  (2, 2), 0    => [0, 2]
+  (2, 2), 1    => [1, 2]
 }
