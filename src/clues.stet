@@ -41,13 +41,8 @@ pub fn Clues.share_row(self, one: Size, other: Size) -> Bool {
   @stints[one].any(ours => @stints[other].any(theirs => ours.row == theirs.row))
 }
 
-// Whether a row of one ended on this day, and a row of the other began.
-pub fn Clues.rows_meet(self, ending: Size, starting: Size, day: Day) -> Bool {
-  @stints[ending].any(stint => stint.nights.end == day)
-    and @stints[starting].any(stint => stint.nights.first == day)
-}
-
-// Whether they did so in just the same cabins, as a stay does when its headcount changes.
+// Whether one's rows end on this day, and the other's begin in just the same cabins, as a stay's do
+// when its headcount changes.
 pub fn Clues.share_cabins(self, ending: Size, starting: Size, day: Day) -> Bool {
   before = @stints[ending].filter(stint => stint.nights.has(day - 1))
   after = @stints[starting].filter(stint => stint.nights.has(day))

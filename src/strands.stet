@@ -22,9 +22,11 @@ pub fn Strand.guests_in(self, period: Int) -> Guests {
 }
 
 pub fn by_party(lodge: Lodge, calendar: Calendar) -> Map<Size, List<Strand>> {
-  by_arrival = List
-    .filled_by(lodge.bookings.size, at => Size(at))
-    .sorted_by(at => lodge.bookings[at].nights.first)
+  var by_arrival = List.filled_by(lodge.bookings.size, at => Size(at))
+
+  // A later run asks how many a night would house alone, and sorting the file mustn't change that.
+  if calendar.period_count() == 1 { by_arrival.sort_by(at => guessing_order(lodge, at)) }
+  by_arrival.sort_by(at => lodge.bookings[at].nights.first)
   known = Clues(lodge)
   var all = Map<Size, List<Strand>>()
   for party, bookings in by_arrival.group_by(at => lodge.bookings[at].party) {
@@ -57,7 +59,7 @@ fn chains(lodge: Lodge, known: Clues, bookings: [Size]) -> List<List<Size>> {
       starters.map(starting => Link { ending: last_of(chain), starting })
     })
 
-    links = likeliest(lodge, known, possible, ran_on(lodge, known, possible, day))
+    links = likeliest(lodge, known, possible)
     for booking in arrivals {
       ending = links.first_where(link => link.starting == booking)?.ending
       if edit linked.first_where(chain => last_of(chain) == ending) is some(chain) {
@@ -79,24 +81,11 @@ fn guessing_order(lodge: Lodge, at: Size) -> (Day, Size, Text) {
   (booking.nights.first, booking.reference.size, unicode.name_key(booking.reference))
 }
 
-// The stays that the previous import joined in two rows, as their headcount changed. It's not
-// enough that those are in one cabin, since others of the party may have moved into it.
-fn ran_on(lodge: Lodge, known: Clues, possible: [Link], day: Day) -> List<Link> {
-  had = possible.filter(link => {
-    known.share_row(link.ending, link.starting) or known.rows_meet(link.ending, link.starting, day)
-  })
-
-  in_one_cabin_first =
-    had.sorted_by(link => not known.share_cabins(link.ending, link.starting, day))
-  likeliest(lodge, known, in_one_cabin_first, [])
-    .filter(link => known.share_cabins(link.ending, link.starting, day))
-}
-
 // When several of a party's bookings end as several begin, those that differ least are taken to be
 // the same people, or of equals the first.
-fn likeliest(lodge: Lodge, known: Clues, possible: [Link], earlier: [Link]) -> List<Link> {
+fn likeliest(lodge: Lodge, known: Clues, possible: [Link]) -> List<Link> {
   var links = List<Link>(), taken = Set<Size>()
-  for link in possible.sorted_by(link => differences(lodge, known, link, earlier)) {
+  for link in possible.sorted_by(link => differences(lodge, known, link)) {
     if taken.has(link.ending) or taken.has(link.starting) { continue }
     taken.extend([link.ending, link.starting])
     links.push(link)
@@ -105,7 +94,7 @@ fn likeliest(lodge: Lodge, known: Clues, possible: [Link], earlier: [Link]) -> L
   links
 }
 
-fn differences(lodge: Lodge, known: Clues, link: Link, earlier: [Link]) -> [Bool; 6] {
+fn differences(lodge: Lodge, known: Clues, link: Link) -> [Bool; 6] {
   (ending, starting) = (link.ending, link.starting)
   cabins = lodge.promises.filter(promise => promise.booking == ending).map(promise => promise.cabin)
   same_cabin =
@@ -115,7 +104,7 @@ fn differences(lodge: Lodge, known: Clues, link: Link, earlier: [Link]) -> [Bool
     not same_cabin,
     not known.share_row(ending, starting),
     not known.share_contact(ending, starting),
-    not earlier.has(link),
+    not known.share_cabins(ending, starting, other.nights.first),
     one.guests != other.guests,
     one.category != other.category,
   ]

@@ -115,9 +115,9 @@ test "a stay that ran on in a second row isn't split for a new room with a close
   sample.bookings[1].contact = "ana"
   expect joined(sample) == "[[0], [1, 2]]"
 
-  // If the first room was there all along, its guests were moved into the second's cabin.
+  // The next run has a row for the new room too, and has to agree.
   give(edit sample, 0, [0], span(1, 2), people(2))
-  expect joined(sample) == "[[0, 2], [1]]"
+  expect joined(sample) == "[[0], [1, 2]]"
 }
 
 test "a guess at who stays on goes by the references, unless the previous import shows it" {

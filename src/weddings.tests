@@ -91,6 +91,10 @@ test "sorting the reservations changes no row" {
   check_sorting(each(wedding(seed), model.tangled_lodge(seed)), seed)
 }
 
+test "nor does it show a bed that a night's search missed in the first order" {
+  check_sorting(model.busy_lodge(33), 33)
+}
+
 // The party books another room or cancels a booking, or a cabin closes.
 fn changed(before: Lodge, edit rng: Rng) -> Lodge {
   var sample = copy before
@@ -124,6 +128,7 @@ fn check_stays_are_joined(again: Run) {
     for at in 1..hosts.size {
       (ending, starting) = (hosts[at - 1], hosts[at])
       day = sample.bookings[starting].nights.first
+      if sample.bookings[ending].nights.end != day { continue }
       stays_put = rows_with(made, ending, day - 1)
         .any(one => rows_with(made, starting, day).any(other => one.cabin == other.cabin))
       expect stays_put
@@ -136,6 +141,11 @@ fn check_stays_are_joined(again: Run) {
 test "a second run never splits a joined stay with no call" {
   set_time_limit(120s)
   check_stays_are_joined(second_run(each(0..seed_count)))
+}
+
+test "the run after a second run reads who stays on in the same way" {
+  again = second_run(each(984, 10_850))
+  expect run(again.lodge, again.import_text, effort).import_text == again.import_text
 }
 
 // Children who were booked alone are only with adults whom they were with on that night before.
