@@ -10,6 +10,7 @@ data Stint { row: Size, cabin: Size?, nights: Nights, guests: Guests }
 pub type Clues {
   contacts: List<Size?>,      // by booking, a number for each different one that isn't blank
   stints: List<List<Stint>>,  // by booking, the rows that name it
+  taken: List<List<Nights>>,  // by cabin, its closures, promises and previous rows
 }
 
 pub fn Clues.new(lodge: Lodge) -> Clues {
@@ -20,14 +21,21 @@ pub fn Clues.new(lodge: Lodge) -> Clues {
   }
 
   var stints = List.filled(lodge.bookings.size, List<Stint>())
+  var taken = List.filled(lodge.cabins.size, List<Nights>())
+  for closure in lodge.closures { taken[closure.cabin].push(closure.nights) }
+  for promise in lodge.promises {
+    taken[promise.cabin].push(lodge.bookings[promise.booking].nights)
+  }
+
   if lodge.previous is some(previous) {
     for at, row in previous {
       stint = Stint { row: at, cabin: row.cabin, nights: row.nights, guests: row.guests }
       for booking in row.bookings { stints[booking].push(stint) }
+      if row.cabin is some(cabin) { taken[cabin].push(row.nights) }
     }
   }
 
-  Clues { contacts, stints }
+  Clues { contacts, stints, taken }
 }
 
 pub fn Clues.contact_of(self, booking: Size) -> Size? { @contacts[booking] }
@@ -49,6 +57,30 @@ pub fn Clues.share_cabins(self, ending: Size, starting: Size, day: Day) -> Bool 
   before.size == after.size > 0 and before.all(one => after.any(other => {
     one.cabin is not none and one.cabin == other.cabin and one.guests != other.guests
   }))
+}
+
+// Whether the previous import shows that these two weren't taken for one stay. If they had been, it
+// would have made them one row, or spared them their move. A stay that had to move has no row that
+// joins it, so this is what keeps another booking from taking its place.
+pub fn Clues.rules_out(self, lodge: Lodge, ending: Size, starting: Size) -> Bool {
+  ([before], [after]) = (@stints[ending][..], @stints[starting][..]) else return false
+  sides = [(before, ending), (after, starting)]
+  is_whole = sides.all(((stint, booking)) => stint.guests == lodge.bookings[booking].guests)
+  if not is_whole or before.nights.end != after.nights.first { return false }
+  if before.cabin == after.cabin { return before.guests == after.guests }
+  any cabin in 0..lodge.cabins.size {
+    sides.all(
+      ((stint, booking)) => stint.cabin == cabin or @could_have(lodge, stint, booking, cabin)
+    )
+  }
+}
+
+fn Clues.could_have(self, lodge: Lodge, stint: Stint, booking: Size, cabin: Size) -> Bool {
+  (given, sold) = (lodge.cabins[cabin].category, lodge.bookings[booking].category)
+  (given == sold or lodge.categories[given].rank > lodge.categories[sold].rank)
+    and lodge.cabins[cabin].beds.can_sleep(stint.guests)
+    and not @taken[cabin].any(nights => nights.overlaps(stint.nights))
+    and not lodge.promises.any(promise => promise.booking == booking)
 }
 
 // The cabins in which the previous import has a booking on this night.

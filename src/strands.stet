@@ -94,7 +94,7 @@ fn likeliest(lodge: Lodge, known: Clues, possible: [Link]) -> List<Link> {
   links
 }
 
-fn differences(lodge: Lodge, known: Clues, link: Link) -> [Bool; 6] {
+fn differences(lodge: Lodge, known: Clues, link: Link) -> [Bool; 7] {
   (ending, starting) = (link.ending, link.starting)
   cabins = lodge.promises.filter(promise => promise.booking == ending).map(promise => promise.cabin)
   same_cabin =
@@ -105,6 +105,7 @@ fn differences(lodge: Lodge, known: Clues, link: Link) -> [Bool; 6] {
     not known.share_row(ending, starting),
     not known.share_contact(ending, starting),
     not known.share_cabins(ending, starting, other.nights.first),
+    known.rules_out(lodge, ending, starting),
     one.guests != other.guests,
     one.category != other.category,
   ]

@@ -148,6 +148,24 @@ test "the run after a second run reads who stays on in the same way" {
   expect run(again.lodge, again.import_text, effort).import_text == again.import_text
 }
 
+test "a joined stay that has to move isn't given to another room on the next run" {
+  var sample = lodge_of(List.filled(each(2, 3), (Size(samples.river), "double")))
+  for dates in [span(1, 3), span(3, 5), span(0, 3)] { book(edit sample, 0, 1, dates, people(2)) }
+  sample.promises.push(Promise { booking: 2, cabin: 1 })
+  close(edit sample, 0, 3, 5)
+  for cabin in 2..sample.cabins.size { close(edit sample, cabin, 0, 3) }
+  previous = """
+    cabin,party,arrive,depart,adults,children,bookings
+    C1,P0,1970-01-01,1970-01-04,2,0,B2
+    C0,P0,1970-01-02,1970-01-06,2,0,B0 + B1
+    """
+  moved = run(sample, previous, effort)
+  expect moved.papers.moves.map(line => line.from) == [0]
+
+  again = run(sample, moved.import_text, effort)
+  expect again.import_text == moved.import_text and again.papers.moves == moved.papers.moves
+}
+
 // Children who were booked alone are only with adults whom they were with on that night before.
 // But if those of some night have cancelled, they may change on others too, to spare a move.
 fn check_children_stay(again: Run) {
