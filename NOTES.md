@@ -1,7 +1,9 @@
 # Notes
 
 ## Open questions
-- Switches "normally follow the previous file's order", but that order can put a party in a cabin that a later switch has yet to leave. We keep rule 14, so such a switch waits. Rows that trade cabins can't all be switched in any order, so one of them is still removed and added. If the booking system can swap two stays in one step, should those all be switches?
+- "If adding or switching one row houses as many, the party's other rows stay as they are." We don't apply that to the rows of a booking whose own headcount isn't what they have. A couple who become three get one triple, and not a second cabin for the third. Should they keep their row instead?
+- That rule comes before the contact. So if Ana books a child in the same round as friends book a room with a spare bed, the child is put with the friends, since that leaves Ana's row alone. Should the contact come first there?
+- A joined stay that has to move, or is partly unplaced, has no row that joins it in the new import. The next run then has to work out again who stays on, and another booking with the same contact could take its place. Could the import have a column that names the stay?
 
 ## Rules that must always hold
 1. No cabin holds two parties on one night, and nobody sleeps in a cabin that is closed for repair.
@@ -20,7 +22,7 @@
 14. Staff who work down the list of changes, a line at a time, never book a cabin twice.
 15. A switch never hides a change of dates, guests, party or bookings.
 16. No booking, closure or promise is lost to a ditto mark.
-17. A second run never splits a joined stay for a tidier fit.
+17. A second run never gives a child to other adults, or splits a joined stay, for a tidier fit.
 18. Merely sorting the reservations changes no row of the previous import. But rules 7 and 10 come first, in the rare case that the new order shows a bed or spares a move that the search had missed.
 
 ## Other rules
@@ -29,14 +31,15 @@
 - Two bookings are one party if they have the same `party` cell, apart from case and outer spaces. Two unrelated families called Silva need different cells.
 - An upgrade is a category with a higher `rank` in the cabins file. Another category of the same rank is not a substitute. An upgrade is listed, but needs no call.
 - A booking doesn't say how many rooms were sold. A row gets as many cabins as its guests need, so guests who paid for separate rooms need a row each.
-- Plans are compared by fewest unplaced guest nights, then fewest moves and interrupted stays, then least upgrading, and then fewest cabins. Within one party, moving fewer guests also comes before upgrading less. A group is divided within its category before it is upgraded to one large cabin.
-- With a previous import, the beds that it gave come first. Plans are then compared by fewest unplaced guest nights, fewest new moves and interruptions, fewest parties whose rows change, and then as above. But no cabin is swapped just to upgrade less or to use fewer cabins, unless the party's cabins no longer house it. So a party whose rows change anyway keeps its upgrade. Rule 7 still takes out an old move that one free cabin would spare.
-- A run on its own import, with the same files, changes nothing. So a night that is just as the previous import had it is only rearranged if a first run of that night would house more. But rules 7 and 10 come first where the import leaves open whose children a row has, and they are taken to be those that make the fewest moves.
+- Plans are compared by fewest unplaced guest nights, then fewest moves and interrupted stays, then least upgrading, then fewest cabins, and then fewest nights that children who were booked alone are away from adults with their contact. Within one party, moving fewer guests also comes before upgrading less. A group is divided within its category before it is upgraded to one large cabin.
+- With a previous import, the beds that it gave come first. Plans are then compared by fewest unplaced guest nights, fewest new moves and interruptions, fewest nights that children are with other adults than they were, fewest parties whose rows change, and then as above. But no standing row is changed just to upgrade less, to use fewer cabins or to match a contact, unless its own booking's headcount is no longer what its rows have. So a party whose rows change anyway keeps its upgrade. Rule 7 still takes out an old move that one free cabin would spare.
+- Children who were all with one booking belong with it even if there are now more of them, or they now have other nights. Another party's cabin is switched to keep them together.
+- A run on its own import, with the same files, changes nothing, unless it reads differently who stays on (see the open questions). So a night that is just as the previous import had it is only rearranged if a first run of that night would house more. But rules 7 and 10 come first where the import leaves open whose children a row has, and they are taken to be those that make the fewest moves.
 - A move is old if the previous import has it on the same day, between the same two cabins, and is otherwise new. A stay's interruptions are new as far as it has more than before. A booking with no previous row counts as having been refused.
 - If their own party's promises or children keep guests from sleeping as their standing row says, they come before all who have no standing row, but never take the bed of someone who can stay put.
 - A previous row's guests are those of the bookings that it names, whatever its `party` cell says. If several of those have adults on one night, it stands for the one of which it can keep most. A row with no adult, or no guests, is no error but doesn't stand.
 - A row that would be removed and one that would be added are one switch if they differ only in their cabin, apart from case. Of several that are alike, the first in the previous file goes with the first in the new import, and so on. The old cabin is spelled as in the previous file, and the rest as in the new import.
-- Switches come between the removals and the additions. The next is always the first in the previous file whose new cabin is free by then.
+- Switches come between the removals and the additions, and the booking system can't swap two stays in one step. The next is always the first in the previous file whose new cabin is free by then.
 - Where switches would wait for each other in a ring, the longest stay is removed and added, or of equals the first in the previous file. But no row is if it could be switched along with those that are.
 - When the lodge is overbooked, those go without who leave the fewest guest nights unplaced. The date of booking plays no part.
 - Guests who would fit in one cabin may be kept in two to spare a move, with no call, unless they were promised the one. A couple who each had a cabin with a child keep both cabins after the children leave.
@@ -46,11 +49,11 @@
 - If a cabin was promised twice, the promise listed first stands on the nights that both cover, and the other is reported.
 - If a booking's promised cabins have beds for all its guests, they all sleep there, even if that takes more moves. But it may be divided to house its party's children who were booked alone.
 - If its promised cabin can't sleep all of a booking's guests, the promise is for at least one. Six adults who are promised a suite for four may have just two in it, if that spares a move.
-- A cabin that was promised to children alone gets at least one of them, and an adult of the party who isn't needed for their own booking's promises. Of bookings that could spare that adult, it's the one that the previous import has there, and of others that would do equally well, the first in the file. Whoever joins a booking in its promised cabin may be in a lesser category than they booked.
+- A cabin that was promised to children alone gets at least one of them, and an adult of the party who isn't needed for their own booking's promises. Of bookings that could spare that adult, it's the one that the previous import has with the children that night. Of others that would do equally well, it's one with the children's contact, unless only another would fit in the cabin whole, and then the first in the file. Whoever joins a booking in its promised cabin may be in a lesser category than they booked.
 - A promised cabin that the party can't use, such as a double for one adult and two children, is held empty until staff have called, even from a second booking that was promised it. The party is housed elsewhere if it can be, and gets a call.
 - Such a cabin is named in place of "overbooked" or "overbooked during repairs" if it suits the booking that is left out and has room for one of its adults, along with the children if that is their last adult. Of several, the first in the cabins file is named, with the booking that was promised it first. This is judged night by night, and a new line starts where the reason changes.
 - Back-to-back bookings of a party are joined even if the category or the headcount changes. A change of headcount starts a new row in the import, and so may a cabin's passing between bookings that merge or split.
-- When several of a party's bookings end as others begin, they are joined one to one, by promised cabin, a previous row that names both, contact, headcount and category in that order. A stay that the previous import joined in two rows of one cabin, as its headcount changed, comes between contact and headcount. A tie goes to those who arrived first, and then to the lower references, with B9 before B10. If two run on as one, or one as two, the other guests are taken to pass between them, and a change of cabin counts as a move like any other.
+- When several of a party's bookings end as others begin, they are joined one to one, by promised cabin, a previous row that names both, contact, headcount and category in that order. A stay that the previous import joined in two rows of one cabin, as its headcount changed, comes between contact and headcount. So does passing over two bookings that it can't have taken for one stay, since it would have made them one row or spared their move. A tie goes to those who arrived first, and then to the lower references, with B9 before B10. If two run on as one, or one as two, the other guests are taken to pass between them, and a change of cabin counts as a move like any other.
 - A party's bookings for the same night get separate cabins. But children who were booked alone are shared out among the cabins of any of the party's adults, as long as the cabin suits those adults and is of no lower rank than the children booked.
 - A move names the bookings that its guests now have, and any that they left in a merge or a split. A row of the import, or an unplaced line, names just the bookings whose guests it has. A row keeps their order if the previous import has the same bookings for the same nights.
 - Names of cabins, categories and bookings are matched without regard to case, as parties are. An unknown one stops the run, as do a cabin or booking that is listed twice, a booking with no guests or no nights, and a headcount or a number of beds above 65,535. But the previous import may name cabins and bookings that are no longer listed.
