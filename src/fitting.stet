@@ -253,7 +253,7 @@ fn has_cabin(shares: [Share], cabin: Size) -> Bool { shares.any(share => share.c
 
 fn Fitter.divide(self, slot: Slot, chosen: [Size], before: [Share]) -> List<Share> {
   group = @group(slot)
-  usual = @usual_shares(slot)
+  usual = if before.is_empty() { @usual_shares(slot) } else { [] }
   pattern = if before.is_empty() { usual[..] } else { before }
   var shares = dividing.divide(
     @season.lodge.cabins,

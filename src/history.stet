@@ -1,6 +1,7 @@
 // What the previous import means for each stay: the beds that it is owed, the moves that it has
 // been told of, and how it could be housed with the least change.
 import ./beds { Guests }
+import ./clues { Clues }
 import ./dividing { Share }
 import ./lodge { Labels, PreviousRow }
 import ./moves
@@ -31,8 +32,8 @@ pub data Past {
 }
 
 pub fn recall(season: Season, previous: [PreviousRow]) -> List<Past> {
-  own = tenancies.by_stay(season, previous)
-  var pasts = List.filled_by(own.size, stay => past_of(season, stay, own[stay]))
+  (own, known) = (tenancies.by_stay(season, previous), Clues(season.lodge))
+  var pasts = List.filled_by(own.size, stay => past_of(season, known, stay, own[stay]))
 
   var had = List.filled(season.lodge.parties.size, List<PreviousRow>()), kept = copy had
   for row in previous {
@@ -66,7 +67,7 @@ fn plain(season: Season, row: PreviousRow) -> PreviousRow {
   PreviousRow { ..row, bookings: bookings.sorted(), labels: Labels {} }
 }
 
-fn past_of(season: Season, at: Size, own: [Tenancy]) -> Past {
+fn past_of(season: Season, known: Clues, at: Size, own: [Tenancy]) -> Past {
   stay = season.stays[at]
   had = splitting.legs_of(stay, own)
   var fallen = List.filled(had.size, List<Size>())  // the cabins whose rows don't stand, by leg
@@ -77,11 +78,11 @@ fn past_of(season: Season, at: Size, own: [Tenancy]) -> Past {
     }
   }
 
-  together = wards.recall(stay, had)
   legs = List.filled_by(had.size, index => {
     leg = stay.legs[index]
     standing = had[index].filter(share => not fallen[index].has(share.cabin))
-    kept = keep(season, at, index, standing, together[index])
+    together = wards.recall(leg, had[index], (one, other) => known.share_row(one, other))
+    kept = keep(season, at, index, standing, together)
     owed = leg.groups.map(group => {
       due = housed_of(group, standing)
       Owed { firm: due.common(housed_of(group, kept)), standing: due }
@@ -95,7 +96,7 @@ fn past_of(season: Season, at: Size, own: [Tenancy]) -> Past {
       kept,
       owed,
       moves: made.map(move => (move.from, move.to)),
-      wards: together[index],
+      wards: together,
     }
   })
 

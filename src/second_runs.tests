@@ -4,6 +4,7 @@ import ./lodge { Lodge, Promise }
 import ./nights
 import ./planner
 import ./samples { book, close, garden, give, lodge_of, people, river, span, suite }
+import ./plan
 
 // The party, cabin and guests of each row of the new import.
 fn rows_after(sample: Lodge) -> List<(Size, Size, Guests)> {
@@ -84,4 +85,66 @@ test "a previous row may run from the first date to the last, with any headcount
   book(edit sample, 0, river, span(1, 3), people(2))
   give(edit sample, 1, [0], span(nights.earliest, 2_932_896), people(65_535, 65_535))
   expect rows_after(sample) == [(0, 1, people(2))]
+}
+
+test "a couple who become three get one cabin that sleeps them" {
+  var sample = lodge_of([(river, "double"), (river, "double"), (river, "3 singles")])
+  book(edit sample, 0, river, span(1, 3), people(3))
+  give(edit sample, 0, [0], span(1, 3), people(2))
+  expect rows_after(sample) == [(0, 2, people(3))]
+}
+
+test "a group's closed row is switched, though another of its rows has a spare bed" {
+  var sample = lodge_of([(river, "3 singles"), (river, "single"), (suite, "double")])
+  book(edit sample, 0, river, span(1, 3), people(3))
+  give(edit sample, 0, [0], span(1, 3), people(2))
+  give(edit sample, 1, [0], span(1, 3), people(1))
+  close(edit sample, 1, 1, 2)
+  expect rows_after(sample) == [(0, 0, people(2)), (0, 2, people(1))]
+}
+
+// Ana and her child were in C0, which has just the two beds. Their friend is alone in C1, and
+// another party has C2. Only C2 would sleep Ana's family if it grew.
+fn ana_and_friend() -> Lodge {
+  var sample =
+    lodge_of([(river, "double"), (river, "double"), (river, "3 singles"), (river, "double")])
+  for guests in [people(1), people(0, 1), people(1)] {
+    book(edit sample, 0, river, span(1, 3), guests)
+  }
+
+  book(edit sample, 1, river, span(1, 3), people(2))
+  give(edit sample, 0, [0, 1], span(1, 3), people(1, 1))
+  give(edit sample, 1, [2], span(1, 3), people(1))
+  give(edit sample, 2, [3], span(1, 3), people(2))
+  sample
+}
+
+test "another party is switched to keep children with their adults" {
+  var sample = ana_and_friend()
+  sample.bookings[1].guests = people(0, 2)
+  rows = rows_after(sample)
+  expect rows.size == 3 and rows.has((0, 1, people(1))) and rows.has((0, 2, people(1, 2)))
+}
+
+test "but a child goes to other adults if that houses more" {
+  var sample = ana_and_friend()
+  sample.bookings[1].guests = people(0, 2)
+  sample.bookings[3].guests = people(3)
+  close(edit sample, 3, 1, 3)
+  expect rows_after(sample) == [(0, 0, people(1, 1)), (0, 1, people(1, 1)), (1, 2, people(3))]
+}
+
+test "a child stays with the same adults when their dates all change" {
+  var sample = ana_and_friend()
+  for at in 0..3 { sample.bookings[at].nights = span(5, 7) }
+  sample.bookings[each(0, 2)].contact = "planner"
+  sample.bookings[1].contact = "planner"
+  rows = planner.make_plan(sample).placements
+  expect rows.any(row => plan.bookings_of(row.parts) == [0, 1])
+}
+
+test "a child follows their adults to a cabin that those are now promised" {
+  var sample = ana_and_friend()
+  sample.promises.push(Promise { booking: 0, cabin: 3 })
+  expect rows_after(sample) == [(0, 1, people(1)), (1, 2, people(2)), (0, 3, people(1, 1))]
 }

@@ -1,6 +1,6 @@
 // Whom children who were booked alone belong with, and how many of them are with other adults.
 import ./dividing { Share }
-import ./stays { Group, Leg, Stay }
+import ./stays { Leg }
 
 // So many of one strand's children are to be with another's adults.
 pub data Ward { children: Size, host: Size, count: Size }
@@ -32,20 +32,20 @@ pub fn count_of(wards: [Ward], children: Size, host: Size) -> Size {
   wards.first_where(ward => ward.children == children and ward.host == host)?.count else 0
 }
 
-// The wards of each leg, given where the previous import `had` the stay. Children who were with one
+// The wards of a leg, given where the previous import `had` its guests. Children who were with one
 // booking belong with it even if there are now more of them, or they now have other nights.
-pub fn recall(stay: Stay, had: [List<Share>]) -> List<List<Ward>> {
-  by_leg = had.map(shares => in_shares(shares))
-  ever = by_leg.flat_map(own => copy own).group_by(ward => ward.children)
-  List.filled_by(had.size, at => stay.legs[at].groups.flat_map(group => {
-    earlier = ever.get(group.strand) else return []
-    own = by_leg[at].filter(ward => ward.children == group.strand)
-    if own.size > 1 { return own }
-    (own + earlier)
-      .filter(ward => stay.legs[at].find(ward.host) is not none)
-      .first_items(1)
-      .map(ward => Ward { ..ward, count: group.guests.children })
-  }))
+pub fn recall(leg: Leg, had: [Share], share_row: fn(Size, Size) -> Bool) -> List<Ward> {
+  all = in_shares(had)
+  leg.groups.flat_map(group => {
+    own = all.filter(ward => ward.children == group.strand)
+    if group.guests.adults > 0 or own.size > 1 { return own }
+    host = own.first()?.host
+      else leg.groups.first_where(
+        other => other.guests.adults > 0 and share_row(other.booking, group.booking)
+      )?.strand
+      else return []
+    [Ward { children: group.strand, host, count: group.guests.children }]
+  })
 }
 
 // How many children have left the adults that they are `due` to be with, for others.

@@ -18,11 +18,10 @@ fn shares_with(counts: [Size]) -> List<Share> {
   shares
 }
 
-// The second of two nights is judged.
-fn parted(first_night: List<Size>, second_night: List<Size>, now: List<Size>) -> Int {
-  stay = Stay { party: 0, start: 0, legs: [two_hosts(), two_hosts()] }
-  due = recall(stay, [shares_with(first_night), shares_with(second_night)])
-  count_parted(two_hosts(), due[1], in_shares(shares_with(now)))
+// `other_nights` and `this_night` are as the previous import had them.
+fn parted(other_nights: List<Size>, this_night: List<Size>, now: List<Size>) -> Int {
+  due = recall(two_hosts(), shares_with(this_night), (host, _) => other_nights[host] > 0)
+  count_parted(two_hosts(), due, in_shares(shares_with(now)))
 }
 
 test parted {
