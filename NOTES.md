@@ -23,7 +23,7 @@
 15. A switch never hides a change of dates, guests, party or bookings.
 16. No booking, closure or promise is lost to a ditto mark.
 17. A second run never gives a child to other adults, or splits a joined stay, for a tidier fit.
-18. Merely sorting the reservations changes no row of the previous import. But rules 7 and 10 come first, in the rare case that the new order shows a bed or spares a move that the search had missed.
+18. Merely sorting the reservations changes no row of the previous import. But rules 7 and 10 come first, in the rare case that the new order shows a bed, or a move to spare, that the search had missed.
 
 ## Other rules
 - The command reads and writes CSV, with the columns in README.md.
