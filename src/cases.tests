@@ -826,3 +826,37 @@ test "a child who is booked later joins the booking with the same contact" {
 
     """
 }
+
+// Ana has had Arara since an earlier round. Her child and two friends are booked in this one.
+fn child_and_friends(cabins: Str) -> Rows {
+  Rows {
+    cabins,
+    reservations: """
+      B1,Silva,double,2027-03-01,2027-03-03,2,0,ana@example.org
+      B2,Silva,double,2027-03-01,2027-03-03,0,1,ana@example.org
+      B3,Silva,double,2027-03-01,2027-03-03,2,0,tom@example.org
+      """,
+    previous: "Arara,Silva,2027-03-01,2027-03-03,2,0,B1",
+  }
+}
+
+test "a new child joins their parent, though friends who are just as new have a spare bed" {
+  expect changes_with_no_call(child_and_friends(two_triples)) == """
+    3 changes to the previous import:
+      REMOVE  Silva  B1       2 nights from 2027-03-01: 2 adults in Arara
+      ADD     Silva  B3       2 nights from 2027-03-01: 2 adults in Boto
+      ADD     Silva  B1 + B2  2 nights from 2027-03-01: 2 adults and 1 child in Arara
+
+    """
+}
+
+test "a parent goes to a free cabin that sleeps their new child too" {
+  rows = child_and_friends("Boto,double,1,1 double + 1 child bed\nArara,double,1,1 double")
+  expect changes_with_no_call(rows) == """
+    3 changes to the previous import:
+      REMOVE  Silva  B1       2 nights from 2027-03-01: 2 adults in Arara
+      ADD     Silva  B1 + B2  2 nights from 2027-03-01: 2 adults and 1 child in Boto
+      ADD     Silva  B3       2 nights from 2027-03-01: 2 adults in Arara
+
+    """
+}
