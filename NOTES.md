@@ -1,8 +1,6 @@
 # Notes
 
 ## Open questions
-- "If adding or switching one row houses as many, the party's other rows stay as they are." We don't apply that to the rows of a booking whose own headcount isn't what they have. A couple who become three get one triple, and not a second cabin for the third. Should they keep their row instead?
-- That rule comes before the contact. So if Ana books a child in the same round as friends book a room with a spare bed, the child is put with the friends, since that leaves Ana's row alone. Should the contact come first there?
 - A joined stay that has to move, or is partly unplaced, has no row that joins it in the new import. The next run then has to work out again who stays on, and another booking with the same contact could take its place. Could the import have a column that names the stay?
 
 ## Rules that must always hold
@@ -24,6 +22,7 @@
 16. No booking, closure or promise is lost to a ditto mark.
 17. A second run never gives a child to other adults, or splits a joined stay, for a tidier fit.
 18. Merely sorting the reservations changes no row of the previous import. But rules 7 and 10 come first, in the rare case that the new order shows a bed, or a move to spare, that the search had missed.
+19. A newly booked child is never put with other adults just to leave their parent's row alone.
 
 ## Other rules
 - The command reads and writes CSV, with the columns in README.md.
@@ -32,7 +31,8 @@
 - An upgrade is a category with a higher `rank` in the cabins file. Another category of the same rank is not a substitute. An upgrade is listed, but needs no call.
 - A booking doesn't say how many rooms were sold. A row gets as many cabins as its guests need, so guests who paid for separate rooms need a row each.
 - Plans are compared by fewest unplaced guest nights, then fewest moves and interrupted stays, then least upgrading, then fewest cabins, and then fewest nights that children who were booked alone are away from adults with their contact. Within one party, moving fewer guests also comes before upgrading less. A group is divided within its category before it is upgraded to one large cabin.
-- With a previous import, the beds that it gave come first. Plans are then compared by fewest unplaced guest nights, fewest new moves and interruptions, fewest nights that children are with other adults than they were, fewest parties whose rows change, and then as above. But no standing row is changed just to upgrade less, to use fewer cabins or to match a contact, unless its own booking's headcount is no longer what its rows have. So a party whose rows change anyway keeps its upgrade. Rule 7 still takes out an old move that one free cabin would spare.
+- With a previous import, the beds that it gave come first. Plans are then compared by fewest unplaced guest nights, fewest new moves and interruptions, fewest nights that children are with other adults than they were, fewest parties whose rows change, and then as above. But no standing row is changed just to upgrade less, to use fewer cabins or to match the contact of children who have a row, unless its own booking's headcount is no longer what its rows have. So a party whose rows change anyway keeps its upgrade, and a couple who become three get one triple. Rule 7 still takes out an old move that one free cabin would spare.
+- Children who were booked alone are new if no previous row names their booking. Any of their party's rows may change to put them with their contact, so two of its rooms may trade cabins. But that may take no more upgraded nights than leaving the rows alone would, and with as many, no more cabins. An upgrade may pass to another room of the party, but isn't taken back to pay for one elsewhere.
 - Children who were all with one booking belong with it even if there are now more of them, or they now have other nights. Another party's cabin is switched to keep them together.
 - A run on its own import, with the same files, changes nothing, unless it reads differently who stays on (see the open questions). So a night that is just as the previous import had it is only rearranged if a first run of that night would house more. But rules 7 and 10 come first where the import leaves open whose children a row has, and they are taken to be those that make the fewest moves.
 - A move is old if the previous import has it on the same day, between the same two cabins, and is otherwise new. A stay's interruptions are new as far as it has more than before. A booking with no previous row counts as having been refused.

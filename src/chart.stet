@@ -3,12 +3,13 @@ import ./calendar { Periods }
 import ./dividing { Share }
 import ./history { PastLeg }
 import ./moves
-import ./season { Season }
+import ./season { Outlay, Season }
 import ./stays { Group }
 import ./wards
 
 // Costs are compared field by field, so no number of upgrades is as bad as one move, and no number
-// of moves is as bad as one guest without a bed. Those marked * need a previous import.
+// of moves is as bad as one guest without a bed. Those marked * need a previous import, and those
+// marked ** only count once the season has budgets.
 pub data Cost {
   firm_nights: Int = 0,      // * the guest nights that are owed and not given
   standing_nights: Int = 0,  // *
@@ -18,11 +19,14 @@ pub data Cost {
   changed_parties: Int = 0,  // * leaving out any whose rows change whatever the plan
   upsets: Int = 0,           // moves, and stays that are refused or interrupted
   moved_guests: Int = 0,
-  swaps: Int = 0,  // * of cabins that would still do, and other changes to rows that would
+  overspent: Int = 0,   // ** stays that have more upgrades or cabins than their budgets
+  new_strays: Int = 0,  // ** the `strays` of children who have no previous row
+  swaps: Int = 0,       // * of cabins that would still do, and other changes to rows that would
   upgrade_nights: Int = 0,
   cabin_nights: Int = 0,
   strays: Int = 0,       // the nights that children aren't with the adults who have their contact
   differences: Int = 0,  // * from the rows that stand, night by night
+  withdrawn: Int = 0,    // * the upgrade nights that a stay with new children gives up
 }
 
 pub Cost is Ordered
@@ -41,12 +45,20 @@ fn Cost.plus_times(self, other: Cost, factor: Int) -> Cost {
     changed_parties: @changed_parties + factor * other.changed_parties,
     upsets: @upsets + factor * other.upsets,
     moved_guests: @moved_guests + factor * other.moved_guests,
+    overspent: @overspent + factor * other.overspent,
+    new_strays: @new_strays + factor * other.new_strays,
     swaps: @swaps + factor * other.swaps,
     upgrade_nights: @upgrade_nights + factor * other.upgrade_nights,
     cabin_nights: @cabin_nights + factor * other.cabin_nights,
     strays: @strays + factor * other.strays,
     differences: @differences + factor * other.differences,
+    withdrawn: @withdrawn + factor * other.withdrawn,
   }
+}
+
+// Nothing is saved by taking back an upgrade, since guests have been told of it.
+pub fn Cost.outlay(self) -> Outlay {
+  Outlay { upgrade_nights: @upgrade_nights + @withdrawn, cabin_nights: @cabin_nights }
 }
 
 // Where a stay's guests sleep on each of its legs. `tally` is what `cost_from` makes of them all.
@@ -81,6 +93,8 @@ fn whole_cost(season: Season, stay: Size, tally: Cost, move_count: Int) -> Cost 
   past = season.pasts.get(stay) else return cost
   cost.new_upsets += max(cost.upsets - move_count - past.interruptions, 0)
   if cost.differences > 0 and not past.must_change { cost.changed_parties = 1 }
+  budget = season.budgets.get(stay) else return Cost { ..cost, new_strays: 0 }
+  if cost.outlay() > budget { cost.overspent = 1 }
   cost
 }
 
@@ -116,8 +130,10 @@ pub fn cost_from(season: Season, stay: Size, first: Size, legs: [List<Share>]) -
       due = season.household(stay, first + at).wards
       cost.partings += wards.count_parted(booked[at], due, now) * night_count
       for ward in now {
-        if wards.missed_kin(booked[at], ward) is not none {
-          cost.strays += ward.count * night_count
+        if wards.missed_kin(booked[at], ward) is none { continue }
+        cost.strays += ward.count * night_count
+        if season.new_children(stay).has(booked[at].group_of(ward.children).booking) {
+          cost.new_strays += ward.count * night_count
         }
       }
     }
@@ -158,15 +174,31 @@ fn cost_of_changing(season: Season, stay: Size, first: Size, legs: [List<Share>]
     differences = shares.count(share => not past.standing.has(share))
       + past.standing.count(share => not shares.has(share))
     cost.differences += differences * night_count
-    if stays.shortfall_of(groups, past.kept).unplaced == 0 {
-      swapped = min(cabins_beyond(shares, past.standing), cabins_beyond(past.standing, shares))
-    }
-
+    swapped = min(cabins_beyond(shares, past.standing), cabins_beyond(past.standing, shares))
+    would_do = stays.shortfall_of(groups, past.kept).unplaced == 0
     altered = past.standing.filter(row => is_altered(groups, past, row, shares))
-    cost.swaps += max(swapped - before, altered.count(row => not already.has(row)))
+    cost.swaps += max(
+      if would_do { swapped - before } else { 0 },
+      altered.count(row => not already.has(row)),
+    )
+    if not season.new_children(stay).is_empty() {
+      cost.withdrawn += steps_withdrawn(season, groups, past, shares) * night_count
+    }
   }
 
   cost
+}
+
+// How far guests have come down from upgrades whose cabins their stay no longer uses.
+fn steps_withdrawn(season: Season, groups: [Group], past: PastLeg, shares: [Share]) -> Int {
+  past.standing.sum(row => {
+    if not row.is_hosts() or shares.any(share => share.cabin == row.cabin) { return 0 }
+    group = groups.first_where(own => own.strand == row.strand) else panic("it's theirs")
+    had = season.upgrade_steps(group.category, row.cabin) else 0
+    own = shares.filter(share => share.strand == row.strand)
+    now = own.filter_map(share => season.upgrade_steps(group.category, share.cabin)).max() else 0
+    max(had - now, 0)
+  })
 }
 
 // Whether the cabin of a standing row now has other guests, though the row's booking has just as

@@ -44,6 +44,8 @@ pub fn Clues.share_contact(self, one: Size, other: Size) -> Bool {
   @contacts[one] is not none and @contacts[one] == @contacts[other]
 }
 
+pub fn Clues.has_row(self, booking: Size) -> Bool { not @stints[booking].is_empty() }
+
 // Whether a previous row names both.
 pub fn Clues.share_row(self, one: Size, other: Size) -> Bool {
   @stints[one].any(ours => @stints[other].any(theirs => ours.row == theirs.row))

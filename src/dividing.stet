@@ -129,6 +129,10 @@ pub fn headcount_of(shares: [Share], strand: Size) -> Guests {
   total
 }
 
+pub fn headcount_in(shares: [Share], cabin: Size) -> Guests {
+  headcount(shares.filter(share => share.cabin == cabin))
+}
+
 pub fn guests_in(shares: [Share], cabin: Size) -> Guests {
   shares.first_where(share => share.cabin == cabin and share.is_hosts())?.guests else Guests {}
 }

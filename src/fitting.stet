@@ -98,7 +98,11 @@ type Fitter {
   end: Size,
   legs: [Leg],
   settled: [List<Share>] = [],
+  reserved: Reserved? = none,
 }
+
+// A cabin that only one of the stay's strands may take.
+data Reserved { cabin: Size, strand: Size }
 
 fn Fitter.new(season: Season, chart: Chart, stay: Size, taste: Taste, end: Size) -> Fitter {
   Fitter { season, chart, stay, taste, end, legs: season.stays[stay].legs }
@@ -113,9 +117,10 @@ fn Fitter.promised(self, slot: Slot) -> [Size] {
   if @settled.is_empty() { @season.promised_cabins(@stay, slot.leg)[slot.group] } else { [] }
 }
 
-fn Fitter.is_free(self, at: Size, cabin: Size) -> Bool {
-  @chart.is_free(@season, @season.stays[@stay].start + at, cabin)
-    and (@settled.is_empty() or not has_cabin(@settled[at], cabin))
+fn Fitter.is_free(self, slot: Slot, cabin: Size) -> Bool {
+  @chart.is_free(@season, @season.stays[@stay].start + slot.leg, cabin)
+    and (@settled.is_empty() or not has_cabin(@settled[slot.leg], cabin))
+    and not (@reserved is some(kept) and kept.cabin == cabin and kept.strand != @group(slot).strand)
 }
 
 // Such a group takes no other cabin, even to spare some of its guests a move.
@@ -201,7 +206,7 @@ fn Fitter.options(self, slot: Slot, before: [Share], taken: [Share], edit rng: R
   if adults == 0 { return [] }
   var options = List<Size>()
   for cabin in @season.cabins_for(category) {
-    if @is_free(slot.leg, cabin) and not has_cabin(taken, cabin) { options.push(cabin) }
+    if @is_free(slot, cabin) and not has_cabin(taken, cabin) { options.push(cabin) }
   }
 
   (largest, usual) = (@largest_from(slot), @usual_shares(slot))
@@ -301,7 +306,7 @@ fn Fitter.can_carry_on(self, slot: Slot, own: [Share], taken: [Share]) -> Bool {
 }
 
 fn Fitter.is_option(self, slot: Slot, cabin: Size) -> Bool {
-  @is_free(slot.leg, cabin) and @season.upgrade_steps(@group(slot).category, cabin) is not none
+  @is_free(slot, cabin) and @season.upgrade_steps(@group(slot).category, cabin) is not none
 }
 
 // Cabins with lower keys are offered first. `largest` is the most guests that the group will have.

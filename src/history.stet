@@ -29,6 +29,7 @@ pub data Past {
   legs: List<PastLeg>,
   interruptions: Int,         // counted as a Cost's upsets are
   must_change: Bool = false,  // whether its party's rows will differ, whatever the plan
+  new_children: List<Size>,   // the bookings for children alone that have no row at all
 }
 
 pub fn recall(season: Season, previous: [PreviousRow]) -> List<Past> {
@@ -100,7 +101,15 @@ fn past_of(season: Season, known: Clues, at: Size, own: [Tenancy]) -> Past {
     }
   })
 
-  Past { legs, interruptions: count_interruptions(stay, had) }
+  lone = Set.of(stay.legs.flat_map(leg => {
+    leg.groups.filter(group => group.guests.adults == 0).map(group => group.booking)
+  }))
+
+  Past {
+    legs,
+    interruptions: count_interruptions(stay, had),
+    new_children: lone.keys().filter(booking => not known.has_row(booking)),
+  }
 }
 
 fn housed_of(group: Group, shares: [Share]) -> Guests {

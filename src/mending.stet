@@ -1,7 +1,6 @@
 // Makes the small changes to one stay that rule 7 demands, and leaves the rest of it as it is. A
 // refit may miss them, since it starts afresh and can lose elsewhere what it gains. The stay has to
 // be off the chart.
-import ./beds { Guests }
 import ./chart { Chart, Cost, Lodging, cost_from }
 import ./dividing { Share }
 import ./moves
@@ -125,7 +124,7 @@ fn spare_a_move(
     (start, stop) = (max(first - 1, 0), min(end + 1, legs.size))
     ways = usable.map(cabin => rehoused(legs[start..stop], start, spells, cabin))
     (now, _) = cost_from(season, stay, start, legs[start..stop])
-    is_sure = not is_guess or headcount_in(legs[at - 1], move.from) == move.guests
+    is_sure = not is_guess or dividing.headcount_in(legs[at - 1], move.from) == move.guests
     better = ways.filter(way => {
       is_relief(season, cost_from(season, stay, start, way).0, now)
         and (is_sure or count_leavers(way) < count_leavers(legs[start..stop]))
@@ -151,15 +150,11 @@ fn count_leavers(legs: [List<Share>]) -> Int {
   for at in 1..legs.size {
     for shares in legs[at - 1].chunks_by(share => share.cabin) {
       had = dividing.headcount(shares)
-      count += had.without(had.common(headcount_in(legs[at], shares[0].cabin))).total()
+      count += had.without(had.common(dividing.headcount_in(legs[at], shares[0].cabin))).total()
     }
   }
 
   count
-}
-
-fn headcount_in(shares: [Share], cabin: Size) -> Guests {
-  dividing.headcount(shares.filter(share => share.cabin == cabin))
 }
 
 fn uses(shares: [Share], cabin: Size) -> Bool { shares.any(share => share.cabin == cabin) }

@@ -19,7 +19,8 @@ pub fn regroup(season: Season, chart: Chart, stay: Size, given: Lodging, edit rn
   var misses = Map<Size, Int>()
   for trouble in troubles(season, stay, best.legs) {
     if (misses.get(trouble.hosts[0]) else 0) >= max_misses { continue }
-    job = Job(season, stay, best.legs, room => trouble.hosts.has(room.strand), trouble.children)
+    var job = Job(season, stay, best.legs, room => trouble.hosts.has(room.strand), trouble.children)
+    job.send_new_children(season, stay, trouble)
     other = refit(season, chart, stay, best, job.narrowed(best.legs), edit rng)
     if improves(other.cost, best.cost) { best = other } else { misses.increment(trouble.hosts[0]) }
   }
@@ -84,14 +85,20 @@ fn family_fit(
 }
 
 // Strands of adults that might do better if they were refitted together, for the sake of the first.
-// If it names a strand of children, only those are to change adults.
-data Trouble { hosts: List<Size>, children: Size? = none }
+// If it names a strand of children, only those are to change adults. If it names a cabin, only the
+// first may have that.
+data Trouble { hosts: List<Size>, children: Size? = none, cabin: Size? = none }
 
 fn troubles(season: Season, stay: Size, legs: [List<Share>]) -> List<Trouble> {
-  var found = Set<Trouble>()
+  var found = Set<Trouble>(), long_shots = List<Trouble>()
   for at, leg in season.stays[stay].legs {
     (shares, now) = (legs[at][..], wards.in_shares(legs[at]))
     for ward in now {
+      if season.new_children(stay).has(leg.group_of(ward.children).booking) {
+        found.extend(reunions(season, leg, shares, ward))
+        long_shots.append(spare_beds(season, leg, shares, ward))
+      }
+
       for host in rightful_hosts(leg, season.household(stay, at).wards, now, ward) {
         found.add(Trouble { hosts: [host, ward.host], children: ward.children })
         found.add(Trouble { hosts: [host, ward.host] })
@@ -118,6 +125,7 @@ fn troubles(season: Season, stay: Size, legs: [List<Share>]) -> List<Trouble> {
 
   all = Set.of(found.keys().flat_map(trouble => trouble.hosts))
   if all.size > 2 { found.add(Trouble { hosts: all.keys() }) }
+  found.extend(long_shots)
   found.keys()
 }
 
@@ -129,9 +137,55 @@ fn rightful_hosts(leg: Leg, due: [Ward], now: [Ward], ward: Ward) -> List<Size> 
   missed.map(other => other.host).filter(host => host != ward.host)
 }
 
+// Others who have a bed for new children, if being with their contact may be what takes an upgrade
+// or a second cabin.
+fn spare_beds(season: Season, leg: Leg, shares: [Share], ward: Ward) -> List<Trouble> {
+  (host, rooms) = (leg.group_of(ward.host), shares.filter(share => share.is_hosts()))
+  is_plain = rooms.filter(room => room.strand == ward.host) is [only]
+    and season.upgrade_steps(host.category, only.cabin) == 0
+  if is_plain or not leg.group_of(ward.children).is_kin(host) { return [] }
+  rooms
+    .filter(room => room.strand != ward.host and has_beds(season, room.cabin, shares, room, ward))
+    .map(room => Trouble { hosts: [room.strand, ward.host], children: ward.children })
+}
+
+// Ways to put new children with their contact, from the least change up.
+fn reunions(season: Season, leg: Leg, shares: [Share], ward: Ward) -> List<Trouble> {
+  if season.budgets.is_empty() or wards.missed_kin(leg, ward) is none { return [] }
+  (children, rooms) = (leg.group_of(ward.children), shares.filter(share => share.is_hosts()))
+
+  // Their adults may need another room's cabin. The fewest guests are the easiest to put elsewhere.
+  emptiest_first = rooms.sorted_by(room => dividing.headcount_in(shares, room.cabin).total())
+  var found = List<Trouble>()
+  for kin in rooms.filter(room => leg.group_of(room.strand).is_kin(children)) {
+    found.push(Trouble { hosts: [kin.strand], children: ward.children })
+    found.push(Trouble { hosts: [kin.strand, ward.host], children: ward.children })
+    for room in emptiest_first {
+      if not season.suits(leg.group_of(kin.strand), room.cabin) { continue }
+      if not has_beds(season, room.cabin, shares, kin, ward) { continue }
+      hosts: List<Size> = [kin.strand, ward.host, room.strand]
+      found.push(Trouble { hosts, children: ward.children, cabin: room.cabin })
+    }
+  }
+
+  found
+}
+
+// Whether the cabin would sleep all who are in this room, and the ward's children too.
+fn has_beds(season: Season, cabin: Size, shares: [Share], room: Share, ward: Ward) -> Bool {
+  guests = dividing.headcount_in(shares, room.cabin).plus(Guests { children: ward.count })
+  season.lodge.cabins[cabin].beds.can_sleep(guests)
+}
+
 // What a refit is to do. On the legs from `first` up to `end`, it finds beds for all who aren't
 // `settled`, and for children with the adults that they are `due` to be with.
-data Job { settled: List<List<Share>>, due: List<List<Ward>>, first: Size, end: Size }
+data Job {
+  settled: List<List<Share>>,
+  due: List<List<Ward>>,
+  first: Size,
+  end: Size,
+  reserved: Reserved? = none,
+}
 
 // `is_loose` picks the rooms to refit by their adults' shares, but a promised cabin keeps its
 // adults all the same. Children go back to the adults that the previous import had them with,
@@ -159,6 +213,19 @@ fn Job.new(
   })
 
   Job { settled, due, first: 0, end: legs.size }
+}
+
+// New children belong with nobody yet, so any that the trouble names go to its first adults.
+fn Job.send_new_children(edit self, season: Season, stay: Size, trouble: Trouble) {
+  host = trouble.hosts[0]
+  @reserved = trouble.cabin.map(cabin => Reserved { cabin, strand: host })
+  for at, leg in season.stays[stay].legs {
+    group = leg.groups.first_where(own => own.strand == trouble.children) else continue
+    if season.new_children(stay).has(group.booking) and leg.find(host) is not none {
+      @settled[at].retain(share => share.strand != group.strand)
+      @due[at].push(Ward { children: group.strand, host, count: group.guests.children })
+    }
+  }
 }
 
 // Leaves out the legs that have no loose room, since a party's stay may be far longer than any of
@@ -199,7 +266,7 @@ data Remainder { leg: Leg = Leg {}, wards: List<Ward> = [] }
 // First picks cabins as if each family were one booking, and then seats the real bookings in them.
 fn Fitter.fit_around(self, job: Job, rest: [Remainder], edit rng: Rng) -> List<List<Share>> {
   families = rest.map(own => own.leg)
-  picker = Fitter { ..self, legs: families, settled: job.settled }
+  picker = Fitter { ..self, legs: families, settled: job.settled, reserved: job.reserved }
   var legs = List<List<Share>>(), picked = List<Share>()
   for at in job.first..job.end {
     fixed = job.settled[at]

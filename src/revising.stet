@@ -30,11 +30,8 @@ const revision_patch_tastes: List<Taste> = [
 fn revise(season: Season, max_effort: Int) -> Chart {
   var search = Search(season, max_effort)
   search.revise()
-  while search.forestall_all() {
-    while search.mend_all() or search.regroup_all() {}
-  }
-
-  take search.chart
+  search.forestall()
+  search.reunite() else take search.chart
 }
 
 // This may leave a bed that a run on its own import would find.
@@ -78,6 +75,12 @@ fn Search.search_only_night(edit self) {
   @soothe()
 }
 
+fn Search.forestall(edit self) {
+  while @forestall_all() {
+    while @mend_all() or @regroup_all() {}
+  }
+}
+
 // Returns whether any night could house more.
 fn Search.forestall_all(edit self) -> Bool {
   var has_improved = false
@@ -111,9 +114,7 @@ fn Search.take_in(edit self, stay: Size) {
 // Takes out new moves, and puts parties back where they were.
 fn Search.soothe(edit self) {
   stays = List.filled_by(@season.stays.size, stay => Size(stay))
-  disturbed = stays.filter(stay => @is_disturbed(stay))
-  effort =
-    min(revision_base_effort + effort_per_change * disturbed.size, effort_for(@season, @max_effort))
+  effort = @effort_for_changes(stays.count(stay => @is_disturbed(stay)))
   @is_crowded = List.filled(stays.size, false)
   for period in 0..@season.calendar.period_count() {
     if filling.shortfall_in(@season, @chart, period).unplaced == 0 { continue }
@@ -126,6 +127,10 @@ fn Search.soothe(edit self) {
   ) {
     @patch_all(effort)
   }
+}
+
+fn Search.effort_for_changes(self, count: Size) -> Int {
+  min(revision_base_effort + effort_per_change * count, effort_for(@season, @max_effort))
 }
 
 fn Search.is_long(self, stay: Size) -> Bool { @season.stays[stay].legs.size > max_rework_legs }

@@ -2,7 +2,7 @@
 // keeps refitting each one that came off badly together with some of its neighbors. It isn't
 // certain to find the best chart, since it gives up on a stay after a fixed number of tries. But it
 // ends with each night as full as it would be if it were planned alone.
-part patching, revising
+part patching, reuniting, revising
 
 import random { Rng }
 import ./calendar { Periods }
@@ -164,7 +164,7 @@ fn Search.fill_nights(edit self) -> Bool {
 }
 
 // Finding beds makes moves as it goes, so those get a turn of their own afterward.
-type Aim = everything | moves | tangles | changes | beds
+type Aim = everything | moves | tangles | changes | beds | kin
 
 fn Search.improve(edit self, aim: Aim, effort: Int) {
   @tries = List.filled(@season.stays.size, 0)
@@ -183,7 +183,8 @@ fn Search.improve(edit self, aim: Aim, effort: Int) {
 fn Search.tries_deserved(self, stay: Size, aim: Aim) -> Int {
   if aim is :tangles and not @season.stays[stay].is_tangled() { return 0 }
   if @is_unwieldy(stay) { return 0 }
-  if aim is :changes { return @tries_for_change(stay) }
+  if aim is :kin and @season.new_children(stay).is_empty() { return 0 }
+  if aim is :changes | :kin { return @tries_for_change(stay) }
   (cost, ideal) = (@chart.lodgings[stay].cost, @ideals[stay])
   if @chart.lodgings[stay].move_count > 0 { return tries_if_upset }
   if aim is :moves { return 0 }
@@ -225,11 +226,11 @@ fn Search.rework(edit self, target: Size) -> Int {
   for stay in group { _ = @settle(stay) }
 
   new_cost = @cost_of(group)
-  if new_cost < old_cost {
-    for stay in group { @tries[stay] = 0 }
-  } else if new_cost > old_cost {
+  if new_cost > old_cost or @disturbs_others(target, group, before) {
     for stay in group { _ = @chart.lift(@season, stay) }
     for at, stay in group { @chart.put(@season, stay, before[at]) }
+  } else if new_cost < old_cost {
+    for stay in group { @tries[stay] = 0 }
   }
 
   group.sum(stay => @efforts[stay])

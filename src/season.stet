@@ -7,12 +7,18 @@ import ./lodge { Lodge }
 import ./seating { Household }
 import ./stays { Group, Stay }
 
+// What a stay takes of the lodge. It's compared field by field.
+pub data Outlay { upgrade_nights: Int, cabin_nights: Int }
+
+pub Outlay is Ordered
+
 pub type Season {
   pub readonly lodge: Lodge,
   pub readonly calendar: Calendar,
   pub readonly availability: Availability,
   pub readonly stays: List<Stay>,
   pub readonly pasts: List<Past> = [],  // by stay, if there's a previous import
+  pub budgets: List<Outlay> = [],  // by stay, while new children are being put with their contact
   promised: List<List<List<List<Size>>>>,  // by stay, leg and group
   present: List<List<Size>>,  // the stays in each period
   visits: List<List<Size>>,  // the stays of each party
@@ -90,6 +96,11 @@ pub fn Season.household(self, stay: Size, leg: Size) -> Household {
     promised: @promised[stay][leg],
     wards: if stay < @pasts.size { @pasts[stay].legs[leg].wards[..] } else { [] },
   }
+}
+
+// The stay's bookings for children alone that are new since a previous import.
+pub fn Season.new_children(self, stay: Size) -> [Size] {
+  if stay < @pasts.size { @pasts[stay].new_children[..] } else { [] }
 }
 
 // Returns how many steps the cabin is above the category, or none if it isn't good enough.

@@ -39,6 +39,15 @@ def family(number, children):
     return [[name, "Wedding", "river", *dates, *guests, f"{number}@example.org"] for name, *guests in parts]
 
 
+def rows_of_families(name):
+    """Reads an import, each of whose rows has to be one family's."""
+    with open(name, newline="") as file:
+        rows = list(csv.DictReader(file))
+    for row in rows:
+        assert len({booking[1:] for booking in row["bookings"].split(" + ")}) == 1, row
+    return rows
+
+
 rng = random.Random(1)
 reservations = [row for number in range(80) for row in family(number, number % 2)]
 rng.shuffle(reservations)
@@ -46,11 +55,8 @@ cabins = [[f"C{at}", "river", 1, "double" if at < 30 else "double + child bed"] 
 sheets = {"cabins": cabins, "reservations": reservations, "closures": []}
 
 run_on(sheets, "--out=first.csv")
-with open("first.csv", newline="") as file:
-    rows = list(csv.DictReader(file))
+rows = rows_of_families("first.csv")
 assert len(rows) == 80, len(rows)
-for row in rows:
-    assert len({name[1:] for name in row["bookings"].split(" + ")}) == 1, row
 
 again = ["--previous=first.csv", "--out=again.csv"]
 assert run_on(sheets | {"reservations": sorted(reservations)}, *again) == []
@@ -61,3 +67,16 @@ for children in [0, 1]:
 for row in rng.sample(rows, 4):
     changes = run_on(sheets | {"cabins": spare, "closures": [[row["cabin"], "2027-03-04", "2027-03-04"]]}, *again)
     assert changes == ["SWITCH"], (row, changes)
+
+# Five couples in doubles book a child, as friends book a room. The cabins that would sleep a family
+# are then free, or else others of the party have them.
+doubles = {cabin[0] for cabin in cabins[:30]}
+children = [
+    ["K" + row["bookings"][1:], "Wedding", "river", row["arrive"], row["depart"], 0, 1, row["bookings"][1:] + "@example.org"]
+    for row in [row for row in rows if row["cabin"] in doubles][:5]
+]
+in_use = [cabin for cabin in cabins if any(row["cabin"] == cabin[0] for row in rows)]
+for beds, count, most_changes in [("double + child bed", 6, 11), ("double", 1, 16)]:
+    free = [[f"Spare{at}", "river", 1, beds] for at in range(count)]
+    changes = run_on(sheets | {"cabins": in_use + free, "reservations": reservations + children + family(80, 0)}, *again)
+    assert len(rows_of_families("again.csv")) == 81 and len(changes) <= most_changes, changes
