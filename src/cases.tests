@@ -1,4 +1,5 @@
 // The owner's own cases, from the files' rows to the whole call list.
+import ./import_file
 import ./planner
 import ./report
 import ./sheets { Sheet, Sheets }
@@ -14,9 +15,9 @@ data Rows {
 
 fn sheet(header: Str, rows: Str) -> Sheet { Sheet { name: "sheet", text: "{header}\n{rows}" } }
 
-fn call_list(rows: Rows) -> Text {
+fn files_of(rows: Rows) -> Sheets {
   header = "booking,party,category,arrive,depart,adults,children,contact"
-  lodge = sheets.load(Sheets {
+  Sheets {
     cabins: sheet("cabin,category,rank,beds", rows.cabins),
     reservations: sheet(header, rows.reservations),
     closures: sheet("cabin,first_night,last_night", rows.closures),
@@ -24,8 +25,11 @@ fn call_list(rows: Rows) -> Text {
     previous: rows.previous.map(
       text => sheet("cabin,party,arrive,depart,adults,children,bookings", text)
     ),
-  })
+  }
+}
 
+fn call_list(rows: Rows) -> Text {
+  lodge = sheets.load(files_of(rows))
   report.render(lodge, planner.make_plan(lodge))
 }
 
@@ -859,4 +863,122 @@ test "a parent goes to a free cabin that sleeps their new child too" {
       ADD     Silva  B3       2 nights from 2027-03-01: 2 adults in Arara
 
     """
+}
+
+// The run prints these calls and changes. A run on its import has the same calls, and no change.
+fn check_twice(rows: Rows, calls: Str, changes: Str) {
+  expect call_list(rows) == "{calls}\n{changes}"
+
+  var files = files_of(rows)
+  first = sheets.load(files)
+  files.previous = Sheet {
+    name: "import",
+    text: import_file.render(first, planner.make_plan(first)),
+  }
+
+  again = sheets.load(files)
+  expect report.render(again, planner.make_plan(again))
+    == "{calls}\nNothing has changed since the previous import.\n"
+}
+
+test "a stay whose headcount changes is still one stay on the next run" {
+  rows = Rows {
+    cabins: two_triples,
+    reservations: """
+      B1,Silva,double,2027-03-01,2027-03-03,2,0,ana@example.org
+      B2,Silva,double,2027-03-03,2027-03-05,2,1,rui@example.org
+      B3,Silva,double,2027-03-03,2027-03-05,2,0,ana@example.org
+      """,
+    previous: "Arara,Silva,2027-03-01,2027-03-05,2,0,B1 + B2",
+  }
+
+  calls = """
+    Read 3 bookings, 2 cabins, 0 closures and 0 promises.
+    Guest nights: 14 booked, 14 placed, 0 unplaced. Moves: 0.
+
+    Nobody needs a call.
+
+    """
+  changes = """
+    4 changes to the previous import:
+      REMOVE  Silva  B1 + B2  4 nights from 2027-03-01: 2 adults in Arara
+      ADD     Silva  B1       2 nights from 2027-03-01: 2 adults in Arara
+      ADD     Silva  B3       2 nights from 2027-03-03: 2 adults in Boto
+      ADD     Silva  B2       2 nights from 2027-03-03: 2 adults and 1 child in Arara
+
+    """
+  check_twice(rows, calls, changes)
+}
+
+test "a stay that has to move keeps its call on the next run" {
+  rows = Rows {
+    cabins: two_doubles,
+    reservations: """
+      B1,Silva,double,2027-03-01,2027-03-03,2,0,ana@example.org
+      B2,Silva,double,2027-03-03,2027-03-05,2,0,rui@example.org
+      B3,Silva,double,2027-03-01,2027-03-03,2,0,rui@example.org
+      """,
+    closures: "Arara,2027-03-03,2027-03-04",
+    promises: "B1,Arara",
+    previous: "Arara,Silva,2027-03-01,2027-03-05,2,0,B1 + B2",
+  }
+
+  calls = """
+    Read 3 bookings, 2 cabins, 1 closure and 1 promise.
+    Guest nights: 12 booked, 12 placed, 0 unplaced. Moves: 1.
+
+    1 call to make, in order of arrival:
+
+    Silva, arriving 2027-03-01 (rui@example.org)
+      MOVE  B2  on 2027-03-03: 2 adults from Arara to Boto
+
+    """
+  changes = """
+    4 changes to the previous import:
+      REMOVE  Silva  B1 + B2  4 nights from 2027-03-01: 2 adults in Arara
+      ADD     Silva  B3       2 nights from 2027-03-01: 2 adults in Boto
+      ADD     Silva  B1       2 nights from 2027-03-01: 2 adults in Arara
+      ADD     Silva  B2       2 nights from 2027-03-03: 2 adults in Boto
+
+    """
+  check_twice(rows, calls, changes)
+}
+
+test "and it still moves from the cabin that it had, with no contacts to go by" {
+  rows = Rows {
+    cabins: two_doubles + "\nTucano,double,1,1 double",
+    reservations: """
+      B1,Silva,double,2027-03-01,2027-03-03,2,0,
+      B2,Silva,double,2027-03-01,2027-03-03,2,0,
+      B3,Silva,double,2027-03-03,2027-03-05,2,0,
+      """,
+    closures: """
+      Arara,2027-03-03,2027-03-04
+      Boto,2027-03-03,2027-03-04
+      Tucano,2027-03-01,2027-03-02
+      """,
+    previous: """
+      Boto,Silva,2027-03-01,2027-03-03,2,0,B1
+      Arara,Silva,2027-03-01,2027-03-05,2,0,B2 + B3
+      """,
+  }
+
+  calls = """
+    Read 3 bookings, 3 cabins, 3 closures and 0 promises.
+    Guest nights: 12 booked, 12 placed, 0 unplaced. Moves: 1.
+
+    1 call to make, in order of arrival:
+
+    Silva, arriving 2027-03-01 (no contact given)
+      MOVE  B3  on 2027-03-03: 2 adults from Arara to Tucano
+
+    """
+  changes = """
+    3 changes to the previous import:
+      REMOVE  Silva  B2 + B3  4 nights from 2027-03-01: 2 adults in Arara
+      ADD     Silva  B2       2 nights from 2027-03-01: 2 adults in Arara
+      ADD     Silva  B3       2 nights from 2027-03-03: 2 adults in Tucano
+
+    """
+  check_twice(rows, calls, changes)
 }
