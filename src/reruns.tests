@@ -219,25 +219,11 @@ test "nothing in the previous import can make the new one break a rule" (seed: u
   check_own_import(again, effort)
 }
 
-// Whether a previous row joined two bookings that no row of the new import does. The next run can't
-// then know that they are one stay.
-fn drops_a_join(made: Run) -> Bool {
-  booked = made.lodge.bookings[..]
-  (made.lodge.previous else []).any(row => row.bookings.any(one => row.bookings.any(other => {
-    booked[one].party == booked[other].party
-      and booked[one].nights.end == booked[other].nights.first
-      and (booked[one].guests.adults > 0) == (booked[other].guests.adults > 0)
-      and not made.papers.rows.any(own => own.bookings.has(one) and own.bookings.has(other))
-  })))
-}
-
 fn check_own_import(first: Run, max_effort: Int) {
   again = run(first.lodge, first.import_text, max_effort)
-  is_same = again.import_text == first.import_text
-    and (again.papers.summary[1] == first.papers.summary[1]
-      or again.papers.moves.size < first.papers.moves.size)
-  if not is_same and drops_a_join(first) { return check_own_import(again, max_effort) }
-  expect is_same
+  expect again.import_text == first.import_text
+  expect again.papers.summary[1] == first.papers.summary[1]
+    or again.papers.moves.size < first.papers.moves.size
 }
 
 test "a run on its own import changes nothing" (seed: u32) {
