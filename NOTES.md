@@ -1,7 +1,7 @@
 # Notes
 
 ## Open questions
-- A joined stay that has to move, or is partly unplaced, has no row that joins it in the new import. The next run then has to work out again who stays on, and another booking with the same contact could take its place. Could the import have a column that names the stay?
+- None at present.
 
 ## Rules that must always hold
 1. No cabin holds two parties on one night, and nobody sleeps in a cabin that is closed for repair.
@@ -23,6 +23,8 @@
 17. A second run never gives a child to other adults, or splits a joined stay, for a tidier fit.
 18. Merely sorting the reservations changes no row of the previous import. But rules 7 and 10 come first, in the rare case that the new order shows a bed, or a move to spare, that the search had missed.
 19. A newly booked child is never put with other adults just to leave their parent's row alone.
+20. A run on its own import, with the same files, changes no row and adds no move.
+21. A stay that has to move keeps its call on later runs, for as long as it has to move.
 
 ## Other rules
 - The command reads and writes CSV, with the columns in README.md.
@@ -34,7 +36,7 @@
 - With a previous import, the beds that it gave come first. Plans are then compared by fewest unplaced guest nights, fewest new moves and interruptions, fewest nights that children are with other adults than they were, fewest parties whose rows change, and then as above. But no standing row is changed just to upgrade less, to use fewer cabins or to match the contact of children who have a row, unless its own booking's headcount is no longer what its rows have. So a party whose rows change anyway keeps its upgrade, and a couple who become three get one triple. Rule 7 still takes out an old move that one free cabin would spare.
 - Children who were booked alone are new if no previous row names their booking. Any of their party's rows may change to put them with their contact, so two of its rooms may trade cabins. But that may take no more upgraded nights than leaving the rows alone would, and with as many, no more cabins. An upgrade may pass to another room of the party, but isn't taken back to pay for one elsewhere.
 - Children who were all with one booking belong with it even if there are now more of them, or they now have other nights. Another party's cabin is switched to keep them together.
-- A run on its own import, with the same files, changes nothing, unless it reads differently who stays on (see the open questions). So a night that is just as the previous import had it is only rearranged if a first run of that night would house more. But rules 7 and 10 come first where the import leaves open whose children a row has, and they are taken to be those that make the fewest moves.
+- For the sake of rule 20, a night that is just as the previous import had it is only rearranged if a first run of that night would house more. But rules 7 and 10 come first where the import leaves open whose children a row has, and they are taken to be those that make the fewest moves.
 - A move is old if the previous import has it on the same day, between the same two cabins, and is otherwise new. A stay's interruptions are new as far as it has more than before. A booking with no previous row counts as having been refused.
 - If their own party's promises or children keep guests from sleeping as their standing row says, they come before all who have no standing row, but never take the bed of someone who can stay put.
 - A previous row's guests are those of the bookings that it names, whatever its `party` cell says. If several of those have adults on one night, it stands for the one of which it can keep most. A row with no adult, or no guests, is no error but doesn't stand.
@@ -53,7 +55,8 @@
 - A promised cabin that the party can't use, such as a double for one adult and two children, is held empty until staff have called, even from a second booking that was promised it. The party is housed elsewhere if it can be, and gets a call.
 - Such a cabin is named in place of "overbooked" or "overbooked during repairs" if it suits the booking that is left out and has room for one of its adults, along with the children if that is their last adult. Of several, the first in the cabins file is named, with the booking that was promised it first. This is judged night by night, and a new line starts where the reason changes.
 - Back-to-back bookings of a party are joined even if the category or the headcount changes. A change of headcount starts a new row in the import, and so may a cabin's passing between bookings that merge or split.
-- When several of a party's bookings end as others begin, they are joined one to one, by promised cabin, a previous row that names both, contact, headcount and category in that order. A stay that the previous import joined in two rows of one cabin, as its headcount changed, comes between contact and headcount. So does passing over two bookings that it can't have taken for one stay, since it would have made them one row or spared their move. A tie goes to those who arrived first, and then to the lower references, with B9 before B10. If two run on as one, or one as two, the other guests are taken to pass between them, and a change of cabin counts as a move like any other.
+- When several of a party's bookings end as others begin, they are joined one to one, by promised cabin, a previous row that names both, the previous `stay` column, contact, headcount and category in that order. Where that column is silent, a stay that the previous import joined in two rows of one cabin, as its headcount changed, comes between contact and headcount. So does passing over two bookings that it can't have taken for one stay, since it would have made them one row or spared their move. A tie goes to those who arrived first, and then to the lower references, with B9 before B10. If two run on as one, or one as two, the other guests are taken to pass between them, and a change of cabin counts as a move like any other.
+- A `stay` cell counts whichever row it is in, and a blank one takes nothing away from the others. It only joins bookings of one party that run back to back, and whatever else is in it is passed over. A party that has no row at all has nowhere to record its stays, so the next run works them out again.
 - A party's bookings for the same night get separate cabins. But children who were booked alone are shared out among the cabins of any of the party's adults, as long as the cabin suits those adults and is of no lower rank than the children booked.
 - A move names the bookings that its guests now have, and any that they left in a merge or a split. A row of the import, or an unplaced line, names just the bookings whose guests it has. A row keeps their order if the previous import has the same bookings for the same nights.
 - Names of cabins, categories and bookings are matched without regard to case, as parties are. An unknown one stops the run, as do a cabin or booking that is listed twice, a booking with no guests or no nights, and a headcount or a number of beds above 65,535. But the previous import may name cabins and bookings that are no longer listed.

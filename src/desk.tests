@@ -9,8 +9,8 @@ data Pair { from: Entry, to: Entry }
 
 fn entries_of(import_text: Str) -> List<Entry> {
   import_text.lines()[1..].map(line => {
-    [cabin, party, arrive, depart, adults, children, bookings] =
-      line.split(',').list() else panic("a row has seven cells")
+    [cabin, party, arrive, depart, adults, children, bookings, ..] =
+      line.split(',').list() else panic("a row has seven cells before its stay")
     (first, end) = (day_of(arrive), day_of(depart))
     who = [(adults, "adult", "adults"), (children, "child", "children")]
       .filter(((number, _, _)) => number != "0")

@@ -21,9 +21,13 @@ pub fn Row.key(self) -> Row {
   }
 }
 
+fn in_file_order(plan: Plan) -> List<Placement> {
+  plan.placements.sorted_by(row => (row.nights.first, row.cabin))
+}
+
 pub fn rows_of(lodge: Lodge, plan: Plan) -> List<Row> {
   had = (lodge.previous else []).group_by(row => (row.nights, row.bookings.sorted()))
-  plan.placements.sorted_by(row => (row.nights.first, row.cabin)).map(row => Row {
+  in_file_order(plan).map(row => Row {
     labels: Labels {
       cabin: lodge.cabins[row.cabin].name,
       party: lodge.parties[row.party],
@@ -42,12 +46,34 @@ fn in_usual_order(row: Placement, had: Map<(Nights, List<Size>), List<PreviousRo
   alike.max_by(other => other.cabin == row.cabin)?.bookings else bookings
 }
 
+// Each row's `stay` cell, which tells the next run who stays on. It has the joined stays of the
+// row's guests. One that has no row of its own goes in its party's first, or else the next run
+// might join some of it to another room.
+fn stay_cells(lodge: Lodge, plan: Plan) -> List<Text> {
+  var stay_of = Map<Size, Size>()
+  for at, stay in plan.joined {
+    for booking in stay { stay_of[booking] = at }
+  }
+
+  rows = in_file_order(plan)
+  var cells = rows.map(row => Set.of(row.parts.filter_map(part => stay_of.get(part.booking))))
+  housed = Set.of(cells.flat_map(stays => stays.keys()))
+  for at, stay in plan.joined {
+    if housed.has(at) { continue }
+    first = rows.find_where(row => row.party == lodge.bookings[stay[0]].party) else continue
+    cells[first].add(at)
+  }
+
+  cells.map(stays => stays.keys().map(at => lodge.references(plan.joined[at])).join("; "))
+}
+
 pub fn render(lodge: Lodge, plan: Plan) -> Text {
   proved require rules.is_safe(lodge, plan)
 
   var writer = csv.Writer.for_programs(',')
-  writer.write_row(["cabin", "party", "arrive", "depart", "adults", "children", "bookings"])
-  for row in rows_of(lodge, plan) {
+  writer.write_row(["cabin", "party", "arrive", "depart", "adults", "children", "bookings", "stay"])
+  stays = stay_cells(lodge, plan)
+  for at, row in rows_of(lodge, plan) {
     writer.write_row([
       row.labels.cabin,
       row.labels.party,
@@ -56,6 +82,7 @@ pub fn render(lodge: Lodge, plan: Plan) -> Text {
       "{row.guests.adults}",
       "{row.guests.children}",
       row.labels.bookings,
+      stays[at],
     ])
   }
 

@@ -27,8 +27,8 @@ test "the import has a row for each party's time in each cabin" with scenarios {
     )
     expect run_command("--reservations few.csv --cabins cabins.csv --out import.csv").exit_code == 0
     expect read_file("import.csv")
-      == "cabin,party,arrive,depart,adults,children,bookings\r\n"
-        + "Onça,\"Lima, Ana\",2027-03-01,2027-03-05,1,2,B1 + B2\r\n"
+      == "cabin,party,arrive,depart,adults,children,bookings,stay\r\n"
+        + "Onça,\"Lima, Ana\",2027-03-01,2027-03-05,1,2,B1 + B2,B1 + B2\r\n"
   })
 }
 

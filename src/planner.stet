@@ -24,6 +24,7 @@ fn propose(lodge: Lodge, max_effort: Int) -> Plan {
   for stay in 0..season.stays.size {
     proposed.placements.append(rows.placements(season, stay, chart.lodgings[stay].legs))
     proposed.unplaced.append(rows.unplaced(season, chart, stay))
+    proposed.joined.append(season.stays[stay].joined_bookings())
   }
 
   for promise in 0..lodge.promises.size {

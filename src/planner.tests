@@ -25,6 +25,7 @@ test "joined bookings make one row, until the headcount changes" {
         parts: [part_of(2, span(5, 6), people(1))],
       },
     ],
+    joined: [[0, 1, 2]],
   }
 }
 

@@ -226,6 +226,36 @@ fn check_own_import(first: Run, max_effort: Int) {
     or again.papers.moves.size < first.papers.moves.size
 }
 
+// The same rows, with a `stay` column that names any bookings at all.
+fn with_any_stays(import_text: Str, sample: Lodge, edit rng: Rng) -> Text {
+  var text = "cabin,party,arrive,depart,adults,children,bookings,stay\n"
+  for line in import_text.lines()[1..] {
+    text.add("{line.split(',').list()[..7].join(",")},")
+    for _ in 0..rng.below(6) {
+      text.add("B{rng.below(sample.bookings.size + 1)}{if rng.chance(0.8) { " + " } else { "; " }}")
+    }
+
+    text.add("\n")
+  }
+
+  text
+}
+
+test "nor can anything in its stay column" (seed: u32) {
+  set_time_limit(120s)
+  var rng = random.new(seed)
+  sample = any_lodge(seed)
+  rows = if rng.chance(0.5) {
+    any_import(sample, edit rng)
+  } else {
+    run(sample, none, 0).import_text
+  }
+
+  again = run(sample, with_any_stays(rows, sample, edit rng), 0)
+  check_beds_are_kept(again, _ => false)
+  check_own_import(again, 0)
+}
+
 test "a run on its own import changes nothing" (seed: u32) {
   set_time_limit(120s)
   effort = each(0, 1000)

@@ -52,6 +52,7 @@ data ImportRow {
   adults: u16,
   children: u16,
   bookings: Text,
+  stay: Text = "",
 }
 
 ImportRow is csv.Csv
@@ -96,15 +97,17 @@ pub fn load(sheets: Sheets) -> Lodge {
   each_row<ReservationRow>(sheets.reservations, row => loader.add_booking(row))
   if sheets.closures is some(sheet) { each_row<ClosureRow>(sheet, row => loader.add_closure(row)) }
   if sheets.promises is some(sheet) { each_row<PromiseRow>(sheet, row => loader.add_promise(row)) }
-  if sheets.previous is some(sheet) { loader.lodge.previous = loader.read_previous(sheet) }
+  if sheets.previous is some(sheet) { loader.add_previous(sheet) }
   take loader.lodge
 }
 
-// Fails if any row is bad. Later sheets then go unread, since they may refer to that row.
+// Fails if any row is bad. Later sheets then go unread, since they may refer to that row. The file
+// may lack an `optional` column, and if that is its last, so may any row.
 fn each_row<Row: csv.Csv + Owned>(
   sheet: Sheet,
   add: fn(Row) fails BadRow,
   names_header_line: Bool = false,
+  optional: [Str] = [],
 ) {
   columns = csv.column_names<Row>()
   separator = separator_of(sheet.text, columns)
@@ -119,10 +122,11 @@ fn each_row<Row: csv.Csv + Owned>(
   }
 
   {
-    var reader = csv.named_reader(with_plain_header(text, separator, columns), separator)
+    tidy = with_last_cells(with_plain_header(text, separator, columns), separator, optional)
+    var reader = csv.named_reader(tidy, separator)
     place = if names_header_line { " on line {max(reader.line, 1)}" } else { "" }
     for column in columns {
-      if not reader.names.has(column) {
+      if not reader.names.has(column) and not optional.has(column) {
         problems.push("{sheet.name}: no column \"{column}\"{place}")
       }
     }
@@ -130,7 +134,10 @@ fn each_row<Row: csv.Csv + Owned>(
     if not problems.is_empty() { fail BadSheets { problems } }
     while reader.next() {
       if reader.row.all(cell => cell.is_blank()) { continue }
-      add(reader.decode<Row>(csv.RecordOptions { trim_cells: true })) catch e {
+      add(reader.decode<Row>(csv.RecordOptions {
+        trim_cells: true,
+        allow_missing: optional,
+      })) catch e {
         problems.push(match e {
           csv.RecordError(cell) => "{sheet.name}: line {cell.line}: {cell.column} {cell.message}"
           BadRow(row) => "{sheet.name}: line {reader.line}: {row.message}"
@@ -208,6 +215,23 @@ fn with_plain_header(text: Str, separator: csv.Separator, columns: [Text]) -> Te
   "\n".repeat(last_line - 1) + writer.take_text() + text.split('\n').list()[last_line..].join("\n")
 }
 
+// If the last column is optional, gives a blank cell to each row that stops just short of it.
+fn with_last_cells(text: Str, separator: csv.Separator, optional: [Str]) -> Text {
+  var reader = csv.reader(text, separator)
+  if not reader.next() or not optional.has(reader.row[reader.row.size - 1]) { return text }
+  width = reader.row.size
+  var lines = text.split('\n').map(line => Text(line))
+
+  // The caller comes to a row that can't be read, and reports it after any bad ones above it.
+  while (reader.next() catch csv.ParseError(_) { false }) {
+    if reader.row.size != width - 1 { continue }
+    edit last = lines[reader.line - 1 + reader.row.sum(cell => cell.count("\n"))]
+    last = "{last.trim_suffix("\r")}{Char(separator)}"
+  }
+
+  lines.join("\n")
+}
+
 fn Loader.add_cabin(edit self, row: CabinRow) {
   layout = beds.parse_layout(row.beds) catch e { fail BadRow { message: e.message() } }
   category = @category_for(row)
@@ -267,42 +291,65 @@ fn Loader.add_promise(edit self, row: PromiseRow) {
   @lodge.promises.push_unique(promise)
 }
 
-fn Loader.read_previous(self, sheet: Sheet) -> List<PreviousRow> {
-  var rows = List<PreviousRow>(), taken = Map<Text, List<Nights>>()
-  most_pluses = @lodge.bookings.map(booking => booking.reference.count("+")).max() else 0
-  each_row<ImportRow>(sheet, row => {
-    dates = Nights.between(row.arrive, row.depart)
-      else fail BadRow { message: "depart must be after arrive" }
-    edit earlier = taken.get_or_insert(@cabins.key_of(row.cabin), [])
-    if earlier.first_where(other => other.overlaps(dates)) is some(other) {
-      night = nights.date_of(max(other.first, dates.first))
-      fail BadRow { message: "an earlier row has cabin \"{row.cabin}\" on {night}" }
-    }
+fn Loader.add_previous(edit self, sheet: Sheet) {
+  var rows = List<PreviousRow>(), taken = Map<Text, List<Nights>>(), stay_cells = Set<Text>()
+  most_marks = @lodge.bookings
+      .map(booking => booking.reference.bytes.count(byte => stay_marks.has(byte)))
+      .max()
+    else 0
+  each_row<ImportRow>(
+    sheet,
+    row => {
+      dates = Nights.between(row.arrive, row.depart)
+        else fail BadRow { message: "depart must be after arrive" }
+      edit earlier = taken.get_or_insert(@cabins.key_of(row.cabin), [])
+      if earlier.first_where(other => other.overlaps(dates)) is some(other) {
+        night = nights.date_of(max(other.first, dates.first))
+        fail BadRow { message: "an earlier row has cabin \"{row.cabin}\" on {night}" }
+      }
 
-    earlier.push(dates)
-    rows.push(PreviousRow {
-      cabin: @cabins.find(row.cabin),
-      party: @parties.find(row.party),
-      nights: dates,
-      guests: Guests { adults: row.adults, children: row.children },
-      bookings: @bookings_in(row.bookings, most_pluses),
-      labels: Labels { cabin: row.cabin, party: row.party, bookings: row.bookings },
-    })
-  }, names_header_line: true)
+      earlier.push(dates)
+      rows.push(PreviousRow {
+        cabin: @cabins.find(row.cabin),
+        party: @parties.find(row.party),
+        nights: dates,
+        guests: Guests { adults: row.adults, children: row.children },
+        bookings: @lists_in(row.bookings, "+", most_marks)[0],
+        labels: Labels { cabin: row.cabin, party: row.party, bookings: row.bookings },
+      })
 
-  rows
+      stay_cells.add(row.stay)
+    },
+    names_header_line: true,
+    optional: ["stay"],
+  )
+
+  stays = Set.of(stay_cells.keys().flat_map(cell => @lists_in(cell, stay_marks, most_marks)))
+  @lodge.previous = rows
+  @lodge.previous_stays = stays.keys().filter(bookings => bookings.size > 1)
 }
 
-// Reads a cell such as "B2 + B3". A reference may have pluses of its own, so the longest is taken.
-fn Loader.bookings_in(self, cell: Str, most_pluses: Size) -> List<Size> {
-  pieces = cell.split('+').list()
-  var found = List<Size>(), start = 0
-  while start < pieces.size {
-    var end = min(start + 1 + most_pluses, pieces.size)
-    while end > start + 1 and @bookings.find(pieces[start..end].join("+")) is none { end -= 1 }
-    if @bookings.find(pieces[start..end].join("+")) is some(booking) { found.push_unique(booking) }
-    start = end
+const stay_marks = ascii_set("+;")
+
+// Reads a cell such as "B2 + B3", or if semicolons are among the `marks`, "B2 + B3; B4 + B5". A
+// reference may have marks of its own, so the longest is taken.
+fn Loader.lists_in(self, cell: Str, marks: AsciiSet, most_marks: Size) -> List<List<Size>> {
+  ends =
+    List.filled_by(cell.size + 1, at => at).filter(at => at == cell.size or marks.has(cell[at]))
+  var lists: List<List<Size>> = [[]]
+  var start = 0, next = 0
+  while next < ends.size {
+    longest = ends[next..].first_items(most_marks + 1)
+      .find_last_where(end => @bookings.find(cell[start..end]) is not none)
+    next += longest else 0
+    if @bookings.find(cell[start..ends[next]]) is some(booking) {
+      lists[lists.size - 1].push_unique(booking)
+    }
+
+    if cell.get(ends[next]) == ';' { lists.push([]) }
+    start = ends[next] + 1
+    next += 1
   }
 
-  found
+  lists
 }

@@ -189,18 +189,20 @@ test "closures and promises have to name what exists" {
 
 const import_header = "cabin,party,arrive,depart,adults,children,bookings\n"
 
-// The lodge has Boto, and Silva's bookings B1, B2 and B1+1.
-fn load_previous(text: Str) -> List<PreviousRow> {
-  bookings = ["B1", "B2", "B1+1"].map(name => one_booking.replace("B1", name)).join("")
-  lodge = load(Sheets {
+// The lodge has Boto, and Silva's bookings B1, B2, B1+1 and B2;1.
+fn load_with_previous(text: Str) -> Lodge {
+  bookings = ["B1", "B2", "B1+1", "B2;1"].map(name => one_booking.replace("B1", name)).join("")
+  load(Sheets {
     cabins: Sheet { name: "cabins", text: cabin_header + "Boto,river,2,double" },
     reservations: Sheet { name: "reservations", text: reservation_header + bookings },
     closures: none,
     promises: none,
     previous: Sheet { name: "previous", text },
   })
+}
 
-  lodge.previous else panic("it was given")
+fn load_previous(text: Str) -> List<PreviousRow> {
+  load_with_previous(text).previous else panic("it was given")
 }
 
 fn previous_problems(text: Str) -> List<Text> {
@@ -243,7 +245,32 @@ test bookings_named {
   "b2+b1"        => [1, 0]
   "B9 + B2 + B2" => [1]
   "B1+1 + B1"    => [2, 0]
+  "B1; B2"       => []
   ""             => []
+}
+
+const stay_header = "cabin,party,arrive,depart,adults,children,bookings,stay\r\n"
+
+fn stays_named(cell: Str) -> List<List<Size>> {
+  load_with_previous("{stay_header}Boto,Silva,2027-03-01,2027-03-04,2,0,B1,{cell}").previous_stays
+}
+
+test stays_named {
+  "B1 + B2"                => [[0, 1]]
+  "b1+b2;B1+1 + B2;1"      => [[0, 1], [2, 3]]
+  "B2;1 + B1; B2 + B9; B1" => [[3, 0]]
+  "ask João; + ;"          => []
+  ""                       => []
+}
+
+test "a row that staff add may stop short of the stay column, but of no other" {
+  rows = "Boto,\"Silva,\nAna\",2027-03-01,2027-03-04,2,0,\"B2\"\r\n\r\n"
+    + "Anta,Silva,2027-03-01,2027-03-04,2,0,B1,B1 + B2\r\n"
+    + "Paca,Silva,2027-03-01,2027-03-04,2,0,B1+1"
+  expect load_previous(stay_header + rows).map(row => row.bookings) == [[1], [0], [2]]
+
+  problems = previous_problems("{stay_header}{rows}\nTatu,Silva,2027-03-01,2027-03-04,2,0")
+  expect problems is [problem] and problem.starts_with("previous: line 7: ")
 }
 
 test "every bad row of a previous import is reported with its line" {

@@ -2,7 +2,6 @@
 import random { Rng }
 import ./calendar { Calendar }
 import ./lodge { Lodge, Promise }
-import ./model
 import ./reruns { Run, run }
 import ./samples { book, close, lodge_of, people, span }
 import ./strands
@@ -91,4 +90,51 @@ fn lapses(seed: Int) -> List<Text> {
 test "however a party was booked, the next run has the same stays, rows and moves" {
   set_time_limit(120s)
   expect lapses(each(0..seed_count)) == []
+}
+
+const header = "cabin,party,arrive,depart,adults,children,bookings"
+
+// B1 was joined to B2, which has B0's contact.
+fn couple_and_friends(cabin_count: Size) -> Lodge {
+  var sample = lodge_of(List.filled(cabin_count, (Size(samples.river), "double + child bed")))
+  for dates in [span(0, 2), span(0, 2), span(2, 4)] { book(edit sample, 0, 0, dates, people(2)) }
+  for at in [0, 2] { sample.bookings[at].contact = "ana" }
+  sample
+}
+
+test "a stay that has no bed at all is still one stay when it gets one" {
+  var sample = couple_and_friends(2)
+  sample.promises.push(Promise { booking: 0, cabin: 0 })
+  close(edit sample, 0, 2, 4)
+  close(edit sample, 1, 0, 4)
+  shut = run(sample, "{header}\nC1,P0,1970-01-01,1970-01-05,2,0,B1 + B2\n", effort)
+  expect shut.import_text.lines()[1..] == ["C0,P0,1970-01-01,1970-01-03,2,0,B0,B1 + B2"]
+
+  sample.closures = []
+  expect run(sample, shut.import_text, effort).papers.rows.map(row => row.bookings) == [[0], [1, 2]]
+}
+
+test "the stay column is never a change, and doesn't prevent a switch" {
+  var sample = couple_and_friends(3)
+  cell = each("", "B0 + B2", "ask Ana")
+  previous = """
+    {header},stay
+    C0,P0,1970-01-01,1970-01-03,2,0,B0,{cell}
+    C1,P0,1970-01-01,1970-01-05,2,0,B1 + B2,{cell}
+    """
+  again = run(sample, previous, effort)
+  expect again.edits == "Nothing has changed since the previous import.\n"
+  expect again.import_text.lines().map(line => line.cut_last(',').1) == ["stay", "", "B1 + B2"]
+
+  close(edit sample, 1, 1, 2)
+  expect run(sample, previous, effort).edits.lines()[1..]
+    == ["  SWITCH  P0  B1 + B2  4 nights from 1970-01-01: 2 adults from C1 to C2"]
+}
+
+test "an import whose stay cells are blank is read as one without the column" {
+  made = last_round(each(0..20))
+  rows = made.import_text.lines()[1..].map(line => line.cut_last(',').0)
+  without = run(made.lodge, ([header] + rows).join("\n"), effort)
+  blank = run(made.lodge, "{header},stay\n{rows.map(row => "{row},\n").join("")}", effort)
+  expect (blank.import_text, blank.edits) == (without.import_text, without.edits)
 }

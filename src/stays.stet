@@ -51,6 +51,18 @@ pub fn Stay.leg_in(self, period: Size) -> read Leg { @legs[period - @start] }
 
 pub fn Stay.is_tangled(self) -> Bool { @legs.any(leg => leg.groups.size > 1) }
 
+// The bookings of each strand that has several, in order.
+pub fn Stay.joined_bookings(self) -> List<List<Size>> {
+  var by_strand = Map<Size, Set<Size>>()
+  for leg in @legs {
+    for group in leg.groups {
+      by_strand.get_or_insert(group.strand, Set()).add(group.booking)
+    }
+  }
+
+  by_strand.values().filter(bookings => bookings.size > 1).map(bookings => bookings.keys())
+}
+
 pub fn Leg.find(self, strand: Size) -> Size? { @groups.find_where(group => group.strand == strand) }
 
 pub fn Leg.group_of(self, strand: Size) -> read Group {

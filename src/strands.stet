@@ -94,7 +94,7 @@ fn likeliest(lodge: Lodge, known: Clues, possible: [Link]) -> List<Link> {
   links
 }
 
-fn differences(lodge: Lodge, known: Clues, link: Link) -> [Bool; 7] {
+fn differences(lodge: Lodge, known: Clues, link: Link) -> [Bool; 8] {
   (ending, starting) = (link.ending, link.starting)
   cabins = lodge.promises.filter(promise => promise.booking == ending).map(promise => promise.cabin)
   same_cabin =
@@ -103,6 +103,7 @@ fn differences(lodge: Lodge, known: Clues, link: Link) -> [Bool; 7] {
   [
     not same_cabin,
     not known.share_row(ending, starting),
+    not known.share_stay(ending, starting),
     not known.share_contact(ending, starting),
     not known.share_cabins(ending, starting, other.nights.first),
     known.rules_out(lodge, ending, starting),

@@ -131,3 +131,12 @@ test "a guess at who stays on goes by the references, unless the previous import
   give(edit sample, 0, [2], span(2, 3), people(1))
   expect joined(sample) == "[[0, 2], [1]]"
 }
+
+test "the stay column tells who stays on after a previous row, and before a contact" {
+  var sample = two_rooms_and_one()
+  sample.previous_stays = [[1, 2]]
+  expect joined(sample) == "[[0], [1, 2]]"
+
+  give(edit sample, 0, [0, 2], span(1, 3), people(2))
+  expect joined(sample) == "[[0, 2], [1]]"
+}
