@@ -138,3 +138,7 @@ test "an import whose stay cells are blank is read as one without the column" {
   blank = run(made.lodge, "{header},stay\n{rows.map(row => "{row},\n").join("")}", effort)
   expect (blank.import_text, blank.edits) == (without.import_text, without.edits)
 }
+
+test "the next run finds no bed that this one saw and turned down" {
+  expect lapses(19_987) == []
+}
