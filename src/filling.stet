@@ -6,14 +6,14 @@ import ./chart { Chart }
 import ./dividing { Share }
 import ./history
 import ./lodge { Booking, Closure, Lodge, PreviousRow, Promise }
-import ./owing { Shortfall }
+import ./owing { Owed, Shortfall }
 import ./packing { Demand }
 import ./rooming
 import ./search
 import ./season { Season }
-import ./seating { Room }
+import ./seating { Household, Room }
 import ./shortages
-import ./stays
+import ./stays { Group }
 
 // An open cabin, and the booking whose adults are to have it.
 data Allotment { booking: Size, cabin: Size }
@@ -82,12 +82,8 @@ pub fn forestall(season: Season, edit chart: Chart, period: Size, max_effort: In
 
   before = shortfall_in(season, chart, period)
   (alone, here) = cut_down(season, period, rows_on(season, chart, period))
-  adopt(
-    season,
-    edit chart,
-    period,
-    allotments_of(alone, search.revise_once(alone, max_effort), here),
-  )
+  allotments = allotments_of(alone, search.revise_once(alone, max_effort), here)
+  adopt(season, edit chart, period, allotments, keeps_beds: true)
   shortfall_in(season, chart, period) < before
 }
 
@@ -221,12 +217,25 @@ fn host_of(season: Season, chart: Chart, period: Size, cabin: Size) -> Size? {
 }
 
 // Gives everyone their promised cabins and ones like these, if that houses more than the chart
-// does.
-fn adopt(season: Season, edit chart: Chart, period: Size, wanted: [Allotment]) {
+// does. With `keeps_beds`, those who have a bed are seated first, as the next run would seat them.
+fn adopt(
+  season: Season,
+  edit chart: Chart,
+  period: Size,
+  wanted: [Allotment],
+  keeps_beds: Bool = false,
+) {
   allotments = least_changed(season, chart, period, wanted)
   present = season.stays_in(period)
   legs = present.map(stay => {
-    home = season.household(stay, period - season.stays[stay].start)
+    booked = season.household(stay, period - season.stays[stay].start)
+    now = chart.shares(season, stay, period)
+    groups = booked.groups.map(group => {
+      firm = dividing.headcount_of(now, group.strand)
+      if keeps_beds { Group { ..group, owed: Owed { firm, standing: firm } } } else { group }
+    })
+
+    home = Household { ..booked, groups }
     rooms = allotments.filter_map(given => Room {
       cabin: given.cabin,
       host: try home.groups.find_where(group => group.booking == given.booking),
@@ -236,7 +245,6 @@ fn adopt(season: Season, edit chart: Chart, period: Size, wanted: [Allotment]) {
       else panic("the rooms can be filled")
 
     // Those who have been told their cabins aren't shuffled between them.
-    now = chart.shares(season, stay, period)
     is_same = stay < season.pasts.size
       and rooming.rooms_of(home, shares) == rooming.rooms_of(home, now)
       and shortfall_with(season, stay, period, shares) >= shortfall_with(season, stay, period, now)

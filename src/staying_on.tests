@@ -139,6 +139,4 @@ test "an import whose stay cells are blank is read as one without the column" {
   expect (blank.import_text, blank.edits) == (without.import_text, without.edits)
 }
 
-test "the next run finds no bed that this one saw and turned down" {
-  expect lapses(19_987) == []
-}
+test "the next run finds no bed that this one saw and turned down" { expect lapses(19_987) == [] }
