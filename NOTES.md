@@ -1,7 +1,8 @@
 # Notes
 
 ## Open questions
-- None at present.
+- An import doesn't say how many of a row's children are from each of its bookings, and the `stay` column is only for who stays on. Where that can be read in two ways, the next run may word a move differently or find that it isn't needed, and very rarely it finds a bed. Could the import record that too?
+- If one child who was booked alone leaves as another of the party arrives, they are taken for one child who stays on, even with different contacts. Putting each with their own parent would then be a move, so a new child can still end up with other adults. Should different contacts keep such bookings apart?
 
 ## Rules that must always hold
 1. No cabin holds two parties on one night, and nobody sleeps in a cabin that is closed for repair.
@@ -23,7 +24,7 @@
 17. A second run never gives a child to other adults, or splits a joined stay, for a tidier fit.
 18. Merely sorting the reservations changes no row of the previous import. But rules 7 and 10 come first, in the rare case that the new order shows a bed, or a move to spare, that the search had missed.
 19. A newly booked child is never put with other adults just to leave their parent's row alone.
-20. A run on its own import, with the same files, changes no row and adds no move.
+20. A run on its own import, with the same files, changes no row and adds no move. But rules 7 and 10 come first where the import leaves open whose children a row has.
 21. A stay that has to move keeps its call on later runs, for as long as it has to move.
 
 ## Other rules
@@ -36,7 +37,7 @@
 - With a previous import, the beds that it gave come first. Plans are then compared by fewest unplaced guest nights, fewest new moves and interruptions, fewest nights that children are with other adults than they were, fewest parties whose rows change, and then as above. But no standing row is changed just to upgrade less, to use fewer cabins or to match the contact of children who have a row, unless its own booking's headcount is no longer what its rows have. So a party whose rows change anyway keeps its upgrade, and a couple who become three get one triple. Rule 7 still takes out an old move that one free cabin would spare.
 - Children who were booked alone are new if no previous row names their booking. Any of their party's rows may change to put them with their contact, so two of its rooms may trade cabins. But that may take no more upgraded nights than leaving the rows alone would, and with as many, no more cabins. An upgrade may pass to another room of the party, but isn't taken back to pay for one elsewhere.
 - Children who were all with one booking belong with it even if there are now more of them, or they now have other nights. Another party's cabin is switched to keep them together.
-- For the sake of rule 20, a night that is just as the previous import had it is only rearranged if a first run of that night would house more. But rules 7 and 10 come first where the import leaves open whose children a row has, and they are taken to be those that make the fewest moves.
+- For the sake of rule 20, a night that is just as the previous import had it is only rearranged if a first run of that night would house more. Where the import leaves open whose children a row has, they are taken to be those that make the fewest moves.
 - A move is old if the previous import has it on the same day, between the same two cabins, and is otherwise new. A stay's interruptions are new as far as it has more than before. A booking with no previous row counts as having been refused.
 - If their own party's promises or children keep guests from sleeping as their standing row says, they come before all who have no standing row, but never take the bed of someone who can stay put.
 - A previous row's guests are those of the bookings that it names, whatever its `party` cell says. If several of those have adults on one night, it stands for the one of which it can keep most. A row with no adult, or no guests, is no error but doesn't stand.
