@@ -89,7 +89,7 @@ def check_nights(sheets):
 
 def beds_in(name):
     beds = collections.Counter()
-    for _, party, arrive, depart, adults, children, _ in list(csv.reader(open(name, newline="")))[1:]:
+    for _, party, arrive, depart, adults, children, _, _ in list(csv.reader(open(name, newline="")))[1:]:
         while arrive < depart:
             beds[party, arrive, "adults"] += int(adults)
             beds[party, arrive, "children"] += int(children)
