@@ -2,6 +2,7 @@
 import ./import_file
 import ./planner
 import ./report
+import ./samples
 import ./sheets { Sheet, Sheets }
 
 // Each file, without its header.
@@ -11,20 +12,18 @@ data Rows {
   closures: Text = "",
   promises: Text = "",
   previous: Text? = none,
+  previous_header: Text = samples.short_import_header,
 }
 
 fn sheet(header: Str, rows: Str) -> Sheet { Sheet { name: "sheet", text: "{header}\n{rows}" } }
 
 fn files_of(rows: Rows) -> Sheets {
-  header = "booking,party,category,arrive,depart,adults,children,contact"
   Sheets {
-    cabins: sheet("cabin,category,rank,beds", rows.cabins),
-    reservations: sheet(header, rows.reservations),
-    closures: sheet("cabin,first_night,last_night", rows.closures),
-    promises: sheet("booking,cabin", rows.promises),
-    previous: rows.previous.map(
-      text => sheet("cabin,party,arrive,depart,adults,children,bookings", text)
-    ),
+    cabins: sheet(samples.cabin_header, rows.cabins),
+    reservations: sheet(samples.reservation_header, rows.reservations),
+    closures: sheet(samples.closure_header, rows.closures),
+    promises: sheet(samples.promise_header, rows.promises),
+    previous: rows.previous.map(text => sheet(rows.previous_header, text)),
   }
 }
 
@@ -981,4 +980,152 @@ test "and it still moves from the cabin that it had, with no contacts to go by" 
 
     """
   check_twice(rows, calls, changes)
+}
+
+test "of two parties that trade promised cabins, the longer stay is typed in again" {
+  rows = Rows {
+    cabins: two_doubles,
+    reservations: """
+      B1,Silva,double,2027-03-01,2027-03-03,2,0,
+      B2,Costa,double,2027-03-01,2027-03-04,2,0,
+      """,
+    promises: "B1,Arara\nB2,Boto",
+    previous: """
+      Boto,Silva,2027-03-01,2027-03-03,2,0,B1
+      Arara,Costa,2027-03-01,2027-03-04,2,0,B2
+      """,
+  }
+
+  expect call_list(rows) == """
+    Read 2 bookings, 2 cabins, 0 closures and 2 promises.
+    Guest nights: 10 booked, 10 placed, 0 unplaced. Moves: 0.
+
+    Nobody needs a call.
+
+    3 changes to the previous import:
+      REMOVE  Costa  B2  3 nights from 2027-03-01: 2 adults in Arara
+      SWITCH  Silva  B1  2 nights from 2027-03-01: 2 adults from Boto to Arara
+      ADD     Costa  B2  3 nights from 2027-03-01: 2 adults in Boto
+
+    """
+}
+
+test "guests are told if they lack a bed for want of an adult, for repairs or for a promise" {
+  rows = Rows {
+    cabins: """
+      Boto,double,1,1 double
+      Arara,double,1,3 singles
+      Tucano,double,1,3 singles
+      """,
+    reservations: """
+      B1,Lima,double,2027-03-01,2027-03-02,0,1,lima@example.org
+      B2,Costa,double,2027-03-05,2027-03-06,1,0,costa@example.org
+      B3,Haddad,double,2027-03-08,2027-03-09,2,4,haddad@example.org
+      """,
+    closures: """
+      Boto,2027-03-05,2027-03-05
+      Arara,2027-03-05,2027-03-05
+      Tucano,2027-03-05,2027-03-05
+      """,
+    promises: "B3,Boto",
+  }
+
+  expect call_list(rows) == """
+    Read 3 bookings, 3 cabins, 3 closures and 1 promise.
+    Guest nights: 8 booked, 2 placed, 6 unplaced. Moves: 0.
+
+    3 calls to make, in order of arrival:
+
+    Lima, arriving 2027-03-01 (lima@example.org)
+      UNPLACED  B1  1 night from 2027-03-01: 1 child; no adult of their party is booked
+
+    Costa, arriving 2027-03-05 (costa@example.org)
+      UNPLACED  B2  1 night from 2027-03-05: 1 adult; overbooked during repairs
+
+    Haddad, arriving 2027-03-08 (haddad@example.org)
+      UNPLACED  B3  1 night from 2027-03-08: 1 adult and 3 children; they would fit only without their promised cabin
+
+    """
+}
+
+// Rui's room and Ana's both end as B3 begins.
+const rui_and_ana = """
+  B1,Silva,double,2027-03-01,2027-03-03,2,0,rui@example.org
+  B2,Silva,double,2027-03-01,2027-03-03,2,0,ana@example.org
+
+  """
+
+test "a contact tells who stays on whatever its case, though they then have to move" {
+  rows = Rows {
+    cabins: two_doubles,
+    reservations: rui_and_ana + "B3,Silva,double,2027-03-03,2027-03-05,2,0,Ana@Example.org",
+    closures: "Arara,2027-03-03,2027-03-04",
+    promises: "B1,Boto\nB2,Arara",
+  }
+
+  expect call_list(rows) == """
+    Read 3 bookings, 2 cabins, 1 closure and 2 promises.
+    Guest nights: 12 booked, 12 placed, 0 unplaced. Moves: 1.
+
+    1 call to make, in order of arrival:
+
+    Silva, arriving 2027-03-01 (Ana@Example.org)
+      MOVE  B3  on 2027-03-03: 2 adults from Arara to Boto
+
+    """
+}
+
+test "the stay column outranks a contact, and a row may stop short of it" {
+  rows = Rows {
+    cabins: two_doubles,
+    reservations: rui_and_ana + "B3,Silva,double,2027-03-03,2027-03-05,2,0,ana@example.org",
+    previous: """
+      Boto,Silva,2027-03-01,2027-03-03,2,0,B2
+      Arara,Silva,2027-03-01,2027-03-03,2,0,B1,B1 + B3
+      """,
+    previous_header: samples.import_header,
+  }
+
+  expect call_list(rows) == """
+    Read 3 bookings, 2 cabins, 0 closures and 0 promises.
+    Guest nights: 12 booked, 12 placed, 0 unplaced. Moves: 0.
+
+    Nobody needs a call.
+
+    2 changes to the previous import:
+      REMOVE  Silva  B1       2 nights from 2027-03-01: 2 adults in Arara
+      ADD     Silva  B1 + B3  4 nights from 2027-03-01: 2 adults in Arara
+
+    """
+}
+
+test "the stay column keeps the call of a stay that moves and is partly unplaced" {
+  rows = Rows {
+    cabins: two_doubles,
+    reservations: rui_and_ana + "B3,Silva,double,2027-03-03,2027-03-06,2,0,ana@example.org",
+    closures: """
+      Arara,2027-03-03,2027-03-05
+      Boto,2027-03-05,2027-03-05
+      """,
+    previous: """
+      Boto,Silva,2027-03-01,2027-03-03,2,0,B2,
+      Arara,Silva,2027-03-01,2027-03-03,2,0,B1,B1 + B3
+      Boto,Silva,2027-03-03,2027-03-05,2,0,B3,B1 + B3
+      """,
+    previous_header: samples.import_header,
+  }
+
+  expect call_list(rows) == """
+    Read 3 bookings, 2 cabins, 2 closures and 0 promises.
+    Guest nights: 14 booked, 12 placed, 2 unplaced. Moves: 1.
+
+    1 call to make, in order of arrival:
+
+    Silva, arriving 2027-03-01 (ana@example.org)
+      MOVE      B3  on 2027-03-03: 2 adults from Arara to Boto
+      UNPLACED  B3  1 night from 2027-03-05: 2 adults; overbooked during repairs
+
+    Nothing has changed since the previous import.
+
+    """
 }

@@ -5,7 +5,9 @@ import server/scenarios {
 }
 import ./judge
 import ./model
-import ./samples
+import ./samples {
+  cabin_header, closure_header, import_header, reservation_header, short_import_header,
+}
 
 const example = embed "../example/"
 
@@ -20,15 +22,14 @@ test "the import has a row for each party's time in each cabin" with scenarios {
     write_file(
       "few.csv",
       """
-        booking,party,category,arrive,depart,adults,children,contact
+        {reservation_header}
         B2,"Lima, Ana",canopy suite,2027-03-03,2027-03-05,1,2,
         B1,"Lima, Ana",canopy suite,2027-03-01,2027-03-03,1,2,
         """,
     )
     expect run_command("--reservations few.csv --cabins cabins.csv --out import.csv").exit_code == 0
     expect read_file("import.csv")
-      == "cabin,party,arrive,depart,adults,children,bookings,stay\r\n"
-        + "Onça,\"Lima, Ana\",2027-03-01,2027-03-05,1,2,B1 + B2,B1 + B2\r\n"
+      == "{import_header}\r\n" + "Onça,\"Lima, Ana\",2027-03-01,2027-03-05,1,2,B1 + B2,B1 + B2\r\n"
   })
 }
 
@@ -37,7 +38,7 @@ test "input that is missing or wrong is refused" with scenarios {
     expect run_command("--reservations x --cabins cabins.csv --out import.csv")
       == CommandResult { exit_code: 2, stderr: "cabins: x: no such file or folder\n" }
 
-    write_file("cabins.csv", "cabin,category,rank,beds\nBoto,river double,2,child bed\n")
+    write_file("cabins.csv", "{cabin_header}\nBoto,river double,2,child bed\n")
     expect run_command(command) == CommandResult {
       exit_code: 2,
       stderr: "cabins: cabins.csv: line 2: there is no bed for an adult\n",
@@ -49,7 +50,7 @@ test "input that is missing or wrong is refused" with scenarios {
 
 test "a second file of closures is refused, and doesn't replace the first" with scenarios {
   with_example(() => {
-    write_file("roofs.csv", "cabin,first_night,last_night\nArara,2027-04-01,2027-04-02\n")
+    write_file("roofs.csv", "{closure_header}\nArara,2027-04-01,2027-04-02\n")
     outcome = run_command("{command} --closures roofs.csv")
     expect outcome.exit_code == 2 and outcome.stderr.contains("--closures")
     expect read_file("import.csv") is none
@@ -78,14 +79,12 @@ test "the import never replaces an input" with scenarios {
   })
 }
 
-const import_header = "cabin,party,arrive,depart,adults,children,bookings"
-
 test "the previous import is never replaced, and can't be given twice" with scenarios {
   with_example(() => {
-    write_file("old.csv", import_header)
+    write_file("old.csv", short_import_header)
     expect run_command("{inputs} --previous old.csv --out ./old.csv")
       == CommandResult { exit_code: 2, stderr: "cabins: --out is one of the input files\n" }
-    expect read_file("old.csv") == import_header
+    expect read_file("old.csv") == short_import_header
 
     outcome = run_command("{command} --previous old.csv --previous old.csv")
     expect outcome.exit_code == 2 and outcome.stderr.contains("--previous was given twice")
@@ -94,7 +93,7 @@ test "the previous import is never replaced, and can't be given twice" with scen
 
 test "two previous rows in one cabin stop the run" with scenarios {
   with_example(() => {
-    write_sheet("old.csv", import_header, [
+    write_sheet("old.csv", short_import_header, [
       "Boto,Haddad,2027-03-01,2027-03-03,2,0,B1", "Boto,Silva,2027-03-01,2027-03-05,2,0,B3",
     ])
     expect run_command("{command} --previous old.csv") == CommandResult {
@@ -109,7 +108,7 @@ test "two previous rows in one cabin stop the run" with scenarios {
 test "the changes to the previous import come last, and need no call" with scenarios {
   with_easy_lodge(() => {
     rest = "--reservations one.csv --cabins cabins.csv"
-    write_sheet("old.csv", import_header, ["Anta,Silva,2027-03-02,2027-03-03,1,1,B8 + B9"])
+    write_sheet("old.csv", short_import_header, ["Anta,Silva,2027-03-02,2027-03-03,1,1,B8 + B9"])
     expect run_command("{rest} --previous old.csv --out import.csv") == CommandResult {
       exit_code: 0,
       stdout: """
@@ -143,9 +142,8 @@ test "an import that can't be saved is an error" with scenarios {
 // One booking that needs no call, so that the command exits with 0.
 fn with_easy_lodge(scene: fn()) {
   with_example(() => {
-    header = "booking,party,category,arrive,depart,adults,children,contact"
-    write_file("one.csv", "{header}\nB1,Lima,canopy suite,2027-03-01,2027-03-03,2,0,")
-    write_file("none.csv", header)
+    write_file("one.csv", "{reservation_header}\nB1,Lima,canopy suite,2027-03-01,2027-03-03,2,0,")
+    write_file("none.csv", reservation_header)
     write_file("import.csv", "an earlier import")
     scene()
   })
@@ -203,7 +201,7 @@ test "from the files to the call list and the exit code, every rule is kept" (se
 
 test "ditto marks stop the run" with scenarios {
   with_example(() => {
-    write_sheet("dittos.csv", "booking,party,category,arrive,depart,adults,children,contact", [
+    write_sheet("dittos.csv", reservation_header, [
       `B1,Silva,river double,2027-03-01,2027-03-03,2,0,ana@example.org`,
       `B2,Silva,river double,2027-03-03,2027-03-05,2,0,"`,
       `B3,Silva,river double,2027-03-05,2027-03-07,2,0,"`,
@@ -215,5 +213,70 @@ test "ditto marks stop the run" with scenarios {
       }
 
     expect read_file("import.csv") is none
+  })
+}
+
+// Ana's couple has two nights, in a lodge of two doubles and a suite. `option` names one more file.
+fn run_for_ana(option: Str, text: Str) -> CommandResult {
+  write_sheet("cabins.csv", cabin_header, [
+    "Boto,double,1,1 double",
+    "Arara,double,1,1 double",
+    "Onca,suite,2,1 king",
+  ])
+  write_sheet("ana.csv", reservation_header, [
+    "B1,Silva,double,2027-03-01,2027-03-03,2,0,ana@example.org",
+  ])
+  write_file("{option}.csv", text)
+  run_command("--reservations ana.csv --cabins cabins.csv --{option} {option}.csv --out import.csv")
+}
+
+test "closures are read with semicolons, spaced headings and a cell of two lines" with scenarios {
+  with_example(() => {
+    closures = """
+      Cabin;First Night;Last Night;Reason
+      Boto;2027-03-01;2027-03-01;"new roof,
+      then paint"
+      Arara;2027-03-02;2027-03-02;steps
+
+      """
+    expect run_for_ana("closures", closures) == CommandResult {
+      exit_code: 0,
+      stdout: """
+        Read 1 booking, 3 cabins, 2 closures and 0 promises.
+        Guest nights: 4 booked, 4 placed, 0 unplaced. Moves: 0.
+
+        Nobody needs a call.
+
+        1 upgrade:
+          Silva  B1  2 nights from 2027-03-01: double to suite (Onca)
+
+        """,
+    }
+  })
+}
+
+test "ditto marks stop the run even in a column that isn't read" with scenarios {
+  with_example(() => {
+    closures = """
+      {closure_header},reason
+      Onca,2027-04-01,2027-04-02,new roof
+      Boto,2027-03-01,2027-03-01,"
+      Arara,2027-03-02,2027-03-02,"
+
+      """
+    expect run_for_ana("closures", closures) == CommandResult {
+      exit_code: 2,
+      stderr: "cabins: closures.csv: line 3: a quote stands alone; ditto marks can't be read\n",
+    }
+  })
+}
+
+test "a previous row with no cabin stops the run" with scenarios {
+  with_example(() => {
+    expect run_for_ana("previous", "{short_import_header}\n,Silva,2027-03-01,2027-03-03,2,0,B1\n")
+      == CommandResult {
+        exit_code: 2,
+        stderr: "cabins: previous.csv: line 2: the cabin is blank\n",
+      }
   })
 }

@@ -86,7 +86,7 @@ fn changed(sample: Lodge, edit rng: Rng) -> Lodge {
 
 // An import that pays no heed to any rule, but that of one row in a cabin at a time.
 fn any_import(sample: Lodge, edit rng: Rng) -> Text {
-  var text = "cabin,party,arrive,depart,adults,children,bookings\n"
+  var text = "{samples.short_import_header}\n"
   for cabin in sample.cabins.map(row => row.name) + ["Gone"] {
     var day = rng.below(3) - 1
     while day < 4 {
@@ -228,7 +228,7 @@ fn check_own_import(first: Run, max_effort: Int) {
 
 // The same rows, with a `stay` column that names any bookings at all.
 fn with_any_stays(import_text: Str, sample: Lodge, edit rng: Rng) -> Text {
-  var text = "cabin,party,arrive,depart,adults,children,bookings,stay\n"
+  var text = "{samples.import_header}\n"
   for line in import_text.lines()[1..] {
     text.add("{line.split(',').list()[..7].join(",")},")
     for _ in 0..rng.below(6) {
@@ -322,7 +322,7 @@ fn import_cut_down(rows: [PreviousRow], night: Int) -> Text {
       + "{row.guests.adults},{row.guests.children},{row.labels.bookings}\n"
   })
 
-  "cabin,party,arrive,depart,adults,children,bookings\n{lines.join("")}"
+  "{samples.short_import_header}\n{lines.join("")}"
 }
 
 fn check_against_nights_alone(seed: Int, max_effort: Int) {

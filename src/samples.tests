@@ -14,6 +14,14 @@ pub const river = 1
 pub const lake = 2
 pub const suite = 3
 
+// The files' headers. An import from before there was a `stay` column has the short one.
+pub const cabin_header = "cabin,category,rank,beds"
+pub const reservation_header = "booking,party,category,arrive,depart,adults,children,contact"
+pub const closure_header = "cabin,first_night,last_night"
+pub const promise_header = "booking,cabin"
+pub const short_import_header = "cabin,party,arrive,depart,adults,children,bookings"
+pub const import_header = "{short_import_header},stay"
+
 pub fn span(first: Int, end: Int) -> Nights { Nights { first, end } }
 
 pub fn people(adults: Size, children: Size = 0) -> Guests { Guests { adults, children } }
@@ -101,24 +109,23 @@ fn sheet_of(name: Str, header: Str, rows: [Text]) -> Sheet {
 // The files that describe a lodge.
 pub fn sheets_of(given: Lodge) -> Sheets {
   sample = with_every_category(given)
-  cabins = sheet_of("cabins.csv", "cabin,category,rank,beds", sample.cabins.map(row => {
+  cabins = sheet_of("cabins.csv", cabin_header, sample.cabins.map(row => {
     (sold, layout) = (sample.categories[row.category], row.beds)
     child_beds = layout.places - layout.adult_places
     "{row.name},{sold.name},{sold.rank},{layout.adult_places} singles + {child_beds} child beds"
   }))
 
-  header = "booking,party,category,arrive,depart,adults,children,contact"
-  reservations = sheet_of("reservations.csv", header, sample.bookings.map(row => {
+  reservations = sheet_of("reservations.csv", reservation_header, sample.bookings.map(row => {
     "{row.reference},{sample.parties[row.party]},{sample.categories[row.category].name},"
       + "{date_of(row.nights.first)},{date_of(row.nights.end)},"
       + "{row.guests.adults},{row.guests.children},{row.contact}"
   }))
 
-  closures = sheet_of("closures.csv", "cabin,first_night,last_night", sample.closures.map(row => {
+  closures = sheet_of("closures.csv", closure_header, sample.closures.map(row => {
     "{sample.cabins[row.cabin].name},{date_of(row.nights.first)},{date_of(row.nights.end - 1)}"
   }))
 
-  promises = sheet_of("promises.csv", "booking,cabin", sample.promises.map(row => {
+  promises = sheet_of("promises.csv", promise_header, sample.promises.map(row => {
     "{sample.bookings[row.booking].reference},{sample.cabins[row.cabin].name}"
   }))
 

@@ -1,8 +1,8 @@
 import ./beds { Beds }
+import ./samples
 
-const cabin_header = "cabin,category,rank,beds\n"
-
-const reservation_header = "booking,party,category,arrive,depart,adults,children,contact\n"
+const cabin_header = "{samples.cabin_header}\n"
+const reservation_header = "{samples.reservation_header}\n"
 const one_booking = "B1,Silva,river,2027-03-01,2027-03-04,2,1,+55 92 5550\n"
 
 fn load_cabins(text: Str) -> Lodge {
@@ -187,7 +187,7 @@ test "closures and promises have to name what exists" {
     == [`promises: line 2: there is no booking "B2"`, `promises: line 3: there is no cabin "Anta"`]
 }
 
-const import_header = "cabin,party,arrive,depart,adults,children,bookings\n"
+const import_header = "{samples.short_import_header}\n"
 
 // The lodge has Boto, and Silva's bookings B1, B2, B1+1 and B2;1.
 fn load_with_previous(text: Str) -> Lodge {
@@ -249,7 +249,7 @@ test bookings_named {
   ""             => []
 }
 
-const stay_header = "cabin,party,arrive,depart,adults,children,bookings,stay\r\n"
+const stay_header = "{samples.import_header}\r\n"
 
 fn stays_named(cell: Str) -> List<List<Size>> {
   load_with_previous("{stay_header}Boto,Silva,2027-03-01,2027-03-04,2,0,B1,{cell}").previous_stays

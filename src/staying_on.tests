@@ -3,7 +3,7 @@ import random { Rng }
 import ./calendar { Calendar }
 import ./lodge { Lodge, Promise }
 import ./reruns { Run, run }
-import ./samples { book, close, lodge_of, people, span }
+import ./samples { book, close, import_header, lodge_of, people, short_import_header, span }
 import ./strands
 
 const seed_count = 300
@@ -92,8 +92,6 @@ test "however a party was booked, the next run has the same stays, rows and move
   expect lapses(each(0..seed_count)) == []
 }
 
-const header = "cabin,party,arrive,depart,adults,children,bookings"
-
 // B1 was joined to B2, which has B0's contact.
 fn couple_and_friends(cabin_count: Size) -> Lodge {
   var sample = lodge_of(List.filled(cabin_count, (Size(samples.river), "double + child bed")))
@@ -107,7 +105,7 @@ test "a stay that has no bed at all is still one stay when it gets one" {
   sample.promises.push(Promise { booking: 0, cabin: 0 })
   close(edit sample, 0, 2, 4)
   close(edit sample, 1, 0, 4)
-  shut = run(sample, "{header}\nC1,P0,1970-01-01,1970-01-05,2,0,B1 + B2\n", effort)
+  shut = run(sample, "{short_import_header}\nC1,P0,1970-01-01,1970-01-05,2,0,B1 + B2\n", effort)
   expect shut.import_text.lines()[1..] == ["C0,P0,1970-01-01,1970-01-03,2,0,B0,B1 + B2"]
 
   sample.closures = []
@@ -118,7 +116,7 @@ test "the stay column is never a change, and doesn't prevent a switch" {
   var sample = couple_and_friends(3)
   cell = each("", "B0 + B2", "ask Ana")
   previous = """
-    {header},stay
+    {import_header}
     C0,P0,1970-01-01,1970-01-03,2,0,B0,{cell}
     C1,P0,1970-01-01,1970-01-05,2,0,B1 + B2,{cell}
     """
@@ -134,8 +132,8 @@ test "the stay column is never a change, and doesn't prevent a switch" {
 test "an import whose stay cells are blank is read as one without the column" {
   made = last_round(each(0..20))
   rows = made.import_text.lines()[1..].map(line => line.cut_last(',').0)
-  without = run(made.lodge, ([header] + rows).join("\n"), effort)
-  blank = run(made.lodge, "{header},stay\n{rows.map(row => "{row},\n").join("")}", effort)
+  without = run(made.lodge, ([short_import_header] + rows).join("\n"), effort)
+  blank = run(made.lodge, "{import_header}\n{rows.map(row => "{row},\n").join("")}", effort)
   expect (blank.import_text, blank.edits) == (without.import_text, without.edits)
 }
 

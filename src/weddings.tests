@@ -155,7 +155,7 @@ test "a joined stay that has to move isn't given to another room on the next run
   close(edit sample, 0, 3, 5)
   for cabin in 2..sample.cabins.size { close(edit sample, cabin, 0, 3) }
   previous = """
-    cabin,party,arrive,depart,adults,children,bookings
+    {samples.short_import_header}
     C1,P0,1970-01-01,1970-01-04,2,0,B2
     C0,P0,1970-01-02,1970-01-06,2,0,B0 + B1
     """
