@@ -1,7 +1,7 @@
 import ./beds { Guests }
 import ./lodge { Closure, Promise }
 import ./plan { BrokenPromise, CabinChange, Unplaced }
-import ./samples { book, lodge_of, part_of, people, river, span }
+import ./helpers/samples { book, lodge_of, part_of, people, river, span }
 
 // A lodge that has booked exactly the guests that these rows place.
 fn lodge_for(rows: [Placement]) -> Lodge {

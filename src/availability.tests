@@ -1,6 +1,6 @@
 import ./beds { Guests }
 import ./lodge { Closure, Promise }
-import ./samples { book, groups_of, lodge_of, people, river, span }
+import ./helpers/samples { book, groups_of, lodge_of, people, river, span }
 
 test "a closure comes before a promise, and an earlier promise before a later one" {
   var sample = lodge_of([(river, "double")])

@@ -1,36 +1,8 @@
 // The owner's own cases, from the files' rows to the whole call list.
-import ./import_file
-import ./planner
-import ./report
-import ./samples
-import ./sheets { Sheet, Sheets }
-
-// Each file, without its header.
-data Rows {
-  cabins: Text,
-  reservations: Text,
-  closures: Text = "",
-  promises: Text = "",
-  previous: Text? = none,
-  previous_header: Text = samples.short_import_header,
+import ./helpers/cases {
+  Rows, ana_and_child, call_list, changes_with_no_call, check_twice, two_doubles, two_triples,
 }
-
-fn sheet(header: Str, rows: Str) -> Sheet { Sheet { name: "sheet", text: "{header}\n{rows}" } }
-
-fn files_of(rows: Rows) -> Sheets {
-  Sheets {
-    cabins: sheet(samples.cabin_header, rows.cabins),
-    reservations: sheet(samples.reservation_header, rows.reservations),
-    closures: sheet(samples.closure_header, rows.closures),
-    promises: sheet(samples.promise_header, rows.promises),
-    previous: rows.previous.map(text => sheet(rows.previous_header, text)),
-  }
-}
-
-fn call_list(rows: Rows) -> Text {
-  lodge = sheets.load(files_of(rows))
-  report.render(lodge, planner.make_plan(lodge))
-}
+import ./helpers/samples { garden, river, suite }
 
 test "a party's bookings don't lend each other adults" {
   rows = Rows {
@@ -690,14 +662,6 @@ test "a couple who stay on aren't taken for a friend whose contact is blank too"
     """
 }
 
-const two_doubles = "Boto,double,1,1 double\nArara,double,1,1 double"
-
-// What follows the totals, if nobody needs a call.
-fn changes_with_no_call(rows: Rows) -> Text {
-  printed = call_list(rows)
-  printed.cut_text("Nobody needs a call.\n\n").1 else printed
-}
-
 test "a joined stay isn't split when its party books another room" {
   rows = Rows {
     cabins: two_doubles,
@@ -747,14 +711,6 @@ test "a row isn't typed in again because its children's bookings were sorted" {
 
   expect changes_with_no_call(rows) == "Nothing has changed since the previous import.\n"
 }
-
-const two_triples = "Boto,double,1,1 double + 1 child bed\nArara,double,1,1 double + 1 child bed"
-
-const ana_and_child = """
-  B1,Silva,double,2027-03-03,2027-03-05,2,0,ana@example.org
-  B2,Silva,double,2027-03-03,2027-03-05,0,1,ana@example.org
-
-  """
 
 test "a child stays with their parents when friends join the party" {
   rows = Rows {
@@ -862,22 +818,6 @@ test "a parent goes to a free cabin that sleeps their new child too" {
       ADD     Silva  B3       2 nights from 2027-03-01: 2 adults in Arara
 
     """
-}
-
-// The run prints these calls and changes. A run on its import has the same calls, and no change.
-fn check_twice(rows: Rows, calls: Str, changes: Str) {
-  expect call_list(rows) == "{calls}\n{changes}"
-
-  var files = files_of(rows)
-  first = sheets.load(files)
-  files.previous = Sheet {
-    name: "import",
-    text: import_file.render(first, planner.make_plan(first)),
-  }
-
-  again = sheets.load(files)
-  expect report.render(again, planner.make_plan(again))
-    == "{calls}\nNothing has changed since the previous import.\n"
 }
 
 test "a stay whose headcount changes is still one stay on the next run" {

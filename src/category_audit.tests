@@ -1,6 +1,8 @@
 import ./audit
 import ./lodge { Promise }
-import ./samples { book, garden, lake, lodge_of, part_of, people, river, row_of, span, suite }
+import ./helpers/samples {
+  book, garden, lake, lodge_of, part_of, people, river, row_of, span, suite,
+}
 
 // An adult, and a child who was booked alone, are put in one cabin of the given category.
 fn accepts(for_adult: Size, for_child: Size, given: Size, promised_to: Size?) -> Bool {

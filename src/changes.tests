@@ -1,5 +1,5 @@
 import ./lodge { Lodge, Promise }
-import ./samples { book, close, lodge_of, people, river, span }
+import ./helpers/samples { book, close, lodge_of, people, river, span }
 import ./search
 
 fn changes_in(sample: Lodge) -> List<CabinChange> {

@@ -1,5 +1,5 @@
 import ./lodge { Lodge }
-import ./samples { book, garden, give, lake, lodge_of, people, river, span, suite }
+import ./helpers/samples { book, garden, give, lake, lodge_of, people, river, span, suite }
 
 // A couple has booked the river for two nights and then for three more.
 fn couple_lodge() -> Lodge {

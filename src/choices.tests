@@ -1,12 +1,10 @@
 // Compares a second run for couples with trying every plan, in the order that the ticket gives.
 import random
-import ./judge { is_closed, is_here, suits }
+import ./helpers/judge { is_closed, is_here, suits }
+import ./helpers/lodges { any_nights, night_count }
+import ./helpers/runs { run }
+import ./helpers/samples { book, close, lodge_of, people }
 import ./lodge { Lodge }
-import ./model { any_nights }
-import ./reruns
-import ./samples { book, close, lodge_of, people }
-
-const night_count = 4
 
 // Each booking's cabin on one night.
 type Night = List<Size?>
@@ -116,7 +114,7 @@ pub fn scores(seed: Int, cabin_count: Size) -> ((Int, Int, Int), (Int, Int, Int)
   }
 
   close(edit sample, rng.below(cabin_count), rng.below(2), rng.between(2, 3))
-  first = reruns.run(sample, none, Int.max_value())
+  first = run(sample, none, Int.max_value())
   if rng.chance(0.5) {
     book(edit sample, cabin_count + 2, rng.below(2), any_nights(edit rng), people(2))
   }
@@ -124,7 +122,7 @@ pub fn scores(seed: Int, cabin_count: Size) -> ((Int, Int, Int), (Int, Int, Int)
   if rng.chance(0.5) { sample.closures[0].cabin = rng.below(cabin_count) }
   _ = sample.bookings.remove(rng.below(sample.bookings.size))
 
-  again = reruns.run(sample, first.import_text, Int.max_value())
+  again = run(sample, first.import_text, Int.max_value())
   made: List<Night> = List.filled_by(
     night_count,
     night => List.filled_by(sample.bookings.size, at => {

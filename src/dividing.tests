@@ -1,5 +1,5 @@
 import ./beds { Beds }
-import ./samples { lodge_of, people, river }
+import ./helpers/samples { lodge_of, people, river }
 
 fn cabins_of(layouts: [Text]) -> List<Cabin> {
   lodge_of(layouts.map(layout => (river, layout))).cabins

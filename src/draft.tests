@@ -1,5 +1,5 @@
 import ./beds { Guests }
-import ./samples { book, garden, lodge_of, people, river, span }
+import ./helpers/samples { book, garden, lodge_of, people, river, span }
 
 // The guests and category of each leg of each stay.
 fn drafted(sample: Lodge) -> List<List<(Guests, Size)>> {

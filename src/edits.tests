@@ -1,5 +1,5 @@
 import ./lodge { Labels }
-import ./samples { people, span }
+import ./helpers/samples { people, span }
 
 fn row_in(cabin: Str, party: Str = "Silva", bookings: Str = "B1 + B2") -> Row {
   Row { labels: Labels { cabin, party, bookings }, nights: span(1, 3), guests: people(2) }

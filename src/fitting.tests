@@ -1,5 +1,5 @@
 import ./lodge { Lodge, Promise }
-import ./samples { book, close, garden, lake, lodge_of, people, river, span, suite }
+import ./helpers/samples { book, close, garden, lake, lodge_of, people, river, span, suite }
 
 // The cabins that the lodge's only stay gets on each of its legs.
 fn fitted(sample: Lodge) -> Text {

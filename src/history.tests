@@ -1,5 +1,5 @@
 import ./lodge { Lodge, Promise }
-import ./samples { book, close, garden, give, lodge_of, people, river, span }
+import ./helpers/samples { book, close, garden, give, lodge_of, people, river, span }
 
 // A couple and their child had a river triple for two nights. There is also a garden double.
 fn family() -> Lodge {

@@ -3,9 +3,9 @@ import server/scenarios {
   CommandResult, check_all_or_nothing, check_concurrent, read_file, run_command, start_command,
   write_file,
 }
-import ./judge
-import ./model
-import ./samples {
+import ./helpers/judge
+import ./helpers/lodges
+import ./helpers/samples {
   cabin_header, closure_header, import_header, reservation_header, short_import_header,
 }
 
@@ -186,7 +186,7 @@ test "from the files to the call list and the exit code, every rule is kept" (se
     with scenarios {
   set_time_limit(120s)
   with_example(() => {
-    sample = samples.with_every_category(model.tangled_lodge(seed))
+    sample = samples.with_every_category(lodges.tangled_lodge(seed))
     files = samples.sheets_of(sample)
     for file in [files.cabins, files.reservations] { write_file(file.name, file.text) }
     for file in [files.closures, files.promises].filter_map(file => file) {

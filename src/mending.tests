@@ -1,5 +1,5 @@
 import ./lodge { Promise }
-import ./samples { book, close, garden, lodge_of, people, river, span, suite }
+import ./helpers/samples { book, close, garden, lodge_of, people, river, span, suite }
 
 test "free cabins are given to those who are left out, and nobody else is shifted" {
   var sample = lodge_of(List.filled(4, (Size(river), "double")))

@@ -1,5 +1,5 @@
 import ./audit
-import ./samples { book, lodge_of, part_of, people, river, row_of, span }
+import ./helpers/samples { book, lodge_of, part_of, people, river, row_of, span }
 
 fn doubles() -> Lodge { lodge_of(List.filled(4, (Size(river), "double"))) }
 

@@ -1,4 +1,4 @@
-import ./samples { people }
+import ./helpers/samples { people }
 
 fn in_cabin(cabin: Size, adults: Size, children: Size = 0) -> Share {
   Share { cabin, guests: people(adults, children) }

@@ -1,12 +1,12 @@
 // Books children for a party that has rooms already, and compares the second run with trying every
 // plan in which nobody moves. The rules are written here from the ticket's words.
 import random { Rng }
-import ./judge { suits }
+import ./helpers/judge { suits }
+import ./helpers/lodges { any_nights }
+import ./helpers/papers { Imported }
+import ./helpers/runs { Run, run }
+import ./helpers/samples { book, lodge_of, people, span }
 import ./lodge { Lodge }
-import ./model { any_nights }
-import ./papers { Imported }
-import ./reruns { Run, run }
-import ./samples { book, lodge_of, people, span }
 
 const seed_count = 300
 const effort = 3000

@@ -1,5 +1,5 @@
 import random
-import ./samples { lodge_of, people, river }
+import ./helpers/samples { lodge_of, people, river }
 
 // Who is left out if each demand has these cabins, or none if one of them can't fill its own.
 fn unplaced_with(cabins: [Cabin], demands: [Demand], picks: [Pick]) -> Shortfall? {

@@ -1,7 +1,9 @@
 import ./beds { Guests }
 import ./lodge { Promise }
 import ./plan { Placement, Shortage, Unplaced, bookings_of }
-import ./samples { book, close, garden, give, lodge_of, part_of, people, river, span, suite }
+import ./helpers/samples {
+  book, close, garden, give, lodge_of, part_of, people, river, span, suite,
+}
 
 test "joined bookings make one row, until the headcount changes" {
   var sample = lodge_of([(river, "double")])

@@ -1,7 +1,7 @@
 import ./beds { Guests }
 import ./lodge { Promise }
 import ./plan { Unplaced }
-import ./samples { book, close, give, lodge_of, part_of, people, river, row_of, span }
+import ./helpers/samples { book, close, give, lodge_of, part_of, people, river, row_of, span }
 
 // The first of two triples was given to a booking that is now for these guests.
 fn lodge_after(given: Guests, booked: Guests) -> Lodge {

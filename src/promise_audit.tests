@@ -1,7 +1,7 @@
 import ./audit
 import ./beds { Guests }
 import ./plan { Obstacle, Unplaced }
-import ./samples { book, close, lodge_of, part_of, people, river, row_of, span }
+import ./helpers/samples { book, close, lodge_of, part_of, people, river, row_of, span }
 
 // Booking 0 has cabin 0 on nights 1 and 2. Cabin 1 is promised to booking 1, and then to booking 0.
 fn excuses(reason: Obstacle, closed_until: Int, rival_until: Int) -> Bool {

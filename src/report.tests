@@ -1,6 +1,6 @@
 import ./lodge { Promise }
 import ./planner
-import ./samples { book, close, garden, lodge_of, people, river, span }
+import ./helpers/samples { book, close, garden, lodge_of, people, river, span }
 
 fn report_on(sample: Lodge) -> Text { render(sample, planner.make_plan(sample)) }
 

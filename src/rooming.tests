@@ -1,5 +1,5 @@
 import ./beds { Guests }
-import ./samples { groups_of, lodge_of, people, river }
+import ./helpers/samples { groups_of, lodge_of, people, river }
 
 // Offers every group the cabins in order, and returns who ends up in each.
 fn roomed(layouts: [Text], booked: [Guests]) -> List<Guests> {

@@ -1,5 +1,5 @@
 import ./lodge { Lodge, Promise }
-import ./samples { book, close, garden, lodge_of, people, river, span, suite }
+import ./helpers/samples { book, close, garden, lodge_of, people, river, span, suite }
 
 fn total_cost(sample: Lodge) -> Cost {
   var total = Cost {}

@@ -1,6 +1,6 @@
 import random
 import ./stays
-import ./samples { garden, groups_of, lodge_of, people, river, suite }
+import ./helpers/samples { garden, groups_of, lodge_of, people, river, suite }
 
 fn rooms_of(hosts: [Size]) -> List<Room> {
   List.filled_by(hosts.size, cabin => Room { cabin, host: hosts[cabin] })

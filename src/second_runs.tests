@@ -1,16 +1,10 @@
 // What a second run does with everyday corrections.
-import ./beds { Guests }
+import ./helpers/runs { rows_after }
+import ./helpers/samples { book, close, garden, give, lodge_of, people, river, span, suite }
 import ./lodge { Lodge, Promise }
 import ./nights
-import ./planner
-import ./samples { book, close, garden, give, lodge_of, people, river, span, suite }
 import ./plan
-
-// The party, cabin and guests of each row of the new import.
-fn rows_after(sample: Lodge) -> List<(Size, Size, Guests)> {
-  rows = planner.make_plan(sample).placements.sorted_by(row => (row.nights.first, row.cabin))
-  rows.map(row => (row.party, row.cabin, row.guests))
-}
+import ./planner
 
 test "a party keeps its upgrade though its name or dates are corrected" {
   var sample = lodge_of([(river, "double"), (suite, "double")])

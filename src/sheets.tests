@@ -1,5 +1,5 @@
 import ./beds { Beds }
-import ./samples
+import ./helpers/samples
 
 const cabin_header = "{samples.cabin_header}\n"
 const reservation_header = "{samples.reservation_header}\n"

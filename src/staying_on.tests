@@ -1,9 +1,9 @@
 // Books a party's rooms over several rounds, and asks each run to remember who stays on.
 import random { Rng }
 import ./calendar { Calendar }
+import ./helpers/runs { Run, run }
+import ./helpers/samples { book, close, import_header, lodge_of, people, short_import_header, span }
 import ./lodge { Lodge, Promise }
-import ./reruns { Run, run }
-import ./samples { book, close, import_header, lodge_of, people, short_import_header, span }
 import ./strands
 
 const seed_count = 300

@@ -1,5 +1,5 @@
 import ./lodge { Promise }
-import ./samples { book, garden, give, lodge_of, people, river, span }
+import ./helpers/samples { book, garden, give, lodge_of, people, river, span }
 
 fn strands_of(sample: Lodge) -> List<Strand> {
   by_party(sample, Calendar(sample)).values().flat_map(own => copy own)

@@ -2,7 +2,7 @@ import ./audit
 import ./beds { Guests }
 import ./lodge { Promise }
 import ./plan { BrokenPromise }
-import ./samples { book, close, garden, lodge_of, part_of, people, river, row_of, span }
+import ./helpers/samples { book, close, garden, lodge_of, part_of, people, river, row_of, span }
 
 fn refusal(guests: Guests) -> Unplaced {
   dates = span(1, 4)

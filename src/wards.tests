@@ -1,4 +1,4 @@
-import ./samples { garden, groups_of, people }
+import ./helpers/samples { garden, groups_of, people }
 
 // Two bookings of adults, and one of three children.
 fn two_hosts() -> Leg {

@@ -1,123 +1,31 @@
 // Runs parties of several rooms twice, and asks who stays with whom. The rules are written here
 // from the ticket's words, and judged by the two imports and the call list.
 import random { Rng }
-import ./judge { is_closed, is_here, promised_to, suits }
-import ./lodge { Cabin, Lodge, Promise }
-import ./model
-import ./papers { Imported, Papers }
-import ./reruns { Run, run }
-import ./samples { book, close, lodge_of, people, span }
 import ./beds
-
-const seed_count = 300  // Faults here are rare, so these tests don't settle for a few lodges.
-const effort = 1000
-const layouts: List<Text> = ["double", "double + child bed", "double + child bed", "2 bunks"]
-
-// Party 0 books a room, and perhaps more nights and children apart from it.
-fn add_room(edit sample: Lodge, edit rng: Rng) {
-  (start, category) = (sample.bookings.size, Size(rng.below(4) / 3))
-  (first, guests) = (rng.below(2), people(rng.between(1, 2), rng.below(5) / 4))
-  middle = 2 + rng.below(4) / 3
-  end = middle + rng.below(3)
-  book(edit sample, 0, category, span(first, middle), guests)
-  if end > middle {
-    later = if rng.chance(0.7) { guests } else { people(rng.between(1, 3)) }
-    book(edit sample, 0, category, span(middle, end), later)
-  }
-
-  while rng.chance(0.35) {
-    book(edit sample, 0, category, span(first, rng.between(middle, end)), people(0, 1))
-  }
-
-  contact = if rng.chance(0.6) { "guest {start}" } else if rng.chance(0.5) { "planner" } else { "" }
-  for edit booking in sample.bookings[start..] { booking.contact = contact }
-}
-
-fn wedding(seed: Int) -> Lodge {
-  var rng = random.new(seed)
-  room_count = rng.between(1, 4)
-  var sample = lodge_of(List.filled_by(room_count + rng.between(1, 5), _ => {
-    (Size(rng.below(2)), copy layouts[rng.below(layouts.size)])
-  }))
-
-  for _ in 0..room_count { add_room(edit sample, edit rng) }
-  if rng.chance(0.3) {
-    book(edit sample, 1, 0, model.any_nights(edit rng), people(2))
-  }
-
-  if rng.chance(0.3) { close_one(edit sample, edit rng) }
-  if rng.chance(0.2) {
-    (booking, cabin) = (rng.below(sample.bookings.size), rng.below(sample.cabins.size))
-    sample.promises.push(Promise { booking, cabin })
-  }
-
-  shuffled(sample, edit rng)
-}
-
-fn close_one(edit sample: Lodge, edit rng: Rng) {
-  dates = model.any_nights(edit rng)
-  close(edit sample, rng.below(sample.cabins.size), dates.first, dates.end)
-}
-
-// Keeps just these bookings, in this order.
-fn with_bookings(sample: Lodge, order: [Size]) -> Lodge {
-  Lodge {
-    ..sample,
-    bookings: order.map(at => copy sample.bookings[at]),
-    promises: sample.promises.filter_map(row => Promise {
-      ..row,
-      booking: try order.find(row.booking),
-    }),
-  }
-}
-
-fn positions(count: Size) -> List<Size> { List.filled_by(count, at => Size(at)) }
-
-fn shuffled(sample: Lodge, edit rng: Rng) -> Lodge {
-  var order = positions(sample.bookings.size)
-  rng.shuffle(edit order)
-  with_bookings(sample, order)
-}
+import ./helpers/judge { is_closed, is_here, promised_to, suits }
+import ./helpers/lodges
+import ./helpers/papers { Imported }
+import ./helpers/runs { Run, run }
+import ./helpers/samples { book, close, lodge_of, people, span }
+import ./helpers/weddings { has_adults, positions, rows_with, seed_count, shuffled, wedding }
+import ./lodge { Cabin, Lodge, Promise }
 
 fn check_sorting(sample: Lodge, seed: Int) {
   var rng = random.new(seed + 1)
-  again = run(shuffled(sample, edit rng), run(sample, none, effort).import_text, effort)
+  again =
+    run(shuffled(sample, edit rng), run(sample, none, weddings.effort).import_text, weddings.effort)
   expect again.edits == "Nothing has changed since the previous import.\n"
 }
 
 test "sorting the reservations changes no row" {
   set_time_limit(120s)
   seed = each(0..seed_count)
-  check_sorting(each(wedding(seed), model.tangled_lodge(seed)), seed)
+  check_sorting(each(wedding(seed), lodges.tangled_lodge(seed)), seed)
 }
 
 test "nor does it show a bed that a night's search missed in the first order" {
-  check_sorting(model.busy_lodge(33), 33)
+  check_sorting(lodges.busy_lodge(33), 33)
 }
-
-// The party books another room or cancels a booking, or a cabin closes.
-fn changed(before: Lodge, edit rng: Rng) -> Lodge {
-  var sample = copy before
-  match rng.below(4) {
-    0 => close_one(edit sample, edit rng)
-    1 => sample = with_bookings(sample, positions(sample.bookings.size)[1..])
-    else => add_room(edit sample, edit rng)
-  }
-
-  shuffled(sample, edit rng)
-}
-
-fn second_run(seed: Int) -> Run {
-  var rng = random.new(seed + 1)
-  sample = wedding(seed)
-  run(changed(sample, edit rng), run(sample, none, effort).import_text, effort)
-}
-
-fn rows_with(papers: Papers, booking: Size, night: Int) -> List<Imported> {
-  papers.rows.filter(row => row.nights.has(night) and row.bookings.has(booking))
-}
-
-fn has_adults(sample: Lodge, booking: Size) -> Bool { sample.bookings[booking].guests.adults > 0 }
 
 // Guests whose bookings a row joined stay in their cabin as one ends and the next begins, or else
 // they get a call.
@@ -140,12 +48,12 @@ fn check_stays_are_joined(again: Run) {
 
 test "a second run never splits a joined stay with no call" {
   set_time_limit(120s)
-  check_stays_are_joined(second_run(each(0..seed_count)))
+  check_stays_are_joined(weddings.second_run(each(0..seed_count)))
 }
 
 test "the run after a second run reads who stays on in the same way" {
-  again = second_run(each(984, 10_850))
-  expect run(again.lodge, again.import_text, effort).import_text == again.import_text
+  again = weddings.second_run(each(984, 10_850))
+  expect run(again.lodge, again.import_text, weddings.effort).import_text == again.import_text
 }
 
 test "a joined stay that has to move isn't given to another room on the next run" {
@@ -159,10 +67,10 @@ test "a joined stay that has to move isn't given to another room on the next run
     C1,P0,1970-01-01,1970-01-04,2,0,B2
     C0,P0,1970-01-02,1970-01-06,2,0,B0 + B1
     """
-  moved = run(sample, previous, effort)
+  moved = run(sample, previous, weddings.effort)
   expect moved.papers.moves.map(line => line.from) == [0]
 
-  again = run(sample, moved.import_text, effort)
+  again = run(sample, moved.import_text, weddings.effort)
   expect again.import_text == moved.import_text and again.papers.moves == moved.papers.moves
 }
 
@@ -193,14 +101,16 @@ fn check_children_stay(again: Run) {
 fn check_with_suites_to_spare(seed: Int) {
   var rng = random.new(seed + 1)
   sample = Lodge { ..wedding(seed), promises: [] }
-  var after = changed(sample, edit rng)
+  var after = weddings.changed(sample, edit rng)
   for at in 0..8 {
     layout = beds.Beds { adult_places: 20, places: 20 }
     after.cabins.push(Cabin { name: "Suite{at}", category: samples.suite, beds: layout })
   }
 
-  first = run(sample, none, effort)
-  if first.papers.calls.is_empty() { check_children_stay(run(after, first.import_text, effort)) }
+  first = run(sample, none, weddings.effort)
+  if first.papers.calls.is_empty() {
+    check_children_stay(run(after, first.import_text, weddings.effort))
+  }
 }
 
 test "a second run never gives a child to other adults while cabins stand free" {
@@ -240,7 +150,7 @@ fn close_one_row(edit sample: Lodge, rows: [Imported], edit rng: Rng) -> Importe
 
 fn check_one_row_will_do(seed: Int) {
   var rng = random.new(seed + 1), sample = wedding(seed)
-  first = run(sample, none, effort)
+  first = run(sample, none, weddings.effort)
   if not first.papers.calls.is_empty() { return }
   row = if rng.chance(0.5) {
     add_one_row(edit sample, edit rng)
@@ -256,13 +166,13 @@ fn check_one_row_will_do(seed: Int) {
 
   is_promised = sample.promises.any(promise => row.bookings.has(promise.booking))
   if is_promised or not is_alone or not fits_somewhere(sample, others, row) { return }
-  again = run(sample, first.import_text, effort)
+  again = run(sample, first.import_text, weddings.effort)
   expect again.papers.calls == [] and others.all(other => again.papers.rows.has(other))
 }
 
 test "if adding or switching one row will do, the other rows stay as they are" {
   set_time_limit(120s)
-  check_one_row_will_do(each(0..2 * seed_count))
+  check_one_row_will_do(each(0..2 * weddings.seed_count))
 }
 
 // A party of families that arrive in any order. Returns their lodge with each family as one
@@ -271,7 +181,7 @@ fn families(seed: Int) -> (Lodge, Lodge) {
   var rng = random.new(seed)
   count = rng.between(2, 4)
   var whole = lodge_of(List.filled_by(count + rng.below(3), _ => {
-    (Size(rng.below(2)), copy layouts[rng.below(layouts.size)])
+    (Size(rng.below(2)), copy weddings.layouts[rng.below(weddings.layouts.size)])
   }))
 
   var apart = copy whole

@@ -1,8 +1,8 @@
 // Judges a run by its import and its printed report alone, a night at a time. It is written from
 // the rules in NOTES.md, and calls nothing of the planner's or the audit's.
-import ./beds { Guests }
-import ./lodge { Booking, Lodge, Promise }
-import ./nights { Nights }
+import ../beds { Guests }
+import ../lodge { Booking, Lodge, Promise }
+import ../nights { Nights }
 import ./papers { Imported, Move, Papers, Refusal, Upgrade }
 
 // Returns the papers, for a test that has more to ask of them.

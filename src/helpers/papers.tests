@@ -2,9 +2,9 @@
 // test can judge a run by what staff and the new system really get.
 import csv
 import time
-import ./beds { Guests }
-import ./lodge { Lodge }
-import ./nights { Nights }
+import ../beds { Guests }
+import ../lodge { Lodge }
+import ../nights { Nights }
 import ./samples { people, span }
 
 // The numbers are positions in the lodge's lists.
