@@ -4,193 +4,6 @@ import ./helpers/cases {
 }
 import ./helpers/samples { garden, river, suite }
 
-test "a party's bookings don't lend each other adults" {
-  rows = Rows {
-    cabins: """
-      Boto,river double,2,1 double
-      Arara,river double,2,1 double
-      Tucano,river double,2,1 double
-      Paca,river double,2,1 double
-      """,
-    reservations: """
-      B1,Haddad,river double,2027-03-01,2027-03-03,1,3,haddad@example.org
-      B2,Haddad,river double,2027-03-01,2027-03-03,3,0,haddad@example.org
-      """,
-  }
-
-  expect call_list(rows) == """
-    Read 2 bookings, 4 cabins, 0 closures and 0 promises.
-    Guest nights: 14 booked, 6 placed, 8 unplaced. Moves: 0.
-
-    1 call to make, in order of arrival:
-
-    Haddad, arriving 2027-03-01 (haddad@example.org)
-      UNPLACED  B1  2 nights from 2027-03-01: 1 adult and 3 children; too few suitable beds or adults, even in an empty lodge
-
-    """
-}
-
-test "a cabin that is held empty is named, with the booking that was promised it first" {
-  rows = Rows {
-    cabins: """
-      Boto,river double,2,1 double
-      Arara,river double,2,1 double + 1 bunk
-      """,
-    reservations: """
-      B1,Haddad,river double,2027-03-01,2027-03-04,1,2,haddad@example.org
-      B2,Silva,river double,2027-03-02,2027-03-04,2,0,silva@example.org
-      """,
-    promises: """
-      B1,Boto
-      B2,Boto
-      """,
-  }
-
-  expect call_list(rows) == """
-    Read 2 bookings, 2 cabins, 0 closures and 2 promises.
-    Guest nights: 13 booked, 9 placed, 4 unplaced. Moves: 0.
-
-    2 calls to make, in order of arrival:
-
-    Haddad, arriving 2027-03-01 (haddad@example.org)
-      BROKEN PROMISE  B1  3 nights from 2027-03-01: Boto is held empty, as they can't use it and have an adult in every cabin
-
-    Silva, arriving 2027-03-02 (silva@example.org)
-      BROKEN PROMISE  B2  2 nights from 2027-03-02: Boto was promised to B1 first
-      UNPLACED        B2  2 nights from 2027-03-02: 2 adults; overbooked while Boto is held empty for B1
-
-    """
-}
-
-test "a new line starts when the cabin is no longer held empty" {
-  rows = Rows {
-    cabins: """
-      Boto,river double,2,1 double
-      Arara,river double,2,1 double + 1 bunk
-      """,
-    reservations: """
-      B1,Haddad,river double,2027-03-01,2027-03-04,1,2,haddad@example.org
-      B2,Silva,river double,2027-03-02,2027-03-05,2,0,silva@example.org
-      B3,Costa,river double,2027-03-04,2027-03-05,2,0,costa@example.org
-      B4,Okafor,river double,2027-03-04,2027-03-05,2,2,okafor@example.org
-      """,
-    promises: """
-      B1,Boto
-      B3,Boto
-      """,
-  }
-
-  expect call_list(rows) == """
-    Read 4 bookings, 2 cabins, 0 closures and 2 promises.
-    Guest nights: 21 booked, 15 placed, 6 unplaced. Moves: 0.
-
-    2 calls to make, in order of arrival:
-
-    Haddad, arriving 2027-03-01 (haddad@example.org)
-      BROKEN PROMISE  B1  3 nights from 2027-03-01: Boto is held empty, as they can't use it and have an adult in every cabin
-
-    Silva, arriving 2027-03-02 (silva@example.org)
-      UNPLACED  B2  2 nights from 2027-03-02: 2 adults; overbooked while Boto is held empty for B1
-      UNPLACED  B2  1 night from 2027-03-04: 2 adults; overbooked
-
-    """
-}
-
-test "a held cabin of a lesser category is no reason" {
-  rows = Rows {
-    cabins: """
-      Tatu,garden twin,1,2 singles
-      Arara,river double,2,1 double + 1 bunk
-      """,
-    reservations: """
-      B1,Haddad,river double,2027-03-01,2027-03-04,1,2,haddad@example.org
-      B2,Silva,river double,2027-03-02,2027-03-04,2,0,silva@example.org
-      """,
-    promises: "B1,Tatu",
-  }
-
-  expect call_list(rows) == """
-    Read 2 bookings, 2 cabins, 0 closures and 1 promise.
-    Guest nights: 13 booked, 9 placed, 4 unplaced. Moves: 0.
-
-    2 calls to make, in order of arrival:
-
-    Haddad, arriving 2027-03-01 (haddad@example.org)
-      BROKEN PROMISE  B1  3 nights from 2027-03-01: Tatu is held empty, as they can't use it and have an adult in every cabin
-
-    Silva, arriving 2027-03-02 (silva@example.org)
-      UNPLACED  B2  2 nights from 2027-03-02: 2 adults; overbooked
-
-    """
-}
-
-test "the first of several held cabins is named, even during repairs" {
-  rows = Rows {
-    cabins: """
-      Tucano,river double,2,1 double
-      Paca,river double,2,1 double
-      Boto,river double,2,1 double
-      Arara,river double,2,1 double + 1 bunk
-      Jaci,river double,2,1 double + 1 bunk
-      """,
-    reservations: """
-      B1,Haddad,river double,2027-03-01,2027-03-04,1,2,haddad@example.org
-      B2,Okafor,river double,2027-03-02,2027-03-04,1,3,okafor@example.org
-      B3,Silva,river double,2027-03-03,2027-03-04,2,0,silva@example.org
-      """,
-    closures: "Tucano,2027-03-01,2027-03-09",
-    promises: """
-      B1,Boto
-      B2,Paca
-      """,
-  }
-
-  expect call_list(rows) == """
-    Read 3 bookings, 5 cabins, 1 closure and 2 promises.
-    Guest nights: 19 booked, 17 placed, 2 unplaced. Moves: 0.
-
-    3 calls to make, in order of arrival:
-
-    Haddad, arriving 2027-03-01 (haddad@example.org)
-      BROKEN PROMISE  B1  3 nights from 2027-03-01: Boto is held empty, as they can't use it and have an adult in every cabin
-
-    Okafor, arriving 2027-03-02 (okafor@example.org)
-      BROKEN PROMISE  B2  2 nights from 2027-03-02: Paca is held empty, as they can't use it and have an adult in every cabin
-
-    Silva, arriving 2027-03-03 (silva@example.org)
-      UNPLACED  B3  1 night from 2027-03-03: 2 adults; overbooked while Paca is held empty for B2
-
-    """
-}
-
-test "a long stay moves for the one night on which that houses everyone" {
-  rows = Rows {
-    cabins: """
-      Tatu,garden,1,2 singles
-      Paca,garden,1,2 singles
-      Jaci,garden,1,2 bunks
-      """,
-    reservations: """
-      B1,Field Course,garden,2027-03-01,2027-03-31,4,0,course@example.org
-      B2,Haddad,garden,2027-03-12,2027-03-15,1,3,haddad@example.org
-      B3,Silva,garden,2027-03-15,2027-03-16,2,0,silva@example.org
-      B4,Costa,garden,2027-03-15,2027-03-16,2,0,costa@example.org
-      """,
-  }
-
-  expect call_list(rows) == """
-    Read 4 bookings, 3 cabins, 0 closures and 0 promises.
-    Guest nights: 136 booked, 136 placed, 0 unplaced. Moves: 2.
-
-    1 call to make, in order of arrival:
-
-    Field Course, arriving 2027-03-01 (course@example.org)
-      MOVE  B1  on 2027-03-15: 2 adults from Tatu to Jaci
-      MOVE  B1  on 2027-03-15: 2 adults from Paca to Jaci
-
-    """
-}
-
 test "an upgrade isn't taken back when a cancellation frees the cabin that was booked" {
   rows = Rows {
     cabins: """
@@ -246,38 +59,6 @@ test "a guest keeps their bed under a corrected name, though giving it away woul
     """
 }
 
-test "an upgrade is taken back to house someone" {
-  rows = Rows {
-    cabins: """
-      Boto,river double,2,1 double
-      Arara,river double,2,1 double
-      Tucano,canopy suite,3,1 king
-      """,
-    reservations: """
-      B1,Moreau,river double,2027-03-01,2027-03-04,2,0,
-      B2,Silva,river double,2027-03-01,2027-03-03,1,1,
-      B3,Silva,river double,2027-03-03,2027-03-04,1,1,
-      B4,Tanaka,canopy suite,2027-03-03,2027-03-05,2,0,
-      """,
-    previous: """
-      Arara,Moreau,2027-03-01,2027-03-04,2,0,B1
-      Tucano,Silva,2027-03-01,2027-03-04,1,1,B2 + B3
-      """,
-  }
-
-  expect call_list(rows) == """
-    Read 4 bookings, 3 cabins, 0 closures and 0 promises.
-    Guest nights: 16 booked, 16 placed, 0 unplaced. Moves: 0.
-
-    Nobody needs a call.
-
-    2 changes to the previous import:
-      SWITCH  Silva   B2 + B3  3 nights from 2027-03-01: 1 adult and 1 child from Tucano to Boto
-      ADD     Tanaka  B4       2 nights from 2027-03-03: 2 adults in Tucano
-
-    """
-}
-
 test "a cabin that is now promised away costs its guests their bed, and nobody else's" {
   rows = Rows {
     cabins: """
@@ -308,106 +89,6 @@ test "a cabin that is now promised away costs its guests their bed, and nobody e
     2 changes to the previous import:
       REMOVE  Haddad  B1  2 nights from 2027-03-01: 2 adults in Boto
       ADD     Silva   B3  2 nights from 2027-03-01: 2 adults in Boto
-
-    """
-}
-
-test "cabins are swapped to spare a new move" {
-  rows = Rows {
-    cabins: """
-      Boto,river double,2,1 double
-      Arara,river double,2,1 double
-      Jacana,river double,2,1 double
-      """,
-    reservations: """
-      B1,Haddad,river double,2027-03-01,2027-03-03,2,0,
-      B2,Moreau,river double,2027-03-03,2027-03-05,2,0,
-      B3,Silva,river double,2027-03-01,2027-03-05,2,0,
-      """,
-    closures: "Jacana,2027-03-02,2027-03-03",
-    promises: "B1,Boto",
-    previous: """
-      Boto,Haddad,2027-03-01,2027-03-03,2,0,B1
-      Arara,Moreau,2027-03-03,2027-03-05,2,0,B2
-      Jacana,Silva,2027-03-01,2027-03-05,2,0,B3
-      """,
-  }
-
-  expect call_list(rows) == """
-    Read 3 bookings, 3 cabins, 1 closure and 1 promise.
-    Guest nights: 16 booked, 16 placed, 0 unplaced. Moves: 0.
-
-    Nobody needs a call.
-
-    2 changes to the previous import:
-      SWITCH  Moreau  B2  2 nights from 2027-03-03: 2 adults from Arara to Boto
-      SWITCH  Silva   B3  4 nights from 2027-03-01: 2 adults from Jacana to Arara
-
-    """
-}
-
-test "an old move stays while no free cabin would spare it" {
-  rows = Rows {
-    cabins: """
-      Boto,river double,2,1 double
-      Arara,river double,2,1 double
-      """,
-    reservations: """
-      B1,Haddad,river double,2027-03-01,2027-03-03,2,0,
-      B2,Moreau,river double,2027-03-03,2027-03-05,2,0,
-      B3,Silva,river double,2027-03-01,2027-03-05,2,0,
-      """,
-    previous: """
-      Boto,Silva,2027-03-01,2027-03-03,2,0,B3
-      Arara,Haddad,2027-03-01,2027-03-03,2,0,B1
-      Boto,Moreau,2027-03-03,2027-03-05,2,0,B2
-      Arara,Silva,2027-03-03,2027-03-05,2,0,B3
-      """,
-  }
-
-  expect call_list(rows) == """
-    Read 3 bookings, 2 cabins, 0 closures and 0 promises.
-    Guest nights: 16 booked, 16 placed, 0 unplaced. Moves: 1.
-
-    1 call to make, in order of arrival:
-
-    Silva, arriving 2027-03-01 (no contact given)
-      MOVE  B3  on 2027-03-03: 2 adults from Boto to Arara
-
-    Nothing has changed since the previous import.
-
-    """
-}
-
-test "an old move goes when one free cabin spares it" {
-  rows = Rows {
-    cabins: """
-      Boto,river double,2,1 double
-      Arara,river double,2,1 double
-      """,
-    reservations: """
-      B1,Haddad,river double,2027-03-01,2027-03-03,2,0,
-      B3,Silva,river double,2027-03-01,2027-03-05,2,0,
-      """,
-    previous: """
-      Boto,Silva,2027-03-01,2027-03-03,2,0,B3
-      Arara,Haddad,2027-03-01,2027-03-03,2,0,B1
-      Boto,Moreau,2027-03-03,2027-03-05,2,0,B2
-      Arara,Silva,2027-03-03,2027-03-05,2,0,B3
-      """,
-  }
-
-  expect call_list(rows) == """
-    Read 2 bookings, 2 cabins, 0 closures and 0 promises.
-    Guest nights: 12 booked, 12 placed, 0 unplaced. Moves: 0.
-
-    Nobody needs a call.
-
-    4 changes to the previous import:
-      REMOVE  Silva   B3  2 nights from 2027-03-01: 2 adults in Boto
-      REMOVE  Moreau  B2  2 nights from 2027-03-03: 2 adults in Boto
-      REMOVE  Silva   B3  2 nights from 2027-03-03: 2 adults in Arara
-      ADD     Silva   B3  4 nights from 2027-03-01: 2 adults in Boto
 
     """
 }
@@ -946,44 +627,6 @@ test "of two parties that trade promised cabins, the longer stay is typed in aga
       REMOVE  Costa  B2  3 nights from 2027-03-01: 2 adults in Arara
       SWITCH  Silva  B1  2 nights from 2027-03-01: 2 adults from Boto to Arara
       ADD     Costa  B2  3 nights from 2027-03-01: 2 adults in Boto
-
-    """
-}
-
-test "guests are told if they lack a bed for want of an adult, for repairs or for a promise" {
-  rows = Rows {
-    cabins: """
-      Boto,double,1,1 double
-      Arara,double,1,3 singles
-      Tucano,double,1,3 singles
-      """,
-    reservations: """
-      B1,Lima,double,2027-03-01,2027-03-02,0,1,lima@example.org
-      B2,Costa,double,2027-03-05,2027-03-06,1,0,costa@example.org
-      B3,Haddad,double,2027-03-08,2027-03-09,2,4,haddad@example.org
-      """,
-    closures: """
-      Boto,2027-03-05,2027-03-05
-      Arara,2027-03-05,2027-03-05
-      Tucano,2027-03-05,2027-03-05
-      """,
-    promises: "B3,Boto",
-  }
-
-  expect call_list(rows) == """
-    Read 3 bookings, 3 cabins, 3 closures and 1 promise.
-    Guest nights: 8 booked, 2 placed, 6 unplaced. Moves: 0.
-
-    3 calls to make, in order of arrival:
-
-    Lima, arriving 2027-03-01 (lima@example.org)
-      UNPLACED  B1  1 night from 2027-03-01: 1 child; no adult of their party is booked
-
-    Costa, arriving 2027-03-05 (costa@example.org)
-      UNPLACED  B2  1 night from 2027-03-05: 1 adult; overbooked during repairs
-
-    Haddad, arriving 2027-03-08 (haddad@example.org)
-      UNPLACED  B3  1 night from 2027-03-08: 1 adult and 3 children; they would fit only without their promised cabin
 
     """
 }

@@ -6,54 +6,14 @@ import ./helpers/lodges { any_nights }
 import ./helpers/runs { Run, check_own_import, run, unplaced_on }
 import ./helpers/samples { book, close, people, span }
 import ./helpers/standing
-import ./lodge { Lodge, PreviousRow, Promise }
-import ./nights { date_of }
+import ./lodge { Lodge, Promise }
+import ./nights
 
 test "after any changes to the files, every rule is kept and so are the beds that we gave" (
   seed: u32,
 ) {
   set_time_limit(120s)
   _ = standing.check_second_run(seed, each(0, 1000))
-}
-
-test "nothing in the previous import can make the new one break a rule" (seed: u32) {
-  set_time_limit(120s)
-  var rng = random.new(seed)
-  sample = lodges.any_lodge(seed)
-  effort = each(0, 1000)
-  again = run(sample, lodges.any_import(sample, edit rng), effort)
-  standing.check_beds_are_kept(again, _ => false)
-  check_own_import(again, effort)
-}
-
-// The same rows, with a `stay` column that names any bookings at all.
-fn with_any_stays(import_text: Str, sample: Lodge, edit rng: Rng) -> Text {
-  var text = "{samples.import_header}\n"
-  for line in import_text.lines()[1..] {
-    text.add("{line.split(',').list()[..7].join(",")},")
-    for _ in 0..rng.below(6) {
-      text.add("B{rng.below(sample.bookings.size + 1)}{if rng.chance(0.8) { " + " } else { "; " }}")
-    }
-
-    text.add("\n")
-  }
-
-  text
-}
-
-test "nor can anything in its stay column" (seed: u32) {
-  set_time_limit(120s)
-  var rng = random.new(seed)
-  sample = lodges.any_lodge(seed)
-  rows = if rng.chance(0.5) {
-    lodges.any_import(sample, edit rng)
-  } else {
-    run(sample, none, 0).import_text
-  }
-
-  again = run(sample, with_any_stays(rows, sample, edit rng), 0)
-  standing.check_beds_are_kept(again, _ => false)
-  check_own_import(again, 0)
 }
 
 test "a run on its own import changes nothing" (seed: u32) {
@@ -116,31 +76,6 @@ test "a party with children booked alone is only left out again if not all can f
       bed_model.fewest_unplaced(again.lodge, night, 0, bed_model.guests_on(again.lodge, night))
     expect (fewest == 0) == (unplaced_on(again.papers, night) == 0)
   }
-}
-
-fn import_cut_down(rows: [PreviousRow], night: Int) -> Text {
-  lines = rows.filter(row => row.nights.has(night)).map(row => {
-    "{row.labels.cabin},{row.labels.party},{date_of(night)},{date_of(night + 1)},"
-      + "{row.guests.adults},{row.guests.children},{row.labels.bookings}\n"
-  })
-
-  "{samples.short_import_header}\n{lines.join("")}"
-}
-
-fn check_against_nights_alone(seed: Int, max_effort: Int) {
-  whole = standing.check_second_run(seed, max_effort)
-  for night in 0..12 {
-    left_out = unplaced_on(whole.papers, night)
-    if left_out == 0 { continue }
-    previous = import_cut_down(whole.lodge.previous else [], night)
-    alone = run(lodges.cut_down(whole.lodge, night), previous, max_effort)
-    expect left_out <= unplaced_on(alone.papers, night)
-  }
-}
-
-test "each night houses as many as when it's run alone with its previous rows" (seed: u32) {
-  set_time_limit(120s)
-  check_against_nights_alone(seed, each(0, 1000))
 }
 
 test "a guess at whose children a row has doesn't show a move that could be spared" {

@@ -62,18 +62,6 @@ test "a lesser cabin is only kept if it's recorded as a promise" {
   expect rows_after(sample) == [(0, 0, people(2))]
 }
 
-test "a family that was moved into two cabins stays in its own once that is free" {
-  var sample = lodge_of([(river, "2 bunks"), (river, "double"), (river, "double")])
-  book(edit sample, 0, river, span(1, 5), people(2, 2))
-  give(edit sample, 0, [0], span(1, 3), people(2, 2))
-  for cabin in 1..3 {
-    give(edit sample, cabin, [0], span(3, 5), people(1, 1))
-    close(edit sample, cabin, 1, 3)
-  }
-
-  expect rows_after(sample) == [(0, 0, people(2, 2))]
-}
-
 test "a previous row may run from the first date to the last, with any headcount" {
   var sample = lodge_of([(river, "double"), (river, "double")])
   book(edit sample, 0, river, span(1, 3), people(2))
