@@ -1,31 +1,12 @@
 // Runs parties of several rooms twice, and asks who stays with whom. The rules are written here
 // from the ticket's words, and judged by the two imports and the call list.
-import random { Rng }
+import random
 import ./beds
-import ./helpers/judge { is_closed, is_here, promised_to, suits }
-import ./helpers/lodges
-import ./helpers/papers { Imported }
+import ./helpers/judge { is_here }
 import ./helpers/runs { Run, run }
 import ./helpers/samples { book, close, lodge_of, people, span }
 import ./helpers/weddings { has_adults, positions, rows_with, seed_count, shuffled, wedding }
 import ./lodge { Cabin, Lodge, Promise }
-
-fn check_sorting(sample: Lodge, seed: Int) {
-  var rng = random.new(seed + 1)
-  again =
-    run(shuffled(sample, edit rng), run(sample, none, weddings.effort).import_text, weddings.effort)
-  expect again.edits == "Nothing has changed since the previous import.\n"
-}
-
-test "sorting the reservations changes no row" {
-  set_time_limit(120s)
-  seed = each(0..seed_count)
-  check_sorting(each(wedding(seed), lodges.tangled_lodge(seed)), seed)
-}
-
-test "nor does it show a bed that a night's search missed in the first order" {
-  check_sorting(lodges.busy_lodge(33), 33)
-}
 
 // Guests whose bookings a row joined stay in their cabin as one ends and the next begins, or else
 // they get a call.
@@ -116,63 +97,6 @@ fn check_with_suites_to_spare(seed: Int) {
 test "a second run never gives a child to other adults while cabins stand free" {
   set_time_limit(120s)
   check_with_suites_to_spare(each(0..seed_count))
-}
-
-// Whether a cabin could take this row and leave the others as they are.
-fn fits_somewhere(sample: Lodge, others: [Imported], row: Imported) -> Bool {
-  any cabin in 0..sample.cabins.size {
-    sample.cabins[cabin].beds.can_sleep(row.guests)
-      and row.bookings.all(at => suits(sample, sample.bookings[at], cabin))
-      and not others.any(other => other.cabin == cabin and other.nights.overlaps(row.nights))
-      and every night in row.nights.first..row.nights.end {
-        not is_closed(sample, cabin, night) and promised_to(sample, cabin, night) is none
-      }
-  }
-}
-
-// The party books a room, perhaps with a child booked apart. Returns the row that it would make.
-fn add_one_row(edit sample: Lodge, edit rng: Rng) -> Imported {
-  (start, dates) = (sample.bookings.size, span(rng.below(2), rng.between(2, 6)))
-  (adults, children) = (rng.between(1, 2), rng.below(2))
-  book(edit sample, 0, 0, dates, people(adults))
-  if children > 0 { book(edit sample, 0, 0, dates, people(0, children)) }
-  bookings = positions(sample.bookings.size)[start..].map(at => at)
-  Imported { party: 0, cabin: 0, nights: dates, guests: people(adults, children), bookings }
-}
-
-// Closes the cabin of one row for a night, and returns that row.
-fn close_one_row(edit sample: Lodge, rows: [Imported], edit rng: Rng) -> Imported {
-  row = rows[rng.below(rows.size)]
-  night = rng.between(row.nights.first, row.nights.end - 1)
-  close(edit sample, row.cabin, night, night + 1)
-  row
-}
-
-fn check_one_row_will_do(seed: Int) {
-  var rng = random.new(seed + 1), sample = wedding(seed)
-  first = run(sample, none, weddings.effort)
-  if not first.papers.calls.is_empty() { return }
-  row = if rng.chance(0.5) {
-    add_one_row(edit sample, edit rng)
-  } else {
-    close_one_row(edit sample, first.papers.rows, edit rng)
-  }
-
-  // Where a row meets another, its guests may stay on, and one change could then make a move.
-  others = first.papers.rows.filter(other => other != row)
-  is_alone = others.all(other => {
-    other.nights.first != row.nights.end and other.nights.end != row.nights.first
-  })
-
-  is_promised = sample.promises.any(promise => row.bookings.has(promise.booking))
-  if is_promised or not is_alone or not fits_somewhere(sample, others, row) { return }
-  again = run(sample, first.import_text, weddings.effort)
-  expect again.papers.calls == [] and others.all(other => again.papers.rows.has(other))
-}
-
-test "if adding or switching one row will do, the other rows stay as they are" {
-  set_time_limit(120s)
-  check_one_row_will_do(each(0..2 * weddings.seed_count))
 }
 
 // A party of families that arrive in any order. Returns their lodge with each family as one

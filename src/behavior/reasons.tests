@@ -4,7 +4,6 @@ import ../helpers/bed_model
 import ../helpers/cases { Rows, call_list }
 import ../helpers/lodges
 import ../helpers/runs { judged }
-import ../helpers/samples { garden, river }
 import ../lodge { Lodge }
 
 test "guests are told if they lack a bed for want of an adult, for repairs or for a promise" {
