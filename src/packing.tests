@@ -63,7 +63,7 @@ test "the way that is found is a real one, and none leaves out fewer" (seed: u32
   expect Set.of(picks.map(pick => pick.cabin)).size == picks.size
 }
 
-test "it gives no answer if it runs out of steps" {
+test "the packer gives no answer if it runs out of steps" {
   cabins = lodge_of([(river, "double"), (river, "3 singles")]).cabins
   demands = [2, 3].map(adults => Demand { guests: people(adults), promised: [], suitable: [0, 1] })
   expect solve(cabins, [0, 1], demands, Shortfall { unplaced: 1 }) is :better(_)

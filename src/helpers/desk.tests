@@ -1,5 +1,5 @@
 // Plays the staff who work down the printed list of changes. The rules for that list are written
-// here from the tickets' words, as slowly and plainly as can be.
+// here from NOTES.md, as slowly and plainly as can be.
 import ./papers { day_of }
 
 // A row of an import. `stay` is all but its cabin, as the list of changes would give it.

@@ -1,12 +1,151 @@
-// Books children for a party that has rooms already, and compares the second run with trying every
-// plan in which nobody moves. The rules are written here from the ticket's words.
+// Children who were booked alone since the previous import go with their contact (rule 14 of
+// NOTES.md). Small lodges are compared with trying every plan in which nobody moves.
 import random { Rng }
-import ./helpers/judge { suits }
-import ./helpers/lodges { any_nights }
-import ./helpers/papers { Imported }
-import ./helpers/runs { Run, run }
-import ./helpers/samples { book, lodge_of, people, span }
-import ./lodge { Lodge }
+import ../helpers/cases { Rows, ana_and_child, changes_with_no_call, two_triples }
+import ../helpers/judge { suits }
+import ../helpers/lodges { any_nights }
+import ../helpers/papers { Imported }
+import ../helpers/runs { Run, run }
+import ../helpers/samples { book, close, give, lodge_of, people, river, span, suite }
+import ../lodge { Lodge, Promise }
+import ../plan
+import ../planner
+
+test "a child who is booked later joins the booking with the same contact" {
+  rows = Rows {
+    cabins: two_triples,
+    reservations: ana_and_child + "B3,Silva,double,2027-03-01,2027-03-05,2,0,rui@example.org",
+    previous: """
+      Arara,Silva,2027-03-01,2027-03-05,2,0,B3
+      Boto,Silva,2027-03-03,2027-03-05,2,0,B1
+      """,
+  }
+
+  expect changes_with_no_call(rows) == """
+    2 changes to the previous import:
+      REMOVE  Silva  B1       2 nights from 2027-03-03: 2 adults in Boto
+      ADD     Silva  B1 + B2  2 nights from 2027-03-03: 2 adults and 1 child in Boto
+
+    """
+}
+
+// Ana has had Arara since an earlier round. Her child and two friends are booked in this one.
+fn child_and_friends(cabins: Str) -> Rows {
+  Rows {
+    cabins,
+    reservations: """
+      B1,Silva,double,2027-03-01,2027-03-03,2,0,ana@example.org
+      B2,Silva,double,2027-03-01,2027-03-03,0,1,ana@example.org
+      B3,Silva,double,2027-03-01,2027-03-03,2,0,tom@example.org
+      """,
+    previous: "Arara,Silva,2027-03-01,2027-03-03,2,0,B1",
+  }
+}
+
+test "a new child joins their parent, though friends who are just as new have a spare bed" {
+  expect changes_with_no_call(child_and_friends(two_triples)) == """
+    3 changes to the previous import:
+      REMOVE  Silva  B1       2 nights from 2027-03-01: 2 adults in Arara
+      ADD     Silva  B3       2 nights from 2027-03-01: 2 adults in Boto
+      ADD     Silva  B1 + B2  2 nights from 2027-03-01: 2 adults and 1 child in Arara
+
+    """
+}
+
+test "a parent goes to a free cabin that sleeps their new child too" {
+  rows = child_and_friends("Boto,double,1,1 double + 1 child bed\nArara,double,1,1 double")
+  expect changes_with_no_call(rows) == """
+    3 changes to the previous import:
+      REMOVE  Silva  B1       2 nights from 2027-03-01: 2 adults in Arara
+      ADD     Silva  B1 + B2  2 nights from 2027-03-01: 2 adults and 1 child in Boto
+      ADD     Silva  B3       2 nights from 2027-03-01: 2 adults in Arara
+
+    """
+}
+
+// Ana is in C0, and friends of hers are in C1. She now books a child, who is B2.
+fn ana_books_a_child(cabins: [(Size, Text)]) -> Lodge {
+  var sample = lodge_of(cabins)
+  for guests in [people(2), people(2), people(0, 1)] {
+    book(edit sample, 0, river, span(1, 3), guests)
+  }
+
+  for at in 0..2 { give(edit sample, at, [at], span(1, 3), people(2)) }
+  sample.bookings[0].contact = "ana"
+  sample.bookings[2].contact = "Ana"
+  sample
+}
+
+const double: (Size, Text) = (river, "double")
+const triple: (Size, Text) = (river, "double + child bed")
+
+// The bookings in each cabin that's in use.
+fn company_after(sample: Lodge) -> Text {
+  rows = planner.make_plan(sample).placements.sorted_by(row => row.cabin)
+  rows.map(row => "C{row.cabin}: {sample.references(plan.bookings_of(row.parts))}").join(", ")
+}
+
+test "a new child's parent takes a free cabin, or else trades with others of the party" {
+  expect company_after(ana_books_a_child([double, triple, triple])) == "C1: B1, C2: B0 + B2"
+  expect company_after(ana_books_a_child([double, triple])) == "C0: B1, C1: B0 + B2"
+}
+
+test "a child stays with friends who had them, or if their contact is nobody's" {
+  var sample = ana_books_a_child([triple, triple])
+  match each(0..3) {
+    0 => if edit sample.previous is some(previous) {
+      previous[1].bookings.push(2)
+      previous[1].guests = people(2, 1)
+    }
+    1 => {
+      sample = ana_books_a_child([double, triple, triple])
+      sample.bookings[2].contact = "rui"
+    }
+    else => {
+      sample = ana_books_a_child([double, triple, triple])
+      for edit booking in sample.bookings { booking.contact = "" }
+    }
+  }
+
+  expect company_after(sample) == "C0: B0, C1: B1 + B2"
+}
+
+type Obstacle = promise | move | other_party | upgrade
+
+test "a promise, a move, another party's row and an upgrade come before a new child's contact" {
+  var sample = ana_books_a_child([double, triple, triple])
+  sample.promises.push(Promise { booking: 1, cabin: 1 })
+  match each(Obstacle.all) {
+    :promise => sample.promises.push(Promise { booking: 2, cabin: 1 })
+    :move => {
+      sample.bookings[0].nights = span(0, 3)
+      close(edit sample, 2, 0, 1)
+    }
+    :other_party => {
+      book(edit sample, 1, river, span(1, 4), people(2))
+      give(edit sample, 2, [3], span(1, each(3, 4)), people(2))
+    }
+    :upgrade => sample.cabins[2].category = suite
+  }
+
+  expect company_after(sample).starts_with("C0: B0, C1: B1 + B2")
+}
+
+test "another party that is just as new leaves a family the cabin that it needs" {
+  var sample = ana_books_a_child([double, triple, triple])
+  sample.promises.push(Promise { booking: 1, cabin: 1 })
+  book(edit sample, 1, river, span(0, 4), people(2))
+  expect company_after(sample) == "C0: B3, C1: B1, C2: B0 + B2"
+}
+
+test "no upgrade is taken back to pay for one that would put a child with their parent" {
+  var sample =
+    ana_books_a_child([double, triple, (suite, "double"), (suite, "double + child bed"), double])
+  sample.promises.push(Promise { booking: 1, cabin: 1 })
+  book(edit sample, 0, river, span(1, 3), people(2))
+  give(edit sample, 2, [3], span(1, 3), people(2))
+  expect company_after(sample) == "C0: B0, C1: B1 + B2, C2: B3"
+}
 
 const seed_count = 300
 const effort = 3000
