@@ -9,46 +9,20 @@ Each is then run again on its own import, and the year also after each of 20 can
 """
 import collections
 import csv
-import datetime
-import os
 import pathlib
 import random
 import re
 import shutil
 import statistics
-import subprocess
 import time
 
+from helpers import HEADERS, NOTHING_CHANGED, later, nights_of, read_import, run_on
+
 HERE = pathlib.Path(__file__).parent
-HEADERS = {
-    "cabins": "cabin,category,rank,beds",
-    "reservations": "booking,party,category,arrive,depart,adults,children,contact",
-    "closures": "cabin,first_night,last_night",
-    "promises": "booking,cabin",
-}
-MAX_SECONDS = 60
-
-
-def later(date, days):
-    return str(datetime.date.fromisoformat(date) + datetime.timedelta(days))
 
 
 def read(folder):
     return {name: list(csv.reader((HERE / folder / f"{name}.csv").open()))[1:] for name in HEADERS}
-
-
-def run_on(sheets, *options):
-    for name, header in HEADERS.items():
-        with open(f"{name}.csv", "w", newline="") as file:
-            csv.writer(file).writerows([header.split(","), *sheets[name]])
-    run = subprocess.run(
-        [os.environ["PROGRAM"], "--out", "import.csv", *options] + [f"--{name}={name}.csv" for name in HEADERS],
-        capture_output=True,
-        text=True,
-        timeout=MAX_SECONDS,
-    )
-    assert run.returncode in (0, 1), run.stderr
-    return run
 
 
 def plan(sheets):
@@ -78,7 +52,7 @@ def check_nights(sheets):
     unplaced, moves = plan(sheets)
     seconds = time.monotonic() - start
     shutil.copy("import.csv", "first.csv")
-    assert run_on(sheets, "--previous=first.csv").stdout.endswith("Nothing has changed since the previous import.\n")
+    assert run_on(sheets, previous="first.csv").stdout.endswith(NOTHING_CHANGED)
     assert pathlib.Path("import.csv").read_bytes() == pathlib.Path("first.csv").read_bytes()
 
     for night, count in unplaced.items():
@@ -89,11 +63,10 @@ def check_nights(sheets):
 
 def beds_in(name):
     beds = collections.Counter()
-    for _, party, arrive, depart, adults, children, _, _ in list(csv.reader(open(name, newline="")))[1:]:
-        while arrive < depart:
-            beds[party, arrive, "adults"] += int(adults)
-            beds[party, arrive, "children"] += int(children)
-            arrive = later(arrive, 1)
+    for row in read_import(name):
+        for night in nights_of(row):
+            for age in ["adults", "children"]:
+                beds[row["party"], night, age] += int(row[age])
     return beds
 
 
@@ -103,7 +76,7 @@ def check_cancellations(sheets, first_seconds):
     for booking, party, *_ in random.Random(1).sample(sheets["reservations"], 20):
         rest = {name: [row for row in sheets[name] if row[0] != booking] for name in ["reservations", "promises"]}
         start = time.monotonic()
-        run = run_on(sheets | rest, "--previous=first.csv")
+        run = run_on(sheets | rest, previous="first.csv")
         seconds.append(time.monotonic() - start)
         assert {loser for loser, _, _ in given - beds_in("import.csv")} <= {party}, booking
         changed.append(len(set(re.findall(r"^  (?:REMOVE|SWITCH|ADD) +(.+?)  ", run.stdout, re.MULTILINE))))

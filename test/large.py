@@ -6,12 +6,10 @@ with no moves. The import is checked here a night at a time. Then every booking 
 the cabin that it was made in, which changes nearly every row, and the list of changes is worked down.
 """
 import collections
-import csv
-import datetime
-import os
 import random
 import re
-import subprocess
+
+from helpers import NOTHING_CHANGED, date, day_of, nights_of, read_import, run_on
 
 Kind = collections.namedtuple("Kind", "category rank beds adult_places places")
 KINDS = [
@@ -21,22 +19,6 @@ KINDS = [
     Kind("river", 2, "double + single", 3, 3),
     Kind("suite", 3, "king + bunk", 4, 4),
 ]
-START = datetime.date(2027, 1, 1)
-
-
-def date(day):
-    return START + datetime.timedelta(day)
-
-
-def day_of(text):
-    return (datetime.date.fromisoformat(text) - START).days
-
-
-def write(name, header, rows):
-    with open(f"{name}.csv", "w", newline="") as file:
-        csv.writer(file).writerows([header.split(","), *rows])
-    return [f"--{name}", f"{name}.csv"]
-
 
 rng = random.Random(1)
 cabins = {f"C{number}": KINDS[number % len(KINDS)] for number in range(100)}
@@ -61,52 +43,42 @@ for cabin, kind in cabins.items():
             promises[name] = cabin
 rng.shuffle(reservations)
 
-run = subprocess.run(
-    [os.environ["PROGRAM"], "--out", "import.csv"]
-    + write("cabins", "cabin,category,rank,beds", [[name, *kind[:3]] for name, kind in cabins.items()])
-    + write("reservations", "booking,party,category,arrive,depart,adults,children,contact", reservations)
-    + write("closures", "cabin,first_night,last_night", closures)
-    + write("promises", "booking,cabin", promises.items()),
-    capture_output=True,
-    text=True,
-)
+sheets = {
+    "cabins": [[name, *kind[:3]] for name, kind in cabins.items()],
+    "reservations": reservations,
+    "closures": closures,
+    "promises": promises.items(),
+}
+run = run_on(sheets, timeout=None)
 assert run.returncode == 0 and "Nobody needs a call." in run.stdout, run.stdout[:2000] + run.stderr
 
 taken, placed = set(closed), collections.defaultdict(lambda: [0, 0])
 kept = set()
-with open("import.csv", newline="") as file:
-    for row in csv.DictReader(file):
-        cabin, party = row["cabin"], row["party"]
-        adults, children = int(row["adults"]), int(row["children"])
-        assert 1 <= adults <= cabins[cabin].adult_places, row
-        assert adults + children <= cabins[cabin].places, row
-        for night in range(day_of(row["arrive"]), day_of(row["depart"])):
-            assert (cabin, night) not in taken, row
-            taken.add((cabin, night))
-            placed[party, night][0] += adults
-            placed[party, night][1] += children
-            if promises.get(party) == cabin:
-                kept.add((party, night))
+for row in read_import("import.csv"):
+    cabin, party = row["cabin"], row["party"]
+    adults, children = int(row["adults"]), int(row["children"])
+    assert 1 <= adults <= cabins[cabin].adult_places, row
+    assert adults + children <= cabins[cabin].places, row
+    for night in nights_of(row):
+        assert (cabin, night) not in taken, row
+        taken.add((cabin, night))
+        placed[party, night][0] += adults
+        placed[party, night][1] += children
+        if promises.get(party) == cabin:
+            kept.add((party, night))
 
 assert placed == booked
 assert kept == {(party, night) for party, night in booked if party in promises}
 
-options = run.args[3:] + ["--previous", "import.csv", "--out", "again.csv"]
-again = subprocess.run([os.environ["PROGRAM"], *options], capture_output=True, text=True)
-assert again.stdout.endswith("Nothing has changed since the previous import.\n"), again.stderr
+again = run_on(sheets, "again.csv", previous="import.csv", timeout=None)
+assert again.stdout.endswith(NOTHING_CHANGED), again.stderr
 
 
 def guests_by_night(name):
-    with open(name, newline="") as file:
-        return {
-            (row["cabin"], night): row["bookings"]
-            for row in csv.DictReader(file)
-            for night in range(day_of(row["arrive"]), day_of(row["depart"]))
-        }
+    return {(row["cabin"], night): row["bookings"] for row in read_import(name) for night in nights_of(row)}
 
 
-write("promises", "booking,cabin", made_in.items())
-dealt = subprocess.run([os.environ["PROGRAM"], *options], capture_output=True, text=True)
+dealt = run_on(sheets | {"promises": made_in.items()}, "again.csv", previous="import.csv", timeout=None)
 assert dealt.returncode == 0, dealt.stderr
 system, counts = guests_by_night("import.csv"), collections.Counter()
 for line in dealt.stdout.split("changes to the previous import:\n")[1].splitlines():

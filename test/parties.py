@@ -6,30 +6,13 @@ search to refit. The import and the call list have to add up to what was booked 
 no cabin may stand free while two adults who could use it are left out.
 """
 import collections
-import csv
-import datetime
-import os
 import random
 import re
-import subprocess
+
+from helpers import NOTHING_CHANGED, date, day_of, read_import, run_on
 
 # Each category's name, beds, places for adults and places in all. The rank is its position.
 KINDS = [("garden", "double + child bed", 2, 3), ("river", "double", 2, 2), ("suite", "2 bunks", 4, 4)]
-START = datetime.date(2027, 1, 1)
-
-
-def date(day):
-    return START + datetime.timedelta(day)
-
-
-def day_of(text):
-    return (datetime.date.fromisoformat(text) - START).days
-
-
-def write(name, header, rows):
-    with open(f"{name}.csv", "w", newline="") as file:
-        csv.writer(file).writerows([header.split(","), *rows])
-    return [f"--{name}", f"{name}.csv"]
 
 
 def count(book, party, first, end, adults, children):
@@ -64,21 +47,15 @@ for rank in [*ranks.values(), 0, 1]:  # Two more cabins are sold than the lodge 
         reserve(party, rank, first, end, adults, children)
 
 cabins = [[name, KINDS[rank][0], rank, KINDS[rank][1]] for name, rank in ranks.items()]
-run = subprocess.run(
-    [os.environ["PROGRAM"], "--out", "import.csv"]
-    + write("cabins", "cabin,category,rank,beds", cabins)
-    + write("reservations", "booking,party,category,arrive,depart,adults,children,contact", reservations),
-    capture_output=True,
-    text=True,
-)
+sheets = {"cabins": cabins, "reservations": reservations}
+run = run_on(sheets, timeout=None)
 assert run.returncode == 1, run.stderr
 
 found, taken = collections.Counter(), set()
-with open("import.csv", newline="") as file:
-    for row in csv.DictReader(file):
-        first, end = day_of(row["arrive"]), day_of(row["depart"])
-        count(found, row["party"], first, end, int(row["adults"]), int(row["children"]))
-        taken.update((row["cabin"], night) for night in range(first, end))
+for row in read_import("import.csv"):
+    first, end = day_of(row["arrive"]), day_of(row["depart"])
+    count(found, row["party"], first, end, int(row["adults"]), int(row["children"]))
+    taken.update((row["cabin"], night) for night in range(first, end))
 
 refusals = 0
 for line in run.stdout.splitlines():
@@ -98,6 +75,5 @@ for line in run.stdout.splitlines():
 assert refusals > 0, "the lodge is meant to be overbooked"
 assert +found == +booked
 
-options = run.args[3:] + ["--previous", "import.csv", "--out", "again.csv"]
-again = subprocess.run([os.environ["PROGRAM"], *options], capture_output=True, text=True)
-assert again.stdout.endswith("Nothing has changed since the previous import.\n"), again.stderr
+again = run_on(sheets, "again.csv", previous="import.csv", timeout=None)
+assert again.stdout.endswith(NOTHING_CHANGED), again.stderr

@@ -4,10 +4,9 @@
 Whatever its size, and however it was booked, each has to take seconds, and house as many as the
 lodge could.
 """
-import csv
-import os
 import random
-import subprocess
+
+from helpers import NOTHING_CHANGED, run_on
 
 # Each kind of cabin's category, rank and beds, and how many it sleeps.
 KINDS = [
@@ -17,13 +16,6 @@ KINDS = [
     ("river", 2, "double + single", 3),
     ("suite", 3, "king + bunk", 4),
 ]
-MAX_SECONDS = 60
-
-
-def write(name, header, rows):
-    with open(f"{name}.csv", "w", newline="") as file:
-        csv.writer(file).writerows([header.split(","), *rows])
-    return [f"--{name}", f"{name}.csv"]
 
 
 def check_trip(cabin_count, teachers, pupils):
@@ -34,14 +26,8 @@ def check_trip(cabin_count, teachers, pupils):
         [f"B{number}", "School", "garden", "2027-03-01", "2027-03-06", *guests, ""]
         for number, guests in enumerate(booked)
     ]
-    run = subprocess.run(
-        [os.environ["PROGRAM"], "--out", "import.csv"]
-        + write("cabins", "cabin,category,rank,beds", [[f"C{at}", *kind[:3]] for at, kind in enumerate(kinds)])
-        + write("reservations", "booking,party,category,arrive,depart,adults,children,contact", reservations),
-        capture_output=True,
-        text=True,
-        timeout=MAX_SECONDS,
-    )
+    sheets = {"cabins": [[f"C{at}", *kind[:3]] for at, kind in enumerate(kinds)], "reservations": reservations}
+    run = run_on(sheets)
 
     # Each teacher takes one of the largest cabins, unless one has to stay with pupils left over.
     places = sorted((kind[3] for kind in kinds), reverse=True)[: sum(teachers)]
@@ -50,9 +36,8 @@ def check_trip(cabin_count, teachers, pupils):
     assert run.returncode == (0 if housed == everyone else 1), run.stderr
     assert f" booked, {5 * housed:,} placed" in run.stdout, (housed, run.stdout[:200])
 
-    options = run.args[3:] + ["--previous", "import.csv", "--out", "again.csv"]
-    again = subprocess.run([os.environ["PROGRAM"], *options], capture_output=True, text=True, timeout=MAX_SECONDS)
-    assert again.stdout == run.stdout + "\nNothing has changed since the previous import.\n", again.stderr
+    again = run_on(sheets, "again.csv", previous="import.csv")
+    assert again.stdout == run.stdout + "\n" + NOTHING_CHANGED, again.stderr
 
 
 def split(total, count):

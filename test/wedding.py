@@ -4,31 +4,15 @@
 It is too large for the search to refit whole. Each child has to be with their own family, and a
 second run has to change no more than the one row that something has happened to.
 """
-import csv
-import os
 import random
 import re
-import subprocess
 
-MAX_SECONDS = 60
-HEADERS = {
-    "cabins": "cabin,category,rank,beds",
-    "reservations": "booking,party,category,arrive,depart,adults,children,contact",
-    "closures": "cabin,first_night,last_night",
-}
+from helpers import read_import, run_on
 
 
-def run_on(sheets, *options):
-    """Returns the first word of each change."""
-    for name, header in HEADERS.items():
-        with open(f"{name}.csv", "w", newline="") as file:
-            csv.writer(file).writerows([header.split(","), *sheets[name]])
-    run = subprocess.run(
-        [os.environ["PROGRAM"], *options] + [f"--{name}={name}.csv" for name in HEADERS],
-        capture_output=True,
-        text=True,
-        timeout=MAX_SECONDS,
-    )
+def changes_on(sheets):
+    """Runs again on first.csv, which has to need no call. Returns the first word of each change."""
+    run = run_on(sheets, "again.csv", previous="first.csv")
     assert run.returncode == 0, run.stdout + run.stderr
     return re.findall(r"^  (REMOVE|SWITCH|ADD) ", run.stdout, re.MULTILINE)
 
@@ -41,8 +25,7 @@ def family(number, children):
 
 def rows_of_families(name):
     """Reads an import, each of whose rows has to be one family's."""
-    with open(name, newline="") as file:
-        rows = list(csv.DictReader(file))
+    rows = read_import(name)
     for row in rows:
         assert len({booking[1:] for booking in row["bookings"].split(" + ")}) == 1, row
     return rows
@@ -54,18 +37,18 @@ rng.shuffle(reservations)
 cabins = [[f"C{at}", "river", 1, "double" if at < 30 else "double + child bed"] for at in range(84)]
 sheets = {"cabins": cabins, "reservations": reservations, "closures": []}
 
-run_on(sheets, "--out=first.csv")
+first = run_on(sheets, "first.csv")
+assert first.returncode == 0, first.stdout
 rows = rows_of_families("first.csv")
 assert len(rows) == 80, len(rows)
 
-again = ["--previous=first.csv", "--out=again.csv"]
-assert run_on(sheets | {"reservations": sorted(reservations)}, *again) == []
+assert changes_on(sheets | {"reservations": sorted(reservations)}) == []
 spare = cabins + [["Spare", "river", 1, "double + child bed"]]
 for children in [0, 1]:
-    changes = run_on(sheets | {"cabins": spare, "reservations": reservations + family(80, children)}, *again)
+    changes = changes_on(sheets | {"cabins": spare, "reservations": reservations + family(80, children)})
     assert changes == ["ADD"], changes
 for row in rng.sample(rows, 4):
-    changes = run_on(sheets | {"cabins": spare, "closures": [[row["cabin"], "2027-03-04", "2027-03-04"]]}, *again)
+    changes = changes_on(sheets | {"cabins": spare, "closures": [[row["cabin"], "2027-03-04", "2027-03-04"]]})
     assert changes == ["SWITCH"], (row, changes)
 
 # Five couples in doubles book a child, as friends book a room. The cabins that would sleep a family
@@ -78,5 +61,5 @@ children = [
 in_use = [cabin for cabin in cabins if any(row["cabin"] == cabin[0] for row in rows)]
 for beds, count, most_changes in [("double + child bed", 6, 11), ("double", 1, 16)]:
     free = [[f"Spare{at}", "river", 1, beds] for at in range(count)]
-    changes = run_on(sheets | {"cabins": in_use + free, "reservations": reservations + children + family(80, 0)}, *again)
+    changes = changes_on(sheets | {"cabins": in_use + free, "reservations": reservations + children + family(80, 0)})
     assert len(rows_of_families("again.csv")) == 81 and len(changes) <= most_changes, changes
