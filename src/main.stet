@@ -2,11 +2,12 @@
 import cli
 import io
 import system
+import ./csv_table { BadSheets, Sheet }
 import ./import_file
 import ./lodge { Lodge }
 import ./planner
 import ./report
-import ./sheets { BadSheets, Sheet, Sheets }
+import ./sheets { Sheets }
 
 // Puts reservations that were sold by category into named cabins.
 data Options {

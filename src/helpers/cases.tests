@@ -1,8 +1,9 @@
 // Runs a case that is written out as the files' rows, as far as the whole call list.
+import ../csv_table { Sheet }
 import ../import_file
 import ../planner
 import ../report
-import ../sheets { Sheet, Sheets }
+import ../sheets { Sheets }
 import ./samples
 
 // Each file, without its header.

@@ -1,10 +1,11 @@
 // Runs a lodge, and has the judge and the desk check what comes out.
 import ../beds { Guests }
+import ../csv_table { Sheet }
 import ../import_file
 import ../lodge { Lodge }
 import ../planner
 import ../report
-import ../sheets { Sheet }
+import ../sheets
 import ./desk
 import ./judge
 import ./papers { Papers }

@@ -1,11 +1,12 @@
 // Short ways to write a lodge in a test. Days are small numbers.
 import random { Rng }
 import ../beds { Guests }
+import ../csv_table { Sheet }
 import ../lodge { Booking, Cabin, Category, Closure, Lodge, PreviousRow }
 import ../nights { Nights, date_of }
 import ../owing { Owed }
 import ../plan { Part, Placement }
-import ../sheets { Sheet, Sheets }
+import ../sheets { Sheets }
 import ../stays { Group }
 
 // The categories. Garden is the lowest, river and lake are equals, and suite is the highest.
