@@ -1,11 +1,12 @@
 // Loads a lodge from its files, and says what is wrong with any row that makes no sense.
 import csv
 import time { Date }
-import unicode
 import ./beds { Guests }
 import ./csv_table { BadRow, Sheet, Table }
 import ./lodge { Booking, Cabin, Category, Closure, Labels, Lodge, PreviousRow, Promise }
+import ./names { Names }
 import ./nights { Nights }
+import ./references { CellReader }
 
 pub data Sheets {
   cabins: Sheet,
@@ -50,38 +51,12 @@ data ImportRow {
 
 ImportRow is csv.Csv
 
-// The positions of the names that have been read, by `unicode.name_key`.
-type Names { kind: Text, positions: Map<Text, Size> = Map() }
-
-fn Names.find(self, name: Str) -> Size? { try @positions.get(unicode.name_key(name)) }
-
-fn Names.known(self, name: Str) -> Size {
-  @find(name) else fail BadRow { message: "there is no {@kind} \"{name}\"" }
-}
-
-fn Names.key_of(self, name: Str) -> Text {
-  key = unicode.name_key(name)
-  if key.is_empty() { fail BadRow { message: "the {@kind} is blank" } }
-  key
-}
-
-fn Names.add(edit self, name: Str) -> Size {
-  key = @key_of(name)
-  if @positions.has(key) {
-    fail BadRow { message: "{@kind} \"{name}\" is listed twice" }
-  }
-
-  position = @positions.size
-  @positions[key] = position
-  position
-}
-
 type Loader {
   lodge: Lodge = Lodge {},
-  categories: Names = Names { kind: "category" },
-  cabins: Names = Names { kind: "cabin" },
-  parties: Names = Names { kind: "party" },
-  bookings: Names = Names { kind: "booking" },
+  categories: Names = Names("category"),
+  cabins: Names = Names("cabin"),
+  parties: Names = Names("party"),
+  bookings: Names = Names("booking"),
 }
 
 // Stops at the first sheet with a bad row, since later ones may refer to that row.
@@ -137,8 +112,7 @@ fn Loader.category_for(edit self, row: CabinRow) -> Size {
 
 fn Loader.add_booking(edit self, row: ReservationRow) {
   category = @categories.known(row.category)
-  nights = Nights.between(row.arrive, row.depart)
-    else fail BadRow { message: "depart must be after arrive" }
+  nights = nights_between(row.arrive, row.depart)
   guests = Guests { adults: row.adults, children: row.children }
   if guests.total() == 0 { fail BadRow { message: "the booking has no guests" } }
   party = @party_for(row.party)
@@ -172,14 +146,10 @@ fn Loader.add_promise(edit self, row: PromiseRow) {
 }
 
 fn Loader.add_previous(edit self, sheet: Sheet) {
+  cells = CellReader(@bookings, @lodge.bookings)
   var rows = List<PreviousRow>(), taken = Map<Text, List<Nights>>(), stay_cells = Set<Text>()
-  most_marks = @lodge.bookings
-      .map(booking => booking.reference.bytes.count(byte => stay_marks.has(byte)))
-      .max()
-    else 0
   import_table(sheet).each_row<ImportRow>(row => {
-    dates = Nights.between(row.arrive, row.depart)
-      else fail BadRow { message: "depart must be after arrive" }
+    dates = nights_between(row.arrive, row.depart)
     edit earlier = taken.get_or_insert(@cabins.key_of(row.cabin), [])
     if earlier.first_where(other => other.overlaps(dates)) is some(other) {
       night = nights.date_of(max(other.first, dates.first))
@@ -192,39 +162,18 @@ fn Loader.add_previous(edit self, sheet: Sheet) {
       party: @parties.find(row.party),
       nights: dates,
       guests: Guests { adults: row.adults, children: row.children },
-      bookings: @lists_in(row.bookings, "+", most_marks)[0],
+      bookings: cells.bookings_in(row.bookings),
       labels: Labels { cabin: row.cabin, party: row.party, bookings: row.bookings },
     })
 
     stay_cells.add(row.stay)
   })
 
-  stays = Set.of(stay_cells.keys().flat_map(cell => @lists_in(cell, stay_marks, most_marks)))
+  stays = Set.of(stay_cells.keys().flat_map(cell => cells.strands_in(cell)))
   @lodge.previous = rows
   @lodge.previous_stays = stays.keys().filter(bookings => bookings.size > 1)
 }
 
-const stay_marks = ascii_set("+;")
-
-// Reads a cell such as "B2 + B3", or if semicolons are among the `marks`, "B2 + B3; B4 + B5". A
-// reference may have marks of its own, so the longest is taken.
-fn Loader.lists_in(self, cell: Str, marks: AsciiSet, most_marks: Size) -> List<List<Size>> {
-  ends =
-    List.filled_by(cell.size + 1, at => at).filter(at => at == cell.size or marks.has(cell[at]))
-  var lists: List<List<Size>> = [[]]
-  var start = 0, next = 0
-  while next < ends.size {
-    longest = ends[next..].first_items(most_marks + 1)
-      .find_last_where(end => @bookings.find(cell[start..end]) is not none)
-    next += longest else 0
-    if @bookings.find(cell[start..ends[next]]) is some(booking) {
-      lists[lists.size - 1].push_unique(booking)
-    }
-
-    if cell.get(ends[next]) == ';' { lists.push([]) }
-    start = ends[next] + 1
-    next += 1
-  }
-
-  lists
+fn nights_between(arrive: Date, depart: Date) -> Nights {
+  Nights.between(arrive, depart) else fail BadRow { message: "depart must be after arrive" }
 }
