@@ -10,7 +10,7 @@ data Stint { row: Size, cabin: Size?, nights: Nights, guests: Guests }
 pub type Clues {
   contacts: List<Size?>,      // by booking, a number for each different one that isn't blank
   stints: List<List<Stint>>,  // by booking, the rows that name it
-  stays: List<List<Size>>,    // by booking, the previous stays that name it
+  strands: List<List<Size>>,  // by booking, the previous strands that have it
   taken: List<List<Nights>>,  // by cabin, its closures, promises and previous rows
 }
 
@@ -36,12 +36,12 @@ pub fn Clues.new(lodge: Lodge) -> Clues {
     }
   }
 
-  var stays = List.filled(lodge.bookings.size, List<Size>())
-  for at, stay in lodge.previous_stays {
-    for booking in stay { stays[booking].push(at) }
+  var strands = List.filled(lodge.bookings.size, List<Size>())
+  for at, strand in lodge.previous_strands {
+    for booking in strand { strands[booking].push(at) }
   }
 
-  Clues { contacts, stints, stays, taken }
+  Clues { contacts, stints, strands, taken }
 }
 
 pub fn Clues.contact_of(self, booking: Size) -> Size? { @contacts[booking] }
@@ -57,13 +57,13 @@ pub fn Clues.share_row(self, one: Size, other: Size) -> Bool {
   @stints[one].any(ours => @stints[other].any(theirs => ours.row == theirs.row))
 }
 
-// Whether the previous import says that these were taken for one stay.
-pub fn Clues.share_stay(self, one: Size, other: Size) -> Bool {
-  @stays[one].any(stay => @stays[other].has(stay))
+// Whether the previous import's `stay` column has these in one strand.
+pub fn Clues.share_strand(self, one: Size, other: Size) -> Bool {
+  @strands[one].any(strand => @strands[other].has(strand))
 }
 
-// Whether one's rows end on this day, and the other's begin in just the same cabins, as a stay's do
-// when its headcount changes.
+// Whether one's rows end on this day, and the other's begin in just the same cabins, as a strand's
+// do when its headcount changes.
 pub fn Clues.share_cabins(self, ending: Size, starting: Size, day: Day) -> Bool {
   before = @stints[ending].filter(stint => stint.nights.has(day - 1))
   after = @stints[starting].filter(stint => stint.nights.has(day))
@@ -72,9 +72,9 @@ pub fn Clues.share_cabins(self, ending: Size, starting: Size, day: Day) -> Bool 
   }))
 }
 
-// Whether the previous import shows that these two weren't taken for one stay. If they had been, it
+// Whether the previous import shows that these two weren't joined. If they had been, it
 // would have made them one row, or spared them their move. In an import with no `stay` column, this
-// is all that keeps another booking from taking the place of a stay that had to move.
+// is all that keeps another booking from taking the place of a strand that had to move.
 pub fn Clues.rules_out(self, lodge: Lodge, ending: Size, starting: Size) -> Bool {
   ([before], [after]) = (@stints[ending][..], @stints[starting][..]) else return false
   sides = [(before, ending), (after, starting)]

@@ -32,11 +32,11 @@ fn add_children(edit hosts: List<Strand>, lodge: Lodge, children: Strand) {
     edit host = hosts.max_by(strand => hosting(lodge, strand, children, period)) else return
     (count, _, _) = hosting(lodge, host, children, period)
     for hosted in period..period + count {
-      added = children.groups[hosted - children.start]
-      edit group = host.groups[hosted - host.start]
-      group.guests.children += added.guests.children
-      if lodge.categories[added.category].rank > lodge.categories[group.category].rank {
-        group.category = added.category
+      added = children.booked[hosted - children.start]
+      edit family = host.booked[hosted - host.start]
+      family.guests.children += added.guests.children
+      if lodge.categories[added.category].rank > lodge.categories[family.category].rank {
+        family.category = added.category
       }
     }
 
@@ -47,15 +47,15 @@ fn add_children(edit hosts: List<Strand>, lodge: Lodge, children: Strand) {
 // How well a strand suits the children from this period on: for how many periods it is with them,
 // whether it has the same booked dates and category, and how far its adults outnumber its children.
 fn hosting(lodge: Lodge, strand: Strand, children: Strand, period: Size) -> (Int, Bool, Int) {
-  group = strand.groups.get(period - strand.start) else return (0, false, 0)
+  adults = strand.booked.get(period - strand.start) else return (0, false, 0)
   (ours, theirs) = (
-    lodge.bookings[group.booking],
-    lodge.bookings[children.groups[period - children.start].booking],
+    lodge.bookings[adults.booking],
+    lodge.bookings[children.booked[period - children.start].booking],
   )
   (
     min(children.periods().end, strand.periods().end) - period,
     ours.nights == theirs.nights and ours.category == theirs.category,
-    group.guests.adults - group.guests.children,
+    adults.guests.adults - adults.guests.children,
   )
 }
 

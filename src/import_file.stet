@@ -46,25 +46,25 @@ fn in_usual_order(row: Placement, had: Map<(Nights, List<Size>), List<PreviousRo
   alike.max_by(other => other.cabin == row.cabin)?.bookings else bookings
 }
 
-// Each row's `stay` cell, which tells the next run who stays on. It has the joined stays of the
-// row's guests. One that has no row of its own goes in its party's first, or else the next run
+// Each row's `stay` cell, which tells the next run who stays on. It has the bookings of its guests'
+// strands. A strand that has no row of its own goes in its party's first, or else the next run
 // might join some of it to another room.
 fn stay_cells(lodge: Lodge, plan: Plan) -> List<Text> {
-  var stay_of = Map<Size, Size>()
-  for at, stay in plan.joined {
-    for booking in stay { stay_of[booking] = at }
+  var strand_of = Map<Size, Size>()
+  for at, strand in plan.joined {
+    for booking in strand { strand_of[booking] = at }
   }
 
   rows = in_file_order(plan)
-  var cells = rows.map(row => Set.of(row.parts.filter_map(part => stay_of.get(part.booking))))
-  housed = Set.of(cells.flat_map(stays => stays.keys()))
-  for at, stay in plan.joined {
+  var cells = rows.map(row => Set.of(row.parts.filter_map(part => strand_of.get(part.booking))))
+  housed = Set.of(cells.flat_map(strands => strands.keys()))
+  for at, strand in plan.joined {
     if housed.has(at) { continue }
-    first = rows.find_where(row => row.party == lodge.bookings[stay[0]].party) else continue
+    first = rows.find_where(row => row.party == lodge.bookings[strand[0]].party) else continue
     cells[first].add(at)
   }
 
-  cells.map(stays => stays.keys().map(at => lodge.references(plan.joined[at])).join("; "))
+  cells.map(strands => strands.keys().map(at => lodge.references(plan.joined[at])).join("; "))
 }
 
 pub fn render(lodge: Lodge, plan: Plan) -> Text {
@@ -72,7 +72,7 @@ pub fn render(lodge: Lodge, plan: Plan) -> Text {
 
   var writer = csv.Writer.for_programs(',')
   writer.write_row(["cabin", "party", "arrive", "depart", "adults", "children", "bookings", "stay"])
-  stays = stay_cells(lodge, plan)
+  cells = stay_cells(lodge, plan)
   for at, row in rows_of(lodge, plan) {
     writer.write_row([
       row.labels.cabin,
@@ -82,7 +82,7 @@ pub fn render(lodge: Lodge, plan: Plan) -> Text {
       "{row.guests.adults}",
       "{row.guests.children}",
       row.labels.bookings,
-      stays[at],
+      cells[at],
     ])
   }
 

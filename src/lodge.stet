@@ -47,7 +47,7 @@ pub data Lodge {
   closures: List<Closure> = [],
   promises: List<Promise> = [],  // Where two clash, the earlier in this list stands.
   previous: List<PreviousRow>? = none,
-  previous_stays: List<List<Size>> = [],  // the bookings that its `stay` column takes for one stay
+  previous_strands: List<List<Size>> = [],  // each list of bookings in its `stay` column
 }
 
 pub fn Lodge.references(self, bookings: [Size]) -> Text {

@@ -54,5 +54,5 @@ pub data Plan {
   changes: List<CabinChange> = [],
   unplaced: List<Unplaced> = [],
   broken_promises: List<BrokenPromise> = [],
-  joined: List<List<Size>> = [],  // the bookings of each stay that has several, in order
+  joined: List<List<Size>> = [],  // the bookings of each strand that has several, in order
 }

@@ -169,9 +169,9 @@ fn Loader.add_previous(edit self, sheet: Sheet) {
     stay_cells.add(row.stay)
   })
 
-  stays = Set.of(stay_cells.keys().flat_map(cell => cells.strands_in(cell)))
+  strands = Set.of(stay_cells.keys().flat_map(cell => cells.strands_in(cell)))
   @lodge.previous = rows
-  @lodge.previous_stays = stays.keys().filter(bookings => bookings.size > 1)
+  @lodge.previous_strands = strands.keys().filter(bookings => bookings.size > 1)
 }
 
 fn nights_between(arrive: Date, depart: Date) -> Nights {

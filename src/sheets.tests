@@ -251,11 +251,11 @@ test bookings_named {
 
 const stay_header = "{samples.import_header}\r\n"
 
-fn stays_named(cell: Str) -> List<List<Size>> {
-  load_with_previous("{stay_header}Boto,Silva,2027-03-01,2027-03-04,2,0,B1,{cell}").previous_stays
+fn strands_named(cell: Str) -> List<List<Size>> {
+  load_with_previous("{stay_header}Boto,Silva,2027-03-01,2027-03-04,2,0,B1,{cell}").previous_strands
 }
 
-test stays_named {
+test strands_named {
   "B1 + B2"                => [[0, 1]]
   "b1+b2;B1+1 + B2;1"      => [[0, 1], [2, 3]]
   "B2;1 + B1; B2 + B9; B1" => [[3, 0]]

@@ -137,14 +137,14 @@ pub fn stay_of(party: Size, members: [Strand]) -> Stay {
   var legs = List<Leg>()
   for at, strand in members {
     legs.grow_to(max(legs.size, strand.periods().end - start), Leg {})
-    for index, group in strand.groups {
+    for index, booked in strand.booked {
       legs[strand.start + index - start].groups.push(Group {
         strand: at,
-        booking: group.booking,
-        guests: group.guests,
-        category: group.category,
+        booking: booked.booking,
+        guests: booked.guests,
+        category: booked.category,
         end: strand.periods().end,
-        contact: group.contact,
+        contact: booked.contact,
       })
     }
   }

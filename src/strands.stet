@@ -1,5 +1,6 @@
 // Joins a party's back-to-back bookings into strands, so that its guests can keep their cabins.
-// Bookings that run side by side were sold as separate rooms, and remain separate strands.
+// Bookings that run side by side were sold as separate rooms, and remain separate strands. A
+// strand is what README.md and the import's `stay` column call a stay.
 import unicode
 import ./beds { Guests }
 import ./calendar { Calendar, Periods }
@@ -8,17 +9,17 @@ import ./lodge { Booking, Lodge }
 import ./nights { Day }
 
 // A strand's guests in one period.
-pub data Group { booking: Size, guests: Guests, category: Size, contact: Size? }
+pub data Booked { booking: Size, guests: Guests, category: Size, contact: Size? }
 
-// There is a group for each period from `start` on. Either all of them have adults, or none has.
-pub data Strand { start: Size, groups: List<Group> }
+// `booked` has an item for each period from `start` on. Either all have adults, or none has.
+pub data Strand { start: Size, booked: List<Booked> }
 
-pub fn Strand.periods(self) -> Periods { Periods { first: @start, end: @start + @groups.size } }
+pub fn Strand.periods(self) -> Periods { Periods { first: @start, end: @start + @booked.size } }
 
-pub fn Strand.has_adults(self) -> Bool { @groups[0].guests.adults > 0 }
+pub fn Strand.has_adults(self) -> Bool { @booked[0].guests.adults > 0 }
 
 pub fn Strand.guests_in(self, period: Int) -> Guests {
-  @groups.get(period - @start)?.guests else Guests {}
+  @booked.get(period - @start)?.guests else Guests {}
 }
 
 pub fn by_party(lodge: Lodge, calendar: Calendar) -> Map<Size, List<Strand>> {
@@ -103,7 +104,7 @@ fn differences(lodge: Lodge, known: Clues, link: Link) -> [Bool; 8] {
   [
     not same_cabin,
     not known.share_row(ending, starting),
-    not known.share_stay(ending, starting),
+    not known.share_strand(ending, starting),
     not known.share_contact(ending, starting),
     not known.share_cabins(ending, starting, other.nights.first),
     known.rules_out(lodge, ending, starting),
@@ -114,17 +115,17 @@ fn differences(lodge: Lodge, known: Clues, link: Link) -> [Bool; 8] {
 
 fn strand_for(lodge: Lodge, known: Clues, calendar: Calendar, chain: [Size]) -> Strand {
   first = lodge.bookings[chain[0]]
-  var strand = Strand { start: calendar.periods_of(first.nights).first, groups: [] }
+  var strand = Strand { start: calendar.periods_of(first.nights).first, booked: [] }
   for booking in chain {
     periods = calendar.periods_of(lodge.bookings[booking].nights)
-    strand.groups.grow_by(periods.end - periods.first, group_for(lodge, known, booking))
+    strand.booked.grow_by(periods.end - periods.first, booked_by(lodge, known, booking))
   }
 
   strand
 }
 
-fn group_for(lodge: Lodge, known: Clues, booking: Size) -> Group {
-  Group {
+fn booked_by(lodge: Lodge, known: Clues, booking: Size) -> Booked {
+  Booked {
     booking,
     guests: lodge.bookings[booking].guests,
     category: lodge.bookings[booking].category,

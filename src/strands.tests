@@ -1,5 +1,5 @@
-import ./lodge { Promise }
 import ./helpers/samples { book, garden, give, lodge_of, people, river, span }
+import ./lodge { Promise }
 
 fn strands_of(sample: Lodge) -> List<Strand> {
   by_party(sample, Calendar(sample)).values().flat_map(own => copy own)
@@ -7,7 +7,7 @@ fn strands_of(sample: Lodge) -> List<Strand> {
 
 // For each strand, the booking of each period.
 fn joined(sample: Lodge) -> Text {
-  "{strands_of(sample).map(strand => strand.groups.map(group => group.booking))}"
+  "{strands_of(sample).map(strand => strand.booked.map(own => own.booking))}"
 }
 
 test "back-to-back bookings are joined, in whatever order they are listed" {
@@ -15,7 +15,7 @@ test "back-to-back bookings are joined, in whatever order they are listed" {
   book(edit sample, 0, garden, span(30, 40), people(3))
   book(edit sample, 0, river, span(1, 30), people(2))
   expect joined(sample) == "[[1, 0]]"
-  expect strands_of(sample)[0].groups.map(group => (group.guests, group.category))
+  expect strands_of(sample)[0].booked.map(own => (own.guests, own.category))
     == [(people(2), river), (people(3), garden)]
 }
 
@@ -134,7 +134,7 @@ test "a guess at who stays on goes by the references, unless the previous import
 
 test "the stay column tells who stays on after a previous row, and before a contact" {
   var sample = two_rooms_and_one()
-  sample.previous_stays = [[1, 2]]
+  sample.previous_strands = [[1, 2]]
   expect joined(sample) == "[[0], [1, 2]]"
 
   give(edit sample, 0, [0, 2], span(1, 3), people(2))

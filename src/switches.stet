@@ -4,7 +4,7 @@ import unicode
 import ./import_file { Row }
 import ./lodge { Labels }
 
-// One stay, as the previous import had it and as the new one has it.
+// One row, as the previous import had it and as the new one has it.
 pub data Switch { from: Row, to: Row }
 
 pub spec fn changes_only_cabin(switch: Switch) -> Bool {
@@ -51,7 +51,7 @@ fn pair_up(going: [Row], coming: [Row]) -> List<Switch> {
   claim are_pairs_of(result, going, coming)
   claim if has_no_repeats(going) and has_no_repeats(coming) { use_each_row_once(result) }
 
-  var unpaired = last_first_by_stay(coming), pairs = List<Switch>()
+  var unpaired = last_first_by_details(coming), pairs = List<Switch>()
   for at, from in going {
     invariant every pair in pairs { going[..at].has(pair.from) }
     invariant if has_no_repeats(going) { pairs.all_distinct(pair => pair.from) }
@@ -62,11 +62,11 @@ fn pair_up(going: [Row], coming: [Row]) -> List<Switch> {
     }
 
     invariant are_pairs_of(pairs, going, coming)
-    invariant every stay, rows in unpaired {
-      every row in rows { coming.has(row) and is_of_stay(row, stay) }
+    invariant every details, rows in unpaired {
+      every row in rows { coming.has(row) and has_details(row, details) }
     }
 
-    edit alike = unpaired.get(stay_of(from)) else continue
+    edit alike = unpaired.get(details_of(from)) else continue
     to = alike.pop() else continue
     pairs.push(Switch { from, to })
   }
@@ -74,9 +74,9 @@ fn pair_up(going: [Row], coming: [Row]) -> List<Switch> {
   pairs
 }
 
-fn last_first_by_stay(rows: [Row]) -> Map<Row, List<Row>> {
-  claim every stay, alike in result {
-    every row in alike { rows.has(row) and is_of_stay(row, stay) }
+fn last_first_by_details(rows: [Row]) -> Map<Row, List<Row>> {
+  claim every details, alike in result {
+    every row in alike { rows.has(row) and has_details(row, details) }
   }
 
   claim if has_no_repeats(rows) {
@@ -85,33 +85,34 @@ fn last_first_by_stay(rows: [Row]) -> Map<Row, List<Row>> {
 
   var found = Map<Row, List<Row>>()
   for at, row in reverse rows {
-    invariant every stay, alike in found {
-      every other in alike { rows[at..].has(other) and is_of_stay(other, stay) }
+    invariant every details, alike in found {
+      every other in alike { rows[at..].has(other) and has_details(other, details) }
     }
 
     invariant if has_no_repeats(rows) {
       every _, alike in found { has_no_repeats(alike) }
     }
 
-    found.get_or_insert(stay_of(row), []).push(row)
+    found.get_or_insert(details_of(row), []).push(row)
   }
 
   found
 }
 
-fn stay_of(row: Row) -> Row {
-  claim is_of_stay(row, result)
+// All of a row but its cabin, which is what a switch leaves alone.
+fn details_of(row: Row) -> Row {
+  claim has_details(row, result)
 
   key = row.key()
   Row { ..key, labels: Labels { ..key.labels, cabin: "" } }
 }
 
-spec fn is_of_stay(row: Row, stay: Row) -> Bool {
-  stay.nights == row.nights
-    and stay.guests == row.guests
-    and stay.labels.cabin == ""
-    and stay.labels.party == unicode.name_key(row.labels.party)
-    and stay.labels.bookings == unicode.name_key(row.labels.bookings)
+spec fn has_details(row: Row, details: Row) -> Bool {
+  details.nights == row.nights
+    and details.guests == row.guests
+    and details.labels.cabin == ""
+    and details.labels.party == unicode.name_key(row.labels.party)
+    and details.labels.bookings == unicode.name_key(row.labels.bookings)
 }
 
 // For each switch, those that have to leave its new cabin first.
@@ -133,7 +134,7 @@ fn waits_of(pairs: [Switch]) -> List<List<Int>> {
 }
 
 // Switches that wait for each other in a ring can't all be made, so one is left to be removed and
-// added. That is the longest stay, which is likeliest to be in other rings too, or else the first.
+// added. That is the longest, which is likeliest to be in other rings too, or else the first.
 fn without_rings(pairs: [Switch]) -> List<Switch> {
   claim every pair in result { pairs.has(pair) }
   claim if use_each_row_once(pairs) { use_each_row_once(result) }

@@ -348,7 +348,7 @@ fn stays_in(made: Run) -> Set<List<Size>> {
   for party, own in strands.by_party(made.lodge, Calendar(made.lodge)) {
     if not made.papers.rows.any(row => row.party == party) { continue }
     for strand in own {
-      found.add(Set.of(strand.groups.map(group => group.booking)).keys())
+      found.add(Set.of(strand.booked.map(booked => booked.booking)).keys())
     }
   }
 
