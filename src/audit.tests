@@ -1,7 +1,7 @@
 import ./beds { Guests }
-import ./lodge { Closure, Promise }
-import ./plan { BrokenPromise, CabinChange, Unplaced }
 import ./helpers/samples { book, lodge_of, part_of, people, river, span }
+import ./lodge { Closure, Promise }
+import ./plan { BrokenPromise, ListedMove, Unplaced }
 
 // A lodge that has booked exactly the guests that these rows place.
 fn lodge_for(rows: [Placement]) -> Lodge {
@@ -82,15 +82,15 @@ test "a promise has to be kept or reported on each of its nights" {
   var sample = lodge_for([couple(0, 0, 1, 4)])
   sample.promises.push(Promise { booking: 0, cabin: 0 })
   expect approves(sample, Plan { placements: [couple(0, 0, 1, 4)] })
-  changes: List<CabinChange> = [
-    CabinChange { party: 0, day: 2, from: 0, to: 1, guests: people(2), bookings: [0] },
+  moves: List<ListedMove> = [
+    ListedMove { party: 0, day: 2, from: 0, to: 1, guests: people(2), bookings: [0] },
   ]
-  expect not approves(sample, Plan { placements, changes })
+  expect not approves(sample, Plan { placements, moves })
 
   sample.closures.push(Closure { cabin: 0, nights: span(2, 4) })
   end = each(3, 4)
   report = BrokenPromise { promise: 0, nights: span(2, end), reason: :closed }
-  expect approves(sample, Plan { placements, changes, broken_promises: [report] }) == (end == 4)
+  expect approves(sample, Plan { placements, moves, broken_promises: [report] }) == (end == 4)
 }
 
 test "a promised cabin can only go to someone who was promised it earlier" {

@@ -2,11 +2,11 @@
 import ./beds { Guests }
 import ./lodge { Booking, Lodge }
 import ./nights { Nights }
-import ./plan { CabinChange, Part, Placement, Plan, Unplaced }
+import ./plan { ListedMove, Part, Placement, Plan, Unplaced }
 import ./rules { Age }
 
 // One party's records.
-data File { booked: [Booking], rows: [Placement], unplaced: [Unplaced], changes: [CabinChange] }
+data File { booked: [Booking], rows: [Placement], unplaced: [Unplaced], moves: [ListedMove] }
 
 pub fn passes(lodge: Lodge, plan: Plan) -> Bool {
   claim if result { rules.every_move_is_listed(lodge, plan) }
@@ -15,20 +15,20 @@ pub fn passes(lodge: Lodge, plan: Plan) -> Bool {
   booked = lodge.bookings.group_by(row => row.party)
   rows = plan.placements.group_by(row => row.party)
   unplaced = plan.unplaced.group_by(row => row.party)
-  changes = plan.changes.group_by(row => row.party)
+  moves = plan.moves.group_by(row => row.party)
   prove every party: Size {
     own(booked, party) == lodge.bookings.filter(row => row.party == party)
       and own(rows, party) == plan.placements.filter(row => row.party == party)
       and own(unplaced, party) == plan.unplaced.filter(row => row.party == party)
-      and own(changes, party) == plan.changes.filter(row => row.party == party)
+      and own(moves, party) == plan.moves.filter(row => row.party == party)
   }
 
-  for at, change in plan.changes {
-    invariant every done in plan.changes[..at] {
+  for at, move in plan.moves {
+    invariant every done in plan.moves[..at] {
       rules.happens(plan.placements.filter(row => row.party == done.party), done)
     }
 
-    if not happens(own(rows, change.party), change) { return false }
+    if not happens(own(rows, move.party), move) { return false }
   }
 
   for at, row in plan.placements {
@@ -40,7 +40,7 @@ pub fn passes(lodge: Lodge, plan: Plan) -> Bool {
       booked: own(booked, row.party),
       rows: own(rows, row.party),
       unplaced: own(unplaced, row.party),
-      changes: own(changes, row.party),
+      moves: own(moves, row.party),
     }
 
     if not file.explains_ending(lodge, plan, row) { return false }
@@ -53,7 +53,7 @@ fn File.explains_ending(self, lodge: Lodge, plan: Plan, ending: Placement) -> Bo
   proved require @booked == lodge.bookings.filter(row => row.party == ending.party)
   proved require @rows == plan.placements.filter(row => row.party == ending.party)
   proved require @unplaced == plan.unplaced.filter(row => row.party == ending.party)
-  proved require @changes == plan.changes.filter(row => row.party == ending.party)
+  proved require @moves == plan.moves.filter(row => row.party == ending.party)
   claim if result { rules.ending_is_accounted_for(lodge, plan, ending) }
 
   @explains(lodge, ending, :adult) and @explains(lodge, ending, :child)
@@ -63,20 +63,16 @@ fn own<T>(by_party: Map<Size, List<T>>, party: Size) -> [T] {
   if by_party.get(party) is some(found) { found } else { [] }
 }
 
-fn happens(rows: [Placement], change: CabinChange) -> Bool {
-  claim if result { rules.happens(rows, change) }
+fn happens(rows: [Placement], move: ListedMove) -> Bool {
+  claim if result { rules.happens(rows, move) }
 
-  change.from != change.to
-    and change.guests.total() > 0
+  move.from != move.to
+    and move.guests.total() > 0
     and rows.any(row => {
-      row.cabin == change.from
-        and row.nights.end == change.day
-        and includes(row.guests, change.guests)
+      row.cabin == move.from and row.nights.end == move.day and includes(row.guests, move.guests)
     })
     and rows.any(row => {
-      row.cabin == change.to
-        and row.nights.first == change.day
-        and includes(row.guests, change.guests)
+      row.cabin == move.to and row.nights.first == move.day and includes(row.guests, move.guests)
     })
 }
 
@@ -87,13 +83,13 @@ fn includes(all: Guests, some_of: Guests) -> Bool {
 fn File.explains(self, lodge: Lodge, row: Placement, age: Age) -> Bool {
   claim if result {
     rules.party_is_accounted_for(
-      lodge.cabins.size, @booked, @rows, @unplaced, @changes, row.nights.end, age,
+      lodge.cabins.size, @booked, @rows, @unplaced, @moves, row.nights.end, age,
     )
   }
 
   claim if result {
     every part in row.parts {
-      rules.part_is_accounted_for(lodge, @rows, @unplaced, @changes, row.cabin, part, age)
+      rules.part_is_accounted_for(lodge, @rows, @unplaced, @moves, row.cabin, part, age)
     }
   }
 
@@ -103,12 +99,12 @@ fn File.explains(self, lodge: Lodge, row: Placement, age: Age) -> Bool {
 
 fn File.explains_party(self, cabin_count: Size, day: Int, age: Age) -> Bool {
   claim if result {
-    rules.party_is_accounted_for(cabin_count, @booked, @rows, @unplaced, @changes, day, age)
+    rules.party_is_accounted_for(cabin_count, @booked, @rows, @unplaced, @moves, day, age)
   }
 
   ended = @rows.filter(row => row.nights.end == day)
   begun = @rows.filter(row => row.nights.first == day)
-  made = @changes.filter(change => change.day == day)
+  made = @moves.filter(move => move.day == day)
   var evicted = 0
   for cabin in 0..cabin_count {
     invariant evicted
@@ -125,7 +121,7 @@ fn File.explains_party(self, cabin_count: Size, day: Int, age: Age) -> Bool {
 fn evicted_from(
   ended: [Placement],
   begun: [Placement],
-  made: [CabinChange],
+  made: [ListedMove],
   cabin: Size,
   age: Age,
 ) -> Int {
@@ -133,28 +129,27 @@ fn evicted_from(
 
   had = ended.sum(row => if row.cabin == cabin { count(row.guests, age) } else { 0 })
   has = begun.sum(row => if row.cabin == cabin { count(row.guests, age) } else { 0 })
-  left = made.sum(change => if change.from == cabin { count(change.guests, age) } else { 0 })
-  came = made.sum(change => if change.to == cabin { count(change.guests, age) } else { 0 })
+  left = made.sum(move => if move.from == cabin { count(move.guests, age) } else { 0 })
+  came = made.sum(move => if move.to == cabin { count(move.guests, age) } else { 0 })
   max(had - left + came - has, 0)
 }
 
 fn File.explains_part(self, lodge: Lodge, cabin: Size, part: Part, age: Age) -> Bool {
   claim if result {
-    rules.part_is_accounted_for(lodge, @rows, @unplaced, @changes, cabin, part, age)
+    rules.part_is_accounted_for(lodge, @rows, @unplaced, @moves, cabin, part, age)
   }
 
   (booking, day) = (part.booking, part.nights.end)
   if lodge.bookings.get(booking)?.nights.end == day { return true }
   stayed = @rows.filter(row => row.cabin == cabin).flat_map(row => row.parts)
   left_out = @unplaced.flat_map(row => row.parts)
-  moved = @changes.filter(
-    change => change.day == day and change.from == cabin and change.bookings.has(booking)
-  )
+  moved =
+    @moves.filter(move => move.day == day and move.from == cabin and move.bookings.has(booking))
 
   count(part.guests, age)
     <= count_of(stayed, booking, day, age)
       + count_of(left_out, booking, day, age)
-      + moved.sum(change => count(change.guests, age))
+      + moved.sum(move => count(move.guests, age))
 }
 
 pub fn count_of(parts: [Part], booking: Size, night: Int, age: Age) -> Int {

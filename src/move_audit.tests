@@ -7,8 +7,8 @@ fn couple(booking: Size, cabin: Size, first: Int, end: Int) -> Placement {
   row_of(cabin, [part_of(booking, span(first, end), people(2))])
 }
 
-fn change(from: Size, to: Size, bookings: List<Size>) -> CabinChange {
-  CabinChange { party: 0, day: 3, from, to, guests: people(2), bookings }
+fn move(from: Size, to: Size, bookings: List<Size>) -> ListedMove {
+  ListedMove { party: 0, day: 3, from, to, guests: people(2), bookings }
 }
 
 test "a move has to be listed with its party, day, cabins and guests" {
@@ -17,7 +17,7 @@ test "a move has to be listed with its party, day, cabins and guests" {
   placements: List<Placement> = [couple(0, 0, 1, 3), couple(0, 1, 3, 5)]
   expect not audit.passes(sample, Plan { placements })
 
-  listed = CabinChange {
+  listed = ListedMove {
     party: each(0, 1),
     day: each(2, 3),
     from: each(0, 1, 2),
@@ -26,8 +26,7 @@ test "a move has to be listed with its party, day, cabins and guests" {
     bookings: each([0], []),
   }
 
-  expect audit.passes(sample, Plan { placements, changes: [listed] })
-    == (listed == change(0, 1, [0]))
+  expect audit.passes(sample, Plan { placements, moves: [listed] }) == (listed == move(0, 1, [0]))
 }
 
 test "a move has to be listed when two bookings run on as one" {
@@ -42,7 +41,7 @@ test "a move has to be listed when two bookings run on as one" {
     couple(2, cabin, 3, 5),
   ]
   expect audit.passes(sample, Plan { placements }) == (cabin == 1)
-  expect audit.passes(sample, Plan { placements, changes: [change(1, 2, [1, 2])] }) == (cabin == 2)
+  expect audit.passes(sample, Plan { placements, moves: [move(1, 2, [1, 2])] }) == (cabin == 2)
 }
 
 test "two of a party's bookings can't swap cabins unannounced" {
@@ -55,5 +54,5 @@ test "two of a party's bookings can't swap cabins unannounced" {
     couple(1, 0, 3, 5),
   ]
   expect not audit.passes(sample, Plan { placements })
-  expect audit.passes(sample, Plan { placements, changes: [change(0, 1, [0]), change(1, 0, [1])] })
+  expect audit.passes(sample, Plan { placements, moves: [move(0, 1, [0]), move(1, 0, [1])] })
 }

@@ -61,8 +61,8 @@ fn Pairing.fits(self, source: Share, target: Share) -> Bool {
 // No more guests pass between two strands than one has lost and the other has gained. Returns
 // those of the offered guests who can, and takes them off both counts.
 fn hand_over(edit allowed: List<Turnover>, from: Size, to: Size, offered: Guests) -> Guests {
-  source = allowed.find_where(change => change.strand == from) else return Guests {}
-  target = allowed.find_where(change => change.strand == to) else return Guests {}
+  source = allowed.find_where(turnover => turnover.strand == from) else return Guests {}
+  target = allowed.find_where(turnover => turnover.strand == to) else return Guests {}
   guests = offered.common(allowed[source].leaving).common(allowed[target].joining)
   allowed[source].leaving = allowed[source].leaving.without(guests)
   allowed[target].joining = allowed[target].joining.without(guests)

@@ -40,7 +40,7 @@ pub type Obstacle = closed | promised_to(booking: Size) | cannot_fill
 pub data BrokenPromise { promise: Size, nights: Nights, reason: Obstacle }
 
 // Guests who have to change cabin on this day.
-pub data CabinChange {
+pub data ListedMove {
   party: Size,
   day: Day,
   from: Size,
@@ -51,7 +51,7 @@ pub data CabinChange {
 
 pub data Plan {
   placements: List<Placement> = [],
-  changes: List<CabinChange> = [],
+  moves: List<ListedMove> = [],
   unplaced: List<Unplaced> = [],
   broken_promises: List<BrokenPromise> = [],
   joined: List<List<Size>> = [],  // the bookings of each strand that has several, in order

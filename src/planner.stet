@@ -1,8 +1,8 @@
 // Makes the plan: runs the search, turns its chart into rows, and has them audited.
 import ./audit
-import ./changes
 import ./chart { Chart }
 import ./lodge { Lodge }
+import ./move_list
 import ./plan { BrokenPromise, Obstacle, Plan }
 import ./rows
 import ./rules
@@ -20,7 +20,7 @@ pub fn make_plan(lodge: Lodge, max_effort: Int = Int.max_value()) -> Plan {
 fn propose(lodge: Lodge, max_effort: Int) -> Plan {
   season = Season(lodge)
   chart = search.arrange(season, max_effort)
-  var proposed = Plan { changes: changes.list(season, chart) }
+  var proposed = Plan { moves: move_list.list(season, chart) }
   for stay in 0..season.stays.size {
     proposed.placements.append(rows.placements(season, stay, chart.lodgings[stay].legs))
     proposed.unplaced.append(rows.unplaced(season, chart, stay))

@@ -3,7 +3,7 @@
 import printf
 import unicode
 import ./beds { Guests }
-import ./edits
+import ./change_list
 import ./import_file { Row }
 import ./lodge { Lodge }
 import ./nights { Day, Nights }
@@ -13,15 +13,11 @@ import ./plan { Obstacle, Plan, Shortage, bookings_of }
 data Topic { party: Size, day: Day, bookings: List<Size>, label: Text, detail: Text }
 
 pub fn needs_calls(plan: Plan) -> Bool {
-  not (plan.unplaced.is_empty() and plan.changes.is_empty() and plan.broken_promises.is_empty())
+  not (plan.unplaced.is_empty() and plan.moves.is_empty() and plan.broken_promises.is_empty())
 }
 
 pub fn render(lodge: Lodge, plan: Plan) -> Text {
-  totals(lodge, plan)
-    + "\n"
-    + call_list(lodge, plan)
-    + upgrades(lodge, plan)
-    + edit_list(lodge, plan)
+  totals(lodge, plan) + "\n" + call_list(lodge, plan) + upgrades(lodge, plan) + changes(lodge, plan)
 }
 
 fn totals(lodge: Lodge, plan: Plan) -> Text {
@@ -31,7 +27,7 @@ fn totals(lodge: Lodge, plan: Plan) -> Text {
   "Read {lodge.bookings.size.with_noun("booking")}, {lodge.cabins.size.with_noun("cabin")}, "
     + "{lodge.closures.size.with_noun("closure")} and {lodge.promises.size.with_noun("promise")}.\n"
     + "Guest nights: {booked.with_commas()} booked, {placed.with_commas()} placed, "
-    + "{unplaced.with_commas()} unplaced. Moves: {plan.changes.size.with_commas()}.\n"
+    + "{unplaced.with_commas()} unplaced. Moves: {plan.moves.size.with_commas()}.\n"
 }
 
 fn call_list(lodge: Lodge, plan: Plan) -> Text {
@@ -79,7 +75,7 @@ fn topics(lodge: Lodge, plan: Plan) -> List<Topic> {
     })
   }
 
-  for row in plan.changes {
+  for row in plan.moves {
     (from, to) = (lodge.cabins[row.from].name, lodge.cabins[row.to].name)
     detail = "on {nights.date_of(row.day)}: {describe_guests(row.guests)} from {from} to {to}"
     found.push(Topic {
@@ -133,27 +129,27 @@ fn upgrades(lodge: Lodge, plan: Plan) -> Text {
   "\n{rows.size.with_noun("upgrade")}:\n{unicode.format_table(rows, [])}"
 }
 
-fn edit_list(lodge: Lodge, plan: Plan) -> Text {
+fn changes(lodge: Lodge, plan: Plan) -> Text {
   previous = lodge.previous else return ""
-  found = edits.between(
+  found = change_list.between(
     previous.map(row => Row { labels: row.labels, nights: row.nights, guests: row.guests }),
     import_file.rows_of(lodge, plan),
   )
 
-  lines = found.removed.map(row => edit_line("REMOVE", row, "in {row.labels.cabin}"))
+  lines = found.removed.map(row => change_line("REMOVE", row, "in {row.labels.cabin}"))
     + found.switched.map(
-      switch => edit_line(
+      switch => change_line(
         "SWITCH",
         switch.to,
         "from {switch.from.labels.cabin} to {switch.to.labels.cabin}",
       )
     )
-    + found.added.map(row => edit_line("ADD", row, "in {row.labels.cabin}"))
+    + found.added.map(row => change_line("ADD", row, "in {row.labels.cabin}"))
   if lines.is_empty() { return "\nNothing has changed since the previous import.\n" }
   "\n{lines.size.with_noun("change")} to the previous import:\n{unicode.format_table(lines, [])}"
 }
 
-fn edit_line(action: Str, row: Row, place: Str) -> List<Text> {
+fn change_line(action: Str, row: Row, place: Str) -> List<Text> {
   detail = "{describe_nights(row.nights)}: {describe_guests(row.guests)} {place}"
   ["", action, row.labels.party, row.labels.bookings, detail]
 }

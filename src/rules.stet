@@ -3,7 +3,7 @@
 import ./beds { Guests }
 import ./lodge { Booking, Lodge, PreviousRow, Promise }
 import ./nights { Nights }
-import ./plan { BrokenPromise, CabinChange, Part, Placement, Plan, Unplaced }
+import ./plan { BrokenPromise, ListedMove, Part, Placement, Plan, Unplaced }
 
 pub spec fn is_safe(lodge: Lodge, plan: Plan) -> Bool {
   no_cabin_is_shared(plan)
@@ -429,14 +429,14 @@ pub spec fn heads_of(parts: [Part], booking: Int, night: Int, age: Age) -> Int {
 pub spec fn evicted(
   ended: [Placement],
   begun: [Placement],
-  made: [CabinChange],
+  made: [ListedMove],
   cabin: Int,
   age: Age,
 ) -> Int {
   had = ended.sum(row => if row.cabin == cabin { of_age(row.guests, age) } else { 0 })
   has = begun.sum(row => if row.cabin == cabin { of_age(row.guests, age) } else { 0 })
-  left = made.sum(change => if change.from == cabin { of_age(change.guests, age) } else { 0 })
-  came = made.sum(change => if change.to == cabin { of_age(change.guests, age) } else { 0 })
+  left = made.sum(move => if move.from == cabin { of_age(move.guests, age) } else { 0 })
+  came = made.sum(move => if move.to == cabin { of_age(move.guests, age) } else { 0 })
   max(had - left + came - has, 0)
 }
 
@@ -447,13 +447,13 @@ pub spec fn party_is_accounted_for(
   booked: [Booking],
   rows: [Placement],
   unplaced: [Unplaced],
-  changes: [CabinChange],
+  moves: [ListedMove],
   day: Int,
   age: Age,
 ) -> Bool {
   ended = rows.filter(row => row.nights.end == day)
   begun = rows.filter(row => row.nights.first == day)
-  made = changes.filter(change => change.day == day)
+  made = moves.filter(move => move.day == day)
   departing = booked.sum(row => if row.nights.end == day { of_age(row.guests, age) } else { 0 })
     - booked.sum(row => if row.nights.first == day { of_age(row.guests, age) } else { 0 })
   range_list(0, cabin_count).sum(cabin => evicted(ended, begun, made, cabin, age))
@@ -467,7 +467,7 @@ pub spec fn part_is_accounted_for(
   lodge: Lodge,
   rows: [Placement],
   unplaced: [Unplaced],
-  changes: [CabinChange],
+  moves: [ListedMove],
   cabin: Int,
   part: Part,
   age: Age,
@@ -475,28 +475,25 @@ pub spec fn part_is_accounted_for(
   (booking, day) = (part.booking, part.nights.end)
   stayed = rows.filter(row => row.cabin == cabin).flat_map(row => row.parts)
   left_out = unplaced.flat_map(row => row.parts)
-  moved = changes.filter(
-    change => change.day == day and change.from == cabin and change.bookings.has(booking)
-  )
+  moved =
+    moves.filter(move => move.day == day and move.from == cabin and move.bookings.has(booking))
 
   (lodge.bookings.get(booking) is some(sold) and sold.nights.end == day)
     or of_age(part.guests, age)
       <= heads_of(stayed, booking, day, age)
         + heads_of(left_out, booking, day, age)
-        + moved.sum(change => of_age(change.guests, age))
+        + moved.sum(move => of_age(move.guests, age))
 }
 
 pub spec fn ending_is_accounted_for(lodge: Lodge, plan: Plan, ending: Placement) -> Bool {
   booked = lodge.bookings.filter(row => row.party == ending.party)
   rows = plan.placements.filter(row => row.party == ending.party)
   unplaced = plan.unplaced.filter(row => row.party == ending.party)
-  changes = plan.changes.filter(row => row.party == ending.party)
+  moves = plan.moves.filter(row => row.party == ending.party)
   every age: Age {
-    party_is_accounted_for(
-      lodge.cabins.size, booked, rows, unplaced, changes, ending.nights.end, age,
-    )
+    party_is_accounted_for(lodge.cabins.size, booked, rows, unplaced, moves, ending.nights.end, age)
       and every part in ending.parts {
-        part_is_accounted_for(lodge, rows, unplaced, changes, ending.cabin, part, age)
+        part_is_accounted_for(lodge, rows, unplaced, moves, ending.cabin, part, age)
       }
   }
 }
@@ -507,27 +504,27 @@ pub spec fn every_move_is_listed(lodge: Lodge, plan: Plan) -> Bool {
 }
 
 // The guests are in one cabin until that day, and in the other from it. `rows` are their party's.
-pub spec fn happens(rows: [Placement], change: CabinChange) -> Bool {
-  (adults, children) = (change.guests.adults, change.guests.children)
-  change.from != change.to
+pub spec fn happens(rows: [Placement], move: ListedMove) -> Bool {
+  (adults, children) = (move.guests.adults, move.guests.children)
+  move.from != move.to
     and adults + children > 0
     and (any row in rows {
-      row.cabin == change.from
-        and row.nights.end == change.day
+      row.cabin == move.from
+        and row.nights.end == move.day
         and row.guests.adults >= adults
         and row.guests.children >= children
     })
     and any row in rows {
-      row.cabin == change.to
-        and row.nights.first == change.day
+      row.cabin == move.to
+        and row.nights.first == move.day
         and row.guests.adults >= adults
         and row.guests.children >= children
     }
 }
 
 pub spec fn every_listed_move_happens(plan: Plan) -> Bool {
-  every change in plan.changes {
-    happens(plan.placements.filter(row => row.party == change.party), change)
+  every move in plan.moves {
+    happens(plan.placements.filter(row => row.party == move.party), move)
   }
 }
 

@@ -75,11 +75,11 @@ pub fn Leg.lone_children(self) -> Size {
 }
 
 pub fn Leg.loses_guests(self, strand: Size) -> Bool {
-  @turnovers.any(change => change.strand == strand and change.leaving.total() > 0)
+  @turnovers.any(turnover => turnover.strand == strand and turnover.leaving.total() > 0)
 }
 
 pub fn Leg.gains_guests(self, strand: Size) -> Bool {
-  @turnovers.any(change => change.strand == strand and change.joining.total() > 0)
+  @turnovers.any(turnover => turnover.strand == strand and turnover.joining.total() > 0)
 }
 
 // Returns the stays in order of arrival.
@@ -87,8 +87,8 @@ pub fn join(lodge: Lodge, calendar: Calendar) -> List<Stay> {
   var all = List<Stay>()
   for party, own in strands.by_party(lodge, calendar) {
     var tangles = UnionFind.new()
-    for _, changes in handovers(own) {
-      for change in changes { _ = tangles.union(changes[0].strand, change.strand) }
+    for _, turnovers in handovers(own) {
+      for turnover in turnovers { _ = tangles.union(turnovers[0].strand, turnover.strand) }
     }
 
     for at, children in own {
@@ -125,8 +125,8 @@ fn handovers(own: [Strand]) -> Map<Size, List<Turnover>> {
     }
   }
 
-  found.retain((_, changes) => {
-    changes.any(one => changes.any(other => one.leaving.common(other.joining).total() > 0))
+  found.retain((_, turnovers) => {
+    turnovers.any(one => turnovers.any(other => one.leaving.common(other.joining).total() > 0))
   })
 
   found
@@ -149,6 +149,6 @@ pub fn stay_of(party: Size, members: [Strand]) -> Stay {
     }
   }
 
-  for period, changes in handovers(members) { legs[period - start].turnovers = changes }
+  for period, turnovers in handovers(members) { legs[period - start].turnovers = turnovers }
   Stay { party, start, legs }
 }

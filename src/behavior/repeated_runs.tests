@@ -35,7 +35,7 @@ fn check_sorting(sample: Lodge, seed: Int) {
   var rng = random.new(seed + 1)
   again =
     run(shuffled(sample, edit rng), run(sample, none, weddings.effort).import_text, weddings.effort)
-  expect again.edits == "Nothing has changed since the previous import.\n"
+  expect again.changes == "Nothing has changed since the previous import.\n"
 }
 
 test "sorting the reservations changes no row" {

@@ -400,11 +400,11 @@ test "the stay column is never a change, and doesn't prevent a switch" {
     C1,P0,1970-01-01,1970-01-05,2,0,B1 + B2,{cell}
     """
   again = run(sample, previous, effort)
-  expect again.edits == "Nothing has changed since the previous import.\n"
+  expect again.changes == "Nothing has changed since the previous import.\n"
   expect again.import_text.lines().map(line => line.cut_last(',').1) == ["stay", "", "B1 + B2"]
 
   close(edit sample, 1, 1, 2)
-  expect run(sample, previous, effort).edits.lines()[1..]
+  expect run(sample, previous, effort).changes.lines()[1..]
     == ["  SWITCH  P0  B1 + B2  4 nights from 1970-01-01: 2 adults from C1 to C2"]
 }
 
@@ -413,7 +413,7 @@ test "an import whose stay cells are blank is read as one without the column" {
   rows = made.import_text.lines()[1..].map(line => line.cut_last(',').0)
   without = run(made.lodge, ([short_import_header] + rows).join("\n"), effort)
   blank = run(made.lodge, "{import_header}\n{rows.map(row => "{row},\n").join("")}", effort)
-  expect (blank.import_text, blank.edits) == (without.import_text, without.edits)
+  expect (blank.import_text, blank.changes) == (without.import_text, without.changes)
 }
 
 test "the next run finds no bed that this one saw and turned down" { expect lapses(19_987) == [] }

@@ -89,12 +89,12 @@ fn work_down(lines: [Text], before: [Entry], after: [Entry]) {
   expect booked.size == after.size and after.all(row => booked.has(row))
 }
 
-pub fn check_edits(previous: Str, edits: Str, import_text: Str) {
+pub fn check_changes(previous: Str, changes: Str, import_text: Str) {
   (before, after) = (entries_of(previous), entries_of(import_text))
-  lines = edits.lines()[1..].map(line => line.words().list().join(" "))
+  lines = changes.lines()[1..].map(line => line.words().list().join(" "))
   work_down(lines, before, after)
   expect lines == expected_lines(before, after)
-  expect edits.lines()[0]
+  expect changes.lines()[0]
     == if lines.is_empty() {
       "Nothing has changed since the previous import."
     } else {

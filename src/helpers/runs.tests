@@ -21,8 +21,8 @@ pub fn unplaced_on(run: Papers, night: Int) -> Int {
   run.refusals.filter(row => row.nights.has(night)).sum(row => row.guests.total())
 }
 
-// `lodge` is as the program read it, and `edits` is the end of what it printed.
-pub data Run { lodge: Lodge, import_text: Text, papers: Papers, edits: Text }
+// `lodge` is as the program read it, and `changes` is the end of what it printed.
+pub data Run { lodge: Lodge, import_text: Text, papers: Papers, changes: Text }
 
 // Runs the lodge from its files, and checks every rule that holds with or without a previous
 // import.
@@ -32,9 +32,9 @@ pub fn run(sample: Lodge, previous: Text?, max_effort: Int) -> Run {
   loaded = sheets.load(files) catch e { panic("{e.problems.join("; ")}") }
   made = planner.make_plan(loaded, max_effort)
   (import_text, printed) = (import_file.render(loaded, made), report.render(loaded, made))
-  (calls, edits) = if previous is none { (printed[..], "") } else { last_paragraph(printed) }
-  if previous is some(text) { desk.check_edits(text, edits, import_text) }
-  Run { lodge: loaded, import_text, papers: judge.check_run(loaded, import_text, calls), edits }
+  (calls, changes) = if previous is none { (printed[..], "") } else { last_paragraph(printed) }
+  if previous is some(text) { desk.check_changes(text, changes, import_text) }
+  Run { lodge: loaded, import_text, papers: judge.check_run(loaded, import_text, calls), changes }
 }
 
 fn last_paragraph(text: Str) -> (Str, Str) {

@@ -1,8 +1,8 @@
-import ./lodge { Lodge, Promise }
 import ./helpers/samples { book, close, lodge_of, people, river, span }
+import ./lodge { Lodge, Promise }
 import ./search
 
-fn changes_in(sample: Lodge) -> List<CabinChange> {
+fn moves_in(sample: Lodge) -> List<ListedMove> {
   booked = Season(sample)
   list(booked, search.arrange(booked))
 }
@@ -12,8 +12,8 @@ test "a move is listed on the day that it happens" {
   book(edit sample, 0, river, span(1, 6), people(1, 1))
   close(edit sample, 0, 4, 9)
   close(edit sample, 1, 0, 4)
-  expect changes_in(sample)
-    == [CabinChange { party: 0, day: 4, from: 0, to: 1, guests: people(1, 1), bookings: [0] }]
+  expect moves_in(sample)
+    == [ListedMove { party: 0, day: 4, from: 0, to: 1, guests: people(1, 1), bookings: [0] }]
 }
 
 test "a move is listed when two bookings run on as one" {
@@ -24,8 +24,8 @@ test "a move is listed when two bookings run on as one" {
   close(edit sample, 2, 1, 3)
   close(edit sample, 1, 3, 5)
   sample.promises.push(Promise { booking: 0, cabin: 0 })
-  expect changes_in(sample)
-    == [CabinChange { party: 0, day: 3, from: 1, to: 2, guests: people(2), bookings: [1, 2] }]
+  expect moves_in(sample)
+    == [ListedMove { party: 0, day: 3, from: 1, to: 2, guests: people(2), bookings: [1, 2] }]
 }
 
 test "it's no move when one party leaves as another arrives" {
@@ -34,7 +34,7 @@ test "it's no move when one party leaves as another arrives" {
   book(edit sample, 1, river, span(3, 5), people(2))
   close(edit sample, 0, 3, 5)
   close(edit sample, 1, 1, 3)
-  expect changes_in(sample) == []
+  expect moves_in(sample) == []
 }
 
 test "nobody moves needlessly when two bookings run on as one, or one as two" {
@@ -44,5 +44,5 @@ test "nobody moves needlessly when two bookings run on as one, or one as two" {
   book(edit sample, 1, river, apart, people(2))
   book(edit sample, 1, river, apart, people(2))
   book(edit sample, 1, river, together, people(4))
-  expect changes_in(sample) == []
+  expect moves_in(sample) == []
 }

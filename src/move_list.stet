@@ -1,17 +1,17 @@
-// Lists every change of cabin on a finished chart.
+// Lists every move on a finished chart.
 import ./chart { Chart }
 import ./moves { Move }
-import ./plan { CabinChange }
+import ./plan { ListedMove }
 import ./season { Season }
 import ./stays { Leg }
 
-pub fn list(season: Season, chart: Chart) -> List<CabinChange> {
-  var found = List<CabinChange>()
+pub fn list(season: Season, chart: Chart) -> List<ListedMove> {
+  var found = List<ListedMove>()
   for at, stay in season.stays {
     housed = chart.lodgings[at].legs[..]
     for index in 1..stay.legs.size {
       for move in moves.between(housed[index - 1], housed[index], stay.legs[index].turnovers) {
-        found.push(CabinChange {
+        found.push(ListedMove {
           party: stay.party,
           day: season.calendar.nights_in(stay.start + index).first,
           from: move.from,

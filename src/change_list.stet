@@ -2,17 +2,17 @@
 import ./import_file { Row }
 import ./switches { Switch, changes_only_cabin, clash, has_no_repeats, use_each_row_once }
 
-pub data Edits { removed: List<Row>, switched: List<Switch> = [], added: List<Row> }
+pub data Changes { removed: List<Row>, switched: List<Switch> = [], added: List<Row> }
 
 // Removals and additions keep the order of their files.
-pub fn between(previous: [Row], current: [Row]) -> Edits {
-  // Making the edits gives exactly the new import.
+pub fn between(previous: [Row], current: [Row]) -> Changes {
+  // Making the changes gives exactly the new import.
   claim every key: Row {
     lists(current, key)
       == ((lists(previous, key) and not takes_out(result, key)) or puts_in(result, key))
   }
 
-  // No edit is needless, or impossible.
+  // No change is needless, or impossible.
   claim every row in result.removed { previous.has(row) and not lists(current, row.key()) }
   claim every row in result.added { current.has(row) and not lists(previous, row.key()) }
   claim every switch in result.switched {
@@ -41,19 +41,19 @@ pub fn between(previous: [Row], current: [Row]) -> Edits {
 
   (going, coming) = (missing_from(current, previous), missing_from(previous, current))
   switched = switches.find(going, coming)
-  Edits {
+  Changes {
     removed: missing_from(switched.map(switch => switch.from), going),
     switched,
     added: missing_from(switched.map(switch => switch.to), coming),
   }
 }
 
-spec fn takes_out(edits: Edits, key: Row) -> Bool {
-  lists(edits.removed, key) or any switch in edits.switched { switch.from.key() == key }
+spec fn takes_out(changes: Changes, key: Row) -> Bool {
+  lists(changes.removed, key) or any switch in changes.switched { switch.from.key() == key }
 }
 
-spec fn puts_in(edits: Edits, key: Row) -> Bool {
-  lists(edits.added, key) or any switch in edits.switched { switch.to.key() == key }
+spec fn puts_in(changes: Changes, key: Row) -> Bool {
+  lists(changes.added, key) or any switch in changes.switched { switch.to.key() == key }
 }
 
 spec fn lists(rows: [Row], key: Row) -> Bool {

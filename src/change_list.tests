@@ -1,5 +1,5 @@
-import ./lodge { Labels }
 import ./helpers/samples { people, span }
+import ./lodge { Labels }
 
 fn row_in(cabin: Str, party: Str = "Silva", bookings: Str = "B1 + B2") -> Row {
   Row { labels: Labels { cabin, party, bookings }, nights: span(1, 3), guests: people(2) }
@@ -7,12 +7,13 @@ fn row_in(cabin: Str, party: Str = "Silva", bookings: Str = "B1 + B2") -> Row {
 
 test "a row that differs only in case is no change" {
   expect between([row_in("ONÇA", "silva", "b1 + b2")], [row_in("Onça")])
-    == Edits { removed: [], added: [] }
+    == Changes { removed: [], added: [] }
 }
 
 test "a row that differs only in its cabin, apart from case, is switched" {
   (from, to) = (row_in("BOTO", "silva", "b1 + b2"), row_in("Tatu"))
-  expect between([from], [to]) == Edits { removed: [], switched: [Switch { from, to }], added: [] }
+  expect between([from], [to])
+    == Changes { removed: [], switched: [Switch { from, to }], added: [] }
 }
 
 test "a row that differs in any other cell is removed and added" {
@@ -25,7 +26,7 @@ test "a row that differs in any other cell is removed and added" {
     Row { ..row_in(cabin), guests: people(1) },
     Row { ..row_in(cabin), guests: people(2, 1) },
   )
-  expect between([before], [after]) == Edits { removed: [before], added: [after] }
+  expect between([before], [after]) == Changes { removed: [before], added: [after] }
 }
 
 test "removals and additions are in the order of their files" {
@@ -33,16 +34,16 @@ test "removals and additions are in the order of their files" {
     ["Z", "K", "A"].map(name => row_in(name, party: name)),
     ["Y", "K", "B"].map(name => row_in(name, party: name)),
   )
-    == Edits {
+    == Changes {
       removed: [row_in("Z", "Z"), row_in("A", "A")],
       added: [row_in("Y", "Y"), row_in("B", "B")],
     }
 }
 
-fn summary(edits: Edits) -> List<Text> {
-  edits.removed.map(row => "remove {row.labels.cabin}")
-    + edits.switched.map(switch => "{switch.from.labels.cabin} to {switch.to.labels.cabin}")
-    + edits.added.map(row => "add {row.labels.cabin}")
+fn summary(changes: Changes) -> List<Text> {
+  changes.removed.map(row => "remove {row.labels.cabin}")
+    + changes.switched.map(switch => "{switch.from.labels.cabin} to {switch.to.labels.cabin}")
+    + changes.added.map(row => "add {row.labels.cabin}")
 }
 
 test "rows that are alike are paired in order, leaving out those that stay" {
