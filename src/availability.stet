@@ -53,12 +53,12 @@ pub fn Availability.promised_to(self, lodge: Lodge, leg: Leg, period: Size) -> L
   }
 
   // Adults fill their own cabins before they're lent to children who were booked alone.
-  wishes.sort_by(((at, promise)) => (leg.groups[at].guests.adults == 0, promise))
+  wishes.sort_by(((at, promise)) => (leg.groups[at].is_lone_children(), promise))
   var promised = leg.groups.map(_ => List<Size>())
   for (at, promise) in wishes {
     cabin = lodge.promises[promise].cabin
     is_first = @status(period, cabin) == :held(promise)
-    if leg.groups[at].guests.adults > 0 {
+    if leg.groups[at].has_adults() {
       if is_first { _ = fill(lodge, leg, edit promised, cabin, [at]) }
     } else if promised.any(cabins => cabins.has(cabin)) {
       _ = fill(lodge, leg, edit promised, cabin, [at])
@@ -86,8 +86,7 @@ fn Availability.hosts_for(
 ) -> List<Size> {
   night = @calendar.nights_in(period).first
   theirs = @known.cabins_on(children.booking, night)
-  hosts =
-    List.filled_by(leg.groups.size, at => Size(at)).filter(at => leg.groups[at].guests.adults > 0)
+  hosts = leg.hosts()
 
   // Kin aren't divided among cabins if others would fit whole.
   layout = lodge.cabins[cabin].beds

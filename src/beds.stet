@@ -4,6 +4,8 @@ pub data Guests { adults: Size = 0, children: Size = 0 }
 
 pub fn Guests.total(self) -> Size { @adults + @children }
 
+pub fn Guests.has_adults(self) -> Bool { @adults > 0 }
+
 pub fn Guests.plus(self, others: Guests) -> Guests {
   Guests { adults: @adults + others.adults, children: @children + others.children }
 }

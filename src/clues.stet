@@ -3,6 +3,7 @@ import unicode
 import ./beds { Guests }
 import ./lodge { Lodge }
 import ./nights { Day, Nights }
+import ./suiting
 
 // A row of the previous import, and its position there.
 data Stint { row: Size, cabin: Size?, nights: Nights, guests: Guests }
@@ -89,8 +90,7 @@ pub fn Clues.rules_out(self, lodge: Lodge, ending: Size, starting: Size) -> Bool
 }
 
 fn Clues.could_have(self, lodge: Lodge, stint: Stint, booking: Size, cabin: Size) -> Bool {
-  (given, sold) = (lodge.cabins[cabin].category, lodge.bookings[booking].category)
-  (given == sold or lodge.categories[given].rank > lodge.categories[sold].rank)
+  suiting.suits_adults(lodge, lodge.bookings[booking].category, cabin)
     and lodge.cabins[cabin].beds.can_sleep(stint.guests)
     and not @taken[cabin].any(nights => nights.overlaps(stint.nights))
     and not lodge.promises.any(promise => promise.booking == booking)

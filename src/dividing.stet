@@ -10,7 +10,7 @@ import ./owing { Owed }
 pub data Share { cabin: Size, guests: Guests, strand: Size = 0 }
 
 // A cabin in use has one share with adults, and may have others for children who were booked alone.
-pub fn Share.is_hosts(self) -> Bool { @guests.adults > 0 }
+pub fn Share.is_hosts(self) -> Bool { @guests.has_adults() }
 
 // The beds of several cabins together.
 data Space { cabins: Size, adult_places: Size, places: Size } where cabins <= adult_places <= places

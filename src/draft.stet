@@ -8,6 +8,7 @@ import ./season { Season }
 import ./seating { Room }
 import ./stays { Stay }
 import ./strands { Strand }
+import ./suiting
 
 pub fn season_for(real: Season) -> Season {
   var all = List<Stay>()
@@ -35,9 +36,7 @@ fn add_children(edit hosts: List<Strand>, lodge: Lodge, children: Strand) {
       added = children.booked[hosted - children.start]
       edit family = host.booked[hosted - host.start]
       family.guests.children += added.guests.children
-      if lodge.categories[added.category].rank > lodge.categories[family.category].rank {
-        family.category = added.category
-      }
+      family.category = suiting.family_category(lodge, family.category, added.category)
     }
 
     period += max(count, 1)
@@ -73,7 +72,7 @@ pub fn carry_over(draft: Season, sketch: Chart, season: Season) -> Chart {
       period = stay.start + index
       var rooms = List<Room>()
       for host, group in leg.groups {
-        if group.guests.adults == 0 { continue }
+        if group.is_lone_children() { continue }
         home = homes[group.booking]
         for share in sketch.lodgings[home].legs[period - draft.stays[home].start] {
           is_open = season.availability.status(period, share.cabin) is :open

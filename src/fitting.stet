@@ -13,6 +13,7 @@ import ./rooming
 import ./season { Season }
 import ./seating { Household }
 import ./stays { Group, Leg }
+import ./suiting
 import ./wards { Ward }
 
 // The first three columns are what counts when cabins are compared. They are weighed from left to
@@ -153,7 +154,7 @@ fn Fitter.usual_shares(self, slot: Slot) -> List<Share> {
 
 fn Fitter.fit_afresh(self, at: Size, before: [Share], edit rng: Rng) -> List<Share> {
   leg = @legs[at]
-  if leg.groups is [only] and only.guests.adults > 0 {
+  if leg.groups is [only] and only.has_adults() {
     return @fit_group(Slot { leg: at, group: 0 }, before, [], edit rng)
   }
 
@@ -165,11 +166,7 @@ fn Fitter.fit_afresh(self, at: Size, before: [Share], edit rng: Rng) -> List<Sha
 // Groups that gain guests go last, and so can take over the cabins that the others give up.
 fn Fitter.fit_hosts(self, at: Size, before: [Share], edit rng: Rng) -> List<Share> {
   leg = @legs[at]
-  var hosts = List<Size>(), shares = List<Share>()
-  for index, group in leg.groups {
-    if group.guests.adults > 0 { hosts.push(index) }
-  }
-
+  var hosts = leg.hosts(), shares = List<Share>()
   rng.shuffle(edit hosts)
   hosts.sort_by(host => leg.gains_guests(leg.groups[host].strand))
   for host in hosts {
@@ -284,10 +281,9 @@ fn Fitter.largest_from(self, slot: Slot) -> Guests {
   for leg in @legs[slot.leg..@end] {
     index = leg.find(@group(slot).strand) else break
     var guests = leg.groups[index].guests
-    if guests.adults == 0 { break }
+    if not guests.has_adults() { break }
     if leg.groups.size > 1 {
-      guests.children += leg.lone_children()
-        .ceil_div(leg.groups.count(group => group.guests.adults > 0))
+      guests.children += leg.lone_children().ceil_div(leg.groups.count(group => group.has_adults()))
     }
 
     if guests.total() > largest.total() { largest = guests }
@@ -306,7 +302,7 @@ fn Fitter.can_carry_on(self, slot: Slot, own: [Share], taken: [Share]) -> Bool {
 }
 
 fn Fitter.is_option(self, slot: Slot, cabin: Size) -> Bool {
-  @is_free(slot, cabin) and @season.upgrade_steps(@group(slot).category, cabin) is not none
+  @is_free(slot, cabin) and suiting.suits_adults(@season.lodge, @group(slot).category, cabin)
 }
 
 // Cabins with lower keys are offered first. `largest` is the most guests that the group will have.

@@ -102,7 +102,7 @@ fn past_of(season: Season, known: Clues, at: Size, own: [Tenancy]) -> Past {
   })
 
   lone = Set.of(stay.legs.flat_map(leg => {
-    leg.groups.filter(group => group.guests.adults == 0).map(group => group.booking)
+    leg.groups.filter(group => group.is_lone_children()).map(group => group.booking)
   }))
 
   Past {
@@ -179,11 +179,7 @@ fn keeps_the_rules(home: Household, shares: [Share]) -> Bool {
   has_minder = adults == 0 or dividing.headcount(shares).adults < adults
   every at, group in home.groups {
     housed = dividing.headcount_of(shares, group.strand)
-    is_minded = if group.guests.adults > 0 {
-      housed.adults < group.guests.adults
-    } else {
-      has_minder
-    }
+    is_minded = if group.has_adults() { housed.adults < group.guests.adults } else { has_minder }
 
     housed == housed.common(group.guests)
       and (housed.children == group.guests.children or is_minded)

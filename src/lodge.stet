@@ -20,6 +20,9 @@ pub data Booking {
   contact: Text = "",
 }
 
+// Whether it's for children alone, who have to sleep with the adults of another booking.
+pub fn Booking.is_lone_children(self) -> Bool { not @guests.has_adults() }
+
 pub data Closure { cabin: Size, nights: Nights }
 
 // A promise covers all of its booking's nights.

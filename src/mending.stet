@@ -47,7 +47,7 @@ fn free_cabins(
   group: Group,
   nearby: [Share],
 ) -> List<Size> {
-  if group.guests.adults == 0 { return [] }
+  if group.is_lone_children() { return [] }
   free = season.cabins_for(group.category).filter(cabin => chart.is_free(season, period, cabin))
   free.sorted_by(cabin => {
     (

@@ -53,9 +53,9 @@ fn steady_fit(season: Season, chart: Chart, stay: Size, edit rng: Rng) -> Lodgin
     for group in groups {
       if dividing.headcount_of(leg.kept, group.strand) == group.guests { continue }
       short.add(group.strand)
-      if group.guests.adults > 0 { continue }
+      if group.has_adults() { continue }
       host = leg.wards.first_where(ward => ward.children == group.strand)?.host
-        else groups.first_where(other => other.guests.adults > 0 and other.is_kin(group))?.strand
+        else groups.first_where(other => other.has_adults() and other.is_kin(group))?.strand
       if host is some(strand) { short.add(strand) }
     }
   }
@@ -107,7 +107,7 @@ fn troubles(season: Season, stay: Size, legs: [List<Share>]) -> List<Trouble> {
 
     if at > 0 and legs[at - 1] != shares {
       for move in moves.between(legs[at - 1], shares, leg.turnovers) {
-        if move.guests.adults > 0 { continue }
+        if move.guests.has_adults() { continue }
         (from, to) = (wards.host_in(legs[at - 1], move.from), wards.host_in(shares, move.to))
         found.add(Trouble { hosts: [from, to] })
       }
@@ -313,7 +313,7 @@ fn Fitter.remainder(self, at: Size, fixed: [Share], known: [Ward], earlier: [War
 
   var has_wards = List.filled(groups.size, false)
   for index, children in leg.groups {
-    if children.guests.adults > 0 or groups[index].guests.children == 0 { continue }
+    if children.has_adults() or groups[index].guests.children == 0 { continue }
     if not due.any(ward => ward.children == children.strand)
         and @likeliest_host(at, children, groups, earlier) is some(host) {
       due.push(Ward { children: children.strand, host, count: children.guests.children })
@@ -323,14 +323,12 @@ fn Fitter.remainder(self, at: Size, fixed: [Share], known: [Ward], earlier: [War
       host = leg.find(ward.host) else panic("a ward's host is on its leg")
       missing = ward.count - wards.count_of(housed, ward.children, ward.host)
       count = min(missing, groups[index].guests.children)
-      if groups[host].guests.adults == 0 or count <= 0 { continue }
+      if not groups[host].has_adults() or count <= 0 { continue }
       groups[index].guests.children -= count
       groups[host].guests.children += count
       has_wards[host] = true
-      categories = @season.lodge.categories[..]
-      if categories[children.category].rank > categories[groups[host].category].rank {
-        groups[host].category = children.category
-      }
+      groups[host].category =
+        suiting.family_category(@season.lodge, groups[host].category, children.category)
     }
   }
 
@@ -347,8 +345,8 @@ fn Fitter.remainder(self, at: Size, fixed: [Share], known: [Ward], earlier: [War
 fn Fitter.likeliest_host(self, at: Size, children: Group, left: [Group], earlier: [Ward]) -> Size? {
   bookings = @season.lodge.bookings[..]
   hosts = List.filled_by(left.size, group => Slot { leg: at, group }).filter_map(slot => {
-    is_open = left[slot.group].guests.adults > 0
-      or (@group(slot).guests.adults > 0 and not @promised(slot).is_empty())
+    is_open = left[slot.group].has_adults()
+      or (@group(slot).has_adults() and not @promised(slot).is_empty())
     if is_open { left[slot.group] } else { none }
   })
 

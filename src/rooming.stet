@@ -7,7 +7,7 @@ import ./stays
 pub fn promised_rooms(home: Household) -> List<Room> {
   var rooms = List<Room>()
   for host, group in home.groups {
-    if group.guests.adults == 0 { continue }
+    if group.is_lone_children() { continue }
     for cabin in home.promised[host] { rooms.push(Room { cabin, host }) }
   }
 

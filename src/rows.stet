@@ -81,14 +81,14 @@ pub fn unplaced(season: Season, chart: Chart, at: Size) -> List<Unplaced> {
 // The members of each of a leg's rows. Children who were booked alone go with the first adults.
 fn left_over(leg: Leg, shares: [Share]) -> List<List<Group>> {
   var found = List<List<Group>>()
-  for group in leg.groups.sorted_by(group => group.guests.adults == 0) {
+  for group in leg.groups.sorted_by(group => group.is_lone_children()) {
     rest = Group {
       ..group,
       guests: group.guests.without(dividing.headcount_of(shares, group.strand)),
     }
 
     if rest.guests.total() == 0 { continue }
-    if rest.guests.adults == 0 and found.first() is some([first, ..]) and first.guests.adults > 0 {
+    if not rest.has_adults() and found.first() is some([first, ..]) and first.has_adults() {
       found[0].push(rest)
     } else {
       found.push([rest])

@@ -1,11 +1,11 @@
 // The problem that the search has to solve, in the form in which it looks things up.
 import ./availability { Availability }
-import ./beds { Guests }
 import ./calendar { Calendar }
 import ./history { Past }
 import ./lodge { Lodge }
 import ./seating { Household }
 import ./stays { Group, Stay }
+import ./suiting
 
 // What a stay takes of the lodge. It's compared field by field.
 pub data Outlay { upgrade_nights: Int, cabin_nights: Int }
@@ -72,7 +72,7 @@ pub fn Season.of(lodge: Lodge, periods: Calendar, take joined: List<Stay>) -> Se
 
   cabins = List.filled_by(lodge.cabins.size, cabin => Size(cabin))
   for category in 0..lodge.categories.size {
-    good = cabins.filter(cabin => season.upgrade_steps(category, cabin) is not none)
+    good = cabins.filter(cabin => suiting.suits_adults(lodge, category, cabin))
     season.suitable.push(good)
   }
 
@@ -105,18 +105,10 @@ pub fn Season.new_children(self, stay: Size) -> [Size] {
 
 // Returns how many steps the cabin is above the category, or none if it isn't good enough.
 pub fn Season.upgrade_steps(self, category: Size, cabin: Size) -> Size? {
-  actual = @lodge.cabins[cabin].category
-  if actual == category { return 0 }
-  steps = @levels[actual] - @levels[category]
-  if steps > 0 { steps } else { none }
+  if not suiting.suits_adults(@lodge, category, cabin) { return none }
+  @levels[@lodge.cabins[cabin].category] - @levels[category]
 }
 
 pub fn Season.suits(self, group: Group, cabin: Size) -> Bool {
-  @suits_guests(group.category, group.guests, cabin)
-}
-
-// Children who were booked alone go with an adult, so any cabin that isn't lesser will do for them.
-pub fn Season.suits_guests(self, category: Size, booked: Guests, cabin: Size) -> Bool {
-  if booked.adults > 0 { return @upgrade_steps(category, cabin) is not none }
-  @levels[@lodge.cabins[cabin].category] >= @levels[category]
+  suiting.suits(@lodge, group.category, group.guests, cabin)
 }

@@ -5,6 +5,7 @@ import ./dividing { Share }
 import ./lodge { Lodge }
 import ./owing { Owed }
 import ./stays { Group }
+import ./suiting
 import ./wards { Ward }
 
 // A cabin, and the position of the group whose adults are in it.
@@ -35,7 +36,7 @@ pub fn Household.seat(self, rooms: [Room], before: [Share] = []) -> List<Share>?
 fn Household.seat_rest(self, take seating: Seating) -> List<Share>? {
   if @groups.any(group => group.owed != Owed {}) { seating.seat_standing() }
   for at, group in @groups {
-    if group.guests.adults > 0 { seating.seat_all(Kind { group: at, is_adult: false }, 0) }
+    if group.has_adults() { seating.seat_all(Kind { group: at, is_adult: false }, 0) }
   }
 
   for ward in @wards {
@@ -45,7 +46,7 @@ fn Household.seat_rest(self, take seating: Seating) -> List<Share>? {
 
   var minders = 0
   for at, group in @groups {
-    if group.guests.adults > 0 { continue }
+    if group.has_adults() { continue }
     seating.seat_all(Kind { group: at, is_adult: false }, 0)
     if seating.waiting[at].children > 0 { minders = 1 }
   }
@@ -58,12 +59,12 @@ fn Household.seat_rest(self, take seating: Seating) -> List<Share>? {
   seating.shares()
 }
 
-// Children may be in any cabin that is no lesser than they booked, since they go with their adult.
+// Children who were booked alone follow their host into a promised cabin, even a lesser one.
 fn Household.admits(self, at: Size, room: Room) -> Bool {
   group = @groups[at]
-  if group.guests.adults > 0 { return at == room.host }
-  given = @lodge.categories[@lodge.cabins[room.cabin].category]
-  given.rank >= @lodge.categories[group.category].rank or @promised[room.host].has(room.cabin)
+  if group.has_adults() { return at == room.host }
+  suiting.suits_lone_children(@lodge, group.category, room.cabin)
+    or @promised[room.host].has(room.cabin)
 }
 
 // Guests who are alike.
@@ -97,7 +98,7 @@ fn Seating.start(household: Household, rooms: [Room], before: [Share]) -> Seatin
     if seating.waiting[room.host].adults == 0 { return none }
     seating.count(Kind { group: room.host, is_adult: true }, at, 1)
     for index, group in household.groups {
-      if group.guests.adults > 0 or not household.promised[index].has(room.cabin) { continue }
+      if group.has_adults() or not household.promised[index].has(room.cabin) { continue }
       if seating.waiting[index].children == 0 or adult_places + child_beds == 0 { return none }
       if child_beds > 0 { child_beds -= 1 } else { adult_places -= 1 }
       seating.count(Kind { group: index, is_adult: false }, at, 1)
@@ -164,7 +165,7 @@ fn Seating.seat_standing(edit self) {
   }
 
   has_lone_children = any at, left in @waiting {
-    groups[at].guests.adults == 0 and left.children > 0
+    groups[at].is_lone_children() and left.children > 0
   }
 
   for at, group in groups {
@@ -177,8 +178,8 @@ fn Seating.seat_standing(edit self) {
 
 // Whether an adult is still without a bed who could stay with this group's children.
 fn Seating.has_minder(self, at: Size) -> Bool {
-  if @household.groups[at].guests.adults > 0 { return @waiting[at].adults > 0 }
-  @waiting.any(left => left.adults > 0)
+  if @household.groups[at].has_adults() { return @waiting[at].adults > 0 }
+  @waiting.any(left => left.has_adults())
 }
 
 // Gives a guest a free bed, or else the bed of someone who can be found another.
@@ -244,7 +245,7 @@ fn Seating.order(
       not was_together,
       -min(guest.end, host.end),
       not guest.is_kin(host),
-      guest.guests.adults == 0 and not last_night.is_empty(),
+      guest.is_lone_children() and not last_night.is_empty(),
       host.end,
     ),
     pool.is_for_adults,
@@ -267,7 +268,7 @@ fn Seating.is_due(self, kind: Kind, host: Size) -> Bool {
 
 // Whether any children are left over without an adult, though they came with one.
 fn Seating.abandons_children(self) -> Bool {
-  @household.groups.any(group => group.guests.adults > 0)
+  @household.groups.any(group => group.has_adults())
     and any at, left in @waiting { left.children > 0 and not @has_minder(at) }
 }
 

@@ -10,12 +10,13 @@ import ./plan { Shortage }
 import ./season { Season }
 import ./seating { Household }
 import ./stays { Group }
+import ./suiting
 
 // `left` are the guests of one row, with any adults first.
 pub fn reason(season: Season, chart: Chart, stay: Size, index: Size, left: [Group]) -> Shortage {
   (leg, home) = (season.stays[stay].legs[index], season.household(stay, index))
   own = leg.find(left[0].strand) else panic("the strand is on this leg")
-  if leg.groups[own].guests.adults == 0 { return :no_adult }
+  if leg.groups[own].is_lone_children() { return :no_adult }
 
   var demands: List<Demand> = [demand_of(season, home, [own])]
   if leg.lone_children() > 0 {
@@ -63,11 +64,10 @@ pub fn demand_of(season: Season, home: Household, groups: [Size]) -> Demand {
     owed = owed.plus(home.groups[at].owed)
   }
 
-  hosts = groups.filter(at => home.groups[at].guests.adults > 0)
+  hosts = groups.filter(at => home.groups[at].has_adults())
   promised = hosts.flat_map(at => home.promised[at])
   suitable = List.filled_by(season.lodge.cabins.size, cabin => Size(cabin)).filter(cabin => {
-    not promised.has(cabin)
-      and hosts.any(at => season.upgrade_steps(home.groups[at].category, cabin) is not none)
+    not promised.has(cabin) and hosts.any(at => season.suits(home.groups[at], cabin))
   })
 
   Demand { guests, promised, suitable, owed }
@@ -80,16 +80,14 @@ fn falls_short(cabins: [Cabin], guests: Guests, required: [Size], optional: [Siz
 // Whether a booking's lone children outnumber the beds beside an adult that are good enough for
 // them.
 fn has_too_many_children(home: Household, all: Demand) -> Bool {
-  (cabins, categories) = (home.lodge.cabins[..], home.lodge.categories[..])
   usable = all.promised + all.suitable
   home.groups.any(group => {
     good = usable.filter(cabin => {
-      all.promised.has(cabin)
-        or categories[cabins[cabin].category].rank >= categories[group.category].rank
+      all.promised.has(cabin) or suiting.suits_lone_children(home.lodge, group.category, cabin)
     })
 
-    spare_beds = good.map(cabin => cabins[cabin].beds.places - 1).sorted()
-    group.guests.adults == 0
+    spare_beds = good.map(cabin => home.lodge.cabins[cabin].beds.places - 1).sorted()
+    group.is_lone_children()
       and group.guests.children > spare_beds.last_items(all.guests.adults).sum()
   })
 }

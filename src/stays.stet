@@ -21,6 +21,11 @@ pub data Group {
   owed: Owed = Owed {},
 }
 
+pub fn Group.has_adults(self) -> Bool { @guests.has_adults() }
+
+// Whether these are children who were booked alone, and need another group's adults as their host.
+pub fn Group.is_lone_children(self) -> Bool { not @has_adults() }
+
 pub fn Group.is_kin(self, other: Group) -> Bool {
   @contact is not none and @contact == other.contact
 }
@@ -69,9 +74,19 @@ pub fn Leg.group_of(self, strand: Size) -> read Group {
   @groups[@find(strand) else panic("only a leg's own strands are housed on it")]
 }
 
-// The children who were booked with no adult.
+// The positions of the groups with adults.
+pub fn Leg.hosts(self) -> List<Size> {
+  var found = List<Size>()
+  for at, group in @groups {
+    if group.has_adults() { found.push(at) }
+  }
+
+  found
+}
+
+// How many children were booked with no adult.
 pub fn Leg.lone_children(self) -> Size {
-  @groups.sum(group => if group.guests.adults == 0 { group.guests.children } else { 0 })
+  @groups.sum(group => if group.is_lone_children() { group.guests.children } else { 0 })
 }
 
 pub fn Leg.loses_guests(self, strand: Size) -> Bool {

@@ -16,7 +16,7 @@ pub data Strand { start: Size, booked: List<Booked> }
 
 pub fn Strand.periods(self) -> Periods { Periods { first: @start, end: @start + @booked.size } }
 
-pub fn Strand.has_adults(self) -> Bool { @booked[0].guests.adults > 0 }
+pub fn Strand.has_adults(self) -> Bool { @booked[0].guests.has_adults() }
 
 pub fn Strand.guests_in(self, period: Int) -> Guests {
   @booked.get(period - @start)?.guests else Guests {}
@@ -39,8 +39,8 @@ pub fn by_party(lodge: Lodge, calendar: Calendar) -> Map<Size, List<Strand>> {
 
 // The bookings are one party's, in order of arrival.
 fn join(lodge: Lodge, known: Clues, calendar: Calendar, bookings: [Size]) -> List<Strand> {
-  led = chains(lodge, known, bookings.filter(at => lodge.bookings[at].guests.adults > 0))
-  alone = chains(lodge, known, bookings.filter(at => lodge.bookings[at].guests.adults == 0))
+  led = chains(lodge, known, bookings.filter(at => not lodge.bookings[at].is_lone_children()))
+  alone = chains(lodge, known, bookings.filter(at => lodge.bookings[at].is_lone_children()))
   (led + alone).map(chain => strand_for(lodge, known, calendar, chain))
 }
 

@@ -3,6 +3,7 @@ import ./beds { Guests }
 import ./calendar { Periods }
 import ./lodge { PreviousRow }
 import ./season { Season }
+import ./suiting
 
 // The periods in which a previous row has the same guests, as far as they are still booked. The
 // first of `strands` has the adults, and any others are for children alone. A cabin that is no
@@ -69,7 +70,7 @@ fn company_of(season: Season, row: PreviousRow, period: Size) -> Company? {
   choices = here.filter_map(host => {
     if min(booked[host].guests.adults, row.guests.adults) == 0 { return none }
     lone =
-      here.filter(at => booked[at].guests.adults == 0 and booked[at].party == booked[host].party)
+      here.filter(at => booked[at].is_lone_children() and booked[at].party == booked[host].party)
     bookings: List<Size> = [host] + lone
     children = bookings.sum(at => booked[at].guests.children)
     guests = row.guests.common(Guests { adults: booked[host].guests.adults, children })
@@ -87,7 +88,7 @@ fn may_sleep(season: Season, period: Size, cabin: Size, bookings: [Size], guests
     :held(promise) => bookings.has(season.lodge.promises[promise].booking)
     :open => bookings.all(at => {
       booking = season.lodge.bookings[at]
-      season.suits_guests(booking.category, booking.guests, cabin)
+      suiting.suits(season.lodge, booking.category, booking.guests, cabin)
     })
   }
 }

@@ -38,10 +38,10 @@ pub fn recall(leg: Leg, had: [Share], share_row: fn(Size, Size) -> Bool) -> List
   all = in_shares(had)
   leg.groups.flat_map(group => {
     own = all.filter(ward => ward.children == group.strand)
-    if group.guests.adults > 0 or own.size > 1 { return own }
+    if group.has_adults() or own.size > 1 { return own }
     host = own.first()?.host
       else leg.groups.first_where(
-        other => other.guests.adults > 0 and share_row(other.booking, group.booking)
+        other => other.has_adults() and share_row(other.booking, group.booking)
       )?.strand
       else return []
     [Ward { children: group.strand, host, count: group.guests.children }]
@@ -64,5 +64,5 @@ fn excess(wards: [Ward], others: [Ward], children: Size) -> Int {
 pub fn missed_kin(leg: Leg, ward: Ward) -> Size? {
   children = leg.group_of(ward.children)
   if children.contact is none or children.is_kin(leg.group_of(ward.host)) { return none }
-  leg.groups.first_where(group => group.guests.adults > 0 and children.is_kin(group))?.strand
+  leg.groups.first_where(group => group.has_adults() and children.is_kin(group))?.strand
 }
