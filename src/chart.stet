@@ -1,6 +1,6 @@
 // The room chart: which stay has each cabin in each period, and what that costs its guests.
 import ./calendar { Periods }
-import ./dividing { Share }
+import ./dividing { Share, has_cabin }
 import ./history { PastLeg }
 import ./moves
 import ./season { Outlay, Season }
@@ -192,7 +192,7 @@ fn cost_of_changing(season: Season, stay: Size, first: Size, legs: [List<Share>]
 // How far guests have come down from upgrades whose cabins their stay no longer uses.
 fn steps_withdrawn(season: Season, groups: [Group], past: PastLeg, shares: [Share]) -> Int {
   past.standing.sum(row => {
-    if not row.is_hosts() or shares.any(share => share.cabin == row.cabin) { return 0 }
+    if not row.is_hosts() or has_cabin(shares, row.cabin) { return 0 }
     group = groups.first_where(own => own.strand == row.strand) else panic("it's theirs")
     had = season.upgrade_steps(group.category, row.cabin) else 0
     own = shares.filter(share => share.strand == row.strand)
@@ -214,7 +214,7 @@ fn is_altered(groups: [Group], past: PastLeg, row: Share, shares: [Share]) -> Bo
 
 // How many of these shares' cabins the others don't have.
 fn cabins_beyond(shares: [Share], others: [Share]) -> Size {
-  shares.count(share => share.is_hosts() and others.all(other => other.cabin != share.cabin))
+  shares.count(share => share.is_hosts() and not has_cabin(others, share.cabin))
 }
 
 fn unplaced_of(group: Group, shares: [Share]) -> Int {

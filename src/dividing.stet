@@ -113,6 +113,8 @@ pub fn choose(cabins: [Cabin], guests: Guests, required: [Size], preferred: [Siz
   required + extra
 }
 
+pub fn has_cabin(shares: [Share], cabin: Size) -> Bool { shares.any(share => share.cabin == cabin) }
+
 pub fn headcount(shares: [Share]) -> Guests {
   Guests {
     adults: shares.sum(share => share.guests.adults),

@@ -80,9 +80,7 @@ pub fn carry_over(draft: Season, sketch: Chart, season: Season) -> Chart {
         }
       }
 
-      household = season.household(at, index)
-      shares = household.seat(rooming.fillable(household, rooms), legs.last() else [])
-        else panic("the rooms can be filled")
+      shares = rooming.seat_in_wanted(season.household(at, index), rooms, legs.last() else [])
       legs.push(shares)
     }
 

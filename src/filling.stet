@@ -230,19 +230,14 @@ fn adopt(
   legs = present.map(stay => {
     booked = season.household(stay, period - season.stays[stay].start)
     now = chart.shares(season, stay, period)
-    groups = booked.groups.map(group => {
-      firm = dividing.headcount_of(now, group.strand)
-      if keeps_beds { Group { ..group, owed: Owed { firm, standing: firm } } } else { group }
-    })
-
+    groups = if keeps_beds { stays.owed_beds_in(booked.groups, now) } else { copy booked.groups }
     home = Household { ..booked, groups }
     rooms = allotments.filter_map(given => Room {
       cabin: given.cabin,
       host: try home.groups.find_where(group => group.booking == given.booking),
     })
 
-    shares = home.seat(rooming.fillable(home, rooms), chart.shares(season, stay, period - 1))
-      else panic("the rooms can be filled")
+    shares = rooming.seat_in_wanted(home, rooms, chart.shares(season, stay, period - 1))
 
     // Those who have been told their cabins aren't shuffled between them.
     is_same = stay < season.pasts.size

@@ -6,7 +6,7 @@ import random { Rng }
 import ./beds { Guests }
 import ./calendar { Periods }
 import ./chart { Chart, Cost, Lodging }
-import ./dividing { Share }
+import ./dividing { Share, has_cabin }
 import ./moves
 import ./owing { Owed }
 import ./rooming
@@ -194,7 +194,7 @@ fn Fitter.add_children(
     rooms = rooming.enlarge(home, rooms, offers)
   }
 
-  home.seat(rooms, before) else panic("the rooms can be filled")
+  rooming.seat(home, rooms, before)
 }
 
 // The cabins that a group may take, in the order of the fitter's taste.
@@ -250,8 +250,6 @@ fn Fitter.fit_group(
 fn count_moves(leg: Leg, before: [Share], taken: [Share], shares: [Share]) -> Size {
   moves.between(before, taken + shares, leg.turnovers).size
 }
-
-fn has_cabin(shares: [Share], cabin: Size) -> Bool { shares.any(share => share.cabin == cabin) }
 
 fn Fitter.divide(self, slot: Slot, chosen: [Size], before: [Share]) -> List<Share> {
   group = @group(slot)

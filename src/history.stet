@@ -85,8 +85,8 @@ fn past_of(season: Season, known: Clues, at: Size, own: [Tenancy]) -> Past {
     together = wards.recall(leg, had[index], (one, other) => known.share_row(one, other))
     kept = keep(season, at, index, standing, together)
     owed = leg.groups.map(group => {
-      due = housed_of(group, standing)
-      Owed { firm: due.common(housed_of(group, kept)), standing: due }
+      due = group.housed_in(standing)
+      Owed { firm: due.common(group.housed_in(kept)), standing: due }
     })
 
     before = had[max(index - 1, 0)][..]
@@ -112,19 +112,15 @@ fn past_of(season: Season, known: Clues, at: Size, own: [Tenancy]) -> Past {
   }
 }
 
-fn housed_of(group: Group, shares: [Share]) -> Guests {
-  group.guests.common(dividing.headcount_of(shares, group.strand))
-}
-
 fn count_interruptions(stay: Stay, had: [List<Share>]) -> Int {
   var count = 0, is_ever_short = false
   for at, leg in stay.legs {
     for group in leg.groups {
-      is_short = housed_of(group, had[at]) != group.guests
+      is_short = group.housed_in(had[at]) != group.guests
       if is_short { is_ever_short = true }
       if at > 0 and stay.legs[at - 1].find(group.strand) is some(index) {
         earlier = stay.legs[at - 1].groups[index]
-        if is_short != (housed_of(earlier, had[at - 1]) != earlier.guests) { count += 1 }
+        if is_short != (earlier.housed_in(had[at - 1]) != earlier.guests) { count += 1 }
       }
     }
   }
@@ -151,15 +147,10 @@ fn keep(
 
   if usable == rooms and keeps_the_rules(home, standing) { return copy standing }
 
-  groups = leg.groups.map(group => {
-    due = housed_of(group, standing)
-    Group { ..group, owed: Owed { firm: due, standing: due } }
-  })
-
+  groups = stays.owed_beds_in(leg.groups, standing)
   owed_home = Household { ..home, groups, wards: together }
   largest_first = usable.sorted_by(room => -season.lodge.cabins[room.cabin].beds.places)
-  owed_home.seat(rooming.fillable(owed_home, largest_first), standing)
-    else panic("the rooms can be filled")
+  rooming.seat_in_wanted(owed_home, largest_first, standing)
 }
 
 // Such a group takes no other cabin. But it may be divided to house children who were booked alone.

@@ -2,9 +2,8 @@
 // refit may miss them, since it starts afresh and can lose elsewhere what it gains. The stay has to
 // be off the chart.
 import ./chart { Chart, Cost, Lodging, cost_from }
-import ./dividing { Share }
+import ./dividing { Share, has_cabin }
 import ./moves
-import ./owing { Owed }
 import ./rooming
 import ./season { Season }
 import ./seating { Household }
@@ -20,10 +19,11 @@ pub fn house_more(season: Season, chart: Chart, stay: Size, lodging: Lodging) ->
 
     // A run on this plan's import will owe a bed to all who have one, and mustn't find more.
     is_revising = stay < season.pasts.size
-    groups = booked.groups.map(group => {
-      firm = dividing.headcount_of(legs[at], group.strand)
-      if is_revising { Group { ..group, owed: Owed { ..group.owed, firm } } } else { group }
-    })
+    groups = if is_revising {
+      stays.owed_beds_in(booked.groups, legs[at], keeps_standing: true)
+    } else {
+      copy booked.groups
+    }
 
     home = Household { ..booked, groups }
     nearby = legs[max(at - 1, 0)..min(at + 2, legs.size)].flat_map(shares => copy shares)
@@ -32,7 +32,7 @@ pub fn house_more(season: Season, chart: Chart, stay: Size, lodging: Lodging) ->
     })
 
     rooms = rooming.enlarge(home, rooming.rooms_of(home, legs[at]), offers)
-    shares = home.seat(rooms, legs[max(at - 1, 0)]) else panic("the rooms can be filled")
+    shares = rooming.seat(home, rooms, legs[max(at - 1, 0)])
     if dividing.headcount(shares).total() > housed { legs[at] = shares }
   }
 
@@ -50,10 +50,7 @@ fn free_cabins(
   if group.is_lone_children() { return [] }
   free = season.cabins_for(group.category).filter(cabin => chart.is_free(season, period, cabin))
   free.sorted_by(cabin => {
-    (
-      not nearby.any(share => share.cabin == cabin),
-      season.upgrade_steps(group.category, cabin) else 0,
-    )
+    (not has_cabin(nearby, cabin), season.upgrade_steps(group.category, cabin) else 0)
   })
 }
 
@@ -111,8 +108,8 @@ fn spare_a_move(
 ) -> Bool {
   if legs[at - 1] == legs[at] { return false }
   for move in moves.between(legs[at - 1], legs[at], season.stays[stay].legs[at].turnovers) {
-    first = (legs[..at].find_last_where(shares => not uses(shares, move.from)) else -1) + 1
-    end = at + (legs[at..].find_where(shares => not uses(shares, move.to)) else legs.size - at)
+    first = (legs[..at].find_last_where(shares => not has_cabin(shares, move.from)) else -1) + 1
+    end = at + (legs[at..].find_where(shares => not has_cabin(shares, move.to)) else legs.size - at)
     spells = [Spell { cabin: move.from, first, end: at }, Spell { cabin: move.to, first: at, end }]
     usable = List.filled_by(season.lodge.cabins.size, cabin => Size(cabin)).filter(cabin => {
       spells.all(spell => can_take(season, chart, stay, legs, spell, cabin))
@@ -157,8 +154,6 @@ fn count_leavers(legs: [List<Share>]) -> Int {
   count
 }
 
-fn uses(shares: [Share], cabin: Size) -> Bool { shares.any(share => share.cabin == cabin) }
-
 // Whether a spell's guests could have this cabin for all of it.
 fn can_take(
   season: Season,
@@ -171,7 +166,7 @@ fn can_take(
   if cabin == spell.cabin { return true }
   for at in spell.first..spell.end {
     if not chart.is_free(season, season.stays[stay].start + at, cabin) { return false }
-    if uses(legs[at], cabin) { return false }
+    if has_cabin(legs[at], cabin) { return false }
     if season.promised_cabins(stay, at).any(promised => promised.has(spell.cabin)) { return false }
     inside = legs[at].filter(share => share.cabin == spell.cabin)
     if not season.lodge.cabins[cabin].beds.can_sleep(dividing.headcount(inside)) { return false }

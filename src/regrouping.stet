@@ -284,8 +284,7 @@ fn Fitter.fit_around(self, job: Job, rest: [Remainder], edit rng: Rng) -> List<L
     lost = had.filter(share => not has_cabin(fixed, share.cabin))
     wanted = fixed + picked.flat_map(room => likely_guests(room, legs.last() else [], lost))
     home = Household { ..@season.household(@stay, at), wards: rest[at].wards }
-    rooms = rooming.fillable(home, rooming.rooms_of(home, wanted))
-    legs.push(home.seat(rooms, wanted) else panic("the rooms can be filled"))
+    legs.push(rooming.seat_in_wanted(home, rooming.rooms_of(home, wanted), wanted))
   }
 
   legs

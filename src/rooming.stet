@@ -36,6 +36,16 @@ pub fn fillable(home: Household, wanted: [Room]) -> List<Room> {
   rooms
 }
 
+// The rooms have to come from `fillable` or `enlarge`, or be ones that the household is in.
+pub fn seat(home: Household, rooms: [Room], before: [Share] = []) -> List<Share> {
+  home.seat(rooms, before) else panic("the rooms can be filled")
+}
+
+// Seats the household in its promised rooms, and in such of the wanted ones as it can fill.
+pub fn seat_in_wanted(home: Household, wanted: [Room], before: [Share]) -> List<Share> {
+  seat(home, fillable(home, wanted), before)
+}
+
 // Returns none if the rooms can't all be filled.
 fn shortfall_in(home: Household, rooms: [Room]) -> Shortfall? {
   stays.shortfall_of(home.groups, try home.seat(rooms))
@@ -54,7 +64,7 @@ pub fn enlarge(home: Household, start: [Room], offers: [List<Size>]) -> List<Roo
 }
 
 fn better_rooms(home: Household, rooms: [Room], offers: [List<Size>]) -> List<Room>? {
-  shortfall = shortfall_in(home, rooms) else panic("the rooms can be filled")
+  shortfall = stays.shortfall_of(home.groups, seat(home, rooms))
   if shortfall.unplaced == 0 { return none }
 
   // Children who are given to the adults that stay longest are least likely to have to move.
@@ -75,15 +85,12 @@ fn better_rooms(home: Household, rooms: [Room], offers: [List<Size>]) -> List<Ro
   none
 }
 
-// Cabins with the same category and beds house the same guests, so only the first is tried.
+// Cabins of one kind house the same guests, so only the first is tried.
 fn one_of_each_kind(home: Household, offered: [Size], rooms: [Room]) -> List<Size> {
   var found = List<Size>()
   cabins = home.lodge.cabins[..]
   for cabin in offered {
-    is_new = found.all(other => {
-      cabins[other].category != cabins[cabin].category or cabins[other].beds != cabins[cabin].beds
-    })
-
+    is_new = found.all(other => cabins[other].kind() != cabins[cabin].kind())
     if is_new and not rooms.any(room => room.cabin == cabin) { found.push(cabin) }
   }
 

@@ -30,6 +30,21 @@ pub fn Group.is_kin(self, other: Group) -> Bool {
   @contact is not none and @contact == other.contact
 }
 
+// Those of its guests who have a bed. A previous import's shares may have more than are booked.
+pub fn Group.housed_in(self, shares: [Share]) -> Guests {
+  @guests.common(dividing.headcount_of(shares, @strand))
+}
+
+// The groups as a run would see them if `shares` were their previous rows: firmly owed every bed
+// that they have there. With `keeps_standing`, they keep their claim to other beds too.
+pub fn owed_beds_in(groups: [Group], shares: [Share], keeps_standing: Bool = false) -> List<Group> {
+  groups.map(group => {
+    firm = group.housed_in(shares)
+    standing = if keeps_standing { group.owed.standing } else { firm }
+    Group { ..group, owed: Owed { firm, standing } }
+  })
+}
+
 // `shares` may have other groups' guests too.
 pub fn shortfall_of(groups: [Group], shares: [Share]) -> Shortfall {
   var total = Shortfall {}
