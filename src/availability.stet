@@ -72,10 +72,21 @@ pub fn Availability.promised_to(self, lodge: Lodge, leg: Leg, period: Size) -> L
   promised
 }
 
-// The groups with adults, in the order in which to ask them to join these children. Any that was
-// promised the cabin too comes first, then one that the previous import has with the children, and
-// then those that booked least. A tie goes by the contact and then by the file, since a night
-// mustn't depend on who came first.
+// Adults are asked to join children in their promised cabin from the least of these up. The answer
+// binds the search, and a night has to house as many as it would alone. So unlike the other ways
+// that wards.stet lists, this one can't look at dates or at last night.
+data HostOrder {
+  has_no_promise: Bool,  // of this cabin too
+  was_not_there: Bool,   // with the children in this cabin, in the previous import
+  was_not_with: Bool,    // the children, in any cabin
+  rank: Int,             // the lower their category, the less they lose by it
+  is_not_kin: Bool,      // or would be divided among cabins, though others would fit whole
+  booking: Size,
+}
+
+HostOrder is Ordered
+
+// The groups with adults, in the order in which to ask them to join these children.
 fn Availability.hosts_for(
   self,
   lodge: Lodge,
@@ -86,23 +97,19 @@ fn Availability.hosts_for(
 ) -> List<Size> {
   night = @calendar.nights_in(period).first
   theirs = @known.cabins_on(children.booking, night)
-  hosts = leg.hosts()
-
-  // Kin aren't divided among cabins if others would fit whole.
-  layout = lodge.cabins[cabin].beds
+  (hosts, layout) = (leg.hosts(), lodge.cabins[cabin].beds)
   whole = hosts.filter(at => layout.can_sleep(leg.groups[at].guests.plus(children.guests)))
   hosts.sorted_by(at => {
     host = leg.groups[at]
-    wants_it = @promises[host.booking].any(own => lodge.promises[own].cabin == cabin)
     had = @known.cabins_on(host.booking, night)
-    (
-      not wants_it,
-      not (had.has(cabin) and theirs.has(cabin)),
-      not had.any(own => theirs.has(own)),
-      lodge.categories[host.category].rank,
-      not (host.is_kin(children) and (whole.is_empty() or whole.has(at))),
-      host.booking,
-    )
+    HostOrder {
+      has_no_promise: @promises[host.booking].all(own => lodge.promises[own].cabin != cabin),
+      was_not_there: not (had.has(cabin) and theirs.has(cabin)),
+      was_not_with: not had.any(own => theirs.has(own)),
+      rank: lodge.categories[host.category].rank,
+      is_not_kin: not (host.is_kin(children) and (whole.is_empty() or whole.has(at))),
+      booking: host.booking,
+    }
   })
 }
 

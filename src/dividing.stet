@@ -169,30 +169,33 @@ pub fn divide(
   shares
 }
 
-// The next adult goes to the cabin for which this is least.
-fn adult_order(
-  cabins: [Cabin],
-  share: Share,
-  before: Guests,
-  fills_new: Bool,
-) -> (Bool, Bool, Bool, Bool, Size) {
-  (layout, adults) = (cabins[share.cabin].beds, share.guests.adults)
-  is_full = adults == layout.adult_places
-  displaces_child = adults + before.children >= layout.places
-  (is_full, adults >= before.adults, displaces_child, fills_new and before.total() > 0, adults)
+// The next guest goes to the cabin for which this is least.
+data CabinOrder {
+  is_full: Bool,
+  is_extra: Bool,  // it already has as many of their age as it had last night
+  displaces_child: Bool = false,
+  alters_row: Bool,
+  occupants: Size,
 }
 
-fn child_order(
-  cabins: [Cabin],
-  share: Share,
-  before: Guests,
-  fills_new: Bool,
-) -> (Bool, Bool, Bool, Size) {
-  is_full = share.guests.total() == cabins[share.cabin].beds.places
-  (
-    is_full,
-    share.guests.children >= before.children,
-    fills_new and before.total() > 0,
-    share.guests.total(),
-  )
+CabinOrder is Ordered
+
+fn adult_order(cabins: [Cabin], share: Share, before: Guests, fills_new: Bool) -> CabinOrder {
+  (layout, adults) = (cabins[share.cabin].beds, share.guests.adults)
+  CabinOrder {
+    is_full: adults == layout.adult_places,
+    is_extra: adults >= before.adults,
+    displaces_child: adults + before.children >= layout.places,
+    alters_row: fills_new and before.total() > 0,
+    occupants: adults,
+  }
+}
+
+fn child_order(cabins: [Cabin], share: Share, before: Guests, fills_new: Bool) -> CabinOrder {
+  CabinOrder {
+    is_full: share.guests.total() == cabins[share.cabin].beds.places,
+    is_extra: share.guests.children >= before.children,
+    alters_row: fills_new and before.total() > 0,
+    occupants: share.guests.total(),
+  }
 }

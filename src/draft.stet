@@ -31,7 +31,7 @@ fn add_children(edit hosts: List<Strand>, lodge: Lodge, children: Strand) {
   var period = children.start
   while period < end {
     edit host = hosts.max_by(strand => hosting(lodge, strand, children, period)) else return
-    (count, _, _) = hosting(lodge, host, children, period)
+    count = hosting(lodge, host, children, period).periods
     for hosted in period..period + count {
       added = children.booked[hosted - children.start]
       edit family = host.booked[hosted - host.start]
@@ -43,19 +43,26 @@ fn add_children(edit hosts: List<Strand>, lodge: Lodge, children: Strand) {
   }
 }
 
-// How well a strand suits the children from this period on: for how many periods it is with them,
-// whether it has the same booked dates and category, and how far its adults outnumber its children.
-fn hosting(lodge: Lodge, strand: Strand, children: Strand, period: Size) -> (Int, Bool, Int) {
-  adults = strand.booked.get(period - strand.start) else return (0, false, 0)
-  (ours, theirs) = (
-    lodge.bookings[adults.booking],
-    lodge.bookings[children.booked[period - children.start].booking],
-  )
-  (
-    min(children.periods().end, strand.periods().end) - period,
-    ours.nights == theirs.nights and ours.category == theirs.category,
-    adults.guests.adults - adults.guests.children,
-  )
+// Children go to the strand for which this is greatest. A draft has one host for all of them, and
+// only aims at few moves. So unlike the other ways that wards.stet lists, it ignores the contact.
+data Hosting {
+  periods: Int = 0,               // for how long the strand is with them
+  is_booked_alike: Bool = false,  // with the same dates and category
+  spare_adults: Int = 0,          // how far its adults outnumber its children
+}
+
+Hosting is Ordered
+
+// How well a strand suits the children from this period on.
+fn hosting(lodge: Lodge, strand: Strand, children: Strand, period: Size) -> Hosting {
+  host = strand.booked.get(period - strand.start) else return Hosting {}
+  ours = lodge.bookings[host.booking]
+  theirs = lodge.bookings[children.booked[period - children.start].booking]
+  Hosting {
+    periods: min(children.periods().end, strand.periods().end) - period,
+    is_booked_alike: ours.nights == theirs.nights and ours.category == theirs.category,
+    spare_adults: host.guests.adults - host.guests.children,
+  }
 }
 
 // Gives each real stay the cabins that its strands have on the draft's chart.

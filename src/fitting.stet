@@ -303,7 +303,23 @@ fn Fitter.is_option(self, slot: Slot, cabin: Size) -> Bool {
   @is_free(slot, cabin) and suiting.suits_adults(@season.lodge, @group(slot).category, cabin)
 }
 
-// Cabins with lower keys are offered first. `largest` is the most guests that the group will have.
+// Cabins are offered from the least of these up. A field stays at its default unless the taste has
+// the column that its comment begins with.
+data Preference {
+  distance: Int = 0,           // staying_put: how far it is from being theirs already
+  minus_reach: Int = 0,        // staying_put: the longer they could keep it, the better
+  divides_them: Bool = false,  // one_cabin
+  is_unusual: Bool = false,    // staying_put: no previous import has them there
+  upgrade_steps: Int = 0,      // economy
+  is_too_small: Bool = false,  // economy
+  misfit: Int = 0,             // economy: the smallest that sleeps everyone, or else the largest
+  loose_ends: Int = 0,         // economy
+  chance: Int,
+}
+
+Preference is Ordered
+
+// `largest` is the most guests that the group will have.
 fn Fitter.preference(
   self,
   slot: Slot,
@@ -312,24 +328,23 @@ fn Fitter.preference(
   usual: [Share],
   largest: Guests,
   edit rng: Rng,
-) -> [Int; 9] {
-  var key = [0, 0, 0, 0, 0, 0, 0, 0, rng.below(1 << 30)]
+) -> Preference {
+  var key = Preference { chance: rng.below(1 << 30) }
   layout = @season.lodge.cabins[cabin].beds
   sleeps_all = layout.can_sleep(largest)
   if @taste.staying_put {
-    key[0] = @distance(slot, cabin, before)
-    key[1] = -@reach(slot, cabin)
+    key.distance = @distance(slot, cabin, before)
+    key.minus_reach = -@reach(slot, cabin)
+    key.is_unusual = not has_cabin(usual, cabin)
   }
 
-  if @taste.one_cabin and not sleeps_all { key[2] = 1 }
-  if @taste.staying_put and has_cabin(usual, cabin) { key[3] = -1 }
+  if @taste.one_cabin { key.divides_them = not sleeps_all }
   if @taste.economy {
-    key[4] = @season.upgrade_steps(@group(slot).category, cabin) else panic("an option is suitable")
-
-    // The smallest cabin that sleeps everyone, or else the largest.
-    key[5] = if sleeps_all { 0 } else { 1 }
-    key[6] = if sleeps_all { layout.places } else { -layout.places }
-    key[7] = @loose_ends(slot.leg, cabin)
+    key.upgrade_steps =
+      @season.upgrade_steps(@group(slot).category, cabin) else panic("an option is suitable")
+    key.is_too_small = not sleeps_all
+    key.misfit = if sleeps_all { layout.places } else { -layout.places }
+    key.loose_ends = @loose_ends(slot.leg, cabin)
   }
 
   key

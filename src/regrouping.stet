@@ -340,6 +340,19 @@ fn Fitter.remainder(self, at: Size, fixed: [Share], known: [Ward], earlier: [War
   Remainder { leg: Leg { groups, turnovers: leg.turnovers }, wards: due }
 }
 
+// Children go to the adults for whom this is greatest. A refit works a leg at a time, before it has
+// cabins. So of the ways that wards.stet lists, this is like a draft's, but it can also go by last
+// night, and it does heed the contact.
+data Likelihood {
+  had_them: Bool,  // on the leg before
+  shared_end: Size,
+  is_kin: Bool,
+  has_same_dates: Bool,
+  spare_adults: Int,
+}
+
+Likelihood is Ordered
+
 // Of the adults who are being refitted, those who would best take children who belong with none.
 fn Fitter.likeliest_host(self, at: Size, children: Group, left: [Group], earlier: [Ward]) -> Size? {
   bookings = @season.lodge.bookings[..]
@@ -349,13 +362,11 @@ fn Fitter.likeliest_host(self, at: Size, children: Group, left: [Group], earlier
     if is_open { left[slot.group] } else { none }
   })
 
-  hosts.max_by(
-    host => (
-      wards.count_of(earlier, children.strand, host.strand) > 0,
-      min(host.end, children.end),
-      host.is_kin(children),
-      bookings[host.booking].nights == bookings[children.booking].nights,
-      host.guests.adults - host.guests.children,
-    )
-  )?.strand
+  hosts.max_by(host => Likelihood {
+    had_them: wards.count_of(earlier, children.strand, host.strand) > 0,
+    shared_end: min(host.end, children.end),
+    is_kin: host.is_kin(children),
+    has_same_dates: bookings[host.booking].nights == bookings[children.booking].nights,
+    spare_adults: host.guests.adults - host.guests.children,
+  })?.strand
 }

@@ -214,43 +214,51 @@ fn Seating.find_bed(edit self, kind: Kind, edit asked: List<Kind>) -> Bool {
   false
 }
 
-// A guest takes the free bed for which this is least.
-fn Seating.order(
-  self,
-  kind: Kind,
-  pool: Pool,
-) -> ((Bool, Bool, Bool, Bool), (Bool, Int, Bool, Bool, Size), Bool, Size) {
+// A guest takes the free bed for which this is least. Of the ways of choosing a host that
+// wards.stet lists, only this one knows the cabins, so sparing a move comes before all else.
+data BedOrder {
+  is_stranger: Bool,  // the cabin already has as many of their booking as it had last night
+  is_undue: Bool,     // no more of them belong with its host
+  is_extra: Bool,     // it already has as many of their age as it had last night
+  displaces: Bool,    // they would take a bed from someone who had it last night
+  is_new_host: Bool,
+  minus_shared_end: Int,  // the later that they and the host part, the better
+  is_not_kin: Bool,
+  joins_late: Bool,  // they are children booked alone, and the cabin was in use last night
+  host_end: Size,    // hosts who stay longer are kept for children who do
+  takes_adult_bed: Bool,
+  occupants: Size,
+}
+
+BedOrder is Ordered
+
+fn Seating.order(self, kind: Kind, pool: Pool) -> BedOrder {
   cabin = @rooms[pool.room].cabin
   inside = @housed[pool.room * @waiting.size..][..@waiting.size]
   now = Guests { adults: inside.sum(own => own.adults), children: inside.sum(own => own.children) }
   last_night = @before.filter(share => share.cabin == cabin)
   had = dividing.headcount(last_night)
   own = dividing.headcount_of(last_night, @household.groups[kind.group].strand)
-  is_stranger = kind.among(inside[kind.group]) >= kind.among(own)
-  is_extra = kind.among(now) >= kind.among(had)
   places = @household.lodge.cabins[cabin].beds.places
-  displaces = now.total() + had.without(had.common(now)).total() >= places
-
-  // Children who were booked alone keep to the same adults. Or else they choose among those who
-  // stay as long as they do: their kin, those who have just come, and then those who leave soonest.
   (guest, host) = (@household.groups[kind.group], @household.groups[@rooms[pool.room].host])
   was_together = @before.any(mine => {
     mine.strand == guest.strand
       and @before.any(theirs => theirs.strand == host.strand and theirs.cabin == mine.cabin)
   })
 
-  (
-    (is_stranger, not @is_due(kind, @rooms[pool.room].host), is_extra, displaces),
-    (
-      not was_together,
-      -min(guest.end, host.end),
-      not guest.is_kin(host),
-      guest.is_lone_children() and not last_night.is_empty(),
-      host.end,
-    ),
-    pool.is_for_adults,
-    now.total(),
-  )
+  BedOrder {
+    is_stranger: kind.among(inside[kind.group]) >= kind.among(own),
+    is_undue: not @is_due(kind, @rooms[pool.room].host),
+    is_extra: kind.among(now) >= kind.among(had),
+    displaces: now.total() + had.without(had.common(now)).total() >= places,
+    is_new_host: not was_together,
+    minus_shared_end: -min(guest.end, host.end),
+    is_not_kin: not guest.is_kin(host),
+    joins_late: guest.is_lone_children() and not last_night.is_empty(),
+    host_end: host.end,
+    takes_adult_bed: pool.is_for_adults,
+    occupants: now.total(),
+  }
 }
 
 // Whether another of these children belongs with this host.

@@ -1,4 +1,11 @@
 // Whom children who were booked alone belong with, and how many of them are with other adults.
+//
+// A host is chosen for them at four stages, each by its own order, since each knows different
+// things:
+// - `availability.HostOrder` before the search, for a cabin that the children were promised;
+// - `draft.Hosting` for the rough plan that a first run starts from;
+// - `fitting.Likelihood` before a refit picks cabins, so that they are large enough for the family;
+// - `seating.BedOrder` once the cabins are picked, a child at a time. This has the last word.
 import ./dividing { Share }
 import ./stays { Leg }
 
