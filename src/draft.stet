@@ -1,6 +1,7 @@
 // A draft is a simpler problem than the real one, whose answer gives the search a good start. Each
 // strand with adults is a stay of its own, and children who were booked alone all go with one.
-import ./chart { Chart, Lodging }
+import ./chart { Chart }
+import ./costing { Lodging }
 import ./dividing { Share }
 import ./lodge { Lodge }
 import ./rooming

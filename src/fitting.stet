@@ -5,7 +5,9 @@ part regrouping
 import random { Rng }
 import ./beds { Guests }
 import ./calendar { Periods }
-import ./chart { Chart, Cost, Lodging }
+import ./chart { Chart }
+import ./costing { Lodging }
+import ./costs { Cost }
 import ./dividing { Share, has_cabin }
 import ./moves
 import ./owing { Owed }

@@ -1,7 +1,9 @@
 // Makes the small changes to one stay that rule 7 demands, and leaves the rest of it as it is. A
 // refit may miss them, since it starts afresh and can lose elsewhere what it gains. The stay has to
 // be off the chart.
-import ./chart { Chart, Cost, Lodging, cost_from }
+import ./chart { Chart }
+import ./costing { Lodging, cost_from }
+import ./costs { Cost }
 import ./dividing { Share, has_cabin }
 import ./moves
 import ./rooming

@@ -6,7 +6,9 @@ part patching, reuniting, revising
 
 import random { Rng }
 import ./calendar { Periods }
-import ./chart { Chart, Cost, Lodging }
+import ./chart { Chart }
+import ./costing { Lodging }
+import ./costs { Cost }
 import ./dividing { Share }
 import ./draft
 import ./filling

@@ -1,16 +1,12 @@
 // The problem that the search has to solve, in the form in which it looks things up.
 import ./availability { Availability }
 import ./calendar { Calendar }
+import ./costs { Outlay }
 import ./history { Past }
 import ./lodge { Lodge }
 import ./seating { Household }
 import ./stays { Group, Stay }
 import ./suiting
-
-// What a stay takes of the lodge. It's compared field by field.
-pub data Outlay { upgrade_nights: Int, cabin_nights: Int }
-
-pub Outlay is Ordered
 
 pub type Season {
   pub readonly lodge: Lodge,

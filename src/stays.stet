@@ -35,6 +35,11 @@ pub fn Group.housed_in(self, shares: [Share]) -> Guests {
   @guests.common(dividing.headcount_of(shares, @strand))
 }
 
+// How many of its guests have no bed.
+pub fn Group.unplaced_in(self, shares: [Share]) -> Int {
+  @guests.total() - dividing.headcount_of(shares, @strand).total()
+}
+
 // The groups as a run would see them if `shares` were their previous rows: firmly owed every bed
 // that they have there. With `keeps_standing`, they keep their claim to other beds too.
 pub fn owed_beds_in(groups: [Group], shares: [Share], keeps_standing: Bool = false) -> List<Group> {
