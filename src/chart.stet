@@ -13,7 +13,7 @@ pub type Chart {
 pub fn Chart.new(season: Season) -> Chart {
   cabin_count = season.lodge.cabins.size
   Chart {
-    lodgings: List.filled(season.stays.size, Lodging {}),
+    lodgings: List.filled(season.stays.size, Lodging.empty()),
     cabin_count,
     holders: List.filled(season.calendar.period_count() * cabin_count, none),
   }
@@ -65,7 +65,7 @@ fn Chart.hold(edit self, stay: Size, period: Size, legs: [List<Share>]) {
 // Takes a stay off the chart, and returns where it was.
 pub fn Chart.lift(edit self, season: Season, stay: Size) -> Lodging {
   @vacate(season, stay, season.stays[stay].periods())
-  replace(edit @lodgings[stay], Lodging {})
+  replace(edit @lodgings[stay], Lodging.empty())
 }
 
 // Lets others take a stay's cabins in these periods. The stay then has to be lifted, or be

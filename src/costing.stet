@@ -1,125 +1,164 @@
 // Works out what it costs a stay's guests to sleep where they do.
-import ./costs { Cost }
+import ./costs { Cost, Reunion }
 import ./dividing { Share, has_cabin }
 import ./history { PastLeg }
 import ./moves
 import ./season { Season }
-import ./stays { Group }
+import ./stays { Group, Leg }
 import ./wards
 
-// Where a stay's guests sleep on each of its legs. `tally` is what `cost_from` makes of them all.
-pub data Lodging {
-  legs: List<List<Share>> = [],
-  move_count: Int = 0,
-  tally: Cost = Cost {},
-  cost: Cost = Cost {},
-}
+// Where a stay's guests sleep on each of its legs.
+pub type Lodging { pub readonly legs: List<List<Share>>, pub readonly cost: Cost, tally: Tally }
+
+// What adds up leg by leg. Its cost leaves out what a stay has only once, such as the upset of
+// being refused at all. The counts beside it aren't costs in themselves.
+pub data Tally { cost: Cost = Cost {}, move_count: Int = 0, new_strays: Int = 0 }
 
 pub fn Lodging.new(season: Season, stay: Size, take legs: List<List<Share>>) -> Lodging {
-  (tally, move_count) = cost_from(season, stay, 0, legs)
-  Lodging { legs, move_count, tally, cost: whole_cost(season, stay, tally, move_count) }
+  tally = tally_of(season, stay, 0, legs)
+  Lodging { legs, cost: whole_cost(season, stay, tally), tally }
 }
+
+// For a stay that isn't on the chart.
+pub fn Lodging.empty() -> Lodging { Lodging { legs: [], cost: Cost {}, tally: Tally {} } }
+
+pub fn Lodging.into_legs(take self) -> List<List<Share>> { take @legs }
+
+pub fn Lodging.move_count(self) -> Int { @tally.move_count }
+
+// The nights that children who have no previous row aren't with the adults who have their contact.
+pub fn Lodging.new_strays(self) -> Int { @tally.new_strays }
 
 // Replaces some legs from the `first` on. Only they and their neighbors are costed again.
 pub fn Lodging.splice(edit self, season: Season, stay: Size, first: Size, legs: [List<Share>]) {
   (start, end) = (max(first - 1, 0), min(first + legs.size + 1, @legs.size))
-  (old_cost, old_moves) = cost_from(season, stay, start, @legs[start..end])
+  before = tally_of(season, stay, start, @legs[start..end])
   for at, shares in legs { @legs[first + at] = shares }
-  (new_cost, new_moves) = cost_from(season, stay, start, @legs[start..end])
+  after = tally_of(season, stay, start, @legs[start..end])
 
-  @tally = @tally.plus(new_cost).minus(old_cost)
-  @move_count += new_moves - old_moves
-  @cost = whole_cost(season, stay, @tally, @move_count)
+  @tally.cost = @tally.cost.plus(after.cost).minus(before.cost)
+  @tally.move_count += after.move_count - before.move_count
+  @tally.new_strays += after.new_strays - before.new_strays
+  @cost = whole_cost(season, stay, @tally)
 }
 
 // Adds what can only be said of a stay as a whole.
-fn whole_cost(season: Season, stay: Size, tally: Cost, move_count: Int) -> Cost {
-  var cost = tally
-  if cost.unplaced_nights > 0 { cost.upsets += 1 }
+fn whole_cost(season: Season, stay: Size, tally: Tally) -> Cost {
+  var cost = tally.cost
+  if cost.shortfall.unplaced > 0 { cost.upheaval.upsets += 1 }
   past = season.pasts.get(stay) else return cost
-  cost.new_upsets += max(cost.upsets - move_count - past.interruptions, 0)
-  if cost.differences > 0 and not past.must_change { cost.changed_parties = 1 }
-  budget = season.budgets.get(stay) else return Cost { ..cost, new_strays: 0 }
-  if cost.outlay() > budget { cost.overspent = 1 }
+  interruptions = cost.upheaval.upsets - tally.move_count
+  cost.disruption.new_upsets += max(interruptions - past.interruptions, 0)
+  if cost.drift.differences > 0 and not past.must_change { cost.disruption.changed_parties = 1 }
+  if season.budgets.get(stay) is some(budget) {
+    overspent = if cost.spending() > budget { 1 } else { 0 }
+    cost.reunion = Reunion { overspent, new_strays: tally.new_strays }
+  }
+
   cost
 }
 
-// The cost and the number of moves of some of a stay's legs, from the `first` on. This leaves out
-// what a stay has only once, such as the upset of being refused at all.
-pub fn cost_from(season: Season, stay: Size, first: Size, legs: [List<Share>]) -> (Cost, Int) {
-  var cost = Cost {}, move_count = 0
+// Adds up some of a stay's legs, from the `first` on.
+pub fn tally_of(season: Season, stay: Size, first: Size, legs: [List<Share>]) -> Tally {
+  var tally = Tally {}
   booked = season.stays[stay].legs[first..]
   for at, shares in legs {
     night_count = season.calendar.nights_in(season.stays[stay].start + first + at).count()
-    for group in booked[at].groups {
-      unplaced = group.unplaced_in(shares)
-      cost.unplaced_nights += unplaced * night_count
-      if at > 0 and booked[at - 1].find(group.strand) is some(index) {
-        was_short = booked[at - 1].groups[index].unplaced_in(legs[at - 1]) > 0
-        if was_short != (unplaced > 0) { cost.upsets += 1 }
-      }
-    }
-
-    for share in shares {
-      if not share.is_hosts() { continue }
-      cost.cabin_nights += night_count
-
-      // Only a promise leads to a lesser cabin, and that is no upgrade.
-      category = booked[at].group_of(share.strand).category
-      if season.upgrade_steps(category, share.cabin) is some(steps) {
-        cost.upgrade_nights += steps * night_count
-      }
-    }
-
+    tally.add_beds(season, booked[at], shares, night_count)
     if booked[at].lone_children() > 0 {
-      now = wards.in_shares(shares)
-      due = season.household(stay, first + at).wards
-      cost.partings += wards.count_parted(booked[at], due, now) * night_count
-      for ward in now {
-        if wards.missed_kin(booked[at], ward) is none { continue }
-        cost.strays += ward.count * night_count
-        if season.new_children(stay).has(booked[at].group_of(ward.children).booking) {
-          cost.new_strays += ward.count * night_count
-        }
-      }
+      tally.add_lone_children(season, stay, first + at, shares, night_count)
     }
 
-    if at > 0 and legs[at - 1] != shares {
-      made = moves.between(legs[at - 1], shares, booked[at].turnovers)
-      move_count += made.size
-      cost.moved_guests += made.sum(move => move.guests.total())
-      if season.pasts.get(stay) is some(past) {
-        cost.new_upsets += made.count(
-          move => not past.legs[first + at].moves.has((move.from, move.to))
-        )
-      }
+    if at == 0 { continue }
+    tally.add_interruptions(booked[at - 1], legs[at - 1], booked[at], shares)
+    if legs[at - 1] != shares {
+      tally.add_moves(season, stay, first + at, legs[at - 1], shares)
     }
   }
 
-  cost.upsets += move_count
-  if stay < season.pasts.size {
-    cost = cost.plus(cost_of_changing(season, stay, first, legs))
-  }
-
-  (cost, move_count)
+  if stay < season.pasts.size { add_changes(edit tally.cost, season, stay, first, legs) }
+  tally
 }
 
-// A swap counts once, however long it lasts.
-fn cost_of_changing(season: Season, stay: Size, first: Size, legs: [List<Share>]) -> Cost {
-  var cost = Cost {}, swapped = 0, altered = List<Share>()
+fn Tally.add_beds(edit self, season: Season, leg: Leg, shares: [Share], night_count: Int) {
+  for group in leg.groups {
+    @cost.shortfall.unplaced += group.unplaced_in(shares) * night_count
+  }
+
+  for share in shares {
+    if not share.is_hosts() { continue }
+    @cost.outlay.cabin_nights += night_count
+
+    // Only a promise leads to a lesser cabin, and that is no upgrade.
+    if season.upgrade_steps(leg.group_of(share.strand).category, share.cabin) is some(steps) {
+      @cost.outlay.upgrade_nights += steps * night_count
+    }
+  }
+}
+
+fn Tally.add_lone_children(
+  edit self,
+  season: Season,
+  stay: Size,
+  at: Size,
+  shares: [Share],
+  night_count: Int,
+) {
+  (leg, now) = (season.stays[stay].legs[at], wards.in_shares(shares))
+  due = season.household(stay, at).wards
+  @cost.disruption.partings += wards.count_parted(leg, due, now) * night_count
+  for ward in now {
+    if wards.missed_kin(leg, ward) is none { continue }
+    @cost.strays += ward.count * night_count
+    if season.new_children(stay).has(leg.group_of(ward.children).booking) {
+      @new_strays += ward.count * night_count
+    }
+  }
+}
+
+// A group is upset each time that it goes from having all its beds to lacking some, or back.
+fn Tally.add_interruptions(edit self, earlier: Leg, before: [Share], leg: Leg, shares: [Share]) {
+  for group in leg.groups {
+    index = earlier.find(group.strand) else continue
+    was_short = earlier.groups[index].unplaced_in(before) > 0
+    if was_short != (group.unplaced_in(shares) > 0) { @cost.upheaval.upsets += 1 }
+  }
+}
+
+fn Tally.add_moves(
+  edit self,
+  season: Season,
+  stay: Size,
+  at: Size,
+  before: [Share],
+  shares: [Share],
+) {
+  made = moves.between(before, shares, season.stays[stay].legs[at].turnovers)
+  @move_count += made.size
+  @cost.upheaval.upsets += made.size
+  @cost.upheaval.moved_guests += made.sum(move => move.guests.total())
+  past = season.pasts.get(stay) else return
+  @cost.disruption.new_upsets += made.count(
+    move => not past.legs[at].moves.has((move.from, move.to))
+  )
+}
+
+// Compares the legs with the previous import. A swap counts once, however long it lasts.
+fn add_changes(edit cost: Cost, season: Season, stay: Size, first: Size, legs: [List<Share>]) {
+  var swapped = 0, altered = List<Share>()
   for at, shares in legs {
     night_count = season.calendar.nights_in(season.stays[stay].start + first + at).count()
     (groups, past) =
       (season.stays[stay].legs[first + at].groups[..], season.pasts[stay].legs[first + at])
     shortfall = stays.shortfall_of(groups, shares)
-    cost.firm_nights += shortfall.firm * night_count
-    cost.standing_nights += shortfall.standing * night_count
+    cost.shortfall.firm += shortfall.firm * night_count
+    cost.shortfall.standing += shortfall.standing * night_count
 
     (before, already) = (replace(edit swapped, 0), replace(edit altered, []))
     if shares == past.standing { continue }
     differences = shares.count(share => not past.standing.has(share))
       + past.standing.count(share => not shares.has(share))
-    cost.differences += differences * night_count
+    cost.drift.differences += differences * night_count
     swapped = min(cabins_beyond(shares, past.standing), cabins_beyond(past.standing, shares))
     would_do = stays.shortfall_of(groups, past.kept).unplaced == 0
     altered = past.standing.filter(row => is_altered(groups, past, row, shares))
@@ -128,11 +167,9 @@ fn cost_of_changing(season: Season, stay: Size, first: Size, legs: [List<Share>]
       altered.count(row => not already.has(row)),
     )
     if not season.new_children(stay).is_empty() {
-      cost.withdrawn += steps_withdrawn(season, groups, past, shares) * night_count
+      cost.drift.withdrawn += steps_withdrawn(season, groups, past, shares) * night_count
     }
   }
-
-  cost
 }
 
 // How far guests have come down from upgrades whose cabins their stay no longer uses.

@@ -36,7 +36,9 @@ pub table Taste | staying_put: Bool | one_cabin: Bool | economy: Bool | holds_ba
 pub fn best_fit(season: Season, chart: Chart, stay: Size, edit rng: Rng) -> Lodging {
   past = season.pasts.get(stay) else return best_new_fit(season, chart, stay, edit rng)
   loyal = fit(season, chart, stay, :loyal, edit rng)
-  if loyal.cost.unplaced_nights == 0 and loyal.cost.differences == 0 and not past.must_change {
+  if loyal.cost.shortfall.unplaced == 0
+      and loyal.cost.drift.differences == 0
+      and not past.must_change {
     return loyal
   }
 
@@ -46,7 +48,7 @@ pub fn best_fit(season: Season, chart: Chart, stay: Size, edit rng: Rng) -> Lodg
 
 fn best_new_fit(season: Season, chart: Chart, stay: Size, edit rng: Rng) -> Lodging {
   thrifty = fit(season, chart, stay, :thrifty, edit rng)
-  if thrifty.cost.upsets == 0 { return thrifty }
+  if thrifty.cost.upheaval.upsets == 0 { return thrifty }
   roomy = fit(season, chart, stay, :roomy, edit rng)
   if roomy.cost < thrifty.cost { roomy } else { thrifty }
 }
@@ -56,7 +58,7 @@ pub fn fit(season: Season, chart: Chart, stay: Size, taste: Taste, edit rng: Rng
   lodging = Lodging(season, stay, fit_stretch(season, chart, stay, periods, taste, edit rng))
   other = if taste is not :loyal {
     family_fit(season, chart, stay, lodging, taste, edit rng)
-  } else if lodging.cost.differences > 0 or lodging.cost.unplaced_nights > 0 {
+  } else if lodging.cost.drift.differences > 0 or lodging.cost.shortfall.unplaced > 0 {
     steady_fit(season, chart, stay, edit rng)
   } else {
     none

@@ -2,7 +2,7 @@
 // refit may miss them, since it starts afresh and can lose elsewhere what it gains. The stay has to
 // be off the chart.
 import ./chart { Chart }
-import ./costing { Lodging, cost_from }
+import ./costing { Lodging, tally_of }
 import ./costs { Cost }
 import ./dividing { Share, has_cabin }
 import ./moves
@@ -64,15 +64,15 @@ data Spell { cabin: Size, first: Size, end: Size }
 pub fn spare_moves(season: Season, chart: Chart, stay: Size, take lodging: Lodging) -> Lodging {
   // A previous import doesn't say which booking each child is from, so we've had to guess.
   is_guess = stay < season.pasts.size
-    and lodging.cost.differences == 0
+    and lodging.cost.drift.differences == 0
     and season.stays[stay].legs.any(leg => leg.lone_children() > 0)
-  var legs = take lodging.legs
+  var legs = lodging.into_legs()
   for at in 1..legs.size {
     while spare_a_move(season, chart, stay, edit legs, at, is_guess) {}
   }
 
   spared = Lodging(season, stay, legs)
-  if stay >= season.pasts.size or spared.move_count == 0 { return spared }
+  if stay >= season.pasts.size or spared.move_count() == 0 { return spared }
   in_one_cabin(season, chart, stay) else spared
 }
 
@@ -122,14 +122,14 @@ fn spare_a_move(
     // Only the spells' legs can cost more or less, and the changes into and out of them.
     (start, stop) = (max(first - 1, 0), min(end + 1, legs.size))
     ways = usable.map(cabin => rehoused(legs[start..stop], start, spells, cabin))
-    (now, _) = cost_from(season, stay, start, legs[start..stop])
+    now = tally_of(season, stay, start, legs[start..stop]).cost
     is_sure = not is_guess or dividing.headcount_in(legs[at - 1], move.from) == move.guests
     better = ways.filter(way => {
-      is_relief(season, cost_from(season, stay, start, way).0, now)
+      is_relief(season, tally_of(season, stay, start, way).cost, now)
         and (is_sure or count_leavers(way) < count_leavers(legs[start..stop]))
     })
 
-    best = better.min_by(way => cost_from(season, stay, start, way).0) else continue
+    best = better.min_by(way => tally_of(season, stay, start, way).cost) else continue
     for index, shares in best { legs[start + index] = shares }
     return true
   }
@@ -140,7 +140,7 @@ fn spare_a_move(
 // An old move goes though that changes the party's rows, but a tidier fit isn't worth a change.
 fn is_relief(season: Season, cost: Cost, before: Cost) -> Bool {
   if season.lodge.previous is none { return cost < before }
-  (cost.upsets, cost.moved_guests) < (before.upsets, before.moved_guests)
+  cost.upheaval < before.upheaval
 }
 
 // How many times a guest leaves a cabin, going by headcounts alone.

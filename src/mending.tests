@@ -1,5 +1,5 @@
-import ./lodge { Promise }
 import ./helpers/samples { book, close, garden, lodge_of, people, river, span, suite }
+import ./lodge { Promise }
 
 test "free cabins are given to those who are left out, and nobody else is shifted" {
   var sample = lodge_of(List.filled(4, (Size(river), "double")))
@@ -9,7 +9,7 @@ test "free cabins are given to those who are left out, and nobody else is shifte
   booked = Season(sample)
   couple = Share { cabin: 3, guests: people(2), strand: 1 }
   mended = house_more(booked, Chart(booked), 0, Lodging(booked, 0, [[couple]]))
-  expect mended.cost.unplaced_nights == 0 and mended.legs[0].has(couple)
+  expect mended.cost.shortfall.unplaced == 0 and mended.legs[0].has(couple)
 }
 
 // A couple is in cabin 0 for a night and then in cabin 1, and `closed` has cabins and their nights.

@@ -45,8 +45,7 @@ fn Search.patch_all(edit self, effort: Int) {
 }
 
 fn spares_anyone(cost: Cost, before: Cost) -> Bool {
-  (cost.new_upsets, cost.partings, cost.changed_parties, cost.upsets)
-    < (before.new_upsets, before.partings, before.changed_parties, before.upsets)
+  (cost.disruption, cost.upheaval.upsets) < (before.disruption, before.upheaval.upsets)
 }
 
 // Each stay and period that begins with a move. Some of those with guests unplaced are added, since
@@ -57,7 +56,7 @@ fn Search.sore_spots(edit self) -> List<(Size, Size)> {
     is_sore = if @is_revising() {
       @is_disturbed(at) and @chart.lodgings[at].cost > @ideals[at]
     } else {
-      @chart.lodgings[at].cost.upsets > 0
+      @chart.lodgings[at].cost.upheaval.upsets > 0
     }
 
     if not is_sore { continue }

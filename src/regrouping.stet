@@ -28,9 +28,7 @@ pub fn regroup(season: Season, chart: Chart, stay: Size, given: Lodging, edit rn
   best
 }
 
-fn improves(cost: Cost, before: Cost) -> Bool {
-  cost < before and (cost.upsets, cost.moved_guests) <= (before.upsets, before.moved_guests)
-}
+fn improves(cost: Cost, before: Cost) -> Bool { cost < before and cost.upheaval <= before.upheaval }
 
 // Keeps the rooms that the previous import gave the stay, apart from any that can't be had for all
 // their nights. Returns none if there is no such import, or only one room.
@@ -65,7 +63,10 @@ fn steady_fit(season: Season, chart: Chart, stay: Size, edit rng: Rng) -> Lodgin
   kept = Lodging(season, stay, past.legs.map(leg => leg.kept))
   rooms = Job(season, stay, kept.legs, room => lost.has((room.strand, room.cabin)))
   by_room = refit(season, chart, stay, kept, rooms, edit rng)
-  if by_room.cost.unplaced_nights == 0 and by_room.cost.new_upsets == 0 { return by_room }
+  if by_room.cost.shortfall.unplaced == 0 and by_room.cost.disruption.new_upsets == 0 {
+    return by_room
+  }
+
   strands = Job(season, stay, kept.legs, room => short.has(room.strand))
   by_strand = refit(season, chart, stay, kept, strands, edit rng)
   if by_strand.cost < by_room.cost { by_strand } else { by_room }
@@ -80,7 +81,7 @@ fn family_fit(
   taste: Taste,
   edit rng: Rng,
 ) -> Lodging? {
-  if given.cost.partings == 0 and given.cost.strays == 0 { return none }
+  if given.cost.disruption.partings == 0 and given.cost.strays == 0 { return none }
   refit(season, chart, stay, given, Job(season, stay, given.legs, _ => true), edit rng, [taste])
 }
 

@@ -11,14 +11,14 @@ fn Search.reunite(self) -> Chart? {
   if strays == 0 { return none }
 
   var season = copy @season
-  season.budgets = @chart.lodgings.map(lodging => lodging.cost.outlay())
+  season.budgets = @chart.lodgings.map(lodging => lodging.cost.spending())
   var search = Search { ..self, season, chart: Chart(season) }
   for stay, lodging in @chart.lodgings {
     search.chart.put(season, stay, Lodging(season, stay, lodging.legs))
   }
 
   while search.regroup_all() {}
-  stay_count = @chart.lodgings.count(own => own.tally.new_strays > 0)
+  stay_count = @chart.lodgings.count(own => own.new_strays() > 0)
   search.improve(:kin, @effort_for_changes(stay_count))
   if count_new_strays(search.chart) >= strays { return none }
   while search.mend_all() or search.fill_nights() or search.regroup_all() {}
@@ -26,7 +26,7 @@ fn Search.reunite(self) -> Chart? {
   take search.chart
 }
 
-fn count_new_strays(chart: Chart) -> Int { chart.lodgings.sum(own => own.tally.new_strays) }
+fn count_new_strays(chart: Chart) -> Int { chart.lodgings.sum(own => own.new_strays()) }
 
 // Whether reworking a group for the sake of one stay's children has changed more of another party's
 // rows. `before` has the group's earlier lodgings.
@@ -34,6 +34,6 @@ fn Search.disturbs_others(self, target: Size, group: [Size], before: [Lodging]) 
   not @season.budgets.is_empty() and any at, stay in group {
     (was, now) = (before[at].cost, @chart.lodgings[stay].cost)
     @season.stays[stay].party != @season.stays[target].party
-      and (now.swaps > was.swaps or now.differences > was.differences)
+      and (now.swaps > was.swaps or now.drift.differences > was.drift.differences)
   }
 }

@@ -97,12 +97,12 @@ fn Search.is_revising(self) -> Bool { @season.lodge.previous is not none }
 // lucky try can't change a plan that nothing has happened to.
 fn Search.is_disturbed(self, stay: Size) -> Bool {
   cost = @chart.lodgings[stay].cost
-  cost.differences > 0 or cost.new_upsets > 0 or @season.pasts[stay].must_change
+  cost.drift.differences > 0 or cost.disruption.new_upsets > 0 or @season.pasts[stay].must_change
 }
 
 // Gives free cabins to any of the stay's guests who have no bed.
 fn Search.take_in(edit self, stay: Size) {
-  if @chart.lodgings[stay].cost.unplaced_nights > 0 {
+  if @chart.lodgings[stay].cost.shortfall.unplaced > 0 {
     before = @chart.lift(@season, stay)
     @chart.put(@season, stay, mending.house_more(@season, @chart, stay, before))
   }
@@ -123,7 +123,8 @@ fn Search.soothe(edit self) {
 
   @improve(:changes, effort)
   if stays.any(
-    stay => @is_disturbed(stay) and (@chart.lodgings[stay].cost.new_upsets > 0 or @is_long(stay))
+    stay => @is_disturbed(stay)
+      and (@chart.lodgings[stay].cost.disruption.new_upsets > 0 or @is_long(stay))
   ) {
     @patch_all(effort)
   }
@@ -143,7 +144,7 @@ fn Search.tries_for_change(self, stay: Size) -> Int {
     return if @is_crowded[stay] { tries_if_upgraded } else { 0 }
   }
 
-  if cost.new_upsets > 0 or cost.unplaced_nights > ideal.unplaced_nights {
+  if cost.disruption.new_upsets > 0 or cost.shortfall.unplaced > ideal.shortfall.unplaced {
     tries_if_upset
   } else {
     tries_if_changed
@@ -183,7 +184,9 @@ fn Search.settle_mended(edit self, stay: Size) {
   var best = @chart.lift(@season, stay)
   for taste in [Taste.thrifty, :roomy] {
     other = fitting.fit(@season, @chart, stay, taste, edit @rng)
-    if other.cost < best.cost and other.cost.upsets <= best.cost.upsets { best = other }
+    if other.cost < best.cost and other.cost.upheaval.upsets <= best.cost.upheaval.upsets {
+      best = other
+    }
   }
 
   @chart.put(@season, stay, best)
@@ -193,6 +196,6 @@ fn Search.settle_mended(edit self, stay: Size) {
 fn Search.count_changed_parties(self, group: [Size]) -> Int {
   parties = Set.of(group.map(stay => @season.stays[stay].party))
   parties.count(party => {
-    @season.stays_of(party).any(stay => @chart.lodgings[stay].cost.changed_parties > 0)
+    @season.stays_of(party).any(stay => @chart.lodgings[stay].cost.disruption.changed_parties > 0)
   })
 }

@@ -8,7 +8,7 @@ import random { Rng }
 import ./calendar { Periods }
 import ./chart { Chart }
 import ./costing { Lodging }
-import ./costs { Cost }
+import ./costs { Cost, Outlay }
 import ./dividing { Share }
 import ./draft
 import ./filling
@@ -127,7 +127,8 @@ fn Search.ideal_for(edit self, stay: Size) -> Cost {
   cost = fitting.best_fit(@season, @chart, stay, edit @rng).cost
 
   // A tangle's first fit may be far from its best, so it is held to a perfect one.
-  if @season.stays[stay].is_tangled() { Cost { cabin_nights: cost.cabin_nights } } else { cost }
+  if not @season.stays[stay].is_tangled() { return cost }
+  Cost { outlay: Outlay { cabin_nights: cost.outlay.cabin_nights } }
 }
 
 fn Search.is_unwieldy(self, stay: Size) -> Bool {
@@ -140,7 +141,7 @@ fn Search.fill_and_spare_moves(edit self, effort: Int) {
   has_filled = @fill_nights()
   if not has_filled { @improve(:moves, effort) }
   if has_filled
-      or @chart.lodgings.any(own => own.move_count > 0 and own.legs.size > max_rework_legs) {
+      or @chart.lodgings.any(own => own.move_count() > 0 and own.legs.size > max_rework_legs) {
     @patch_all(effort)
   }
 }
@@ -188,11 +189,11 @@ fn Search.tries_deserved(self, stay: Size, aim: Aim) -> Int {
   if aim is :kin and @season.new_children(stay).is_empty() { return 0 }
   if aim is :changes | :kin { return @tries_for_change(stay) }
   (cost, ideal) = (@chart.lodgings[stay].cost, @ideals[stay])
-  if @chart.lodgings[stay].move_count > 0 { return tries_if_upset }
+  if @chart.lodgings[stay].move_count() > 0 { return tries_if_upset }
   if aim is :moves { return 0 }
-  if cost.unplaced_nights > ideal.unplaced_nights { return tries_if_upset }
+  if cost.shortfall.unplaced > ideal.shortfall.unplaced { return tries_if_upset }
   if aim is :beds { return 0 }
-  if cost > ideal or cost.upgrade_nights > 0 { tries_if_upgraded } else { 0 }
+  if cost > ideal or cost.outlay.upgrade_nights > 0 { tries_if_upgraded } else { 0 }
 }
 
 // Refits a stay and some of its neighbors, and undoes that if it's worse. A change that is just as
@@ -299,15 +300,19 @@ fn Search.cabin_for(edit self, stay: Size) -> Size? {
 fn Search.cost_of(self, group: [Size]) -> Cost {
   var total = Cost {}
   for stay in group { total = total.plus(@chart.lodgings[stay].cost) }
-  if @is_revising() { total.changed_parties = @count_changed_parties(group) }
-  Cost { ..total, moved_guests: 0 }
+  if @is_revising() {
+    total.disruption.changed_parties = @count_changed_parties(group)
+  }
+
+  total.upheaval.moved_guests = 0
+  total
 }
 
 // Returns whether any stay needed it.
 fn Search.mend_all(edit self) -> Bool {
   var has_improved = false
   for stay in 0..@season.stays.size {
-    if @chart.lodgings[stay].cost.upsets == 0 { continue }
+    if @chart.lodgings[stay].cost.upheaval.upsets == 0 { continue }
     before = @chart.lift(@season, stay)
     housed = mending.house_more(@season, @chart, stay, before)
     after = mending.spare_moves(@season, @chart, stay, housed)

@@ -1,5 +1,6 @@
-import ./lodge { Lodge, Promise }
+import ./costs { Upheaval }
 import ./helpers/samples { book, close, garden, lodge_of, people, river, span, suite }
+import ./lodge { Lodge, Promise }
 
 fn total_cost(sample: Lodge) -> Cost {
   var total = Cost {}
@@ -13,7 +14,7 @@ test "an earlier arrival is upgraded so that a later one needn't move" {
   book(edit sample, 1, river, span(2, 5), people(2))
   close(edit sample, 1, 1, 4)
   close(edit sample, 2, 4, 5)
-  expect total_cost(sample) == Cost { upgrade_nights: 2, cabin_nights: 5 }
+  expect total_cost(sample) == Cost { outlay: Outlay { upgrade_nights: 2, cabin_nights: 5 } }
 }
 
 test "a couple moves rather than take the only cabin that a family fits in" {
@@ -22,7 +23,10 @@ test "a couple moves rather than take the only cabin that a family fits in" {
   book(edit sample, 1, suite, span(2, 4), people(1, 3))
   close(edit sample, 0, 3, 5)
   close(edit sample, 1, 1, 3)
-  expect total_cost(sample) == Cost { upsets: 1, moved_guests: 2, cabin_nights: 6 }
+  expect total_cost(sample) == Cost {
+    upheaval: Upheaval { upsets: 1, moved_guests: 2 },
+    outlay: Outlay { cabin_nights: 6 },
+  }
 }
 
 // Fills every night of every cabin with a booking that suits it, and promises some of them theirs.
@@ -55,14 +59,14 @@ fn sold_out(seed: Int) -> Lodge {
 
 test "a sold-out month is solved with no moves or upgrades" {
   set_time_limit(120s)
-  expect total_cost(sold_out(each(0..10))) == Cost { cabin_nights: 180 }
+  expect total_cost(sold_out(each(0..10))) == Cost { outlay: Outlay { cabin_nights: 180 } }
 }
 
 test "a family gives up one of its cabins if that houses more guests in all" {
   var sample = lodge_of([(river, "double"), (river, "double + child bed")])
   book(edit sample, 0, river, span(0, 2), people(3))
   book(edit sample, 1, river, span(0, 2), people(2, 2))
-  expect total_cost(sample).unplaced_nights == 4
+  expect total_cost(sample).shortfall.unplaced == 4
 }
 
 // A couple stays for 40 nights in a lodge of three doubles, and two other couples come each night.
@@ -84,8 +88,8 @@ fn moves_once_patched(spell: Size) -> Int {
   }
 
   search.patch_all(20_000)
-  expect search.chart.lodgings.all(own => own.cost.unplaced_nights == 0)
-  search.chart.lodgings.sum(own => own.move_count)
+  expect search.chart.lodgings.all(own => own.cost.shortfall.unplaced == 0)
+  search.chart.lodgings.sum(own => own.move_count())
 }
 
 expect moves_once_patched(each(1, 5, 20)) == 0
