@@ -46,12 +46,12 @@ pub fn Lodging.splice(edit self, season: Season, stay: Size, first: Size, legs: 
 fn whole_cost(season: Season, stay: Size, tally: Tally) -> Cost {
   var cost = tally.cost
   if cost.shortfall.unplaced > 0 { cost.upheaval.upsets += 1 }
-  past = season.pasts.get(stay) else return cost
+  past = season.past_of(stay) else return cost
   interruptions = cost.upheaval.upsets - tally.move_count
   cost.disruption.new_upsets += max(interruptions - past.interruptions, 0)
   if cost.drift.differences > 0 and not past.must_change { cost.disruption.changed_parties = 1 }
-  if season.budgets.get(stay) is some(budget) {
-    overspent = if cost.spending() > budget { 1 } else { 0 }
+  if season.mode is :reuniting(_, budgets) {
+    overspent = if cost.spending() > budgets[stay] { 1 } else { 0 }
     cost.reunion = Reunion { overspent, new_strays: tally.new_strays }
   }
 
@@ -76,7 +76,7 @@ pub fn tally_of(season: Season, stay: Size, first: Size, legs: [List<Share>]) ->
     }
   }
 
-  if stay < season.pasts.size { add_changes(edit tally.cost, season, stay, first, legs) }
+  add_changes(edit tally.cost, season, stay, first, legs)
   tally
 }
 
@@ -137,19 +137,19 @@ fn Tally.add_moves(
   @move_count += made.size
   @cost.upheaval.upsets += made.size
   @cost.upheaval.moved_guests += made.sum(move => move.guests.total())
-  past = season.pasts.get(stay) else return
+  past = season.past_of(stay) else return
   @cost.disruption.new_upsets += made.count(
     move => not past.legs[at].moves.has((move.from, move.to))
   )
 }
 
-// Compares the legs with the previous import. A swap counts once, however long it lasts.
+// Compares the legs with any previous import. A swap counts once, however long it lasts.
 fn add_changes(edit cost: Cost, season: Season, stay: Size, first: Size, legs: [List<Share>]) {
+  recalled = season.past_of(stay) else return
   var swapped = 0, altered = List<Share>()
   for at, shares in legs {
     night_count = season.calendar.nights_in(season.stays[stay].start + first + at).count()
-    (groups, past) =
-      (season.stays[stay].legs[first + at].groups[..], season.pasts[stay].legs[first + at])
+    (groups, past) = (season.stays[stay].legs[first + at].groups[..], recalled.legs[first + at])
     shortfall = stays.shortfall_of(groups, shares)
     cost.shortfall.firm += shortfall.firm * night_count
     cost.shortfall.standing += shortfall.standing * night_count

@@ -69,8 +69,8 @@ pub fn is_left_as_it_was(season: Season, chart: Chart, period: Size, max_effort:
 }
 
 fn is_unchanged(season: Season, chart: Chart, period: Size) -> Bool {
-  previous = season.lodge.previous else return false
-  history.are_alike(season, rows_in(season, period, previous), rows_on(season, chart, period))
+  previous = previous_rows_in(season, period) else return false
+  history.are_alike(season, previous, rows_on(season, chart, period))
 }
 
 // Does to a period what a run on this chart's own import would, so that such a run finds nothing
@@ -108,14 +108,9 @@ fn demands_in(season: Season, period: Size) -> (List<Demand>, List<Size>) {
 // exact answer. If that is all they have, it's searched without its previous import, if it has one.
 fn planned_alone(season: Season, period: Size, max_effort: Int) -> List<Allotment>? {
   is_all = season.calendar.period_count() == 1
-  if is_all and season.lodge.previous is none { return none }
-  previous = if is_all {
-    none
-  } else {
-    season.lodge.previous.map(rows => rows_in(season, period, rows))
-  }
-
-  (alone, here) = cut_down(season, period, previous)
+  if is_all and season.mode is :first_run { return none }
+  (alone, here) =
+    cut_down(season, period, if is_all { none } else { previous_rows_in(season, period) })
   allotments_of(alone, search.arrange(alone, max_effort), here)
 }
 
@@ -151,8 +146,9 @@ fn allotments_of(alone: Season, chart: Chart, here: [Size]) -> List<Allotment> {
     .filter_map(cabin => Allotment { booking: here[try host_of(alone, chart, 0, cabin)], cabin })
 }
 
-// The previous import, cut down to one period.
-fn rows_in(season: Season, period: Size, previous: [PreviousRow]) -> List<PreviousRow> {
+// Any previous import, cut down to one period.
+fn previous_rows_in(season: Season, period: Size) -> List<PreviousRow>? {
+  previous = try season.lodge.previous
   nights = season.calendar.nights_in(period)
   previous.filter(row => row.nights.overlaps(nights)).map(row => PreviousRow { ..row, nights })
 }
@@ -240,7 +236,7 @@ fn adopt(
     shares = rooming.seat_in_wanted(home, rooms, chart.shares(season, stay, period - 1))
 
     // Those who have been told their cabins aren't shuffled between them.
-    is_same = stay < season.pasts.size
+    is_same = season.mode is not :first_run
       and rooming.rooms_of(home, shares) == rooming.rooms_of(home, now)
       and shortfall_with(season, stay, period, shares) >= shortfall_with(season, stay, period, now)
     if is_same { copy now } else { shares }

@@ -34,7 +34,7 @@ pub table Taste | staying_put: Bool | one_cabin: Bool | economy: Bool | holds_ba
 
 // Returns the best of the sensible fits. The stay has to be off the chart.
 pub fn best_fit(season: Season, chart: Chart, stay: Size, edit rng: Rng) -> Lodging {
-  past = season.pasts.get(stay) else return best_new_fit(season, chart, stay, edit rng)
+  past = season.past_of(stay) else return best_new_fit(season, chart, stay, edit rng)
   loyal = fit(season, chart, stay, :loyal, edit rng)
   if loyal.cost.shortfall.unplaced == 0
       and loyal.cost.drift.differences == 0
@@ -136,7 +136,8 @@ fn Fitter.fits_as_promised(self, slot: Slot) -> Bool {
 
 fn Fitter.fit_leg(self, at: Size, before: [Share], edit rng: Rng) -> List<Share> {
   if @taste is not :loyal { return @fit_afresh(at, before, edit rng) }
-  (kept, period) = (@season.pasts[@stay].legs[at].kept[..], @season.stays[@stay].start + at)
+  past = @season.past_of(@stay) else panic("a first run has nothing to be loyal to")
+  (kept, period) = (past.legs[at].kept[..], @season.stays[@stay].start + at)
   if kept.any(share => @chart.holder(period, share.cabin) is not none) {
     return @fit_afresh(at, before, edit rng)
   }
@@ -149,7 +150,7 @@ fn Fitter.fit_leg(self, at: Size, before: [Share], edit rng: Rng) -> List<Share>
 
 // Where any previous import has the group on this leg, or else on the next for which it has a row.
 fn Fitter.usual_shares(self, slot: Slot) -> List<Share> {
-  past = @season.pasts.get(@stay) else return []
+  past = @season.past_of(@stay) else return []
   strand = @group(slot).strand
   leg = past.legs[slot.leg..].first_where(leg => leg.standing.any(share => share.strand == strand))
     else return []
@@ -265,7 +266,7 @@ fn Fitter.divide(self, slot: Slot, chosen: [Size], before: [Share]) -> List<Shar
     chosen,
     pattern,
     group.owed,
-    fills_new: @season.lodge.previous is not none,
+    fills_new: @season.mode is not :first_run,
   )
   for edit share in shares { share.strand = group.strand }
   shares

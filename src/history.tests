@@ -1,5 +1,5 @@
-import ./lodge { Lodge, Promise }
 import ./helpers/samples { book, close, garden, give, lodge_of, people, river, span }
+import ./lodge { Lodge, Promise }
 
 // A couple and their child had a river triple for two nights. There is also a garden double.
 fn family() -> Lodge {
@@ -7,6 +7,10 @@ fn family() -> Lodge {
   book(edit sample, 0, river, span(1, 3), people(2, 1))
   give(edit sample, 0, [0], span(1, 3), people(2, 1))
   sample
+}
+
+fn first_past(sample: Lodge) -> Past {
+  copy (Season(sample).past_of(0) else panic("there is a previous import"))
 }
 
 // What the first booking is owed on its first night, firmly and in all.
@@ -60,7 +64,7 @@ test "guests who are now promised another cabin are kept there" {
   var sample = family()
   sample.bookings[0].guests = people(2)
   sample.promises.push(Promise { booking: 0, cabin: 1 })
-  expect Season(sample).pasts[0].legs[0].kept == [Share { cabin: 1, guests: people(2) }]
+  expect first_past(sample).legs[0].kept == [Share { cabin: 1, guests: people(2) }]
 }
 
 test "a move and an interruption are remembered even if their rows no longer stand" {
@@ -70,7 +74,7 @@ test "a move and an interruption are remembered even if their rows no longer sta
   give(edit sample, 1, [0], span(2, 3), people(2))
   is_closed = each(false, true)
   if is_closed { close(edit sample, 0, 1, 2) }
-  past = Season(sample).pasts[0]
+  past = first_past(sample)
   expect past.legs.map(leg => leg.moves) == [[], [(0, 1)], []]
   expect past.interruptions == 2 and past.must_change == is_closed
 }
@@ -78,5 +82,5 @@ test "a move and an interruption are remembered even if their rows no longer sta
 test "a party's rows have to change if it has been renamed, though they still stand" {
   var sample = family()
   if edit sample.previous is some(previous) { previous[0].party = none }
-  expect Season(sample).pasts[0].must_change and owed_in(sample).0 == people(2, 1)
+  expect first_past(sample).must_change and owed_in(sample).0 == people(2, 1)
 }

@@ -19,12 +19,11 @@ pub fn house_more(season: Season, chart: Chart, stay: Size, lodging: Lodging) ->
     housed = dividing.headcount(legs[at]).total()
     if housed == booked.groups.sum(group => group.guests.total()) { continue }
 
-    // A run on this plan's import will owe a bed to all who have one, and mustn't find more.
-    is_revising = stay < season.pasts.size
-    groups = if is_revising {
-      stays.owed_beds_in(booked.groups, legs[at], keeps_standing: true)
-    } else {
+    // A run on a revision's import will owe a bed to all who have one, and mustn't find more.
+    groups = if season.mode is :first_run {
       copy booked.groups
+    } else {
+      stays.owed_beds_in(booked.groups, legs[at], keeps_standing: true)
     }
 
     home = Household { ..booked, groups }
@@ -63,7 +62,7 @@ data Spell { cabin: Size, first: Size, end: Size }
 // it, whether that is the one that they leave, the one that they go to or an upgrade.
 pub fn spare_moves(season: Season, chart: Chart, stay: Size, take lodging: Lodging) -> Lodging {
   // A previous import doesn't say which booking each child is from, so we've had to guess.
-  is_guess = stay < season.pasts.size
+  is_guess = season.mode is not :first_run
     and lodging.cost.drift.differences == 0
     and season.stays[stay].legs.any(leg => leg.lone_children() > 0)
   var legs = lodging.into_legs()
@@ -72,7 +71,7 @@ pub fn spare_moves(season: Season, chart: Chart, stay: Size, take lodging: Lodgi
   }
 
   spared = Lodging(season, stay, legs)
-  if stay >= season.pasts.size or spared.move_count() == 0 { return spared }
+  if season.mode is :first_run or spared.move_count() == 0 { return spared }
   in_one_cabin(season, chart, stay) else spared
 }
 
@@ -139,7 +138,7 @@ fn spare_a_move(
 
 // An old move goes though that changes the party's rows, but a tidier fit isn't worth a change.
 fn is_relief(season: Season, cost: Cost, before: Cost) -> Bool {
-  if season.lodge.previous is none { return cost < before }
+  if season.mode is :first_run { return cost < before }
   cost.upheaval < before.upheaval
 }
 

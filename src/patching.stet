@@ -53,7 +53,7 @@ fn spares_anyone(cost: Cost, before: Cost) -> Bool {
 fn Search.sore_spots(edit self) -> List<(Size, Size)> {
   var spots = List<(Size, Size)>()
   for at, stay in @season.stays {
-    is_sore = if @is_revising() {
+    is_sore = if @season.mode is not :first_run {
       @is_disturbed(at) and @chart.lodgings[at].cost > @ideals[at]
     } else {
       @chart.lodgings[at].cost.upheaval.upsets > 0
@@ -62,7 +62,7 @@ fn Search.sore_spots(edit self) -> List<(Size, Size)> {
     if not is_sore { continue }
     for period in stay.start..stay.periods().end {
       is_short = @chart.unplaced(@season, at, period) > 0
-      is_spot = if @is_revising() {
+      is_spot = if @season.mode is not :first_run {
         @is_freshly_sore(at, period)
       } else {
         not @moves_into(at, period).is_empty()
@@ -99,7 +99,7 @@ fn Search.refit_around(edit self, target: Size, period: Size) -> Original {
 
   original = @remember(stretches)
   for stretch in stretches { @chart.vacate(@season, stretch.stay, stretch.periods) }
-  tastes = if @is_revising() { revision_patch_tastes[..] } else { patch_tastes[..] }
+  tastes = if @season.mode is not :first_run { revision_patch_tastes[..] } else { patch_tastes[..] }
   for stretch in stretches {
     taste = tastes[@rng.below(tastes.size)]
     legs = fitting.fit_stretch(@season, @chart, stretch.stay, stretch.periods, taste, edit @rng)
@@ -153,7 +153,7 @@ fn Search.rivals(edit self, target: Size, period: Size, window: Periods) -> List
     }
   }
 
-  if @is_revising() { @add_chain(edit group, window) }
+  if @season.mode is not :first_run { @add_chain(edit group, window) }
   if @rng.chance(0.5) { group.sort() } else { @rng.shuffle(edit group) }
   group
 }

@@ -33,7 +33,7 @@ fn improves(cost: Cost, before: Cost) -> Bool { cost < before and cost.upheaval 
 // Keeps the rooms that the previous import gave the stay, apart from any that can't be had for all
 // their nights. Returns none if there is no such import, or only one room.
 fn steady_fit(season: Season, chart: Chart, stay: Size, edit rng: Rng) -> Lodging? {
-  past = try season.pasts.get(stay)
+  past = try season.past_of(stay)
   booked = season.stays[stay]
   var lost = Set<(Size, Size)>(), short = Set<Size>()
   for at, leg in past.legs {
@@ -114,7 +114,7 @@ fn troubles(season: Season, stay: Size, legs: [List<Share>]) -> List<Trouble> {
       }
     }
 
-    standing = season.pasts.get(stay).map(past => past.legs[at].standing[..]) else continue
+    standing = season.past_of(stay).map(past => past.legs[at].standing[..]) else continue
     for share in shares.filter(share => not standing.has(share)) {
       host = wards.host_in(shares, share.cabin)
       found.add(Trouble { hosts: [host] })
@@ -152,7 +152,7 @@ fn spare_beds(season: Season, leg: Leg, shares: [Share], ward: Ward) -> List<Tro
 
 // Ways to put new children with their contact, from the least change up.
 fn reunions(season: Season, leg: Leg, shares: [Share], ward: Ward) -> List<Trouble> {
-  if season.budgets.is_empty() or wards.missed_kin(leg, ward) is none { return [] }
+  if season.mode is not :reuniting(_, _) or wards.missed_kin(leg, ward) is none { return [] }
   (children, rooms) = (leg.group_of(ward.children), shares.filter(share => share.is_hosts()))
 
   // Their adults may need another room's cabin. The fewest guests are the easiest to put elsewhere.
@@ -281,7 +281,7 @@ fn Fitter.fit_around(self, job: Job, rest: [Remainder], edit rng: Rng) -> List<L
     before.retain(share => not has_cabin(fixed, share.cabin))
     picked = picker.fit_hosts(at, before, edit rng)
 
-    had = if @stay < @season.pasts.size { @season.pasts[@stay].legs[at].had[..] } else { [] }
+    had = if @season.past_of(@stay) is some(past) { past.legs[at].had[..] } else { [] }
     lost = had.filter(share => not has_cabin(fixed, share.cabin))
     wanted = fixed + picked.flat_map(room => likely_guests(room, legs.last() else [], lost))
     home = Household { ..@season.household(@stay, at), wards: rest[at].wards }

@@ -10,8 +10,7 @@ fn Search.reunite(self) -> Chart? {
   strays = count_new_strays(@chart)
   if strays == 0 { return none }
 
-  var season = copy @season
-  season.budgets = @chart.lodgings.map(lodging => lodging.cost.spending())
+  season = @season.for_reuniting(@chart.lodgings.map(lodging => lodging.cost.spending()))
   var search = Search { ..self, season, chart: Chart(season) }
   for stay, lodging in @chart.lodgings {
     search.chart.put(season, stay, Lodging(season, stay, lodging.legs))
@@ -31,7 +30,7 @@ fn count_new_strays(chart: Chart) -> Int { chart.lodgings.sum(own => own.new_str
 // Whether reworking a group for the sake of one stay's children has changed more of another party's
 // rows. `before` has the group's earlier lodgings.
 fn Search.disturbs_others(self, target: Size, group: [Size], before: [Lodging]) -> Bool {
-  not @season.budgets.is_empty() and any at, stay in group {
+  @season.mode is :reuniting(_, _) and any at, stay in group {
     (was, now) = (before[at].cost, @chart.lodgings[stay].cost)
     @season.stays[stay].party != @season.stays[target].party
       and (now.swaps > was.swaps or now.drift.differences > was.drift.differences)

@@ -42,8 +42,8 @@ pub fn revise_once(season: Season, max_effort: Int) -> Chart {
 }
 
 fn Search.revise(edit self) {
-  for stay, past in @season.pasts {
-    @chart.put(@season, stay, Lodging(@season, stay, past.legs.map(leg => leg.kept)))
+  for stay in 0..@season.stays.size {
+    @chart.put(@season, stay, Lodging(@season, stay, @past_of(stay).legs.map(leg => leg.kept)))
   }
 
   for stay in 0..@season.stays.size { @take_in(stay) }
@@ -91,13 +91,15 @@ fn Search.forestall_all(edit self) -> Bool {
   has_improved
 }
 
-fn Search.is_revising(self) -> Bool { @season.lodge.previous is not none }
+fn Search.past_of(self, stay: Size) -> read Past {
+  @season.past_of(stay) else panic("a revision has a previous import")
+}
 
 // Whether the stay isn't just as the previous import had it. Only such stays are worked on, so a
 // lucky try can't change a plan that nothing has happened to.
 fn Search.is_disturbed(self, stay: Size) -> Bool {
   cost = @chart.lodgings[stay].cost
-  cost.drift.differences > 0 or cost.disruption.new_upsets > 0 or @season.pasts[stay].must_change
+  cost.drift.differences > 0 or cost.disruption.new_upsets > 0 or @past_of(stay).must_change
 }
 
 // Gives free cabins to any of the stay's guests who have no bed.
@@ -155,7 +157,7 @@ fn Search.tries_for_change(self, stay: Size) -> Int {
 fn Search.add_usurpers(self, edit group: List<Size>, stay: Size, window: Periods) {
   start = @season.stays[stay].start
   for period in max(window.first, start)..min(window.end, @season.stays[stay].periods().end) {
-    for share in @season.pasts[stay].legs[period - start].kept {
+    for share in @past_of(stay).legs[period - start].kept {
       if @chart.holder(period, share.cabin) is some(holder) { group.push_unique(holder) }
     }
   }
@@ -173,7 +175,7 @@ fn Search.add_chain(edit self, edit group: List<Size>, window: Periods) {
 // Whether a patch should start here, where the stay has a new move or parts from its past.
 fn Search.is_freshly_sore(self, stay: Size, period: Size) -> Bool {
   at = period - @season.stays[stay].start
-  (past, legs) = (@season.pasts[stay].legs[..], @chart.lodgings[stay].legs[..])
+  (past, legs) = (@past_of(stay).legs[..], @chart.lodgings[stay].legs[..])
   @moves_into(stay, period).any(move => not past[at].moves.has((move.from, move.to)))
     or (legs[at] != past[at].standing and (at == 0 or legs[at - 1] == past[at - 1].standing))
 }

@@ -13,6 +13,7 @@ import ./dividing { Share }
 import ./draft
 import ./filling
 import ./fitting { Taste }
+import ./history { Past }
 import ./mending
 import ./moves { Move }
 import ./owing { Shortfall }
@@ -65,7 +66,7 @@ type Search {
 
 // The rules hold however low `max_effort` is. Tests lower it, as a large lodge in effect does.
 pub fn arrange(season: Season, max_effort: Int = Int.max_value()) -> Chart {
-  if season.lodge.previous is not none { return revise(season, max_effort) }
+  if season.mode is not :first_run { return revise(season, max_effort) }
   if not season.stays.any(stay => stay.is_tangled()) {
     return arrange_untangled(season, max_effort)
   }
@@ -202,7 +203,7 @@ fn Search.tries_deserved(self, stay: Size, aim: Aim) -> Int {
 fn Search.rework(edit self, target: Size) -> Int {
   window = @window_around(target)
   var group = @neighbors(target, window)
-  if @is_revising() {
+  if @season.mode is not :first_run {
     @add_chain(edit group, window)
     group.retain(stay => not @is_long(stay))
   }
@@ -218,7 +219,7 @@ fn Search.rework(edit self, target: Size) -> Int {
     @chart.vacate(@season, stay, if is_partial { window } else { @season.stays[stay].periods() })
   }
 
-  choices = if @is_revising() { revision_mixes[..] } else { mixes[..] }
+  choices = if @season.mode is not :first_run { revision_mixes[..] } else { mixes[..] }
   tastes = choices[@rng.below(choices.size)][..]
   for stay in group {
     _ = @chart.lift(@season, stay)
@@ -300,7 +301,7 @@ fn Search.cabin_for(edit self, stay: Size) -> Size? {
 fn Search.cost_of(self, group: [Size]) -> Cost {
   var total = Cost {}
   for stay in group { total = total.plus(@chart.lodgings[stay].cost) }
-  if @is_revising() {
+  if @season.mode is not :first_run {
     total.disruption.changed_parties = @count_changed_parties(group)
   }
 
@@ -344,7 +345,8 @@ fn Search.regroup_all(edit self) -> Bool {
 }
 
 fn Search.regroup(edit self, stay: Size) -> Bool {
-  if not @season.stays[stay].is_tangled() or (@is_revising() and not @is_disturbed(stay)) {
+  if not @season.stays[stay].is_tangled()
+      or (@season.mode is not :first_run and not @is_disturbed(stay)) {
     return false
   }
 

@@ -8,13 +8,18 @@ import ./seating { Household }
 import ./stays { Group, Stay }
 import ./suiting
 
+// The kinds of search, each with what it knows of every stay. search.stet says how they go.
+pub type Mode =
+  | first_run
+  | revising(pasts: List<Past>)                          // There is a previous import.
+  | reuniting(pasts: List<Past>, budgets: List<Outlay>)  // A revision may end with this.
+
 pub type Season {
   pub readonly lodge: Lodge,
   pub readonly calendar: Calendar,
   pub readonly availability: Availability,
   pub readonly stays: List<Stay>,
-  pub readonly pasts: List<Past> = [],  // by stay, if there's a previous import
-  pub budgets: List<Outlay> = [],  // by stay, while new children are being put with their contact
+  pub readonly mode: Mode = :first_run,
   promised: List<List<List<List<Size>>>>,  // by stay, leg and group
   present: List<List<Size>>,  // the stays in each period
   visits: List<List<Size>>,  // the stays of each party
@@ -33,10 +38,17 @@ pub fn Season.new(lodge: Lodge) -> Season {
     }
   }
 
-  season.pasts = pasts
+  season.mode = :revising(pasts)
   season
 }
 
+// The same problem, in which new children come before their party's rows but within its budgets.
+pub fn Season.for_reuniting(self, take budgets: List<Outlay>) -> Season {
+  :revising(pasts) = @mode else panic("only a revision has new children")
+  Season { ..self, mode: :reuniting(pasts, budgets) }
+}
+
+// Makes a season for a first run, whatever the lodge's files are.
 pub fn Season.of(lodge: Lodge, periods: Calendar, take joined: List<Stay>) -> Season {
   available = Availability(lodge, periods)
   promised = joined.map(stay => {
@@ -75,6 +87,14 @@ pub fn Season.of(lodge: Lodge, periods: Calendar, take joined: List<Stay>) -> Se
   season
 }
 
+// What the previous import means for a stay, or none on a first run.
+pub fn Season.past_of(self, stay: Size) -> read Past? {
+  match @mode {
+    :first_run => none
+    :revising(pasts) | :reuniting(pasts, _) => pasts[stay]
+  }
+}
+
 pub fn Season.stays_in(self, period: Size) -> [Size] { @present[period] }
 
 pub fn Season.stays_of(self, party: Size) -> [Size] { @visits[party] }
@@ -90,13 +110,13 @@ pub fn Season.household(self, stay: Size, leg: Size) -> Household {
     lodge: @lodge,
     groups: @stays[stay].legs[leg].groups,
     promised: @promised[stay][leg],
-    wards: if stay < @pasts.size { @pasts[stay].legs[leg].wards[..] } else { [] },
+    wards: if @past_of(stay) is some(past) { past.legs[leg].wards[..] } else { [] },
   }
 }
 
 // The stay's bookings for children alone that are new since a previous import.
 pub fn Season.new_children(self, stay: Size) -> [Size] {
-  if stay < @pasts.size { @pasts[stay].new_children[..] } else { [] }
+  if @past_of(stay) is some(past) { past.new_children[..] } else { [] }
 }
 
 // Returns how many steps the cabin is above the category, or none if it isn't good enough.
