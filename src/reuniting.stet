@@ -20,7 +20,7 @@ fn Search.reunite(self) -> Chart? {
   stay_count = @chart.lodgings.count(own => own.new_strays() > 0)
   search.improve(:kin, @effort_for_changes(stay_count))
   if count_new_strays(search.chart) >= strays { return none }
-  while search.mend_all() or search.fill_nights() or search.regroup_all() {}
+  search.close(:revision)
   search.forestall()
   take search.chart
 }

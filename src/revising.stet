@@ -26,8 +26,9 @@ const revision_patch_tastes: List<Taste> = [
   :careless,
 ]
 
-// A run on the import of this chart finds nothing left to do.
-fn revise(season: Season, max_effort: Int) -> Chart {
+// Revises the previous chart, and takes any beds that the next run would find, so that such a run
+// has nothing left to do. Then it sees to any new children.
+fn arrange_again(season: Season, max_effort: Int) -> Chart {
   var search = Search(season, max_effort)
   search.revise()
   search.forestall()
@@ -41,6 +42,8 @@ pub fn revise_once(season: Season, max_effort: Int) -> Chart {
   take search.chart
 }
 
+// Puts everyone where they were, finds beds for those who have none, and undoes what it can of the
+// upset that this makes.
 fn Search.revise(edit self) {
   for stay in 0..@season.stays.size {
     @chart.put(@season, stay, Lodging(@season, stay, @past_of(stay).legs.map(leg => leg.kept)))
@@ -59,7 +62,7 @@ fn Search.revise(edit self) {
     for stay in 0..@season.stays.size { @settle_mended(stay) }
   }
 
-  while @mend_all() or @fill_nights() or @regroup_all() {}
+  @close(:revision)
 }
 
 // A longer season relies on this for any night that can't be solved exactly.
@@ -75,10 +78,9 @@ fn Search.search_only_night(edit self) {
   @soothe()
 }
 
+// Houses anyone more that a run on this chart's own import would.
 fn Search.forestall(edit self) {
-  while @forestall_all() {
-    while @mend_all() or @regroup_all() {}
-  }
+  while @forestall_all() { @close(:forestalling) }
 }
 
 // Returns whether any night could house more.
