@@ -81,11 +81,7 @@ fn Search.regroup_all(edit self) -> Bool {
 }
 
 fn Search.regroup(edit self, stay: Size) -> Bool {
-  if not @season.stays[stay].is_tangled()
-      or (@season.mode is not :first_run and not @is_disturbed(stay)) {
-    return false
-  }
-
+  if not @may_regroup(stay) { return false }
   before = @chart.lift(@season, stay)
   after = fitting.regroup(@season, @chart, stay, before, edit @rng)
   is_better = after.cost < before.cost

@@ -15,8 +15,6 @@ const max_short_legs = 10
 const max_patch_cabins = 6
 const max_patch_margin = 10
 
-const patch_tastes: List<Taste> = [:thrifty, :thrifty, :thrifty, :thrifty, :roomy, :careless]
-
 // Some or all of a stay's periods.
 data Stretch { stay: Size, periods: Periods }
 
@@ -48,27 +46,15 @@ fn spares_anyone(cost: Cost, before: Cost) -> Bool {
   (cost.disruption, cost.upheaval.upsets) < (before.disruption, before.upheaval.upsets)
 }
 
-// Each stay and period that begins with a move. Some of those with guests unplaced are added, since
-// it may upset fewer people to leave out others.
+// Each stay and period at which to start a patch. Some of those with guests unplaced are added,
+// since it may upset fewer people to leave out others.
 fn Search.sore_spots(edit self) -> List<(Size, Size)> {
   var spots = List<(Size, Size)>()
   for at, stay in @season.stays {
-    is_sore = if @season.mode is not :first_run {
-      @is_disturbed(at) and @chart.lodgings[at].cost > @ideals[at]
-    } else {
-      @chart.lodgings[at].cost.upheaval.upsets > 0
-    }
-
-    if not is_sore { continue }
+    if not @needs_patches(at) { continue }
     for period in stay.start..stay.periods().end {
       is_short = @chart.unplaced(@season, at, period) > 0
-      is_spot = if @season.mode is not :first_run {
-        @is_freshly_sore(at, period)
-      } else {
-        not @moves_into(at, period).is_empty()
-      }
-
-      if is_spot or (is_short and @rng.chance(0.1)) { spots.push((at, period)) }
+      if @is_sore(at, period) or (is_short and @rng.chance(0.1)) { spots.push((at, period)) }
     }
   }
 
@@ -99,7 +85,7 @@ fn Search.refit_around(edit self, target: Size, period: Size) -> Original {
 
   original = @remember(stretches)
   for stretch in stretches { @chart.vacate(@season, stretch.stay, stretch.periods) }
-  tastes = if @season.mode is not :first_run { revision_patch_tastes[..] } else { patch_tastes[..] }
+  tastes = patch_tastes_for(@season.mode)
   for stretch in stretches {
     taste = tastes[@rng.below(tastes.size)]
     legs = fitting.fit_stretch(@season, @chart, stretch.stay, stretch.periods, taste, edit @rng)
@@ -153,7 +139,7 @@ fn Search.rivals(edit self, target: Size, period: Size, window: Periods) -> List
     }
   }
 
-  if @season.mode is not :first_run { @add_chain(edit group, window) }
+  @widen(edit group, window)
   if @rng.chance(0.5) { group.sort() } else { @rng.shuffle(edit group) }
   group
 }

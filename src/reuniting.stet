@@ -28,9 +28,9 @@ fn Search.reunite(self) -> Chart? {
 fn count_new_strays(chart: Chart) -> Int { chart.lodgings.sum(own => own.new_strays()) }
 
 // Whether reworking a group for the sake of one stay's children has changed more of another party's
-// rows. `before` has the group's earlier lodgings.
+// rows.
 fn Search.disturbs_others(self, target: Size, group: [Size], before: [Lodging]) -> Bool {
-  @season.mode is :reuniting(_, _) and any at, stay in group {
+  any at, stay in group {
     (was, now) = (before[at].cost, @chart.lodgings[stay].cost)
     @season.stays[stay].party != @season.stays[target].party
       and (now.swaps > was.swaps or now.drift.differences > was.drift.differences)

@@ -8,24 +8,6 @@ const effort_per_change = 20_000
 
 const tries_if_changed = 1000
 
-const revision_mixes: List<List<Taste>> = [
-  [:loyal],
-  [:loyal, :thrifty],
-  [:loyal, :loyal, :thrifty, :roomy, :careless],
-  [:loyal, :thrifty, :humble],
-  [:loyal, :loyal, :thrifty, :roomy, :careless, :humble, :restless, :modest],
-]
-
-const revision_patch_tastes: List<Taste> = [
-  :loyal,
-  :loyal,
-  :loyal,
-  :thrifty,
-  :thrifty,
-  :roomy,
-  :careless,
-]
-
 // Revises the previous chart, and takes any beds that the next run would find, so that such a run
 // has nothing left to do. Then it sees to any new children.
 fn arrange_again(season: Season, max_effort: Int) -> Chart {
@@ -174,7 +156,7 @@ fn Search.add_chain(edit self, edit group: List<Size>, window: Periods) {
   }
 }
 
-// Whether a patch should start here, where the stay has a new move or parts from its past.
+// Whether the stay has a new move here, or parts from its past.
 fn Search.is_freshly_sore(self, stay: Size, period: Size) -> Bool {
   at = period - @season.stays[stay].start
   (past, legs) = (@past_of(stay).legs[..], @chart.lodgings[stay].legs[..])

@@ -9,8 +9,15 @@ const tries_if_upgraded = 300
 const max_cabins = 5
 const max_margin = 16
 
-// Finding beds makes moves as it goes, so those get a turn of their own afterward.
-type Aim = everything | moves | tangles | changes | beds | kin
+// Which stays get tries. Finding beds makes moves as it goes, so those get a turn of their own
+// afterward.
+type Aim =
+  | everything
+  | tangles  // the same, but only for tangled stays
+  | moves
+  | beds     // and moves
+  | changes  // from the previous import
+  | kin      // the same, but only for stays with new children
 
 fn Search.improve(edit self, aim: Aim, effort: Int) {
   @tries = List.filled(@season.stays.size, 0)
@@ -27,16 +34,27 @@ fn Search.improve(edit self, aim: Aim, effort: Int) {
 }
 
 fn Search.tries_deserved(self, stay: Size, aim: Aim) -> Int {
-  if aim is :tangles and not @season.stays[stay].is_tangled() { return 0 }
   if @is_unwieldy(stay) { return 0 }
-  if aim is :kin and @season.new_children(stay).is_empty() { return 0 }
-  if aim is :changes | :kin { return @tries_for_change(stay) }
-  (cost, ideal) = (@chart.lodgings[stay].cost, @ideals[stay])
-  if @chart.lodgings[stay].move_count() > 0 { return tries_if_upset }
-  if aim is :moves { return 0 }
-  if cost.shortfall.unplaced > ideal.shortfall.unplaced { return tries_if_upset }
-  if aim is :beds { return 0 }
-  if cost > ideal or cost.outlay.upgrade_nights > 0 { tries_if_upgraded } else { 0 }
+  match aim {
+    :everything => @tries_for_cost(stay)
+    :tangles => if @season.stays[stay].is_tangled() { @tries_for_cost(stay) } else { 0 }
+    :moves => if @chart.lodgings[stay].move_count() > 0 { tries_if_upset } else { 0 }
+    :beds => if @is_upset(stay) { tries_if_upset } else { 0 }
+    :changes => @tries_for_change(stay)
+    :kin => if @season.new_children(stay).is_empty() { 0 } else { @tries_for_change(stay) }
+  }
+}
+
+fn Search.tries_for_cost(self, stay: Size) -> Int {
+  if @is_upset(stay) { return tries_if_upset }
+  cost = @chart.lodgings[stay].cost
+  if cost > @ideals[stay] or cost.outlay.upgrade_nights > 0 { tries_if_upgraded } else { 0 }
+}
+
+// Whether the stay has a move, or lacks beds that it could have in an empty lodge.
+fn Search.is_upset(self, stay: Size) -> Bool {
+  lodging = @chart.lodgings[stay]
+  lodging.move_count() > 0 or lodging.cost.shortfall.unplaced > @ideals[stay].shortfall.unplaced
 }
 
 // Refits a stay and some of its neighbors, and undoes that if it's worse. A change that is just as
@@ -45,12 +63,8 @@ fn Search.tries_deserved(self, stay: Size, aim: Aim) -> Int {
 fn Search.rework(edit self, target: Size) -> Int {
   window = @window_around(target)
   var group = @neighbors(target, window)
-  if @season.mode is not :first_run {
-    @add_chain(edit group, window)
-    group.retain(stay => not @is_long(stay))
-  }
-
-  group.retain(stay => not @is_unwieldy(stay))
+  @widen(edit group, window)
+  group.retain(stay => @may_rework(stay))
   if @rng.chance(0.5) { group.sort() } else { @rng.shuffle(edit group) }
   before = group.map(stay => copy @chart.lodgings[stay])
   old_cost = @cost_of(group)
@@ -61,7 +75,7 @@ fn Search.rework(edit self, target: Size) -> Int {
     @chart.vacate(@season, stay, if is_partial { window } else { @season.stays[stay].periods() })
   }
 
-  choices = if @season.mode is not :first_run { revision_mixes[..] } else { mixes[..] }
+  choices = mixes_for(@season.mode)
   tastes = choices[@rng.below(choices.size)][..]
   for stay in group {
     _ = @chart.lift(@season, stay)
@@ -72,7 +86,7 @@ fn Search.rework(edit self, target: Size) -> Int {
   for stay in group { _ = @settle(stay) }
 
   new_cost = @cost_of(group)
-  if new_cost > old_cost or @disturbs_others(target, group, before) {
+  if new_cost > old_cost or @forbids(target, group, before) {
     for stay in group { _ = @chart.lift(@season, stay) }
     for at, stay in group { @chart.put(@season, stay, before[at]) }
   } else if new_cost < old_cost {

@@ -3,8 +3,9 @@
 // be if it were planned alone.
 //
 // Each of the season's modes has a file that tells its run from start to end: first_run, revising
-// and reuniting. They share three kinds of step, which are reworking, patching and closing.
-part closing, first_run, patching, reuniting, revising, reworking
+// and reuniting. They share three kinds of step, which are reworking, patching and closing. Where
+// one of those goes by the mode, it asks a function in modes.stet.
+part closing, first_run, modes, patching, reuniting, revising, reworking
 
 import random { Rng }
 import ./calendar { Periods }
@@ -19,7 +20,7 @@ import ./history { Past }
 import ./mending
 import ./moves { Move }
 import ./owing { Shortfall }
-import ./season { Season }
+import ./season { Mode, Season }
 import ./stays { Leg }
 
 // How many plain legs may be refitted in all. A badly overbooked lodge would otherwise take hours,
@@ -34,17 +35,6 @@ const max_tangle_effort = 10_000
 
 // Reworks seldom take a move out of a stay with more legs than this.
 const max_rework_legs = 28
-
-// Each try picks one of these, and each of its stays picks a taste from that.
-const mixes: List<List<Taste>> = [
-  [:thrifty],
-  [:thrifty],
-  [:thrifty, :roomy, :careless],
-  [:thrifty, :humble],
-  [:humble],
-  [:thrifty, :roomy, :careless, :humble, :restless],
-  [:thrifty, :restless, :modest],
-]
 
 type Search {
   season: read Season,
@@ -105,17 +95,4 @@ fn Search.ideal_for(edit self, stay: Size) -> Cost {
 
 fn Search.is_unwieldy(self, stay: Size) -> Bool {
   @efforts[stay] > max_tangle_effort and @season.stays[stay].is_tangled()
-}
-
-// This leaves out how many guests move, so that a move can pass from a small party to a large one
-// on its way to being removed.
-fn Search.cost_of(self, group: [Size]) -> Cost {
-  var total = Cost {}
-  for stay in group { total = total.plus(@chart.lodgings[stay].cost) }
-  if @season.mode is not :first_run {
-    total.disruption.changed_parties = @count_changed_parties(group)
-  }
-
-  total.upheaval.moved_guests = 0
-  total
 }
