@@ -16,6 +16,7 @@ import ./season { Season }
 import ./seating { Household }
 import ./stays { Group, Leg }
 import ./suiting
+import ./troubles { Trouble }
 import ./wards { Ward }
 
 // The first three columns are what counts when cabins are compared. They are weighed from left to

@@ -17,7 +17,7 @@ pub fn regroup(season: Season, chart: Chart, stay: Size, given: Lodging, edit rn
   }
 
   var misses = Map<Size, Int>()
-  for trouble in troubles(season, stay, best.legs) {
+  for trouble in troubles.find(season, stay, best.legs) {
     if (misses.get(trouble.hosts[0]) else 0) >= max_misses { continue }
     var job = Job(season, stay, best.legs, room => trouble.hosts.has(room.strand), trouble.children)
     job.send_new_children(season, stay, trouble)
@@ -83,99 +83,6 @@ fn family_fit(
 ) -> Lodging? {
   if given.cost.disruption.partings == 0 and given.cost.strays == 0 { return none }
   refit(season, chart, stay, given, Job(season, stay, given.legs, _ => true), edit rng, [taste])
-}
-
-// Strands of adults that might do better if they were refitted together, for the sake of the first.
-// If it names a strand of children, only those are to change adults. If it names a cabin, only the
-// first may have that.
-data Trouble { hosts: List<Size>, children: Size? = none, cabin: Size? = none }
-
-fn troubles(season: Season, stay: Size, legs: [List<Share>]) -> List<Trouble> {
-  var found = Set<Trouble>(), long_shots = List<Trouble>()
-  for at, leg in season.stays[stay].legs {
-    (shares, now) = (legs[at][..], wards.in_shares(legs[at]))
-    for ward in now {
-      if season.new_children(stay).has(leg.group_of(ward.children).booking) {
-        found.extend(reunions(season, leg, shares, ward))
-        long_shots.append(spare_beds(season, leg, shares, ward))
-      }
-
-      for host in rightful_hosts(leg, season.household(stay, at).wards, now, ward) {
-        found.add(Trouble { hosts: [host, ward.host], children: ward.children })
-        found.add(Trouble { hosts: [host, ward.host] })
-      }
-    }
-
-    if at > 0 and legs[at - 1] != shares {
-      for move in moves.between(legs[at - 1], shares, leg.turnovers) {
-        if move.guests.has_adults() { continue }
-        (from, to) = (wards.host_in(legs[at - 1], move.from), wards.host_in(shares, move.to))
-        found.add(Trouble { hosts: [from, to] })
-      }
-    }
-
-    standing = season.past_of(stay).map(past => past.legs[at].standing[..]) else continue
-    for share in shares.filter(share => not standing.has(share)) {
-      host = wards.host_in(shares, share.cabin)
-      found.add(Trouble { hosts: [host] })
-      if has_cabin(standing, share.cabin) {
-        found.add(Trouble { hosts: [host, wards.host_in(standing, share.cabin)] })
-      }
-    }
-  }
-
-  all = Set.of(found.keys().flat_map(trouble => trouble.hosts))
-  if all.size > 2 { found.add(Trouble { hosts: all.keys() }) }
-  found.extend(long_shots)
-  found.keys()
-}
-
-// Those with whom a ward's children should rather be.
-fn rightful_hosts(leg: Leg, due: [Ward], now: [Ward], ward: Ward) -> List<Size> {
-  own = due.filter(other => other.children == ward.children)
-  if own.is_empty() { return [wards.missed_kin(leg, ward)].filter_map(kin => kin) }
-  missed = own.filter(other => wards.count_of(now, other.children, other.host) < other.count)
-  missed.map(other => other.host).filter(host => host != ward.host)
-}
-
-// Others who have a bed for new children, if being with their contact may be what takes an upgrade
-// or a second cabin.
-fn spare_beds(season: Season, leg: Leg, shares: [Share], ward: Ward) -> List<Trouble> {
-  (host, rooms) = (leg.group_of(ward.host), shares.filter(share => share.is_hosts()))
-  is_plain = rooms.filter(room => room.strand == ward.host) is [only]
-    and season.upgrade_steps(host.category, only.cabin) == 0
-  if is_plain or not leg.group_of(ward.children).is_kin(host) { return [] }
-  rooms
-    .filter(room => room.strand != ward.host and has_beds(season, room.cabin, shares, room, ward))
-    .map(room => Trouble { hosts: [room.strand, ward.host], children: ward.children })
-}
-
-// Ways to put new children with their contact, from the least change up.
-fn reunions(season: Season, leg: Leg, shares: [Share], ward: Ward) -> List<Trouble> {
-  if season.mode is not :reuniting(_, _) or wards.missed_kin(leg, ward) is none { return [] }
-  (children, rooms) = (leg.group_of(ward.children), shares.filter(share => share.is_hosts()))
-
-  // Their adults may need another room's cabin. The fewest guests are the easiest to put elsewhere.
-  emptiest_first = rooms.sorted_by(room => dividing.headcount_in(shares, room.cabin).total())
-  var found = List<Trouble>()
-  for kin in rooms.filter(room => leg.group_of(room.strand).is_kin(children)) {
-    found.push(Trouble { hosts: [kin.strand], children: ward.children })
-    found.push(Trouble { hosts: [kin.strand, ward.host], children: ward.children })
-    for room in emptiest_first {
-      if not season.suits(leg.group_of(kin.strand), room.cabin) { continue }
-      if not has_beds(season, room.cabin, shares, kin, ward) { continue }
-      hosts: List<Size> = [kin.strand, ward.host, room.strand]
-      found.push(Trouble { hosts, children: ward.children, cabin: room.cabin })
-    }
-  }
-
-  found
-}
-
-// Whether the cabin would sleep all who are in this room, and the ward's children too.
-fn has_beds(season: Season, cabin: Size, shares: [Share], room: Share, ward: Ward) -> Bool {
-  guests = dividing.headcount_in(shares, room.cabin).plus(Guests { children: ward.count })
-  season.lodge.cabins[cabin].beds.can_sleep(guests)
 }
 
 // What a refit is to do. On the legs from `first` up to `end`, it finds beds for all who aren't
