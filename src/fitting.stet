@@ -1,6 +1,6 @@
 // Fits one stay into the gaps in the chart, a leg at a time. On each leg it houses as many guests
 // as the free cabins can, unless it's told to hold back. Its taste decides which cabins it takes.
-part regrouping
+part refitting, regrouping
 
 import random { Rng }
 import ./beds { Guests }
@@ -9,6 +9,7 @@ import ./chart { Chart }
 import ./costing { Lodging }
 import ./costs { Cost }
 import ./dividing { Share, has_cabin }
+import ./jobs { Job, Task }
 import ./moves
 import ./owing { Owed }
 import ./rooming
@@ -16,7 +17,7 @@ import ./season { Season }
 import ./seating { Household }
 import ./stays { Group, Leg }
 import ./suiting
-import ./troubles { Trouble }
+import ./troubles
 import ./wards { Ward }
 
 // The first three columns are what counts when cabins are compared. They are weighed from left to
@@ -94,8 +95,7 @@ pub fn fit_stretch(
   legs
 }
 
-// The stay's legs from `end` on are to remain as they are. If some of its guests are `settled`,
-// those include all in promised cabins, and `legs` has only the others.
+// The stay's legs from `end` on are to remain as they are.
 type Fitter {
   season: read Season,
   chart: read Chart,
@@ -103,12 +103,12 @@ type Fitter {
   taste: Taste,
   end: Size,
   legs: [Leg],
-  settled: [List<Share>] = [],
-  reserved: Reserved? = none,
+  scope: Scope = :whole_stay,
 }
 
-// A cabin that only one of the stay's strands may take.
-data Reserved { cabin: Size, strand: Size }
+// Whom a fitter houses. For a job's loose rooms, its `legs` have only the guests who aren't
+// settled, and so none who are in promised cabins.
+type Scope = whole_stay | loose_rooms(read Job)
 
 fn Fitter.new(season: Season, chart: Chart, stay: Size, taste: Taste, end: Size) -> Fitter {
   Fitter { season, chart, stay, taste, end, legs: season.stays[stay].legs }
@@ -120,13 +120,18 @@ data Slot { leg: Size, group: Size }
 fn Fitter.group(self, slot: Slot) -> read Group { @legs[slot.leg].groups[slot.group] }
 
 fn Fitter.promised(self, slot: Slot) -> [Size] {
-  if @settled.is_empty() { @season.promised_cabins(@stay, slot.leg)[slot.group] } else { [] }
+  match @scope {
+    :whole_stay => @season.promised_cabins(@stay, slot.leg)[slot.group]
+    :loose_rooms(_) => []
+  }
 }
 
 fn Fitter.is_free(self, slot: Slot, cabin: Size) -> Bool {
-  @chart.is_free(@season, @season.stays[@stay].start + slot.leg, cabin)
-    and (@settled.is_empty() or not has_cabin(@settled[slot.leg], cabin))
-    and not (@reserved is some(kept) and kept.cabin == cabin and kept.strand != @group(slot).strand)
+  if not @chart.is_free(@season, @season.stays[@stay].start + slot.leg, cabin) { return false }
+  :loose_rooms(job) = @scope else return true
+  is_reserved =
+    job.reserved is some(kept) and kept.cabin == cabin and kept.strand != @group(slot).strand
+  not is_reserved and not has_cabin(job.tasks[slot.leg].settled, cabin)
 }
 
 // Such a group takes no other cabin, even to spare some of its guests a move.
@@ -400,8 +405,8 @@ fn Fitter.is_useful(self, slot: Slot, cabin: Size) -> Bool {
   (guests, strand) = (@group(slot).guests, @group(slot).strand)
 
   // With none left to fit, the strand's guests could go on into a cabin that it has settled.
-  if guests.total() == 0 {
-    return @settled[slot.leg].any(own => own.cabin == cabin and own.strand == strand)
+  if guests.total() == 0 and @scope is :loose_rooms(job) {
+    return job.tasks[slot.leg].settled.any(own => own.cabin == cabin and own.strand == strand)
   }
 
   @is_option(slot, cabin)
