@@ -118,6 +118,7 @@ fn Tally.add_lone_children(
 
 // A group is upset each time that it goes from having all its beds to lacking some, or back.
 fn Tally.add_interruptions(edit self, earlier: Leg, before: [Share], leg: Leg, shares: [Share]) {
+  if @cost.shortfall.unplaced == 0 { return }  // Nobody has lacked a bed on any leg so far.
   for group in leg.groups {
     index = earlier.find(group.strand) else continue
     was_short = earlier.groups[index].unplaced_in(before) > 0

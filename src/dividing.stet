@@ -16,11 +16,13 @@ pub fn Share.is_hosts(self) -> Bool { @guests.has_adults() }
 data Space { cabins: Size, adult_places: Size, places: Size } where cabins <= adult_places <= places
 
 fn space_in(cabins: [Cabin], chosen: [Size]) -> Space {
-  Space {
-    cabins: chosen.size,
-    adult_places: chosen.sum(cabin => cabins[cabin].beds.adult_places),
-    places: chosen.sum(cabin => cabins[cabin].beds.places),
+  var adult_places = 0, places = 0
+  for cabin in chosen {
+    adult_places += cabins[cabin].beds.adult_places
+    places += cabins[cabin].beds.places
   }
+
+  Space { cabins: chosen.size, adult_places, places }
 }
 
 fn Space.plus(self, other: Space) -> Space {
@@ -132,7 +134,12 @@ pub fn headcount_of(shares: [Share], strand: Size) -> Guests {
 }
 
 pub fn headcount_in(shares: [Share], cabin: Size) -> Guests {
-  headcount(shares.filter(share => share.cabin == cabin))
+  var total = Guests {}
+  for share in shares {
+    if share.cabin == cabin { total = total.plus(share.guests) }
+  }
+
+  total
 }
 
 pub fn guests_in(shares: [Share], cabin: Size) -> Guests {

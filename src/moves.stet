@@ -22,6 +22,7 @@ pub fn between(before: [Share], after: [Share], turnovers: [Turnover] = []) -> L
   var left = copy before, came = copy after, allowed = copy turnovers, moves = List<Move>()
   for pairing in Pairing.all {
     if turnovers.is_empty() and not pairing.same_strand { continue }
+    if left.all(share => share.guests.total() == 0) { break }
 
     // The largest go first, so that the number of moves doesn't depend on how cabins are numbered.
     if pairing is :some_moved {

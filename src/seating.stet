@@ -185,6 +185,7 @@ fn Seating.has_minder(self, at: Size) -> Bool {
 // Gives a guest a free bed, or else the bed of someone who can be found another.
 fn Seating.find_bed(edit self, kind: Kind, edit asked: List<Kind>) -> Bool {
   var allowed = List<Size>()
+  allowed.reserve(@pools.size)
   for at, pool in @pools {
     is_big_enough = pool.is_for_adults or not kind.is_adult
     if is_big_enough and @household.admits(kind.group, @rooms[pool.room]) { allowed.push(at) }
@@ -291,5 +292,6 @@ fn Seating.shares(self) -> List<Share> {
     }
   }
 
-  shares.sorted_by(share => share.cabin)
+  shares.sort_by(share => share.cabin)
+  shares
 }
