@@ -2,6 +2,10 @@
 // But some of a party's strands can't be judged apart, and those make one tangled stay: where
 // guests pass between them, as when two bookings run on as one, and where one's children need
 // others' adults.
+//
+// A stay has a leg for each period of the calendar, and a leg has a group for each strand that is
+// there. A share is some of a group's guests in one cabin. Children who were booked alone are a
+// group too, and the group whose adults they sleep with is their host.
 import graph { UnionFind }
 import ./beds { Guests }
 import ./calendar { Calendar, Periods }
